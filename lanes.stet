@@ -1,0 +1,71 @@
+// One number from each of several copies, with arithmetic that works on all of them at once.
+//
+// Code outside the package can't read a lane or compare two Lanes, so a modeler's function has no
+// way to let one copy affect another. Keep it so: every `pub` function here works lane by lane.
+
+// Two AVX-512 vectors, or four of AVX2. A step is one long chain of dependent operations, so a
+// single vector would leave the processor waiting.
+internal const width = 16
+
+internal type Lane = Int where 0 <= it < width
+
+pub type Lanes { internal lane: [F64; width] }
+
+pub Lanes is vector
+
+internal inline fn Lanes.by(value: fn(Lane) -> F64) -> Lanes {
+  var lane = [0.0; width]
+  for k in 0..width { lane[k] = value(k) }
+  Lanes { lane }
+}
+
+// Returns the same number for every copy.
+pub inline fn Lanes.of(x: F64) -> Lanes { Lanes { lane: [x; width] } }
+
+// Applies any function of one float. It has to accept infinities and NaN without a panic.
+pub inline fn Lanes.map(self, f: pure fn(F64) -> F64 uses nothing) -> Lanes {
+  Lanes.by(k => f(@lane[k]))
+}
+
+// Like `map`, for a function of two floats.
+pub inline fn Lanes.map_with(
+  self,
+  other: Lanes,
+  f: pure fn(F64, F64) -> F64 uses nothing,
+) -> Lanes {
+  Lanes.by(k => f(@lane[k], other.lane[k]))
+}
+
+// These two are the operators `*` and `/`.
+pub inline fn Lanes.times(self, other: Lanes) -> Lanes { @map_with(other, (a, b) => a * b) }
+pub inline fn Lanes.over(self, other: Lanes) -> Lanes { @map_with(other, (a, b) => a / b) }
+
+// Returns `self * by + plus`, with a single rounding.
+pub inline fn Lanes.mul_add(self, by: Lanes, plus: Lanes) -> Lanes {
+  Lanes.by(k => @lane[k].mul_add(by.lane[k], plus.lane[k]))
+}
+
+// Returns `then` for the copies whose number is above zero, and `otherwise` for the rest.
+pub inline fn Lanes.if_positive(self, then: Lanes, otherwise: Lanes) -> Lanes {
+  Lanes.by(k => if @lane[k] > 0.0 { then.lane[k] } else { otherwise.lane[k] })
+}
+
+pub inline fn Lanes.min(self, other: Lanes) -> Lanes { @map_with(other, (a, b) => min(a, b)) }
+pub inline fn Lanes.max(self, other: Lanes) -> Lanes { @map_with(other, (a, b) => max(a, b)) }
+pub inline fn Lanes.abs(self) -> Lanes { @map(x => x.abs()) }
+pub inline fn Lanes.sqrt(self) -> Lanes { @map(x => x.sqrt()) }
+pub inline fn Lanes.exp(self) -> Lanes { @map(x => x.exp()) }
+pub inline fn Lanes.ln(self) -> Lanes { @map(x => x.ln()) }
+pub inline fn Lanes.sin(self) -> Lanes { @map(x => x.sin()) }
+pub inline fn Lanes.cos(self) -> Lanes { @map(x => x.cos()) }
+
+// Returns one copy's numbers.
+internal inline fn column<n>(rows: [Lanes; n], k: Lane) -> [F64; n] {
+  var values = [0.0; n]
+  for i in 0..n { values[i] = rows[i].lane[k] }
+  values
+}
+
+internal inline fn set_column<n>(edit rows: [Lanes; n], k: Lane, values: [F64; n]) {
+  for i in 0..n { rows[i].lane[k] = values[i] }
+}
