@@ -1,0 +1,87 @@
+// Judges each copy's step, and chooses the size of its next one.
+
+import ./ensemble { Options }
+import ./lanes { Lanes }
+import ./method { Front, Trial, moved }
+
+const safety = 0.9
+const max_shrink = 0.2
+internal const max_growth = 10.0
+
+// Returns each copy's worst ratio of estimated error to tolerance, or infinity if the step met a
+// number that isn't finite. A step may be accepted only if this is at most 1. It's the worst
+// component and not a mean, so that no component's error can hide behind the others.
+internal inline fn error_ratio<n>(trial: Trial<n>, options: Options<n>) -> Lanes {
+  var worst = Lanes.of(0.0)
+  for i in 0..n {
+    worst = Lanes.by(k => {
+      (before, after) = (trial.from.state[i].lane[k], trial.to.state[i].lane[k])
+      size = larger(before.abs(), after.abs())
+      ratio = trial.error[i].lane[k].abs() / size.mul_add(options.relative, options.absolute[i])
+      is_finite = after.is_finite() & ratio.is_finite()
+      if is_finite { larger(ratio, worst.lane[k]) } else { F64.infinity() }
+    })
+  }
+
+  worst
+}
+
+// Returns the step to try after one of size `step` had this error ratio.
+internal inline fn next_step(step: F64, ratio: F64, growth_limit: F64) -> F64 {
+  step * smaller(larger(safety * inverse_fifth_root(ratio), max_shrink), growth_limit)
+}
+
+// Returns the shortest step that's worth taking at `time`: its stages still have distinct times.
+internal inline fn min_step(time: F64) -> F64 {
+  larger(time.abs() * (16.0 * F64.epsilon()), F64.smallest_normal())
+}
+
+// Returns the time at which a step ends. The last one lands exactly on `end`.
+internal inline fn step_end(time: F64, step: F64, max_step: F64, end: F64) -> F64 {
+  smaller(time + larger(smaller(step, max_step), min_step(time)), end)
+}
+
+// Guesses a first step from the state, its rate and how that changes (Hairer et al., II.4).
+internal inline fn first_step<n>(
+  front: Front<n>,
+  end: Lanes,
+  options: Options<n>,
+  rates: pure fn(Lanes, [Lanes; n]) -> [Lanes; n] uses nothing,
+) -> Lanes {
+  size = norm(front.state, front.state, options)
+  speed = norm(front.rate, front.state, options)
+  guess = size.map_with(speed, (y, v) => if (y > 1e-5) & (v > 1e-5) { 0.01 * y / v } else { 1e-6 })
+  probe = guess.map_with(end - front.time, smaller)
+
+  var change = rates(front.time + probe, moved(front.state, probe, front.rate))
+  for i in 0..n { change[i] -= front.rate[i] }
+  steepness = (norm(change, front.state, options) / probe).map_with(speed, larger)
+  probe.map_with(steepness, (h, s) => smaller(100.0 * h, inverse_fifth_root(100.0 * s)))
+}
+
+// Returns the largest of `values`, measured in tolerances.
+inline fn norm<n>(values: [Lanes; n], state: [Lanes; n], options: Options<n>) -> Lanes {
+  var worst = Lanes.of(0.0)
+  for i in 0..n {
+    tolerance = state[i].abs().mul_add(Lanes.of(options.relative), Lanes.of(options.absolute[i]))
+    worst = (values[i].abs() / tolerance).map_with(worst, larger)
+  }
+
+  worst
+}
+
+// Returns x^(-1/5) to within 4%, which is plenty for choosing a step. A float's bits are nearly
+// its logarithm, so this divides them by -5. `pow` would cost as much as the rest of the step.
+inline fn inverse_fifth_root(x: F64) -> F64 {
+  F64.from_bits(0x4cb8_a8c1_0000_0000 - (x.abs().bits() >> 32) * 0x3333_3333)
+}
+
+// Each of these is one instruction, which `min` and `max` aren't. If either number is NaN, they
+// return the second.
+internal inline fn larger(a: F64, b: F64) -> F64 {
+  if a > b { a } else { b }
+}
+
+internal inline fn smaller(a: F64, b: F64) -> F64 {
+  if a < b { a } else { b }
+}
