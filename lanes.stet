@@ -3,6 +3,8 @@
 // Code outside the package can't read a lane or compare two Lanes, so a modeler's function has no
 // way to let one copy affect another. Keep it so: every `pub` function here works lane by lane.
 
+import masks
+
 // Two AVX-512 vectors, or four of AVX2. A step is one long chain of dependent operations, so a
 // single vector would leave the processor waiting.
 internal const width = 16
@@ -22,7 +24,8 @@ internal inline fn Lanes.by(value: fn(Lane) -> F64) -> Lanes {
 // Returns the same number for every copy.
 pub inline fn Lanes.of(x: F64) -> Lanes { Lanes { lane: [x; width] } }
 
-// Applies any function of one float. It has to accept infinities and NaN without a panic.
+// Applies any function of one float. It mustn't panic on any float, since it also sees idle lanes
+// and copies that are blowing up.
 pub inline fn Lanes.map(self, f: pure fn(F64) -> F64 uses nothing) -> Lanes {
   Lanes.by(k => f(@lane[k]))
 }
@@ -68,4 +71,20 @@ internal inline fn column<n>(rows: [Lanes; n], k: Lane) -> [F64; n] {
 
 internal inline fn set_column<n>(edit rows: [Lanes; n], k: Lane, values: [F64; n]) {
   for i in 0..n { rows[i].lane[k] = values[i] }
+}
+
+// A set of lanes, with a bit for each.
+internal type Mask = u64
+
+internal const all_lanes: Mask = (1 << width) - 1
+
+internal inline fn matching(test: fn(Lane) -> Bool) -> Mask { masks.bitmask_x16(test) }
+internal inline fn only(k: Lane) -> Mask { u64(1) << k }
+internal inline fn has(mask: Mask, k: Lane) -> Bool { (mask & only(k)) != 0 }
+
+// Removes the lowest lane from a mask that isn't empty, and returns it.
+internal inline fn take_first(edit mask: Mask) -> Lane {
+  k = masks.first_set_bit(mask)
+  mask = masks.clear_first_set_bit(mask)
+  k
 }
