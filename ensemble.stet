@@ -56,12 +56,54 @@ Stall is Shown {
   }
 }
 
+// A mistake in a call. The number is the position of the copy or component that has it.
+pub type Problem = bad_times(Int) | bad_absolute(Int) | bad_relative | bad_max_step | bad_max_tries
+
+Problem is Shown {
+  fn text(self) -> Text {
+    match self {
+      :bad_times(i) => "copy {i}'s start and output times have to be in order, over a finite span"
+      :bad_absolute(i) => "absolute tolerance {i} has to be finite and above zero"
+      :bad_relative => "the relative tolerance has to be finite, and can't be negative"
+      :bad_max_step => "max_step has to be above zero"
+      :bad_max_tries => "max_tries has to be at least 1"
+    }
+  }
+}
+
 // Advances every copy to its last output time, and returns their runs in the same order.
 // `rates(time, state, parameters)` returns the state's rates of change for a block of copies.
 pub fn solve<n, p>(
   starts: [Start<n, p>],
   rates: pure fn(Lanes, [Lanes; n], [Lanes; p]) -> [Lanes; n] uses nothing,
   options: Options<n> = Options {},
-) -> List<Run<n>> {
+) -> List<Run<n>> fails Problem {
+  check_call(starts, options)
   block.run_all(starts, options, rates)
+}
+
+// A bad state or parameter isn't refused here. It stalls its own copy, and spares the others.
+fn check_call<n, p>(starts: [Start<n, p>], options: Options<n>) fails Problem {
+  if not (0.0 <= options.relative < F64.infinity()) { fail :bad_relative }
+  if not (options.max_step > 0.0) { fail :bad_max_step }
+  if options.max_tries < 1 { fail :bad_max_tries }
+
+  // With no absolute tolerance, a component that rests at zero would have a ratio of 0 / 0.
+  for i, tolerance in options.absolute {
+    if not (0.0 < tolerance < F64.infinity()) { fail :bad_absolute(i) }
+  }
+
+  for i, start in starts {
+    if not has_valid_times(start) { fail :bad_times(i) }
+  }
+}
+
+fn has_valid_times<n, p>(start: Start<n, p>) -> Bool {
+  var latest = start.time
+  for time in start.outputs {
+    if not (time >= latest) { return false }
+    latest = time
+  }
+
+  (latest - start.time).is_finite()
 }

@@ -1,0 +1,43 @@
+import ensemble { Lanes, Options, Start, solve }
+
+const nan = F64.nan()
+const infinity = F64.infinity()
+
+fn still(_t: Lanes, y: [Lanes; 2], _p: [Lanes; 0]) -> [Lanes; 2] { [0.0 * y[0], 0.0 * y[1]] }
+
+test "times that are out of order or not finite are refused, by their copy's position" {
+  (time, outputs) = each(
+    (0.0, [2.0, 1.0]),
+    (1.5, [1.0, 2.0]),
+    (0.0, [nan, 2.0]),
+    (0.0, [1.0, infinity]),
+    (nan, [1.0, 2.0]),
+    (-infinity, [1.0, 2.0]),
+    (-1e308, [0.0, 1e308]),
+  )
+
+  good = Start<2, 0> { state: [1.0, 1.0], outputs: [1.0] }
+  expect solve([good, Start { ..good, time, outputs }], still) fails :bad_times(1)
+}
+
+test "options that no step could meet are refused" {
+  starts = [Start<2, 0> { state: [1.0, 1.0], outputs: [1.0] }]
+  for bad in [-1.0, nan, infinity] {
+    expect solve(starts, still, Options<2> { relative: bad }) fails :bad_relative
+  }
+
+  for bad in [0.0, -1.0, nan, infinity] {
+    expect solve(starts, still, Options<2> { absolute: [1.0, bad] }) fails :bad_absolute(1)
+  }
+
+  for bad in [0.0, -1.0, nan] {
+    expect solve(starts, still, Options<2> { max_step: bad }) fails :bad_max_step
+  }
+
+  expect solve(starts, still, Options<2> { max_tries: 0 }) fails :bad_max_tries
+}
+
+test "a tolerance that's only absolute, and the longest finite span, are accepted" {
+  starts = [Start<2, 0> { state: [1.0, 0.0], outputs: [F64.max_value()] }]
+  expect solve(starts, still, Options<2> { relative: 0.0 })[0].ending == :finished
+}
