@@ -1,0 +1,81 @@
+// Compares whole runs with plain ones: the step counts, the endings, and every bit of every state.
+
+import ensemble { Lanes, Options, Run, Start, solve }
+import random
+import ./plain
+
+// A driven van der Pol oscillator. It's stiff when p[0] is large, and blows up when p[0] < 0.
+fn rates(t: Lanes, y: [Lanes; 2], p: [Lanes; 1]) -> [Lanes; 2] {
+  [y[1], p[0] * (1.0 - y[0] * y[0]) * y[1] - y[0] + t.sin()]
+}
+
+fn plain_rates(t: F64, y: [F64; 2], p: [F64; 1]) -> [F64; 2] {
+  [y[1], p[0] * (1.0 - y[0] * y[0]) * y[1] - y[0] + t.sin()]
+}
+
+// Unlike `==`, this finds a NaN equal to itself. A float prints with all of its precision.
+fn shown(run: Run<2>) -> Text { "{run}" }
+
+fn expect_plain_runs(starts: [Start<2, 1>], options: Options<2>) -> List<Run<2>> {
+  runs = solve(starts, rates, options)
+  expect runs.size == starts.size
+  for i, run in runs {
+    expect shown(run) == shown(plain.solve(starts[i], plain_rates, options))
+  }
+
+  runs
+}
+
+test "a mixed ensemble matches plain runs" {
+  var rng = random.new(1)
+  times = List.filled_by(150, i => List.filled_by(i % 9, _ => 6.0 * rng.float()).sorted())
+  var starts = List<Start<2, 1>>()
+  for i, outputs in times {
+    state = [6.0 * rng.float() - 3.0, rng.float()]
+    starts.push(Start { state, parameters: [[0.1, 3.0, 20.0, 1e4, -2.0][i % 5]], outputs })
+  }
+
+  runs = expect_plain_runs(starts, Options<2> { relative: each(1e-3, 1e-6), max_tries: 1500 })
+
+  // Otherwise the comparison would show little.
+  expect runs.count(run => run.ending == :finished and run.rejected > 0) > 30
+  expect runs.any(run => run.ending == :stalled(:too_many_tries))
+  expect runs.any(run => run.ending == :stalled(:step_too_small))
+}
+
+data Drawn { state: [F64; 2], damping: F64, time: i16, gaps: [u8; 3] }
+
+test "generated copies match plain runs" (drawn: List<Drawn>, digits: u8, is_capped: Bool) {
+  times =
+    drawn.map(each => List.filled_by(3, j => F64(each.time) + F64(each.gaps[j]) / 64.0).sorted())
+  var starts = List<Start<2, 1>>()
+  for i, Drawn { state, damping, time, .. } in drawn {
+    starts.push(Start { state, parameters: [damping], time: F64(time), outputs: times[i] })
+  }
+
+  relative = 0.1.powi(digits % 12)
+  max_step = if is_capped { 0.1 } else { F64.infinity() }
+  _ = expect_plain_runs(starts, Options<2> {
+    relative,
+    absolute: [1e-9, 1e-4],
+    max_step,
+    max_tries: 60,
+  })
+}
+
+test "a copy that blows up changes no other, whichever lane it's in" {
+  outputs = [0.5, 1.0, 2.0]
+  var starts = List<Start<2, 1>>()
+  for i in 0..20 {
+    starts.push(Start { state: [2.0, F64(i + 1)], parameters: [1.0], outputs })
+  }
+
+  options = Options<2> { max_tries: 500 }
+  before = solve(starts, rates, options)
+
+  bad = each(0, 7, 8, 15, 16, 19)
+  starts[bad].parameters = [each(-5.0, -1e300, 1e9, F64.nan(), F64.infinity())]
+  for i, run in solve(starts, rates, options) {
+    expect if i == bad { run.ending is :stalled(_) } else { shown(run) == shown(before[i]) }
+  }
+}

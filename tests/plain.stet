@@ -1,0 +1,184 @@
+// A plain run of one copy, with ordinary floats. The package has to match it to the last bit.
+// It shares only the package's types, so that one slip can't change both.
+
+import ensemble { Ending, Options, Point, Run, Start }
+
+const nodes = [0.0, 0.2, 0.3, 0.8, 8.0 / 9.0, 1.0, 1.0]
+
+const tableau = [
+  [0.0, 0.0, 0.0, 0.0, 0.0, 0.0, 0.0],
+  [0.2, 0.0, 0.0, 0.0, 0.0, 0.0, 0.0],
+  [0.075, 0.225, 0.0, 0.0, 0.0, 0.0, 0.0],
+  [44.0 / 45.0, -56.0 / 15.0, 32.0 / 9.0, 0.0, 0.0, 0.0, 0.0],
+  [19372.0 / 6561.0, -25360.0 / 2187.0, 64448.0 / 6561.0, -212.0 / 729.0, 0.0, 0.0, 0.0],
+  [9017.0 / 3168.0, -355.0 / 33.0, 46732.0 / 5247.0, 49.0 / 176.0, -5103.0 / 18656.0, 0.0, 0.0],
+  [35.0 / 384.0, 0.0, 500.0 / 1113.0, 125.0 / 192.0, -2187.0 / 6784.0, 11.0 / 84.0, 0.0],
+]
+
+const error_row = [
+  71.0 / 57600.0,
+  0.0,
+  -71.0 / 16695.0,
+  71.0 / 1920.0,
+  -17253.0 / 339200.0,
+  22.0 / 525.0,
+  -0.025,
+]
+
+const dense_row = [
+  -12715105075.0 / 11282082432.0,
+  0.0,
+  87487479700.0 / 32700410799.0,
+  -10690763975.0 / 1880347072.0,
+  701980252875.0 / 199316789632.0,
+  -1453857185.0 / 822651844.0,
+  69997945.0 / 29380423.0,
+]
+
+type Step<n> { from: Point<n>, to: Point<n>, slopes: [[F64; n]; 7] }
+
+// It's `simd` only so that `mul_add` is one instruction, which keeps the benchmark fair.
+pub simd fn solve<n, p>(
+  start: Start<n, p>,
+  rates: fn(F64, [F64; n], [F64; p]) -> [F64; n],
+  options: Options<n>,
+) -> Run<n> {
+  here = Point { time: start.time, state: start.state }
+  samples = start.outputs.filter(time => time == start.time).map(_ => here)
+  var run = Run { samples, last: here, ending: :finished, accepted: 0, rejected: 0 }
+  var slope = rates(start.time, start.state, start.parameters)
+  if not (is_finite(start.state) and is_finite(slope)) { return ended(run, :stalled(:not_finite)) }
+
+  end = start.outputs.last() else start.time
+  var h = first_step(here, slope, end, options, (t, y) => rates(t, y, start.parameters))
+  var growth = 10.0
+  while run.last.time < end {
+    if run.accepted + run.rejected == options.max_tries {
+      return ended(run, :stalled(:too_many_tries))
+    }
+
+    time = run.last.time
+    shortest = time + max(16.0 * F64.epsilon() * time.abs(), F64.smallest_normal())
+    until = min(max(time + min(h, options.max_step), shortest), end)
+    step = take_step(run.last, slope, until, (t, y) => rates(t, y, start.parameters))
+    (is_within, ratio) = judge(step, options)
+    h = (until - time) * (0.9 * root(ratio)).clamp(0.2, growth)
+    growth = if is_within { 10.0 } else { 1.0 }
+
+    if is_within {
+      run.accepted += 1
+      while start.outputs.get(run.samples.size) is some(output) and output <= until {
+        run.samples.push(step.point_at(output))
+      }
+
+      (run.last, slope) = (step.to, step.slopes[6])
+    } else {
+      run.rejected += 1
+      if until <= shortest {
+        return ended(run, :stalled(if ratio.is_finite() { :step_too_small } else { :not_finite }))
+      }
+    }
+  }
+
+  run
+}
+
+fn ended<n>(take run: Run<n>, ending: Ending) -> Run<n> { Run { ..run, ending } }
+fn is_finite<n>(values: [F64; n]) -> Bool { values.all(x => x.is_finite()) }
+
+// The method's estimate of x^(-1/5).
+fn root(x: F64) -> F64 {
+  F64.from_bits((u64(0x4cb8_a8c1) << 32) - (x.bits() >> 32) * 858_993_459)
+}
+
+inline fn take_step<n>(
+  from: Point<n>,
+  slope: [F64; n],
+  until: F64,
+  rates: fn(F64, [F64; n]) -> [F64; n],
+) -> Step<n> {
+  h = until - from.time
+  var slopes = [slope; 7], state = from.state
+  for stage in 1..7 {
+    for i in 0..n {
+      state[i] = h.mul_add(weigh(tableau[stage], slopes, i), from.state[i])
+    }
+
+    time = if nodes[stage] == 1.0 { until } else { from.time + h * nodes[stage] }
+    slopes[stage] = rates(time, state)
+  }
+
+  Step { from, to: Point { time: until, state }, slopes }
+}
+
+inline fn weigh<n>(row: [F64; 7], slopes: [[F64; n]; 7], i: Int) -> F64 {
+  var sum = row[0] * slopes[0][i]
+  for j in 1..7 {
+    if row[j] != 0.0 { sum = slopes[j][i].mul_add(row[j], sum) }
+  }
+
+  sum
+}
+
+// Returns whether every error is within its tolerance, and the worst ratio of the two.
+inline fn judge<n>(step: Step<n>, options: Options<n>) -> (Bool, F64) {
+  var is_within = true, worst = 0.0
+  for i in 0..n {
+    error = ((step.to.time - step.from.time) * weigh(error_row, step.slopes, i)).abs()
+    if not (error.is_finite() and step.to.state[i].is_finite()) { return (false, F64.infinity()) }
+
+    size = max(step.from.state[i].abs(), step.to.state[i].abs())
+    tolerance = size.mul_add(options.relative, options.absolute[i])
+    if error > tolerance { is_within = false }
+    worst = max(worst, error / tolerance)
+  }
+
+  (is_within, worst)
+}
+
+inline fn Step.point_at<n>(self, time: F64) -> Point<n> {
+  if time == @to.time { return @to }
+
+  h = @to.time - @from.time
+  s = (time - @from.time) / h
+  var state = @from.state
+  for i in 0..n {
+    change = @to.state[i] - @from.state[i]
+    second = h * @slopes[0][i] - change
+    third = change - h * @slopes[6][i] - second
+    fourth = h * weigh(dense_row, @slopes, i)
+    inner = (1.0 - s).mul_add(s.mul_add((1.0 - s).mul_add(fourth, third), second), change)
+    state[i] = s.mul_add(inner, @from.state[i])
+  }
+
+  Point { time, state }
+}
+
+fn first_step<n>(
+  from: Point<n>,
+  slope: [F64; n],
+  end: F64,
+  options: Options<n>,
+  rates: fn(F64, [F64; n]) -> [F64; n],
+) -> F64 {
+  (size, speed) = (norm(from.state, from.state, options), norm(slope, from.state, options))
+  guess = if size > 1e-5 and speed > 1e-5 { 0.01 * size / speed } else { 1e-6 }
+  probe = guess.min_ignoring_nan(end - from.time)
+
+  var state = from.state
+  for i in 0..n { state[i] = probe.mul_add(slope[i], state[i]) }
+  var change = rates(from.time + probe, state)
+  for i in 0..n { change[i] -= slope[i] }
+  steepness = speed.max_ignoring_nan(norm(change, from.state, options) / probe)
+  min(100.0 * probe, root(100.0 * steepness))
+}
+
+fn norm<n>(values: [F64; n], state: [F64; n], options: Options<n>) -> F64 {
+  var worst = 0.0
+  for i in 0..n {
+    tolerance = state[i].abs().mul_add(options.relative, options.absolute[i])
+    worst = worst.max_ignoring_nan(values[i].abs() / tolerance)
+  }
+
+  worst
+}
