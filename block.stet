@@ -4,6 +4,7 @@
 // Idle lanes are computed too, and `busy` masks them out of everything that's reported.
 
 import masks
+import cpu/simd512
 import ./control
 import ./ensemble { Ending, Options, Point, Run, Start }
 import ./lanes { Lane, Lanes, Mask, all_lanes, column, set_column, width }
@@ -27,6 +28,7 @@ internal simd fn run_all<n, p>(
   options: Options<n>,
   rates: pure fn(Lanes, [Lanes; n], [Lanes; p]) -> [Lanes; n] uses nothing,
 ) -> List<Run<n>> {
+  simd512.enable()
   var runs = List<Run<n>>(), block = Block<n, p>.idle(), waiting = Block<n, p>.idle()
   runs.reserve(starts.size)
 
