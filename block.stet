@@ -139,7 +139,7 @@ inline fn begin_run<n, p>(start: Start<n, p>) -> Run<n> {
   var samples = List<Point<n>>()
   samples.reserve(start.outputs.size)
   while start.outputs.get(samples.size) == start.time { samples.push(last) }
-  Run { samples, last, ending: :finished, accepted: 0, rejected: 0 }
+  Run { samples, events: [], last, ending: :finished, accepted: 0, rejected: 0 }
 }
 
 inline fn next_output<n, p>(start: Start<n, p>, run: Run<n>) -> F64 {

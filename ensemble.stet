@@ -33,16 +33,27 @@ pub data Options<n> {
 
 pub data Point<n> { time: F64, state: [F64; n] }
 
+// What to do when a condition reaches zero: end the copy there, or note it and carry on.
+pub type Trigger = stop(Direction) | record(Direction)
+
+// A falling condition reaches zero from above, and a rising one from below.
+pub type Direction = falling | rising | either
+
+// `condition` is a position in the call's triggers.
+pub data Event<n> { condition: Int, time: F64, state: [F64; n] }
+
 // What became of one copy.
 pub data Run<n> {
   samples: List<Point<n>>,  // One for each output time that the copy reached.
+  events: List<Event<n>>,   // In order of time. They include the one that stopped it.
   last: Point<n>,           // Where it ended.
   ending: Ending,
   accepted: Int,
   rejected: Int,
 }
 
-pub type Ending = finished | stalled(Stall)
+// A copy that stopped has the position of the condition that stopped it.
+pub type Ending = finished | stopped(Int) | stalled(Stall)
 
 pub type Stall = step_too_small | not_finite | too_many_tries
 

@@ -45,7 +45,7 @@ pub simd fn solve<n, p>(
 ) -> Run<n> {
   here = Point { time: start.time, state: start.state }
   samples = start.outputs.filter(time => time == start.time).map(_ => here)
-  var run = Run { samples, last: here, ending: :finished, accepted: 0, rejected: 0 }
+  var run = Run { samples, events: [], last: here, ending: :finished, accepted: 0, rejected: 0 }
   var slope = rates(start.time, start.state, start.parameters)
   if not (is_finite(start.state) and is_finite(slope)) { return ended(run, :stalled(:not_finite)) }
 
