@@ -6,15 +6,18 @@
 import masks
 import cpu/simd512
 import ./control
-import ./ensemble { Ending, Options, Point, Run, Start }
+import ./ensemble { Ending, Options, Point, Run, Stall, Start, Trigger }
+import ./events { Reading, Searches, Watch }
 import ./lanes { Lane, Lanes, Mask, all_lanes, column, set_column, width }
 import ./method { Curve, Front, Trial }
+import ./stopping
 
-type Block<n, p> {
+type Block<n, p, e> {
   busy: Mask,           // The lanes that hold a copy.
   index: [Int; width],  // Each copy's position in the starts and the runs.
   front: Front<n>,
   parameters: [Lanes; p],
+  watch: Watch<e>,
   end: Lanes,
   next_output: Lanes,
   step: Lanes,
@@ -23,26 +26,29 @@ type Block<n, p> {
   tries: [Int; width],
 }
 
-internal simd fn run_all<n, p>(
+internal simd fn run_all<n, p, e>(
   starts: [Start<n, p>],
   options: Options<n>,
+  triggers: [Trigger; e],
   rates: pure fn(Lanes, [Lanes; n], [Lanes; p]) -> [Lanes; n] uses nothing,
+  conditions: pure fn(Lanes, [Lanes; n], [Lanes; p]) -> [Lanes; e] uses nothing,
 ) -> List<Run<n>> {
   simd512.enable()
-  var runs = List<Run<n>>(), block = Block<n, p>.idle(), waiting = Block<n, p>.idle()
+  var runs = List<Run<n>>(), block = Block<n, p, e>.idle(), waiting = Block<n, p, e>.idle()
+  var searches = Searches<n, p>(), readings = List<Reading>()
   runs.reserve(starts.size)
 
   loop {
     // Copies are prepared a block at a time, since that needs the rates too.
     while block.busy != all_lanes and (waiting.busy != 0 or runs.size < starts.size) {
       if waiting.busy == 0 {
-        waiting.prepare(starts, edit runs, options, rates)
+        waiting.prepare(starts, edit runs, options, rates, conditions)
       } else {
         block.take_from(edit waiting)
       }
     }
 
-    if block.busy == 0 { return runs }
+    if block.busy == 0 { break }
 
     until = Lanes.by(
       k => control.step_end(
@@ -53,39 +59,68 @@ internal simd fn run_all<n, p>(
       )
     )
     trial = method.try_step(block.front, until, (t, y) => rates(t, y, block.parameters))
-    ratio = control.error_ratio(trial, options)
-    accepted = block.busy & lanes.matching(k => ratio.lane[k] <= 1.0)
-    stuck = block.busy & ~accepted & lanes.matching(k => block.is_shortest(k, until))
+    var ratio = control.error_ratio(trial, options), stopped: Mask = 0
+    if e > 0 {
+      curve = trial.curve()
+      checks =
+        events.check_step(curve, block.watch.levels, (t, y) => conditions(t, y, block.parameters))
+      ratio = checks.with_nans_rejected(ratio)
+      stopped = block.watch.scan(
+        checks,
+        block.accepted_lanes(ratio),
+        triggers,
+        edit readings,
+        crossing => {
+          searches.add(crossing, block.index[crossing.lane], curve, block.parameters)
+          if searches.is_full() { searches.finish(edit runs, conditions) }
+        },
+      )
+    }
 
+    accepted = block.accepted_lanes(ratio)
+    stuck = block.busy & ~accepted & lanes.matching(k => block.is_shortest(k, until))
     block.report_outputs(accepted, trial, starts, edit runs)
     block.advance(trial, ratio)
 
     spent = lanes.matching(k => block.tries[k] >= options.max_tries)
-    var ended = stuck | (block.busy & (spent | lanes.matching(k => block.is_at_end(k))))
+    var ended = stopped | stuck | (block.busy & (spent | lanes.matching(k => block.is_at_end(k))))
     while ended != 0 {
       k = lanes.take_first(edit ended)
-      ending: Ending = if block.is_at_end(k) {
+
+      // `cut_at_stop` names a stop, once the events are located.
+      is_done = block.is_at_end(k) or lanes.has(stopped, k)
+      ending: Ending = if is_done {
         :finished
-      } else if not lanes.has(stuck, k) {
-        :stalled(:too_many_tries)
-      } else if ratio.lane[k].is_finite() {
-        :stalled(:step_too_small)
       } else {
-        :stalled(:not_finite)
+        :stalled(stall(lanes.has(stuck, k), ratio.lane[k].is_finite()))
       }
 
       block.retire(k, ending, edit runs)
     }
   }
+
+  if e > 0 {
+    searches.finish(edit runs, conditions)
+    for edit run in runs { stopping.cut_at_stop(edit run, triggers) }
+  }
+
+  runs
 }
 
-inline fn Block.idle<n, p>() -> Block<n, p> {
+table stall(is_stuck: Bool, is_finite: Bool) -> Stall {
+  false | _     => :too_many_tries
+  true  | true  => :step_too_small
+  true  | false => :not_finite
+}
+
+inline fn Block.idle<n, p, e>() -> Block<n, p, e> {
   zero = Lanes.of(0.0)
   Block {
     busy: 0,
     index: [0; width],
     front: Front { time: zero, state: [zero; n], rate: [zero; n] },
     parameters: [zero; p],
+    watch: Watch { levels: [zero; e], fresh: [0; e] },
     end: zero,
     next_output: zero,
     step: zero,
@@ -97,12 +132,13 @@ inline fn Block.idle<n, p>() -> Block<n, p> {
 
 // Fills an idle block with the next copies that have no run yet, and begins their runs. A copy
 // that has nowhere to go, or can't start, ends here and leaves its lane idle.
-inline fn Block.prepare<n, p>(
+inline fn Block.prepare<n, p, e>(
   edit self,
   starts: [Start<n, p>],
   edit runs: List<Run<n>>,
   options: Options<n>,
   rates: pure fn(Lanes, [Lanes; n], [Lanes; p]) -> [Lanes; n] uses nothing,
+  conditions: pure fn(Lanes, [Lanes; n], [Lanes; p]) -> [Lanes; e] uses nothing,
 ) {
   first = runs.size
   count = min(width, starts.size - first)
@@ -116,13 +152,15 @@ inline fn Block.prepare<n, p>(
   }
 
   @front.rate = rates(@front.time, @front.state, @parameters)
+  @watch.levels = conditions(@front.time, @front.state, @parameters)
   @step = control.first_step(@front, @end, options, (t, y) => rates(t, y, @parameters))
 
   for k in 0..count {
     start = starts[first + k]
     var run = begin_run(start)
     @next_output.lane[k] = next_output(start, run)
-    if not (are_finite(start.state) and are_finite(column(@front.rate, k))) {
+    has_nan = column(@watch.levels, k).any(level => level.is_nan())
+    if has_nan or not (are_finite(start.state) and are_finite(column(@front.rate, k))) {
       run.ending = :stalled(:not_finite)
     } else if not @is_at_end(k) {
       @busy |= lanes.only(k)
@@ -147,7 +185,7 @@ inline fn next_output<n, p>(start: Start<n, p>, run: Run<n>) -> F64 {
 }
 
 // Moves the first waiting copy to the first idle lane.
-inline fn Block.take_from<n, p>(edit self, edit waiting: Block<n, p>) {
+inline fn Block.take_from<n, p, e>(edit self, edit waiting: Block<n, p, e>) {
   from = lanes.take_first(edit waiting.busy)
   k = masks.first_set_bit(~@busy)
   @busy |= lanes.only(k)
@@ -156,6 +194,7 @@ inline fn Block.take_from<n, p>(edit self, edit waiting: Block<n, p>) {
   set_column(edit @front.state, k, column(waiting.front.state, from))
   set_column(edit @front.rate, k, column(waiting.front.rate, from))
   set_column(edit @parameters, k, column(waiting.parameters, from))
+  @watch.begin(k, column(waiting.watch.levels, from))
   @end.lane[k] = waiting.end.lane[from]
   @next_output.lane[k] = waiting.next_output.lane[from]
   @step.lane[k] = waiting.step.lane[from]
@@ -164,16 +203,20 @@ inline fn Block.take_from<n, p>(edit self, edit waiting: Block<n, p>) {
   @tries[k] = 0
 }
 
-inline fn Block.is_at_end<n, p>(self, k: Lane) -> Bool { @front.time.lane[k] == @end.lane[k] }
+inline fn Block.accepted_lanes<n, p, e>(self, ratio: Lanes) -> Mask {
+  @busy & lanes.matching(k => ratio.lane[k] <= 1.0)
+}
+
+inline fn Block.is_at_end<n, p, e>(self, k: Lane) -> Bool { @front.time.lane[k] == @end.lane[k] }
 
 // Says whether there's no shorter step to try than the one that ends at `until`.
-inline fn Block.is_shortest<n, p>(self, k: Lane, until: Lanes) -> Bool {
+inline fn Block.is_shortest<n, p, e>(self, k: Lane, until: Lanes) -> Bool {
   time = @front.time.lane[k]
   until.lane[k] <= time + control.min_step(time)
 }
 
 // Records the state at each output time that an accepted step covers.
-inline fn Block.report_outputs<n, p>(
+inline fn Block.report_outputs<n, p, e>(
   edit self,
   accepted: Mask,
   trial: Trial<n>,
@@ -200,7 +243,7 @@ inline fn Block.report_outputs<n, p>(
 }
 
 // Moves each lane whose step is within the tolerance, and leaves the others to try a shorter one.
-inline fn Block.advance<n, p>(edit self, trial: Trial<n>, ratio: Lanes) {
+inline fn Block.advance<n, p, e>(edit self, trial: Trial<n>, ratio: Lanes) {
   @step = Lanes.by(
     k => control.next_step(
       trial.to.time.lane[k] - @front.time.lane[k],
@@ -227,7 +270,7 @@ inline fn if_accepted(ratio: Lanes, then: Lanes, otherwise: Lanes) -> Lanes {
   Lanes.by(k => if ratio.lane[k] <= 1.0 { then.lane[k] } else { otherwise.lane[k] })
 }
 
-inline fn Block.retire<n, p>(edit self, k: Lane, ending: Ending, edit runs: [Run<n>]) {
+inline fn Block.retire<n, p, e>(edit self, k: Lane, ending: Ending, edit runs: [Run<n>]) {
   edit run = runs[@index[k]]
   run.last = Point { time: @front.time.lane[k], state: column(@front.state, k) }
   run.ending = ending

@@ -89,8 +89,20 @@ pub fn solve<n, p>(
   rates: pure fn(Lanes, [Lanes; n], [Lanes; p]) -> [Lanes; n] uses nothing,
   options: Options<n> = Options {},
 ) -> List<Run<n>> fails Problem {
+  solve_with_events(starts, rates, [], (t, _, _) => [t; 0], options)
+}
+
+// Like `solve`, but also watches `conditions(time, state, parameters)`, which returns a level for
+// each trigger. An event is a level reaching zero in its trigger's direction.
+pub fn solve_with_events<n, p, e>(
+  starts: [Start<n, p>],
+  rates: pure fn(Lanes, [Lanes; n], [Lanes; p]) -> [Lanes; n] uses nothing,
+  triggers: [Trigger; e],
+  conditions: pure fn(Lanes, [Lanes; n], [Lanes; p]) -> [Lanes; e] uses nothing,
+  options: Options<n> = Options {},
+) -> List<Run<n>> fails Problem {
   check_call(starts, options)
-  block.run_all(starts, options, rates)
+  block.run_all(starts, options, triggers, rates, conditions)
 }
 
 // A bad state or parameter isn't refused here. It stalls its own copy, and spares the others.

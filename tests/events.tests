@@ -1,0 +1,100 @@
+import ensemble { Lanes, Options, Run, Start, Trigger, solve, solve_with_events }
+import math { pi }
+
+// The state is a height and a speed, under a gravity of 2. The parameter is the height to watch.
+fn fall(_t: Lanes, y: [Lanes; 2], _p: [Lanes; 1]) -> [Lanes; 2] { [y[1], Lanes.of(-2.0)] }
+fn spring(_t: Lanes, y: [Lanes; 2], _p: [Lanes; 1]) -> [Lanes; 2] { [y[1], -y[0]] }
+fn height(_t: Lanes, y: [Lanes; 2], p: [Lanes; 1]) -> [Lanes; 1] { [y[0] - p[0]] }
+
+fn throw(state: [F64; 2], trigger: Trigger, watched: F64 = 0.0) -> Run<2> {
+  starts = [Start { state, parameters: [watched], outputs: [100.0] }]
+  solve_with_events(starts, fall, [trigger], height)[0]
+}
+
+test "each ball stops at its own floor, and nothing later is reported" {
+  outputs = List.filled_by(100, i => 0.1 * F64(i) + 0.013)
+  var starts = List<Start<2, 1>>()
+  for i in 0..50 {
+    starts.push(Start { state: [1.0, 0.0], parameters: [-F64(i)], outputs })
+  }
+
+  for i, run in solve_with_events(starts, fall, [:stop(:falling)], height) {
+    landing = F64(i + 1).sqrt()
+    expect run.ending == :stopped(0) and run.last.time.is_near(landing, 1e-12)
+    expect 0.0 <= run.last.state[0] + F64(i) < 1e-12
+    expect run.events.map(event => (event.time, event.state)) == [(run.last.time, run.last.state)]
+    expect run.samples.map(sample => sample.time) == outputs.filter(time => time <= landing)
+  }
+}
+
+test "recorded events come in order, by direction, and don't change the run" {
+  starts = [Start { state: [1.0, 0.0], parameters: [0.0], outputs: [5.0, 40.0 * pi] }]
+  triggers: [Trigger; 3] = [:record(:falling), :record(:rising), :record(:either)]
+  run = solve_with_events(starts, spring, triggers, (_, y, _) => [y[0]; 3])[0]
+  expect Run { ..run, events: [] } == solve(starts, spring)[0]
+
+  expect run.events.size == 80
+  for i, event in run.events {
+    expect event.condition == if i % 2 == 1 { 2 } else { i / 2 % 2 }
+    expect event.time.is_near(pi * (F64(i / 2) + 0.5), 1e-4)
+  }
+}
+
+test "of several events in one step, those after the first stop are dropped" {
+  starts = [Start { state: [0.0, 0.0], parameters: [0.0], outputs: [5.0, 5.001, 5.002, 9.0] }]
+  triggers: [Trigger; 4] = [:stop(:rising), :record(:rising), :stop(:rising), :record(:rising)]
+  run = solve_with_events(starts, fall, triggers, (t, _, _) => [
+    t - 5.003,
+    t - 5.002,
+    t - 5.001,
+    t - 5.0,
+  ])[0]
+  expect run.ending == :stopped(2) and run.last.time == 5.001
+  expect run.events.map(event => (event.condition, event.time)) == [(3, 5.0), (2, 5.001)]
+  expect run.samples.map(sample => sample.time) == [5.0, 5.001]
+}
+
+test "a stop at the last output time is still a stop" {
+  starts = [Start { state: [0.0, 0.0], parameters: [3.0], outputs: [3.0] }]
+  run = solve_with_events(starts, fall, [:stop(:either)], (t, _, p) => [t - p[0]])[0]
+  expect run.ending == :stopped(0) and run.samples == [run.last]
+}
+
+test "a ball thrown up from the floor stops when it comes back" {
+  run = throw([0.0, 3.0], each(Trigger.stop(:falling), Trigger.stop(:either)))
+  expect run.ending == :stopped(0) and run.last.time.is_near(3.0, 1e-12)
+}
+
+test "a ball dropped at the floor doesn't fall through it" {
+  run = throw([0.0, each(0.0, -3.0)], :stop(:falling))
+  expect run.ending == :stopped(0) and run.last.time < 1e-15 and run.samples.is_empty()
+}
+
+test "a copy can rest at zero before it leaves" {
+  starts = [Start { state: [0.0, 0.0], parameters: [2.0], outputs: [9.0] }]
+  run = solve_with_events(starts, fall, [:stop(:rising)], (t, _, p) => [
+    (t - p[0]).max(Lanes.of(0.0)),
+  ])[0]
+  expect run.ending == :stopped(0) and run.last.time == 2.0
+}
+
+test "an infinite threshold is never reached" {
+  run = throw([0.0, 3.0], :stop(:either), each(F64.infinity(), -F64.infinity()))
+  expect run.ending == :finished and run.events.is_empty()
+}
+
+test "a condition that becomes NaN stalls its copy, unless the copy stops first" {
+  starts =
+    [0.5, -1.0, F64.nan()].map(p => Start { state: [1.0, 0.0], parameters: [p], outputs: [9.0] })
+  runs = solve_with_events(starts, fall, [:stop(:falling)], (_, y, p) => [y[0].sqrt() - p[0]])
+  expect runs[0].ending == :stopped(0) and runs[0].last.state[0].is_near(0.25, 1e-12)
+  expect runs[1].ending == :stalled(:not_finite) and runs[1].last.time.is_near(1.0, 1e-12)
+  expect runs[2].ending == :stalled(:not_finite) and runs[2].accepted + runs[2].rejected == 0
+}
+
+test "a stop in the last allowed try isn't a stall" {
+  whole = throw([1.0, 0.0], :stop(:falling))
+  starts = [Start { state: [1.0, 0.0], parameters: [0.0], outputs: [100.0] }]
+  options = Options<2> { max_tries: whole.accepted + whole.rejected }
+  expect solve_with_events(starts, fall, [:stop(:falling)], height, options) == [whole]
+}
