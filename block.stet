@@ -70,6 +70,7 @@ internal simd fn run_all<n, p, e>(
         block.accepted_lanes(ratio),
         triggers,
         edit readings,
+        time => conditions(time, curve.at(time), block.parameters),
         crossing => {
           searches.add(crossing, block.index[crossing.lane], curve, block.parameters)
           if searches.is_full() { searches.finish(edit runs, conditions) }

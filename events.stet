@@ -8,6 +8,7 @@ import ./control { smaller }
 import ./ensemble { Direction, Event, Run, Trigger }
 import ./lanes { Lane, Lanes, Mask, column, set_column, width }
 import ./method { Curve }
+import ./quartic
 import ./roots { Bracket }
 
 // The conditions' levels at a step's start, its three quarter points and its end.
@@ -42,22 +43,49 @@ internal inline fn Checks.with_nans_rejected<e>(self, ratio: Lanes) -> Lanes {
   worst
 }
 
+// Returns the quartic through condition `c`'s levels. The curve is a quartic too, so this is exact
+// for a condition that's linear in the time and the state, and close for any smooth one.
+inline fn Checks.fit<e>(self, c: Int) -> [Lanes; 5] {
+  quartic.through([@levels[0][c], @levels[1][c], @levels[2][c], @levels[3][c], @levels[4][c]])
+}
+
 // Returns the lanes in which condition `c` may have been zero during the step.
-inline fn Checks.suspects<e>(self, c: Int) -> Mask {
+inline fn Checks.suspects<e>(self, c: Int, fit: [Lanes; 5]) -> Mask {
   side = @levels[0][c].if_positive(Lanes.of(1.0), Lanes.of(-1.0))
   var least = side * @levels[0][c]
   for j in 1..5 { least = (side * @levels[j][c]).map_with(least, smaller) }
+  for j in 1..4 { least = (side * fit[j]).map_with(least, smaller) }
   lanes.matching(k => least.lane[k] <= 0.0)
 }
 
 // One copy's condition at one time.
 internal data Reading { time: F64, level: F64 }
 
-inline fn Checks.readings<e>(self, c: Int, k: Lane, edit readings: List<Reading>) {
+// Lists condition `c`'s readings in lane `k`, in order. A level can cross zero and come back
+// between two checks, as when a ball just clears a ceiling, so it's also read where it turns.
+inline fn Checks.list_readings<e>(
+  self,
+  c: Int,
+  k: Lane,
+  fit: [F64; 5],
+  edit readings: List<Reading>,
+  levels_at: fn(Lanes) -> [Lanes; e],
+) {
   readings.clear()
   for j in 0..5 {
     readings.push(Reading { time: @times[j].lane[k], level: @levels[j][c].lane[k] })
   }
+
+  if not quartic.may_have_several_roots(fit) { return }
+
+  (start, end) = (@times[0].lane[k], @times[4].lane[k])
+  for fraction in quartic.turning_points(fit) {
+    time = smaller(start + (end - start) * fraction, end)
+    level = levels_at(Lanes.of(time))[c].lane[k]
+    if not level.is_nan() { readings.push(Reading { time, level }) }
+  }
+
+  readings.sort_by(reading => reading.time)
 }
 
 // Two neighboring readings that have an event between them.
@@ -84,14 +112,16 @@ internal inline fn Watch.scan<e>(
   accepted: Mask,
   triggers: [Trigger; e],
   edit readings: List<Reading>,
+  levels_at: fn(Lanes) -> [Lanes; e],
   found: fn(Crossing),
 ) -> Mask {
   var stopped: Mask = 0
   for c in 0..e {
-    var suspects = accepted & checks.suspects(c)
+    fit = checks.fit(c)
+    var suspects = accepted & checks.suspects(c, fit)
     while suspects != 0 {
       k = lanes.take_first(edit suspects)
-      checks.readings(c, k, edit readings)
+      checks.list_readings(c, k, column(fit, k), edit readings, levels_at)
       for j in 1..readings.size {
         (before, after) = (readings[j - 1], readings[j])
         if is_event(triggers[c], before.level, after.level, lanes.has(@fresh[c], k)) {

@@ -98,3 +98,28 @@ test "a stop in the last allowed try isn't a stall" {
   options = Options<2> { max_tries: whole.accepted + whole.rejected }
   expect solve_with_events(starts, fall, [:stop(:falling)], height, options) == [whole]
 }
+
+test "a ball that only just reaches the ceiling is stopped there" (speed: u8, digits: u8) {
+  v = 1.0 + F64(speed) / 8.0
+  apex = v * v / 4.0
+  margin = apex * 0.1.powi(1 + digits % 11)
+
+  run = throw([0.0, v], :stop(:rising), apex - margin)
+  expect run.ending == :stopped(0) and run.last.time.is_near(v / 2.0 - margin.sqrt(), 1e-7 * v)
+  expect run.last.state[0] <= apex - margin
+  expect throw([0.0, v], :record(:either), apex - margin).events.size == 2
+  expect throw([0.0, v], :stop(:either), apex + margin).ending == :finished
+}
+
+test "a flight past a round obstacle stops only if it touches" {
+  offsets = List.filled_by(101, i => 0.9 + 0.002 * F64(i) + 1e-6)
+  starts =
+    offsets.map(offset => Start { state: [-30.0, offset], parameters: [0.0], outputs: [60.0] })
+  runs = solve_with_events(
+    starts,
+    (_, _, _) => [Lanes.of(1.0), Lanes.of(0.0)],
+    [:stop(:falling)],
+    (_, y, _) => [y[0] * y[0] + y[1] * y[1] - 1.0],
+  )
+  for i, run in runs { expect (run.ending == :stopped(0)) == (offsets[i] < 1.0) }
+}
