@@ -1,6 +1,6 @@
 // Compares whole runs with plain ones: the step counts, the endings, and every bit of every state.
 
-import ensemble { Lanes, Options, Run, Start, solve }
+import ensemble { Lanes, Options, Run, Start, Trigger, solve, solve_with_events }
 import random
 import ./plain
 
@@ -77,5 +77,61 @@ test "a copy that blows up changes no other, whichever lane it's in" {
   starts[bad].parameters = [each(-5.0, -1e300, 1e9, F64.nan(), F64.infinity())]
   for i, run in solve(starts, rates, options) {
     expect if i == bad { run.ending is :stalled(_) } else { shown(run) == shown(before[i]) }
+  }
+}
+
+const triggers: [Trigger; 3] = [:record(:either), :stop(:falling), :record(:rising)]
+
+fn conditions(t: Lanes, y: [Lanes; 2], p: [Lanes; 1]) -> [Lanes; 3] {
+  [y[1], y[0] + 0.5 * p[0] + 1.0, y[0] * y[1] - (5.0 * t).cos()]
+}
+
+fn plain_conditions(t: F64, y: [F64; 2], p: [F64; 1]) -> [F64; 3] {
+  [y[1], y[0] + 0.5 * p[0] + 1.0, y[0] * y[1] - (5.0 * t).cos()]
+}
+
+test "runs with events take the plain runs' steps, and find the same events" {
+  var rng = random.new(2)
+  outputs = List.filled_by(30, i => 0.25 * F64(i))
+  starts = List.filled_by(60, _ => Start {
+    state: [2.0 * rng.float(), rng.float()],
+    parameters: [4.0 * rng.float()],
+    outputs,
+  })
+
+  runs = solve_with_events(starts, rates, triggers, conditions)
+  expect 10 < runs.count(run => run.ending == :stopped(1)) < 50
+
+  for i, run in runs {
+    expected =
+      plain.solve_with_events(starts[i], plain_rates, triggers, plain_conditions, Options<2> {})
+    expect Run { ..run, events: expected.events, last: expected.last } == expected
+    expect run.last.time.is_near(expected.last.time, 1e-12)
+    expect run.events.size == expected.events.size
+    for j, event in run.events {
+      expect event.condition == expected.events[j].condition
+      expect event.time.is_near(expected.events[j].time, 1e-12)
+      expect event.state[1].is_near(expected.events[j].state[1], 1e-10)
+    }
+  }
+}
+
+test "with events too, a copy's run is the same alone as among any others" (drawn: List<Drawn>) {
+  outputs = [0.1, 1.0, 4.0]
+  var starts = List<Start<2, 1>>()
+  for i in 0..18 {
+    starts.push(Start { state: [0.1 * F64(i) - 1.0, -1.0], parameters: [0.2], outputs })
+  }
+
+  for Drawn { state, damping, gaps, .. } in drawn.first_items(20) {
+    starts.insert(gaps[0] % 18, Start { state, parameters: [damping], outputs })
+  }
+
+  options = Options<2> { relative: 1e-3, max_tries: 12 }
+  for i, run in solve_with_events(starts, rates, triggers, conditions, options) {
+    expect shown(run)
+      == shown(solve_with_events([starts[i]], rates, triggers, conditions, options)[0])
+    expect run.samples.map(sample => sample.time) == outputs.filter(time => time <= run.last.time)
+    expect run.events.all(event => event.time <= run.last.time)
   }
 }

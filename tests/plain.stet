@@ -1,7 +1,8 @@
-// A plain run of one copy, with ordinary floats. The package has to match it to the last bit.
+// A plain run of one copy, with ordinary floats. The package has to match it to the last bit,
+// apart from an event's place, which this finds another way.
 // It shares only the package's types, so that one slip can't change both.
 
-import ensemble { Ending, Options, Point, Run, Start }
+import ensemble { Ending, Event, Options, Point, Run, Start, Trigger }
 
 const nodes = [0.0, 0.2, 0.3, 0.8, 8.0 / 9.0, 1.0, 1.0]
 
@@ -37,10 +38,20 @@ const dense_row = [
 
 type Step<n> { from: Point<n>, to: Point<n>, slopes: [[F64; n]; 7] }
 
-// It's `simd` only so that `mul_add` is one instruction, which keeps the benchmark fair.
-pub simd fn solve<n, p>(
+pub fn solve<n, p>(
   start: Start<n, p>,
   rates: fn(F64, [F64; n], [F64; p]) -> [F64; n],
+  options: Options<n>,
+) -> Run<n> {
+  solve_with_events(start, rates, [], (t, _, _) => [t; 0], options)
+}
+
+// It's `simd` only so that `mul_add` is one instruction, which keeps the benchmark fair.
+pub simd fn solve_with_events<n, p, e>(
+  start: Start<n, p>,
+  rates: fn(F64, [F64; n], [F64; p]) -> [F64; n],
+  triggers: [Trigger; e],
+  conditions: fn(F64, [F64; n], [F64; p]) -> [F64; e],
   options: Options<n>,
 ) -> Run<n> {
   here = Point { time: start.time, state: start.state }
@@ -67,11 +78,23 @@ pub simd fn solve<n, p>(
 
     if is_within {
       run.accepted += 1
-      while start.outputs.get(run.samples.size) is some(output) and output <= until {
+      (run.last, slope) = (step.to, step.slopes[6])
+      if e > 0 {
+        for event in step.events(triggers, at => conditions(at.time, at.state, start.parameters)) {
+          if event.time > run.last.time { break }
+          run.events.push(event)
+          if triggers[event.condition] is :stop(_) and run.ending == :finished {
+            run.last = Point { time: event.time, state: event.state }
+            run.ending = :stopped(event.condition)
+          }
+        }
+      }
+
+      while start.outputs.get(run.samples.size) is some(output) and output <= run.last.time {
         run.samples.push(step.point_at(output))
       }
 
-      (run.last, slope) = (step.to, step.slopes[6])
+      if run.ending is :stopped(_) { return run }
     } else {
       run.rejected += 1
       if until <= shortest {
@@ -152,6 +175,41 @@ inline fn Step.point_at<n>(self, time: F64) -> Point<n> {
   }
 
   Point { time, state }
+}
+
+// Looks at 64 places in the step, and bisects. It isn't for conditions that start at zero or that
+// become NaN.
+fn Step.events<n, e>(
+  self,
+  triggers: [Trigger; e],
+  levels: fn(Point<n>) -> [F64; e],
+) -> List<Event<n>> {
+  var events = List<Event<n>>()
+  for c, trigger in triggers {
+    direction = match trigger {
+      :stop(way) | :record(way) => way
+    }
+
+    for look in 0..64 {
+      var low = @time_at(look), high = @time_at(look + 1)
+      side = levels(@point_at(low))[c].sign()
+      is_watched = (side > 0.0 and direction != :rising) or (side < 0.0 and direction != :falling)
+      if not is_watched or side * levels(@point_at(high))[c] > 0.0 { continue }
+
+      for _ in 0..60 {
+        middle = 0.5 * (low + high)
+        if side * levels(@point_at(middle))[c] > 0.0 { low = middle } else { high = middle }
+      }
+
+      events.push(Event { condition: c, time: high, state: @point_at(high).state })
+    }
+  }
+
+  events.sorted_by(event => event.time)
+}
+
+fn Step.time_at<n>(self, look: Int) -> F64 {
+  if look == 64 { @to.time } else { @from.time + (@to.time - @from.time) * F64(look) / 64.0 }
 }
 
 fn first_step<n>(
