@@ -1,4 +1,5 @@
-// Times 20,000 copies of the Lorenz system against plain runs, and checks that they agree.
+// Times 20,000 copies of the Lorenz system against plain runs, and checks that they agree. It also
+// times two loads with events, and checks them against what's known of their answers.
 
 import ensemble { Lanes, Options, Run, Start }
 import /tests/plain
@@ -50,8 +51,56 @@ fn does_lorenz_agree(output_count: Size) -> Bool {
   fast == slow
 }
 
+// Each copy crosses a plane about 13 times.
+fn are_crossings_on_plane() -> Bool {
+  outputs = [10.0]
+  var starts = List<Start<3, 1>>()
+  for i in 0..copies {
+    starts.push(Start { state: [1.0, 1.0, 1.0 + F64(i) * 1e-3], parameters: [28.0], outputs })
+  }
+
+  runs = timed(
+    "Lorenz, recording crossings",
+    () => ensemble.solve_with_events(starts, lorenz, [:record(:rising)], (_, y, _) => [
+      y[2] - 27.0,
+    ]),
+  )
+  runs.all(
+    run => not run.events.is_empty()
+      and run.events.all(event => event.state[2].is_near(27.0, 1e-11))
+  )
+}
+
+// These runs take a few steps each, so most of the time goes on starting and stopping them.
+fn do_balls_land() -> Bool {
+  outputs = [1000.0]
+  var starts = List<Start<2, 0>>()
+  for i in 0..copies { starts.push(Start { state: [F64(i + 1), 0.0], outputs }) }
+
+  runs = timed(
+    "Falling balls, stopping",
+    () => ensemble.solve_with_events(
+      starts,
+      (_, y, _) => [y[1], Lanes.of(-2.0)],
+      [:stop(:falling)],
+      (_, y, _) => [y[0]],
+    ),
+  )
+  for i, run in runs {
+    if not run.last.time.is_near(F64(i + 1).sqrt(), 1e-10) { return false }
+  }
+
+  true
+}
+
 fn main() -> u8 {
-  if does_lorenz_agree(1) and does_lorenz_agree(100) { return 0 }
-  Log.line("the runs differ from the plain ones")
+  if does_lorenz_agree(1)
+      and does_lorenz_agree(100)
+      and are_crossings_on_plane()
+      and do_balls_land() {
+    return 0
+  }
+
+  Log.line("the last runs were wrong")
   1
 }
