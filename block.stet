@@ -143,8 +143,8 @@ inline fn Block.prepare<n, p, e>(
 ) {
   first = runs.size
   count = min(width, starts.size - first)
-  for k in 0..width {
-    start = starts[first + min(k, count - 1)]  // Spare lanes repeat the last copy.
+  for k in 0..count {
+    start = starts[first + k]
     @index[k] = first + k
     @front.time.lane[k] = start.time
     @end.lane[k] = start.outputs.last() else start.time

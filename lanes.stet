@@ -57,10 +57,12 @@ pub inline fn Lanes.min(self, other: Lanes) -> Lanes { @map_with(other, (a, b) =
 pub inline fn Lanes.max(self, other: Lanes) -> Lanes { @map_with(other, (a, b) => max(a, b)) }
 pub inline fn Lanes.abs(self) -> Lanes { @map(x => x.abs()) }
 pub inline fn Lanes.sqrt(self) -> Lanes { @map(x => x.sqrt()) }
-pub inline fn Lanes.exp(self) -> Lanes { @map(x => x.exp()) }
-pub inline fn Lanes.ln(self) -> Lanes { @map(x => x.ln()) }
-pub inline fn Lanes.sin(self) -> Lanes { @map(x => x.sin()) }
-pub inline fn Lanes.cos(self) -> Lanes { @map(x => x.cos()) }
+
+// These are long. One copy of each runs about twice as fast as a copy in every stage.
+pub simd fn Lanes.exp(self) -> Lanes { @map(x => x.exp()) }
+pub simd fn Lanes.ln(self) -> Lanes { @map(x => x.ln()) }
+pub simd fn Lanes.sin(self) -> Lanes { @map(x => x.sin()) }
+pub simd fn Lanes.cos(self) -> Lanes { @map(x => x.cos()) }
 
 // Returns one copy's numbers.
 internal inline fn column<n>(rows: [Lanes; n], k: Lane) -> [F64; n] {

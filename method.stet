@@ -57,30 +57,38 @@ internal inline fn try_step<n>(
 ) -> Trial<n> {
   (t, y, k1) = (from.time, from.state, from.rate)
   h = until - t
-  k2 = rates(t + h * 0.2, moved(y, h, blend(weights_2, [k1])))
-  k3 = rates(t + h * 0.3, moved(y, h, blend(weights_3, [k1, k2])))
-  k4 = rates(t + h * 0.8, moved(y, h, blend(weights_4, [k1, k2, k3])))
-  k5 = rates(t + h * (8.0 / 9.0), moved(y, h, blend(weights_5, [k1, k2, k3, k4])))
-  k6 = rates(until, moved(y, h, blend(weights_6, [k1, k2, k3, k4, k5])))
-  state = moved(y, h, blend(result_weights, [k1, k3, k4, k5, k6]))
+  k2 = rates(t + h * 0.2, rows<n>(i => h.mul_add(blend(weights_2, [k1[i]]), y[i])))
+  k3 = rates(t + h * 0.3, rows<n>(i => h.mul_add(blend(weights_3, [k1[i], k2[i]]), y[i])))
+  k4 = rates(t + h * 0.8, rows<n>(i => h.mul_add(blend(weights_4, [k1[i], k2[i], k3[i]]), y[i])))
+  k5 = rates(
+    t + h * (8.0 / 9.0),
+    rows<n>(i => h.mul_add(blend(weights_5, [k1[i], k2[i], k3[i], k4[i]]), y[i])),
+  )
+  k6 = rates(
+    until,
+    rows<n>(i => h.mul_add(blend(weights_6, [k1[i], k2[i], k3[i], k4[i], k5[i]]), y[i])),
+  )
+  state = rows<n>(i => h.mul_add(blend(result_weights, [k1[i], k3[i], k4[i], k5[i], k6[i]]), y[i]))
   k7 = rates(until, state)
 
   Trial {
     from,
     to: Front { time: until, state, rate: k7 },
-    error: scaled(h, blend(error_weights, [k1, k3, k4, k5, k6, k7])),
-    bend: scaled(h, blend(bend_weights, [k1, k3, k4, k5, k6, k7])),
+    error: rows<n>(i => h * blend(error_weights, [k1[i], k3[i], k4[i], k5[i], k6[i], k7[i]])),
+    bend: rows<n>(i => h * blend(bend_weights, [k1[i], k3[i], k4[i], k5[i], k6[i], k7[i]])),
   }
 }
 
-inline fn blend<n, m>(weights: [F64; m], stages: [[Lanes; n]; m]) -> [Lanes; n] {
-  var sum = [Lanes.of(0.0); n]
-  for i in 0..n {
-    sum[i] = stages[0][i] * weights[0]
-    for j in 1..m { sum[i] = stages[j][i].mul_add(Lanes.of(weights[j]), sum[i]) }
-  }
-
+inline fn blend<m>(weights: [F64; m], stages: [Lanes; m]) -> Lanes {
+  var sum = stages[0] * weights[0]
+  for j in 1..m { sum = stages[j].mul_add(Lanes.of(weights[j]), sum) }
   sum
+}
+
+inline fn rows<n>(row: fn(Int) -> Lanes) -> [Lanes; n] {
+  var all = [Lanes.of(0.0); n]
+  for i in 0..n { all[i] = row(i) }
+  all
 }
 
 // Returns where a state gets to in the time `h`, at a constant rate.
@@ -88,12 +96,6 @@ internal inline fn moved<n>(state: [Lanes; n], h: Lanes, rate: [Lanes; n]) -> [L
   var next = state
   for i in 0..n { next[i] = h.mul_add(rate[i], state[i]) }
   next
-}
-
-inline fn scaled<n>(h: Lanes, rate: [Lanes; n]) -> [Lanes; n] {
-  var change = rate
-  for i in 0..n { change[i] = h * rate[i] }
-  change
 }
 
 // The states within a step, as a polynomial of degree four in time.
