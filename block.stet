@@ -245,6 +245,14 @@ inline fn Block.report_outputs<n, p, e>(
 
 // Moves each lane whose step is within the tolerance, and leaves the others to try a shorter one.
 inline fn Block.advance<n, p, e>(edit self, trial: Trial<n>, ratio: Lanes) {
+  claim every k in 0..width {
+    if ratio.lane[k] <= 1.0 {
+      @accepted[k] == (old self).accepted[k] + 1 and is_same_place(@front, trial.to, k)
+    } else {
+      @accepted[k] == (old self).accepted[k] and is_same_place(@front, (old self).front, k)
+    }
+  }
+
   @step = Lanes.by(
     k => control.next_step(
       trial.to.time.lane[k] - @front.time.lane[k],
@@ -256,10 +264,8 @@ inline fn Block.advance<n, p, e>(edit self, trial: Trial<n>, ratio: Lanes) {
   // A step that has just been cut down would likely be rejected again if it grew at once.
   @growth_limit = if_accepted(ratio, Lanes.of(control.max_growth), Lanes.of(1.0))
   @front.time = if_accepted(ratio, trial.to.time, @front.time)
-  for i in 0..n {
-    @front.state[i] = if_accepted(ratio, trial.to.state[i], @front.state[i])
-    @front.rate[i] = if_accepted(ratio, trial.to.rate[i], @front.rate[i])
-  }
+  @front.state = rows_if_accepted(ratio, trial.to.state, @front.state)
+  @front.rate = rows_if_accepted(ratio, trial.to.rate, @front.rate)
 
   for k in 0..width {
     @accepted[k] += Int(ratio.lane[k] <= 1.0)
@@ -267,8 +273,34 @@ inline fn Block.advance<n, p, e>(edit self, trial: Trial<n>, ratio: Lanes) {
   }
 }
 
+spec fn is_same_place<n>(a: Front<n>, b: Front<n>, k: Int) -> Bool {
+  identical(a.time.lane[k], b.time.lane[k])
+    and every i in 0..n { identical(a.state[i].lane[k], b.state[i].lane[k]) }
+}
+
 inline fn if_accepted(ratio: Lanes, then: Lanes, otherwise: Lanes) -> Lanes {
+  claim is_chosen(result, ratio, then, otherwise)
+
   Lanes.by(k => if ratio.lane[k] <= 1.0 { then.lane[k] } else { otherwise.lane[k] })
+}
+
+inline fn rows_if_accepted<n>(ratio: Lanes, then: [Lanes; n], otherwise: [Lanes; n]) -> [Lanes; n] {
+  claim every i in 0..n { is_chosen(result[i], ratio, then[i], otherwise[i]) }
+
+  var rows = otherwise
+  for i in 0..n {
+    invariant every j in 0..i { is_chosen(rows[j], ratio, then[j], otherwise[j]) }
+
+    rows[i] = if_accepted(ratio, then[i], otherwise[i])
+  }
+
+  rows
+}
+
+spec fn is_chosen(row: Lanes, ratio: Lanes, then: Lanes, otherwise: Lanes) -> Bool {
+  every k in 0..width {
+    identical(row.lane[k], if ratio.lane[k] <= 1.0 { then.lane[k] } else { otherwise.lane[k] })
+  }
 }
 
 inline fn Block.retire<n, p, e>(edit self, k: Lane, ending: Ending, edit runs: [Run<n>]) {

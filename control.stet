@@ -12,18 +12,74 @@ internal const max_growth = 10.0
 // number that isn't finite. A step may be accepted only if this is at most 1. It's the worst
 // component and not a mean, so that no component's error can hide behind the others.
 internal inline fn error_ratio<n>(trial: Trial<n>, options: Options<n>) -> Lanes {
+  claim every k in 0..lanes.width {
+    if result.lane[k] <= 1.0 {
+      every i in 0..n { is_within(trial, options, i, k) }
+    }
+  }
+
   var worst = Lanes.of(0.0)
   for i in 0..n {
-    worst = Lanes.by(k => {
-      (before, after) = (trial.from.state[i].lane[k], trial.to.state[i].lane[k])
-      size = larger(before.abs(), after.abs())
-      ratio = trial.error[i].lane[k].abs() / size.mul_add(options.relative, options.absolute[i])
-      is_finite = after.is_finite() & ratio.is_finite()
-      if is_finite { larger(ratio, worst.lane[k]) } else { F64.infinity() }
-    })
+    invariant every k in 0..lanes.width {
+      if worst.lane[k] <= 1.0 {
+        every j in 0..i { is_within(trial, options, j, k) }
+      }
+    }
+
+    worst = Lanes.by(
+      k => worse_ratio(
+        worst.lane[k],
+        trial.error[i].lane[k],
+        trial.from.state[i].lane[k],
+        trial.to.state[i].lane[k],
+        options.relative,
+        options.absolute[i],
+      )
+    )
   }
 
   worst
+}
+
+inline fn worse_ratio(
+  worst: F64,
+  error: F64,
+  before: F64,
+  after: F64,
+  relative: F64,
+  absolute: F64,
+) -> F64 {
+  claim if result <= 1.0 {
+    worst <= 1.0 and meets(error, before, after, relative, absolute)
+  }
+
+  tolerance = larger(before.abs(), after.abs()).mul_add(relative, absolute)
+  ratio = error.abs() / tolerance
+
+  // The comparison decides, so that nothing rests on how the division rounds.
+  least = if error.abs() <= tolerance { worst } else { larger(1.0 + F64.epsilon(), worst) }
+  if after.is_finite() & ratio.is_finite() { larger(ratio, least) } else { F64.infinity() }
+}
+
+spec fn is_within<n>(trial: Trial<n>, options: Options<n>, i: Int, k: Int) -> Bool {
+  meets(
+    trial.error[i].lane[k],
+    trial.from.state[i].lane[k],
+    trial.to.state[i].lane[k],
+    options.relative,
+    options.absolute[i],
+  )
+}
+
+// `solve` refuses the tolerances that this says nothing about.
+spec fn meets(error: F64, before: F64, after: F64, relative: F64, absolute: F64) -> Bool {
+  size = before.abs().max_ignoring_nan(after.abs())
+  after.is_finite()
+    and if relative >= 0.0 and absolute > 0.0 {
+      error.abs() <= size.mul_add(relative, absolute)
+    } else {
+      true
+    }
 }
 
 // Returns the step to try after one of size `step` had this error ratio.

@@ -89,6 +89,8 @@ pub fn solve<n, p>(
   rates: pure fn(Lanes, [Lanes; n], [Lanes; p]) -> [Lanes; n] uses nothing,
   options: Options<n> = Options {},
 ) -> List<Run<n>> fails Problem {
+  require n > 0
+
   solve_with_events(starts, rates, [], (t, _, _) => [t; 0], options)
 }
 
@@ -101,6 +103,8 @@ pub fn solve_with_events<n, p, e>(
   conditions: pure fn(Lanes, [Lanes; n], [Lanes; p]) -> [Lanes; e] uses nothing,
   options: Options<n> = Options {},
 ) -> List<Run<n>> fails Problem {
+  require n > 0
+
   check_call(starts, options)
   block.run_all(starts, options, triggers, rates, conditions)
 }

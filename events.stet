@@ -32,6 +32,10 @@ internal inline fn check_step<n, e>(
 
 // A NaN has no sign, and could hide an event. So it fails the step, as a NaN in the rates does.
 internal inline fn Checks.with_nans_rejected<e>(self, ratio: Lanes) -> Lanes {
+  claim every k in 0..width {
+    if result.lane[k] <= 1.0 { ratio.lane[k] <= 1.0 }
+  }
+
   var worst = ratio
   for c in 0..e {
     for j in 1..5 {
