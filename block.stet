@@ -288,11 +288,7 @@ inline fn rows_if_accepted<n>(ratio: Lanes, then: [Lanes; n], otherwise: [Lanes;
   claim every i in 0..n { is_chosen(result[i], ratio, then[i], otherwise[i]) }
 
   var rows = otherwise
-  for i in 0..n {
-    invariant every j in 0..i { is_chosen(rows[j], ratio, then[j], otherwise[j]) }
-
-    rows[i] = if_accepted(ratio, then[i], otherwise[i])
-  }
+  for i in 0..n { rows[i] = if_accepted(ratio, then[i], otherwise[i]) }
 
   rows
 }

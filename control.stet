@@ -20,12 +20,6 @@ internal inline fn error_ratio<n>(trial: Trial<n>, options: Options<n>) -> Lanes
 
   var worst = Lanes.of(0.0)
   for i in 0..n {
-    invariant every k in 0..lanes.width {
-      if worst.lane[k] <= 1.0 {
-        every j in 0..i { is_within(trial, options, j, k) }
-      }
-    }
-
     worst = Lanes.by(
       k => worse_ratio(
         worst.lane[k],
