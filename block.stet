@@ -121,7 +121,7 @@ inline fn Block.idle<n, p, e>() -> Block<n, p, e> {
     index: [0; width],
     front: Front { time: zero, state: [zero; n], rate: [zero; n] },
     parameters: [zero; p],
-    watch: Watch { levels: [zero; e], fresh: [0; e] },
+    watch: Watch { levels: [zero; e], leaving: [0; e] },
     end: zero,
     next_output: zero,
     step: zero,

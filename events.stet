@@ -98,13 +98,13 @@ internal data Crossing { lane: Lane, condition: Int, before: Reading, after: Rea
 // What a block remembers of its conditions from one step to the next.
 internal data Watch<e> {
   levels: [Lanes; e],
-  fresh: [Mask; e],  // The lanes in which each has been zero ever since the copy started.
+  leaving: [Mask; e],  // The lanes in which each started at zero, and isn't yet clear of it.
 }
 
 internal inline fn Watch.begin<e>(edit self, k: Lane, levels: [F64; e]) {
   set_column(edit @levels, k, levels)
   for c in 0..e {
-    @fresh[c] = (@fresh[c] & ~lanes.only(k)) | (u64(levels[c] == 0.0) << k)
+    @leaving[c] = (@leaving[c] & ~lanes.only(k)) | (u64(levels[c] == 0.0) << k)
   }
 }
 
@@ -122,18 +122,22 @@ internal inline fn Watch.scan<e>(
   var stopped: Mask = 0
   for c in 0..e {
     fit = checks.fit(c)
-    var suspects = accepted & checks.suspects(c, fit)
+    var suspects = accepted & (checks.suspects(c, fit) | @leaving[c])
     while suspects != 0 {
       k = lanes.take_first(edit suspects)
       checks.list_readings(c, k, column(fit, k), edit readings, levels_at)
+      last = readings.size - 1
+      is_lifting = lanes.has(@leaving[c], k) and is_steep(readings[0].level, readings[last].level)
+      if is_lifting { readings.remove_range(1, last) }
+
       for j in 1..readings.size {
         (before, after) = (readings[j - 1], readings[j])
-        if is_event(triggers[c], before.level, after.level, lanes.has(@fresh[c], k)) {
+        if before.level != 0.0 and not is_lifting { @leaving[c] &= ~lanes.only(k) }
+        is_fresh = before.level == 0.0 and lanes.has(@leaving[c], k)
+        if is_event(triggers[c], before.level, after.level, is_fresh) {
           found(Crossing { lane: k, condition: c, before, after })
           if triggers[c] is :stop(_) { stopped |= lanes.only(k) }
         }
-
-        if after.level != 0.0 { @fresh[c] &= ~lanes.only(k) }
       }
     }
 
@@ -145,6 +149,12 @@ internal inline fn Watch.scan<e>(
   }
 
   stopped
+}
+
+// A level that leaves zero like a high power of time grows so steeply that the curve can't follow
+// it, and dips back across zero. Until that's over, only the ends of its steps are believed.
+inline fn is_steep(start: F64, end: F64) -> Bool {
+  if start == 0.0 { end != 0.0 } else { end / start > 100.0 }
 }
 
 // Says whether there's an event between two levels. `is_fresh` means that the condition has been

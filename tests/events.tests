@@ -123,3 +123,33 @@ test "a flight past a round obstacle stops only if it touches" {
   )
   for i, run in runs { expect (run.ending == :stopped(0)) == (offsets[i] < 1.0) }
 }
+
+test "a copy that lifts off very gently isn't taken to have landed" {
+  starts = List.filled_by(40, i => Start {
+    state: [0.0],
+    parameters: [F64(1 + i % 8), F64(1 + i)],
+    outputs: [1.0],
+  })
+
+  trigger = each(Trigger.stop(:falling), Trigger.stop(:either))
+  runs = solve_with_events(
+    starts,
+    (t, _, p) => [p[1] * t.map_with(p[0], (x, power) => x.pow(power))],
+    [trigger],
+    (_, y, _) => y,
+  )
+  for run in runs { expect run.ending == :finished }
+}
+
+test "a hop that's over within the first step still lands" {
+  run = throw([0.0, 1e-15], :stop(:falling))
+  expect run.accepted == 1 and run.ending == :stopped(0) and run.last.time.is_near(1e-15, 1e-18)
+}
+
+test "a level that rests at zero is seen to leave, even if it's back by the step's end" {
+  starts = [Start { state: [0.0, 0.0], parameters: [0.0], outputs: [9.0] }]
+  run = solve_with_events(starts, fall, [:stop(:rising)], (t, _, _) => [
+    (2.0 - (t - 5.0).abs()).max(Lanes.of(0.0)),
+  ])[0]
+  expect run.ending == :stopped(0) and run.last.time.is_near(3.0, 1e-14)
+}
