@@ -1,0 +1,11 @@
+#!/bin/sh
+# The other tests run vector code a lane at a time. This checks the real instructions, at both
+# widths, on 20,000 copies. The benchmark fails if any run is wrong.
+set -e
+folder=$(mktemp -d)
+trap 'rm -rf "$folder"' EXIT
+
+stet build bench/main.stet -o "$folder/widest"
+"$folder/widest"
+stet build bench/main.stet --no-avx512 -o "$folder/avx2"
+"$folder/avx2"
