@@ -14,3 +14,19 @@
 4. Nothing is reported past a stopping event.
 5. Every copy comes back, in the order that I gave them, with a state for each time that it
    reached. If it didn't reach them all, it says why.
+
+## Other rules that a user would notice
+- Only the last output time affects a copy's steps. The others are interpolated, to fourth order.
+- A copy with no outputs, or none after its start, finishes with no steps.
+- A copy whose start has an infinity or a NaN in its state or rates, or a NaN in a condition, stalls
+  with no steps. Outputs at the start time still repeat the state that was given.
+- A step is never shorter than about 16 units in the last place of its time, even if `max_step` is,
+  unless it's the last. A copy stalls when such a step is rejected.
+- A step in which a condition is found to be NaN is rejected. A NaN that's only met while an event
+  is being located counts as past zero. A condition may be infinite.
+- A condition that starts at exactly zero has an event when it leaves zero only if its trigger is
+  `:falling` or `:rising`, and it leaves that way. While it leaves, and for as long as it grows a
+  hundredfold with each step, only the ends of its steps are looked at.
+- Samples and events at exactly the time of a stop are kept. Events at one time are in the order of
+  their triggers, and the first that stops is the one that's named.
+- The step in which a copy stops counts as accepted.
