@@ -19,10 +19,10 @@ internal inline fn locate(bracket: Bracket, level_at: fn(Lanes) -> Lanes) -> Lan
   var low = bracket.low, high = bracket.high, high_level = bracket.high_level
   var low_weight = bracket.low_level, high_weight = bracket.high_level
   var last_side = Lanes.of(0.0)  // This is 1 if the last probe moved `low`, and -1 if `high`.
-  var reach = Lanes.of(1.0), round = 0
+  var reach = Lanes.of(1.0), room = Lanes.of(F64.infinity()), round = 0
 
   // Floats are so dense near time 0 that neighbors would take a thousand bisections.
-  resolution = (high - low) * 1e-20
+  resolution = (high - low).map(span => larger(span * 1e-20, 1e-320))
 
   loop {
     is_bisecting = round >= secant_rounds and round % 2 == 0
@@ -43,7 +43,8 @@ internal inline fn locate(bracket: Bracket, level_at: fn(Lanes) -> Lanes) -> Lan
       smaller(larger(chosen, a + after_a), b - before_b)
     })
 
-    room = (probe - low).map_with(high - probe, smaller)
+    // Once a lane has had no room, it stays closed, or its answer would depend on its neighbors.
+    room = (probe - low).map_with(high - probe, smaller).map_with(room, smaller)
     if lanes.matching(k => room.lane[k] > 0.0) == 0 { break }
 
     level = level_at(probe)

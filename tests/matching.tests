@@ -135,3 +135,22 @@ test "with events too, a copy's run is the same alone as among any others" (draw
     expect run.events.all(event => event.time <= run.last.time)
   }
 }
+
+test "an event at a subnormal time doesn't depend on the searches beside it" {
+  extreme = Start {
+    state: [7.743361050431797e-11, -4.441129014154095e301],
+    parameters: [0.0],
+    outputs: [4.0],
+  }
+
+  starts = [extreme] + List.filled_by(18, i => Start {
+    ..extreme,
+    state: [0.1 * F64(i) - 1.0, -1.0],
+    parameters: [0.2],
+  })
+
+  options = Options<2> { relative: 1e-3, max_tries: 12 }
+  alone = solve_with_events([extreme], rates, triggers, conditions, options)[0]
+  expect alone.events[0].time.is_near(1.74355688e-312, 1e-319)
+  expect solve_with_events(starts, rates, triggers, conditions, options)[0] == alone
+}
