@@ -103,8 +103,14 @@ test "runs with events take the plain runs' steps, and find the same events" {
   expect 10 < runs.count(run => run.ending == :stopped(1)) < 50
 
   for i, run in runs {
-    expected =
-      plain.solve_with_events(starts[i], plain_rates, triggers, plain_conditions, Options<2> {})
+    expected = plain.solve_with_events(
+      starts[i],
+      plain_rates,
+      triggers,
+      plain_conditions,
+      Options<2> {},
+      :by_looking,
+    )
     expect Run { ..run, events: expected.events, last: expected.last } == expected
     expect run.last.time.is_near(expected.last.time, 1e-12)
     expect run.events.size == expected.events.size
@@ -114,6 +120,53 @@ test "runs with events take the plain runs' steps, and find the same events" {
       expect event.state[1].is_near(expected.events[j].state[1], 1e-10)
     }
   }
+}
+
+fn expect_plain_events(
+  starts: [Start<2, 1>],
+  chosen: [Trigger; 3],
+  options: Options<2>,
+) -> List<Run<2>> {
+  runs = solve_with_events(starts, rates, chosen, conditions, options)
+  expect runs.size == starts.size
+  for i, run in runs {
+    expect shown(run)
+      == shown(plain.solve_with_events(starts[i], plain_rates, chosen, plain_conditions, options))
+  }
+
+  runs
+}
+
+test "events match plain runs to the last bit, from a start at zero too" {
+  var rng = random.new(3)
+  outputs = List.filled_by(30, i => 0.25 * F64(i))
+  starts = List.filled_by(80, i => Start {
+    state: [2.0 * rng.float(), F64(i % 3 - 1) * rng.float()],
+    parameters: [4.0 * rng.float()],
+    outputs,
+  })
+
+  chosen = each(triggers, [:record(:falling), :record(:rising), :record(:either)])
+  runs = expect_plain_events(starts, chosen, Options<2> { relative: each(1e-1, 1e-5) })
+  expect runs.sum(run => run.events.size) > 300
+}
+
+test "generated copies find the plain runs' events" (
+  drawn: List<Drawn>,
+  chosen: [Trigger; 3],
+  digits: u8,
+) {
+  times =
+    drawn.map(each => List.filled_by(3, j => F64(each.time) + F64(each.gaps[j]) / 64.0).sorted())
+  var starts = List<Start<2, 1>>()
+  for i, Drawn { state, damping, time, .. } in drawn {
+    starts.push(Start { state, parameters: [damping], time: F64(time), outputs: times[i] })
+  }
+
+  _ = expect_plain_events(starts, chosen, Options<2> {
+    relative: 0.1.powi(digits % 8),
+    max_tries: 30,
+  })
 }
 
 test "with events too, a copy's run is the same alone as among any others" (drawn: List<Drawn>) {

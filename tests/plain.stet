@@ -1,8 +1,8 @@
-// A plain run of one copy, with ordinary floats. The package has to match it to the last bit,
-// apart from an event's place, which this finds another way.
+// A plain run of one copy, with ordinary floats. The package has to match it to the last bit.
 // It shares only the package's types, so that one slip can't change both.
 
 import ensemble { Ending, Event, Options, Point, Run, Start, Trigger }
+import ./plain_watch { Reading }
 
 const nodes = [0.0, 0.2, 0.3, 0.8, 8.0 / 9.0, 1.0, 1.0]
 
@@ -38,6 +38,9 @@ const dense_row = [
 
 type Step<n> { from: Point<n>, to: Point<n>, slopes: [[F64; n]; 7] }
 
+// How to find events: by the package's own rules, or in a slow way that owes nothing to them.
+pub type Search = by_rules | by_looking
+
 pub fn solve<n, p>(
   start: Start<n, p>,
   rates: fn(F64, [F64; n], [F64; p]) -> [F64; n],
@@ -53,12 +56,19 @@ pub simd fn solve_with_events<n, p, e>(
   triggers: [Trigger; e],
   conditions: fn(F64, [F64; n], [F64; p]) -> [F64; e],
   options: Options<n>,
+  search: Search = :by_rules,
 ) -> Run<n> {
   here = Point { time: start.time, state: start.state }
   samples = start.outputs.filter(time => time == start.time).map(_ => here)
   var run = Run { samples, events: [], last: here, ending: :finished, accepted: 0, rejected: 0 }
   var slope = rates(start.time, start.state, start.parameters)
-  if not (is_finite(start.state) and is_finite(slope)) { return ended(run, :stalled(:not_finite)) }
+  levels = conditions(start.time, start.state, start.parameters)
+  if has_nan(levels) or not (is_finite(start.state) and is_finite(slope)) {
+    return ended(run, :stalled(:not_finite))
+  }
+
+  var is_leaving = [false; e]
+  for c in 0..e { is_leaving[c] = levels[c] == 0.0 }
 
   end = start.outputs.last() else start.time
   var h = first_step(here, slope, end, options, (t, y) => rates(t, y, start.parameters))
@@ -72,7 +82,8 @@ pub simd fn solve_with_events<n, p, e>(
     shortest = time + max(16.0 * F64.epsilon() * time.abs(), F64.smallest_normal())
     until = min(max(time + min(h, options.max_step), shortest), end)
     step = take_step(run.last, slope, until, (t, y) => rates(t, y, start.parameters))
-    (is_within, ratio) = judge(step, options)
+    meets_nan = e > 0 and step.meets_nan(at => conditions(at.time, at.state, start.parameters))
+    (is_within, ratio) = if meets_nan { (false, F64.infinity()) } else { judge(step, options) }
     h = (until - time) * (0.9 * root(ratio)).clamp(0.2, growth)
     growth = if is_within { 10.0 } else { 1.0 }
 
@@ -80,13 +91,21 @@ pub simd fn solve_with_events<n, p, e>(
       run.accepted += 1
       (run.last, slope) = (step.to, step.slopes[6])
       if e > 0 {
-        for event in step.events(triggers, at => conditions(at.time, at.state, start.parameters)) {
-          if event.time > run.last.time { break }
-          run.events.push(event)
-          if triggers[event.condition] is :stop(_) and run.ending == :finished {
-            run.last = Point { time: event.time, state: event.state }
-            run.ending = :stopped(event.condition)
-          }
+        run.events += match search {
+          :by_rules => step.events_by_rules(
+            triggers,
+            edit is_leaving,
+            at => conditions(at.time, at.state, start.parameters),
+          )
+          :by_looking =>
+            step.events_by_looking(triggers, at => conditions(at.time, at.state, start.parameters))
+        }
+
+        run.events.sort_by(event => (event.time, event.condition))
+        if run.events.first_where(event => triggers[event.condition] is :stop(_)) is some(stop) {
+          run.last = Point { time: stop.time, state: stop.state }
+          run.ending = :stopped(stop.condition)
+          run.events.retain(event => event.time <= run.last.time)
         }
       }
 
@@ -108,6 +127,7 @@ pub simd fn solve_with_events<n, p, e>(
 
 fn ended<n>(take run: Run<n>, ending: Ending) -> Run<n> { Run { ..run, ending } }
 fn is_finite<n>(values: [F64; n]) -> Bool { values.all(x => x.is_finite()) }
+fn has_nan<n>(values: [F64; n]) -> Bool { values.any(x => x.is_nan()) }
 
 // The method's estimate of x^(-1/5).
 fn root(x: F64) -> F64 {
@@ -177,9 +197,39 @@ inline fn Step.point_at<n>(self, time: F64) -> Point<n> {
   Point { time, state }
 }
 
+fn Step.meets_nan<n, e>(self, levels: fn(Point<n>) -> [F64; e]) -> Bool {
+  times = plain_watch.check_times(@from.time, @to.time)
+  times[1..].any(time => has_nan(levels(@point_at(time))))
+}
+
+fn Step.events_by_rules<n, e>(
+  self,
+  triggers: [Trigger; e],
+  edit is_leaving: [Bool; e],
+  levels: fn(Point<n>) -> [F64; e],
+) -> List<Event<n>> {
+  var events = List<Event<n>>()
+  for c, trigger in triggers {
+    var checks = plain_watch.check_times(@from.time, @to.time)
+      .map(time => Reading { time, level: levels(@point_at(time))[c] })
+    checks[0].level = levels(@from)[c]
+    times = plain_watch.event_times(
+      checks,
+      trigger,
+      edit is_leaving[c],
+      time => levels(@point_at(time))[c],
+    )
+    for time in times {
+      events.push(Event { condition: c, time, state: @point_at(time).state })
+    }
+  }
+
+  events
+}
+
 // Looks at 64 places in the step, and bisects. It isn't for conditions that start at zero or that
 // become NaN.
-fn Step.events<n, e>(
+fn Step.events_by_looking<n, e>(
   self,
   triggers: [Trigger; e],
   levels: fn(Point<n>) -> [F64; e],
@@ -205,7 +255,7 @@ fn Step.events<n, e>(
     }
   }
 
-  events.sorted_by(event => event.time)
+  events
 }
 
 fn Step.time_at<n>(self, look: Int) -> F64 {

@@ -1,0 +1,131 @@
+// Finds one copy's events the plain way: a step, a condition and a search at a time, with ordinary
+// floats. The package has to find the same ones, to the last bit.
+
+import ensemble { Trigger }
+
+pub data Reading { time: F64, level: F64 }
+
+// Returns the times of a step's start, its quarter points and its end.
+pub fn check_times(start: F64, end: F64) -> [F64; 5] {
+  h = end - start
+  [start, start + h * 0.25, start + h * 0.5, start + h * 0.75, end]
+}
+
+// Returns the times of a condition's events in one step, given its readings at `check_times`.
+// `is_leaving` says that it started at zero, and isn't yet clear of it.
+pub fn event_times(
+  checks: [Reading],
+  trigger: Trigger,
+  edit is_leaving: Bool,
+  level_at: fn(F64) -> F64,
+) -> List<F64> {
+  [a, b, c, d, e] = checks.map(check => check.level) else panic("a step has five checks")
+  fit: List<F64> = [
+    a,
+    (-13.0 * a + 48.0 * b - 36.0 * c + 16.0 * d - 3.0 * e) * (1.0 / 12.0),
+    (13.0 * (a + e) - 64.0 * (b + d) + 120.0 * c) * (1.0 / 18.0),
+    (-13.0 * e + 48.0 * d - 36.0 * c + 16.0 * b - 3.0 * a) * (1.0 / 12.0),
+    e,
+  ]
+
+  side = if a > 0.0 { 1.0 } else { -1.0 }
+  if not is_leaving and not (fit + [b, c, d]).any(level => side * level <= 0.0) { return [] }
+
+  var readings = copy checks, times = List<F64>()
+  is_lifting = is_leaving and if a == 0.0 { e != 0.0 } else { e / a > 100.0 }
+  if is_lifting {
+    readings = [checks[0], checks[4]]
+  } else if [1, 2, 3, 4].count(j => fit[j].sign() != fit[j - 1].sign()) > 1 {
+    for fraction in turning_points(fit) {
+      time = min(checks[0].time + (checks[4].time - checks[0].time) * fraction, checks[4].time)
+      if not level_at(time).is_nan() { readings.push(Reading { time, level: level_at(time) }) }
+    }
+
+    readings.sort_by(reading => reading.time)
+  }
+
+  direction = match trigger {
+    :stop(way) | :record(way) => way
+  }
+
+  for j in 1..readings.size {
+    (before, after) = (readings[j - 1].level, readings[j].level)
+    if before != 0.0 and not is_lifting { is_leaving = false }
+    is_fresh = is_leaving and before == 0.0 and direction != :either
+    falls = (before > 0.0 and after <= 0.0) or (is_fresh and after < 0.0)
+    rises = (before < 0.0 and after >= 0.0) or (is_fresh and after > 0.0)
+    if (falls and direction != :rising) or (rises and direction != :falling) {
+      times.push(locate(readings[j - 1], readings[j], level_at))
+    }
+  }
+
+  times
+}
+
+// The polynomials here are in Bernstein form.
+fn turning_points(coefficients: [F64]) -> List<F64> {
+  if coefficients.size <= 2 { return [] }
+
+  slope = List.filled_by(coefficients.size - 1, j => coefficients[j + 1] - coefficients[j])
+  bounds = [0.0] + turning_points(slope) + [1.0]
+  var points = List<F64>()
+  for j in 1..bounds.size {
+    var low = bounds[j - 1], high = bounds[j]
+    starts_positive = is_positive(slope, low)
+    if starts_positive == is_positive(slope, high) { continue }
+
+    for _ in 0..30 {
+      middle = 0.5 * (low + high)
+      if is_positive(slope, middle) == starts_positive { low = middle } else { high = middle }
+    }
+
+    points.push(0.5 * (low + high))
+  }
+
+  points
+}
+
+fn is_positive(values: [F64], x: F64) -> Bool {
+  if values.size == 1 { return values[0] > 0.0 }
+  is_positive(List.filled_by(values.size - 1, j => values[j] + x * (values[j + 1] - values[j])), x)
+}
+
+// False position with Anderson and Björck's weights, and a bisection every other round from the
+// tenth on. A rising level is searched as a falling one.
+fn locate(before: Reading, after: Reading, level_at: fn(F64) -> F64) -> F64 {
+  side = if before.level > after.level { 1.0 } else { -1.0 }
+  var low = before.time, high = after.time, is_zero_at_high = after.level == 0.0
+  var low_weight = side * before.level, high_weight = side * after.level
+  var last_move = 0, reach = 1.0, round = 0
+  resolution = max((high - low) * 1e-20, 1e-320)
+
+  loop {
+    after_low = max(low.abs() * (0.6 * F64.epsilon()), resolution)
+    before_high = max(high.abs() * (0.6 * F64.epsilon()), resolution)
+    middle = low + 0.5 * (high - low)
+    var guess = low + (high - low) * (low_weight / (low_weight - high_weight))
+    if is_zero_at_high { guess = max(high - before_high * reach, middle) }
+    if guess.is_nan() or (round >= 10 and round % 2 == 0) { guess = middle }
+    probe = min(max(guess, low + after_low), high - before_high)
+    if not (low < probe < high) {
+      return if is_zero_at_high { high } else { low }
+    }
+
+    level = side * level_at(probe)
+    if level > 0.0 or (level == 0.0 and before.level == 0.0) {
+      if last_move > 0 { high_weight *= damping(level, low_weight) }
+      (low, low_weight, last_move) = (probe, level, 1)
+    } else {
+      if last_move < 0 { low_weight *= damping(level, high_weight) }
+      (high, high_weight, last_move, is_zero_at_high) = (probe, level, -1, level == 0.0)
+      if level == 0.0 { reach *= 2.0 }
+    }
+
+    round += 1
+  }
+}
+
+fn damping(level: F64, weight: F64) -> F64 {
+  gain = 1.0 - level / weight
+  if gain > 0.0 { gain } else { 0.5 }
+}
