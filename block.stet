@@ -26,23 +26,25 @@ type Block<n, p, e> {
   tries: [Int; width],
 }
 
+// Takes each start to its end. `runs` has a blank run for each.
 internal simd fn run_all<n, p, e>(
   starts: [Start<n, p>],
+  edit runs: [Run<n>],
   options: Options<n>,
   triggers: [Trigger; e],
   rates: pure fn(Lanes, [Lanes; n], [Lanes; p]) -> [Lanes; n] uses nothing,
   conditions: pure fn(Lanes, [Lanes; n], [Lanes; p]) -> [Lanes; e] uses nothing,
-) -> List<Run<n>> {
+) {
   simd512.enable()
-  var runs = List<Run<n>>(), block = Block<n, p, e>.idle(), waiting = Block<n, p, e>.idle()
+  var begun = 0, block = Block<n, p, e>.idle(), waiting = Block<n, p, e>.idle()
   var searches = Searches<n, p>(), readings = List<Reading>()
-  runs.reserve(starts.size)
 
   loop {
     // Copies are prepared a block at a time, since that needs the rates too.
-    while block.busy != all_lanes and (waiting.busy != 0 or runs.size < starts.size) {
+    while block.busy != all_lanes and (waiting.busy != 0 or begun < starts.size) {
       if waiting.busy == 0 {
-        waiting.prepare(starts, edit runs, options, rates, conditions)
+        waiting.prepare(starts, begun, edit runs, options, rates, conditions)
+        begun += width
       } else {
         block.take_from(edit waiting)
       }
@@ -104,8 +106,6 @@ internal simd fn run_all<n, p, e>(
     searches.finish(edit runs, conditions)
     for edit run in runs { stopping.cut_at_stop(edit run, triggers) }
   }
-
-  runs
 }
 
 table stall(is_stuck: Bool, is_finite: Bool) -> Stall {
@@ -131,17 +131,17 @@ inline fn Block.idle<n, p, e>() -> Block<n, p, e> {
   }
 }
 
-// Fills an idle block with the next copies that have no run yet, and begins their runs. A copy
+// Fills an idle block with the copies from `first` on, and begins their runs. A copy
 // that has nowhere to go, or can't start, ends here and leaves its lane idle.
 inline fn Block.prepare<n, p, e>(
   edit self,
   starts: [Start<n, p>],
-  edit runs: List<Run<n>>,
+  first: Int,
+  edit runs: [Run<n>],
   options: Options<n>,
   rates: pure fn(Lanes, [Lanes; n], [Lanes; p]) -> [Lanes; n] uses nothing,
   conditions: pure fn(Lanes, [Lanes; n], [Lanes; p]) -> [Lanes; e] uses nothing,
 ) {
-  first = runs.size
   count = min(width, starts.size - first)
   for k in 0..count {
     start = starts[first + k]
@@ -167,7 +167,7 @@ inline fn Block.prepare<n, p, e>(
       @busy |= lanes.only(k)
     }
 
-    runs.push(run)
+    runs[first + k] = run
   }
 }
 

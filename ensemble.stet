@@ -2,6 +2,7 @@
 
 pub module
 
+import parallel
 import ./block
 import ./lanes
 
@@ -106,7 +107,28 @@ pub fn solve_with_events<n, p, e>(
   require n > 0
 
   check_call(starts, options)
-  block.run_all(starts, options, triggers, rates, conditions)
+  var runs = parallel.filled_by(starts.size, _ => blank_run<n>())
+  runs.parallel_chunks(share_size(starts.size), (first, edit share) => {
+    block.run_all(
+      starts[first..first + share.size],
+      edit share,
+      options,
+      triggers,
+      rates,
+      conditions,
+    )
+  })
+
+  runs
+}
+
+// Returns how many copies a core takes at a time. Lanes sit idle at the end of each share, and
+// cores at the end of the last, so there should be neither too many shares nor too few.
+fn share_size(copies: Size) -> Int { (copies / 64).round_up(32).clamp(32, 1024) }
+
+fn blank_run<n>() -> Run<n> {
+  last = Point { time: 0.0, state: [0.0; n] }
+  Run { samples: [], events: [], last, ending: :finished, accepted: 0, rejected: 0 }
 }
 
 // A bad state or parameter isn't refused here. It stalls its own copy, and spares the others.
@@ -120,8 +142,8 @@ fn check_call<n, p>(starts: [Start<n, p>], options: Options<n>) fails Problem {
     if not (0.0 < tolerance < F64.infinity()) { fail :bad_absolute(i) }
   }
 
-  for i, start in starts {
-    if not has_valid_times(start) { fail :bad_times(i) }
+  if parallel.find_where(starts, start => not has_valid_times(start)) is some(i) {
+    fail :bad_times(i)
   }
 }
 

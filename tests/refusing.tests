@@ -41,3 +41,13 @@ test "a tolerance that's only absolute, and the longest finite span, are accepte
   starts = [Start<2, 0> { state: [1.0, 0.0], outputs: [F64.max_value()] }]
   expect solve(starts, still, Options<2> { relative: 0.0 })[0].ending == :finished
 }
+
+test "of many copies with bad times, the first is named" {
+  (good, bad) = ([1.0, 2.0], [2.0, 1.0])
+  starts = List.filled_by(500, i => Start<1, 0> {
+    state: [1.0],
+    outputs: if i % 200 == 137 { bad[..] } else { good[..] },
+  })
+
+  expect solve(starts, (_, y, _) => y) fails :bad_times(137)
+}
