@@ -1,29 +1,37 @@
-// Keeps a block of lanes busy. Each pass tries one step in every lane, and a lane whose copy has
-// ended takes the next one, so a slow copy holds up only itself.
+// Keeps a block of slots busy. Each pass tries one step in every slot, and a slot whose copy has
+// ended takes the next one, so a slow copy holds up only itself. Once no copy is waiting, those
+// that are left move to the first slots, and the empty tiles are skipped.
 //
-// Idle lanes are computed too, and `busy` masks them out of everything that's reported.
+// Idle slots in the last tile are computed too, and `busy` masks them out of all that's reported.
 
 import masks
 import cpu/simd512
 import ./control
 import ./ensemble { Ending, Options, Point, Run, Stall, Start, Trigger }
 import ./events { Reading, Searches, Watch }
-import ./lanes { Lane, Lanes, Mask, all_lanes, column, set_column, width }
-import ./method { Curve, Front, Trial }
+import ./lanes { Lanes, width }
+import ./method { Steps }
+import ./rows {
+  Mask, Row, Slot, Tile, Tiles, capacity, column, load, load_all, set_column, store, store_all,
+  zeros,
+}
+import ./starting { Member, Queue }
 import ./stopping
 
 type Block<n, p, e> {
-  busy: Mask,           // The lanes that hold a copy.
-  index: [Int; width],  // Each copy's position in the starts and the runs.
-  front: Front<n>,
-  parameters: [Lanes; p],
+  steps: Steps<n>,
+  ratio: Row,  // Each step's error, measured in tolerances.
+  parameters: [Row; p],
   watch: Watch<e>,
-  end: Lanes,
-  next_output: Lanes,
-  step: Lanes,
-  growth_limit: Lanes,
-  accepted: [Int; width],
-  tries: [Int; width],
+  end: Row,
+  next_output: Row,
+  output: [Row; n],
+  growth_limit: Row,
+  accepted: Row,  // A float counts exactly, and in one instruction.
+  first_pass: [Int; capacity],
+  index: [Int; capacity],  // Each copy's position in the starts and the runs.
+  busy: Mask,              // The slots that hold a copy.
+  passes: Int,
 }
 
 // Takes each start to its end. `runs` has a blank run for each.
@@ -36,69 +44,80 @@ internal simd fn run_all<n, p, e>(
   conditions: pure fn(Lanes, [Lanes; n], [Lanes; p]) -> [Lanes; e] uses nothing,
 ) {
   simd512.enable()
-  var begun = 0, block = Block<n, p, e>.idle(), waiting = Block<n, p, e>.idle()
+  var block = Block<n, p, e>.idle(), queue = Queue<n, p, e>()
   var searches = Searches<n, p>(), readings = List<Reading>()
 
   loop {
-    // Copies are prepared a block at a time, since that needs the rates too.
-    while block.busy != all_lanes and (waiting.busy != 0 or begun < starts.size) {
-      if waiting.busy == 0 {
-        waiting.prepare(starts, begun, edit runs, options, rates, conditions)
-        begun += width
-      } else {
-        block.take_from(edit waiting)
+    while block.busy != rows.all_slots and queue.has_more(starts) {
+      if queue.next(starts, edit runs, options, rates, conditions) is some(member) {
+        block.add(member)
       }
     }
 
     if block.busy == 0 { break }
 
-    until = Lanes.by(
-      k => control.step_end(
-        block.front.time.lane[k],
-        block.step.lane[k],
-        options.max_step,
-        block.end.lane[k],
-      )
-    )
-    trial = method.try_step(block.front, until, (t, y) => rates(t, y, block.parameters))
-    var ratio = control.error_ratio(trial, options), stopped: Mask = 0
+    tiles = block.close_gaps()
+    block.passes += 1
+    block.steps.work_out(tiles, (tile, t, y) => rates(t, y, load_all(block.parameters, tile)))
+    for tile in 0..tiles {
+      before = load_all(block.steps.start_state, tile)
+      after = load_all(block.steps.end_state, tile)
+      ratio = control.error_ratio(block.steps.error(tile), before, after, options)
+      store(edit block.ratio, tile, ratio)
+    }
+
     if e > 0 {
-      curve = trial.curve()
-      checks =
-        events.check_step(curve, block.watch.levels, (t, y) => conditions(t, y, block.parameters))
-      ratio = checks.with_nans_rejected(ratio)
+      for tile in 0..tiles { block.steps.fit_curve(tile) }
+      for tile in 0..tiles {
+        block.watch.check(
+          block.steps,
+          tile,
+          (t, y) => conditions(t, y, load_all(block.parameters, tile)),
+        )
+      }
+
+      for tile in 0..tiles {
+        ratio = block.watch.with_nans_rejected(tile, load(block.ratio, tile))
+        store(edit block.ratio, tile, ratio)
+        block.watch.measure(tile)
+      }
+    }
+
+    accepted = block.busy & rows.matching(slot => block.ratio[slot] <= 1.0)
+    stuck = block.busy & ~accepted & rows.matching(slot => block.is_shortest(slot))
+    var stopped: Mask = 0
+    if e > 0 {
       stopped = block.watch.scan(
-        checks,
-        block.accepted_lanes(ratio),
+        block.steps,
+        accepted,
         triggers,
         edit readings,
-        time => conditions(time, curve.at(time), block.parameters),
+        (tile, time) => conditions(
+          time,
+          block.steps.curve(tile).at(time),
+          load_all(block.parameters, tile),
+        ),
         crossing => {
-          searches.add(crossing, block.index[crossing.lane], curve, block.parameters)
+          searches.add(crossing, block.index[crossing.slot], block.steps, block.parameters)
           if searches.is_full() { searches.finish(edit runs, conditions) }
         },
       )
     }
 
-    accepted = block.accepted_lanes(ratio)
-    stuck = block.busy & ~accepted & lanes.matching(k => block.is_shortest(k, until))
-    block.report_outputs(accepted, trial, starts, edit runs)
-    block.advance(trial, ratio)
+    // `cut_at_stop` names a stop, once the events are located.
+    done = stopped | block.report_outputs(accepted, tiles, starts, edit runs)
+    for tile in 0..tiles { block.advance(tile, options.max_step) }
 
-    spent = lanes.matching(k => block.tries[k] >= options.max_tries)
-    var ended = stopped | stuck | (block.busy & (spent | lanes.matching(k => block.is_at_end(k))))
+    var ended = done | stuck | block.spent(options.max_tries)
     while ended != 0 {
-      k = lanes.take_first(edit ended)
-
-      // `cut_at_stop` names a stop, once the events are located.
-      is_done = block.is_at_end(k) or lanes.has(stopped, k)
-      ending: Ending = if is_done {
+      slot = rows.take_first(edit ended)
+      ending: Ending = if rows.has(done, slot) {
         :finished
       } else {
-        :stalled(stall(lanes.has(stuck, k), ratio.lane[k].is_finite()))
+        :stalled(stall(rows.has(stuck, slot), block.ratio[slot].is_finite()))
       }
 
-      block.retire(k, ending, edit runs)
+      block.retire(slot, ending, edit runs)
     }
   }
 
@@ -115,196 +134,188 @@ table stall(is_stuck: Bool, is_finite: Bool) -> Stall {
 }
 
 inline fn Block.idle<n, p, e>() -> Block<n, p, e> {
-  zero = Lanes.of(0.0)
   Block {
+    steps: Steps(),
+    ratio: zeros,
+    parameters: [zeros; p],
+    watch: Watch(),
+    end: zeros,
+    next_output: zeros,
+    output: [zeros; n],
+    growth_limit: zeros,
+    accepted: zeros,
+    first_pass: [0; capacity],
+    index: [0; capacity],
     busy: 0,
-    index: [0; width],
-    front: Front { time: zero, state: [zero; n], rate: [zero; n] },
-    parameters: [zero; p],
-    watch: Watch { levels: [zero; e], leaving: [0; e] },
-    end: zero,
-    next_output: zero,
-    step: zero,
-    growth_limit: zero,
-    accepted: [0; width],
-    tries: [0; width],
+    passes: 0,
   }
 }
 
-// Fills an idle block with the copies from `first` on, and begins their runs. A copy
-// that has nowhere to go, or can't start, ends here and leaves its lane idle.
-inline fn Block.prepare<n, p, e>(
-  edit self,
-  starts: [Start<n, p>],
-  first: Int,
-  edit runs: [Run<n>],
-  options: Options<n>,
-  rates: pure fn(Lanes, [Lanes; n], [Lanes; p]) -> [Lanes; n] uses nothing,
-  conditions: pure fn(Lanes, [Lanes; n], [Lanes; p]) -> [Lanes; e] uses nothing,
-) {
-  count = min(width, starts.size - first)
-  for k in 0..count {
-    start = starts[first + k]
-    @index[k] = first + k
-    @front.time.lane[k] = start.time
-    @end.lane[k] = start.outputs.last() else start.time
-    set_column(edit @front.state, k, start.state)
-    set_column(edit @parameters, k, start.parameters)
+// Puts a copy in the first idle slot.
+inline fn Block.add<n, p, e>(edit self, member: Member<n, p, e>) {
+  slot: Slot = masks.first_set_bit(~@busy)
+  @busy |= rows.only(slot)
+  @index[slot] = member.index
+  @steps.start[slot] = member.time
+  @steps.end[slot] = member.step_end
+  @steps.size[slot] = member.step_end - member.time
+  set_column(edit @steps.start_state, slot, member.state)
+  set_column(edit @steps.start_rate, slot, member.rate)
+  set_column(edit @parameters, slot, member.parameters)
+  set_column(edit @watch.levels[0], slot, member.levels)
+  for c in 0..e {
+    @watch.leaving[c] = (@watch.leaving[c] & ~rows.only(slot)) | (u64(member.is_leaving[c]) << slot)
   }
 
-  @front.rate = rates(@front.time, @front.state, @parameters)
-  @watch.levels = conditions(@front.time, @front.state, @parameters)
-  @step = control.first_step(@front, @end, options, (t, y) => rates(t, y, @parameters))
+  @end[slot] = member.end
+  @next_output[slot] = member.next_output
+  @growth_limit[slot] = member.growth_limit
+  @accepted[slot] = member.accepted
+  @first_pass[slot] = @passes - member.tries
+}
 
-  for k in 0..count {
-    start = starts[first + k]
-    var run = begin_run(start)
-    @next_output.lane[k] = next_output(start, run)
-    has_nan = column(@watch.levels, k).any(level => level.is_nan())
-    if has_nan or not (are_finite(start.state) and are_finite(column(@front.rate, k))) {
-      run.ending = :stalled(:not_finite)
-    } else if not @is_at_end(k) {
-      @busy |= lanes.only(k)
-    }
+// Takes a copy out of its slot.
+inline fn Block.remove<n, p, e>(edit self, slot: Slot) -> Member<n, p, e> {
+  var is_leaving = [false; e]
+  for c in 0..e { is_leaving[c] = rows.has(@watch.leaving[c], slot) }
 
-    runs[first + k] = run
+  member = Member {
+    index: @index[slot],
+    time: @steps.start[slot],
+    step_end: @steps.end[slot],
+    state: column(@steps.start_state, slot),
+    rate: column(@steps.start_rate, slot),
+    parameters: column(@parameters, slot),
+    levels: column(@watch.levels[0], slot),
+    is_leaving,
+    end: @end[slot],
+    next_output: @next_output[slot],
+    growth_limit: @growth_limit[slot],
+    accepted: @accepted[slot],
+    tries: @passes - @first_pass[slot],
   }
+
+  // An idle slot's steps are empty.
+  @busy &= ~rows.only(slot)
+  @end[slot] = member.time
+  @steps.end[slot] = member.time
+  @steps.size[slot] = 0.0
+  member
 }
 
-inline fn are_finite<n>(values: [F64; n]) -> Bool { values.all(x => x.is_finite()) }
-
-inline fn begin_run<n, p>(start: Start<n, p>) -> Run<n> {
-  last = Point { time: start.time, state: start.state }
-  var samples = List<Point<n>>()
-  samples.reserve(start.outputs.size)
-  while start.outputs.get(samples.size) == start.time { samples.push(last) }
-  Run { samples, events: [], last, ending: :finished, accepted: 0, rejected: 0 }
+// Moves the copies to the first slots, and returns how many tiles they're in.
+inline fn Block.close_gaps<n, p, e>(edit self) -> Tiles {
+  count = @busy.count_ones()
+  while @busy.bit_width() > count { @add(@remove(@busy.bit_width() - 1)) }
+  (count + width - 1) / width
 }
 
-inline fn next_output<n, p>(start: Start<n, p>, run: Run<n>) -> F64 {
-  start.outputs.get(run.samples.size) else F64.infinity()
+// Says whether there's no shorter step to try than this one.
+inline fn Block.is_shortest<n, p, e>(self, slot: Slot) -> Bool {
+  @steps.end[slot] <= @steps.start[slot] + control.min_step(@steps.start[slot])
 }
 
-// Moves the first waiting copy to the first idle lane.
-inline fn Block.take_from<n, p, e>(edit self, edit waiting: Block<n, p, e>) {
-  from = lanes.take_first(edit waiting.busy)
-  k = masks.first_set_bit(~@busy)
-  @busy |= lanes.only(k)
-  @index[k] = waiting.index[from]
-  @front.time.lane[k] = waiting.front.time.lane[from]
-  set_column(edit @front.state, k, column(waiting.front.state, from))
-  set_column(edit @front.rate, k, column(waiting.front.rate, from))
-  set_column(edit @parameters, k, column(waiting.parameters, from))
-  @watch.begin(k, column(waiting.watch.levels, from))
-  @end.lane[k] = waiting.end.lane[from]
-  @next_output.lane[k] = waiting.next_output.lane[from]
-  @step.lane[k] = waiting.step.lane[from]
-  @growth_limit.lane[k] = control.max_growth
-  @accepted[k] = 0
-  @tries[k] = 0
+// Returns the copies that have used up their tries.
+inline fn Block.spent<n, p, e>(self, max_tries: Int) -> Mask {
+  if @passes < max_tries { return 0 }
+  latest = @passes - max_tries
+  @busy & rows.matching(slot => @first_pass[slot] <= latest)
 }
 
-inline fn Block.accepted_lanes<n, p, e>(self, ratio: Lanes) -> Mask {
-  @busy & lanes.matching(k => ratio.lane[k] <= 1.0)
-}
-
-inline fn Block.is_at_end<n, p, e>(self, k: Lane) -> Bool { @front.time.lane[k] == @end.lane[k] }
-
-// Says whether there's no shorter step to try than the one that ends at `until`.
-inline fn Block.is_shortest<n, p, e>(self, k: Lane, until: Lanes) -> Bool {
-  time = @front.time.lane[k]
-  until.lane[k] <= time + control.min_step(time)
-}
-
-// Records the state at each output time that an accepted step covers.
+// Records the state at each output time that an accepted step covers. Returns the copies that have
+// now reached their last.
 inline fn Block.report_outputs<n, p, e>(
   edit self,
   accepted: Mask,
-  trial: Trial<n>,
+  tiles: Tiles,
   starts: [Start<n, p>],
   edit runs: [Run<n>],
-) {
-  var due = accepted & lanes.matching(k => @next_output.lane[k] <= trial.to.time.lane[k])
-  if due == 0 { return }
-
-  curve = trial.curve()
+) -> Mask {
+  var due = accepted & rows.matching(slot => @next_output[slot] <= @steps.end[slot])
+  var finished: Mask = 0, is_fitted = e > 0
   while due != 0 {
-    states = curve.at(@next_output)
+    for tile in 0..tiles {
+      if not rows.has_any_in(due, tile) { continue }
+      if not is_fitted { @steps.fit_curve(tile) }
+      store_all(edit @output, tile, @steps.curve(tile).at(load(@next_output, tile)))
+    }
+
+    is_fitted = true
     var left = due
     due = 0
     while left != 0 {
-      k = lanes.take_first(edit left)
-      edit run = runs[@index[k]]
-      run.samples.push(Point { time: @next_output.lane[k], state: column(states, k) })
-      next = next_output(starts[@index[k]], run)
-      @next_output.lane[k] = next
-      due |= u64(next <= curve.end.lane[k]) << k
+      slot = rows.take_first(edit left)
+      edit samples = runs[@index[slot]].samples
+      samples.push(Point { time: @next_output[slot], state: column(@output, slot) })
+      samples.prefetch(samples.size + 2)
+      if starts[@index[slot]].outputs.get(samples.size) is some(next) {
+        @next_output[slot] = next
+        due |= u64(next <= @steps.end[slot]) << slot
+      } else {
+        finished |= rows.only(slot)
+      }
     }
   }
+
+  finished
 }
 
-// Moves each lane whose step is within the tolerance, and leaves the others to try a shorter one.
-inline fn Block.advance<n, p, e>(edit self, trial: Trial<n>, ratio: Lanes) {
-  claim every k in 0..width {
-    if ratio.lane[k] <= 1.0 {
-      @accepted[k] == (old self).accepted[k] + 1 and is_same_place(@front, trial.to, k)
+// Moves each copy whose step is within the tolerance, and chooses every copy's next step.
+inline fn Block.advance<n, p, e>(edit self, tile: Tile, max_step: F64) {
+  tested claim every slot in 0..capacity {
+    if slot / width == tile and @ratio[slot] <= 1.0 {
+      identical(@accepted[slot], (old self).accepted[slot] + 1.0)
+        and is_at(@steps, (old self).steps.end, (old self).steps.end_state, slot)
     } else {
-      @accepted[k] == (old self).accepted[k] and is_same_place(@front, (old self).front, k)
+      identical(@accepted[slot], (old self).accepted[slot])
+        and is_at(@steps, (old self).steps.start, (old self).steps.start_state, slot)
     }
   }
 
-  @step = Lanes.by(
-    k => control.next_step(
-      trial.to.time.lane[k] - @front.time.lane[k],
-      ratio.lane[k],
-      @growth_limit.lane[k],
-    )
-  )
+  ratio = load(@ratio, tile)
+  size = load(@steps.size, tile)
+  growth_limit = load(@growth_limit, tile)
+  last = load(@end, tile)
+  start = if_accepted(ratio, load(@steps.end, tile), load(@steps.start, tile))
+  end = Lanes.by(k => {
+    step = control.next_step(size.lane[k], ratio.lane[k], growth_limit.lane[k])
+    control.step_end(start.lane[k], step, max_step, last.lane[k])
+  })
+
+  store(edit @steps.start, tile, start)
+  store(edit @steps.end, tile, end)
+  store(edit @steps.size, tile, end - start)
+  copy_accepted(edit @steps.start_state, @steps.end_state, tile, ratio)
+  copy_accepted(edit @steps.start_rate, @steps.end_rate, tile, ratio)
+  copy_accepted(edit @watch.levels[0], @watch.levels[4], tile, ratio)
 
   // A step that has just been cut down would likely be rejected again if it grew at once.
-  @growth_limit = if_accepted(ratio, Lanes.of(control.max_growth), Lanes.of(1.0))
-  @front.time = if_accepted(ratio, trial.to.time, @front.time)
-  @front.state = rows_if_accepted(ratio, trial.to.state, @front.state)
-  @front.rate = rows_if_accepted(ratio, trial.to.rate, @front.rate)
-
-  for k in 0..width {
-    @accepted[k] += Int(ratio.lane[k] <= 1.0)
-    @tries[k] += 1
-  }
+  store(edit @growth_limit, tile, if_accepted(ratio, Lanes.of(control.max_growth), Lanes.of(1.0)))
+  count = load(@accepted, tile)
+  store(edit @accepted, tile, if_accepted(ratio, count + 1.0, count))
 }
 
-spec fn is_same_place<n>(a: Front<n>, b: Front<n>, k: Int) -> Bool {
-  identical(a.time.lane[k], b.time.lane[k])
-    and every i in 0..n { identical(a.state[i].lane[k], b.state[i].lane[k]) }
+spec fn is_at<n>(steps: Steps<n>, time: Row, state: [Row; n], slot: Int) -> Bool {
+  identical(steps.start[slot], time[slot])
+    and every i in 0..n { identical(steps.start_state[i][slot], state[i][slot]) }
 }
 
 inline fn if_accepted(ratio: Lanes, then: Lanes, otherwise: Lanes) -> Lanes {
-  claim is_chosen(result, ratio, then, otherwise)
-
   Lanes.by(k => if ratio.lane[k] <= 1.0 { then.lane[k] } else { otherwise.lane[k] })
 }
 
-inline fn rows_if_accepted<n>(ratio: Lanes, then: [Lanes; n], otherwise: [Lanes; n]) -> [Lanes; n] {
-  claim every i in 0..n { is_chosen(result[i], ratio, then[i], otherwise[i]) }
-
-  var rows = otherwise
-  for i in 0..n { rows[i] = if_accepted(ratio, then[i], otherwise[i]) }
-
-  rows
-}
-
-spec fn is_chosen(row: Lanes, ratio: Lanes, then: Lanes, otherwise: Lanes) -> Bool {
-  every k in 0..width {
-    identical(row.lane[k], if ratio.lane[k] <= 1.0 { then.lane[k] } else { otherwise.lane[k] })
+inline fn copy_accepted<n>(edit to: [Row; n], from: [Row; n], tile: Tile, ratio: Lanes) {
+  for i in 0..n {
+    chosen = if_accepted(ratio, load(from[i], tile), load(to[i], tile))
+    store(edit to[i], tile, chosen)
   }
 }
 
-inline fn Block.retire<n, p, e>(edit self, k: Lane, ending: Ending, edit runs: [Run<n>]) {
-  edit run = runs[@index[k]]
-  run.last = Point { time: @front.time.lane[k], state: column(@front.state, k) }
+inline fn Block.retire<n, p, e>(edit self, slot: Slot, ending: Ending, edit runs: [Run<n>]) {
+  member = @remove(slot)
+  edit run = runs[member.index]
+  run.last = Point { time: member.time, state: member.state }
   run.ending = ending
-  run.accepted = @accepted[k]
-  run.rejected = @tries[k] - @accepted[k]
-  @busy &= ~lanes.only(k)
-  @end.lane[k] = @front.time.lane[k]  // This makes the idle lane's steps empty.
+  run.accepted = member.accepted.to_int() else panic("a count is a whole number")
+  run.rejected = member.tries - run.accepted
 }

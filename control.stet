@@ -2,7 +2,7 @@
 
 import ./ensemble { Options }
 import ./lanes { Lanes }
-import ./method { Front, Trial, moved }
+import ./method { moved }
 
 const safety = 0.9
 const max_shrink = 0.2
@@ -11,10 +11,23 @@ internal const max_growth = 10.0
 // Returns each copy's worst ratio of estimated error to tolerance, or infinity if the step met a
 // number that isn't finite. A step may be accepted only if this is at most 1. It's the worst
 // component and not a mean, so that no component's error can hide behind the others.
-internal inline fn error_ratio<n>(trial: Trial<n>, options: Options<n>) -> Lanes {
-  claim every k in 0..lanes.width {
+internal inline fn error_ratio<n>(
+  error: [Lanes; n],
+  before: [Lanes; n],
+  after: [Lanes; n],
+  options: Options<n>,
+) -> Lanes {
+  tested claim every k in 0..lanes.width {
     if result.lane[k] <= 1.0 {
-      every i in 0..n { is_within(trial, options, i, k) }
+      every i in 0..n {
+        meets(
+          error[i].lane[k],
+          before[i].lane[k],
+          after[i].lane[k],
+          options.relative,
+          options.absolute[i],
+        )
+      }
     }
   }
 
@@ -23,9 +36,9 @@ internal inline fn error_ratio<n>(trial: Trial<n>, options: Options<n>) -> Lanes
     worst = Lanes.by(
       k => worse_ratio(
         worst.lane[k],
-        trial.error[i].lane[k],
-        trial.from.state[i].lane[k],
-        trial.to.state[i].lane[k],
+        error[i].lane[k],
+        before[i].lane[k],
+        after[i].lane[k],
         options.relative,
         options.absolute[i],
       )
@@ -43,26 +56,15 @@ inline fn worse_ratio(
   relative: F64,
   absolute: F64,
 ) -> F64 {
-  claim if result <= 1.0 {
+  tested claim if result <= 1.0 {
     worst <= 1.0 and meets(error, before, after, relative, absolute)
   }
 
   tolerance = larger(before.abs(), after.abs()).mul_add(relative, absolute)
-  ratio = error.abs() / tolerance
 
-  // The comparison decides, so that nothing rests on how the division rounds.
-  least = if error.abs() <= tolerance { worst } else { larger(1.0 + F64.epsilon(), worst) }
-  if after.is_finite() & ratio.is_finite() { larger(ratio, least) } else { F64.infinity() }
-}
-
-spec fn is_within<n>(trial: Trial<n>, options: Options<n>, i: Int, k: Int) -> Bool {
-  meets(
-    trial.error[i].lane[k],
-    trial.from.state[i].lane[k],
-    trial.to.state[i].lane[k],
-    options.relative,
-    options.absolute[i],
-  )
+  // Adding `after * 0` makes this NaN if the state isn't finite, and `smaller` makes that infinity.
+  ratio = after.mul_add(0.0, error.abs() / tolerance)
+  larger(smaller(ratio, F64.infinity()), worst)
 }
 
 // `solve` refuses the tolerances that this says nothing about.
@@ -93,19 +95,21 @@ internal inline fn step_end(time: F64, step: F64, max_step: F64, end: F64) -> F6
 
 // Guesses a first step from the state, its rate and how that changes (Hairer et al., II.4).
 internal inline fn first_step<n>(
-  front: Front<n>,
+  time: Lanes,
+  state: [Lanes; n],
+  rate: [Lanes; n],
   end: Lanes,
   options: Options<n>,
   rates: pure fn(Lanes, [Lanes; n]) -> [Lanes; n] uses nothing,
 ) -> Lanes {
-  size = norm(front.state, front.state, options)
-  speed = norm(front.rate, front.state, options)
+  size = norm(state, state, options)
+  speed = norm(rate, state, options)
   guess = size.map_with(speed, (y, v) => if (y > 1e-5) & (v > 1e-5) { 0.01 * y / v } else { 1e-6 })
-  probe = guess.map_with(end - front.time, smaller)
+  probe = guess.map_with(end - time, smaller)
 
-  var change = rates(front.time + probe, moved(front.state, probe, front.rate))
-  for i in 0..n { change[i] -= front.rate[i] }
-  steepness = (norm(change, front.state, options) / probe).map_with(speed, larger)
+  var change = rates(time + probe, moved(state, probe, rate))
+  for i in 0..n { change[i] -= rate[i] }
+  steepness = (norm(change, state, options) / probe).map_with(speed, larger)
   probe.map_with(steepness, (h, s) => smaller(100.0 * h, inverse_fifth_root(100.0 * s)))
 }
 

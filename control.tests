@@ -1,14 +1,9 @@
 const options = Options<2> { relative: 0.125, absolute: [1.0, 2.0] }
 
-fn front(state: [F64; 2]) -> Front<2> {
-  Front { time: Lanes.of(0.0), state: spread(state), rate: spread([0.0, 0.0]) }
-}
-
 fn spread(values: [F64; 2]) -> [Lanes; 2] { [Lanes.of(values[0]), Lanes.of(values[1])] }
 
 fn ratio_of(before: [F64; 2], after: [F64; 2], error: [F64; 2]) -> F64 {
-  trial = Trial { from: front(before), to: front(after), error: spread(error), bend: spread(error) }
-  error_ratio(trial, options).lane[0]
+  error_ratio(spread(error), spread(before), spread(after), options).lane[0]
 }
 
 test "the worst component decides, each by its own tolerance" {
@@ -51,7 +46,13 @@ test "a step moves the time, and never passes the end" {
 
 test "the first step follows the equation's time scale" {
   speed = Lanes.by(k => 1000.0.powi(k % 3))
-  from = Front { time: Lanes.of(0.0), state: [Lanes.of(1.0)], rate: [-speed] }
-  step = first_step(from, Lanes.of(9.0), Options<1> {}, (_, y) => [-speed * y[0]]) * speed
+  step = first_step(
+    Lanes.of(0.0),
+    [Lanes.of(1.0)],
+    [-speed],
+    Lanes.of(9.0),
+    Options<1> {},
+    (_, y) => [-speed * y[0]],
+  ) * speed
   expect step.lane.all(h => 0.01 < h < 1.1)
 }

@@ -6,86 +6,107 @@
 import cpu/simd512
 import ./control { smaller }
 import ./ensemble { Direction, Event, Run, Trigger }
-import ./lanes { Lane, Lanes, Mask, column, set_column, width }
-import ./method { Curve }
+import ./lanes { Lane, Lanes, set_column, width }
+import ./method { Curve, Steps }
 import ./quartic
 import ./roots { Bracket }
+import ./rows { Mask, Row, Slot, Tile, column, load, load_all, store, store_all, zeros }
 
-// The conditions' levels at a step's start, its three quarter points and its end.
-internal data Checks<e> { times: [Lanes; 5], levels: [[Lanes; e]; 5] }
+// What a block knows of its conditions.
+internal data Watch<e> {
+  levels: [[Row; e]; 5],  // At each step's start, its three quarter points and its end.
+  margin: [Row; e],       // This is above zero if the level kept to one side all through the step.
+  leaving: [Mask; e],     // The slots in which each started at zero, and isn't yet clear of it.
+}
 
-internal inline fn check_step<n, e>(
-  curve: Curve<n>,
-  first_levels: [Lanes; e],
+internal inline fn Watch.new<e>() -> Watch<e> {
+  Watch { levels: [[zeros; e]; 5], margin: [zeros; e], leaving: [0; e] }
+}
+
+// Reads the levels through a tile's steps, whose curves have to be fitted.
+internal inline fn Watch.check<e, n>(
+  edit self,
+  steps: Steps<n>,
+  tile: Tile,
   conditions: pure fn(Lanes, [Lanes; n]) -> [Lanes; e] uses nothing,
-) -> Checks<e> {
-  var times = [curve.start; 5], levels = [first_levels; 5]
+) {
   for j in 1..4 {
-    times[j] = curve.start + (curve.end - curve.start) * (0.25 * F64(j))
-    levels[j] = conditions(times[j], curve.at(times[j]))
+    time = steps.time_at(tile, 0.25 * F64(j))
+    store_all(edit @levels[j], tile, conditions(time, steps.curve(tile).at(time)))
   }
 
-  times[4] = curve.end
-  levels[4] = conditions(curve.end, curve.end_state)
-  Checks { times, levels }
+  store_all(
+    edit @levels[4],
+    tile,
+    conditions(load(steps.end, tile), load_all(steps.end_state, tile)),
+  )
 }
 
 // A NaN has no sign, and could hide an event. So it fails the step, as a NaN in the rates does.
-internal inline fn Checks.with_nans_rejected<e>(self, ratio: Lanes) -> Lanes {
-  claim every k in 0..width {
+internal inline fn Watch.with_nans_rejected<e>(self, tile: Tile, ratio: Lanes) -> Lanes {
+  tested claim every k in 0..width {
     if result.lane[k] <= 1.0 { ratio.lane[k] <= 1.0 }
   }
 
   var worst = ratio
   for c in 0..e {
     for j in 1..5 {
-      worst =
-        @levels[j][c].map_with(worst, (level, r) => if level.is_nan() { F64.infinity() } else { r })
+      worst = load(@levels[j][c], tile)
+        .map_with(worst, (level, r) => if level.is_nan() { F64.infinity() } else { r })
     }
   }
 
   worst
 }
 
-// Returns the quartic through condition `c`'s levels. The curve is a quartic too, so this is exact
-// for a condition that's linear in the time and the state, and close for any smooth one.
-inline fn Checks.fit<e>(self, c: Int) -> [Lanes; 5] {
-  quartic.through([@levels[0][c], @levels[1][c], @levels[2][c], @levels[3][c], @levels[4][c]])
-}
-
-// Returns the lanes in which condition `c` may have been zero during the step.
-inline fn Checks.suspects<e>(self, c: Int, fit: [Lanes; 5]) -> Mask {
-  side = @levels[0][c].if_positive(Lanes.of(1.0), Lanes.of(-1.0))
-  var least = side * @levels[0][c]
-  for j in 1..5 { least = (side * @levels[j][c]).map_with(least, smaller) }
-  for j in 1..4 { least = (side * fit[j]).map_with(least, smaller) }
-  lanes.matching(k => least.lane[k] <= 0.0)
+// Sets a tile's margins, from the quartic through each condition's levels. The curve is a quartic
+// too, so that's exact for a condition that's linear in the time and the state, and close for any
+// smooth one.
+internal inline fn Watch.measure<e>(edit self, tile: Tile) {
+  for c in 0..e {
+    levels = lanes.several<5>(j => load(@levels[j][c], tile))
+    fit = quartic.through(levels)
+    side = levels[0].if_positive(Lanes.of(1.0), Lanes.of(-1.0))
+    var least = side * levels[0]
+    for j in 1..5 { least = (side * levels[j]).map_with(least, smaller) }
+    for j in 1..4 { least = (side * fit[j]).map_with(least, smaller) }
+    store(edit @margin[c], tile, least)
+  }
 }
 
 // One copy's condition at one time.
 internal data Reading { time: F64, level: F64 }
 
-// Lists condition `c`'s readings in lane `k`, in order. A level can cross zero and come back
+// Lists condition `c`'s readings in a slot, in order. A level can cross zero and come back
 // between two checks, as when a ball just clears a ceiling, so it's also read where it turns.
-inline fn Checks.list_readings<e>(
+inline fn Watch.list_readings<e, n>(
   self,
   c: Int,
-  k: Lane,
-  fit: [F64; 5],
+  slot: Slot,
+  steps: Steps<n>,
   edit readings: List<Reading>,
-  levels_at: fn(Lanes) -> [Lanes; e],
+  levels_at: fn(Tile, Lanes) -> [Lanes; e],
 ) {
+  (start, end) = (steps.start[slot], steps.end[slot])
   readings.clear()
   for j in 0..5 {
-    readings.push(Reading { time: @times[j].lane[k], level: @levels[j][c].lane[k] })
+    time = if j == 0 {
+      start
+    } else if j == 4 {
+      end
+    } else {
+      start + (end - start) * (0.25 * F64(j))
+    }
+
+    readings.push(Reading { time, level: @levels[j][c][slot] })
   }
 
+  fit = lanes.column(quartic.through(lanes.several<5>(j => Lanes.of(@levels[j][c][slot]))), 0)
   if not quartic.may_have_several_roots(fit) { return }
 
-  (start, end) = (@times[0].lane[k], @times[4].lane[k])
   for fraction in quartic.turning_points(fit) {
     time = smaller(start + (end - start) * fraction, end)
-    level = levels_at(Lanes.of(time))[c].lane[k]
+    level = levels_at(slot / width, Lanes.of(time))[c].lane[slot % width]
     if not level.is_nan() { readings.push(Reading { time, level }) }
   }
 
@@ -93,59 +114,39 @@ inline fn Checks.list_readings<e>(
 }
 
 // Two neighboring readings that have an event between them.
-internal data Crossing { lane: Lane, condition: Int, before: Reading, after: Reading }
+internal data Crossing { slot: Slot, condition: Int, before: Reading, after: Reading }
 
-// What a block remembers of its conditions from one step to the next.
-internal data Watch<e> {
-  levels: [Lanes; e],
-  leaving: [Mask; e],  // The lanes in which each started at zero, and isn't yet clear of it.
-}
-
-internal inline fn Watch.begin<e>(edit self, k: Lane, levels: [F64; e]) {
-  set_column(edit @levels, k, levels)
-  for c in 0..e {
-    @leaving[c] = (@leaving[c] & ~lanes.only(k)) | (u64(levels[c] == 0.0) << k)
-  }
-}
-
-// Passes on each crossing in the accepted steps, and returns the lanes that have to stop.
+// Passes on each crossing in the accepted steps, and returns the slots that have to stop.
 // `readings` is scratch space.
-internal inline fn Watch.scan<e>(
+internal inline fn Watch.scan<e, n>(
   edit self,
-  checks: Checks<e>,
+  steps: Steps<n>,
   accepted: Mask,
   triggers: [Trigger; e],
   edit readings: List<Reading>,
-  levels_at: fn(Lanes) -> [Lanes; e],
+  levels_at: fn(Tile, Lanes) -> [Lanes; e],
   found: fn(Crossing),
 ) -> Mask {
   var stopped: Mask = 0
   for c in 0..e {
-    fit = checks.fit(c)
-    var suspects = accepted & (checks.suspects(c, fit) | @leaving[c])
+    var suspects = accepted & (rows.matching(slot => @margin[c][slot] <= 0.0) | @leaving[c])
     while suspects != 0 {
-      k = lanes.take_first(edit suspects)
-      checks.list_readings(c, k, column(fit, k), edit readings, levels_at)
+      slot = rows.take_first(edit suspects)
+      @list_readings(c, slot, steps, edit readings, levels_at)
       last = readings.size - 1
-      is_lifting = lanes.has(@leaving[c], k) and is_steep(readings[0].level, readings[last].level)
+      is_lifting = rows.has(@leaving[c], slot) and is_steep(readings[0].level, readings[last].level)
       if is_lifting { readings.remove_range(1, last) }
 
       for j in 1..readings.size {
         (before, after) = (readings[j - 1], readings[j])
-        if before.level != 0.0 and not is_lifting { @leaving[c] &= ~lanes.only(k) }
-        is_fresh = before.level == 0.0 and lanes.has(@leaving[c], k)
+        if before.level != 0.0 and not is_lifting { @leaving[c] &= ~rows.only(slot) }
+        is_fresh = before.level == 0.0 and rows.has(@leaving[c], slot)
         if is_event(triggers[c], before.level, after.level, is_fresh) {
-          found(Crossing { lane: k, condition: c, before, after })
-          if triggers[c] is :stop(_) { stopped |= lanes.only(k) }
+          found(Crossing { slot, condition: c, before, after })
+          if triggers[c] is :stop(_) { stopped |= rows.only(slot) }
         }
       }
     }
-
-    @levels[c] = Lanes.by(k => if lanes.has(accepted, k) {
-      checks.levels[4][c].lane[k]
-    } else {
-      @levels[c].lane[k]
-    })
   }
 
   stopped
@@ -205,10 +206,10 @@ internal inline fn Searches.add<n, p>(
   edit self,
   crossing: Crossing,
   run: Int,
-  curve: Curve<n>,
-  parameters: [Lanes; p],
+  steps: Steps<n>,
+  parameters: [Row; p],
 ) {
-  k = crossing.lane
+  slot = crossing.slot
   at: Lane = @count
   @count += 1
   @run[at] = run
@@ -221,14 +222,15 @@ internal inline fn Searches.add<n, p>(
   @bracket.low_level.lane[at] = side * crossing.before.level
   @bracket.high_level.lane[at] = side * crossing.after.level
 
-  @curve.start.lane[at] = curve.start.lane[k]
-  @curve.end.lane[at] = curve.end.lane[k]
-  set_column(edit @curve.end_state, at, column(curve.end_state, k))
-  for j in 0..5 {
-    set_column(edit @curve.terms[j], at, column(curve.terms[j], k))
+  @curve.start.lane[at] = steps.start[slot]
+  @curve.end.lane[at] = steps.end[slot]
+  set_column(edit @curve.end_state, at, column(steps.end_state, slot))
+  set_column(edit @curve.terms[0], at, column(steps.start_state, slot))
+  for j in 0..4 {
+    set_column(edit @curve.terms[j + 1], at, column(steps.terms[j], slot))
   }
 
-  set_column(edit @parameters, at, column(parameters, k))
+  set_column(edit @parameters, at, column(parameters, slot))
 }
 
 // Locates the waiting events, and adds each to its run.
@@ -250,7 +252,7 @@ internal simd fn Searches.finish<n, p, e>(
 
   states = @curve.at(times)
   for k in 0..@count {
-    event = Event { condition: @condition[k], time: times.lane[k], state: column(states, k) }
+    event = Event { condition: @condition[k], time: times.lane[k], state: lanes.column(states, k) }
     runs[@run[k]].events.push(event)
   }
 

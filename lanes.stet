@@ -3,11 +3,8 @@
 // Code outside the package can't read a lane or compare two Lanes, so a modeler's function has no
 // way to let one copy affect another. Keep it so: every `pub` function here works lane by lane.
 
-import masks
-
-// Two AVX-512 vectors, or four of AVX2. A step is one long chain of dependent operations, so a
-// single vector would leave the processor waiting.
-internal const width = 16
+// One AVX-512 vector, or two of AVX2. Any wider, and a small system wouldn't fit in the registers.
+internal const width = 8
 
 internal type Lane = Int where 0 <= it < width
 
@@ -64,6 +61,12 @@ pub simd fn Lanes.ln(self) -> Lanes { @map(x => x.ln()) }
 pub simd fn Lanes.sin(self) -> Lanes { @map(x => x.sin()) }
 pub simd fn Lanes.cos(self) -> Lanes { @map(x => x.cos()) }
 
+internal inline fn several<n>(value: fn(Int) -> Lanes) -> [Lanes; n] {
+  var all = [Lanes.of(0.0); n]
+  for i in 0..n { all[i] = value(i) }
+  all
+}
+
 // Returns one copy's numbers.
 internal inline fn column<n>(rows: [Lanes; n], k: Lane) -> [F64; n] {
   var values = [0.0; n]
@@ -73,20 +76,4 @@ internal inline fn column<n>(rows: [Lanes; n], k: Lane) -> [F64; n] {
 
 internal inline fn set_column<n>(edit rows: [Lanes; n], k: Lane, values: [F64; n]) {
   for i in 0..n { rows[i].lane[k] = values[i] }
-}
-
-// A set of lanes, with a bit for each.
-internal type Mask = u64
-
-internal const all_lanes: Mask = (1 << width) - 1
-
-internal inline fn matching(test: fn(Lane) -> Bool) -> Mask { masks.bitmask_x16(test) }
-internal inline fn only(k: Lane) -> Mask { u64(1) << k }
-internal inline fn has(mask: Mask, k: Lane) -> Bool { (mask & only(k)) != 0 }
-
-// Removes the lowest lane from a mask that isn't empty, and returns it.
-internal inline fn take_first(edit mask: Mask) -> Lane {
-  k = masks.first_set_bit(mask)
-  mask = masks.clear_first_set_bit(mask)
-  k
 }

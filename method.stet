@@ -1,17 +1,40 @@
 // The Dormand-Prince 5(4) method, for a block of copies that each have their own step.
 // See Hairer, Nørsett and Wanner, Solving Ordinary Differential Equations I, II.5 and II.6.
 
-import ./lanes { Lanes }
+import ./lanes { Lanes, several }
+import ./rows { Row, Tile, Tiles, load, load_all, store, store_all, zeros }
 
-// Where each copy in a block is, and how fast it's changing there.
-internal data Front<n> { time: Lanes, state: [Lanes; n], rate: [Lanes; n] }
+// The step that each copy is trying.
+internal data Steps<n> {
+  // These say which step to try.
+  start: Row,
+  end: Row,
+  size: Row,  // This is `end - start`.
+  start_state: [Row; n],
+  start_rate: [Row; n],
 
-// A step that has been worked out, but not yet accepted.
-internal data Trial<n> {
-  from: Front<n>,
-  to: Front<n>,
-  error: [Lanes; n],  // The fifth-order result minus the fourth-order one.
-  bend: [Lanes; n],   // What the inner stages add to the cubic through the step's ends.
+  // `work_out` sets these. The last stage is the rate at the new state, so an accepted step hands
+  // the next one its first stage.
+  inner: [[Row; n]; 5],  // The rates at the second stage to the sixth.
+  end_state: [Row; n],
+  end_rate: [Row; n],
+
+  // `fit_curve` sets these.
+  terms: [[Row; n]; 4],
+}
+
+internal inline fn Steps.new<n>() -> Steps<n> {
+  Steps {
+    start: zeros,
+    end: zeros,
+    size: zeros,
+    start_state: [zeros; n],
+    start_rate: [zeros; n],
+    inner: [[zeros; n]; 5],
+    end_state: [zeros; n],
+    end_rate: [zeros; n],
+    terms: [[zeros; n]; 4],
+  }
 }
 
 const weights_2 = [1.0 / 5.0]
@@ -48,47 +71,74 @@ const bend_weights = [
   69997945.0 / 29380423.0,
 ]
 
-// Takes each copy from its front to the time `until`. The last stage is the rate at the new state,
-// so an accepted step hands the next one its first stage.
-internal inline fn try_step<n>(
-  from: Front<n>,
-  until: Lanes,
-  rates: pure fn(Lanes, [Lanes; n]) -> [Lanes; n] uses nothing,
-) -> Trial<n> {
-  (t, y, k1) = (from.time, from.state, from.rate)
-  h = until - t
-  k2 = rates(t + h * 0.2, rows<n>(i => h.mul_add(blend(weights_2, [k1[i]]), y[i])))
-  k3 = rates(t + h * 0.3, rows<n>(i => h.mul_add(blend(weights_3, [k1[i], k2[i]]), y[i])))
-  k4 = rates(t + h * 0.8, rows<n>(i => h.mul_add(blend(weights_4, [k1[i], k2[i], k3[i]]), y[i])))
-  k5 = rates(
-    t + h * (8.0 / 9.0),
-    rows<n>(i => h.mul_add(blend(weights_5, [k1[i], k2[i], k3[i], k4[i]]), y[i])),
-  )
-  k6 = rates(
-    until,
-    rows<n>(i => h.mul_add(blend(weights_6, [k1[i], k2[i], k3[i], k4[i], k5[i]]), y[i])),
-  )
-  state = rows<n>(i => h.mul_add(blend(result_weights, [k1[i], k3[i], k4[i], k5[i], k6[i]]), y[i]))
-  k7 = rates(until, state)
+// Works out the steps in the first few tiles. Each stage is a loop of its own, which is short
+// enough to keep its weights in registers and to overlap one tile with the next.
+internal inline fn Steps.work_out<n>(
+  edit self,
+  tiles: Tiles,
+  rates: pure fn(Tile, Lanes, [Lanes; n]) -> [Lanes; n] uses nothing,
+) {
+  for tile in 0..tiles {
+    rate = rates(tile, @time_at(tile, 0.2), @stage_state(tile, weights_2))
+    store_all(edit @inner[0], tile, rate)
+  }
 
-  Trial {
-    from,
-    to: Front { time: until, state, rate: k7 },
-    error: rows<n>(i => h * blend(error_weights, [k1[i], k3[i], k4[i], k5[i], k6[i], k7[i]])),
-    bend: rows<n>(i => h * blend(bend_weights, [k1[i], k3[i], k4[i], k5[i], k6[i], k7[i]])),
+  for tile in 0..tiles {
+    rate = rates(tile, @time_at(tile, 0.3), @stage_state(tile, weights_3))
+    store_all(edit @inner[1], tile, rate)
+  }
+
+  for tile in 0..tiles {
+    rate = rates(tile, @time_at(tile, 0.8), @stage_state(tile, weights_4))
+    store_all(edit @inner[2], tile, rate)
+  }
+
+  for tile in 0..tiles {
+    rate = rates(tile, @time_at(tile, 8.0 / 9.0), @stage_state(tile, weights_5))
+    store_all(edit @inner[3], tile, rate)
+  }
+
+  for tile in 0..tiles {
+    rate = rates(tile, load(@end, tile), @stage_state(tile, weights_6))
+    store_all(edit @inner[4], tile, rate)
+  }
+
+  for tile in 0..tiles {
+    h = load(@size, tile)
+    state =
+      several<n>(i => h.mul_add(@blend(tile, i, result_weights, 1), load(@start_state[i], tile)))
+    store_all(edit @end_state, tile, state)
+    rate = rates(tile, load(@end, tile), state)
+    store_all(edit @end_rate, tile, rate)
   }
 }
 
-inline fn blend<m>(weights: [F64; m], stages: [Lanes; m]) -> Lanes {
-  var sum = stages[0] * weights[0]
-  for j in 1..m { sum = stages[j].mul_add(Lanes.of(weights[j]), sum) }
-  sum
+// Returns the fifth-order result minus the fourth-order one.
+internal inline fn Steps.error<n>(self, tile: Tile) -> [Lanes; n] {
+  several<n>(i => load(@size, tile) * @blend(tile, i, error_weights, 1))
 }
 
-inline fn rows<n>(row: fn(Int) -> Lanes) -> [Lanes; n] {
-  var all = [Lanes.of(0.0); n]
-  for i in 0..n { all[i] = row(i) }
-  all
+internal inline fn Steps.time_at<n>(self, tile: Tile, fraction: F64) -> Lanes {
+  load(@start, tile) + load(@size, tile) * fraction
+}
+
+inline fn Steps.stage_state<n, m>(self, tile: Tile, weights: [F64; m]) -> [Lanes; n] {
+  h = load(@size, tile)
+  several<n>(i => h.mul_add(@blend(tile, i, weights, 0), load(@start_state[i], tile)))
+}
+
+// Returns a weighted sum of component `i`'s stages, leaving out `skipped` after the first.
+inline fn Steps.blend<n, m>(self, tile: Tile, i: Int, weights: [F64; m], skipped: Int) -> Lanes {
+  var sum = load(@start_rate[i], tile) * weights[0]
+  for j in 1..min(m, 5) {
+    sum = load(@inner[j - 1 + skipped][i], tile).mul_add(Lanes.of(weights[j]), sum)
+  }
+
+  if m > 5 {
+    load(@end_rate[i], tile).mul_add(Lanes.of(weights[m - 1]), sum)
+  } else {
+    sum
+  }
 }
 
 // Returns where a state gets to in the time `h`, at a constant rate.
@@ -101,16 +151,36 @@ internal inline fn moved<n>(state: [Lanes; n], h: Lanes, rate: [Lanes; n]) -> [L
 // The states within a step, as a polynomial of degree four in time.
 internal data Curve<n> { start: Lanes, end: Lanes, end_state: [Lanes; n], terms: [[Lanes; n]; 5] }
 
-internal inline fn Trial.curve<n>(self) -> Curve<n> {
-  h = @to.time - @from.time
-  var terms = [@from.state, @from.state, @from.state, @from.state, @bend]
+// Fits the curves of a tile's steps. The last term is what the inner stages add to the cubic
+// through a step's ends.
+internal inline fn Steps.fit_curve<n>(edit self, tile: Tile) {
+  h = load(@size, tile)
   for i in 0..n {
-    terms[1][i] = @to.state[i] - @from.state[i]
-    terms[2][i] = h * @from.rate[i] - terms[1][i]
-    terms[3][i] = terms[1][i] - h * @to.rate[i] - terms[2][i]
+    change = load(@end_state[i], tile) - load(@start_state[i], tile)
+    second = h * load(@start_rate[i], tile) - change
+    third = change - h * load(@end_rate[i], tile) - second
+    bend = h * @blend(tile, i, bend_weights, 1)
+    store(edit @terms[0][i], tile, change)
+    store(edit @terms[1][i], tile, second)
+    store(edit @terms[2][i], tile, third)
+    store(edit @terms[3][i], tile, bend)
   }
+}
 
-  Curve { start: @from.time, end: @to.time, end_state: @to.state, terms }
+// Returns a tile's curves, once they're fitted.
+internal inline fn Steps.curve<n>(self, tile: Tile) -> Curve<n> {
+  Curve {
+    start: load(@start, tile),
+    end: load(@end, tile),
+    end_state: load_all(@end_state, tile),
+    terms: [
+      load_all(@start_state, tile),
+      load_all(@terms[0], tile),
+      load_all(@terms[1], tile),
+      load_all(@terms[2], tile),
+      load_all(@terms[3], tile),
+    ],
+  }
 }
 
 // At the step's end this is exactly the step's result, which the polynomial could miss by rounding.

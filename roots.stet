@@ -45,7 +45,9 @@ internal inline fn locate(bracket: Bracket, level_at: fn(Lanes) -> Lanes) -> Lan
 
     // Once a lane has had no room, it stays closed, or its answer would depend on its neighbors.
     room = (probe - low).map_with(high - probe, smaller).map_with(room, smaller)
-    if lanes.matching(k => room.lane[k] > 0.0) == 0 { break }
+    var open = 0
+    for k in 0..width { open |= Int(room.lane[k] > 0.0) }
+    if open == 0 { break }
 
     level = level_at(probe)
     for k in 0..width {

@@ -4,7 +4,7 @@ fn spring(_t: Lanes, y: [Lanes; 2], p: [Lanes; 1]) -> [Lanes; 2] { [y[1], -p[0] 
 fn decay(_t: Lanes, y: [Lanes; 1], _p: [Lanes; 0]) -> [Lanes; 1] { [-y[0]] }
 
 test "each copy is reported at its own times, however many copies there are" {
-  count = each(0, 1, 15, 16, 17, 50)
+  count = each(0, 1, 7, 8, 9, 15, 16, 17, 31, 32, 33, 50)
   times = List.filled_by(count, i => List.filled_by(1 + i % 7, j => F64(i) + 0.3 * F64(j + 1)))
   var starts = List<Start<2, 1>>()
   for i, outputs in times {

@@ -1,0 +1,61 @@
+// A number for each copy that a block holds, in memory. Vector code takes a row a tile at a time.
+
+import masks
+import ./lanes { Lanes, width }
+
+// A step is one long chain of dependent operations. With several tiles, each link is a short loop
+// whose passes don't wait for each other. With many more, the rows wouldn't stay in the cache.
+internal const tile_count = 4
+internal const capacity = tile_count * width
+
+internal type Tile = Int where 0 <= it < tile_count
+internal type Tiles = Int where 0 <= it <= tile_count
+internal type Slot = Int where 0 <= it < capacity
+internal type Row = [F64; capacity]
+
+internal const zeros: Row = [0.0; capacity]
+
+internal inline fn load(row: Row, tile: Tile) -> Lanes { Lanes.by(k => row[width * tile + k]) }
+
+internal inline fn store(edit row: Row, tile: Tile, values: Lanes) {
+  for k in 0..width { row[width * tile + k] = values.lane[k] }
+}
+
+internal inline fn load_all<n>(rows: [Row; n], tile: Tile) -> [Lanes; n] {
+  lanes.several<n>(i => load(rows[i], tile))
+}
+
+internal inline fn store_all<n>(edit rows: [Row; n], tile: Tile, values: [Lanes; n]) {
+  for i in 0..n { store(edit rows[i], tile, values[i]) }
+}
+
+// Returns one copy's numbers.
+internal inline fn column<n>(rows: [Row; n], slot: Slot) -> [F64; n] {
+  var values = [0.0; n]
+  for i in 0..n { values[i] = rows[i][slot] }
+  values
+}
+
+internal inline fn set_column<n>(edit rows: [Row; n], slot: Slot, values: [F64; n]) {
+  for i in 0..n { rows[i][slot] = values[i] }
+}
+
+// A set of slots, with a bit for each.
+internal type Mask = u64
+
+internal const all_slots: Mask = (1 << capacity) - 1
+
+internal inline fn matching(test: fn(Slot) -> Bool) -> Mask { masks.bitmask_x32(test) }
+internal inline fn only(slot: Slot) -> Mask { u64(1) << slot }
+internal inline fn has(mask: Mask, slot: Slot) -> Bool { (mask & only(slot)) != 0 }
+
+internal inline fn has_any_in(mask: Mask, tile: Tile) -> Bool {
+  ((mask >> (width * tile)) & ((1 << width) - 1)) != 0
+}
+
+// Removes the lowest slot from a mask that isn't empty, and returns it.
+internal inline fn take_first(edit mask: Mask) -> Slot {
+  slot = masks.first_set_bit(mask)
+  mask = masks.clear_first_set_bit(mask)
+  slot
+}

@@ -1,0 +1,124 @@
+// Gets copies ready for their first steps. That needs the rates, so it's done a batch at a time.
+
+import ./control
+import ./ensemble { Options, Point, Run, Start }
+import ./lanes { Lane, Lanes, column, set_column, width }
+
+// All that a block needs to know of a copy, between two of its steps.
+internal data Member<n, p, e> {
+  index: Int,  // Its position in the starts and the runs.
+  time: F64,
+  step_end: F64,
+  state: [F64; n],
+  rate: [F64; n],
+  parameters: [F64; p],
+  levels: [F64; e],
+  is_leaving: [Bool; e],
+  end: F64,
+  next_output: F64,
+  growth_limit: F64,
+  accepted: F64,
+  tries: Int,
+}
+
+// The copies that haven't had a step yet.
+internal type Queue<n, p, e> {
+  taken: Int,  // How many have left it.
+  time: Lanes,
+  step_end: Lanes,
+  state: [Lanes; n],
+  rate: [Lanes; n],
+  parameters: [Lanes; p],
+  levels: [Lanes; e],
+  end: Lanes,
+}
+
+internal inline fn Queue.new<n, p, e>() -> Queue<n, p, e> {
+  zero = Lanes.of(0.0)
+  Queue {
+    taken: 0,
+    time: zero,
+    step_end: zero,
+    state: [zero; n],
+    rate: [zero; n],
+    parameters: [zero; p],
+    levels: [zero; e],
+    end: zero,
+  }
+}
+
+internal inline fn Queue.has_more<n, p, e>(self, starts: [Start<n, p>]) -> Bool {
+  @taken < starts.size
+}
+
+// Begins the next copy's run, and returns the copy. If it has nowhere to go, or can't start, its
+// run ends here and there's none.
+internal inline fn Queue.next<n, p, e>(
+  edit self,
+  starts: [Start<n, p>],
+  edit runs: [Run<n>],
+  options: Options<n>,
+  rates: pure fn(Lanes, [Lanes; n], [Lanes; p]) -> [Lanes; n] uses nothing,
+  conditions: pure fn(Lanes, [Lanes; n], [Lanes; p]) -> [Lanes; e] uses nothing,
+) -> Member<n, p, e>? {
+  index = @taken
+  k: Lane = index % width
+  if k == 0 { @prepare(starts[index..], options, rates, conditions) }
+  @taken += 1
+
+  start = starts[index]
+  edit run = runs[index]
+  run.last = Point { time: start.time, state: start.state }
+  run.samples.reserve(start.outputs.size)
+  while start.outputs.get(run.samples.size) == start.time { run.samples.push(run.last) }
+
+  (rate, levels) = (column(@rate, k), column(@levels, k))
+  if levels.any(level => level.is_nan()) or not (are_finite(start.state) and are_finite(rate)) {
+    run.ending = :stalled(:not_finite)
+    return none
+  }
+
+  var is_leaving = [false; e]
+  for c in 0..e { is_leaving[c] = levels[c] == 0.0 }
+
+  Member {
+    index,
+    time: start.time,
+    step_end: @step_end.lane[k],
+    state: start.state,
+    rate,
+    parameters: start.parameters,
+    levels,
+    is_leaving,
+    end: @end.lane[k],
+    next_output: try start.outputs.get(run.samples.size),
+    growth_limit: control.max_growth,
+    accepted: 0.0,
+    tries: 0,
+  }
+}
+
+inline fn are_finite<n>(values: [F64; n]) -> Bool { values.all(x => x.is_finite()) }
+
+// Works out the first few of `starts`, one in each lane.
+inline fn Queue.prepare<n, p, e>(
+  edit self,
+  starts: [Start<n, p>],
+  options: Options<n>,
+  rates: pure fn(Lanes, [Lanes; n], [Lanes; p]) -> [Lanes; n] uses nothing,
+  conditions: pure fn(Lanes, [Lanes; n], [Lanes; p]) -> [Lanes; e] uses nothing,
+) {
+  for k in 0..min(width, starts.size) {
+    start = starts[k]
+    @time.lane[k] = start.time
+    @end.lane[k] = start.outputs.last() else start.time
+    set_column(edit @state, k, start.state)
+    set_column(edit @parameters, k, start.parameters)
+  }
+
+  @rate = rates(@time, @state, @parameters)
+  @levels = conditions(@time, @state, @parameters)
+  step = control.first_step(@time, @state, @rate, @end, options, (t, y) => rates(t, y, @parameters))
+  @step_end =
+    Lanes.by(k => control.step_end(@time.lane[k], step.lane[k], options.max_step, @end.lane[k]))
+}
