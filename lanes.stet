@@ -55,11 +55,12 @@ pub inline fn Lanes.max(self, other: Lanes) -> Lanes { @map_with(other, (a, b) =
 pub inline fn Lanes.abs(self) -> Lanes { @map(x => x.abs()) }
 pub inline fn Lanes.sqrt(self) -> Lanes { @map(x => x.sqrt()) }
 
-// These are long. One copy of each runs about twice as fast as a copy in every stage.
+// These are long, and a copy in every stage slows a build. A sine is worth it, since it's often of
+// the time alone, and then the last two stages share it.
 pub simd fn Lanes.exp(self) -> Lanes { @map(x => x.exp()) }
 pub simd fn Lanes.ln(self) -> Lanes { @map(x => x.ln()) }
-pub simd fn Lanes.sin(self) -> Lanes { @map(x => x.sin()) }
-pub simd fn Lanes.cos(self) -> Lanes { @map(x => x.cos()) }
+pub inline fn Lanes.sin(self) -> Lanes { @map(x => x.sin()) }
+pub inline fn Lanes.cos(self) -> Lanes { @map(x => x.cos()) }
 
 internal inline fn several<n>(value: fn(Int) -> Lanes) -> [Lanes; n] {
   var all = [Lanes.of(0.0); n]

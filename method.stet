@@ -98,18 +98,18 @@ internal inline fn Steps.work_out<n>(
     store_all(edit @inner[3], tile, rate)
   }
 
+  // These two are at one time, so the compiler works out once whatever depends only on that.
   for tile in 0..tiles {
-    rate = rates(tile, load(@end, tile), @stage_state(tile, weights_6))
+    end = load(@end, tile)
+    rate = rates(tile, end, @stage_state(tile, weights_6))
     store_all(edit @inner[4], tile, rate)
-  }
 
-  for tile in 0..tiles {
     h = load(@size, tile)
     state =
       several<n>(i => h.mul_add(@blend(tile, i, result_weights, 1), load(@start_state[i], tile)))
     store_all(edit @end_state, tile, state)
-    rate = rates(tile, load(@end, tile), state)
-    store_all(edit @end_rate, tile, rate)
+    end_rate = rates(tile, end, state)
+    store_all(edit @end_rate, tile, end_rate)
   }
 }
 

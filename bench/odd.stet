@@ -32,6 +32,25 @@ fn rings() -> List<Run<12>> {
   ensemble.solve(starts, ring)
 }
 
+// Four phases that pull on each other, so the rates are too long to be inlined.
+fn phases(t: Lanes, y: [Lanes; 4], p: [Lanes; 1]) -> [Lanes; 4] {
+  (a, b, c) = ((y[1] - y[0]).sin(), (y[2] - y[1]).sin(), (y[3] - y[2]).sin())
+  (d, pull) = ((y[0] - y[3]).sin(), p[0] * (-0.1 * t).exp())
+  [
+    pull * (a - d) + 1.0,
+    pull * (b - a) + 2.0,
+    pull * (c - b) + t.cos(),
+    pull * (d - c) + (t + 1.0).ln(),
+  ]
+}
+
+fn coupled_phases() -> List<Run<4>> {
+  outputs = [20.0]
+  starts =
+    List.filled_by(2000, i => Start { state: [0.0; 4], parameters: [F64(i) * 1e-3], outputs })
+  ensemble.solve(starts, phases)
+}
+
 // The steps are so long that most of them have several events.
 fn ripples() -> List<Run<2>> {
   outputs = [20.0]
@@ -90,5 +109,6 @@ fn main() {
   }))
 
   timed("12 equations", 5, rings)
+  timed("7 long functions", 5, coupled_phases)
   timed("Events in most steps", 5, ripples)
 }
