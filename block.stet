@@ -8,7 +8,7 @@ import masks
 import cpu/simd512
 import ./control
 import ./ensemble { Ending, Options, Point, Run, Stall, Start, Trigger }
-import ./events { Reading, Searches, Watch }
+import ./events { Crossing, Searches, Watch }
 import ./lanes { Lanes, width }
 import ./method { Steps }
 import ./rows {
@@ -45,7 +45,7 @@ internal simd fn run_all<n, p, e>(
 ) {
   simd512.enable()
   var block = Block<n, p, e>.idle(), queue = Queue<n, p, e>()
-  var searches = Searches<n, p>(), readings = List<Reading>()
+  var searches = Searches<n, p>(), crossings = List<Crossing>()
 
   loop {
     while block.busy != rows.all_slots and queue.has_more(starts) {
@@ -87,21 +87,24 @@ internal simd fn run_all<n, p, e>(
     stuck = block.busy & ~accepted & rows.matching(slot => block.is_shortest(slot))
     var stopped: Mask = 0
     if e > 0 {
-      stopped = block.watch.scan(
+      crossings.clear()
+      block.watch.scan(
         block.steps,
         accepted,
         triggers,
-        edit readings,
+        edit crossings,
         (tile, time) => conditions(
           time,
           block.steps.curve(tile).at(time),
           load_all(block.parameters, tile),
         ),
-        crossing => {
-          searches.add(crossing, block.index[crossing.slot], block.steps, block.parameters)
-          if searches.is_full() { searches.finish(edit runs, conditions) }
-        },
       )
+
+      for crossing in crossings {
+        stopped |= u64(triggers[crossing.condition] is :stop(_)) << crossing.slot
+        searches.add(crossing, block.index[crossing.slot], block.steps, block.parameters)
+        if searches.is_full() { searches.finish(edit runs, conditions) }
+      }
     }
 
     // `cut_at_stop` names a stop, once the events are located.

@@ -64,92 +64,109 @@ internal inline fn Watch.with_nans_rejected<e>(self, tile: Tile, ratio: Lanes) -
 // smooth one.
 internal inline fn Watch.measure<e>(edit self, tile: Tile) {
   for c in 0..e {
-    levels = lanes.several<5>(j => load(@levels[j][c], tile))
-    fit = quartic.through(levels)
-    side = levels[0].if_positive(Lanes.of(1.0), Lanes.of(-1.0))
-    var least = side * levels[0]
-    for j in 1..5 { least = (side * levels[j]).map_with(least, smaller) }
-    for j in 1..4 { least = (side * fit[j]).map_with(least, smaller) }
-    store(edit @margin[c], tile, least)
+    margin = Lanes.by(k => margin_of(@levels_in(c, width * tile + k)))
+    store(edit @margin[c], tile, margin)
   }
+}
+
+inline fn margin_of(levels: [F64; 5]) -> F64 {
+  [a, b, c, d, e] = levels
+  [_, f, g, h, _] = quartic.through(levels)
+  side = if a > 0.0 { 1.0 } else { -1.0 }
+  least = smaller(side * e, smaller(side * d, smaller(side * c, smaller(side * b, side * a))))
+  smaller(side * h, smaller(side * g, smaller(side * f, least)))
+}
+
+inline fn Watch.levels_in<e>(self, c: Int, slot: Slot) -> [F64; 5] {
+  [
+    @levels[0][c][slot],
+    @levels[1][c][slot],
+    @levels[2][c][slot],
+    @levels[3][c][slot],
+    @levels[4][c][slot],
+  ]
 }
 
 // One copy's condition at one time.
 internal data Reading { time: F64, level: F64 }
 
-// Lists condition `c`'s readings in a slot, in order. A level can cross zero and come back
-// between two checks, as when a ball just clears a ceiling, so it's also read where it turns.
-inline fn Watch.list_readings<e, n>(
-  self,
-  c: Int,
-  slot: Slot,
-  steps: Steps<n>,
-  edit readings: List<Reading>,
-  levels_at: fn(Tile, Lanes) -> [Lanes; e],
-) {
-  (start, end) = (steps.start[slot], steps.end[slot])
-  readings.clear()
-  for j in 0..5 {
-    time = if j == 0 {
-      start
-    } else if j == 4 {
-      end
-    } else {
-      start + (end - start) * (0.25 * F64(j))
-    }
-
-    readings.push(Reading { time, level: @levels[j][c][slot] })
-  }
-
-  fit = lanes.column(quartic.through(lanes.several<5>(j => Lanes.of(@levels[j][c][slot]))), 0)
-  if not quartic.may_have_several_roots(fit) { return }
-
-  for fraction in quartic.turning_points(fit) {
-    time = smaller(start + (end - start) * fraction, end)
-    level = levels_at(slot / width, Lanes.of(time))[c].lane[slot % width]
-    if not level.is_nan() { readings.push(Reading { time, level }) }
-  }
-
-  readings.sort_by(reading => reading.time)
-}
-
 // Two neighboring readings that have an event between them.
 internal data Crossing { slot: Slot, condition: Int, before: Reading, after: Reading }
 
-// Passes on each crossing in the accepted steps, and returns the slots that have to stop.
-// `readings` is scratch space.
+// Returns the `j`th of the five readings that every step takes.
+inline fn Watch.reading<e, n>(self, steps: Steps<n>, c: Int, slot: Slot, j: Int) -> Reading {
+  inner = steps.start[slot] + steps.size[slot] * (0.25 * F64(j))
+  time = if j == 0 { steps.start[slot] } else if j == 4 { steps.end[slot] } else { inner }
+  Reading { time, level: @levels[j][c][slot] }
+}
+
+// Adds the crossings in the accepted steps to `found`.
 internal inline fn Watch.scan<e, n>(
   edit self,
   steps: Steps<n>,
   accepted: Mask,
   triggers: [Trigger; e],
-  edit readings: List<Reading>,
+  edit found: List<Crossing>,
   levels_at: fn(Tile, Lanes) -> [Lanes; e],
-  found: fn(Crossing),
-) -> Mask {
-  var stopped: Mask = 0
+) {
   for c in 0..e {
     var suspects = accepted & (rows.matching(slot => @margin[c][slot] <= 0.0) | @leaving[c])
     while suspects != 0 {
       slot = rows.take_first(edit suspects)
-      @list_readings(c, slot, steps, edit readings, levels_at)
-      last = readings.size - 1
-      is_lifting = rows.has(@leaving[c], slot) and is_steep(readings[0].level, readings[last].level)
-      if is_lifting { readings.remove_range(1, last) }
-
-      for j in 1..readings.size {
-        (before, after) = (readings[j - 1], readings[j])
-        if before.level != 0.0 and not is_lifting { @leaving[c] &= ~rows.only(slot) }
-        is_fresh = before.level == 0.0 and rows.has(@leaving[c], slot)
-        if is_event(triggers[c], before.level, after.level, is_fresh) {
-          found(Crossing { slot, condition: c, before, after })
-          if triggers[c] is :stop(_) { stopped |= rows.only(slot) }
+      levels = @levels_in(c, slot)
+      is_leaving = rows.has(@leaving[c], slot)
+      if is_leaving and is_steep(levels[0], levels[4]) {
+        if is_event(triggers[c], levels[0], levels[4], levels[0] == 0.0) {
+          (before, after) = (@reading(steps, c, slot, 0), @reading(steps, c, slot, 4))
+          found.push(Crossing { slot, condition: c, before, after })
+        }
+      } else if levels[0] == 0.0 or quartic.may_have_several_roots(quartic.through(levels)) {
+        @scan_closely(steps, c, slot, triggers[c], edit found, levels_at)
+      } else {
+        // This is the usual case, in which the five readings tell all.
+        @leaving[c] &= ~rows.only(slot)
+        for j in 0..4 {
+          if is_event(triggers[c], levels[j], levels[j + 1], false) {
+            (before, after) = (@reading(steps, c, slot, j), @reading(steps, c, slot, j + 1))
+            found.push(Crossing { slot, condition: c, before, after })
+          }
         }
       }
     }
   }
+}
 
-  stopped
+// A level can cross zero and come back between two readings, as when a ball just clears a ceiling,
+// so this also reads it where it turns. It also follows a level that's resting at zero.
+inline fn Watch.scan_closely<e, n>(
+  edit self,
+  steps: Steps<n>,
+  c: Int,
+  slot: Slot,
+  trigger: Trigger,
+  edit found: List<Crossing>,
+  levels_at: fn(Tile, Lanes) -> [Lanes; e],
+) {
+  (start, end) = (steps.start[slot], steps.end[slot])
+  var readings = List.filled_by(5, j => @reading(steps, c, slot, j))
+  fit = quartic.through(@levels_in(c, slot))
+  if quartic.may_have_several_roots(fit) {
+    for fraction in quartic.turning_points(fit) {
+      time = smaller(start + (end - start) * fraction, end)
+      level = levels_at(slot / width, Lanes.of(time))[c].lane[slot % width]
+      if not level.is_nan() { readings.push(Reading { time, level }) }
+    }
+
+    readings.sort_by(reading => reading.time)
+  }
+
+  for j in 1..readings.size {
+    (before, after) = (readings[j - 1], readings[j])
+    if before.level != 0.0 { @leaving[c] &= ~rows.only(slot) }
+    if is_event(trigger, before.level, after.level, rows.has(@leaving[c], slot)) {
+      found.push(Crossing { slot, condition: c, before, after })
+    }
+  }
 }
 
 // A level that leaves zero like a high power of time grows so steeply that the curve can't follow

@@ -3,9 +3,7 @@
 // Such a polynomial lies between its least and greatest coefficient, and has no more roots than its
 // coefficients have changes of sign. That shows cheaply that most steps hide no event.
 
-import ./lanes { Lanes }
-
-internal inline fn through(values: [Lanes; 5]) -> [Lanes; 5] {
+internal inline fn through(values: [F64; 5]) -> [F64; 5] {
   [a, b, c, d, e] = values
   [
     a,
@@ -17,12 +15,13 @@ internal inline fn through(values: [Lanes; 5]) -> [Lanes; 5] {
 }
 
 internal inline fn may_have_several_roots(coefficients: [F64; 5]) -> Bool {
-  var changes = 0
-  for j in 1..5 {
-    changes += Int(coefficients[j].sign() != coefficients[j - 1].sign())
-  }
+  [a, b, c, d, e] = coefficients
+  changes(a, b) + changes(b, c) + changes(c, d) + changes(d, e) > 1
+}
 
-  changes > 1
+// Returns 1 if two numbers differ in sign. Zero has a sign of its own.
+inline fn changes(from: F64, to: F64) -> Int {
+  Int(((from > 0.0) != (to > 0.0)) | ((from < 0.0) != (to < 0.0)))
 }
 
 // Returns the places where a polynomial changes direction, in order.

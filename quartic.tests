@@ -1,8 +1,4 @@
-fn fitted(f: fn(F64) -> F64) -> [F64; 5] {
-  var values = [Lanes.of(0.0); 5]
-  for j in 0..5 { values[j] = Lanes.of(f(F64(j) / 4.0)) }
-  lanes.column(through(values), 0)
-}
+fn fitted(f: fn(F64) -> F64) -> [F64; 5] { through([f(0.0), f(0.25), f(0.5), f(0.75), f(1.0)]) }
 
 test "the fit is exact for a quartic" (a: [i8; 5], at: u8) {
   x = F64(at) / 255.0
