@@ -124,9 +124,13 @@ internal simd fn run_all<n, p, e>(
     }
   }
 
-  if e > 0 {
-    searches.finish(edit runs, conditions)
-    for edit run in runs { stopping.cut_at_stop(edit run, triggers) }
+  if e > 0 { searches.finish(edit runs, conditions) }
+  for i in 0..runs.size {
+    edit run = runs[i]
+    if e > 0 { stopping.cut_at_stop(edit run, triggers) }
+
+    // A run that ended early gives back the room for its later samples, which the next share uses.
+    if run.samples.size < starts[i].outputs.size { run.samples.shrink_to_fit() }
   }
 }
 

@@ -69,7 +69,7 @@ internal inline fn Queue.next<n, p, e>(
   start = starts[index]
   edit run = runs[index]
   run.last = Point { time: start.time, state: start.state }
-  run.samples.reserve(start.outputs.size)
+  run.samples.reserve_exact(start.outputs.size)
   while start.outputs.get(run.samples.size) == start.time { run.samples.push(run.last) }
 
   (rate, levels) = (column(@rate, k), column(@levels, k))
