@@ -6,11 +6,13 @@
 import cpu/simd512
 import ./control { smaller }
 import ./ensemble { Direction, Event, Run, Trigger }
-import ./lanes { Lane, Lanes, set_column, width }
-import ./method { Curve, Steps }
+import ./lanes { Lanes, width }
+import ./method { Steps }
 import ./quartic
-import ./roots { Bracket }
-import ./rows { Mask, Row, Slot, Tile, column, load, load_all, store, store_all, zeros }
+import ./roots { Brackets }
+import ./rows {
+  Mask, Row, Slot, Tile, capacity, column, load, load_all, set_column, store, store_all, zeros,
+}
 
 // What a block knows of its conditions.
 internal data Watch<e> {
@@ -193,31 +195,30 @@ inline fn direction(trigger: Trigger) -> Direction {
   }
 }
 
-// Events that are waiting to be located, one in each of the first `count` lanes.
+// Events that are waiting to be located, one in each of the first `count` slots.
 internal type Searches<n, p> {
   count: Int,
-  run: [Int; width],
-  condition: [Int; width],
-  side: Lanes,  // This is -1 for a rising level, which is searched as a falling one.
-  bracket: Bracket,
-  curve: Curve<n>,
-  parameters: [Lanes; p],
+  run: [Int; capacity],
+  condition: [Int; capacity],
+  side: Row,  // This is -1 for a rising level, which is searched as a falling one.
+  brackets: Brackets,
+  steps: Steps<n>,  // Only their curves are set.
+  parameters: [Row; p],
 }
 
 internal inline fn Searches.new<n, p>() -> Searches<n, p> {
-  zero = Lanes.of(0.0)
   Searches {
     count: 0,
-    run: [0; width],
-    condition: [0; width],
-    side: zero,
-    bracket: Bracket { low: zero, high: zero, low_level: zero, high_level: zero },
-    curve: Curve { start: zero, end: zero, end_state: [zero; n], terms: [[zero; n]; 5] },
-    parameters: [zero; p],
+    run: [0; capacity],
+    condition: [0; capacity],
+    side: zeros,
+    brackets: Brackets(),
+    steps: Steps(),
+    parameters: [zeros; p],
   }
 }
 
-internal inline fn Searches.is_full<n, p>(self) -> Bool { @count == width }
+internal inline fn Searches.is_full<n, p>(self) -> Bool { @count == capacity }
 
 internal inline fn Searches.add<n, p>(
   edit self,
@@ -226,27 +227,15 @@ internal inline fn Searches.add<n, p>(
   steps: Steps<n>,
   parameters: [Row; p],
 ) {
-  slot = crossing.slot
-  at: Lane = @count
+  Crossing { slot, condition, before, after } = crossing
+  at: Slot = @count
+  side = if before.level > after.level { 1.0 } else { -1.0 }
   @count += 1
   @run[at] = run
-  @condition[at] = crossing.condition
-
-  side = if crossing.before.level > crossing.after.level { 1.0 } else { -1.0 }
-  @side.lane[at] = side
-  @bracket.low.lane[at] = crossing.before.time
-  @bracket.high.lane[at] = crossing.after.time
-  @bracket.low_level.lane[at] = side * crossing.before.level
-  @bracket.high_level.lane[at] = side * crossing.after.level
-
-  @curve.start.lane[at] = steps.start[slot]
-  @curve.end.lane[at] = steps.end[slot]
-  set_column(edit @curve.end_state, at, column(steps.end_state, slot))
-  set_column(edit @curve.terms[0], at, column(steps.start_state, slot))
-  for j in 0..4 {
-    set_column(edit @curve.terms[j + 1], at, column(steps.terms[j], slot))
-  }
-
+  @condition[at] = condition
+  @side[at] = side
+  @brackets.set(at, before.time, after.time, side * before.level, side * after.level)
+  @steps.copy_curve(at, steps, slot)
   set_column(edit @parameters, at, column(parameters, slot))
 }
 
@@ -257,20 +246,30 @@ internal simd fn Searches.finish<n, p, e>(
   conditions: pure fn(Lanes, [Lanes; n], [Lanes; p]) -> [Lanes; e] uses nothing,
 ) {
   simd512.enable()
-  times = roots.locate(@bracket, time => {
-    levels = conditions(time, @curve.at(time), @parameters)
-    var chosen = Lanes.of(0.0)
-    for c in 0..e {
-      chosen = Lanes.by(k => if @condition[k] == c { levels[c].lane[k] } else { chosen.lane[k] })
+  @brackets.narrow(@count, (tile, time) => {
+    levels = conditions(time, @steps.curve(tile).at(time), load_all(@parameters, tile))
+    var chosen = levels[0]
+    for c in 1..e {
+      chosen = Lanes.by(k => if @condition[width * tile + k] == c {
+        levels[c].lane[k]
+      } else {
+        chosen.lane[k]
+      })
     }
 
-    @side * chosen
+    load(@side, tile) * chosen
   })
 
-  states = @curve.at(times)
-  for k in 0..@count {
-    event = Event { condition: @condition[k], time: times.lane[k], state: lanes.column(states, k) }
-    runs[@run[k]].events.push(event)
+  var times = zeros, states = [zeros; n]
+  for tile in 0..(@count + width - 1) / width {
+    time = @brackets.times(tile)
+    store(edit times, tile, time)
+    store_all(edit states, tile, @steps.curve(tile).at(time))
+  }
+
+  for slot in 0..@count {
+    event = Event { condition: @condition[slot], time: times[slot], state: column(states, slot) }
+    runs[@run[slot]].events.push(event)
   }
 
   @count = 0

@@ -2,7 +2,9 @@
 // See Hairer, Nørsett and Wanner, Solving Ordinary Differential Equations I, II.5 and II.6.
 
 import ./lanes { Lanes, several }
-import ./rows { Row, Tile, Tiles, load, load_all, store, store_all, zeros }
+import ./rows {
+  Row, Slot, Tile, Tiles, column, load, load_all, set_column, store, store_all, zeros,
+}
 
 // The step that each copy is trying.
 internal data Steps<n> {
@@ -165,6 +167,15 @@ internal inline fn Steps.fit_curve<n>(edit self, tile: Tile) {
     store(edit @terms[2][i], tile, third)
     store(edit @terms[3][i], tile, bend)
   }
+}
+
+// Copies a slot's fitted curve from other steps.
+internal inline fn Steps.copy_curve<n>(edit self, to: Slot, other: Steps<n>, from: Slot) {
+  @start[to] = other.start[from]
+  @end[to] = other.end[from]
+  set_column(edit @start_state, to, column(other.start_state, from))
+  set_column(edit @end_state, to, column(other.end_state, from))
+  for j in 0..4 { set_column(edit @terms[j], to, column(other.terms[j], from)) }
 }
 
 // Returns a tile's curves, once they're fitted.

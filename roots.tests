@@ -1,16 +1,18 @@
 // Returns the times that were found, and how many rounds it took.
 fn search(low: F64, high: F64, level_at: fn(Lanes) -> Lanes) -> (Lanes, Int) {
   (a, b) = (Lanes.of(low), Lanes.of(high))
-  var rounds = 0
-  times = locate(
-    Bracket { low: a, high: b, low_level: level_at(a), high_level: level_at(b) },
-    t => {
-      rounds += 1
-      level_at(t)
-    },
-  )
+  (low_level, high_level) = (level_at(a), level_at(b))
+  var brackets = Brackets(), rounds = 0
+  for k in 0..width {
+    brackets.set(k, low, high, low_level.lane[k], high_level.lane[k])
+  }
 
-  (times, rounds)
+  brackets.narrow(width, (_, t) => {
+    rounds += 1
+    level_at(t)
+  })
+
+  (brackets.times(0), rounds)
 }
 
 const targets = Lanes.by(k => 0.37 + 0.1 * F64(k))
@@ -59,4 +61,22 @@ test "a slow lane doesn't change the others' answers" {
   }).0
 
   expect mixed.lane[1..] == smooth.lane[1..]
+}
+
+test "only the brackets that were set are searched, whatever an earlier search left" {
+  var brackets = Brackets()
+  for count in [rows.capacity, 11, 0, 1] {
+    for slot in 0..count {
+      brackets.set(slot, 0.0, 99.0, F64(slot + count), F64(slot + count - 99))
+    }
+
+    brackets.narrow(count, (tile, t) => {
+      expect width * tile < count
+      Lanes.by(k => F64(width * tile + k + count)) - t
+    })
+
+    for slot in 0..count {
+      expect brackets.times(slot / width).lane[slot % width] == F64(slot + count)
+    }
+  }
 }
