@@ -31,21 +31,31 @@ type Block<n, p, e> {
   first_pass: [Int; capacity],
   index: [Int; capacity],  // Each copy's position in the starts and the runs.
   busy: Mask,              // The slots that hold a copy.
-  passes: Int,
+  passes: Int,             // No copy has had more tries than this.
 }
 
-// Takes each start to its end. `runs` has a blank run for each.
-internal simd fn run_all<n, p, e>(
+// Copies are slow once they've had a block to themselves, in one tile, for this many passes and a
+// quarter of the earlier ones.
+const patience = 50
+
+// Takes each start to its end, and fills in its run. Either the runs are all blank, or they're all
+// under way and `resumed` has their copies. Returns any slow copies that it hands back unfinished.
+internal simd fn run_share<n, p, e>(
   starts: [Start<n, p>],
   edit runs: [Run<n>],
+  resumed: [Member<n, p, e>],
+  may_hand_back: Bool,
   options: Options<n>,
   triggers: [Trigger; e],
   rates: pure fn(Lanes, [Lanes; n], [Lanes; p]) -> [Lanes; n] uses nothing,
   conditions: pure fn(Lanes, [Lanes; n], [Lanes; p]) -> [Lanes; e] uses nothing,
-) {
+) -> List<Member<n, p, e>> {
   simd512.enable()
-  var block = Block<n, p, e>.idle(), queue = Queue<n, p, e>()
+  var block = Block<n, p, e>.idle(), queue = Queue<n, p, e>(resumed.size)
   var searches = Searches<n, p>(), crossings = List<Crossing>()
+  var wide_passes = 0
+  for member in resumed { block.passes = max(block.passes, member.tries) }
+  for member in resumed { block.add(member) }
 
   loop {
     while block.busy != rows.all_slots and queue.has_more(starts) {
@@ -57,6 +67,9 @@ internal simd fn run_all<n, p, e>(
     if block.busy == 0 { break }
 
     tiles = block.close_gaps()
+    if tiles > 1 { wide_passes = block.passes }
+    if may_hand_back and block.passes - wide_passes > patience + wide_passes / 4 { break }
+
     block.passes += 1
     block.steps.work_out(tiles, (tile, t, y) => rates(t, y, load_all(block.parameters, tile)))
     for tile in 0..tiles {
@@ -132,6 +145,10 @@ internal simd fn run_all<n, p, e>(
     // A run that ended early gives back the room for its later samples, which the next share uses.
     if run.samples.size < starts[i].outputs.size { run.samples.shrink_to_fit() }
   }
+
+  var slow = List<Member<n, p, e>>()
+  while block.busy != 0 { slow.push(block.remove(masks.first_set_bit(block.busy))) }
+  slow
 }
 
 table stall(is_stuck: Bool, is_finite: Bool) -> Stall {

@@ -3,8 +3,8 @@
 pub module
 
 import parallel
-import ./block
 import ./lanes
+import ./sharing
 
 // One number from each copy in a block. It has `+`, `-`, `*`, `/` and the usual functions.
 pub type Lanes = lanes.Lanes
@@ -107,28 +107,7 @@ pub fn solve_with_events<n, p, e>(
   require n > 0
 
   check_call(starts, options)
-  var runs = parallel.filled_by(starts.size, _ => blank_run<n>())
-  runs.parallel_chunks(share_size(starts.size), (first, edit share) => {
-    block.run_all(
-      starts[first..first + share.size],
-      edit share,
-      options,
-      triggers,
-      rates,
-      conditions,
-    )
-  })
-
-  runs
-}
-
-// Returns how many copies a core takes at a time. Lanes sit idle at the end of each share, and
-// cores at the end of the last, so there should be neither too many shares nor too few.
-fn share_size(copies: Size) -> Int { (copies / 64).round_up(32).clamp(32, 1024) }
-
-fn blank_run<n>() -> Run<n> {
-  last = Point { time: 0.0, state: [0.0; n] }
-  Run { samples: [], events: [], last, ending: :finished, accepted: 0, rejected: 0 }
+  sharing.run_all(starts, options, triggers, rates, conditions)
 }
 
 // A bad state or parameter isn't refused here. It stalls its own copy, and spares the others.

@@ -33,10 +33,10 @@ internal type Queue<n, p, e> {
   end: Lanes,
 }
 
-internal inline fn Queue.new<n, p, e>() -> Queue<n, p, e> {
+internal inline fn Queue.new<n, p, e>(taken: Int) -> Queue<n, p, e> {
   zero = Lanes.of(0.0)
   Queue {
-    taken: 0,
+    taken,
     time: zero,
     step_end: zero,
     state: [zero; n],

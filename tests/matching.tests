@@ -207,3 +207,25 @@ test "an event at a subnormal time doesn't depend on the searches beside it" {
   expect alone.events[0].time.is_near(1.74355688e-312, 1e-319)
   expect solve_with_events(starts, rates, triggers, conditions, options)[0] == alone
 }
+
+test "slow copies among many quick ones match plain runs" {
+  // Every share has a few, so they're handed back, and there are too many for one block.
+  (brief, long) = ([0.01], [0.5, 1.0, 2.5, 3.0])
+  starts = List.filled_by(300, i => Start {
+    state: [2.0 - 0.003 * F64(i), F64(i % 3 - 1)],
+    parameters: [[1.0, -2.0, 300.0, 0.1][i % 4]],
+    outputs: if i % 7 == 3 { long } else { brief },
+  })
+
+  options = Options<2> { max_step: 0.03, max_tries: 130 }
+  runs = if each(false, true) {
+    expect_plain_events(starts, triggers, options)
+  } else {
+    expect_plain_runs(starts, options)
+  }
+
+  slow = runs.filter(run => run.accepted + run.rejected > 60)
+  expect slow.size > 32
+  expect slow.any(run => run.ending == :stalled(:too_many_tries))
+  expect slow.any(run => run.ending == :finished)
+}
