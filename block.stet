@@ -286,7 +286,7 @@ inline fn Block.report_outputs<n, p, e>(
 
 // Moves each copy whose step is within the tolerance, and chooses every copy's next step.
 inline fn Block.advance<n, p, e>(edit self, tile: Tile, max_step: F64) {
-  tested claim every slot in 0..capacity {
+  claim every slot in 0..capacity {
     if slot / width == tile and @ratio[slot] <= 1.0 {
       identical(@accepted[slot], (old self).accepted[slot] + 1.0)
         and is_at(@steps, (old self).steps.end, (old self).steps.end_state, slot)
@@ -329,6 +329,16 @@ inline fn if_accepted(ratio: Lanes, then: Lanes, otherwise: Lanes) -> Lanes {
 }
 
 inline fn copy_accepted<n>(edit to: [Row; n], from: [Row; n], tile: Tile, ratio: Lanes) {
+  claim every i in 0..n {
+    every slot in 0..capacity {
+      if slot / width == tile and ratio.lane[slot % width] <= 1.0 {
+        identical(to[i][slot], from[i][slot])
+      } else {
+        identical(to[i][slot], (old to)[i][slot])
+      }
+    }
+  }
+
   for i in 0..n {
     chosen = if_accepted(ratio, load(from[i], tile), load(to[i], tile))
     store(edit to[i], tile, chosen)

@@ -62,6 +62,7 @@ inline fn worse_ratio(
 
   tolerance = larger(before.abs(), after.abs()).mul_add(relative, absolute)
 
+  // Even the next float above a tolerance is more than 1 + 2^-53 times it, so it can't round to 1.
   // Adding `after * 0` makes this NaN if the state isn't finite, and `smaller` makes that infinity.
   ratio = after.mul_add(0.0, error.abs() / tolerance)
   larger(smaller(ratio, F64.infinity()), worst)

@@ -13,6 +13,19 @@ test "the worst component decides, each by its own tolerance" {
   expect ratio_of([8.0, 0.0], [0.0, -16.0], [2.0.nextafter(3.0), 0.0]) > 1.0
 }
 
+test "an error one float above any tolerance fails the step, and one at it passes" (bits: u64) {
+  // The quotient is closest to 1 when the tolerance is just below a power of two.
+  drawn = F64.from_bits(bits % F64.infinity().bits())
+  just_below = F64.from_bits(drawn.bits() | ((1 << 52) - 1))
+  for tolerance in [drawn.nextafter(1.0), just_below] {
+    error = spread([0.0, tolerance])
+    over = spread([0.0, -tolerance.nextafter(F64.infinity())])
+    (still, exact) = (spread([0.0, 0.0]), Options<2> { absolute: [1.0, tolerance] })
+    expect error_ratio(error, still, still, exact).lane[0] == 1.0
+    expect error_ratio(over, still, still, exact).lane[0] > 1.0
+  }
+}
+
 test "a number that isn't finite fails the step, whichever component it's in" {
   var bad = [0.0, 0.0]
   bad[each(0, 1)] = each(F64.nan(), F64.infinity(), -F64.infinity())

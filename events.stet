@@ -46,7 +46,7 @@ internal inline fn Watch.check<e, n>(
 
 // A NaN has no sign, and could hide an event. So it fails the step, as a NaN in the rates does.
 internal inline fn Watch.with_nans_rejected<e>(self, tile: Tile, ratio: Lanes) -> Lanes {
-  tested claim every k in 0..width {
+  claim every k in 0..width {
     if result.lane[k] <= 1.0 { ratio.lane[k] <= 1.0 }
   }
 

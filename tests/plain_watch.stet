@@ -67,6 +67,8 @@ fn turning_points(coefficients: [F64]) -> List<F64> {
   if coefficients.size <= 2 { return [] }
 
   slope = List.filled_by(coefficients.size - 1, j => coefficients[j + 1] - coefficients[j])
+
+  // allow(may-not-terminate): the slope has one coefficient fewer
   bounds = [0.0] + turning_points(slope) + [1.0]
   var points = List<F64>()
   for j in 1..bounds.size {
@@ -87,6 +89,8 @@ fn turning_points(coefficients: [F64]) -> List<F64> {
 
 fn is_positive(values: [F64], x: F64) -> Bool {
   if values.size == 1 { return values[0] > 0.0 }
+
+  // allow(may-not-terminate): each call has one value fewer
   is_positive(List.filled_by(values.size - 1, j => values[j] + x * (values[j + 1] - values[j])), x)
 }
 
