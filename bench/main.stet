@@ -1,7 +1,7 @@
 // Times 20,000 copies of the Lorenz system against plain runs, and checks that they agree. It also
-// times two loads with events, and checks them against what's known of their answers.
+// checks loads with events, against plain runs or what's known of their answers.
 
-import ensemble { Lanes, Options, Run, Start }
+import ensemble { Lanes, Options, Run, Start, Trigger }
 import /tests/plain
 
 const copies = 20_000
@@ -71,6 +71,42 @@ fn are_crossings_on_plane() -> Bool {
   )
 }
 
+// These have sines, two kinds of event, a start at zero, and a few slow copies in each share.
+fn do_pendulums_agree() -> Bool {
+  (brief, long) = ([1.0, 2.0, 5.0], [1.0, 30.0, 200.0])
+  starts = List.filled_by(copies, i => Start {
+    state: [3.0 * F64(i) / F64(copies), 0.0],
+    parameters: [0.1 * F64(i % 17)],
+    outputs: if i % 100 == 0 { long } else { brief },
+  })
+
+  triggers: [Trigger; 2] = [:record(:either), :stop(:falling)]
+  fast = timed(
+    "Pendulums, with events",
+    () => ensemble.solve_with_events(
+      starts,
+      (t, y, p) => [y[1], p[0] * t.cos() - 0.5 * y[1] - y[0].sin()],
+      triggers,
+      (_, y, _) => [y[1], y[0] + 1.5],
+    ),
+  )
+  slow = timed(
+    "Pendulums, plain",
+    () => starts.map(
+      start => plain.solve_with_events(
+        start,
+        (t, y, p) => [y[1], p[0] * t.cos() - 0.5 * y[1] - y[0].sin()],
+        triggers,
+        (_, y, _) => [y[1], y[0] + 1.5],
+        Options<2> {},
+      )
+    ),
+  )
+  fast == slow
+    and fast.any(run => run.ending == :stopped(1))
+    and fast.any(run => run.accepted > 500)
+}
+
 // These runs take a few steps each, so most of the time goes on starting and stopping them.
 fn do_balls_land() -> Bool {
   outputs = [1000.0]
@@ -97,6 +133,7 @@ fn main() -> u8 {
   if does_lorenz_agree(1)
       and does_lorenz_agree(100)
       and are_crossings_on_plane()
+      and do_pendulums_agree()
       and do_balls_land() {
     return 0
   }
