@@ -81,14 +81,11 @@ internal simd fn run_share<n, p, e>(
 
     if e > 0 {
       for tile in 0..tiles { block.steps.fit_curve(tile) }
-      for tile in 0..tiles {
-        block.watch.check(
-          block.steps,
-          tile,
-          (t, y) => conditions(t, y, load_all(block.parameters, tile)),
-        )
-      }
-
+      block.watch.check(
+        block.steps,
+        tiles,
+        (tile, t, y) => conditions(t, y, load_all(block.parameters, tile)),
+      )
       for tile in 0..tiles {
         ratio = block.watch.with_nans_rejected(tile, load(block.ratio, tile))
         store(edit block.ratio, tile, ratio)

@@ -11,7 +11,8 @@ import ./method { Steps }
 import ./quartic
 import ./roots { Brackets }
 import ./rows {
-  Mask, Row, Slot, Tile, capacity, column, load, load_all, set_column, store, store_all, zeros,
+  Mask, Row, Slot, Tile, Tiles, capacity, column, load, load_all, set_column, store, store_all,
+  zeros,
 }
 
 // What a block knows of its conditions.
@@ -25,23 +26,23 @@ internal inline fn Watch.new<e>() -> Watch<e> {
   Watch { levels: [[zeros; e]; 5], margin: [zeros; e], leaving: [0; e] }
 }
 
-// Reads the levels through a tile's steps, whose curves have to be fitted.
-internal inline fn Watch.check<e, n>(
+// Reads the levels through the steps of the first few tiles, whose curves have to be fitted.
+internal simd fn Watch.check<e, n>(
   edit self,
   steps: Steps<n>,
-  tile: Tile,
-  conditions: pure fn(Lanes, [Lanes; n]) -> [Lanes; e] uses nothing,
+  tiles: Tiles,
+  conditions: pure fn(Tile, Lanes, [Lanes; n]) -> [Lanes; e] uses nothing,
 ) {
-  for j in 1..4 {
-    time = steps.time_at(tile, 0.25 * F64(j))
-    store_all(edit @levels[j], tile, conditions(time, steps.curve(tile).at(time)))
-  }
+  simd512.enable()
+  for tile in 0..tiles {
+    for j in 1..4 {
+      time = steps.time_at(tile, 0.25 * F64(j))
+      store_all(edit @levels[j], tile, conditions(tile, time, steps.curve(tile).at(time)))
+    }
 
-  store_all(
-    edit @levels[4],
-    tile,
-    conditions(load(steps.end, tile), load_all(steps.end_state, tile)),
-  )
+    levels = conditions(tile, load(steps.end, tile), load_all(steps.end_state, tile))
+    store_all(edit @levels[4], tile, levels)
+  }
 }
 
 // A NaN has no sign, and could hide an event. So it fails the step, as a NaN in the rates does.

@@ -55,12 +55,13 @@ pub inline fn Lanes.max(self, other: Lanes) -> Lanes { @map_with(other, (a, b) =
 pub inline fn Lanes.abs(self) -> Lanes { @map(x => x.abs()) }
 pub inline fn Lanes.sqrt(self) -> Lanes { @map(x => x.sqrt()) }
 
-// These are long, and a copy in every stage slows a build. A sine is worth it, since it's often of
-// the time alone, and then the last two stages share it.
+// These are long, and a copy in every stage slows a build. The compiler may still inline a sine,
+// since it's often of the time alone, and then the last two stages share it. Don't force that with
+// `inline`, which can leave it scalar in a closure.
 pub simd fn Lanes.exp(self) -> Lanes { @map(x => x.exp()) }
 pub simd fn Lanes.ln(self) -> Lanes { @map(x => x.ln()) }
-pub inline fn Lanes.sin(self) -> Lanes { @map(x => x.sin()) }
-pub inline fn Lanes.cos(self) -> Lanes { @map(x => x.cos()) }
+pub fn Lanes.sin(self) -> Lanes { @map(x => x.sin()) }
+pub fn Lanes.cos(self) -> Lanes { @map(x => x.cos()) }
 
 internal inline fn several<n>(value: fn(Int) -> Lanes) -> [Lanes; n] {
   var all = [Lanes.of(0.0); n]

@@ -1,6 +1,7 @@
 // The Dormand-Prince 5(4) method, for a block of copies that each have their own step.
 // See Hairer, Nørsett and Wanner, Solving Ordinary Differential Equations I, II.5 and II.6.
 
+import cpu/simd512
 import ./lanes { Lanes, several }
 import ./rows {
   Row, Slot, Tile, Tiles, column, load, load_all, set_column, store, store_all, zeros,
@@ -75,11 +76,14 @@ const bend_weights = [
 
 // Works out the steps in the first few tiles. Each stage is a loop of its own, which is short
 // enough to keep its weights in registers and to overlap one tile with the next.
-internal inline fn Steps.work_out<n>(
+//
+// This isn't `inline`, since long functions in the rates can stay scalar in the block's big loop.
+internal simd fn Steps.work_out<n>(
   edit self,
   tiles: Tiles,
   rates: pure fn(Tile, Lanes, [Lanes; n]) -> [Lanes; n] uses nothing,
 ) {
+  simd512.enable()
   for tile in 0..tiles {
     rate = rates(tile, @time_at(tile, 0.2), @stage_state(tile, weights_2))
     store_all(edit @inner[0], tile, rate)

@@ -51,6 +51,19 @@ fn coupled_phases() -> List<Run<4>> {
   ensemble.solve(starts, phases)
 }
 
+// The compiler treats closures differently from named functions, and could leave these scalar.
+fn closures() -> List<Run<2>> {
+  outputs = [50.0]
+  starts =
+    List.filled_by(2000, i => Start { state: [0.2, 0.0], parameters: [F64(i) * 1e-3], outputs })
+  ensemble.solve_with_events(
+    starts,
+    (t, y, p) => [y[1], p[0] * t.cos() - 0.5 * y[1] - y[0].map(x => x.sin())],
+    [:record(:rising)],
+    (_, y, _) => [y[0].map(x => x.cos()) - 0.5],
+  )
+}
+
 // The steps are so long that most of them have several events.
 fn ripples() -> List<Run<2>> {
   outputs = [20.0]
@@ -110,5 +123,6 @@ fn main() {
 
   timed("12 equations", 5, rings)
   timed("7 long functions", 5, coupled_phases)
+  timed("Sines in closures", 5, closures)
   timed("Events in most steps", 5, ripples)
 }
