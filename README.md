@@ -1,6 +1,7 @@
 # ensemble
-Advances thousands of copies of a small differential equation, one in each SIMD lane. Each copy has
-its own start, parameters, step size, output times and events. The method is Dormand-Prince 5(4).
+Advances thousands of copies of a small differential equation, one in each SIMD lane, on every core.
+Each copy has its own start, parameters, step size, output times and events. The method is
+Dormand-Prince 5(4).
 
 Add it to a Stet program with `stet add PATH_TO_THIS_FOLDER local/ensemble`.
 
@@ -48,7 +49,7 @@ return a `Run` for each start, in order. They fail only for bad times or options
 | `Options<n>` | The tolerances `relative` (1e-6) and `absolute` (1e-9 for each component), `max_step` (none) and `max_tries` (a million). Leave it out, or write `Options<2> { relative: 1e-9 }`. |
 | `Trigger` | `:stop(direction)` or `:record(direction)`, for a condition that reaches zero while `:falling`, `:rising` or `:either`. |
 | `Run<n>` | `samples` at the output times that were reached, `events`, the `last` point, the `ending`, and the counts of `accepted` and `rejected` steps. |
-| `Lanes` | One number from each of 16 copies. It has `+ - * /`, `mul_add`, `abs`, `min`, `max`, `sqrt`, `exp`, `ln`, `sin`, `cos` and `if_positive`. `Lanes.of(x)` makes one from a float, and `map` and `map_with` apply your own function. |
+| `Lanes` | One number from each of 8 copies. It has `+ - * /`, `mul_add`, `abs`, `min`, `max`, `sqrt`, `exp`, `ln`, `sin`, `cos` and `if_positive`. `Lanes.of(x)` makes one from a float, and `map` and `map_with` apply your own function. |
 
 - **Your functions can't mix copies,** since `Lanes` has no way to read one lane. They may be given
   any float, including NaN, so what you pass to `map` mustn't panic.
@@ -62,27 +63,37 @@ return a `Run` for each start, in order. They fail only for bad times or options
   set `max_step`.
 
 ## Speed
-bench/main.stet runs 20,000 copies of the Lorenz system on one core. These are nanoseconds for each
-step of one copy, on a shared Xeon.
+bench/sweeps.stet runs three parameter sweeps, and reads every result. These are milliseconds for a
+whole sweep, on a shared Xeon whose times vary by a quarter or more.
 
-| | AVX-512 | AVX2 | Plain, one at a time |
-|-|-:|-:|-:|
-| 1 output | 11 | 18 | 100 |
-| 100 outputs | 15 | 24 | 100 |
-| 1 output, recording crossings of a plane | 23 | 39 | |
+| | AVX-512, 4 cores | 1 core | AVX2, 4 cores | 1 core | Peak memory |
+|-|-:|-:|-:|-:|-:|
+| 50,000 Lorenz systems, 100 outputs | 180 | 640 | 240 | 680 | 186 MB |
+| 200,000 projectiles, 2 events | 110 | 300 | 115 | 310 | 152 MB |
+| 20,000 driven pendulums, 1 event | 170 | 640 | 280 | 1,050 | 19 MB |
+
+Most of that memory is the results. A plain run, one copy at a time, takes about 100 ns for a step
+of the Lorenz system, where the first row takes 5 to 18.
+
+- A call with more than 32 copies is shared among the cores. Set `STET_CORES` to use fewer.
+- Each system of equations is compiled into its own loop, which adds about 10 s to a build.
+- bench/odd.stet times tiny and unusual loads, and bench/main.stet times plain runs.
 
 ## What's proved, and what's tested
-Proved, for each size of system that's checked here (1 to 4 equations, and 16):
-- A step is judged acceptable only if its new state is finite and each component's estimated error
-  is within its tolerance. A copy's time, state and accepted count move only on such a verdict.
+Proved, for each size of system that's checked here:
+- When the solver moves copies on, a copy's time, state and accepted count change only if its step
+  was judged acceptable. Looking for NaNs in the conditions never makes a step acceptable.
 - A run with a stopping event ends at the earliest one. No later sample or event is left in it, and
   no earlier sample is dropped.
 
 Only tested:
-- The loop that joins those pieces, the error estimate itself, and finding and locating events.
-  They're checked against closed-form answers and the method's order of convergence.
-- Step counts, endings and samples match a plain one-at-a-time run (tests/plain.stet) to the last
-  bit. test/bench.sh checks that of the built vector code too, for runs without events.
+- The judgment itself: a step is acceptable only if its new state is finite and each component's
+  estimated error is within its tolerance. control.stet has this as two `tested` claims.
+- The loop that joins those pieces, moving copies between lanes and cores, the error estimate, and
+  finding and locating events. They're checked against closed-form answers and the method's order
+  of convergence.
+- Step counts, endings, samples and events match a plain one-at-a-time run (tests/plain.stet) to the
+  last bit. test/bench.sh checks that of the built vector code too, on one core and on all.
 - A copy's results are the same alone as among others, including ones that blow up.
 - That the loops end.
 
