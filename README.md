@@ -80,7 +80,7 @@ of the Lorenz system, where the first row takes 5 to 18.
 - bench/odd.stet times tiny and unusual loads, and bench/main.stet times plain runs.
 
 ## What's proved, and what's tested
-Proved, for each size of system that's checked here:
+Proved, for the sizes of system that the programs here use (2 to 4 equations, and 12):
 - When the solver moves copies on, a copy's time, state and accepted count change only if its step
   was judged acceptable. Looking for NaNs in the conditions never makes a step acceptable.
 - A run with a stopping event ends at the earliest one. No later sample or event is left in it, and
@@ -93,7 +93,7 @@ Only tested:
   finding and locating events. They're checked against closed-form answers and the method's order
   of convergence.
 - Step counts, endings, samples and events match a plain one-at-a-time run (tests/plain.stet) to the
-  last bit. test/bench.sh checks that of the built vector code too, on one core and on all.
+  last bit. The scripts in test/ check that of the built vector code too, on one core and on all.
 - A copy's results are the same alone as among others, including ones that blow up.
 - That the loops end.
 
