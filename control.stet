@@ -17,7 +17,7 @@ internal inline fn error_ratio<n>(
   after: [Lanes; n],
   options: Options<n>,
 ) -> Lanes {
-  tested claim every k in 0..lanes.width {
+  claim every k in 0..lanes.width {
     if result.lane[k] <= 1.0 {
       every i in 0..n {
         meets(
@@ -56,27 +56,30 @@ inline fn worse_ratio(
   relative: F64,
   absolute: F64,
 ) -> F64 {
-  tested claim if result <= 1.0 {
+  claim if result <= 1.0 {
     worst <= 1.0 and meets(error, before, after, relative, absolute)
   }
 
-  tolerance = larger(before.abs(), after.abs()).mul_add(relative, absolute)
+  // Refusing every step would keep that claim, so this one says that a good step passes.
+  claim if worst <= 1.0 and meets(error, before, after, relative, absolute) {
+    if error.is_finite() and tolerance_of(before, after, relative, absolute) > 0.0 { result <= 1.0 }
+  }
 
-  // Even the next float above a tolerance is more than 1 + 2^-53 times it, so it can't round to 1.
-  // Adding `after * 0` makes this NaN if the state isn't finite, and `smaller` makes that infinity.
-  ratio = after.mul_add(0.0, error.abs() / tolerance)
-  larger(smaller(ratio, F64.infinity()), worst)
+  tolerance = larger(before.abs(), after.abs()).mul_add(relative, absolute)
+  ratio = smaller(error.abs() / tolerance, F64.infinity())  // This turns a NaN into infinity.
+
+  // The comparison decides, so that nothing rests on how the division rounds.
+  least = if error.abs() <= tolerance { worst } else { larger(1.0 + F64.epsilon(), worst) }
+  if after.is_finite() { larger(ratio, least) } else { F64.infinity() }
 }
 
-// `solve` refuses the tolerances that this says nothing about.
+// One component ends its step finite, and with an estimated error that's within its tolerance.
 spec fn meets(error: F64, before: F64, after: F64, relative: F64, absolute: F64) -> Bool {
-  size = before.abs().max_ignoring_nan(after.abs())
-  after.is_finite()
-    and if relative >= 0.0 and absolute > 0.0 {
-      error.abs() <= size.mul_add(relative, absolute)
-    } else {
-      true
-    }
+  after.is_finite() and error.abs() <= tolerance_of(before, after, relative, absolute)
+}
+
+spec fn tolerance_of(before: F64, after: F64, relative: F64, absolute: F64) -> F64 {
+  before.abs().max_ignoring_nan(after.abs()).mul_add(relative, absolute)
 }
 
 // Returns the step to try after one of size `step` had this error ratio.
