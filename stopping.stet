@@ -36,6 +36,23 @@ internal fn cut_at_stop<n>(edit run: Run<n>, triggers: [Trigger]) {
     }
   }
 
+  // The samples up to the stop are left as they were, and the events up to it are all kept, once
+  // each. With no stop, that's every event.
+  claim if (old run.events).any(event => is_stop(event, triggers)) {
+    identical(run.samples, (old run.samples).filter(sample => sample.time <= run.last.time))
+      and is_permutation(run.events, (old run.events).filter(event => event.time <= run.last.time))
+  } else {
+    is_permutation(run.events, old run.events)
+  }
+
+  // The stop itself is kept, unless its time is NaN.
+  claim if (old run.events).any(event => is_stop(event, triggers) and not event.time.is_nan()) {
+    run.events.any(event => is_stop(event, triggers))
+  }
+
+  claim is_cut(run, triggers)
+  claim run.accepted == old run.accepted and run.rejected == old run.rejected
+
   run.events.sort_by(event => (event.time, event.condition))
   stop = run.events.first_where(event => triggers[event.condition] is :stop(_)) else return
   (condition, last) = (stop.condition, Point { time: stop.time, state: stop.state })
@@ -44,6 +61,30 @@ internal fn cut_at_stop<n>(edit run: Run<n>, triggers: [Trigger]) {
   run.events.retain(event => event.time <= last.time)
   run.last = last
   run.ending = :stopped(condition)
+}
+
+// The run's events are in order. If any of them stops it, it ends at the first of those, and
+// reports nothing later.
+internal spec fn is_cut<n>(run: Run<n>, triggers: [Trigger]) -> Bool {
+  is_in_order(run.events)
+    and if run.events.first_where(event => is_stop(event, triggers)) is some(stop) {
+      run.ending == :stopped(stop.condition)
+        and identical(run.last, Point { time: stop.time, state: stop.state })
+        and run.samples.all(sample => sample.time <= stop.time)
+        and run.events.all(event => event.time <= stop.time)
+    } else {
+      true
+    }
+}
+
+// Events go by time, and those at one time by their triggers.
+spec fn is_in_order<n>(events: [Event<n>]) -> Bool {
+  every j in 0..events.size {
+    every i in 0..j {
+      not (events[i].time > events[j].time)
+        and (events[i].time != events[j].time or events[i].condition <= events[j].condition)
+    }
+  }
 }
 
 spec fn is_stop<n>(event: Event<n>, triggers: [Trigger]) -> Bool {
