@@ -4,6 +4,8 @@
 //
 // Idle slots in the last tile are computed too, and `busy` masks them out of all that's reported.
 
+part proofs/block
+
 import masks
 import cpu/simd512
 import ./control
@@ -28,10 +30,10 @@ type Block<n, p, e> {
   output: [Row; n],
   growth_limit: Row,
   accepted: Row,  // A float counts exactly, and in one instruction.
-  first_pass: [Int; capacity],
+  first_pass: [Size; capacity],
   index: [Int; capacity],  // Each copy's position in the starts and the runs.
   busy: Mask,              // The slots that hold a copy.
-  passes: Int,             // No copy has had more tries than this.
+  passes: Size,            // No copy has had more tries than this.
 }
 
 // Copies are slow once they've had a block to themselves, in one tile, for this many passes and a
@@ -174,6 +176,12 @@ inline fn Block.idle<n, p, e>() -> Block<n, p, e> {
 
 // Puts a copy in the first idle slot.
 inline fn Block.add<n, p, e>(edit self, member: Member<n, p, e>) {
+  spec free = masks.first_set_bit(~(old @busy))
+
+  claim free < capacity and not has_bit(old @busy, free) and has_bit(@busy, free)
+  claim identical(@copy_in(free), member) and @steps.is_sized(free)
+  claim every other in 0..capacity { other == free or is_untouched(old self, self, other) }
+
   slot: Slot = masks.first_set_bit(~@busy)
   @busy |= rows.only(slot)
   @index[slot] = member.index
@@ -184,10 +192,7 @@ inline fn Block.add<n, p, e>(edit self, member: Member<n, p, e>) {
   set_column(edit @steps.start_rate, slot, member.rate)
   set_column(edit @parameters, slot, member.parameters)
   set_column(edit @watch.levels[0], slot, member.levels)
-  for c in 0..e {
-    @watch.leaving[c] = (@watch.leaving[c] & ~rows.only(slot)) | (u64(member.is_leaving[c]) << slot)
-  }
-
+  rows.set_flags(edit @watch.leaving, slot, member.is_leaving)
   @end[slot] = member.end
   @next_output[slot] = member.next_output
   @growth_limit[slot] = member.growth_limit
@@ -197,8 +202,8 @@ inline fn Block.add<n, p, e>(edit self, member: Member<n, p, e>) {
 
 // Takes a copy out of its slot.
 inline fn Block.remove<n, p, e>(edit self, slot: Slot) -> Member<n, p, e> {
-  var is_leaving = [false; e]
-  for c in 0..e { is_leaving[c] = rows.has(@watch.leaving[c], slot) }
+  claim identical(result, (old self).copy_in(slot)) and not has_bit(@busy, slot)
+  claim every other in 0..capacity { other == slot or is_untouched(old self, self, other) }
 
   member = Member {
     index: @index[slot],
@@ -208,7 +213,7 @@ inline fn Block.remove<n, p, e>(edit self, slot: Slot) -> Member<n, p, e> {
     rate: column(@steps.start_rate, slot),
     parameters: column(@parameters, slot),
     levels: column(@watch.levels[0], slot),
-    is_leaving,
+    is_leaving: rows.flags(@watch.leaving, slot),
     end: @end[slot],
     next_output: @next_output[slot],
     growth_limit: @growth_limit[slot],
@@ -226,9 +231,28 @@ inline fn Block.remove<n, p, e>(edit self, slot: Slot) -> Member<n, p, e> {
 
 // Moves the copies to the first slots, and returns how many tiles they're in.
 inline fn Block.close_gaps<n, p, e>(edit self) -> Tiles {
+  claim is_rearranged(old self, self)
+  claim every slot in result * width..capacity { not has_bit(@busy, slot) }
+
   count = @busy.count_ones()
-  while @busy.bit_width() > count { @add(@remove(@busy.bit_width() - 1)) }
+  while @busy.bit_width() > count {
+    invariant is_rearranged(old self, self)
+
+    @move(@busy.bit_width() - 1)
+  }
+
   (count + width - 1) / width
+}
+
+// Moves a copy to the first slot that it can have.
+inline fn Block.move<n, p, e>(edit self, from: Slot) {
+  proved require has_bit(@busy, from)
+  claim is_rearranged(old self, self)
+
+  member = @remove(from)
+  spec to = masks.first_set_bit(~@busy)
+  @add(member)
+  proof move_rearranges(old self, self, from, to)
 }
 
 // Says whether there's no shorter step to try than this one.

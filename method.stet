@@ -40,6 +40,10 @@ internal inline fn Steps.new<n>() -> Steps<n> {
   }
 }
 
+internal spec fn Steps.is_sized<n>(self, slot: Slot) -> Bool {
+  identical(@size[slot], @end[slot] - @start[slot])
+}
+
 const weights_2 = [1.0 / 5.0]
 const weights_3 = [3.0 / 40.0, 9.0 / 40.0]
 const weights_4 = [44.0 / 45.0, -56.0 / 15.0, 32.0 / 9.0]

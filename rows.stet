@@ -31,12 +31,19 @@ internal inline fn store_all<n>(edit rows: [Row; n], tile: Tile, values: [Lanes;
 
 // Returns one copy's numbers.
 internal inline fn column<n>(rows: [Row; n], slot: Slot) -> [F64; n] {
+  claim every i in 0..n { identical(result[i], rows[i][slot]) }
+
   var values = [0.0; n]
   for i in 0..n { values[i] = rows[i][slot] }
   values
 }
 
 internal inline fn set_column<n>(edit rows: [Row; n], slot: Slot, values: [F64; n]) {
+  claim identical(column(rows, slot), values)
+  claim every other in 0..capacity {
+    other == slot or identical(column(rows, other), column(old rows, other))
+  }
+
   for i in 0..n { rows[i][slot] = values[i] }
 }
 
@@ -51,6 +58,22 @@ internal inline fn has(mask: Mask, slot: Slot) -> Bool { (mask & only(slot)) != 
 
 internal inline fn has_any_in(mask: Mask, tile: Tile) -> Bool {
   ((mask >> (width * tile)) & ((1 << width) - 1)) != 0
+}
+
+// Returns one copy's bit from each mask.
+internal inline fn flags<n>(all: [Mask; n], slot: Slot) -> [Bool; n] {
+  claim every i in 0..n { result[i] == has_bit(all[i], slot) }
+
+  var values = [false; n]
+  for i in 0..n { values[i] = has(all[i], slot) }
+  values
+}
+
+internal inline fn set_flags<n>(edit all: [Mask; n], slot: Slot, values: [Bool; n]) {
+  claim flags(all, slot) == values
+  claim every other in 0..capacity { other == slot or flags(all, other) == flags(old all, other) }
+
+  for i in 0..n { all[i] = (all[i] & ~only(slot)) | (u64(values[i]) << slot) }
 }
 
 // Removes the lowest slot from a mask that isn't empty, and returns it.

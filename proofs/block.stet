@@ -1,0 +1,82 @@
+// The terms that block.stet's claims use.
+
+part of block
+
+// The copy that a busy slot holds.
+spec fn Block.copy_in<n, p, e>(self, slot: Slot) -> Member<n, p, e> {
+  opaque
+
+  claim result.index == @index[slot]
+
+  Member {
+    index: @index[slot],
+    time: @steps.start[slot],
+    step_end: @steps.end[slot],
+    state: column(@steps.start_state, slot),
+    rate: column(@steps.start_rate, slot),
+    parameters: column(@parameters, slot),
+    levels: column(@watch.levels[0], slot),
+    is_leaving: rows.flags(@watch.leaving, slot),
+    end: @end[slot],
+    next_output: @next_output[slot],
+    growth_limit: @growth_limit[slot],
+    accepted: @accepted[slot],
+    tries: @passes - @first_pass[slot],
+  }
+}
+
+spec fn is_untouched<n, p, e>(before: Block<n, p, e>, after: Block<n, p, e>, slot: Slot) -> Bool {
+  has_bit(after.busy, slot) == has_bit(before.busy, slot)
+    and identical(after.copy_in(slot), before.copy_in(slot))
+    and identical(after.steps.size[slot], before.steps.size[slot])
+}
+
+// The two blocks hold the same copies, though perhaps in other slots.
+spec fn is_rearranged<n, p, e>(before: Block<n, p, e>, after: Block<n, p, e>) -> Bool {
+  has_all(after, before)
+    and has_all(before, after)
+    and (after.has_no_repeats() or not before.has_no_repeats())
+    and (after.is_sized() or not before.is_sized())
+}
+
+// Each copy that `other` holds is in some slot of `block`, whole.
+spec fn has_all<n, p, e>(block: Block<n, p, e>, other: Block<n, p, e>) -> Bool {
+  every from in 0..capacity {
+    if has_bit(other.busy, from) {
+      any to in 0..capacity {
+        has_bit(block.busy, to) and identical(block.copy_in(to), other.copy_in(from))
+      }
+    }
+  }
+}
+
+// No copy is in two slots.
+spec fn Block.has_no_repeats<n, p, e>(self) -> Bool {
+  every a in 0..capacity {
+    every b in 0..capacity {
+      if has_bit(@busy, a) and has_bit(@busy, b) and a != b { @index[a] != @index[b] }
+    }
+  }
+}
+
+spec fn Block.is_sized<n, p, e>(self) -> Bool {
+  every slot in 0..capacity {
+    if has_bit(@busy, slot) { @steps.is_sized(slot) }
+  }
+}
+
+proof fn move_rearranges<n, p, e>(
+  before: Block<n, p, e>,
+  after: Block<n, p, e>,
+  from: Slot,
+  to: Slot,
+) {
+  require has_bit(before.busy, from), has_bit(after.busy, to)
+  require from == to or not (has_bit(before.busy, to) or has_bit(after.busy, from))
+  require identical(after.copy_in(to), before.copy_in(from)), after.steps.is_sized(to)
+  require every other in 0..capacity {
+    other == from or other == to or is_untouched(before, after, other)
+  }
+
+  claim is_rearranged(before, after)
+}
