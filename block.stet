@@ -73,7 +73,7 @@ internal simd fn run_share<n, p, e>(
     if may_hand_back and block.passes - wide_passes > patience + wide_passes / 4 { break }
 
     block.passes += 1
-    block.steps.work_out(tiles, (tile, t, y) => rates(t, y, load_all(block.parameters, tile)))
+    block.steps.work_out(tiles, block.parameters, rates)
     for tile in 0..tiles {
       before = load_all(block.steps.start_state, tile)
       after = load_all(block.steps.end_state, tile)

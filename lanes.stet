@@ -64,6 +64,8 @@ pub fn Lanes.sin(self) -> Lanes { @map(x => x.sin()) }
 pub fn Lanes.cos(self) -> Lanes { @map(x => x.cos()) }
 
 internal inline fn several<n>(value: fn(Int) -> Lanes) -> [Lanes; n] {
+  claim every i in 0..n { identical(result[i], value(i)) }
+
   var all = [Lanes.of(0.0); n]
   for i in 0..n { all[i] = value(i) }
   all
@@ -71,6 +73,8 @@ internal inline fn several<n>(value: fn(Int) -> Lanes) -> [Lanes; n] {
 
 // Returns one copy's numbers.
 internal inline fn column<n>(rows: [Lanes; n], k: Lane) -> [F64; n] {
+  claim every i in 0..n { identical(result[i], rows[i].lane[k]) }
+
   var values = [0.0; n]
   for i in 0..n { values[i] = rows[i].lane[k] }
   values
@@ -78,4 +82,40 @@ internal inline fn column<n>(rows: [Lanes; n], k: Lane) -> [F64; n] {
 
 internal inline fn set_column<n>(edit rows: [Lanes; n], k: Lane, values: [F64; n]) {
   for i in 0..n { rows[i].lane[k] = values[i] }
+}
+
+// Says that a modeler's function gives each lane what it would give that copy alone.
+internal spec fn is_lanewise<n, p, m>(
+  f: pure fn(Lanes, [Lanes; n], [Lanes; p]) -> [Lanes; m] uses nothing,
+) -> Bool {
+  opaque
+  every time: Lanes {
+    every state: [Lanes; n] {
+      every parameters: [Lanes; p] {
+        every k in 0..width {
+          identical(
+            column(f(time, state, parameters), k),
+            alone(f, time.lane[k], column(state, k), column(parameters, k)),
+          )
+        }
+      }
+    }
+  }
+}
+
+// What a modeler's function returns when every lane holds the same copy.
+internal spec fn alone<n, p, m>(
+  f: pure fn(Lanes, [Lanes; n], [Lanes; p]) -> [Lanes; m] uses nothing,
+  time: F64,
+  state: [F64; n],
+  parameters: [F64; p],
+) -> [F64; m] {
+  opaque
+  column(f(Lanes.of(time), in_every_lane(state), in_every_lane(parameters)), 0)
+}
+
+spec fn in_every_lane<n>(values: [F64; n]) -> [Lanes; n] {
+  var all = [Lanes.of(0.0); n]
+  for i in 0..n { all[i] = Lanes.of(values[i]) }
+  all
 }

@@ -1,10 +1,12 @@
 // The Dormand-Prince 5(4) method, for a block of copies that each have their own step.
 // See Hairer, Nørsett and Wanner, Solving Ordinary Differential Equations I, II.5 and II.6.
 
+part proofs/method
+
 import cpu/simd512
-import ./lanes { Lanes, several }
+import ./lanes { Lanes, alone, is_lanewise, several, width }
 import ./rows {
-  Row, Slot, Tile, Tiles, column, load, load_all, set_column, store, store_all, zeros,
+  Row, Slot, Tile, Tiles, capacity, column, load, load_all, set_column, store, store_all, zeros,
 }
 
 // The step that each copy is trying.
@@ -38,10 +40,6 @@ internal inline fn Steps.new<n>() -> Steps<n> {
     end_rate: [zeros; n],
     terms: [[zeros; n]; 4],
   }
-}
-
-internal spec fn Steps.is_sized<n>(self, slot: Slot) -> Bool {
-  identical(@size[slot], @end[slot] - @start[slot])
 }
 
 const weights_2 = [1.0 / 5.0]
@@ -82,63 +80,195 @@ const bend_weights = [
 // enough to keep its weights in registers and to overlap one tile with the next.
 //
 // This isn't `inline`, since long functions in the rates can stay scalar in the block's big loop.
-internal simd fn Steps.work_out<n>(
+internal simd fn Steps.work_out<n, p>(
   edit self,
   tiles: Tiles,
-  rates: pure fn(Tile, Lanes, [Lanes; n]) -> [Lanes; n] uses nothing,
+  parameters: [Row; p],
+  rates: pure fn(Lanes, [Lanes; n], [Lanes; p]) -> [Lanes; n] uses nothing,
 ) {
+  claim every slot in 0..width * tiles {
+    if is_lanewise(rates) {
+      identical(
+        @step_in(slot),
+        (old self).step_in(slot).worked_out(column(parameters, slot), rates),
+      )
+    }
+  }
+
   simd512.enable()
-  for tile in 0..tiles {
-    rate = rates(tile, @time_at(tile, 0.2), @stage_state(tile, weights_2))
-    store_all(edit @inner[0], tile, rate)
+  @add_stages(tiles, 0.2, weights_2, parameters, rates)
+  @add_stages(tiles, 0.3, weights_3, parameters, rates)
+  @add_stages(tiles, 0.8, weights_4, parameters, rates)
+  @add_stages(tiles, 8.0 / 9.0, weights_5, parameters, rates)
+  @add_last_stages(tiles, parameters, rates)
+}
+
+inline fn Steps.add_stages<n, p, m>(
+  edit self,
+  tiles: Tiles,
+  fraction: F64,
+  weights: [F64; m],
+  parameters: [Row; p],
+  rates: pure fn(Lanes, [Lanes; n], [Lanes; p]) -> [Lanes; n] uses nothing,
+) {
+  claim every slot in 0..width * tiles {
+    was = (old self).step_in(slot)
+    if is_lanewise(rates) {
+      identical(
+        @step_in(slot),
+        was.with_stage(was.time_at(fraction), weights, column(parameters, slot), rates),
+      )
+    }
   }
 
   for tile in 0..tiles {
-    rate = rates(tile, @time_at(tile, 0.3), @stage_state(tile, weights_3))
-    store_all(edit @inner[1], tile, rate)
+    invariant every slot in 0..capacity {
+      was = (old self).step_in(slot)
+      if slot / width >= tile {
+        identical(@step_in(slot), was)
+      } else if is_lanewise(rates) {
+        identical(
+          @step_in(slot),
+          was.with_stage(was.time_at(fraction), weights, column(parameters, slot), rates),
+        )
+      }
+    }
+
+    @add_stage(tile, @time_at(tile, fraction), weights, parameters, rates)
+  }
+}
+
+// These two are at one time, so the compiler works out once whatever depends only on that.
+inline fn Steps.add_last_stages<n, p>(
+  edit self,
+  tiles: Tiles,
+  parameters: [Row; p],
+  rates: pure fn(Lanes, [Lanes; n], [Lanes; p]) -> [Lanes; n] uses nothing,
+) {
+  claim every slot in 0..width * tiles {
+    was = (old self).step_in(slot)
+    if is_lanewise(rates) {
+      identical(@step_in(slot), was.with_last_stages(column(parameters, slot), rates))
+    }
   }
 
   for tile in 0..tiles {
-    rate = rates(tile, @time_at(tile, 0.8), @stage_state(tile, weights_4))
-    store_all(edit @inner[2], tile, rate)
-  }
+    invariant every slot in 0..capacity {
+      was = (old self).step_in(slot)
+      if slot / width >= tile {
+        identical(@step_in(slot), was)
+      } else if is_lanewise(rates) {
+        identical(@step_in(slot), was.with_last_stages(column(parameters, slot), rates))
+      }
+    }
 
-  for tile in 0..tiles {
-    rate = rates(tile, @time_at(tile, 8.0 / 9.0), @stage_state(tile, weights_5))
-    store_all(edit @inner[3], tile, rate)
-  }
-
-  // These two are at one time, so the compiler works out once whatever depends only on that.
-  for tile in 0..tiles {
     end = load(@end, tile)
-    rate = rates(tile, end, @stage_state(tile, weights_6))
-    store_all(edit @inner[4], tile, rate)
-
-    h = load(@size, tile)
-    state =
-      several<n>(i => h.mul_add(@blend(tile, i, result_weights, 1), load(@start_state[i], tile)))
-    store_all(edit @end_state, tile, state)
-    end_rate = rates(tile, end, state)
-    store_all(edit @end_rate, tile, end_rate)
+    @add_stage(tile, end, weights_6, parameters, rates)
+    @add_result(tile, end, parameters, rates)
   }
+}
+
+// Works out the stage that follows the first `m`.
+inline fn Steps.add_stage<n, p, m>(
+  edit self,
+  tile: Tile,
+  time: Lanes,
+  weights: [F64; m],
+  parameters: [Row; p],
+  rates: pure fn(Lanes, [Lanes; n], [Lanes; p]) -> [Lanes; n] uses nothing,
+) {
+  claim every slot in 0..capacity {
+    was = (old self).step_in(slot)
+    if slot / width != tile {
+      identical(@step_in(slot), was)
+    } else if is_lanewise(rates) {
+      identical(
+        @step_in(slot),
+        was.with_stage(time.lane[slot % width], weights, column(parameters, slot), rates),
+      )
+    }
+  }
+
+  state = @stage_state(tile, weights)
+  rows.evaluate(edit @inner[m - 1], tile, rates, time, state, parameters)
+}
+
+inline fn Steps.add_result<n, p>(
+  edit self,
+  tile: Tile,
+  time: Lanes,
+  parameters: [Row; p],
+  rates: pure fn(Lanes, [Lanes; n], [Lanes; p]) -> [Lanes; n] uses nothing,
+) {
+  claim every slot in 0..capacity {
+    was = (old self).step_in(slot)
+    if slot / width != tile {
+      identical(@step_in(slot), was)
+    } else if is_lanewise(rates) {
+      identical(
+        @step_in(slot),
+        was.with_result(time.lane[slot % width], column(parameters, slot), rates),
+      )
+    }
+  }
+
+  state = @result_state(tile)
+  store_all(edit @end_state, tile, state)
+  rows.evaluate(edit @end_rate, tile, rates, time, state, parameters)
 }
 
 // Returns the fifth-order result minus the fourth-order one.
 internal inline fn Steps.error<n>(self, tile: Tile) -> [Lanes; n] {
+  claim every slot in 0..capacity {
+    if slot / width == tile {
+      identical(lanes.column(result, slot % width), @step_in(slot).error())
+    }
+  }
+
   several<n>(i => load(@size, tile) * @blend(tile, i, error_weights, 1))
 }
 
 internal inline fn Steps.time_at<n>(self, tile: Tile, fraction: F64) -> Lanes {
+  claim every slot in 0..capacity {
+    if slot / width == tile {
+      identical(result.lane[slot % width], @step_in(slot).time_at(fraction))
+    }
+  }
+
   load(@start, tile) + load(@size, tile) * fraction
 }
 
 inline fn Steps.stage_state<n, m>(self, tile: Tile, weights: [F64; m]) -> [Lanes; n] {
+  claim every slot in 0..capacity {
+    if slot / width == tile {
+      identical(lanes.column(result, slot % width), @step_in(slot).moved(weights, 0))
+    }
+  }
+
   h = load(@size, tile)
   several<n>(i => h.mul_add(@blend(tile, i, weights, 0), load(@start_state[i], tile)))
 }
 
+inline fn Steps.result_state<n>(self, tile: Tile) -> [Lanes; n] {
+  claim every slot in 0..capacity {
+    if slot / width == tile {
+      identical(lanes.column(result, slot % width), @step_in(slot).moved(result_weights, 1))
+    }
+  }
+
+  h = load(@size, tile)
+  several<n>(i => h.mul_add(@blend(tile, i, result_weights, 1), load(@start_state[i], tile)))
+}
+
 // Returns a weighted sum of component `i`'s stages, leaving out `skipped` after the first.
 inline fn Steps.blend<n, m>(self, tile: Tile, i: Int, weights: [F64; m], skipped: Int) -> Lanes {
+  proved require 0 <= i < n, 0 <= skipped <= 1
+  claim every slot in 0..capacity {
+    if slot / width == tile {
+      identical(result.lane[slot % width], @step_in(slot).blend(i, weights, skipped))
+    }
+  }
+
   var sum = load(@start_rate[i], tile) * weights[0]
   for j in 1..min(m, 5) {
     sum = load(@inner[j - 1 + skipped][i], tile).mul_add(Lanes.of(weights[j]), sum)

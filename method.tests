@@ -13,7 +13,7 @@ fn halved_steps() -> Steps<1> {
   store(edit steps.size, 0, end - time)
   store_all(edit steps.start_state, 0, [exact(time)])
   store_all(edit steps.start_rate, 0, rates(time, [exact(time)]))
-  steps.work_out(1, (_, t, y) => rates(t, y))
+  steps.work_out(1, [zeros; 0], (t, y, _) => rates(t, y))
   steps.fit_curve(0)
   steps
 }

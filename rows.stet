@@ -22,11 +22,53 @@ internal inline fn store(edit row: Row, tile: Tile, values: Lanes) {
 }
 
 internal inline fn load_all<n>(rows: [Row; n], tile: Tile) -> [Lanes; n] {
+  claim every slot in 0..capacity {
+    if slot / width == tile {
+      identical(lanes.column(result, slot % width), column(rows, slot))
+    }
+  }
+
   lanes.several<n>(i => load(rows[i], tile))
 }
 
 internal inline fn store_all<n>(edit rows: [Row; n], tile: Tile, values: [Lanes; n]) {
+  claim every slot in 0..capacity {
+    identical(
+      column(rows, slot),
+      if slot / width == tile {
+        lanes.column(values, slot % width)
+      } else {
+        column(old rows, slot)
+      },
+    )
+  }
+
   for i in 0..n { store(edit rows[i], tile, values[i]) }
+}
+
+// Stores what a modeler's function returns for one tile.
+internal inline fn evaluate<n, p, m>(
+  edit into: [Row; m],
+  tile: Tile,
+  f: pure fn(Lanes, [Lanes; n], [Lanes; p]) -> [Lanes; m] uses nothing,
+  time: Lanes,
+  state: [Lanes; n],
+  parameters: [Row; p],
+) {
+  claim every slot in 0..capacity {
+    k = slot % width
+    if slot / width != tile {
+      identical(column(into, slot), column(old into, slot))
+    } else if lanes.is_lanewise(f) {
+      identical(
+        column(into, slot),
+        lanes.alone(f, time.lane[k], lanes.column(state, k), column(parameters, slot)),
+      )
+    }
+  }
+
+  store_all(edit into, tile, f(time, state, load_all(parameters, tile)))
+  proof unfold lanes.is_lanewise(f)
 }
 
 // Returns one copy's numbers.

@@ -1,0 +1,124 @@
+// The method for one copy, with ordinary floats. method.stet claims that each slot gets what these
+// give it, and none of these can see another slot.
+
+part of method
+
+internal spec data Step<n> {
+  start: F64,
+  end: F64,
+  size: F64,
+  start_state: [F64; n],
+  start_rate: [F64; n],
+  inner: [[F64; n]; 5],
+  end_state: [F64; n],
+  end_rate: [F64; n],
+}
+
+internal spec fn Steps.step_in<n>(self, slot: Slot) -> Step<n> {
+  opaque
+
+  claim identical(result.start, @start[slot]) and identical(result.end, @end[slot])
+
+  Step {
+    start: @start[slot],
+    end: @end[slot],
+    size: @size[slot],
+    start_state: column(@start_state, slot),
+    start_rate: column(@start_rate, slot),
+    inner: [
+      column(@inner[0], slot),
+      column(@inner[1], slot),
+      column(@inner[2], slot),
+      column(@inner[3], slot),
+      column(@inner[4], slot),
+    ],
+    end_state: column(@end_state, slot),
+    end_rate: column(@end_rate, slot),
+  }
+}
+
+internal spec fn Steps.is_sized<n>(self, slot: Slot) -> Bool {
+  identical(@size[slot], @end[slot] - @start[slot])
+}
+
+internal spec fn Step.worked_out<n, p>(
+  self,
+  parameters: [F64; p],
+  rates: pure fn(Lanes, [Lanes; n], [Lanes; p]) -> [Lanes; n] uses nothing,
+) -> Step<n> {
+  second = @with_stage(@time_at(0.2), weights_2, parameters, rates)
+  third = second.with_stage(second.time_at(0.3), weights_3, parameters, rates)
+  fourth = third.with_stage(third.time_at(0.8), weights_4, parameters, rates)
+  fifth = fourth.with_stage(fourth.time_at(8.0 / 9.0), weights_5, parameters, rates)
+  fifth.with_last_stages(parameters, rates)
+}
+
+spec fn Step.with_stage<n, p, m>(
+  self,
+  time: F64,
+  weights: [F64; m],
+  parameters: [F64; p],
+  rates: pure fn(Lanes, [Lanes; n], [Lanes; p]) -> [Lanes; n] uses nothing,
+) -> Step<n> {
+  opaque
+  var next = self
+  next.inner[m - 1] = alone(rates, time, @moved(weights, 0), parameters)
+  next
+}
+
+spec fn Step.with_last_stages<n, p>(
+  self,
+  parameters: [F64; p],
+  rates: pure fn(Lanes, [Lanes; n], [Lanes; p]) -> [Lanes; n] uses nothing,
+) -> Step<n> {
+  @with_stage(@end, weights_6, parameters, rates).with_result(@end, parameters, rates)
+}
+
+spec fn Step.with_result<n, p>(
+  self,
+  time: F64,
+  parameters: [F64; p],
+  rates: pure fn(Lanes, [Lanes; n], [Lanes; p]) -> [Lanes; n] uses nothing,
+) -> Step<n> {
+  opaque
+  end_state = @moved(result_weights, 1)
+  Step { ..self, end_state, end_rate: alone(rates, time, end_state, parameters) }
+}
+
+internal spec fn Step.time_at<n>(self, fraction: F64) -> F64 { @start + @size * fraction }
+
+internal spec fn Step.error<n>(self) -> [F64; n] {
+  opaque
+
+  claim every i in 0..n { identical(result[i], @size * @blend(i, error_weights, 1)) }
+
+  var values = [0.0; n]
+  for i in 0..n { values[i] = @size * @blend(i, error_weights, 1) }
+  values
+}
+
+spec fn Step.moved<n, m>(self, weights: [F64; m], skipped: Int) -> [F64; n] {
+  opaque
+
+  require 0 <= skipped <= 1
+  claim every i in 0..n {
+    identical(result[i], @size.mul_add(@blend(i, weights, skipped), @start_state[i]))
+  }
+
+  var values = [0.0; n]
+  for i in 0..n {
+    values[i] = @size.mul_add(@blend(i, weights, skipped), @start_state[i])
+  }
+
+  values
+}
+
+spec fn Step.blend<n, m>(self, i: Int, weights: [F64; m], skipped: Int) -> F64 {
+  opaque
+
+  require 0 <= i < n, 0 <= skipped <= 1
+
+  var sum = @start_rate[i] * weights[0]
+  for j in 1..min(m, 5) { sum = @inner[j - 1 + skipped][i].mul_add(weights[j], sum) }
+  if m > 5 { @end_rate[i].mul_add(weights[m - 1], sum) } else { sum }
+}
