@@ -83,11 +83,7 @@ internal simd fn run_share<n, p, e>(
 
     if e > 0 {
       for tile in 0..tiles { block.steps.fit_curve(tile) }
-      block.watch.check(
-        block.steps,
-        tiles,
-        (tile, t, y) => conditions(t, y, load_all(block.parameters, tile)),
-      )
+      block.watch.check(block.steps, tiles, block.parameters, conditions)
       for tile in 0..tiles {
         ratio = block.watch.with_nans_rejected(tile, load(block.ratio, tile))
         store(edit block.ratio, tile, ratio)
@@ -107,7 +103,7 @@ internal simd fn run_share<n, p, e>(
         edit crossings,
         (tile, time) => conditions(
           time,
-          block.steps.curve(tile).at(time),
+          block.steps.state_at(tile, time),
           load_all(block.parameters, tile),
         ),
       )
@@ -282,7 +278,7 @@ inline fn Block.report_outputs<n, p, e>(
     for tile in 0..tiles {
       if not rows.has_any_in(due, tile) { continue }
       if not is_fitted { @steps.fit_curve(tile) }
-      store_all(edit @output, tile, @steps.curve(tile).at(load(@next_output, tile)))
+      store_all(edit @output, tile, @steps.state_at(tile, load(@next_output, tile)))
     }
 
     is_fitted = true

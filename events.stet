@@ -6,8 +6,8 @@
 import cpu/simd512
 import ./control { smaller }
 import ./ensemble { Direction, Event, Run, Trigger }
-import ./lanes { Lanes, width }
-import ./method { Steps }
+import ./lanes { Lanes, alone, is_lanewise, width }
+import ./method { Step, Steps }
 import ./quartic
 import ./roots { Brackets }
 import ./rows {
@@ -27,21 +27,89 @@ internal inline fn Watch.new<e>() -> Watch<e> {
 }
 
 // Reads the levels through the steps of the first few tiles, whose curves have to be fitted.
-internal simd fn Watch.check<e, n>(
+internal simd fn Watch.check<e, n, p>(
   edit self,
   steps: Steps<n>,
   tiles: Tiles,
-  conditions: pure fn(Tile, Lanes, [Lanes; n]) -> [Lanes; e] uses nothing,
+  parameters: [Row; p],
+  conditions: pure fn(Lanes, [Lanes; n], [Lanes; p]) -> [Lanes; e] uses nothing,
 ) {
+  claim identical(@levels[0], (old self).levels[0])
+  claim every slot in 0..width * tiles {
+    if is_lanewise(conditions) and steps.is_fitted(slot) {
+      identical(@checks_in(slot), checks(steps.step_in(slot), column(parameters, slot), conditions))
+    }
+  }
+
   simd512.enable()
   for tile in 0..tiles {
-    for j in 1..4 {
-      time = steps.time_at(tile, 0.25 * F64(j))
-      store_all(edit @levels[j], tile, conditions(tile, time, steps.curve(tile).at(time)))
+    invariant identical(@levels[0], (old self).levels[0])
+    invariant every slot in 0..width * tile {
+      if is_lanewise(conditions) and steps.is_fitted(slot) {
+        identical(
+          @checks_in(slot),
+          checks(steps.step_in(slot), column(parameters, slot), conditions),
+        )
+      }
     }
 
-    levels = conditions(tile, load(steps.end, tile), load_all(steps.end_state, tile))
-    store_all(edit @levels[4], tile, levels)
+    @check_tile(steps, tile, parameters, conditions)
+  }
+}
+
+inline fn Watch.check_tile<e, n, p>(
+  edit self,
+  steps: Steps<n>,
+  tile: Tile,
+  parameters: [Row; p],
+  conditions: pure fn(Lanes, [Lanes; n], [Lanes; p]) -> [Lanes; e] uses nothing,
+) {
+  claim identical(@levels[0], (old self).levels[0])
+  claim every slot in 0..capacity {
+    if slot / width != tile {
+      identical(@checks_in(slot), (old self).checks_in(slot))
+    } else if is_lanewise(conditions) and steps.is_fitted(slot) {
+      identical(@checks_in(slot), checks(steps.step_in(slot), column(parameters, slot), conditions))
+    }
+  }
+
+  for j in 1..4 {
+    time = steps.time_at(tile, 0.25 * F64(j))
+    rows.evaluate(edit @levels[j], tile, conditions, time, steps.state_at(tile, time), parameters)
+  }
+
+  (end, state) = (load(steps.end, tile), load_all(steps.end_state, tile))
+  rows.evaluate(edit @levels[4], tile, conditions, end, state, parameters)
+}
+
+// The levels that `check` read in one slot.
+internal spec fn Watch.checks_in<e>(self, slot: Slot) -> [[F64; e]; 4] {
+  [
+    column(@levels[1], slot),
+    column(@levels[2], slot),
+    column(@levels[3], slot),
+    column(@levels[4], slot),
+  ]
+}
+
+// The levels that it would read for one copy alone.
+internal spec fn checks<n, p, e>(
+  step: Step<n>,
+  parameters: [F64; p],
+  conditions: pure fn(Lanes, [Lanes; n], [Lanes; p]) -> [Lanes; e] uses nothing,
+) -> [[F64; e]; 4] {
+  (a, b, c) = (step.time_at(0.25), step.time_at(0.5), step.time_at(0.75))
+  [
+    alone(conditions, a, step.state_at(a), parameters),
+    alone(conditions, b, step.state_at(b), parameters),
+    alone(conditions, c, step.state_at(c), parameters),
+    alone(conditions, step.end, step.end_state, parameters),
+  ]
+}
+
+internal spec fn has_nan<e>(levels: [[F64; e]; 4]) -> Bool {
+  any c in 0..e {
+    levels[0][c].is_nan() or levels[1][c].is_nan() or levels[2][c].is_nan() or levels[3][c].is_nan()
   }
 }
 
@@ -49,6 +117,15 @@ internal simd fn Watch.check<e, n>(
 internal inline fn Watch.with_nans_rejected<e>(self, tile: Tile, ratio: Lanes) -> Lanes {
   claim every k in 0..width {
     if result.lane[k] <= 1.0 { ratio.lane[k] <= 1.0 }
+  }
+
+  claim every slot in 0..capacity {
+    if slot / width == tile {
+      identical(
+        result.lane[slot % width],
+        if has_nan(@checks_in(slot)) { F64.infinity() } else { ratio.lane[slot % width] },
+      )
+    }
   }
 
   var worst = ratio
@@ -248,7 +325,7 @@ internal simd fn Searches.finish<n, p, e>(
 ) {
   simd512.enable()
   @brackets.narrow(@count, (tile, time) => {
-    levels = conditions(time, @steps.curve(tile).at(time), load_all(@parameters, tile))
+    levels = conditions(time, @steps.state_at(tile, time), load_all(@parameters, tile))
     var chosen = levels[0]
     for c in 1..e {
       chosen = Lanes.by(k => if @condition[width * tile + k] == c {
@@ -265,7 +342,7 @@ internal simd fn Searches.finish<n, p, e>(
   for tile in 0..(@count + width - 1) / width {
     time = @brackets.times(tile)
     store(edit times, tile, time)
-    store_all(edit states, tile, @steps.curve(tile).at(time))
+    store_all(edit states, tile, @steps.state_at(tile, time))
   }
 
   for slot in 0..@count {

@@ -288,23 +288,43 @@ internal inline fn moved<n>(state: [Lanes; n], h: Lanes, rate: [Lanes; n]) -> [L
   next
 }
 
-// The states within a step, as a polynomial of degree four in time.
-internal data Curve<n> { start: Lanes, end: Lanes, end_state: [Lanes; n], terms: [[Lanes; n]; 5] }
-
-// Fits the curves of a tile's steps. The last term is what the inner stages add to the cubic
-// through a step's ends.
+// Fits the curves of a tile's steps. Each gives the states within its step, as a polynomial of
+// degree four in time.
 internal inline fn Steps.fit_curve<n>(edit self, tile: Tile) {
-  h = load(@size, tile)
-  for i in 0..n {
-    change = load(@end_state[i], tile) - load(@start_state[i], tile)
-    second = h * load(@start_rate[i], tile) - change
-    third = change - h * load(@end_rate[i], tile) - second
-    bend = h * @blend(tile, i, bend_weights, 1)
-    store(edit @terms[0][i], tile, change)
-    store(edit @terms[1][i], tile, second)
-    store(edit @terms[2][i], tile, third)
-    store(edit @terms[3][i], tile, bend)
+  claim every slot in 0..capacity { identical(@step_in(slot), (old self).step_in(slot)) }
+  claim every slot in 0..capacity {
+    if slot / width == tile or (old self).is_fitted(slot) { @is_fitted(slot) }
   }
+
+  for i in 0..n {
+    invariant every slot in 0..capacity {
+      every j in 0..n {
+        if (slot / width == tile and j < i) or (old self).fits(slot, j) { @fits(slot, j) }
+      }
+    }
+
+    @fit_component(tile, i)
+  }
+}
+
+// The last term is what the inner stages add to the cubic through a step's ends.
+inline fn Steps.fit_component<n>(edit self, tile: Tile, i: Int) {
+  proved require 0 <= i < n
+  claim every slot in 0..capacity {
+    every j in 0..n {
+      if (slot / width == tile and j == i) or (old self).fits(slot, j) { @fits(slot, j) }
+    }
+  }
+
+  h = load(@size, tile)
+  change = load(@end_state[i], tile) - load(@start_state[i], tile)
+  second = h * load(@start_rate[i], tile) - change
+  third = change - h * load(@end_rate[i], tile) - second
+  bend = h * @blend(tile, i, bend_weights, 1)
+  store(edit @terms[0][i], tile, change)
+  store(edit @terms[1][i], tile, second)
+  store(edit @terms[2][i], tile, third)
+  store(edit @terms[3][i], tile, bend)
 }
 
 // Copies a slot's fitted curve from other steps.
@@ -316,34 +336,36 @@ internal inline fn Steps.copy_curve<n>(edit self, to: Slot, other: Steps<n>, fro
   for j in 0..4 { set_column(edit @terms[j], to, column(other.terms[j], from)) }
 }
 
-// Returns a tile's curves, once they're fitted.
-internal inline fn Steps.curve<n>(self, tile: Tile) -> Curve<n> {
-  Curve {
-    start: load(@start, tile),
-    end: load(@end, tile),
-    end_state: load_all(@end_state, tile),
-    terms: [
-      load_all(@start_state, tile),
-      load_all(@terms[0], tile),
-      load_all(@terms[1], tile),
-      load_all(@terms[2], tile),
-      load_all(@terms[3], tile),
-    ],
+// Returns a tile's states at a time within its steps, once its curves are fitted.
+internal inline fn Steps.state_at<n>(self, tile: Tile, time: Lanes) -> [Lanes; n] {
+  claim every slot in 0..capacity {
+    if slot / width == tile and @is_fitted(slot) {
+      identical(
+        lanes.column(result, slot % width),
+        @step_in(slot).state_at(time.lane[slot % width]),
+      )
+    }
   }
+
+  (start, end) = (load(@start, tile), load(@end, tile))
+  (done, time_left) = ((time - start) / (end - start), end - time)
+  several<n>(i => @component_at(tile, i, done, time_left))
 }
 
 // At the step's end this is exactly the step's result, which the polynomial could miss by rounding.
-internal inline fn Curve.at<n>(self, time: Lanes) -> [Lanes; n] {
-  done = (time - @start) / (@end - @start)
-  left = 1.0 - done
-  var state = @end_state
-  for i in 0..n {
-    inner = left.mul_add(
-      done.mul_add(left.mul_add(@terms[4][i], @terms[3][i]), @terms[2][i]),
-      @terms[1][i],
-    )
-    state[i] = (@end - time).if_positive(done.mul_add(inner, @terms[0][i]), @end_state[i])
+inline fn Steps.component_at<n>(self, tile: Tile, i: Int, done: Lanes, time_left: Lanes) -> Lanes {
+  proved require 0 <= i < n
+  claim every slot in 0..capacity {
+    k = slot % width
+    if slot / width == tile and @fits(slot, i) {
+      identical(result.lane[k], @step_in(slot).component_at(i, done.lane[k], time_left.lane[k]))
+    }
   }
 
-  state
+  left = 1.0 - done
+  third = left.mul_add(load(@terms[3][i], tile), load(@terms[2][i], tile))
+  second = done.mul_add(third, load(@terms[1][i], tile))
+  change = left.mul_add(second, load(@terms[0][i], tile))
+  within = done.mul_add(change, load(@start_state[i], tile))
+  time_left.if_positive(within, load(@end_state[i], tile))
 }

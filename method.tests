@@ -32,11 +32,11 @@ test "the estimated error shrinks as the fifth power" {
 test "the error within a step shrinks as the fifth power" {
   steps = halved_steps()
   time = steps.time_at(0, each(0.2, 0.5, 0.9))
-  expect order(steps.curve(0).at(time)[0] - exact(time)).is_near(5.0, 0.2)
+  expect order(steps.state_at(0, time)[0] - exact(time)).is_near(5.0, 0.2)
 }
 
 test "the curve passes exactly through both ends" {
   steps = halved_steps()
-  expect steps.curve(0).at(load(steps.start, 0)) == load_all(steps.start_state, 0)
-  expect steps.curve(0).at(load(steps.end, 0)) == load_all(steps.end_state, 0)
+  expect steps.state_at(0, load(steps.start, 0)) == load_all(steps.start_state, 0)
+  expect steps.state_at(0, load(steps.end, 0)) == load_all(steps.end_state, 0)
 }

@@ -122,3 +122,46 @@ spec fn Step.blend<n, m>(self, i: Int, weights: [F64; m], skipped: Int) -> F64 {
   for j in 1..min(m, 5) { sum = @inner[j - 1 + skipped][i].mul_add(weights[j], sum) }
   if m > 5 { @end_rate[i].mul_add(weights[m - 1], sum) } else { sum }
 }
+
+// The slot's curve is that of the step that it now holds.
+internal spec fn Steps.is_fitted<n>(self, slot: Slot) -> Bool {
+  every i in 0..n { @fits(slot, i) }
+}
+
+spec fn Steps.fits<n>(self, slot: Slot, i: Int) -> Bool {
+  require 0 <= i < n
+
+  found = (@terms[0][i][slot], @terms[1][i][slot], @terms[2][i][slot], @terms[3][i][slot])
+  identical(found, @step_in(slot).terms(i))
+}
+
+spec fn Step.terms<n>(self, i: Int) -> (F64, F64, F64, F64) {
+  require 0 <= i < n
+
+  change = @end_state[i] - @start_state[i]
+  second = @size * @start_rate[i] - change
+  (change, second, change - @size * @end_rate[i] - second, @size * @blend(i, bend_weights, 1))
+}
+
+internal spec fn Step.state_at<n>(self, time: F64) -> [F64; n] {
+  opaque
+
+  claim every i in 0..n {
+    identical(result[i], @component_at(i, @part_done(time), @end - time))
+  }
+
+  var values = [0.0; n]
+  for i in 0..n { values[i] = @component_at(i, @part_done(time), @end - time) }
+  values
+}
+
+spec fn Step.part_done<n>(self, time: F64) -> F64 { (time - @start) / (@end - @start) }
+
+spec fn Step.component_at<n>(self, i: Int, done: F64, time_left: F64) -> F64 {
+  require 0 <= i < n
+
+  (change, second, third, bend) = @terms(i)
+  left = 1.0 - done
+  inner = left.mul_add(done.mul_add(left.mul_add(bend, third), second), change)
+  if time_left > 0.0 { done.mul_add(inner, @start_state[i]) } else { @end_state[i] }
+}
