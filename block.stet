@@ -10,9 +10,9 @@ import masks
 import cpu/simd512
 import ./control
 import ./ensemble { Ending, Options, Point, Run, Stall, Start, Trigger }
-import ./events { Crossing, Searches, Watch }
-import ./lanes { Lanes, width }
-import ./method { Steps }
+import ./events { Crossing, Searches, Watch, unless_nan }
+import ./lanes { Lanes, is_lanewise, width }
+import ./method { Step, Steps }
 import ./rows {
   Mask, Row, Slot, Tile, Tiles, capacity, column, load, load_all, set_column, store, store_all,
   zeros,
@@ -72,25 +72,7 @@ internal simd fn run_share<n, p, e>(
     if tiles > 1 { wide_passes = block.passes }
     if may_hand_back and block.passes - wide_passes > patience + wide_passes / 4 { break }
 
-    block.passes += 1
-    block.steps.work_out(tiles, block.parameters, rates)
-    for tile in 0..tiles {
-      before = load_all(block.steps.start_state, tile)
-      after = load_all(block.steps.end_state, tile)
-      ratio = control.error_ratio(block.steps.error(tile), before, after, options)
-      store(edit block.ratio, tile, ratio)
-    }
-
-    if e > 0 {
-      for tile in 0..tiles { block.steps.fit_curve(tile) }
-      block.watch.check(block.steps, tiles, block.parameters, conditions)
-      for tile in 0..tiles {
-        ratio = block.watch.with_nans_rejected(tile, load(block.ratio, tile))
-        store(edit block.ratio, tile, ratio)
-        block.watch.measure(tile)
-      }
-    }
-
+    block.try_steps(tiles, options, rates, conditions)
     accepted = block.busy & rows.matching(slot => block.ratio[slot] <= 1.0)
     stuck = block.busy & ~accepted & rows.matching(slot => block.is_shortest(slot))
     var stopped: Mask = 0
@@ -117,7 +99,7 @@ internal simd fn run_share<n, p, e>(
 
     // `cut_at_stop` names a stop, once the events are located.
     done = stopped | block.report_outputs(accepted, tiles, starts, edit runs)
-    for tile in 0..tiles { block.advance(tile, options.max_step) }
+    block.advance_all(tiles, options.max_step)
 
     var ended = done | stuck | block.spent(options.max_tries)
     while ended != 0 {
@@ -251,6 +233,99 @@ inline fn Block.move<n, p, e>(edit self, from: Slot) {
   proof move_rearranges(old self, self, from, to)
 }
 
+// Works out and judges a step in each slot of the first few tiles.
+inline fn Block.try_steps<n, p, e>(
+  edit self,
+  tiles: Tiles,
+  options: Options<n>,
+  rates: pure fn(Lanes, [Lanes; n], [Lanes; p]) -> [Lanes; n] uses nothing,
+  conditions: pure fn(Lanes, [Lanes; n], [Lanes; p]) -> [Lanes; e] uses nothing,
+) {
+  claim every slot in 0..capacity { is_untouched(old self, self, slot) }
+  claim every slot in 0..width * tiles {
+    if @ratio[slot] <= 1.0 { is_within(@steps.step_in(slot), options) }
+  }
+
+  // Each copy's step, and its judgment, are what they would be if the copy were alone.
+  claim every slot in 0..width * tiles {
+    if is_lanewise(rates) and is_lanewise(conditions) and (old self).steps.is_sized(slot) {
+      identical(@trial_in(slot), trial_of((old self).copy_in(slot), options, rates, conditions))
+    }
+  }
+
+  @steps.work_out(tiles, @parameters, rates)
+  for tile in 0..tiles {
+    invariant every slot in 0..width * tile {
+      identical(@ratio[slot], ratio_of(@steps.step_in(slot), options))
+    }
+
+    store(edit @ratio, tile, error_ratio(@steps, tile, options))
+  }
+
+  if e > 0 { @check_conditions(tiles, conditions) }
+}
+
+inline fn error_ratio<n>(steps: Steps<n>, tile: Tile, options: Options<n>) -> Lanes {
+  claim every slot in 0..capacity {
+    if slot / width == tile {
+      identical(result.lane[slot % width], ratio_of(steps.step_in(slot), options))
+    }
+  }
+
+  (before, after) = (load_all(steps.start_state, tile), load_all(steps.end_state, tile))
+  control.error_ratio(steps.error(tile), before, after, options)
+}
+
+// Reads the conditions through each step, and fails a step in which one is NaN.
+inline fn Block.check_conditions<n, p, e>(
+  edit self,
+  tiles: Tiles,
+  conditions: pure fn(Lanes, [Lanes; n], [Lanes; p]) -> [Lanes; e] uses nothing,
+) {
+  claim identical(@watch.levels[0], (old self).watch.levels[0])
+  claim every slot in 0..capacity {
+    identical(@steps.step_in(slot), (old self).steps.step_in(slot))
+  }
+
+  claim every slot in 0..width * tiles {
+    identical(@ratio[slot], unless_nan((old self).ratio[slot], @watch.checks_in(slot)))
+  }
+
+  claim every slot in 0..width * tiles {
+    if is_lanewise(conditions) {
+      identical(
+        @watch.checks_in(slot),
+        events.checks(@steps.step_in(slot), column(@parameters, slot), conditions),
+      )
+    }
+  }
+
+  for tile in 0..tiles {
+    invariant every slot in 0..capacity {
+      identical(@steps.step_in(slot), (old self).steps.step_in(slot))
+    }
+
+    invariant every slot in 0..width * tile { @steps.is_fitted(slot) }
+
+    @steps.fit_curve(tile)
+  }
+
+  @watch.check(@steps, tiles, @parameters, conditions)
+  for tile in 0..tiles {
+    invariant every slot in 0..capacity {
+      was = (old self).ratio[slot]
+      identical(
+        @ratio[slot],
+        if slot < width * tile { unless_nan(was, @watch.checks_in(slot)) } else { was },
+      )
+    }
+
+    ratio = @watch.with_nans_rejected(tile, load(@ratio, tile))
+    store(edit @ratio, tile, ratio)
+    @watch.measure(tile)
+  }
+}
+
 // Says whether there's no shorter step to try than this one.
 inline fn Block.is_shortest<n, p, e>(self, slot: Slot) -> Bool {
   @steps.end[slot] <= @steps.start[slot] + control.min_step(@steps.start[slot])
@@ -302,6 +377,31 @@ inline fn Block.report_outputs<n, p, e>(
 }
 
 // Moves each copy whose step is within the tolerance, and chooses every copy's next step.
+inline fn Block.advance_all<n, p, e>(edit self, tiles: Tiles, max_step: F64) {
+  claim every slot in 0..width * tiles {
+    was = (old self).copy_in(slot)
+    identical(@copy_in(slot), Member {
+      ..advanced(was, (old self).trial_in(slot), max_step),
+      tries: was.tries + 1,
+    }) and @steps.is_sized(slot)
+  }
+
+  for tile in 0..tiles {
+    invariant every slot in 0..capacity {
+      (was, trial) = ((old self).copy_in(slot), (old self).trial_in(slot))
+      if slot < width * tile {
+        identical(@copy_in(slot), advanced(was, trial, max_step)) and @steps.is_sized(slot)
+      } else {
+        identical(@copy_in(slot), was) and identical(@trial_in(slot), trial)
+      }
+    }
+
+    @advance(tile, max_step)
+  }
+
+  @passes += 1
+}
+
 inline fn Block.advance<n, p, e>(edit self, tile: Tile, max_step: F64) {
   claim every slot in 0..capacity {
     if slot / width == tile and @ratio[slot] <= 1.0 {
@@ -313,15 +413,21 @@ inline fn Block.advance<n, p, e>(edit self, tile: Tile, max_step: F64) {
     }
   }
 
+  claim every slot in 0..capacity {
+    (was, trial) = ((old self).copy_in(slot), (old self).trial_in(slot))
+    if slot / width == tile {
+      identical(@copy_in(slot), advanced(was, trial, max_step)) and @steps.is_sized(slot)
+    } else {
+      identical(@copy_in(slot), was) and identical(@trial_in(slot), trial)
+    }
+  }
+
   ratio = load(@ratio, tile)
   size = load(@steps.size, tile)
   growth_limit = load(@growth_limit, tile)
   last = load(@end, tile)
   start = if_accepted(ratio, load(@steps.end, tile), load(@steps.start, tile))
-  end = Lanes.by(k => {
-    step = control.next_step(size.lane[k], ratio.lane[k], growth_limit.lane[k])
-    control.step_end(start.lane[k], step, max_step, last.lane[k])
-  })
+  end = control.next_ends(start, size, ratio, growth_limit, max_step, last)
 
   store(edit @steps.start, tile, start)
   store(edit @steps.end, tile, end)
@@ -354,6 +460,11 @@ inline fn copy_accepted<n>(edit to: [Row; n], from: [Row; n], tile: Tile, ratio:
         identical(to[i][slot], (old to)[i][slot])
       }
     }
+  }
+
+  claim every slot in 0..capacity {
+    is_taken = slot / width == tile and ratio.lane[slot % width] <= 1.0
+    identical(column(to, slot), if is_taken { column(from, slot) } else { column(old to, slot) })
   }
 
   for i in 0..n {

@@ -1,7 +1,7 @@
 // Judges each copy's step, and chooses the size of its next one.
 
 import ./ensemble { Options }
-import ./lanes { Lanes }
+import ./lanes { Lanes, column }
 import ./method { moved }
 
 const safety = 0.9
@@ -31,8 +31,22 @@ internal inline fn error_ratio<n>(
     }
   }
 
+  claim every k in 0..lanes.width {
+    identical(
+      result.lane[k],
+      worst_ratio(column(error, k), column(before, k), column(after, k), options, n),
+    )
+  }
+
   var worst = Lanes.of(0.0)
   for i in 0..n {
+    invariant every k in 0..lanes.width {
+      identical(
+        worst.lane[k],
+        worst_ratio(column(error, k), column(before, k), column(after, k), options, i),
+      )
+    }
+
     worst = Lanes.by(
       k => worse_ratio(
         worst.lane[k],
@@ -73,8 +87,29 @@ inline fn worse_ratio(
   if after.is_finite() { larger(ratio, least) } else { F64.infinity() }
 }
 
+// One copy's worst ratio among its first `count` components.
+internal spec fn worst_ratio<n>(
+  error: [F64; n],
+  before: [F64; n],
+  after: [F64; n],
+  options: Options<n>,
+  count: Int,
+) -> F64 {
+  require 0 <= count <= n
+  claim if result <= 1.0 {
+    every i in 0..count {
+      meets(error[i], before[i], after[i], options.relative, options.absolute[i])
+    }
+  }
+
+  if count == 0 { return 0.0 }
+  i = count - 1
+  worst = worst_ratio(error, before, after, options, i)
+  worse_ratio(worst, error[i], before[i], after[i], options.relative, options.absolute[i])
+}
+
 // One component ends its step finite, and with an estimated error that's within its tolerance.
-spec fn meets(error: F64, before: F64, after: F64, relative: F64, absolute: F64) -> Bool {
+internal spec fn meets(error: F64, before: F64, after: F64, relative: F64, absolute: F64) -> Bool {
   after.is_finite() and error.abs() <= tolerance_of(before, after, relative, absolute)
 }
 
@@ -95,6 +130,26 @@ internal inline fn min_step(time: F64) -> F64 {
 // Returns the time at which a step ends. The last one lands exactly on `end`.
 internal inline fn step_end(time: F64, step: F64, max_step: F64, end: F64) -> F64 {
   smaller(time + larger(smaller(step, max_step), min_step(time)), end)
+}
+
+// Returns where each copy's next step from `time` ends, after a step of this size and ratio.
+internal inline fn next_ends(
+  time: Lanes,
+  size: Lanes,
+  ratio: Lanes,
+  growth_limit: Lanes,
+  max_step: F64,
+  end: Lanes,
+) -> Lanes {
+  claim every k in 0..lanes.width {
+    step = next_step(size.lane[k], ratio.lane[k], growth_limit.lane[k])
+    identical(result.lane[k], step_end(time.lane[k], step, max_step, end.lane[k]))
+  }
+
+  Lanes.by(k => {
+    step = next_step(size.lane[k], ratio.lane[k], growth_limit.lane[k])
+    step_end(time.lane[k], step, max_step, end.lane[k])
+  })
 }
 
 // Guesses a first step from the state, its rate and how that changes (Hairer et al., II.4).

@@ -107,7 +107,11 @@ internal spec fn checks<n, p, e>(
   ]
 }
 
-internal spec fn has_nan<e>(levels: [[F64; e]; 4]) -> Bool {
+internal spec fn unless_nan<e>(ratio: F64, levels: [[F64; e]; 4]) -> F64 {
+  if has_nan(levels) { F64.infinity() } else { ratio }
+}
+
+spec fn has_nan<e>(levels: [[F64; e]; 4]) -> Bool {
   any c in 0..e {
     levels[0][c].is_nan() or levels[1][c].is_nan() or levels[2][c].is_nan() or levels[3][c].is_nan()
   }
@@ -121,10 +125,7 @@ internal inline fn Watch.with_nans_rejected<e>(self, tile: Tile, ratio: Lanes) -
 
   claim every slot in 0..capacity {
     if slot / width == tile {
-      identical(
-        result.lane[slot % width],
-        if has_nan(@checks_in(slot)) { F64.infinity() } else { ratio.lane[slot % width] },
-      )
+      identical(result.lane[slot % width], unless_nan(ratio.lane[slot % width], @checks_in(slot)))
     }
   }
 

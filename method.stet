@@ -90,9 +90,11 @@ internal simd fn Steps.work_out<n, p>(
     if is_lanewise(rates) {
       identical(
         @step_in(slot),
-        (old self).step_in(slot).worked_out(column(parameters, slot), rates),
+        (old self).step_in(slot).untried().worked_out(column(parameters, slot), rates),
       )
     }
+  } by {
+    leftovers_are_ignored((old self).step_in(slot), column(parameters, slot), rates)
   }
 
   simd512.enable()

@@ -41,11 +41,36 @@ internal spec fn Steps.is_sized<n>(self, slot: Slot) -> Bool {
   identical(@size[slot], @end[slot] - @start[slot])
 }
 
+internal spec fn Step.new<n>(
+  start: F64,
+  end: F64,
+  size: F64,
+  start_state: [F64; n],
+  start_rate: [F64; n],
+) -> Step<n> {
+  blank = [0.0; n]
+  Step {
+    start,
+    end,
+    size,
+    start_state,
+    start_rate,
+    inner: [blank; 5],
+    end_state: blank,
+    end_rate: blank,
+  }
+}
+
+spec fn Step.untried<n>(self) -> Step<n> {
+  Step.new(@start, @end, @size, @start_state, @start_rate)
+}
+
 internal spec fn Step.worked_out<n, p>(
   self,
   parameters: [F64; p],
   rates: pure fn(Lanes, [Lanes; n], [Lanes; p]) -> [Lanes; n] uses nothing,
 ) -> Step<n> {
+  opaque
   second = @with_stage(@time_at(0.2), weights_2, parameters, rates)
   third = second.with_stage(second.time_at(0.3), weights_3, parameters, rates)
   fourth = third.with_stage(third.time_at(0.8), weights_4, parameters, rates)
@@ -164,4 +189,88 @@ spec fn Step.component_at<n>(self, i: Int, done: F64, time_left: F64) -> F64 {
   left = 1.0 - done
   inner = left.mul_add(done.mul_add(left.mul_add(bend, third), second), change)
   if time_left > 0.0 { done.mul_add(inner, @start_state[i]) } else { @end_state[i] }
+}
+
+// A slot may still hold stages from an earlier step, or from another copy. None of them is read.
+proof fn leftovers_are_ignored<n, p>(
+  step: Step<n>,
+  parameters: [F64; p],
+  rates: pure fn(Lanes, [Lanes; n], [Lanes; p]) -> [Lanes; n] uses nothing,
+) {
+  claim identical(step.worked_out(parameters, rates), step.untried().worked_out(parameters, rates))
+
+  first = (step, step.untried())
+  second = both_with_stage(first, 0.2, weights_2, parameters, rates)
+  third = both_with_stage(second, 0.3, weights_3, parameters, rates)
+  fourth = both_with_stage(third, 0.8, weights_4, parameters, rates)
+  (a, b) = both_with_stage(fourth, 8.0 / 9.0, weights_5, parameters, rates)
+  stages_agree(a, b, a.end, weights_6, parameters, rates)
+  results_agree(
+    a.with_stage(a.end, weights_6, parameters, rates),
+    b.with_stage(a.end, weights_6, parameters, rates),
+    a.end,
+    parameters,
+    rates,
+  )
+}
+
+// The two steps start alike, and have the same first `count` stages.
+spec fn agree<n>(a: Step<n>, b: Step<n>, count: Int) -> Bool {
+  identical(a.untried(), b.untried())
+    and every j in 0..5 { j >= count - 1 or identical(a.inner[j], b.inner[j]) }
+}
+
+spec fn both_with_stage<n, p, m>(
+  both: (Step<n>, Step<n>),
+  fraction: F64,
+  weights: [F64; m],
+  parameters: [F64; p],
+  rates: pure fn(Lanes, [Lanes; n], [Lanes; p]) -> [Lanes; n] uses nothing,
+) -> (Step<n>, Step<n>) {
+  require agree(both.0, both.1, m)
+  claim agree(result.0, result.1, m + 1) by {
+    stages_agree(both.0, both.1, both.0.time_at(fraction), weights, parameters, rates)
+  }
+
+  (a, b) = both
+  (
+    a.with_stage(a.time_at(fraction), weights, parameters, rates),
+    b.with_stage(b.time_at(fraction), weights, parameters, rates),
+  )
+}
+
+proof fn stages_agree<n, p, m>(
+  a: Step<n>,
+  b: Step<n>,
+  time: F64,
+  weights: [F64; m],
+  parameters: [F64; p],
+  rates: pure fn(Lanes, [Lanes; n], [Lanes; p]) -> [Lanes; n] uses nothing,
+) {
+  require agree(a, b, m)
+  claim agree(
+    a.with_stage(time, weights, parameters, rates),
+    b.with_stage(time, weights, parameters, rates),
+    m + 1,
+  )
+
+  prove every i in 0..n { identical(a.blend(i, weights, 0), b.blend(i, weights, 0)) }
+  prove identical(a.moved(weights, 0), b.moved(weights, 0))
+}
+
+proof fn results_agree<n, p>(
+  a: Step<n>,
+  b: Step<n>,
+  time: F64,
+  parameters: [F64; p],
+  rates: pure fn(Lanes, [Lanes; n], [Lanes; p]) -> [Lanes; n] uses nothing,
+) {
+  require agree(a, b, 6)
+  claim identical(a.with_result(time, parameters, rates), b.with_result(time, parameters, rates))
+
+  prove every i in 0..n {
+    identical(a.blend(i, result_weights, 1), b.blend(i, result_weights, 1))
+  }
+
+  prove identical(a.moved(result_weights, 1), b.moved(result_weights, 1))
 }
