@@ -18,7 +18,7 @@ import ./rows {
   zeros,
 }
 import ./starting { Member, Queue }
-import ./stopping
+import ./stopping { has_stop }
 
 type Block<n, p, e> {
   steps: Steps<n>,
@@ -77,24 +77,14 @@ internal simd fn run_share<n, p, e>(
     stuck = block.busy & ~accepted & rows.matching(slot => block.is_shortest(slot))
     var stopped: Mask = 0
     if e > 0 {
-      crossings.clear()
-      block.watch.scan(
-        block.steps,
+      stopped = block.report_events(
         accepted,
         triggers,
         edit crossings,
-        (tile, time) => conditions(
-          time,
-          block.steps.state_at(tile, time),
-          load_all(block.parameters, tile),
-        ),
+        edit searches,
+        edit runs,
+        conditions,
       )
-
-      for crossing in crossings {
-        stopped |= u64(triggers[crossing.condition] is :stop(_)) << crossing.slot
-        searches.add(crossing, block.index[crossing.slot], block.steps, block.parameters)
-        if searches.is_full() { searches.finish(edit runs, conditions) }
-      }
     }
 
     // `cut_at_stop` names a stop, once the events are located.
@@ -200,7 +190,7 @@ inline fn Block.remove<n, p, e>(edit self, slot: Slot) -> Member<n, p, e> {
   }
 
   // An idle slot's steps are empty.
-  @busy &= ~rows.only(slot)
+  rows.clear(edit @busy, slot)
   @end[slot] = member.time
   @steps.end[slot] = member.time
   @steps.size[slot] = 0.0
@@ -336,6 +326,49 @@ inline fn Block.spent<n, p, e>(self, max_tries: Int) -> Mask {
   if @passes < max_tries { return 0 }
   latest = @passes - max_tries
   @busy & rows.matching(slot => @first_pass[slot] <= latest)
+}
+
+// Notes the events in the accepted steps, and returns the copies that have met a stop. `crossings`
+// is scratch space.
+inline fn Block.report_events<n, p, e>(
+  edit self,
+  accepted: Mask,
+  triggers: [Trigger; e],
+  edit crossings: List<Crossing>,
+  edit searches: Searches<n, p>,
+  edit runs: [Run<n>],
+  conditions: pure fn(Lanes, [Lanes; n], [Lanes; p]) -> [Lanes; e] uses nothing,
+) -> Mask {
+  claim rows.has_all(accepted, result) and events.differ_only_in_events(runs, old runs)
+  claim every i in 0..runs.size {
+    (before, after) =
+      ((old searches).noted(i, (old runs)[i].events), searches.noted(i, runs[i].events))
+    (after == before or is_among(@index, accepted, i))
+      and has_stop(after, triggers) == (has_stop(before, triggers) or is_among(@index, result, i))
+  }
+
+  crossings.clear()
+  @watch.scan(@steps, accepted, triggers, edit crossings, (tile, time) => {
+    conditions(time, @steps.state_at(tile, time), load_all(@parameters, tile))
+  })
+
+  var stopped: Mask = 0
+  for crossing in crossings {
+    invariant rows.has_all(accepted, stopped) and events.differ_only_in_events(runs, old runs)
+    invariant every i in 0..runs.size {
+      (before, after) =
+        ((old searches).noted(i, (old runs)[i].events), searches.noted(i, runs[i].events))
+      (after == before or is_among(@index, accepted, i))
+        and has_stop(after, triggers)
+          == (has_stop(before, triggers) or is_among(@index, stopped, i))
+    }
+
+    if triggers[crossing.condition] is :stop(_) { stopped |= rows.only(crossing.slot) }
+    searches.add(crossing, @index[crossing.slot], @steps, @parameters)
+    if searches.is_full() { searches.finish(edit runs, conditions) }
+  }
+
+  stopped
 }
 
 // Records the state at each output time that an accepted step covers. Returns the copies that have

@@ -3,6 +3,8 @@
 // A step only notes that a condition reached zero between two times. The searches for the exact
 // times wait until there's a block of them, so that they too use every lane.
 
+part proofs/events
+
 import cpu/simd512
 import ./control { smaller }
 import ./ensemble { Direction, Event, Run, Trigger }
@@ -82,41 +84,6 @@ inline fn Watch.check_tile<e, n, p>(
   rows.evaluate(edit @levels[4], tile, conditions, end, state, parameters)
 }
 
-// The levels that `check` read in one slot.
-internal spec fn Watch.checks_in<e>(self, slot: Slot) -> [[F64; e]; 4] {
-  [
-    column(@levels[1], slot),
-    column(@levels[2], slot),
-    column(@levels[3], slot),
-    column(@levels[4], slot),
-  ]
-}
-
-// The levels that it would read for one copy alone.
-internal spec fn checks<n, p, e>(
-  step: Step<n>,
-  parameters: [F64; p],
-  conditions: pure fn(Lanes, [Lanes; n], [Lanes; p]) -> [Lanes; e] uses nothing,
-) -> [[F64; e]; 4] {
-  (a, b, c) = (step.time_at(0.25), step.time_at(0.5), step.time_at(0.75))
-  [
-    alone(conditions, a, step.state_at(a), parameters),
-    alone(conditions, b, step.state_at(b), parameters),
-    alone(conditions, c, step.state_at(c), parameters),
-    alone(conditions, step.end, step.end_state, parameters),
-  ]
-}
-
-internal spec fn unless_nan<e>(ratio: F64, levels: [[F64; e]; 4]) -> F64 {
-  if has_nan(levels) { F64.infinity() } else { ratio }
-}
-
-spec fn has_nan<e>(levels: [[F64; e]; 4]) -> Bool {
-  any c in 0..e {
-    levels[0][c].is_nan() or levels[1][c].is_nan() or levels[2][c].is_nan() or levels[3][c].is_nan()
-  }
-}
-
 // A NaN has no sign, and could hide an event. So it fails the step, as a NaN in the rates does.
 internal inline fn Watch.with_nans_rejected<e>(self, tile: Tile, ratio: Lanes) -> Lanes {
   claim every k in 0..width {
@@ -190,28 +157,53 @@ internal inline fn Watch.scan<e, n>(
   edit found: List<Crossing>,
   levels_at: fn(Tile, Lanes) -> [Lanes; e],
 ) {
+  claim adds_only(old found, found, accepted)
+  claim differ_only_in(@leaving, (old self).leaving, accepted)
+
   for c in 0..e {
+    invariant adds_only(old found, found, accepted)
+    invariant differ_only_in(@leaving, (old self).leaving, accepted)
+
     var suspects = accepted & (rows.matching(slot => @margin[c][slot] <= 0.0) | @leaving[c])
     while suspects != 0 {
+      invariant rows.has_all(accepted, suspects) and adds_only(old found, found, accepted)
+      invariant differ_only_in(@leaving, (old self).leaving, accepted)
+
       slot = rows.take_first(edit suspects)
-      levels = @levels_in(c, slot)
-      is_leaving = rows.has(@leaving[c], slot)
-      if is_leaving and is_steep(levels[0], levels[4]) {
-        if is_event(triggers[c], levels[0], levels[4], levels[0] == 0.0) {
-          (before, after) = (@reading(steps, c, slot, 0), @reading(steps, c, slot, 4))
-          found.push(Crossing { slot, condition: c, before, after })
-        }
-      } else if levels[0] == 0.0 or quartic.may_have_several_roots(quartic.through(levels)) {
-        @scan_closely(steps, c, slot, triggers[c], edit found, levels_at)
-      } else {
-        // This is the usual case, in which the five readings tell all.
-        @leaving[c] &= ~rows.only(slot)
-        for j in 0..4 {
-          if is_event(triggers[c], levels[j], levels[j + 1], false) {
-            (before, after) = (@reading(steps, c, slot, j), @reading(steps, c, slot, j + 1))
-            found.push(Crossing { slot, condition: c, before, after })
-          }
-        }
+      @scan_slot(steps, c, slot, triggers[c], edit found, levels_at)
+    }
+  }
+}
+
+inline fn Watch.scan_slot<e, n>(
+  edit self,
+  steps: Steps<n>,
+  c: Int,
+  slot: Slot,
+  trigger: Trigger,
+  edit found: List<Crossing>,
+  levels_at: fn(Tile, Lanes) -> [Lanes; e],
+) {
+  claim adds_only(old found, found, rows.only(slot))
+  claim differ_only_in(@leaving, (old self).leaving, rows.only(slot))
+
+  levels = @levels_in(c, slot)
+  if rows.has(@leaving[c], slot) and is_steep(levels[0], levels[4]) {
+    if is_event(trigger, levels[0], levels[4], levels[0] == 0.0) {
+      (before, after) = (@reading(steps, c, slot, 0), @reading(steps, c, slot, 4))
+      found.push(Crossing { slot, condition: c, before, after })
+    }
+  } else if levels[0] == 0.0 or quartic.may_have_several_roots(quartic.through(levels)) {
+    @scan_closely(steps, c, slot, trigger, edit found, levels_at)
+  } else {
+    // This is the usual case, in which the five readings tell all.
+    rows.clear(edit @leaving[c], slot)
+    for j in 0..4 {
+      invariant adds_only(old found, found, rows.only(slot))
+
+      if is_event(trigger, levels[j], levels[j + 1], false) {
+        (before, after) = (@reading(steps, c, slot, j), @reading(steps, c, slot, j + 1))
+        found.push(Crossing { slot, condition: c, before, after })
       }
     }
   }
@@ -228,6 +220,9 @@ inline fn Watch.scan_closely<e, n>(
   edit found: List<Crossing>,
   levels_at: fn(Tile, Lanes) -> [Lanes; e],
 ) {
+  claim adds_only(old found, found, rows.only(slot))
+  claim differ_only_in(@leaving, (old self).leaving, rows.only(slot))
+
   (start, end) = (steps.start[slot], steps.end[slot])
   var readings = List.filled_by(5, j => @reading(steps, c, slot, j))
   fit = quartic.through(@levels_in(c, slot))
@@ -242,8 +237,11 @@ inline fn Watch.scan_closely<e, n>(
   }
 
   for j in 1..readings.size {
+    invariant adds_only(old found, found, rows.only(slot))
+    invariant differ_only_in(@leaving, (old self).leaving, rows.only(slot))
+
     (before, after) = (readings[j - 1], readings[j])
-    if before.level != 0.0 { @leaving[c] &= ~rows.only(slot) }
+    if before.level != 0.0 { rows.clear(edit @leaving[c], slot) }
     if is_event(trigger, before.level, after.level, rows.has(@leaving[c], slot)) {
       found.push(Crossing { slot, condition: c, before, after })
     }
@@ -276,7 +274,7 @@ inline fn direction(trigger: Trigger) -> Direction {
 
 // Events that are waiting to be located, one in each of the first `count` slots.
 internal type Searches<n, p> {
-  count: Int,
+  count: Int where 0 <= it <= capacity,
   run: [Int; capacity],
   condition: [Int; capacity],
   side: Row,  // This is -1 for a rising level, which is searched as a falling one.
@@ -306,6 +304,13 @@ internal inline fn Searches.add<n, p>(
   steps: Steps<n>,
   parameters: [Row; p],
 ) {
+  claim every i: Int {
+    @waiting(i, @count)
+      == (old self).waiting(i, old @count) + if i == run { [crossing.condition] } else { [] }
+  } by {
+    prove every count in 0..(old @count) + 1 { @waiting(i, count) == (old self).waiting(i, count) }
+  }
+
   Crossing { slot, condition, before, after } = crossing
   at: Slot = @count
   side = if before.level > after.level { 1.0 } else { -1.0 }
@@ -324,6 +329,13 @@ internal simd fn Searches.finish<n, p, e>(
   edit runs: [Run<n>],
   conditions: pure fn(Lanes, [Lanes; n], [Lanes; p]) -> [Lanes; e] uses nothing,
 ) {
+  claim @is_empty()
+  claim every i in 0..runs.size {
+    @noted(i, runs[i].events) == (old self).noted(i, (old runs)[i].events)
+  }
+
+  claim differ_only_in_events(runs, old runs)
+
   simd512.enable()
   @brackets.narrow(@count, (tile, time) => {
     levels = conditions(time, @steps.state_at(tile, time), load_all(@parameters, tile))
@@ -347,6 +359,12 @@ internal simd fn Searches.finish<n, p, e>(
   }
 
   for slot in 0..@count {
+    invariant differ_only_in_events(runs, old runs)
+    invariant every i in 0..runs.size {
+      conditions_of(runs[i].events)
+        == conditions_of((old runs)[i].events) + (old self).waiting(i, slot)
+    }
+
     event = Event { condition: @condition[slot], time: times[slot], state: column(states, slot) }
     runs[@run[slot]].events.push(event)
   }

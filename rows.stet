@@ -95,8 +95,26 @@ internal type Mask = u64
 internal const all_slots: Mask = (1 << capacity) - 1
 
 internal inline fn matching(test: fn(Slot) -> Bool) -> Mask { masks.bitmask_x32(test) }
-internal inline fn only(slot: Slot) -> Mask { u64(1) << slot }
+
+internal inline fn only(slot: Slot) -> Mask {
+  claim every k in 0..64 { has_bit(result, k) == (k == slot) }
+
+  u64(1) << slot
+}
+
 internal inline fn has(mask: Mask, slot: Slot) -> Bool { (mask & only(slot)) != 0 }
+
+internal spec fn has_all(mask: Mask, part: Mask) -> Bool {
+  every slot in 0..capacity {
+    if has_bit(part, slot) { has_bit(mask, slot) }
+  }
+}
+
+internal inline fn clear(edit mask: Mask, slot: Slot) {
+  claim every k in 0..64 { has_bit(mask, k) == (has_bit(old mask, k) and k != slot) }
+
+  mask &= ~only(slot)
+}
 
 internal inline fn has_any_in(mask: Mask, tile: Tile) -> Bool {
   ((mask >> (width * tile)) & ((1 << width) - 1)) != 0
@@ -120,6 +138,9 @@ internal inline fn set_flags<n>(edit all: [Mask; n], slot: Slot, values: [Bool; 
 
 // Removes the lowest slot from a mask that isn't empty, and returns it.
 internal inline fn take_first(edit mask: Mask) -> Slot {
+  claim has_bit(old mask, result)
+  claim every k in 0..64 { has_bit(mask, k) == (has_bit(old mask, k) and k != result) }
+
   slot = masks.first_set_bit(mask)
   mask = masks.clear_first_set_bit(mask)
   slot

@@ -90,3 +90,7 @@ spec fn is_in_order<n>(events: [Event<n>]) -> Bool {
 spec fn is_stop<n>(event: Event<n>, triggers: [Trigger]) -> Bool {
   triggers.get(event.condition) is some(trigger) and trigger is :stop(_)
 }
+
+internal spec fn has_stop(conditions: [Int], triggers: [Trigger]) -> Bool {
+  conditions.any(c => triggers.get(c) is some(trigger) and trigger is :stop(_))
+}

@@ -148,3 +148,8 @@ spec fn advanced<n, p, e>(
   size = control.next_step(trial.step.size, trial.ratio, member.growth_limit)
   Member { ..moved, step_end: control.step_end(moved.time, size, max_step, member.end) }
 }
+
+// Copy `i` is in one of these slots.
+spec fn is_among(index: [Int; capacity], slots: Mask, i: Int) -> Bool {
+  any slot in 0..capacity { has_bit(slots, slot) and index[slot] == i }
+}

@@ -1,0 +1,80 @@
+// The terms that events.stet's claims use.
+
+part of events
+
+// The levels that `check` read in one slot.
+internal spec fn Watch.checks_in<e>(self, slot: Slot) -> [[F64; e]; 4] {
+  [
+    column(@levels[1], slot),
+    column(@levels[2], slot),
+    column(@levels[3], slot),
+    column(@levels[4], slot),
+  ]
+}
+
+// The levels that it would read for one copy alone.
+internal spec fn checks<n, p, e>(
+  step: Step<n>,
+  parameters: [F64; p],
+  conditions: pure fn(Lanes, [Lanes; n], [Lanes; p]) -> [Lanes; e] uses nothing,
+) -> [[F64; e]; 4] {
+  (a, b, c) = (step.time_at(0.25), step.time_at(0.5), step.time_at(0.75))
+  [
+    alone(conditions, a, step.state_at(a), parameters),
+    alone(conditions, b, step.state_at(b), parameters),
+    alone(conditions, c, step.state_at(c), parameters),
+    alone(conditions, step.end, step.end_state, parameters),
+  ]
+}
+
+internal spec fn unless_nan<e>(ratio: F64, levels: [[F64; e]; 4]) -> F64 {
+  if has_nan(levels) { F64.infinity() } else { ratio }
+}
+
+spec fn has_nan<e>(levels: [[F64; e]; 4]) -> Bool {
+  any c in 0..e {
+    levels[0][c].is_nan() or levels[1][c].is_nan() or levels[2][c].is_nan() or levels[3][c].is_nan()
+  }
+}
+
+// Every crossing that `after` adds is in one of these slots.
+internal spec fn adds_only(before: [Crossing], after: [Crossing], slots: Mask) -> Bool {
+  before.size <= after.size and every j, crossing in after {
+    if j < before.size { crossing.slot == before[j].slot } else { has_bit(slots, crossing.slot) }
+  }
+}
+
+internal spec fn differ_only_in<e>(a: [Mask; e], b: [Mask; e], slots: Mask) -> Bool {
+  every c in 0..e {
+    every slot in 0..capacity {
+      has_bit(slots, slot) or has_bit(a[c], slot) == has_bit(b[c], slot)
+    }
+  }
+}
+
+// The conditions of run `i`'s events: those that it has, and then those that wait to be located.
+internal spec fn Searches.noted<n, p>(self, i: Int, located: [Event<n>]) -> [Int] {
+  opaque
+
+  claim if @is_empty() { result == conditions_of(located) }
+
+  conditions_of(located) + @waiting(i, @count)
+}
+
+internal spec fn Searches.is_empty<n, p>(self) -> Bool { @count == 0 }
+
+// The conditions of run `i`'s events among the first `count` searches.
+spec fn Searches.waiting<n, p>(self, i: Int, count: Int) -> [Int] {
+  require 0 <= count <= capacity
+
+  if count == 0 { return [] }
+  @waiting(i, count - 1) + if @run[count - 1] == i { [@condition[count - 1]] } else { [] }
+}
+
+internal spec fn conditions_of<n>(events: [Event<n>]) -> [Int] {
+  events.map(event => event.condition)
+}
+
+internal spec fn differ_only_in_events<n>(a: [Run<n>], b: [Run<n>]) -> Bool {
+  a.size == b.size and every i in 0..a.size { identical(a[i], Run { ..b[i], events: a[i].events }) }
+}
