@@ -200,7 +200,7 @@ inline fn Block.remove<n, p, e>(edit self, slot: Slot) -> Member<n, p, e> {
 // Moves the copies to the first slots, and returns how many tiles they're in.
 inline fn Block.close_gaps<n, p, e>(edit self) -> Tiles {
   claim is_rearranged(old self, self)
-  claim every slot in result * width..capacity { not has_bit(@busy, slot) }
+  claim is_in_tiles(@busy, result)
 
   count = @busy.count_ones()
   while @busy.bit_width() > count {
@@ -214,7 +214,7 @@ inline fn Block.close_gaps<n, p, e>(edit self) -> Tiles {
 
 // Moves a copy to the first slot that it can have.
 inline fn Block.move<n, p, e>(edit self, from: Slot) {
-  proved require has_bit(@busy, from)
+  require rows.has(@busy, from)
   claim is_rearranged(old self, self)
 
   member = @remove(from)
@@ -273,9 +273,7 @@ inline fn Block.check_conditions<n, p, e>(
   conditions: pure fn(Lanes, [Lanes; n], [Lanes; p]) -> [Lanes; e] uses nothing,
 ) {
   claim identical(@watch.levels[0], (old self).watch.levels[0])
-  claim every slot in 0..capacity {
-    identical(@steps.step_in(slot), (old self).steps.step_in(slot))
-  }
+  claim are_same_steps(@steps, (old self).steps)
 
   claim every slot in 0..width * tiles {
     identical(@ratio[slot], unless_nan((old self).ratio[slot], @watch.checks_in(slot)))
@@ -291,9 +289,7 @@ inline fn Block.check_conditions<n, p, e>(
   }
 
   for tile in 0..tiles {
-    invariant every slot in 0..capacity {
-      identical(@steps.step_in(slot), (old self).steps.step_in(slot))
-    }
+    invariant are_same_steps(@steps, (old self).steps)
 
     invariant every slot in 0..width * tile { @steps.is_fitted(slot) }
 
@@ -380,33 +376,72 @@ inline fn Block.report_outputs<n, p, e>(
   starts: [Start<n, p>],
   edit runs: [Run<n>],
 ) -> Mask {
+  spec is_ready = (old self).is_seated(starts, old runs)
+    and is_in_tiles(accepted, tiles)
+    and rows.has_all(old @busy, accepted)
+    and (e == 0 or are_fitted(old @steps, accepted))
+
+  claim are_same_steps(@steps, old @steps) and rows.has_all(accepted, result)
+  claim if is_ready {
+    has_sampled(old self, self, old runs, runs, starts, accepted, result, 0)
+  }
+
   var due = accepted & rows.matching(slot => @next_output[slot] <= @steps.end[slot])
   var finished: Mask = 0, is_fitted = e > 0
   while due != 0 {
-    for tile in 0..tiles {
-      if not rows.has_any_in(due, tile) { continue }
-      if not is_fitted { @steps.fit_curve(tile) }
-      store_all(edit @output, tile, @steps.state_at(tile, load(@next_output, tile)))
+    invariant are_same_steps(@steps, old @steps)
+    invariant rows.has_all(accepted, due) and rows.has_all(accepted, finished)
+    invariant if is_ready and is_fitted { are_fitted(@steps, due) }
+    invariant if is_ready {
+      has_sampled(old self, self, old runs, runs, starts, accepted, finished, due)
     }
 
+    @interpolate(due, tiles, is_fitted)
     is_fitted = true
     var left = due
     due = 0
     while left != 0 {
+      invariant rows.has_all(accepted, left | due) and rows.has_all(accepted, finished)
+      invariant every slot in 0..capacity { not (has_bit(left, slot) and has_bit(due, slot)) }
+      invariant if is_ready { are_fitted(@steps, left | due) and @has_outputs(left) }
+      invariant if is_ready {
+        has_sampled(old self, self, old runs, runs, starts, accepted, finished, left | due)
+      }
+
       slot = rows.take_first(edit left)
       edit samples = runs[@index[slot]].samples
       samples.push(Point { time: @next_output[slot], state: column(@output, slot) })
       samples.prefetch(samples.size + 2)
       if starts[@index[slot]].outputs.get(samples.size) is some(next) {
         @next_output[slot] = next
-        due |= u64(next <= @steps.end[slot]) << slot
+        rows.add_if(edit due, slot, next <= @steps.end[slot])
       } else {
-        finished |= rows.only(slot)
+        rows.add_if(edit finished, slot, true)
       }
     }
   }
 
   finished
+}
+
+// Works out the state at each due copy's next output time.
+inline fn Block.interpolate<n, p, e>(edit self, due: Mask, tiles: Tiles, is_fitted: Bool) {
+  spec is_ready = is_in_tiles(due, tiles) and (are_fitted(old @steps, due) or not is_fitted)
+
+  claim are_same_steps(@steps, old @steps)
+  claim if is_ready { are_fitted(@steps, due) and @has_outputs(due) }
+
+  for tile in 0..tiles {
+    invariant are_same_steps(@steps, old @steps)
+    invariant if is_ready and is_fitted { are_fitted(@steps, due) }
+    invariant every slot in 0..width * tile {
+      if is_ready and has_bit(due, slot) { @steps.is_fitted(slot) and @has_output(slot) }
+    }
+
+    if not rows.has_any_in(due, tile) { continue }
+    if not is_fitted { @steps.fit_curve(tile) }
+    store_all(edit @output, tile, @steps.state_at(tile, load(@next_output, tile)))
+  }
 }
 
 // Moves each copy whose step is within the tolerance, and chooses every copy's next step.

@@ -264,7 +264,7 @@ inline fn Steps.result_state<n>(self, tile: Tile) -> [Lanes; n] {
 
 // Returns a weighted sum of component `i`'s stages, leaving out `skipped` after the first.
 inline fn Steps.blend<n, m>(self, tile: Tile, i: Int, weights: [F64; m], skipped: Int) -> Lanes {
-  proved require 0 <= i < n, 0 <= skipped <= 1
+  require 0 <= i < n, 0 <= skipped <= 1
   claim every slot in 0..capacity {
     if slot / width == tile {
       identical(result.lane[slot % width], @step_in(slot).blend(i, weights, skipped))
@@ -311,7 +311,7 @@ internal inline fn Steps.fit_curve<n>(edit self, tile: Tile) {
 
 // The last term is what the inner stages add to the cubic through a step's ends.
 inline fn Steps.fit_component<n>(edit self, tile: Tile, i: Int) {
-  proved require 0 <= i < n
+  require 0 <= i < n
   claim every slot in 0..capacity {
     every j in 0..n {
       if (slot / width == tile and j == i) or (old self).fits(slot, j) { @fits(slot, j) }
@@ -356,7 +356,7 @@ internal inline fn Steps.state_at<n>(self, tile: Tile, time: Lanes) -> [Lanes; n
 
 // At the step's end this is exactly the step's result, which the polynomial could miss by rounding.
 inline fn Steps.component_at<n>(self, tile: Tile, i: Int, done: Lanes, time_left: Lanes) -> Lanes {
-  proved require 0 <= i < n
+  require 0 <= i < n
   claim every slot in 0..capacity {
     k = slot % width
     if slot / width == tile and @fits(slot, i) {

@@ -110,6 +110,14 @@ internal spec fn has_all(mask: Mask, part: Mask) -> Bool {
   }
 }
 
+internal inline fn add_if(edit mask: Mask, slot: Slot, is_added: Bool) {
+  claim every k in 0..64 {
+    has_bit(mask, k) == (has_bit(old mask, k) or (is_added and k == slot))
+  }
+
+  mask |= u64(is_added) << slot
+}
+
 internal inline fn clear(edit mask: Mask, slot: Slot) {
   claim every k in 0..64 { has_bit(mask, k) == (has_bit(old mask, k) and k != slot) }
 
@@ -117,6 +125,8 @@ internal inline fn clear(edit mask: Mask, slot: Slot) {
 }
 
 internal inline fn has_any_in(mask: Mask, tile: Tile) -> Bool {
+  claim result == any k in 0..width { has_bit(mask, width * tile + k) }
+
   ((mask >> (width * tile)) & ((1 << width) - 1)) != 0
 }
 

@@ -153,3 +153,100 @@ spec fn advanced<n, p, e>(
 spec fn is_among(index: [Int; capacity], slots: Mask, i: Int) -> Bool {
   any slot in 0..capacity { has_bit(slots, slot) and index[slot] == i }
 }
+
+spec fn is_in_tiles(slots: Mask, tiles: Tiles) -> Bool {
+  every slot in width * tiles..capacity { not has_bit(slots, slot) }
+}
+
+spec fn are_same_steps<n>(a: Steps<n>, b: Steps<n>) -> Bool {
+  every slot in 0..capacity { identical(a.step_in(slot), b.step_in(slot)) }
+}
+
+spec fn are_fitted<n>(steps: Steps<n>, slots: Mask) -> Bool {
+  every slot in 0..capacity {
+    if has_bit(slots, slot) { steps.is_fitted(slot) }
+  }
+}
+
+spec fn Block.has_outputs<n, p, e>(self, slots: Mask) -> Bool {
+  every slot in 0..capacity {
+    if has_bit(slots, slot) { @has_output(slot) }
+  }
+}
+
+spec fn Block.has_output<n, p, e>(self, slot: Slot) -> Bool {
+  identical(column(@output, slot), @steps.step_in(slot).state_at(@next_output[slot]))
+}
+
+// Each busy slot has a run of its own, and waits for the first output time that the run lacks.
+spec fn Block.is_seated<n, p, e>(self, starts: [Start<n, p>], runs: [Run<n>]) -> Bool {
+  starts.size == runs.size and @has_no_repeats() and every slot in 0..capacity {
+    i = @index[slot]
+    if has_bit(@busy, slot) {
+      0 <= i < runs.size and is_next(@next_output[slot], runs[i].samples, starts[i].outputs)
+    }
+  }
+}
+
+spec fn is_next<n>(time: F64, samples: [Point<n>], outputs: [F64]) -> Bool {
+  samples.size < outputs.size and identical(time, outputs[samples.size])
+}
+
+// The runs have changed only by gaining samples, each from its own copy's accepted step. A copy
+// that isn't `due` has all that its step covers, and one that's `finished` has all that it asked
+// for.
+spec fn has_sampled<n, p, e>(
+  was: Block<n, p, e>,
+  now: Block<n, p, e>,
+  before: [Run<n>],
+  after: [Run<n>],
+  starts: [Start<n, p>],
+  accepted: Mask,
+  finished: Mask,
+  due: Mask,
+) -> Bool {
+  before.size == starts.size
+    and after.size == starts.size
+    and (every i in 0..starts.size {
+      identical(after[i], Run { ..before[i], samples: after[i].samples })
+        and (identical(after[i], before[i]) or is_among(was.index, accepted, i))
+    })
+    and every slot in 0..capacity {
+      (i, next) = (was.index[slot], now.next_output[slot])
+      if has_bit(accepted, slot) {
+        0 <= i < starts.size
+          and adds_samples(
+            before[i].samples,
+            after[i].samples,
+            starts[i].outputs,
+            was.steps.step_in(slot),
+          )
+          and if has_bit(finished, slot) {
+            after[i].samples.size == starts[i].outputs.size and not has_bit(due, slot)
+          } else {
+            is_next(next, after[i].samples, starts[i].outputs)
+              and has_bit(due, slot) == (next <= was.steps.end[slot])
+          }
+      } else {
+        identical(next, was.next_output[slot])
+      }
+    }
+}
+
+// `after` adds the step's states at the next few output times, none of them past its end.
+spec fn adds_samples<n>(
+  before: [Point<n>],
+  after: [Point<n>],
+  outputs: [F64],
+  step: Step<n>,
+) -> Bool {
+  before.size <= after.size <= outputs.size and every j, sample in after {
+    if j < before.size {
+      identical(sample, before[j])
+    } else {
+      sample.time == outputs[j]
+        and sample.time <= step.end
+        and identical(sample.state, step.state_at(sample.time))
+    }
+  }
+}

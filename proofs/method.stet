@@ -150,6 +150,7 @@ spec fn Step.blend<n, m>(self, i: Int, weights: [F64; m], skipped: Int) -> F64 {
 
 // The slot's curve is that of the step that it now holds.
 internal spec fn Steps.is_fitted<n>(self, slot: Slot) -> Bool {
+  opaque
   every i in 0..n { @fits(slot, i) }
 }
 
