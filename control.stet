@@ -1,8 +1,9 @@
 // Judges each copy's step, and chooses the size of its next one.
 
+part proofs/control
+
 import ./ensemble { Options }
-import ./lanes { Lanes, column }
-import ./method { moved }
+import ./lanes { Lanes, alone, column, is_lanewise }
 
 const safety = 0.9
 const max_shrink = 0.2
@@ -87,27 +88,6 @@ inline fn worse_ratio(
   if after.is_finite() { larger(ratio, least) } else { F64.infinity() }
 }
 
-// One copy's worst ratio among its first `count` components.
-internal spec fn worst_ratio<n>(
-  error: [F64; n],
-  before: [F64; n],
-  after: [F64; n],
-  options: Options<n>,
-  count: Int,
-) -> F64 {
-  require 0 <= count <= n
-  claim if result <= 1.0 {
-    every i in 0..count {
-      meets(error[i], before[i], after[i], options.relative, options.absolute[i])
-    }
-  }
-
-  if count == 0 { return 0.0 }
-  i = count - 1
-  worst = worst_ratio(error, before, after, options, i)
-  worse_ratio(worst, error[i], before[i], after[i], options.relative, options.absolute[i])
-}
-
 // One component ends its step finite, and with an estimated error that's within its tolerance.
 internal spec fn meets(error: F64, before: F64, after: F64, relative: F64, absolute: F64) -> Bool {
   after.is_finite() and error.abs() <= tolerance_of(before, after, relative, absolute)
@@ -129,7 +109,17 @@ internal inline fn min_step(time: F64) -> F64 {
 
 // Returns the time at which a step ends. The last one lands exactly on `end`.
 internal inline fn step_end(time: F64, step: F64, max_step: F64, end: F64) -> F64 {
+  claim if time <= end { time <= result <= end }
+
   smaller(time + larger(smaller(step, max_step), min_step(time)), end)
+}
+
+internal inline fn step_ends(time: Lanes, step: Lanes, max_step: F64, end: Lanes) -> Lanes {
+  claim every k in 0..lanes.width {
+    identical(result.lane[k], step_end(time.lane[k], step.lane[k], max_step, end.lane[k]))
+  }
+
+  Lanes.by(k => step_end(time.lane[k], step.lane[k], max_step, end.lane[k]))
 }
 
 // Returns where each copy's next step from `time` ends, after a step of this size and ratio.
@@ -153,29 +143,76 @@ internal inline fn next_ends(
 }
 
 // Guesses a first step from the state, its rate and how that changes (Hairer et al., II.4).
-internal inline fn first_step<n>(
+internal inline fn first_step<n, p>(
   time: Lanes,
   state: [Lanes; n],
   rate: [Lanes; n],
+  parameters: [Lanes; p],
   end: Lanes,
   options: Options<n>,
-  rates: pure fn(Lanes, [Lanes; n]) -> [Lanes; n] uses nothing,
+  rates: pure fn(Lanes, [Lanes; n], [Lanes; p]) -> [Lanes; n] uses nothing,
 ) -> Lanes {
-  size = norm(state, state, options)
-  speed = norm(rate, state, options)
-  guess = size.map_with(speed, (y, v) => if (y > 1e-5) & (v > 1e-5) { 0.01 * y / v } else { 1e-6 })
-  probe = guess.map_with(end - time, smaller)
+  claim every k in 0..lanes.width {
+    if is_lanewise(rates) {
+      identical(
+        result.lane[k],
+        first_step_alone(
+          time.lane[k],
+          column(state, k),
+          column(rate, k),
+          column(parameters, k),
+          end.lane[k],
+          options,
+          rates,
+        ),
+      )
+    }
+  }
 
-  var change = rates(time + probe, moved(state, probe, rate))
-  for i in 0..n { change[i] -= rate[i] }
-  steepness = (norm(change, state, options) / probe).map_with(speed, larger)
-  probe.map_with(steepness, (h, s) => smaller(100.0 * h, inverse_fifth_root(100.0 * s)))
+  speed = norm(rate, state, options)
+  probe = norm(state, state, options).map_with(speed, guess).map_with(end - time, smaller)
+  later = lanes.call(rates, time + probe, moved(state, probe, rate), parameters)
+  steepness = (norm(difference(later, rate), state, options) / probe).map_with(speed, larger)
+  probe.map_with(steepness, refined)
+}
+
+inline fn guess(size: F64, speed: F64) -> F64 {
+  if (size > 1e-5) & (speed > 1e-5) { 0.01 * size / speed } else { 1e-6 }
+}
+
+inline fn refined(probe: F64, steepness: F64) -> F64 {
+  smaller(100.0 * probe, inverse_fifth_root(100.0 * steepness))
+}
+
+// Returns where a state gets to in the time `h`, at a constant rate.
+inline fn moved<n>(state: [Lanes; n], h: Lanes, rate: [Lanes; n]) -> [Lanes; n] {
+  claim every k in 0..lanes.width {
+    identical(column(result, k), moved_alone(column(state, k), h.lane[k], column(rate, k)))
+  }
+
+  lanes.several<n>(i => h.mul_add(rate[i], state[i]))
+}
+
+inline fn difference<n>(a: [Lanes; n], b: [Lanes; n]) -> [Lanes; n] {
+  claim every k in 0..lanes.width {
+    identical(column(result, k), difference_alone(column(a, k), column(b, k)))
+  }
+
+  lanes.several<n>(i => a[i] - b[i])
 }
 
 // Returns the largest of `values`, measured in tolerances.
 inline fn norm<n>(values: [Lanes; n], state: [Lanes; n], options: Options<n>) -> Lanes {
+  claim every k in 0..lanes.width {
+    identical(result.lane[k], norm_alone(column(values, k), column(state, k), options, n))
+  }
+
   var worst = Lanes.of(0.0)
   for i in 0..n {
+    invariant every k in 0..lanes.width {
+      identical(worst.lane[k], norm_alone(column(values, k), column(state, k), options, i))
+    }
+
     tolerance = state[i].abs().mul_add(Lanes.of(options.relative), Lanes.of(options.absolute[i]))
     worst = (values[i].abs() / tolerance).map_with(worst, larger)
   }

@@ -63,9 +63,10 @@ test "the first step follows the equation's time scale" {
     Lanes.of(0.0),
     [Lanes.of(1.0)],
     [-speed],
+    [speed],
     Lanes.of(9.0),
     Options<1> {},
-    (_, y) => [-speed * y[0]],
+    (_, y, p) => [-p[0] * y[0]],
   ) * speed
   expect step.lane.all(h => 0.01 < h < 1.1)
 }

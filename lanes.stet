@@ -81,7 +81,28 @@ internal inline fn column<n>(rows: [Lanes; n], k: Lane) -> [F64; n] {
 }
 
 internal inline fn set_column<n>(edit rows: [Lanes; n], k: Lane, values: [F64; n]) {
+  claim every j in 0..width {
+    identical(column(rows, j), if j == k { values } else { column(old rows, j) })
+  }
+
   for i in 0..n { rows[i].lane[k] = values[i] }
+}
+
+// Calls a modeler's function.
+internal inline fn call<n, p, m>(
+  f: pure fn(Lanes, [Lanes; n], [Lanes; p]) -> [Lanes; m] uses nothing,
+  time: Lanes,
+  state: [Lanes; n],
+  parameters: [Lanes; p],
+) -> [Lanes; m] {
+  claim every k in 0..width {
+    if is_lanewise(f) {
+      identical(column(result, k), alone(f, time.lane[k], column(state, k), column(parameters, k)))
+    }
+  }
+
+  proof unfold is_lanewise(f)
+  f(time, state, parameters)
 }
 
 // Says that a modeler's function gives each lane what it would give that copy alone.

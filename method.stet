@@ -283,13 +283,6 @@ inline fn Steps.blend<n, m>(self, tile: Tile, i: Int, weights: [F64; m], skipped
   }
 }
 
-// Returns where a state gets to in the time `h`, at a constant rate.
-internal inline fn moved<n>(state: [Lanes; n], h: Lanes, rate: [Lanes; n]) -> [Lanes; n] {
-  var next = state
-  for i in 0..n { next[i] = h.mul_add(rate[i], state[i]) }
-  next
-}
-
 // Fits the curves of a tile's steps. Each gives the states within its step, as a polynomial of
 // degree four in time.
 internal inline fn Steps.fit_curve<n>(edit self, tile: Tile) {

@@ -67,8 +67,7 @@ internal inline fn evaluate<n, p, m>(
     }
   }
 
-  store_all(edit into, tile, f(time, state, load_all(parameters, tile)))
-  proof unfold lanes.is_lanewise(f)
+  store_all(edit into, tile, lanes.call(f, time, state, load_all(parameters, tile)))
 }
 
 // Returns one copy's numbers.

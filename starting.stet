@@ -1,8 +1,10 @@
 // Gets copies ready for their first steps. That needs the rates, so it's done a batch at a time.
 
+part proofs/starting
+
 import ./control
 import ./ensemble { Options, Point, Run, Start }
-import ./lanes { Lane, Lanes, column, set_column, width }
+import ./lanes { Lane, Lanes, alone, column, is_lanewise, set_column, width }
 
 // All that a block needs to know of a copy, between two of its steps.
 internal data Member<n, p, e> {
@@ -23,7 +25,7 @@ internal data Member<n, p, e> {
 
 // The copies that haven't had a step yet.
 internal type Queue<n, p, e> {
-  taken: Int,  // How many have left it.
+  internal readonly taken: Size,  // How many have left it.
   time: Lanes,
   step_end: Lanes,
   state: [Lanes; n],
@@ -33,7 +35,7 @@ internal type Queue<n, p, e> {
   end: Lanes,
 }
 
-internal inline fn Queue.new<n, p, e>(taken: Int) -> Queue<n, p, e> {
+internal inline fn Queue.new<n, p, e>(taken: Size) -> Queue<n, p, e> {
   zero = Lanes.of(0.0)
   Queue {
     taken,
@@ -61,6 +63,20 @@ internal inline fn Queue.next<n, p, e>(
   rates: pure fn(Lanes, [Lanes; n], [Lanes; p]) -> [Lanes; n] uses nothing,
   conditions: pure fn(Lanes, [Lanes; n], [Lanes; p]) -> [Lanes; e] uses nothing,
 ) -> Member<n, p, e>? {
+  spec own = starts[old @taken]
+
+  claim @taken == old @taken + 1 and @taken <= starts.size
+  claim if (old self).is_prepared(starts, options, rates, conditions) {
+    @is_prepared(starts, options, rates, conditions)
+  }
+
+  // The copy starts as it would alone.
+  claim if (old self).is_prepared(starts, options, rates, conditions) and result is some(member) {
+    if is_lanewise(rates) and is_lanewise(conditions) {
+      identical(member.course(), first_course(own, options, rates, conditions))
+    }
+  }
+
   index = @taken
   k: Lane = index % width
   if k == 0 { @prepare(starts[index..], options, rates, conditions) }
@@ -108,7 +124,11 @@ inline fn Queue.prepare<n, p, e>(
   rates: pure fn(Lanes, [Lanes; n], [Lanes; p]) -> [Lanes; n] uses nothing,
   conditions: pure fn(Lanes, [Lanes; n], [Lanes; p]) -> [Lanes; e] uses nothing,
 ) {
+  claim every k in 0..min(width, starts.size) { @holds(k, starts[k], options, rates, conditions) }
+
   for k in 0..min(width, starts.size) {
+    invariant every j in 0..k { @has_start(j, starts[j]) }
+
     start = starts[k]
     @time.lane[k] = start.time
     @end.lane[k] = start.outputs.last() else start.time
@@ -116,9 +136,8 @@ inline fn Queue.prepare<n, p, e>(
     set_column(edit @parameters, k, start.parameters)
   }
 
-  @rate = rates(@time, @state, @parameters)
-  @levels = conditions(@time, @state, @parameters)
-  step = control.first_step(@time, @state, @rate, @end, options, (t, y) => rates(t, y, @parameters))
-  @step_end =
-    Lanes.by(k => control.step_end(@time.lane[k], step.lane[k], options.max_step, @end.lane[k]))
+  @rate = lanes.call(rates, @time, @state, @parameters)
+  @levels = lanes.call(conditions, @time, @state, @parameters)
+  step = control.first_step(@time, @state, @rate, @parameters, @end, options, rates)
+  @step_end = control.step_ends(@time, step, options.max_step, @end)
 }

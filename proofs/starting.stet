@@ -1,0 +1,75 @@
+// The terms that starting.stet's claims use.
+
+part of starting
+
+// A copy without its bookkeeping. This is all that its later steps depend on.
+internal spec fn Member.course<n, p, e>(self) -> Member<n, p, e> {
+  Member { ..self, index: 0, is_leaving: [false; e], next_output: 0.0, tries: 0 }
+}
+
+// How a copy starts when it's alone.
+internal spec fn first_course<n, p, e>(
+  start: Start<n, p>,
+  options: Options<n>,
+  rates: pure fn(Lanes, [Lanes; n], [Lanes; p]) -> [Lanes; n] uses nothing,
+  conditions: pure fn(Lanes, [Lanes; n], [Lanes; p]) -> [Lanes; e] uses nothing,
+) -> Member<n, p, e> {
+  Start { time, state, parameters, .. } = start
+  rate = alone(rates, time, state, parameters)
+  levels = alone(conditions, time, state, parameters)
+  step = control.first_step_alone(time, state, rate, parameters, end_of(start), options, rates)
+  Member {
+    index: 0,
+    time,
+    step_end: control.step_end(time, step, options.max_step, end_of(start)),
+    state,
+    rate,
+    parameters,
+    levels,
+    is_leaving: [false; e],
+    end: end_of(start),
+    next_output: 0.0,
+    growth_limit: control.max_growth,
+    accepted: 0.0,
+    tries: 0,
+  }
+}
+
+internal spec fn end_of<n, p>(start: Start<n, p>) -> F64 { start.outputs.last() else start.time }
+
+// The lanes hold the rest of the batch that's being taken.
+internal spec fn Queue.is_prepared<n, p, e>(
+  self,
+  starts: [Start<n, p>],
+  options: Options<n>,
+  rates: pure fn(Lanes, [Lanes; n], [Lanes; p]) -> [Lanes; n] uses nothing,
+  conditions: pure fn(Lanes, [Lanes; n], [Lanes; p]) -> [Lanes; e] uses nothing,
+) -> Bool {
+  first = @taken - @taken % width
+  first == @taken or every k in @taken % width..min(width, starts.size - first) {
+    @holds(k, starts[first + k], options, rates, conditions)
+  }
+}
+
+spec fn Queue.holds<n, p, e>(
+  self,
+  k: Lane,
+  start: Start<n, p>,
+  options: Options<n>,
+  rates: pure fn(Lanes, [Lanes; n], [Lanes; p]) -> [Lanes; n] uses nothing,
+  conditions: pure fn(Lanes, [Lanes; n], [Lanes; p]) -> [Lanes; e] uses nothing,
+) -> Bool {
+  solo = first_course(start, options, rates, conditions)
+  found = (@step_end.lane[k], column(@rate, k), column(@levels, k))
+  identical(@end.lane[k], end_of(start))
+    and (start.time <= @step_end.lane[k] or not (start.time <= end_of(start)))
+    and (identical(found, (solo.step_end, solo.rate, solo.levels))
+      or not (is_lanewise(rates) and is_lanewise(conditions)))
+}
+
+spec fn Queue.has_start<n, p, e>(self, k: Lane, start: Start<n, p>) -> Bool {
+  identical(@time.lane[k], start.time)
+    and identical(@end.lane[k], end_of(start))
+    and identical(column(@state, k), start.state)
+    and identical(column(@parameters, k), start.parameters)
+}
