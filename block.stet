@@ -17,6 +17,9 @@ import ./rows {
   Mask, Row, Slot, Tile, Tiles, capacity, column, load, load_all, set_column, store, store_all,
   zeros,
 }
+import ./solo {
+  Trial, adds_samples, advanced, is_next, is_over, is_under_way, is_within, ratio_of, trial_of,
+}
 import ./starting { Member, Queue }
 import ./stopping { has_stop }
 

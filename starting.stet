@@ -5,6 +5,7 @@ part proofs/starting
 import ./control
 import ./ensemble { Options, Point, Run, Start }
 import ./lanes { Lane, Lanes, alone, column, is_lanewise, set_column, width }
+import ./solo
 
 // All that a block needs to know of a copy, between two of its steps.
 internal data Member<n, p, e> {
@@ -70,10 +71,18 @@ internal inline fn Queue.next<n, p, e>(
     @is_prepared(starts, options, rates, conditions)
   }
 
+  claim every i in 0..runs.size { i == old @taken or identical(runs[i], (old runs)[i]) }
+  claim old @taken < runs.size and identical(runs[old @taken].events, (old runs)[old @taken].events)
+
   // The copy starts as it would alone.
-  claim if (old self).is_prepared(starts, options, rates, conditions) and result is some(member) {
-    if is_lanewise(rates) and is_lanewise(conditions) {
-      identical(member.course(), first_course(own, options, rates, conditions))
+  claim if (old self).is_prepared(starts, options, rates, conditions)
+      and solo.is_forward(own)
+      and is_blank((old runs)[old @taken]) {
+    if result is some(member) {
+      member.index == old @taken
+        and solo.is_under_way(member, runs[old @taken].samples, own, options, rates, conditions)
+    } else {
+      solo.is_over(runs[old @taken], false, own, options, rates, conditions)
     }
   }
 
@@ -84,9 +93,13 @@ internal inline fn Queue.next<n, p, e>(
 
   start = starts[index]
   edit run = runs[index]
-  run.last = Point { time: start.time, state: start.state }
-  run.samples.reserve_exact(start.outputs.size)
-  while start.outputs.get(run.samples.size) == start.time { run.samples.push(run.last) }
+  begin(edit run, start)
+  prove if (old self).is_prepared(starts, options, rates, conditions) {
+    @holds(k, start, options, rates, conditions)
+  }
+
+  proof unfold solo.course(start, 0, options, rates, conditions)
+  prove solo.is_on_course(run.last, start, 0, options, rates, conditions)
 
   (rate, levels) = (column(@rate, k), column(@levels, k))
   if levels.any(level => level.is_nan()) or not (are_finite(start.state) and are_finite(rate)) {
@@ -97,7 +110,7 @@ internal inline fn Queue.next<n, p, e>(
   var is_leaving = [false; e]
   for c in 0..e { is_leaving[c] = levels[c] == 0.0 }
 
-  Member {
+  member = Member {
     index,
     time: start.time,
     step_end: @step_end.lane[k],
@@ -112,6 +125,22 @@ internal inline fn Queue.next<n, p, e>(
     accepted: 0.0,
     tries: 0,
   }
+
+  proof solo.start_is_sound(member, run.samples, start, options, rates, conditions)
+  member
+}
+
+// Puts a run at its start, with a sample for each output at that time.
+inline fn begin<n, p>(edit run: Run<n>, start: Start<n, p>) {
+  claim identical(run.last, Point { time: start.time, state: start.state })
+  claim if (old run.samples).is_empty() and solo.is_forward(start) {
+    solo.covers(run.samples, start.outputs, start.time)
+      and every sample in run.samples { identical(sample, run.last) }
+  }
+
+  run.last = Point { time: start.time, state: start.state }
+  run.samples.reserve_exact(start.outputs.size)
+  while start.outputs.get(run.samples.size) == start.time { run.samples.push(run.last) }
 }
 
 inline fn are_finite<n>(values: [F64; n]) -> Bool { values.all(x => x.is_finite()) }

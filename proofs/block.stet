@@ -81,72 +81,12 @@ proof fn move_rearranges<n, p, e>(
   claim is_rearranged(before, after)
 }
 
-// A step that has been worked out and judged.
-spec data Trial<n, e> { step: Step<n>, end_levels: [F64; e], ratio: F64 }
-
 spec fn Block.trial_in<n, p, e>(self, slot: Slot) -> Trial<n, e> {
   Trial {
     step: @steps.step_in(slot),
     end_levels: column(@watch.levels[4], slot),
     ratio: @ratio[slot],
   }
-}
-
-// The step that a copy tries when it's alone.
-spec fn trial_of<n, p, e>(
-  member: Member<n, p, e>,
-  options: Options<n>,
-  rates: pure fn(Lanes, [Lanes; n], [Lanes; p]) -> [Lanes; n] uses nothing,
-  conditions: pure fn(Lanes, [Lanes; n], [Lanes; p]) -> [Lanes; e] uses nothing,
-) -> Trial<n, e> {
-  Member { time, step_end, state, rate, parameters, .. } = member
-  step = Step.new(time, step_end, step_end - time, state, rate).worked_out(parameters, rates)
-  levels = events.checks(step, parameters, conditions)
-  Trial { step, end_levels: levels[3], ratio: unless_nan(ratio_of(step, options), levels) }
-}
-
-spec fn ratio_of<n>(step: Step<n>, options: Options<n>) -> F64 {
-  claim if result <= 1.0 { is_within(step, options) }
-
-  control.worst_ratio(step.error(), step.start_state, step.end_state, options, n)
-}
-
-// The step ends at a finite state, and each component's estimated error is within its tolerance.
-spec fn is_within<n>(step: Step<n>, options: Options<n>) -> Bool {
-  opaque
-  every i in 0..n {
-    control.meets(
-      step.error()[i],
-      step.start_state[i],
-      step.end_state[i],
-      options.relative,
-      options.absolute[i],
-    )
-  }
-}
-
-// What a trial makes of its copy.
-spec fn advanced<n, p, e>(
-  member: Member<n, p, e>,
-  trial: Trial<n, e>,
-  max_step: F64,
-) -> Member<n, p, e> {
-  moved = if trial.ratio <= 1.0 {
-    Member {
-      ..member,
-      time: trial.step.end,
-      state: trial.step.end_state,
-      rate: trial.step.end_rate,
-      levels: trial.end_levels,
-      growth_limit: control.max_growth,
-      accepted: member.accepted + 1.0,
-    }
-  } else {
-    Member { ..member, growth_limit: 1.0 }
-  }
-
-  size = control.next_step(trial.step.size, trial.ratio, member.growth_limit)
-  Member { ..moved, step_end: control.step_end(moved.time, size, max_step, member.end) }
 }
 
 // Copy `i` is in one of these slots.
@@ -186,10 +126,6 @@ spec fn Block.is_seated<n, p, e>(self, starts: [Start<n, p>], runs: [Run<n>]) ->
       0 <= i < runs.size and is_next(@next_output[slot], runs[i].samples, starts[i].outputs)
     }
   }
-}
-
-spec fn is_next<n>(time: F64, samples: [Point<n>], outputs: [F64]) -> Bool {
-  samples.size < outputs.size and identical(time, outputs[samples.size])
 }
 
 // The runs have changed only by gaining samples, each from its own copy's accepted step. A copy
@@ -233,20 +169,36 @@ spec fn has_sampled<n, p, e>(
     }
 }
 
-// `after` adds the step's states at the next few output times, none of them past its end.
-spec fn adds_samples<n>(
-  before: [Point<n>],
-  after: [Point<n>],
-  outputs: [F64],
-  step: Step<n>,
+// Each busy slot holds a different copy, which is under way in its own run.
+spec fn Block.is_running<n, p, e>(
+  self,
+  starts: [Start<n, p>],
+  runs: [Run<n>],
+  options: Options<n>,
+  rates: pure fn(Lanes, [Lanes; n], [Lanes; p]) -> [Lanes; n] uses nothing,
+  conditions: pure fn(Lanes, [Lanes; n], [Lanes; p]) -> [Lanes; e] uses nothing,
 ) -> Bool {
-  before.size <= after.size <= outputs.size and every j, sample in after {
-    if j < before.size {
-      identical(sample, before[j])
-    } else {
-      sample.time == outputs[j]
-        and sample.time <= step.end
-        and identical(sample.state, step.state_at(sample.time))
+  @is_seated(starts, runs) and @is_sized() and every slot in 0..capacity {
+    i = @index[slot]
+    if has_bit(@busy, slot) {
+      is_under_way(@copy_in(slot), runs[i].samples, starts[i], options, rates, conditions)
     }
   }
+}
+
+// Run `i` has an event that stops it, which may still be waiting to be located.
+spec fn will_stop<n, p>(
+  i: Int,
+  run: Run<n>,
+  searches: Searches<n, p>,
+  triggers: [Trigger],
+) -> Bool {
+  has_stop(searches.noted(i, run.events), triggers)
+}
+
+// The run ends where the copy is, with its counts.
+spec fn is_closed<n, p, e>(run: Run<n>, member: Member<n, p, e>) -> Bool {
+  identical(run.last, Point { time: member.time, state: member.state })
+    and member.accepted.to_int() == run.accepted
+    and run.accepted + run.rejected == member.tries
 }

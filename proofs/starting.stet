@@ -73,3 +73,7 @@ spec fn Queue.has_start<n, p, e>(self, k: Lane, start: Start<n, p>) -> Bool {
     and identical(column(@state, k), start.state)
     and identical(column(@parameters, k), start.parameters)
 }
+
+internal spec fn is_blank<n>(run: Run<n>) -> Bool {
+  run.samples.is_empty() and run.ending is :finished and run.accepted == 0 and run.rejected == 0
+}
