@@ -39,6 +39,9 @@ type Block<n, p, e> {
   passes: Size,            // No copy has had more tries than this.
 }
 
+// The copies that a step ends: at a stop, at their last output, or with no shorter step to try.
+type Ended { stopped: Mask, finished: Mask, stuck: Mask }
+
 // Copies are slow once they've had a block to themselves, in one tile, for this many passes and a
 // quarter of the earlier ones.
 const patience = 50
@@ -75,36 +78,17 @@ internal simd fn run_share<n, p, e>(
     if tiles > 1 { wide_passes = block.passes }
     if may_hand_back and block.passes - wide_passes > patience + wide_passes / 4 { break }
 
-    block.try_steps(tiles, options, rates, conditions)
-    accepted = block.busy & rows.matching(slot => block.ratio[slot] <= 1.0)
-    stuck = block.busy & ~accepted & rows.matching(slot => block.is_shortest(slot))
-    var stopped: Mask = 0
-    if e > 0 {
-      stopped = block.report_events(
-        accepted,
-        triggers,
-        edit crossings,
-        edit searches,
-        edit runs,
-        conditions,
-      )
-    }
-
-    // `cut_at_stop` names a stop, once the events are located.
-    done = stopped | block.report_outputs(accepted, tiles, starts, edit runs)
-    block.advance_all(tiles, options.max_step)
-
-    var ended = done | stuck | block.spent(options.max_tries)
-    while ended != 0 {
-      slot = rows.take_first(edit ended)
-      ending: Ending = if rows.has(done, slot) {
-        :finished
-      } else {
-        :stalled(stall(rows.has(stuck, slot), block.ratio[slot].is_finite()))
-      }
-
-      block.retire(slot, ending, edit runs)
-    }
+    block.pass(
+      tiles,
+      starts,
+      edit runs,
+      edit searches,
+      edit crossings,
+      options,
+      triggers,
+      rates,
+      conditions,
+    )
   }
 
   if e > 0 { searches.finish(edit runs, conditions) }
@@ -226,6 +210,206 @@ inline fn Block.move<n, p, e>(edit self, from: Slot) {
   proof move_rearranges(old self, self, from, to)
 }
 
+// Gives each copy one try, and retires those that it ends.
+inline fn Block.pass<n, p, e>(
+  edit self,
+  tiles: Tiles,
+  starts: [Start<n, p>],
+  edit runs: [Run<n>],
+  edit searches: Searches<n, p>,
+  edit crossings: List<Crossing>,
+  options: Options<n>,
+  triggers: [Trigger; e],
+  rates: pure fn(Lanes, [Lanes; n], [Lanes; p]) -> [Lanes; n] uses nothing,
+  conditions: pure fn(Lanes, [Lanes; n], [Lanes; p]) -> [Lanes; e] uses nothing,
+) {
+  spec is_ready = (old self).is_running(starts, old runs, options, rates, conditions)
+    and is_in_tiles(old @busy, tiles)
+
+  claim if is_ready { @is_running(starts, runs, options, rates, conditions) }
+  claim every i in 0..runs.size {
+    was_stopped = will_stop(i, (old runs)[i], old searches, triggers)
+    is_stopped = will_stop(i, runs[i], searches, triggers)
+    if is_ready and not (old self).has(i) {
+      not @has(i) and is_stopped == was_stopped and is_same_but_events(runs[i], (old runs)[i])
+    } else if is_ready and not was_stopped {
+      if @has(i) {
+        not is_stopped
+      } else {
+        is_over(runs[i], is_stopped, starts[i], options, rates, conditions)
+      }
+    }
+  }
+
+  // A run gains an event only from a step that's within the tolerance.
+  claim every i in 0..runs.size {
+    is_gained = searches.noted(i, runs[i].events) != (old searches).noted(i, (old runs)[i].events)
+    if is_ready and is_lanewise(rates) and is_lanewise(conditions) and is_gained {
+      (old self).has_good_step(i, options, rates, conditions)
+    }
+  }
+
+  ended = @step_all(
+    tiles,
+    starts,
+    edit runs,
+    edit searches,
+    edit crossings,
+    options,
+    triggers,
+    rates,
+    conditions,
+  )
+  spec stepped = self
+  @retire_all(ended, options.max_tries, edit runs)
+  prove every slot in 0..capacity {
+    if is_ready and has_bit(stepped.busy, slot) and not has_bit(@busy, slot) {
+      is_over(
+        runs[@index[slot]],
+        has_bit(ended.stopped, slot),
+        starts[@index[slot]],
+        options,
+        rates,
+        conditions,
+      )
+    }
+  } by {
+    i = @index[slot]
+    solo.end_is_sound(
+      stepped.copy_in(slot),
+      runs[i],
+      has_bit(ended.stopped, slot),
+      starts[i],
+      options,
+      rates,
+      conditions,
+    )
+  }
+}
+
+// Tries a step in every busy slot, reports on those that are accepted, and moves their copies on.
+inline fn Block.step_all<n, p, e>(
+  edit self,
+  tiles: Tiles,
+  starts: [Start<n, p>],
+  edit runs: [Run<n>],
+  edit searches: Searches<n, p>,
+  edit crossings: List<Crossing>,
+  options: Options<n>,
+  triggers: [Trigger; e],
+  rates: pure fn(Lanes, [Lanes; n], [Lanes; p]) -> [Lanes; n] uses nothing,
+  conditions: pure fn(Lanes, [Lanes; n], [Lanes; p]) -> [Lanes; e] uses nothing,
+) -> Ended {
+  spec is_ready = (old self).is_running(starts, old runs, options, rates, conditions)
+    and is_in_tiles(old @busy, tiles)
+
+  claim rows.has_all(@busy, result.stopped | result.finished | result.stuck)
+  claim if is_ready { @is_sized() }
+  claim every slot in 0..capacity {
+    if is_ready and has_bit(@busy, slot) {
+      (member, samples, start) = (@copy_in(slot), runs[@index[slot]].samples, starts[@index[slot]])
+      solo.is_sound(member, samples, start, options, rates, conditions)
+        and if has_bit(result.finished, slot) {
+          samples.size == start.outputs.size
+        } else {
+          is_under_way(member, samples, start, options, rates, conditions)
+        }
+    }
+  }
+
+  claim every i in 0..runs.size {
+    will_stop(i, runs[i], searches, triggers)
+      == (will_stop(i, (old runs)[i], old searches, triggers)
+        or is_among(@index, result.stopped, i))
+  }
+
+  claim every i in 0..runs.size {
+    if is_ready and not @has(i) { is_same_but_events(runs[i], (old runs)[i]) }
+  }
+
+  claim every i in 0..runs.size {
+    is_gained = searches.noted(i, runs[i].events) != (old searches).noted(i, (old runs)[i].events)
+    if is_ready and is_lanewise(rates) and is_lanewise(conditions) and is_gained {
+      (old self).has_good_step(i, options, rates, conditions)
+    }
+  }
+
+  @try_steps(tiles, options, rates, conditions)
+  spec tried = self
+  accepted = @accepted_slots()
+  stuck = @stuck_slots(accepted)
+  var stopped: Mask = 0
+  if e > 0 {
+    stopped =
+      @report_events(accepted, triggers, edit crossings, edit searches, edit runs, conditions)
+  }
+
+  prove if is_ready { @is_seated(starts, runs) }
+  finished = @report_outputs(accepted, tiles, starts, edit runs)
+  prove every slot in 0..capacity {
+    identical(@trial_in(slot), tried.trial_in(slot))
+      and identical(@copy_in(slot).course(), (old self).copy_in(slot).course())
+      and @copy_in(slot).tries == (old self).copy_in(slot).tries
+  }
+
+  @advance_all(tiles, options.max_step)
+  prove every slot in 0..capacity {
+    i = @index[slot]
+    if is_ready and has_bit(@busy, slot) {
+      solo.has_stepped(
+        (old self).copy_in(slot),
+        @copy_in(slot),
+        tried.trial_in(slot),
+        (old runs)[i].samples,
+        runs[i].samples,
+        starts[i].outputs,
+        options.max_step,
+      )
+    }
+  }
+
+  prove every slot in 0..capacity {
+    if is_ready and has_bit(@busy, slot) {
+      (member, samples, start) = (@copy_in(slot), runs[@index[slot]].samples, starts[@index[slot]])
+      solo.is_sound(member, samples, start, options, rates, conditions)
+        and (samples.size == start.outputs.size
+          or is_under_way(member, samples, start, options, rates, conditions))
+    }
+  } by {
+    i = @index[slot]
+    solo.step_is_sound(
+      (old self).copy_in(slot),
+      @copy_in(slot),
+      tried.trial_in(slot),
+      (old runs)[i].samples,
+      runs[i].samples,
+      starts[i],
+      options,
+      rates,
+      conditions,
+    )
+  }
+
+  Ended { stopped, finished, stuck }
+}
+
+inline fn Block.accepted_slots<n, p, e>(self) -> Mask {
+  claim every slot in 0..capacity {
+    has_bit(result, slot) == (has_bit(@busy, slot) and @ratio[slot] <= 1.0)
+  }
+
+  @busy & rows.matching(slot => @ratio[slot] <= 1.0)
+}
+
+inline fn Block.stuck_slots<n, p, e>(self, accepted: Mask) -> Mask {
+  claim every slot in 0..capacity {
+    has_bit(result, slot)
+      == (has_bit(@busy, slot) and not has_bit(accepted, slot) and @is_shortest(slot))
+  }
+
+  @busy & ~accepted & rows.matching(slot => @is_shortest(slot))
+}
+
 // Works out and judges a step in each slot of the first few tiles.
 inline fn Block.try_steps<n, p, e>(
   edit self,
@@ -238,6 +422,8 @@ inline fn Block.try_steps<n, p, e>(
   claim every slot in 0..width * tiles {
     if @ratio[slot] <= 1.0 { is_within(@steps.step_in(slot), options) }
   }
+
+  claim every slot in 0..width * tiles { e == 0 or @steps.is_fitted(slot) }
 
   // Each copy's step, and its judgment, are what they would be if the copy were alone.
   claim every slot in 0..width * tiles {
@@ -279,7 +465,8 @@ inline fn Block.check_conditions<n, p, e>(
   claim are_same_steps(@steps, (old self).steps)
 
   claim every slot in 0..width * tiles {
-    identical(@ratio[slot], unless_nan((old self).ratio[slot], @watch.checks_in(slot)))
+    @steps.is_fitted(slot)
+      and identical(@ratio[slot], unless_nan((old self).ratio[slot], @watch.checks_in(slot)))
   }
 
   claim every slot in 0..width * tiles {
@@ -322,6 +509,10 @@ inline fn Block.is_shortest<n, p, e>(self, slot: Slot) -> Bool {
 
 // Returns the copies that have used up their tries.
 inline fn Block.spent<n, p, e>(self, max_tries: Int) -> Mask {
+  claim every slot in 0..capacity {
+    has_bit(result, slot) == (has_bit(@busy, slot) and @copy_in(slot).tries >= max_tries)
+  }
+
   if @passes < max_tries { return 0 }
   latest = @passes - max_tries
   @busy & rows.matching(slot => @first_pass[slot] <= latest)
@@ -544,7 +735,43 @@ inline fn copy_accepted<n>(edit to: [Row; n], from: [Row; n], tile: Tile, ratio:
   }
 }
 
+// A stop is retired as finished. `cut_at_stop` names it, once the events are located.
+inline fn Block.retire_all<n, p, e>(edit self, ended: Ended, max_tries: Int, edit runs: [Run<n>]) {
+  spec is_ready = (old self).has_no_repeats()
+    and rows.has_all(old @busy, ended.stopped | ended.finished | ended.stuck)
+
+  claim if is_ready {
+    has_retired(old self, self, old runs, runs, ended.stopped | ended.finished, 0)
+  }
+
+  done = ended.stopped | ended.finished
+  var left = done | ended.stuck | @spent(max_tries)
+  while left != 0 {
+    invariant if is_ready {
+      rows.has_all(@busy, left) and has_retired(old self, self, old runs, runs, done, left)
+    }
+
+    slot = rows.take_first(edit left)
+    ending: Ending = if rows.has(done, slot) {
+      :finished
+    } else {
+      :stalled(stall(rows.has(ended.stuck, slot), @ratio[slot].is_finite()))
+    }
+
+    @retire(slot, ending, edit runs)
+  }
+}
+
 inline fn Block.retire<n, p, e>(edit self, slot: Slot, ending: Ending, edit runs: [Run<n>]) {
+  spec own = (old self).index[slot]
+
+  claim 0 <= own < runs.size and runs[own].ending == ending and not has_bit(@busy, slot)
+  claim solo.is_closed(runs[own], (old self).copy_in(slot))
+  claim every other in 0..capacity { other == slot or is_untouched(old self, self, other) }
+  claim every i, run in runs {
+    if i == own { has_same_reports(run, (old runs)[i]) } else { identical(run, (old runs)[i]) }
+  }
+
   member = @remove(slot)
   edit run = runs[member.index]
   run.last = Point { time: member.time, state: member.state }

@@ -323,3 +323,26 @@ internal proof fn start_is_sound<n, p, e>(
   unfold course(start, 0, options, rates, conditions)
   prove is_on_course(here, start, 0, options, rates, conditions)
 }
+
+// The run ends where the copy is, with its counts.
+internal spec fn is_closed<n, p, e>(run: Run<n>, member: Member<n, p, e>) -> Bool {
+  identical(run.last, Point { time: member.time, state: member.state })
+    and member.accepted.to_int() == run.accepted
+    and run.accepted + run.rejected == member.tries
+}
+
+internal proof fn end_is_sound<n, p, e>(
+  member: Member<n, p, e>,
+  run: Run<n>,
+  is_stopped: Bool,
+  start: Start<n, p>,
+  options: Options<n>,
+  rates: pure fn(Lanes, [Lanes; n], [Lanes; p]) -> [Lanes; n] uses nothing,
+  conditions: pure fn(Lanes, [Lanes; n], [Lanes; p]) -> [Lanes; e] uses nothing,
+) {
+  require is_sound(member, run.samples, start, options, rates, conditions), is_closed(run, member)
+  require is_stopped
+    or run.ending is :stalled(_)
+    or (run.ending is :finished and run.samples.size == start.outputs.size)
+  claim is_over(run, is_stopped, start, options, rates, conditions)
+}

@@ -6,7 +6,8 @@ part of block
 spec fn Block.copy_in<n, p, e>(self, slot: Slot) -> Member<n, p, e> {
   opaque
 
-  claim result.index == @index[slot]
+  claim result.index == @index[slot] and identical(result.next_output, @next_output[slot])
+  claim identical(result.time, @steps.start[slot]) and identical(result.step_end, @steps.end[slot])
 
   Member {
     index: @index[slot],
@@ -196,9 +197,61 @@ spec fn will_stop<n, p>(
   has_stop(searches.noted(i, run.events), triggers)
 }
 
-// The run ends where the copy is, with its counts.
-spec fn is_closed<n, p, e>(run: Run<n>, member: Member<n, p, e>) -> Bool {
-  identical(run.last, Point { time: member.time, state: member.state })
-    and member.accepted.to_int() == run.accepted
-    and run.accepted + run.rejected == member.tries
+spec fn Block.has<n, p, e>(self, i: Int) -> Bool { is_among(@index, @busy, i) }
+
+spec fn is_same_but_events<n>(a: Run<n>, b: Run<n>) -> Bool {
+  identical(a, Run { ..b, events: a.events })
+}
+
+spec fn has_same_reports<n>(a: Run<n>, b: Run<n>) -> Bool {
+  identical(a.samples, b.samples) and identical(a.events, b.events)
+}
+
+// Some copies have left the block and closed their runs, and nothing else has changed. They include
+// all that are `done`, apart from those that are `left` to retire. Any others have stalled.
+spec fn has_retired<n, p, e>(
+  was: Block<n, p, e>,
+  now: Block<n, p, e>,
+  before: [Run<n>],
+  after: [Run<n>],
+  done: Mask,
+  left: Mask,
+) -> Bool {
+  before.size == after.size
+    and (every i in 0..after.size {
+      has_same_reports(after[i], before[i]) and (was.has(i) or identical(after[i], before[i]))
+    })
+    and every slot in 0..capacity {
+      i = was.index[slot]
+      if has_bit(now.busy, slot) {
+        is_untouched(was, now, slot) and (has_bit(left, slot) or not has_bit(done, slot))
+      } else if has_bit(was.busy, slot) {
+        0 <= i < after.size
+          and solo.is_closed(after[i], was.copy_in(slot))
+          and if has_bit(done, slot) {
+            after[i].ending is :finished
+          } else {
+            after[i].ending is :stalled(_)
+          }
+      } else {
+        true
+      }
+    }
+}
+
+// Copy `i` is in the block, and the step that it's about to try is within the tolerance.
+spec fn Block.has_good_step<n, p, e>(
+  self,
+  i: Int,
+  options: Options<n>,
+  rates: pure fn(Lanes, [Lanes; n], [Lanes; p]) -> [Lanes; n] uses nothing,
+  conditions: pure fn(Lanes, [Lanes; n], [Lanes; p]) -> [Lanes; e] uses nothing,
+) -> Bool {
+  any slot in 0..capacity {
+    trial = trial_of(@copy_in(slot), options, rates, conditions)
+    has_bit(@busy, slot)
+      and @index[slot] == i
+      and trial.ratio <= 1.0
+      and is_within(trial.step, options)
+  }
 }
