@@ -58,23 +58,42 @@ internal simd fn run_share<n, p, e>(
   rates: pure fn(Lanes, [Lanes; n], [Lanes; p]) -> [Lanes; n] uses nothing,
   conditions: pure fn(Lanes, [Lanes; n], [Lanes; p]) -> [Lanes; e] uses nothing,
 ) -> List<Member<n, p, e>> {
+  spec is_ready = is_share(starts, old runs, resumed, options, triggers, rates, conditions)
+
+  claim every run in runs { stopping.is_cut(run, triggers) }
+  claim may_hand_back or result.is_empty()
+  claim if is_ready {
+    is_settled(starts, runs, result, options, triggers, rates, conditions)
+  }
+
   simd512.enable()
   var block = Block<n, p, e>.idle(), queue = Queue<n, p, e>(resumed.size)
   var searches = Searches<n, p>(), crossings = List<Crossing>()
   var wide_passes = 0
-  for member in resumed { block.passes = max(block.passes, member.tries) }
-  for member in resumed { block.add(member) }
+  block.resume(resumed)
 
   loop {
-    while block.busy != rows.all_slots and queue.has_more(starts) {
-      if queue.next(starts, edit runs, options, rates, conditions) is some(member) {
-        block.add(member)
-      }
+    invariant wide_passes >= 0
+    invariant if is_ready {
+      queue.is_prepared(starts, options, rates, conditions)
+        and block.accounts_for(
+          queue.taken, starts, runs, searches, options, triggers, rates, conditions,
+        )
+    }
+
+    if block.busy != rows.all_slots and queue.has_more(starts) {
+      block.start_next(edit queue, starts, edit runs, options, rates, conditions)
+      continue
     }
 
     if block.busy == 0 { break }
 
+    spec scattered = block
     tiles = block.close_gaps()
+    proof if is_ready {
+      moves_keep_running(scattered, block, starts, runs, options, rates, conditions)
+    }
+
     if tiles > 1 { wide_passes = block.passes }
     if may_hand_back and block.passes - wide_passes > patience + wide_passes / 4 { break }
 
@@ -92,17 +111,45 @@ internal simd fn run_share<n, p, e>(
   }
 
   if e > 0 { searches.finish(edit runs, conditions) }
+  prove if is_ready {
+    block.accounts_for(starts.size, starts, runs, searches, options, triggers, rates, conditions)
+  }
+
+  prove every i, run in runs {
+    will_stop(i, run, searches, triggers) == stopping.is_stopped(run, triggers)
+  }
+
+  spec uncut = runs
+  cut_all(edit runs, starts, triggers)
+  prove every i, run in runs {
+    if is_ready and not block.has(i) { solo.is_final(run, starts[i], options, rates, conditions) }
+  } by {
+    solo.cut_is_sound(uncut[i], run, triggers, starts[i], options, rates, conditions)
+  }
+
+  block.remove_all()
+}
+
+inline fn cut_all<n, p>(edit runs: [Run<n>], starts: [Start<n, p>], triggers: [Trigger]) {
+  claim every i, run in runs {
+    stopping.is_cut(run, triggers) and stopping.is_cut_from((old runs)[i], run, triggers)
+  }
+
   for i in 0..runs.size {
+    invariant every j, run in runs {
+      if j < i {
+        stopping.is_cut(run, triggers) and stopping.is_cut_from((old runs)[j], run, triggers)
+      } else {
+        identical(run, (old runs)[j])
+      }
+    }
+
     edit run = runs[i]
-    if e > 0 { stopping.cut_at_stop(edit run, triggers) }
+    stopping.cut_at_stop(edit run, triggers)
 
     // A run that ended early gives back the room for its later samples, which the next share uses.
     if run.samples.size < starts[i].outputs.size { run.samples.shrink_to_fit() }
   }
-
-  var slow = List<Member<n, p, e>>()
-  while block.busy != 0 { slow.push(block.remove(masks.first_set_bit(block.busy))) }
-  slow
 }
 
 table stall(is_stuck: Bool, is_finite: Bool) -> Stall {
@@ -127,6 +174,54 @@ inline fn Block.idle<n, p, e>() -> Block<n, p, e> {
     busy: 0,
     passes: 0,
   }
+}
+
+// Puts copies that were handed back in the first slots of an idle block.
+inline fn Block.resume<n, p, e>(edit self, members: [Member<n, p, e>]) {
+  require @busy == 0
+  claim @holds_just(members)
+
+  for member in members { @passes = max(@passes, member.tries) }
+  for count, member in members {
+    invariant @holds_just(members[..count])
+
+    @add(member)
+  }
+}
+
+// Begins the next copy's run, and gives the copy a slot unless that run is over at once.
+inline fn Block.start_next<n, p, e>(
+  edit self,
+  edit queue: Queue<n, p, e>,
+  starts: [Start<n, p>],
+  edit runs: [Run<n>],
+  options: Options<n>,
+  rates: pure fn(Lanes, [Lanes; n], [Lanes; p]) -> [Lanes; n] uses nothing,
+  conditions: pure fn(Lanes, [Lanes; n], [Lanes; p]) -> [Lanes; e] uses nothing,
+) {
+  spec own = old queue.taken
+
+  claim queue.taken == own + 1 and own < runs.size and own < starts.size
+  claim every i, run in runs {
+    if i == own {
+      identical(run.events, (old runs)[i].events)
+    } else {
+      identical(run, (old runs)[i])
+    }
+  }
+
+  claim if (old queue).is_prepared(starts, options, rates, conditions)
+      and (old self).is_running(starts, old runs, options, rates, conditions)
+      and solo.is_forward(starts[own])
+      and starting.is_blank((old runs)[own])
+      and not (old self).has(own) {
+    queue.is_prepared(starts, options, rates, conditions)
+      and @is_running(starts, runs, options, rates, conditions)
+      and (@has(own) or is_over(runs[own], false, starts[own], options, rates, conditions))
+      and every i in 0..runs.size { i == own or @has(i) == (old self).has(i) }
+  }
+
+  if queue.next(starts, edit runs, options, rates, conditions) is some(member) { @add(member) }
 }
 
 // Puts a copy in the first idle slot.
@@ -184,10 +279,27 @@ inline fn Block.remove<n, p, e>(edit self, slot: Slot) -> Member<n, p, e> {
   member
 }
 
+inline fn Block.remove_all<n, p, e>(edit self) -> List<Member<n, p, e>> {
+  claim is_list_of(result, old self, old @busy)
+
+  var members = List<Member<n, p, e>>()
+  while @busy != 0 {
+    invariant is_list_of(members, old self, old @busy & ~@busy)
+    invariant every slot in 0..capacity {
+      if has_bit(@busy, slot) { is_untouched(old self, self, slot) }
+    }
+
+    members.push(@remove(masks.first_set_bit(@busy)))
+  }
+
+  members
+}
+
 // Moves the copies to the first slots, and returns how many tiles they're in.
 inline fn Block.close_gaps<n, p, e>(edit self) -> Tiles {
   claim is_rearranged(old self, self)
   claim is_in_tiles(@busy, result)
+  claim if old @busy == rows.all_slots { result == rows.tile_count }
 
   count = @busy.count_ones()
   while @busy.bit_width() > count {

@@ -3,11 +3,12 @@
 // Only claims use this, so none of it is built. Nothing here can see a slot or a second copy.
 
 import ./control
-import ./ensemble { Options, Point, Run, Start }
+import ./ensemble { Options, Point, Run, Start, Trigger }
 import ./events { unless_nan }
 import ./lanes { Lanes, is_lanewise }
 import ./method { Step }
 import ./starting { Member, end_of, first_course }
+import ./stopping
 
 // A step that has been worked out and judged.
 internal spec data Trial<n, e> { step: Step<n>, end_levels: [F64; e], ratio: F64 }
@@ -166,7 +167,9 @@ internal spec fn is_under_way<n, p, e>(
 ) -> Bool {
   opaque
 
-  claim if result { is_next(member.next_output, samples, start.outputs) }
+  claim if result {
+    is_forward(start) and is_next(member.next_output, samples, start.outputs)
+  }
 
   is_sound(member, samples, start, options, rates, conditions)
     and is_forward(start)
@@ -345,4 +348,61 @@ internal proof fn end_is_sound<n, p, e>(
     or run.ending is :stalled(_)
     or (run.ending is :finished and run.samples.size == start.outputs.size)
   claim is_over(run, is_stopped, start, options, rates, conditions)
+}
+
+// The copy has been handed back, and can carry on.
+internal spec fn is_paused<n, p, e>(
+  member: Member<n, p, e>,
+  run: Run<n>,
+  triggers: [Trigger],
+  start: Start<n, p>,
+  options: Options<n>,
+  rates: pure fn(Lanes, [Lanes; n], [Lanes; p]) -> [Lanes; n] uses nothing,
+  conditions: pure fn(Lanes, [Lanes; n], [Lanes; p]) -> [Lanes; e] uses nothing,
+) -> Bool {
+  is_under_way(member, run.samples, start, options, rates, conditions)
+    and not stopping.is_stopped(run, triggers)
+}
+
+// The run is ready for the caller.
+internal spec fn is_final<n, p, e>(
+  run: Run<n>,
+  start: Start<n, p>,
+  options: Options<n>,
+  rates: pure fn(Lanes, [Lanes; n], [Lanes; p]) -> [Lanes; n] uses nothing,
+  conditions: pure fn(Lanes, [Lanes; n], [Lanes; p]) -> [Lanes; e] uses nothing,
+) -> Bool {
+  opaque
+  is_stopped = run.ending is :stopped(_)
+  is_over(run, is_stopped, start, options, rates, conditions)
+    and (stopping.has_nothing_late(run) or not is_stopped)
+}
+
+internal proof fn cut_is_sound<n, p, e>(
+  before: Run<n>,
+  after: Run<n>,
+  triggers: [Trigger],
+  start: Start<n, p>,
+  options: Options<n>,
+  rates: pure fn(Lanes, [Lanes; n], [Lanes; p]) -> [Lanes; n] uses nothing,
+  conditions: pure fn(Lanes, [Lanes; n], [Lanes; p]) -> [Lanes; e] uses nothing,
+) {
+  require is_over(before, stopping.is_stopped(before, triggers), start, options, rates, conditions)
+  require is_forward(start), stopping.is_cut_from(before, after, triggers)
+  claim is_final(after, start, options, rates, conditions)
+
+  earlier_samples_come_first(before.samples, start, after.last.time)
+}
+
+proof fn earlier_samples_come_first<n, p>(samples: [Point<n>], start: Start<n, p>, time: F64) {
+  spec kept = samples.filter(sample => sample.time <= time)
+
+  require is_forward(start), has_times(samples, start.outputs)
+
+  claim identical(kept, samples[..kept.size])
+
+  if samples.last() is some(last) {
+    earlier_samples_come_first(samples[..samples.size - 1], start, time)
+    prove if last.time <= time { samples.all(sample => sample.time <= time) }
+  }
 }

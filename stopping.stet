@@ -51,7 +51,7 @@ internal fn cut_at_stop<n>(edit run: Run<n>, triggers: [Trigger]) {
   }
 
   claim is_cut(run, triggers)
-  claim run.accepted == old run.accepted and run.rejected == old run.rejected
+  claim is_cut_from(old run, run, triggers)
 
   run.events.sort_by(event => (event.time, event.condition))
   stop = run.events.first_where(event => triggers[event.condition] is :stop(_)) else return
@@ -66,6 +66,7 @@ internal fn cut_at_stop<n>(edit run: Run<n>, triggers: [Trigger]) {
 // The run's events are in order. If any of them stops it, it ends at the first of those, and
 // reports nothing later.
 internal spec fn is_cut<n>(run: Run<n>, triggers: [Trigger]) -> Bool {
+  opaque
   is_in_order(run.events)
     and if run.events.first_where(event => is_stop(event, triggers)) is some(stop) {
       run.ending == :stopped(stop.condition)
@@ -75,6 +76,27 @@ internal spec fn is_cut<n>(run: Run<n>, triggers: [Trigger]) -> Bool {
     } else {
       true
     }
+}
+
+// What a cut does to a run's samples, counts and ending.
+internal spec fn is_cut_from<n>(before: Run<n>, after: Run<n>, triggers: [Trigger]) -> Bool {
+  if is_stopped(before, triggers) {
+    after.ending is :stopped(_)
+      and has_nothing_late(after)
+      and identical(after.samples, before.samples.filter(sample => sample.time <= after.last.time))
+      and (after.accepted, after.rejected) == (before.accepted, before.rejected)
+  } else {
+    identical(after, Run { ..before, events: after.events }) and not is_stopped(after, triggers)
+  }
+}
+
+internal spec fn is_stopped<n>(run: Run<n>, triggers: [Trigger]) -> Bool {
+  run.events.any(event => is_stop(event, triggers))
+}
+
+internal spec fn has_nothing_late<n>(run: Run<n>) -> Bool {
+  run.samples.all(sample => sample.time <= run.last.time)
+    and run.events.all(event => event.time <= run.last.time)
 }
 
 // Events go by time, and those at one time by their triggers.

@@ -255,3 +255,125 @@ spec fn Block.has_good_step<n, p, e>(
       and is_within(trial.step, options)
   }
 }
+
+// What `run_share` has to be given: blank runs, or else runs that are under way, with their copies.
+internal spec fn is_share<n, p, e>(
+  starts: [Start<n, p>],
+  runs: [Run<n>],
+  resumed: [Member<n, p, e>],
+  options: Options<n>,
+  triggers: [Trigger],
+  rates: pure fn(Lanes, [Lanes; n], [Lanes; p]) -> [Lanes; n] uses nothing,
+  conditions: pure fn(Lanes, [Lanes; n], [Lanes; p]) -> [Lanes; e] uses nothing,
+) -> Bool {
+  starts.size == runs.size
+    and if resumed.is_empty() {
+      every i, run in runs {
+        solo.is_forward(starts[i]) and starting.is_blank(run) and run.events.is_empty()
+      }
+    } else {
+      resumed.size == runs.size and every i, member in resumed {
+        member.index == i
+          and solo.is_paused(member, runs[i], triggers, starts[i], options, rates, conditions)
+      }
+    }
+}
+
+// Each run is cut. It's final, or else is paused and has its copy in `slow`, just once.
+internal spec fn is_settled<n, p, e>(
+  starts: [Start<n, p>],
+  runs: [Run<n>],
+  slow: [Member<n, p, e>],
+  options: Options<n>,
+  triggers: [Trigger],
+  rates: pure fn(Lanes, [Lanes; n], [Lanes; p]) -> [Lanes; n] uses nothing,
+  conditions: pure fn(Lanes, [Lanes; n], [Lanes; p]) -> [Lanes; e] uses nothing,
+) -> Bool {
+  starts.size == runs.size
+    and are_distinct(slow)
+    and runs.all(run => stopping.is_cut(run, triggers))
+    and (every member in slow {
+      i = member.index
+      0 <= i < runs.size
+        and solo.is_paused(member, runs[i], triggers, starts[i], options, rates, conditions)
+    })
+    and every i, run in runs {
+      solo.is_final(run, starts[i], options, rates, conditions)
+        or any member in slow { member.index == i }
+    }
+}
+
+spec fn are_distinct<n, p, e>(members: [Member<n, p, e>]) -> Bool {
+  every j, member in members {
+    every i in 0..j { members[i].index != member.index }
+  }
+}
+
+// Each of the first `taken` copies is in the block and has met no stop, or else its run is over.
+// The others haven't begun.
+spec fn Block.accounts_for<n, p, e>(
+  self,
+  taken: Int,
+  starts: [Start<n, p>],
+  runs: [Run<n>],
+  searches: Searches<n, p>,
+  options: Options<n>,
+  triggers: [Trigger],
+  rates: pure fn(Lanes, [Lanes; n], [Lanes; p]) -> [Lanes; n] uses nothing,
+  conditions: pure fn(Lanes, [Lanes; n], [Lanes; p]) -> [Lanes; e] uses nothing,
+) -> Bool {
+  @is_running(starts, runs, options, rates, conditions) and every i, run in runs {
+    is_stopped = will_stop(i, run, searches, triggers)
+    if @has(i) {
+      i < taken and not is_stopped
+    } else if i < taken {
+      is_over(run, is_stopped, starts[i], options, rates, conditions)
+    } else {
+      solo.is_forward(starts[i]) and starting.is_blank(run) and not is_stopped
+    }
+  }
+}
+
+// The block holds these copies, whole and in order, and no others.
+spec fn Block.holds_just<n, p, e>(self, members: [Member<n, p, e>]) -> Bool {
+  members.size <= capacity and @is_sized() and every slot in 0..capacity {
+    if slot < members.size {
+      has_bit(@busy, slot) and identical(@copy_in(slot), members[slot])
+    } else {
+      not has_bit(@busy, slot)
+    }
+  }
+}
+
+// The list has the copies that are in these slots, whole, and no others.
+spec fn is_list_of<n, p, e>(
+  members: [Member<n, p, e>],
+  block: Block<n, p, e>,
+  slots: Mask,
+) -> Bool {
+  (are_distinct(members) or not block.has_no_repeats())
+    and (every member in members {
+      any slot in 0..capacity {
+        has_bit(slots, slot) and identical(member, block.copy_in(slot))
+      }
+    })
+    and every slot in 0..capacity {
+      if has_bit(slots, slot) {
+        any member in members { identical(member, block.copy_in(slot)) }
+      }
+    }
+}
+
+proof fn moves_keep_running<n, p, e>(
+  before: Block<n, p, e>,
+  after: Block<n, p, e>,
+  starts: [Start<n, p>],
+  runs: [Run<n>],
+  options: Options<n>,
+  rates: pure fn(Lanes, [Lanes; n], [Lanes; p]) -> [Lanes; n] uses nothing,
+  conditions: pure fn(Lanes, [Lanes; n], [Lanes; p]) -> [Lanes; e] uses nothing,
+) {
+  require is_rearranged(before, after), before.is_running(starts, runs, options, rates, conditions)
+  claim after.is_running(starts, runs, options, rates, conditions)
+  claim every i in 0..runs.size { after.has(i) == before.has(i) }
+}
