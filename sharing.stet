@@ -3,12 +3,16 @@
 // A few very slow copies, such as stiff ones, could each keep a nearly empty block going. So a
 // block hands those back, and they finish together in a second round.
 
+part proofs/sharing
+
 import parallel
-import ./block
+import ./block { is_settled }
 import ./ensemble { Options, Point, Run, Start, Trigger }
 import ./lanes { Lanes }
 import ./rows { capacity }
+import ./solo
 import ./starting { Member }
+import ./stopping
 
 internal fn run_all<n, p, e>(
   starts: [Start<n, p>],
@@ -17,36 +21,202 @@ internal fn run_all<n, p, e>(
   rates: pure fn(Lanes, [Lanes; n], [Lanes; p]) -> [Lanes; n] uses nothing,
   conditions: pure fn(Lanes, [Lanes; n], [Lanes; p]) -> [Lanes; e] uses nothing,
 ) -> List<Run<n>> {
-  size = share_size(starts.size)
-  shares = (starts.size + size - 1) / size
-  bounds = List.filled_by(shares + 1, i => min(i * size, starts.size))
+  claim result.size == starts.size
+  claim if starts.all(start => solo.is_forward(start)) {
+    are_final(starts, result, options, triggers, rates, conditions)
+  }
+
+  var runs = parallel.filled_by(starts.size, _ => blank_run<n>())
+  slow = first_round(starts, edit runs, options, triggers, rates, conditions)
+  second_round(starts, edit runs, slow, options, triggers, rates, conditions)
+  runs
+}
+
+// Returns the copies that are handed back, each with its position among all the runs.
+fn first_round<n, p, e>(
+  starts: [Start<n, p>],
+  edit runs: [Run<n>],
+  options: Options<n>,
+  triggers: [Trigger; e],
+  rates: pure fn(Lanes, [Lanes; n], [Lanes; p]) -> [Lanes; n] uses nothing,
+  conditions: pure fn(Lanes, [Lanes; n], [Lanes; p]) -> [Lanes; e] uses nothing,
+) -> List<Member<n, p, e>> {
+  spec is_ready = block.is_share(starts, old runs, [], options, triggers, rates, conditions)
+
+  claim if is_ready {
+    is_settled(starts, runs, result, options, triggers, rates, conditions)
+  }
+
+  bounds = share_bounds(starts.size)
 
   // With few shares, a second round would only put them on fewer cores.
-  may_hand_back = shares > 8
-  var runs = parallel.filled_by(starts.size, _ => blank_run<n>())
+  may_hand_back = bounds.size - 1 > 8
   handed_back = parallel.map_parts(edit runs, bounds, (i, edit share) => {
     own = starts[bounds[i]..bounds[i + 1]]
     block.run_share(own, edit share, [], may_hand_back, options, triggers, rates, conditions)
   })
 
-  var slow = List<Member<n, p, e>>(), slow_runs = List<Run<n>>(), places = List<Int>()
-  for i, members in handed_back {
-    for member in members {
-      place = bounds[i] + member.index
-      places.push(place)
-      slow_runs.push(replace(edit runs[place], blank_run<n>()))
-      slow.push(Member { ..member, index: slow.size % capacity })
+  prove every i, members in handed_back {
+    (from, to) = (bounds[i], bounds[i + 1])
+    if is_ready {
+      is_settled(starts[from..to], runs[from..to], members, options, triggers, rates, conditions)
     }
   }
 
-  slow_starts = places.map(place => starts[place])
+  var slow = List<Member<n, p, e>>()
+  for i, members in handed_back {
+    invariant if is_ready {
+      is_settled(starts[..bounds[i]], runs[..bounds[i]], slow, options, triggers, rates, conditions)
+    }
+
+    spec earlier = slow
+    add_renumbered(edit slow, members, bounds[i])
+    proof if is_ready {
+      shares_join(
+        starts,
+        runs,
+        earlier,
+        members,
+        slow,
+        bounds[i],
+        bounds[i + 1],
+        options,
+        triggers,
+        rates,
+        conditions,
+      )
+    }
+  }
+
+  slow
+}
+
+fn add_renumbered<n, p, e>(
+  edit slow: List<Member<n, p, e>>,
+  members: [Member<n, p, e>],
+  first: Int,
+) {
+  claim is_joined(old slow, members, first, slow)
+
+  for count, member in members {
+    invariant is_joined(old slow, members[..count], first, slow)
+
+    slow.push(Member { ..member, index: first + member.index })
+  }
+}
+
+// Finishes the slow copies, whose runs are taken out to lie side by side and then put back.
+fn second_round<n, p, e>(
+  starts: [Start<n, p>],
+  edit runs: [Run<n>],
+  slow: [Member<n, p, e>],
+  options: Options<n>,
+  triggers: [Trigger; e],
+  rates: pure fn(Lanes, [Lanes; n], [Lanes; p]) -> [Lanes; n] uses nothing,
+  conditions: pure fn(Lanes, [Lanes; n], [Lanes; p]) -> [Lanes; e] uses nothing,
+) {
+  spec is_ready = is_settled(starts, old runs, slow, options, triggers, rates, conditions)
+
+  claim if is_ready {
+    are_final(starts, runs, options, triggers, rates, conditions)
+  }
+
+  claim are_others_same(runs, old runs, slow)
+
+  var slow_runs = List<Run<n>>()
+  for count, member in slow {
+    invariant slow_runs.size == count and are_others_same(runs, old runs, slow[..count])
+    invariant every j in 0..count {
+      if is_ready { identical(slow_runs[j], (old runs)[slow[j].index]) }
+    }
+
+    slow_runs.push(replace(edit runs[member.index], blank_run<n>()))
+  }
+
+  spec paused = slow_runs
   slow_runs.parallel_chunks(capacity, (first, edit share) => {
-    (own, members) = (slow_starts[first..first + share.size], slow[first..first + share.size])
-    _ = block.run_share(own, edit share, members, false, options, triggers, rates, conditions)
+    invariant every j, run in slow_runs {
+      if j >= first {
+        identical(run, paused[j])
+      } else if is_ready {
+        is_done(starts[slow[j].index], run, options, triggers, rates, conditions)
+      }
+    }
+
+    finish_share(
+      starts,
+      edit share,
+      slow[first..first + share.size],
+      options,
+      triggers,
+      rates,
+      conditions,
+    )
   })
 
-  for i, place in places { runs[place] = replace(edit slow_runs[i], blank_run<n>()) }
-  runs
+  spec finished = slow_runs
+  for count, member in slow {
+    invariant are_others_same(runs, old runs, slow) and slow_runs.size == slow.size
+    invariant every j in count..slow.size { identical(slow_runs[j], finished[j]) }
+    invariant every j in 0..count {
+      if is_ready { identical(runs[slow[j].index], finished[j]) }
+    }
+
+    runs[member.index] = replace(edit slow_runs[count], blank_run<n>())
+  }
+}
+
+// Finishes one block of slow copies. `share` has just their runs.
+fn finish_share<n, p, e>(
+  starts: [Start<n, p>],
+  edit share: [Run<n>],
+  slow: [Member<n, p, e>],
+  options: Options<n>,
+  triggers: [Trigger; e],
+  rates: pure fn(Lanes, [Lanes; n], [Lanes; p]) -> [Lanes; n] uses nothing,
+  conditions: pure fn(Lanes, [Lanes; n], [Lanes; p]) -> [Lanes; e] uses nothing,
+) {
+  spec is_ready = slow.size == old share.size and every j, member in slow {
+    0 <= member.index < starts.size
+      and solo.is_paused(
+        member,
+        (old share)[j],
+        triggers,
+        starts[member.index],
+        options,
+        rates,
+        conditions,
+      )
+  }
+
+  claim every j, member in slow {
+    if is_ready {
+      is_done(starts[member.index], share[j], options, triggers, rates, conditions)
+    }
+  }
+
+  own = slow.map(member => starts[member.index])
+  resumed = List.filled_by(slow.size, j => Member { ..slow[j], index: j })
+  prove every j, member in resumed {
+    if is_ready {
+      solo.is_paused(member, share[j], triggers, own[j], options, rates, conditions)
+    }
+  } by {
+    solo.index_is_ignored(slow[j], member, share[j].samples, own[j], options, rates, conditions)
+  }
+
+  _ = block.run_share(own, edit share, resumed, false, options, triggers, rates, conditions)
+}
+
+// Returns where each share starts, and then where the last one ends.
+fn share_bounds(copies: Size) -> List<Int> {
+  claim result.first() == 0 and result.last() == copies
+  claim every j, bound in result {
+    0 <= bound <= copies and every i in 0..j { result[i] <= bound }
+  }
+
+  size = share_size(copies)
+  List.filled_by((copies + size - 1) / size + 1, i => min(i * size, copies))
 }
 
 // Returns how many copies a core takes at a time. Lanes sit idle at the end of each share, and

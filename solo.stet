@@ -406,3 +406,17 @@ proof fn earlier_samples_come_first<n, p>(samples: [Point<n>], start: Start<n, p
     prove if last.time <= time { samples.all(sample => sample.time <= time) }
   }
 }
+
+internal proof fn index_is_ignored<n, p, e>(
+  was: Member<n, p, e>,
+  now: Member<n, p, e>,
+  samples: [Point<n>],
+  start: Start<n, p>,
+  options: Options<n>,
+  rates: pure fn(Lanes, [Lanes; n], [Lanes; p]) -> [Lanes; n] uses nothing,
+  conditions: pure fn(Lanes, [Lanes; n], [Lanes; p]) -> [Lanes; e] uses nothing,
+) {
+  require is_under_way(was, samples, start, options, rates, conditions),
+    identical(now, Member { ..was, index: now.index })
+  claim is_under_way(now, samples, start, options, rates, conditions)
+}
