@@ -3,8 +3,10 @@
 pub module
 
 import parallel
-import ./lanes
+import ./lanes { is_lanewise }
 import ./sharing
+import ./solo
+import ./stopping
 
 // One number from each copy in a block. It has `+`, `-`, `*`, `/` and the usual functions.
 pub type Lanes = lanes.Lanes
@@ -92,7 +94,27 @@ pub fn solve<n, p>(
 ) -> List<Run<n>> fails Problem {
   require n > 0
 
-  solve_with_events(starts, rates, [], (t, _, _) => [t; 0], options)
+  claim succeeds == is_valid_call(starts, options)
+  claim if succeeds { result.size == starts.size }
+
+  // Each copy has a state for just the times that it reached, and says why if that isn't all.
+  claim if succeeds {
+    every i, run in result { solo.is_complete(run, starts[i].outputs) }
+  }
+
+  // Each copy takes the steps that it would alone, and its samples are from those within tolerance.
+  claim if succeeds and is_lanewise(rates) {
+    every i, run in result {
+      solo.follows_course(run, false, starts[i], options, rates, no_conditions<n, p>)
+    }
+  }
+
+  prove is_lanewise(no_conditions<n, p>)
+  solve_with_events(starts, rates, [], no_conditions<n, p>, options)
+}
+
+fn no_conditions<n, p>(time: Lanes, _state: [Lanes; n], _parameters: [Lanes; p]) -> [Lanes; 0] {
+  [time; 0]
 }
 
 // Like `solve`, but also watches `conditions(time, state, parameters)`, which returns a level for
@@ -106,12 +128,62 @@ pub fn solve_with_events<n, p, e>(
 ) -> List<Run<n>> fails Problem {
   require n > 0
 
+  claim succeeds == is_valid_call(starts, options)
+  claim if succeeds { result.size == starts.size }
+
+  // Every run's events are in order, and it ends at the first of them that's a stop.
+  claim if succeeds {
+    every run in result { stopping.is_cut(run, triggers) }
+  }
+
+  // A copy that stopped reports nothing later. Any other has a state for just the times that it
+  // reached, and says why if that isn't all.
+  claim if succeeds {
+    every i, run in result {
+      if run.ending is :stopped(_) {
+        stopping.has_nothing_late(run) and solo.has_times(run.samples, starts[i].outputs)
+      } else {
+        solo.is_complete(run, starts[i].outputs)
+      }
+    }
+  }
+
+  // Each copy takes the steps that it would alone, and its samples are from those within tolerance.
+  claim if succeeds and is_lanewise(rates) and is_lanewise(conditions) {
+    every i, run in result {
+      solo.follows_course(run, run.ending is :stopped(_), starts[i], options, rates, conditions)
+    }
+  }
+
   check_call(starts, options)
-  sharing.run_all(starts, options, triggers, rates, conditions)
+  runs = sharing.run_all(starts, options, triggers, rates, conditions)
+  prove every i, run in runs {
+    solo.is_over(run, run.ending is :stopped(_), starts[i], options, rates, conditions)
+      and (stopping.has_nothing_late(run) or run.ending is not :stopped(_))
+  } by {
+    unfold solo.is_final(run, starts[i], options, rates, conditions)
+  }
+
+  runs
+}
+
+spec fn is_valid_call<n, p>(starts: [Start<n, p>], options: Options<n>) -> Bool {
+  options.relative >= 0.0
+    and options.relative.is_finite()
+    and options.absolute.all(tolerance => tolerance > 0.0 and tolerance.is_finite())
+    and options.max_step > 0.0
+    and options.max_tries >= 1
+    and starts.all(start => solo.is_forward(start) and span_of(start).is_finite())
+}
+
+spec fn span_of<n, p>(start: Start<n, p>) -> F64 {
+  (start.outputs.last() else start.time) - start.time
 }
 
 // A bad state or parameter isn't refused here. It stalls its own copy, and spares the others.
 fn check_call<n, p>(starts: [Start<n, p>], options: Options<n>) fails Problem {
+  claim succeeds == is_valid_call(starts, options)
+
   if not (0.0 <= options.relative < F64.infinity()) { fail :bad_relative }
   if not (options.max_step > 0.0) { fail :bad_max_step }
   if options.max_tries < 1 { fail :bad_max_tries }
@@ -127,8 +199,13 @@ fn check_call<n, p>(starts: [Start<n, p>], options: Options<n>) fails Problem {
 }
 
 fn has_valid_times<n, p>(start: Start<n, p>) -> Bool {
+  claim result == (solo.is_forward(start) and span_of(start).is_finite())
+
   var latest = start.time
-  for time in start.outputs {
+  for count, time in start.outputs {
+    invariant identical(latest, start.outputs[..count].last() else start.time)
+    invariant solo.is_forward(Start { ..start, outputs: start.outputs[..count] })
+
     if not (time >= latest) { return false }
     latest = time
   }

@@ -58,10 +58,29 @@ pub inline fn Lanes.sqrt(self) -> Lanes { @map(x => x.sqrt()) }
 // These are long, and a copy in every stage slows a build. The compiler may still inline a sine,
 // since it's often of the time alone, and then the last two stages share it. Don't force that with
 // `inline`, which can leave it scalar in a closure.
-pub simd fn Lanes.exp(self) -> Lanes { @map(x => x.exp()) }
-pub simd fn Lanes.ln(self) -> Lanes { @map(x => x.ln()) }
-pub fn Lanes.sin(self) -> Lanes { @map(x => x.sin()) }
-pub fn Lanes.cos(self) -> Lanes { @map(x => x.cos()) }
+pub simd fn Lanes.exp(self) -> Lanes {
+  claim every k in 0..width { identical(result.lane[k], @lane[k].exp()) }
+
+  @map(x => x.exp())
+}
+
+pub simd fn Lanes.ln(self) -> Lanes {
+  claim every k in 0..width { identical(result.lane[k], @lane[k].ln()) }
+
+  @map(x => x.ln())
+}
+
+pub fn Lanes.sin(self) -> Lanes {
+  claim every k in 0..width { identical(result.lane[k], @lane[k].sin()) }
+
+  @map(x => x.sin())
+}
+
+pub fn Lanes.cos(self) -> Lanes {
+  claim every k in 0..width { identical(result.lane[k], @lane[k].cos()) }
+
+  @map(x => x.cos())
+}
 
 internal inline fn several<n>(value: fn(Int) -> Lanes) -> [Lanes; n] {
   claim every i in 0..n { identical(result[i], value(i)) }
@@ -136,6 +155,8 @@ internal spec fn alone<n, p, m>(
 }
 
 spec fn in_every_lane<n>(values: [F64; n]) -> [Lanes; n] {
+  claim every i in 0..n { identical(result[i].lane[0], values[i]) }
+
   var all = [Lanes.of(0.0); n]
   for i in 0..n { all[i] = Lanes.of(values[i]) }
   all

@@ -373,15 +373,14 @@ internal spec fn is_final<n, p, e>(
   conditions: pure fn(Lanes, [Lanes; n], [Lanes; p]) -> [Lanes; e] uses nothing,
 ) -> Bool {
   opaque
-  is_stopped = run.ending is :stopped(_)
-  is_over(run, is_stopped, start, options, rates, conditions)
-    and (stopping.has_nothing_late(run) or not is_stopped)
+  is_over(run, run.ending is :stopped(_), start, options, rates, conditions)
+    and if run.ending is :stopped(c) { 0 <= c < e and stopping.has_nothing_late(run) } else { true }
 }
 
 internal proof fn cut_is_sound<n, p, e>(
   before: Run<n>,
   after: Run<n>,
-  triggers: [Trigger],
+  triggers: [Trigger; e],
   start: Start<n, p>,
   options: Options<n>,
   rates: pure fn(Lanes, [Lanes; n], [Lanes; p]) -> [Lanes; n] uses nothing,

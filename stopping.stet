@@ -81,7 +81,8 @@ internal spec fn is_cut<n>(run: Run<n>, triggers: [Trigger]) -> Bool {
 // What a cut does to a run's samples, counts and ending.
 internal spec fn is_cut_from<n>(before: Run<n>, after: Run<n>, triggers: [Trigger]) -> Bool {
   if is_stopped(before, triggers) {
-    after.ending is :stopped(_)
+    after.ending is :stopped(c)
+      and 0 <= c < triggers.size
       and has_nothing_late(after)
       and identical(after.samples, before.samples.filter(sample => sample.time <= after.last.time))
       and (after.accepted, after.rejected) == (before.accepted, before.rejected)
