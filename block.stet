@@ -200,6 +200,11 @@ inline fn Block.start_next<n, p, e>(
   conditions: pure fn(Lanes, [Lanes; n], [Lanes; p]) -> [Lanes; e] uses nothing,
 ) {
   spec own = old queue.taken
+  spec is_ready = (old queue).is_prepared(starts, options, rates, conditions)
+    and (old self).is_running(starts, old runs, options, rates, conditions)
+    and solo.is_forward(starts[own])
+    and starting.is_blank((old runs)[own])
+    and not (old self).has(own)
 
   claim queue.taken == own + 1 and own < runs.size and own < starts.size
   claim every i, run in runs {
@@ -210,18 +215,19 @@ inline fn Block.start_next<n, p, e>(
     }
   }
 
-  claim if (old queue).is_prepared(starts, options, rates, conditions)
-      and (old self).is_running(starts, old runs, options, rates, conditions)
-      and solo.is_forward(starts[own])
-      and starting.is_blank((old runs)[own])
-      and not (old self).has(own) {
+  claim if is_ready {
     queue.is_prepared(starts, options, rates, conditions)
       and @is_running(starts, runs, options, rates, conditions)
       and (@has(own) or is_over(runs[own], false, starts[own], options, rates, conditions))
       and every i in 0..runs.size { i == own or @has(i) == (old self).has(i) }
   }
 
-  if queue.next(starts, edit runs, options, rates, conditions) is some(member) { @add(member) }
+  if queue.next(starts, edit runs, options, rates, conditions) is some(member) {
+    @add(member)
+    proof if is_ready {
+      add_keeps_running(old self, self, member, starts, old runs, runs, options, rates, conditions)
+    }
+  }
 }
 
 // Puts a copy in the first idle slot.

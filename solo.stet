@@ -305,26 +305,49 @@ internal proof fn step_is_sound<n, p, e>(
   }
 }
 
+// The run is at its start, with a sample for each output at that time.
+internal spec fn is_begun<n, p>(run: Run<n>, start: Start<n, p>) -> Bool {
+  identical(run.last, Point { time: start.time, state: start.state })
+    and covers(run.samples, start.outputs, start.time)
+    and every sample in run.samples { identical(sample, run.last) }
+}
+
 internal proof fn start_is_sound<n, p, e>(
   member: Member<n, p, e>,
-  samples: [Point<n>],
+  run: Run<n>,
   start: Start<n, p>,
   options: Options<n>,
   rates: pure fn(Lanes, [Lanes; n], [Lanes; p]) -> [Lanes; n] uses nothing,
   conditions: pure fn(Lanes, [Lanes; n], [Lanes; p]) -> [Lanes; e] uses nothing,
 ) {
-  spec here = Point { time: start.time, state: start.state }
-
-  claim if covers(samples, start.outputs, member.time)
-      and samples.all(sample => identical(sample, here))
-      and member.tries == 0
-      and (identical(member.course(), first_course(start, options, rates, conditions))
-        or not (is_lanewise(rates) and is_lanewise(conditions))) {
-    is_sound(member, samples, start, options, rates, conditions)
-  }
+  require is_forward(start),
+    is_begun(run, start),
+    is_next(member.next_output, run.samples, start.outputs)
+  require identical(member.time, start.time), identical(member.end, end_of(start))
+  require member.time <= member.step_end, member.tries == 0
+  require identical(member.course(), first_course(start, options, rates, conditions))
+    or not (is_lanewise(rates) and is_lanewise(conditions))
+  claim is_under_way(member, run.samples, start, options, rates, conditions)
 
   unfold course(start, 0, options, rates, conditions)
-  prove is_on_course(here, start, 0, options, rates, conditions)
+  prove is_on_course(run.last, start, 0, options, rates, conditions)
+  prove is_sound(member, run.samples, start, options, rates, conditions)
+}
+
+internal proof fn early_end_is_sound<n, p, e>(
+  run: Run<n>,
+  start: Start<n, p>,
+  options: Options<n>,
+  rates: pure fn(Lanes, [Lanes; n], [Lanes; p]) -> [Lanes; n] uses nothing,
+  conditions: pure fn(Lanes, [Lanes; n], [Lanes; p]) -> [Lanes; e] uses nothing,
+) {
+  require is_begun(run, start), run.accepted == 0, run.rejected == 0
+  require run.ending is :stalled(_)
+    or (run.ending is :finished and run.samples.size == start.outputs.size)
+  claim is_over(run, false, start, options, rates, conditions)
+
+  unfold course(start, 0, options, rates, conditions)
+  prove is_on_course(run.last, start, 0, options, rates, conditions)
 }
 
 // The run ends where the copy is, with its counts.

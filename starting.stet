@@ -65,6 +65,9 @@ internal inline fn Queue.next<n, p, e>(
   conditions: pure fn(Lanes, [Lanes; n], [Lanes; p]) -> [Lanes; e] uses nothing,
 ) -> Member<n, p, e>? {
   spec own = starts[old @taken]
+  spec is_ready = (old self).is_prepared(starts, options, rates, conditions)
+    and solo.is_forward(own)
+    and is_blank((old runs)[old @taken])
 
   claim @taken == old @taken + 1 and @taken <= starts.size
   claim if (old self).is_prepared(starts, options, rates, conditions) {
@@ -75,9 +78,7 @@ internal inline fn Queue.next<n, p, e>(
   claim old @taken < runs.size and identical(runs[old @taken].events, (old runs)[old @taken].events)
 
   // The copy starts as it would alone.
-  claim if (old self).is_prepared(starts, options, rates, conditions)
-      and solo.is_forward(own)
-      and is_blank((old runs)[old @taken]) {
+  claim if is_ready {
     if result is some(member) {
       member.index == old @taken
         and solo.is_under_way(member, runs[old @taken].samples, own, options, rates, conditions)
@@ -87,60 +88,93 @@ internal inline fn Queue.next<n, p, e>(
   }
 
   index = @taken
-  k: Lane = index % width
-  if k == 0 { @prepare(starts[index..], options, rates, conditions) }
-  @taken += 1
-
+  k = @next_lane(starts, options, rates, conditions)
   start = starts[index]
   edit run = runs[index]
   begin(edit run, start)
-  prove if (old self).is_prepared(starts, options, rates, conditions) {
-    @holds(k, start, options, rates, conditions)
+  is_finite = can_start(start.state, column(@rate, k), column(@levels, k))
+  if not is_finite { run.ending = :stalled(:not_finite) }
+
+  if is_finite and start.outputs.get(run.samples.size) is some(next_output) {
+    member = @member(k, start, index, next_output)
+    proof if is_ready {
+      lane_is_first_course(self, k, member, start, options, rates, conditions)
+      solo.start_is_sound(member, run, start, options, rates, conditions)
+    }
+
+    return member
   }
 
-  proof unfold solo.course(start, 0, options, rates, conditions)
-  prove solo.is_on_course(run.last, start, 0, options, rates, conditions)
-
-  (rate, levels) = (column(@rate, k), column(@levels, k))
-  if levels.any(level => level.is_nan()) or not (are_finite(start.state) and are_finite(rate)) {
-    run.ending = :stalled(:not_finite)
-    return none
+  proof if is_ready {
+    solo.early_end_is_sound(run, start, options, rates, conditions)
   }
 
+  none
+}
+
+// Takes the next copy off the queue, and returns the lane that it's in.
+inline fn Queue.next_lane<n, p, e>(
+  edit self,
+  starts: [Start<n, p>],
+  options: Options<n>,
+  rates: pure fn(Lanes, [Lanes; n], [Lanes; p]) -> [Lanes; n] uses nothing,
+  conditions: pure fn(Lanes, [Lanes; n], [Lanes; p]) -> [Lanes; e] uses nothing,
+) -> Lane {
+  require @has_more(starts)
+  claim @taken == old @taken + 1
+  claim if (old self).is_prepared(starts, options, rates, conditions) {
+    @is_prepared(starts, options, rates, conditions)
+      and @holds(result, starts[old @taken], options, rates, conditions)
+  }
+
+  k: Lane = @taken % width
+  if k == 0 { @prepare(starts[@taken..], options, rates, conditions) }
+  @taken += 1
+  k
+}
+
+inline fn Queue.member<n, p, e>(
+  self,
+  k: Lane,
+  start: Start<n, p>,
+  index: Int,
+  next_output: F64,
+) -> Member<n, p, e> {
+  claim result.index == index and identical(result.next_output, next_output)
+  claim @gives(k, result, start)
+
+  levels = column(@levels, k)
   var is_leaving = [false; e]
   for c in 0..e { is_leaving[c] = levels[c] == 0.0 }
 
-  member = Member {
+  Member {
     index,
     time: start.time,
     step_end: @step_end.lane[k],
     state: start.state,
-    rate,
+    rate: column(@rate, k),
     parameters: start.parameters,
     levels,
     is_leaving,
     end: @end.lane[k],
-    next_output: try start.outputs.get(run.samples.size),
+    next_output,
     growth_limit: control.max_growth,
     accepted: 0.0,
     tries: 0,
   }
-
-  proof solo.start_is_sound(member, run.samples, start, options, rates, conditions)
-  member
 }
 
 // Puts a run at its start, with a sample for each output at that time.
 inline fn begin<n, p>(edit run: Run<n>, start: Start<n, p>) {
-  claim identical(run.last, Point { time: start.time, state: start.state })
-  claim if (old run.samples).is_empty() and solo.is_forward(start) {
-    solo.covers(run.samples, start.outputs, start.time)
-      and every sample in run.samples { identical(sample, run.last) }
-  }
+  claim if (old run.samples).is_empty() and solo.is_forward(start) { solo.is_begun(run, start) }
 
   run.last = Point { time: start.time, state: start.state }
   run.samples.reserve_exact(start.outputs.size)
   while start.outputs.get(run.samples.size) == start.time { run.samples.push(run.last) }
+}
+
+inline fn can_start<n, e>(state: [F64; n], rate: [F64; n], levels: [F64; e]) -> Bool {
+  are_finite(state) and are_finite(rate) and not levels.any(level => level.is_nan())
 }
 
 inline fn are_finite<n>(values: [F64; n]) -> Bool { values.all(x => x.is_finite()) }

@@ -377,3 +377,29 @@ proof fn moves_keep_running<n, p, e>(
   claim after.is_running(starts, runs, options, rates, conditions)
   claim every i in 0..runs.size { after.has(i) == before.has(i) }
 }
+
+proof fn add_keeps_running<n, p, e>(
+  was: Block<n, p, e>,
+  now: Block<n, p, e>,
+  member: Member<n, p, e>,
+  starts: [Start<n, p>],
+  before: [Run<n>],
+  after: [Run<n>],
+  options: Options<n>,
+  rates: pure fn(Lanes, [Lanes; n], [Lanes; p]) -> [Lanes; n] uses nothing,
+  conditions: pure fn(Lanes, [Lanes; n], [Lanes; p]) -> [Lanes; e] uses nothing,
+) {
+  spec own = member.index
+  spec slot = masks.first_set_bit(~was.busy)
+
+  require was.is_running(starts, before, options, rates, conditions), not was.has(own)
+  require 0 <= own < after.size, after.size == before.size
+  require every i, run in after { i == own or identical(run, before[i]) }
+  require is_under_way(member, after[own].samples, starts[own], options, rates, conditions)
+  require slot < capacity, not has_bit(was.busy, slot), has_bit(now.busy, slot)
+  require identical(now.copy_in(slot), member), now.steps.is_sized(slot)
+  require every other in 0..capacity { other == slot or is_untouched(was, now, other) }
+
+  claim now.is_running(starts, after, options, rates, conditions)
+  claim every i in 0..after.size { now.has(i) == (i == own or was.has(i)) }
+}

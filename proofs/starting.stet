@@ -14,6 +14,10 @@ internal spec fn first_course<n, p, e>(
   rates: pure fn(Lanes, [Lanes; n], [Lanes; p]) -> [Lanes; n] uses nothing,
   conditions: pure fn(Lanes, [Lanes; n], [Lanes; p]) -> [Lanes; e] uses nothing,
 ) -> Member<n, p, e> {
+  opaque
+
+  claim identical((result.time, result.state, result.accepted), (start.time, start.state, 0.0))
+
   Start { time, state, parameters, .. } = start
   rate = alone(rates, time, state, parameters)
   levels = alone(conditions, time, state, parameters)
@@ -59,11 +63,11 @@ spec fn Queue.holds<n, p, e>(
   rates: pure fn(Lanes, [Lanes; n], [Lanes; p]) -> [Lanes; n] uses nothing,
   conditions: pure fn(Lanes, [Lanes; n], [Lanes; p]) -> [Lanes; e] uses nothing,
 ) -> Bool {
-  solo = first_course(start, options, rates, conditions)
+  first = first_course(start, options, rates, conditions)
   found = (@step_end.lane[k], column(@rate, k), column(@levels, k))
   identical(@end.lane[k], end_of(start))
     and (start.time <= @step_end.lane[k] or not (start.time <= end_of(start)))
-    and (identical(found, (solo.step_end, solo.rate, solo.levels))
+    and (identical(found, (first.step_end, first.rate, first.levels))
       or not (is_lanewise(rates) and is_lanewise(conditions)))
 }
 
@@ -76,4 +80,38 @@ spec fn Queue.has_start<n, p, e>(self, k: Lane, start: Start<n, p>) -> Bool {
 
 internal spec fn is_blank<n>(run: Run<n>) -> Bool {
   run.samples.is_empty() and run.ending is :finished and run.accepted == 0 and run.rejected == 0
+}
+
+// The member is the copy in lane `k`, before its first try.
+spec fn Queue.gives<n, p, e>(self, k: Lane, member: Member<n, p, e>, start: Start<n, p>) -> Bool {
+  identical(member, Member {
+    ..member,
+    time: start.time,
+    step_end: @step_end.lane[k],
+    state: start.state,
+    rate: column(@rate, k),
+    parameters: start.parameters,
+    levels: column(@levels, k),
+    end: @end.lane[k],
+    growth_limit: control.max_growth,
+    accepted: 0.0,
+    tries: 0,
+  })
+}
+
+proof fn lane_is_first_course<n, p, e>(
+  queue: Queue<n, p, e>,
+  k: Lane,
+  member: Member<n, p, e>,
+  start: Start<n, p>,
+  options: Options<n>,
+  rates: pure fn(Lanes, [Lanes; n], [Lanes; p]) -> [Lanes; n] uses nothing,
+  conditions: pure fn(Lanes, [Lanes; n], [Lanes; p]) -> [Lanes; e] uses nothing,
+) {
+  require queue.holds(k, start, options, rates, conditions), queue.gives(k, member, start)
+  claim if is_lanewise(rates) and is_lanewise(conditions) {
+    identical(member.course(), first_course(start, options, rates, conditions))
+  }
+
+  unfold first_course(start, options, rates, conditions)
 }
