@@ -305,6 +305,8 @@ inline fn Block.remove_all<n, p, e>(edit self) -> List<Member<n, p, e>> {
 inline fn Block.close_gaps<n, p, e>(edit self) -> Tiles {
   claim is_rearranged(old self, self)
   claim is_in_tiles(@busy, result)
+
+  // So a block never hands copies back while others are waiting to start.
   claim if old @busy == rows.all_slots { result == rows.tile_count }
 
   count = @busy.count_ones()
@@ -728,7 +730,7 @@ inline fn Block.report_outputs<n, p, e>(
         @next_output[slot] = next
         rows.add_if(edit due, slot, next <= @steps.end[slot])
       } else {
-        rows.add_if(edit finished, slot, true)
+        finished |= rows.only(slot)
       }
     }
   }

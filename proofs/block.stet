@@ -1,4 +1,4 @@
-// The terms that block.stet's claims use.
+// The terms and lemmas that block.stet's claims use.
 
 part of block
 

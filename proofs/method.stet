@@ -1,5 +1,5 @@
 // The method for one copy, with ordinary floats. method.stet claims that each slot gets what these
-// give it, and none of these can see another slot.
+// give it, and a Step has no way to see another slot.
 
 part of method
 

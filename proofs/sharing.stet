@@ -1,4 +1,4 @@
-// The terms that sharing.stet's claims use.
+// The terms and lemmas that sharing.stet's claims use.
 
 part of sharing
 

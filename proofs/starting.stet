@@ -1,4 +1,4 @@
-// The terms that starting.stet's claims use.
+// The terms and lemmas that starting.stet's claims use.
 
 part of starting
 
