@@ -80,21 +80,47 @@ of the Lorenz system, where the first row takes 5 to 18.
 - bench/odd.stet times tiny and unusual loads, and bench/main.stet times plain runs.
 
 ## What's proved, and what's tested
-Proved, for the sizes of system that the programs here use (2 to 4 equations, and 12):
-- When the solver moves copies on, a copy's time, state and accepted count change only if its step
-  was judged acceptable. Looking for NaNs in the conditions never makes a step acceptable.
-- A run with a stopping event ends at the earliest one. No later sample or event is left in it, and
-  no earlier sample is dropped.
+The proofs are about calls that return. They cover the systems in this folder's programs, and any
+functions at a few sample sizes from 1 to 16 equations. Stet doesn't prove all sizes at once.
+
+Proved of `solve` and `solve_with_events`, whose claims are in ensemble.stet:
+- A call fails just when its times or options are bad. Otherwise there's a run for each start.
+- A run's events are in order. If any of them is a stop, the run ends at the first of those. A run
+  that stopped has no later sample or event, and its samples are at its first few output times.
+- Any other run has a sample for each of its output times up to its last point, and no others. If
+  that isn't all of them, it's marked as stalled.
+- However a copy was moved between lanes, cores and rounds, its count of accepted steps is what the
+  same number of tries would give it alone. So is its last point, unless it stopped.
+- Each sample is the start itself, or is on the curve of one of those steps, within its span. That
+  step ends at a finite state, and each component's estimated error is within its tolerance.
+
+The last two are for rates and conditions that work lane by lane, and "alone" means the scalar
+method that solo.stet describes. The operations on `Lanes` are proved to work lane by lane. That
+there's no other way to mix lanes is only tested (test/mixing.sh).
+
+Proved of the pieces:
+- A step is accepted only if its new state is finite and each component's estimated error is within
+  its tolerance. Only an accepted step changes a copy's time, state or accepted count.
+- Only an accepted step gives its copy an event. Each event that's noted is added to its own run,
+  and a copy takes no step after the one in which a stop is noted.
+- Cutting a run at its stop keeps every sample and event up to it, once each. That includes the
+  stop itself, provided that its time isn't NaN.
+- A move between slots keeps the copy whole, and leaves the others alone.
 
 Only tested:
-- The judgment itself: a step is acceptable only if its new state is finite and each component's
-  estimated error is within its tolerance. control.stet has this as two `tested` claims.
-- The loop that joins those pieces, moving copies between lanes and cores, the error estimate, and
-  finding and locating events. They're checked against closed-form answers and the method's order
-  of convergence.
-- Step counts, endings, samples and events match a plain one-at-a-time run (tests/plain.stet) to the
-  last bit. The scripts in test/ check that of the built vector code too, on one core and on all.
-- A copy's results are the same alone as among others, including ones that blow up.
+- The method itself: its weights, error estimate, curve and choice of step size. The proofs share
+  those formulas with the code. They're checked against closed-form answers, the method's order of
+  convergence, and a plain one-at-a-time run that shares no code (tests/plain.stet).
+- Finding and locating events: that none is missed, that each has the right time and state, and that
+  they don't depend on other copies. So it's also only tested that a run which stopped has a sample
+  for every output time before its stop.
+- That a copy ends on the same try as it would alone, and which reason a stall gives.
+- Whole runs match the plain ones to the last bit. The scripts in test/ check that of the built
+  vector code too, with and without AVX-512, on copies that are healthy, blow up, meet a NaN or stall.
 - That the loops end.
 
 Array indexes and counters that aren't proved safe are checked at run time.
+
+The terms and lemmas that the claims use are in solo.stet and proofs/, and `stet doc FILE --code`
+prints a file without its proofs. A full `stet prove` takes about ten minutes, so while you work,
+prove one function with `stet prove ensemble.stet NAME`.
