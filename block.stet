@@ -136,14 +136,6 @@ inline fn cut_all<n, p>(edit runs: [Run<n>], starts: [Start<n, p>], triggers: [T
   }
 
   for i in 0..runs.size {
-    invariant every j, run in runs {
-      if j < i {
-        stopping.is_cut(run, triggers) and stopping.is_cut_from((old runs)[j], run, triggers)
-      } else {
-        identical(run, (old runs)[j])
-      }
-    }
-
     edit run = runs[i]
     stopping.cut_at_stop(edit run, triggers)
 
@@ -704,7 +696,6 @@ inline fn Block.report_outputs<n, p, e>(
   var finished: Mask = 0, is_fitted = e > 0
   while due != 0 {
     invariant are_same_steps(@steps, old @steps)
-    invariant rows.has_all(accepted, due) and rows.has_all(accepted, finished)
     invariant if is_ready and is_fitted { are_fitted(@steps, due) }
     invariant if is_ready {
       has_sampled(old self, self, old runs, runs, starts, accepted, finished, due)
@@ -746,7 +737,6 @@ inline fn Block.interpolate<n, p, e>(edit self, due: Mask, tiles: Tiles, is_fitt
   claim if is_ready { are_fitted(@steps, due) and @has_outputs(due) }
 
   for tile in 0..tiles {
-    invariant are_same_steps(@steps, old @steps)
     invariant if is_ready and is_fitted { are_fitted(@steps, due) }
     invariant every slot in 0..width * tile {
       if is_ready and has_bit(due, slot) { @steps.is_fitted(slot) and @has_output(slot) }

@@ -41,13 +41,6 @@ internal inline fn error_ratio<n>(
 
   var worst = Lanes.of(0.0)
   for i in 0..n {
-    invariant every k in 0..lanes.width {
-      identical(
-        worst.lane[k],
-        worst_ratio(column(error, k), column(before, k), column(after, k), options, i),
-      )
-    }
-
     worst = Lanes.by(
       k => worse_ratio(
         worst.lane[k],
@@ -209,10 +202,6 @@ inline fn norm<n>(values: [Lanes; n], state: [Lanes; n], options: Options<n>) ->
 
   var worst = Lanes.of(0.0)
   for i in 0..n {
-    invariant every k in 0..lanes.width {
-      identical(worst.lane[k], norm_alone(column(values, k), column(state, k), options, i))
-    }
-
     tolerance = state[i].abs().mul_add(Lanes.of(options.relative), Lanes.of(options.absolute[i]))
     worst = (values[i].abs() / tolerance).map_with(worst, larger)
   }

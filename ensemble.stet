@@ -109,7 +109,6 @@ pub fn solve<n, p>(
     }
   }
 
-  prove is_lanewise(no_conditions<n, p>)
   solve_with_events(starts, rates, [], no_conditions<n, p>, options)
 }
 
@@ -157,6 +156,8 @@ pub fn solve_with_events<n, p, e>(
 
   check_call(starts, options)
   runs = sharing.run_all(starts, options, triggers, rates, conditions)
+
+  // The claims above spell out what `run_all` means by a final run.
   prove every i, run in runs {
     solo.is_over(run, run.ending is :stopped(_), starts[i], options, rates, conditions)
       and (stopping.has_nothing_late(run) or run.ending is not :stopped(_))

@@ -44,19 +44,7 @@ internal simd fn Watch.check<e, n, p>(
   }
 
   simd512.enable()
-  for tile in 0..tiles {
-    invariant identical(@levels[0], (old self).levels[0])
-    invariant every slot in 0..width * tile {
-      if is_lanewise(conditions) and steps.is_fitted(slot) {
-        identical(
-          @checks_in(slot),
-          checks(steps.step_in(slot), column(parameters, slot), conditions),
-        )
-      }
-    }
-
-    @check_tile(steps, tile, parameters, conditions)
-  }
+  for tile in 0..tiles { @check_tile(steps, tile, parameters, conditions) }
 }
 
 inline fn Watch.check_tile<e, n, p>(
@@ -167,7 +155,6 @@ internal inline fn Watch.scan<e, n>(
     var suspects = accepted & (rows.matching(slot => @margin[c][slot] <= 0.0) | @leaving[c])
     while suspects != 0 {
       invariant rows.has_all(accepted, suspects) and adds_only(old found, found, accepted)
-      invariant differ_only_in(@leaving, (old self).leaving, accepted)
 
       slot = rows.take_first(edit suspects)
       @scan_slot(steps, c, slot, triggers[c], edit found, levels_at)
@@ -199,8 +186,6 @@ inline fn Watch.scan_slot<e, n>(
     // This is the usual case, in which the five readings tell all.
     rows.clear(edit @leaving[c], slot)
     for j in 0..4 {
-      invariant adds_only(old found, found, rows.only(slot))
-
       if is_event(trigger, levels[j], levels[j + 1], false) {
         (before, after) = (@reading(steps, c, slot, j), @reading(steps, c, slot, j + 1))
         found.push(Crossing { slot, condition: c, before, after })
@@ -237,9 +222,6 @@ inline fn Watch.scan_closely<e, n>(
   }
 
   for j in 1..readings.size {
-    invariant adds_only(old found, found, rows.only(slot))
-    invariant differ_only_in(@leaving, (old self).leaving, rows.only(slot))
-
     (before, after) = (readings[j - 1], readings[j])
     if before.level != 0.0 { rows.clear(edit @leaving[c], slot) }
     if is_event(trigger, before.level, after.level, rows.has(@leaving[c], slot)) {
@@ -307,8 +289,6 @@ internal inline fn Searches.add<n, p>(
   claim every i: Int {
     @waiting(i, @count)
       == (old self).waiting(i, old @count) + if i == run { [crossing.condition] } else { [] }
-  } by {
-    prove every count in 0..(old @count) + 1 { @waiting(i, count) == (old self).waiting(i, count) }
   }
 
   Crossing { slot, condition, before, after } = crossing

@@ -65,6 +65,7 @@ fn first_round<n, p, e>(
 
   var slow = List<Member<n, p, e>>()
   for i, members in handed_back {
+    // The shares so far are settled as if they were one.
     invariant if is_ready {
       is_settled(starts[..bounds[i]], runs[..bounds[i]], slow, options, triggers, rates, conditions)
     }
@@ -98,11 +99,7 @@ fn add_renumbered<n, p, e>(
 ) {
   claim is_joined(old slow, members, first, slow)
 
-  for count, member in members {
-    invariant is_joined(old slow, members[..count], first, slow)
-
-    slow.push(Member { ..member, index: first + member.index })
-  }
+  for member in members { slow.push(Member { ..member, index: first + member.index }) }
 }
 
 // Finishes the slow copies, whose runs are taken out to lie side by side and then put back.
@@ -157,7 +154,6 @@ fn second_round<n, p, e>(
   spec finished = slow_runs
   for count, member in slow {
     invariant are_others_same(runs, old runs, slow) and slow_runs.size == slow.size
-    invariant every j in count..slow.size { identical(slow_runs[j], finished[j]) }
     invariant every j in 0..count {
       if is_ready { identical(runs[slow[j].index], finished[j]) }
     }
@@ -201,8 +197,6 @@ fn finish_share<n, p, e>(
     if is_ready {
       solo.is_paused(member, share[j], triggers, own[j], options, rates, conditions)
     }
-  } by {
-    solo.index_is_ignored(slow[j], member, share[j].samples, own[j], options, rates, conditions)
   }
 
   _ = block.run_share(own, edit share, resumed, false, options, triggers, rates, conditions)

@@ -98,7 +98,6 @@ internal inline fn Queue.next<n, p, e>(
   if is_finite and start.outputs.get(run.samples.size) is some(next_output) {
     member = @member(k, start, index, next_output)
     proof if is_ready {
-      lane_is_first_course(self, k, member, start, options, rates, conditions)
       solo.start_is_sound(member, run, start, options, rates, conditions)
     }
 

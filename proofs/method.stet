@@ -206,13 +206,6 @@ proof fn leftovers_are_ignored<n, p>(
   fourth = both_with_stage(third, 0.8, weights_4, parameters, rates)
   (a, b) = both_with_stage(fourth, 8.0 / 9.0, weights_5, parameters, rates)
   stages_agree(a, b, a.end, weights_6, parameters, rates)
-  results_agree(
-    a.with_stage(a.end, weights_6, parameters, rates),
-    b.with_stage(a.end, weights_6, parameters, rates),
-    a.end,
-    parameters,
-    rates,
-  )
 }
 
 // The two steps start alike, and have the same first `count` stages.
@@ -256,22 +249,4 @@ proof fn stages_agree<n, p, m>(
   )
 
   prove every i in 0..n { identical(a.blend(i, weights, 0), b.blend(i, weights, 0)) }
-  prove identical(a.moved(weights, 0), b.moved(weights, 0))
-}
-
-proof fn results_agree<n, p>(
-  a: Step<n>,
-  b: Step<n>,
-  time: F64,
-  parameters: [F64; p],
-  rates: pure fn(Lanes, [Lanes; n], [Lanes; p]) -> [Lanes; n] uses nothing,
-) {
-  require agree(a, b, 6)
-  claim identical(a.with_result(time, parameters, rates), b.with_result(time, parameters, rates))
-
-  prove every i in 0..n {
-    identical(a.blend(i, result_weights, 1), b.blend(i, result_weights, 1))
-  }
-
-  prove identical(a.moved(result_weights, 1), b.moved(result_weights, 1))
 }

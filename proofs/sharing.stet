@@ -69,28 +69,4 @@ proof fn shares_join<n, p, e>(
   require is_settled(starts[..from], runs[..from], earlier, options, triggers, rates, conditions)
   require is_settled(starts[from..to], runs[from..to], later, options, triggers, rates, conditions)
   claim is_settled(starts[..to], runs[..to], all, options, triggers, rates, conditions)
-
-  prove every j, member in earlier { all[j].index == member.index }
-  prove every j, member in later { all[earlier.size + j].index == from + member.index }
-  prove every i in from..to {
-    identical(runs[i], runs[from..to][i - from])
-      and identical(starts[i], starts[from..to][i - from])
-  }
-
-  prove every j in earlier.size..all.size {
-    i = all[j].index
-    from <= i < to
-      and solo.is_paused(all[j], runs[i], triggers, starts[i], options, rates, conditions)
-  } by {
-    i = all[j].index
-    solo.index_is_ignored(
-      later[j - earlier.size],
-      all[j],
-      runs[i].samples,
-      starts[i],
-      options,
-      rates,
-      conditions,
-    )
-  }
 }

@@ -129,23 +129,15 @@ internal proof fn step_is_sound<n, p, e>(
     or is_under_way(now, after, start, options, rates, conditions)
 
   unfold is_under_way(was, before, start, options, rates, conditions)
-  unfold is_sound(was, before, start, options, rates, conditions)
   prove covers(after, start.outputs, now.time)
   if is_lanewise(rates) and is_lanewise(conditions) {
+    // The copy was on its course, so it has just tried the step that it would have alone.
     prove identical(
       trial,
       trial_of(course(start, was.tries, options, rates, conditions), options, rates, conditions),
     )
-    prove identical(now.course(), course(start, now.tries, options, rates, conditions)) by {
-      unfold course(start, now.tries, options, rates, conditions)
-    }
-
     prove every j in before.size..after.size { is_on(after[j], trial, options) }
     prove every sample in before {
-      is_on_course(sample, start, now.tries, options, rates, conditions)
-    }
-
-    prove every sample in after {
       is_on_course(sample, start, now.tries, options, rates, conditions)
     }
   }
@@ -174,10 +166,6 @@ internal proof fn start_is_sound<n, p, e>(
   require identical(member.course(), first_course(start, options, rates, conditions))
     or not (is_lanewise(rates) and is_lanewise(conditions))
   claim is_under_way(member, run.samples, start, options, rates, conditions)
-
-  unfold course(start, 0, options, rates, conditions)
-  prove is_on_course(run.last, start, 0, options, rates, conditions)
-  prove is_sound(member, run.samples, start, options, rates, conditions)
 }
 
 internal proof fn early_end_is_sound<n, p, e>(
@@ -273,18 +261,4 @@ proof fn earlier_samples_come_first<n, p>(samples: [Point<n>], start: Start<n, p
     earlier_samples_come_first(samples[..samples.size - 1], start, time)
     prove if last.time <= time { samples.all(sample => sample.time <= time) }
   }
-}
-
-internal proof fn index_is_ignored<n, p, e>(
-  was: Member<n, p, e>,
-  now: Member<n, p, e>,
-  samples: [Point<n>],
-  start: Start<n, p>,
-  options: Options<n>,
-  rates: pure fn(Lanes, [Lanes; n], [Lanes; p]) -> [Lanes; n] uses nothing,
-  conditions: pure fn(Lanes, [Lanes; n], [Lanes; p]) -> [Lanes; e] uses nothing,
-) {
-  require is_under_way(was, samples, start, options, rates, conditions),
-    identical(now, Member { ..was, index: now.index })
-  claim is_under_way(now, samples, start, options, rates, conditions)
 }

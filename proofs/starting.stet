@@ -98,20 +98,3 @@ spec fn Queue.gives<n, p, e>(self, k: Lane, member: Member<n, p, e>, start: Star
     tries: 0,
   })
 }
-
-proof fn lane_is_first_course<n, p, e>(
-  queue: Queue<n, p, e>,
-  k: Lane,
-  member: Member<n, p, e>,
-  start: Start<n, p>,
-  options: Options<n>,
-  rates: pure fn(Lanes, [Lanes; n], [Lanes; p]) -> [Lanes; n] uses nothing,
-  conditions: pure fn(Lanes, [Lanes; n], [Lanes; p]) -> [Lanes; e] uses nothing,
-) {
-  require queue.holds(k, start, options, rates, conditions), queue.gives(k, member, start)
-  claim if is_lanewise(rates) and is_lanewise(conditions) {
-    identical(member.course(), first_course(start, options, rates, conditions))
-  }
-
-  unfold first_course(start, options, rates, conditions)
-}
