@@ -153,3 +153,11 @@ test "a level that rests at zero is seen to leave, even if it's back by the step
   ])[0]
   expect run.ending == :stopped(0) and run.last.time.is_near(3.0, 1e-14)
 }
+
+test "a level that starts at zero is stopped when it comes back within the first step" {
+  // A room warms from 20 degrees by 5e-5, and is back at 20 when the time is 0.02.
+  starts = [Start { state: [20.0], parameters: [0.01], outputs: [1.0] }]
+  (trigger, time) = each((Trigger.stop(:either), 0.02), (Trigger.stop(:rising), 0.0))
+  run = solve_with_events(starts, (t, _, p) => [p[0] - t], [trigger], (_, y, _) => [y[0] - 20.0])[0]
+  expect run.ending == :stopped(0) and run.last.time.is_near(time, 1e-9) and run.samples.is_empty()
+}
