@@ -1,4 +1,4 @@
-import ensemble { Lanes, Options, Run, Start, Trigger, solve, solve_with_events }
+import ensemble { Direction, Lanes, Options, Run, Start, Trigger, solve, solve_with_events }
 import math { pi }
 
 // The state is a height and a speed, under a gravity of 2. The parameter is the height to watch.
@@ -160,4 +160,41 @@ test "a level that starts at zero is stopped when it comes back within the first
   (trigger, time) = each((Trigger.stop(:either), 0.02), (Trigger.stop(:rising), 0.0))
   run = solve_with_events(starts, (t, _, p) => [p[0] - t], [trigger], (_, y, _) => [y[0] - 20.0])[0]
   expect run.ending == :stopped(0) and run.last.time.is_near(time, 1e-9) and run.samples.is_empty()
+}
+
+// The state is the product of `time - root` for four roots, which the method follows exactly.
+fn product_rate(t: Lanes, _y: [Lanes; 1], roots: [Lanes; 4]) -> [Lanes; 1] {
+  [a, b, c, d] = [t - roots[0], t - roots[1], t - roots[2], t - roots[3]]
+  [(a + b) * c * d + a * b * (c + d)]
+}
+
+type Power = Int where 0 <= it <= 3
+type Digit = Int where 1 <= it <= 9
+type Decade = Int where -8 <= it <= 2
+
+test "a level's events are its roots, however it starts and whatever its time scale" (
+  zeros: Power,
+  gaps: [Digit; 4],
+  decade: Decade,
+  direction: Direction,
+) {
+  // The first few roots are at the start, so the level leaves zero like that power of time.
+  var roots = [0.0; 4], latest = 0.0
+  for j in zeros..4 {
+    latest += F64(gaps[j]) * 10.0.powi(decade)
+    roots[j] = latest
+  }
+
+  // It's positive after the last root, so it rises through every other one.
+  var expected = List<F64>()
+  for j in max(zeros - 1, 0)..4 {
+    way: Direction = if j % 2 == 1 { :rising } else { :falling }
+    if direction == way or (direction == :either and j >= zeros) { expected.push(roots[j]) }
+  }
+
+  state = [roots[0] * roots[1] * roots[2] * roots[3]]
+  starts = [Start { state, parameters: roots, outputs: [3.0 * latest] }]
+  run = solve_with_events(starts, product_rate, [:record(direction)], (_, y, _) => y)[0]
+  expect run.events.size == expected.size
+  for j, event in run.events { expect event.time.is_near(expected[j], 1e-4 * latest) }
 }
