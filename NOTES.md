@@ -26,7 +26,8 @@
   is being located counts as past zero. A condition may be infinite.
 - A condition that starts at exactly zero has an event when it leaves zero only if its trigger is
   `:falling` or `:rising`, and it leaves that way. While it leaves, and for as long as it grows a
-  hundredfold with each step, only the ends of its steps are looked at.
+  hundredfold with each step, a swing across zero and back within a step counts only if it's well
+  beyond the error of the interpolation and of rounding.
 - Samples and events at exactly the time of a stop are kept. Events at one time are in the order of
   their triggers, and the first that stops is the one that's named.
 - The step in which a copy stops counts as accepted.

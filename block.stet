@@ -452,8 +452,15 @@ inline fn Block.step_all<n, p, e>(
   stuck = @stuck_slots(accepted)
   var stopped: Mask = 0
   if e > 0 {
-    stopped =
-      @report_events(accepted, triggers, edit crossings, edit searches, edit runs, conditions)
+    stopped = @report_events(
+      accepted,
+      triggers,
+      edit crossings,
+      edit searches,
+      edit runs,
+      rates,
+      conditions,
+    )
   }
 
   prove if is_ready { @is_seated(starts, runs) }
@@ -639,6 +646,7 @@ inline fn Block.report_events<n, p, e>(
   edit crossings: List<Crossing>,
   edit searches: Searches<n, p>,
   edit runs: [Run<n>],
+  rates: pure fn(Lanes, [Lanes; n], [Lanes; p]) -> [Lanes; n] uses nothing,
   conditions: pure fn(Lanes, [Lanes; n], [Lanes; p]) -> [Lanes; e] uses nothing,
 ) -> Mask {
   claim rows.has_all(accepted, result) and events.differ_only_in_events(runs, old runs)
@@ -650,9 +658,21 @@ inline fn Block.report_events<n, p, e>(
   }
 
   crossings.clear()
-  @watch.scan(@steps, accepted, triggers, edit crossings, (tile, time) => {
-    conditions(time, @steps.state_at(tile, time), load_all(@parameters, tile))
-  })
+  @watch.scan(
+    @steps,
+    accepted,
+    triggers,
+    edit crossings,
+    (tile, time) => conditions(time, @steps.state_at(tile, time), load_all(@parameters, tile)),
+    (tile, time) => events.doubts(
+      @steps,
+      tile,
+      time,
+      load_all(@parameters, tile),
+      rates,
+      conditions,
+    ),
+  )
 
   var stopped: Mask = 0
   for crossing in crossings {

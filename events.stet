@@ -8,7 +8,7 @@ part proofs/events
 import cpu/simd512
 import ./control { smaller }
 import ./ensemble { Direction, Event, Run, Trigger }
-import ./lanes { Lanes, alone, is_lanewise, width }
+import ./lanes { Lanes, alone, is_lanewise, several, width }
 import ./method { Step, Steps }
 import ./quartic
 import ./roots { Brackets }
@@ -144,6 +144,7 @@ internal inline fn Watch.scan<e, n>(
   triggers: [Trigger; e],
   edit found: List<Crossing>,
   levels_at: fn(Tile, Lanes) -> [Lanes; e],
+  doubts_at: fn(Tile, Lanes) -> [Lanes; e],
 ) {
   claim adds_only(old found, found, accepted)
   claim differ_only_in(@leaving, (old self).leaving, accepted)
@@ -157,7 +158,7 @@ internal inline fn Watch.scan<e, n>(
       invariant rows.has_all(accepted, suspects) and adds_only(old found, found, accepted)
 
       slot = rows.take_first(edit suspects)
-      @scan_slot(steps, c, slot, triggers[c], edit found, levels_at)
+      @scan_slot(steps, c, slot, triggers[c], edit found, levels_at, doubts_at)
     }
   }
 }
@@ -170,18 +171,20 @@ inline fn Watch.scan_slot<e, n>(
   trigger: Trigger,
   edit found: List<Crossing>,
   levels_at: fn(Tile, Lanes) -> [Lanes; e],
+  doubts_at: fn(Tile, Lanes) -> [Lanes; e],
 ) {
   claim adds_only(old found, found, rows.only(slot))
   claim differ_only_in(@leaving, (old self).leaving, rows.only(slot))
 
   levels = @levels_in(c, slot)
-  if rows.has(@leaving[c], slot) and is_steep(levels[0], levels[4]) {
+  may_turn_back = quartic.may_have_several_roots(quartic.through(levels))
+  if @is_lifting_off(c, slot) and not may_turn_back {
     if is_event(trigger, levels[0], levels[4], levels[0] == 0.0) {
       (before, after) = (@reading(steps, c, slot, 0), @reading(steps, c, slot, 4))
       found.push(Crossing { slot, condition: c, before, after })
     }
-  } else if levels[0] == 0.0 or quartic.may_have_several_roots(quartic.through(levels)) {
-    @scan_closely(steps, c, slot, trigger, edit found, levels_at)
+  } else if levels[0] == 0.0 or may_turn_back {
+    @scan_closely(steps, c, slot, trigger, edit found, levels_at, doubts_at)
   } else {
     // This is the usual case, in which the five readings tell all.
     rows.clear(edit @leaving[c], slot)
@@ -204,6 +207,7 @@ inline fn Watch.scan_closely<e, n>(
   trigger: Trigger,
   edit found: List<Crossing>,
   levels_at: fn(Tile, Lanes) -> [Lanes; e],
+  doubts_at: fn(Tile, Lanes) -> [Lanes; e],
 ) {
   claim adds_only(old found, found, rows.only(slot))
   claim differ_only_in(@leaving, (old self).leaving, rows.only(slot))
@@ -221,19 +225,62 @@ inline fn Watch.scan_closely<e, n>(
     readings.sort_by(reading => reading.time)
   }
 
+  // In a lift-off, the inner readings matter only if one is on the other side from the step's end.
+  is_lifting_off = @is_lifting_off(c, slot)
+  if is_lifting_off {
+    side = @levels[4][c][slot].sign()
+    has_dip = readings.any(reading => side * reading.level < 0.0)
+    readings.retain(reading => {
+      if reading.time == start or reading.time == end { return true }
+      if not has_dip { return false }
+      doubt = doubts_at(slot / width, Lanes.of(reading.time))[c].lane[slot % width]
+      reading.level.abs() > certainty * doubt
+    })
+  }
+
   for j in 1..readings.size {
     (before, after) = (readings[j - 1], readings[j])
-    if before.level != 0.0 { rows.clear(edit @leaving[c], slot) }
-    if is_event(trigger, before.level, after.level, rows.has(@leaving[c], slot)) {
+    if before.level != 0.0 and not is_lifting_off { rows.clear(edit @leaving[c], slot) }
+    is_fresh = before.level == 0.0 and rows.has(@leaving[c], slot)
+    if is_event(trigger, before.level, after.level, is_fresh) {
       found.push(Crossing { slot, condition: c, before, after })
     }
   }
 }
 
 // A level that leaves zero like a high power of time grows so steeply that the curve can't follow
-// it, and dips back across zero. Until that's over, only the ends of its steps are believed.
-inline fn is_steep(start: F64, end: F64) -> Bool {
-  if start == 0.0 { end != 0.0 } else { end / start > 100.0 }
+// it, and dips back across zero. Until that's over, a reading within a step is believed only if
+// it's `certainty` times as far from zero as it may be wrong by.
+inline fn Watch.is_lifting_off<e>(self, c: Int, slot: Slot) -> Bool {
+  (start, end) = (@levels[0][c][slot], @levels[4][c][slot])
+  rows.has(@leaving[c], slot) and if start == 0.0 { end != 0.0 } else { end / start > 100.0 }
+}
+
+const certainty = 16.0
+
+// Returns how wrong the levels may be that a tile's curves give at `time`. That's how far they move
+// if the state comes from a step to that time instead, or if a component is rounded differently.
+internal simd fn doubts<n, p, e>(
+  steps: Steps<n>,
+  tile: Tile,
+  time: Lanes,
+  parameters: [Lanes; p],
+  rates: pure fn(Lanes, [Lanes; n], [Lanes; p]) -> [Lanes; n] uses nothing,
+  conditions: pure fn(Lanes, [Lanes; n], [Lanes; p]) -> [Lanes; e] uses nothing,
+) -> [Lanes; e] {
+  simd512.enable()
+  state = steps.state_at(tile, time)
+  levels = conditions(time, state, parameters)
+  stepped = conditions(time, steps.state_by_stepping(tile, time, parameters, rates), parameters)
+  var total = several<e>(c => (stepped[c] - levels[c]).abs())
+  for i in 0..n {
+    var nudged = copy state
+    nudged[i] = state[i] * (1.0 + 4.0 * F64.epsilon())
+    rounded = conditions(time, nudged, parameters)
+    total = several<e>(c => total[c] + (rounded[c] - levels[c]).abs())
+  }
+
+  total
 }
 
 // Says whether there's an event between two levels. `is_fresh` means that the condition has been

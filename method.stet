@@ -347,6 +347,27 @@ internal inline fn Steps.state_at<n>(self, tile: Tile, time: Lanes) -> [Lanes; n
   several<n>(i => @component_at(tile, i, done, time_left))
 }
 
+// Returns the states that a tile's steps would end at if they were cut short at `time`. This takes
+// a whole step, and owes nothing to the curve.
+internal inline fn Steps.state_by_stepping<n, p>(
+  self,
+  tile: Tile,
+  time: Lanes,
+  parameters: [Lanes; p],
+  rates: pure fn(Lanes, [Lanes; n], [Lanes; p]) -> [Lanes; n] uses nothing,
+) -> [Lanes; n] {
+  var short = Steps<n>(), short_parameters = [zeros; p]
+  start = load(@start, tile)
+  store(edit short.start, 0, start)
+  store(edit short.end, 0, time)
+  store(edit short.size, 0, time - start)
+  store_all(edit short.start_state, 0, load_all(@start_state, tile))
+  store_all(edit short.start_rate, 0, load_all(@start_rate, tile))
+  store_all(edit short_parameters, 0, parameters)
+  short.work_out(1, short_parameters, rates)
+  load_all(short.end_state, 0)
+}
+
 // At the step's end this is exactly the step's result, which the polynomial could miss by rounding.
 inline fn Steps.component_at<n>(self, tile: Tile, i: Int, done: Lanes, time_left: Lanes) -> Lanes {
   require 0 <= i < n

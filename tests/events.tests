@@ -198,3 +198,16 @@ test "a level's events are its roots, however it starts and whatever its time sc
   expect run.events.size == expected.size
   for j, event in run.events { expect event.time.is_near(expected[j], 1e-4 * latest) }
 }
+
+test "a copy that leaves a circle along its tangent isn't stopped by rounding" {
+  outputs = [each(1e-6, 1e-5, 1e-4)]
+  starts = List.filled_by(200, i => {
+    (x, y) = (F64(i).cos(), F64(i).sin())
+    Start { state: [x, y], parameters: [-y, x, x * x + y * y], outputs }
+  })
+
+  runs = solve_with_events(starts, (_, _, p) => [p[0], p[1]], [:stop(:falling)], (_, y, p) => [
+    y[0] * y[0] + y[1] * y[1] - p[2],
+  ])
+  for run in runs { expect run.ending == :finished }
+}

@@ -1,6 +1,6 @@
 // Compares whole runs with plain ones: the step counts, the endings, and every bit of every state.
 
-import ensemble { Lanes, Options, Run, Start, Trigger, solve, solve_with_events }
+import ensemble { Direction, Lanes, Options, Run, Start, Trigger, solve, solve_with_events }
 import random
 import ./plain
 
@@ -228,4 +228,32 @@ test "slow copies among many quick ones match plain runs" {
   expect slow.size > 32
   expect slow.any(run => run.ending == :stalled(:too_many_tries))
   expect slow.any(run => run.ending == :finished)
+}
+
+test "levels that lift off or hop in their first step match plain runs" {
+  // The rate is `(a + b t) t^power`. A negative `b` brings the level back, at a time near `a`.
+  outputs = [1.0]
+  starts = List.filled_by(100, i => Start {
+    state: [0.0],
+    parameters: [1e-6 * F64(i + 1), [1.0, -1.0, -3.0][i % 3], F64(i % 8)],
+    outputs,
+  })
+
+  chosen: [Trigger; 1] = [:record(each(Direction.all))]
+  runs = solve_with_events(
+    starts,
+    (t, _, p) => [(p[0] + p[1] * t) * t.map_with(p[2], (x, power) => x.pow(power))],
+    chosen,
+    (_, y, _) => y,
+  )
+  for i, run in runs {
+    expected = plain.solve_with_events(
+      starts[i],
+      (t, _, p) => [(p[0] + p[1] * t) * t.pow(p[2])],
+      chosen,
+      (_, y, _) => y,
+      Options<1> {},
+    )
+    expect run == expected
+  }
 }

@@ -54,7 +54,7 @@ pub simd fn solve_with_events<n, p, e>(
   start: Start<n, p>,
   rates: fn(F64, [F64; n], [F64; p]) -> [F64; n],
   triggers: [Trigger; e],
-  conditions: fn(F64, [F64; n], [F64; p]) -> [F64; e],
+  conditions: readonly fn(F64, [F64; n], [F64; p]) -> [F64; e],
   options: Options<n>,
   search: Search = :by_rules,
 ) -> Run<n> {
@@ -95,6 +95,7 @@ pub simd fn solve_with_events<n, p, e>(
           :by_rules => step.events_by_rules(
             triggers,
             edit is_leaving,
+            (t, y) => rates(t, y, start.parameters),
             at => conditions(at.time, at.state, start.parameters),
           )
           :by_looking =>
@@ -206,7 +207,8 @@ fn Step.events_by_rules<n, e>(
   self,
   triggers: [Trigger; e],
   edit is_leaving: [Bool; e],
-  levels: fn(Point<n>) -> [F64; e],
+  rates: fn(F64, [F64; n]) -> [F64; n],
+  levels: readonly fn(Point<n>) -> [F64; e],
 ) -> List<Event<n>> {
   var events = List<Event<n>>()
   for c, trigger in triggers {
@@ -218,6 +220,7 @@ fn Step.events_by_rules<n, e>(
       trigger,
       edit is_leaving[c],
       time => levels(@point_at(time))[c],
+      time => @doubt_at(time, rates, at => levels(at)[c]),
     )
     for time in times {
       events.push(Event { condition: c, time, state: @point_at(time).state })
@@ -225,6 +228,25 @@ fn Step.events_by_rules<n, e>(
   }
 
   events
+}
+
+// Compares a level on the curve with the one that a shorter step ends at, and with those that are
+// a few floats away in each component.
+fn Step.doubt_at<n>(
+  self,
+  time: F64,
+  rates: fn(F64, [F64; n]) -> [F64; n],
+  level: fn(Point<n>) -> F64,
+) -> F64 {
+  here = @point_at(time)
+  var doubt = (level(take_step(@from, @slopes[0], time, rates).to) - level(here)).abs()
+  for i in 0..n {
+    var near = copy here
+    near.state[i] *= 1.0 + 4.0 * F64.epsilon()
+    doubt += (level(near) - level(here)).abs()
+  }
+
+  doubt
 }
 
 // Looks at 64 places in the step, and bisects. It isn't for conditions that start at zero or that

@@ -12,12 +12,14 @@ pub fn check_times(start: F64, end: F64) -> [F64; 5] {
 }
 
 // Returns the times of a condition's events in one step, given its readings at `check_times`.
-// `is_leaving` says that it started at zero, and isn't yet clear of it.
+// `is_leaving` says that it started at zero, and isn't yet clear of it. `doubt_at` says how wrong
+// `level_at` may be.
 pub fn event_times(
   checks: [Reading],
   trigger: Trigger,
   edit is_leaving: Bool,
   level_at: fn(F64) -> F64,
+  doubt_at: fn(F64) -> F64,
 ) -> List<F64> {
   [a, b, c, d, e] = checks.map(check => check.level) else panic("a step has five checks")
   fit: List<F64> = [
@@ -33,15 +35,26 @@ pub fn event_times(
 
   var readings = copy checks, times = List<F64>()
   is_lifting = is_leaving and if a == 0.0 { e != 0.0 } else { e / a > 100.0 }
-  if is_lifting {
-    readings = [checks[0], checks[4]]
-  } else if [1, 2, 3, 4].count(j => fit[j].sign() != fit[j - 1].sign()) > 1 {
+  may_turn_back = [1, 2, 3, 4].count(j => fit[j].sign() != fit[j - 1].sign()) > 1
+  if may_turn_back {
     for fraction in turning_points(fit) {
       time = min(checks[0].time + (checks[4].time - checks[0].time) * fraction, checks[4].time)
       if not level_at(time).is_nan() { readings.push(Reading { time, level: level_at(time) }) }
     }
 
     readings.sort_by(reading => reading.time)
+  }
+
+  if is_lifting {
+    var believed = List<Reading>()
+    if may_turn_back and readings.any(reading => reading.level.sign() == -e.sign()) {
+      believed = readings.filter(
+        reading => checks[0].time < reading.time < checks[4].time
+          and reading.level.abs() > 16.0 * doubt_at(reading.time)
+      )
+    }
+
+    readings = [checks[0]] + believed + [checks[4]]
   }
 
   direction = match trigger {
