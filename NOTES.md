@@ -1,6 +1,14 @@
 # Notes
 
 ## Open questions
+- **Should a dip across zero that's only the method's error be an event?** Today it is. So a rocket
+  that rests at height 0 until its thrust passes its weight is stopped at lift-off, as if it had
+  landed, in about 1 copy in 20, and in over half if the push begins very gently. Ignoring small
+  dips would cure that, but a copy that really sinks would then be stopped late and below its floor.
+  We keep the early stop, since nothing may be reported past one.
+- **Should a condition limit the step size?** Today only the state does, so a straight flight passes
+  unseen through a small obstacle whose condition is `distance - radius`. Shortening the steps would
+  find more of those, but watching a condition would then change a copy's steps.
 - **Which plain run do the step counts match?** SPEC.md names no method. We take it to be the same
   method with the same arithmetic, run on one copy with ordinary floats. Another library's
   Dormand-Prince will take a similar number of steps, and not the same number.
@@ -17,9 +25,10 @@
 
 ## Other rules that a user would notice
 - Only the last output time affects a copy's steps. The others are interpolated, to fourth order.
-- A copy with no outputs, or none after its start, finishes with no steps.
 - A copy whose start has an infinity or a NaN in its state or rates, or a NaN in a condition, stalls
   with no steps. Outputs at the start time still repeat the state that was given.
+- Any other copy with no outputs, or none after its start, finishes with no steps.
+- With rates above about 4e307, an interpolated state can overflow, even in a run that finishes.
 - A step is never shorter than about 16 units in the last place of its time, even if `max_step` is,
   unless it's the last. A copy stalls when such a step is rejected.
 - A step in which a condition is found to be NaN is rejected. A NaN that's only met while an event

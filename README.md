@@ -59,8 +59,11 @@ return a `Run` for each start, in order. They fail only for bad times or options
   The rates and conditions have to be defined a little past it, as in
   `height.max(Lanes.of(0.0)).sqrt()`, or the copy stalls as it gets there.
 - **A condition that crosses zero and comes back within a step is found,** if it's linear in the
-  time and the state, or smooth over a step. For one that changes much faster than the state does,
-  set `max_step`.
+  time and the state, or smooth over a step. Steps get very long while the state is simple, as in a
+  straight flight, so write `x * x + y * y - r * r` for an obstacle, with no square root. For any
+  other condition that changes much faster than the state does, set `max_step`.
+- **Rates that switch on partway can give a false event,** if a condition is at or very near zero
+  then. A rocket that waits on its pad may be stopped at lift-off, so start that copy when it lifts.
 
 ## Speed
 bench/sweeps.stet runs three parameter sweeps, and reads every result. These are milliseconds for a
