@@ -95,7 +95,8 @@ Proved of `solve` and `solve_with_events`, whose claims are in ensemble.stet:
 - However a copy was moved between lanes, cores and rounds, its count of accepted steps is what the
   same number of tries would give it alone. So is its last point, unless it stopped.
 - Each sample is the start itself, or is on the curve of one of those steps, within its span. That
-  step ends at a finite state, and each component's estimated error is within its tolerance.
+  step ends at a finite state, and each component's estimated error is within its tolerance. That
+  bounds the estimate for one step, and not how far a sample is from the true solution.
 
 The last two are for rates and conditions that work lane by lane, and "alone" means the scalar
 method that solo.stet describes. The operations on `Lanes` are proved to work lane by lane. That
@@ -114,10 +115,11 @@ Only tested:
 - The method itself: its weights, error estimate, curve and choice of step size. The proofs share
   those formulas with the code. They're checked against closed-form answers, the method's order of
   convergence, and a plain one-at-a-time run that shares no code (tests/plain.stet).
-- Finding and locating events: that none is missed, that each has the right time and state, and that
-  they don't depend on other copies. So it's also only tested that a run which stopped has a sample
-  for every output time before its stop.
-- That a copy ends on the same try as it would alone, and which reason a stall gives.
+- Finding and locating events: that none is missed or made up, that each has the right time and
+  state, and that they don't depend on other copies. The proofs only cut a run at the stops that
+  were found. It's also only tested that a stopped run has a sample for every output time before it.
+- That a copy ends on the same try as it would alone, and so that its total step counts match. The
+  proofs would allow a stall that comes too soon, or gives the wrong reason.
 - Whole runs match the plain ones to the last bit. The scripts in test/ check that of the built
   vector code too, with and without AVX-512, on copies that are healthy, blow up, meet a NaN or stall.
 - That the loops end.
