@@ -211,3 +211,11 @@ test "a copy that leaves a circle along its tangent isn't stopped by rounding" {
   ])
   for run in runs { expect run.ending == :finished }
 }
+
+test "a copy stops at its first root, even if a step ends on its second" {
+  roots = [9e-5, 1e-4, 1.8e-4, 1.9e-4]
+  state = [roots[0] * roots[1] * roots[2] * roots[3]]
+  starts = [Start { state, parameters: roots, outputs: [9.5e-5, 1e-3] }]
+  run = solve_with_events(starts, product_rate, [:stop(:falling)], (_, y, _) => y)[0]
+  expect run.ending == :stopped(0) and run.last.time.is_near(9e-5, 1e-15) and run.samples.is_empty()
+}
