@@ -219,3 +219,29 @@ test "a copy stops at its first root, even if a step ends on its second" {
   run = solve_with_events(starts, product_rate, [:stop(:falling)], (_, y, _) => y)[0]
   expect run.ending == :stopped(0) and run.last.time.is_near(9e-5, 1e-15) and run.samples.is_empty()
 }
+
+test "a root is found where it is, even if a step starts or ends within rounding of the next" (
+  gap: Digit,
+  decade: Decade,
+  is_at_end: Bool,
+) {
+  // Each copy takes one step, from 0 to `span`, with one root at an end and another near it.
+  span = 1e-7 * 10.0.powi(decade)
+  (near, outputs) = (0.02 * F64(gap) * span, [span])
+  inside = if is_at_end { span - near } else { near }
+  starts = List.filled_by(64, i => {
+    far = span * (1.5 + 0.1 * F64(i))
+    roots = if is_at_end { [inside, span, far, 2.0 * far] } else { [0.0, inside, -far, far] }
+    rounding = 1e-17 * F64(i % 8 - 4) * span * span * far * far
+    Start {
+      state: [roots[0] * roots[1] * roots[2] * roots[3] + rounding],
+      parameters: roots,
+      outputs,
+    }
+  })
+
+  for run in solve_with_events(starts, product_rate, [:record(:either)], (_, y, _) => y) {
+    expect run.accepted == 1
+    expect run.events.any(event => event.time.is_near(inside, 1e-9 * span))
+  }
+}
