@@ -14,9 +14,17 @@ internal inline fn through(values: [F64; 5]) -> [F64; 5] {
   ]
 }
 
+// An end that's nearly zero counts as a root. Rounding may put one there, and a search for another
+// would be drawn to it.
 internal inline fn may_have_several_roots(coefficients: [F64; 5]) -> Bool {
   [a, b, c, d, e] = coefficients
-  changes(a, b) + changes(b, c) + changes(c, d) + changes(d, e) > 1
+  slight = 1e-6 * (b.abs() + c.abs() + d.abs())
+  (first, last) = (zero_if_below(a, slight), zero_if_below(e, slight))
+  changes(first, b) + changes(b, c) + changes(c, d) + changes(d, last) > 1
+}
+
+inline fn zero_if_below(x: F64, size: F64) -> F64 {
+  if x.abs() < size { 0.0 } else { x }
 }
 
 // Returns 1 if two numbers differ in sign. Zero has a sign of its own.

@@ -35,7 +35,12 @@ pub fn event_times(
 
   var readings = copy checks, times = List<F64>()
   is_lifting = is_leaving and if a == 0.0 { e != 0.0 } else { e / a > 100.0 }
-  may_turn_back = [1, 2, 3, 4].count(j => fit[j].sign() != fit[j - 1].sign()) > 1
+  var signs = fit.map(x => x.sign())
+  for j in [0, 4] {
+    if fit[j].abs() < 1e-6 * (fit[1].abs() + fit[2].abs() + fit[3].abs()) { signs[j] = 0.0 }
+  }
+
+  may_turn_back = [1, 2, 3, 4].count(j => signs[j] != signs[j - 1]) > 1
   if may_turn_back {
     for fraction in turning_points(fit) {
       time = min(checks[0].time + (checks[4].time - checks[0].time) * fraction, checks[4].time)
