@@ -28,7 +28,6 @@
 - A copy whose start has an infinity or a NaN in its state or rates, or a NaN in a condition, stalls
   with no steps. Outputs at the start time still repeat the state that was given.
 - Any other copy with no outputs, or none after its start, finishes with no steps.
-- With rates above about 4e307, an interpolated state can overflow, even in a run that finishes.
 - A step is never shorter than about 16 units in the last place of its time, even if `max_step` is,
   unless it's the last. A copy stalls when such a step is rejected.
 - A step in which a condition is found to be NaN is rejected. A NaN that's only met while an event

@@ -24,7 +24,7 @@ internal data Steps<n> {
   end_state: [Row; n],
   end_rate: [Row; n],
 
-  // `fit_curve` sets these.
+  // `fit_curve` sets these, at `curve_scale`.
   terms: [[Row; n]; 4],
 }
 
@@ -67,13 +67,17 @@ const error_weights = [
   -1.0 / 40.0,
 ]
 
+// A polynomial's terms can be far larger than its values, so a curve is fitted at this scale, where
+// they don't overflow before its states do. A power of two adds no rounding.
+const curve_scale = 1.0 / 512.0
+
 const bend_weights = [
-  -12715105075.0 / 11282082432.0,
-  87487479700.0 / 32700410799.0,
-  -10690763975.0 / 1880347072.0,
-  701980252875.0 / 199316789632.0,
-  -1453857185.0 / 822651844.0,
-  69997945.0 / 29380423.0,
+  -12715105075.0 / 11282082432.0 * curve_scale,
+  87487479700.0 / 32700410799.0 * curve_scale,
+  -10690763975.0 / 1880347072.0 * curve_scale,
+  701980252875.0 / 199316789632.0 * curve_scale,
+  -1453857185.0 / 822651844.0 * curve_scale,
+  69997945.0 / 29380423.0 * curve_scale,
 ]
 
 // Works out the steps in the first few tiles. Each stage is a loop of its own, which is short
@@ -312,9 +316,9 @@ inline fn Steps.fit_component<n>(edit self, tile: Tile, i: Int) {
   }
 
   h = load(@size, tile)
-  change = load(@end_state[i], tile) - load(@start_state[i], tile)
-  second = h * load(@start_rate[i], tile) - change
-  third = change - h * load(@end_rate[i], tile) - second
+  change = load(@end_state[i], tile) * curve_scale - load(@start_state[i], tile) * curve_scale
+  second = h * (load(@start_rate[i], tile) * curve_scale) - change
+  third = change - h * (load(@end_rate[i], tile) * curve_scale) - second
   bend = h * @blend(tile, i, bend_weights, 1)
   store(edit @terms[0][i], tile, change)
   store(edit @terms[1][i], tile, second)
@@ -382,6 +386,6 @@ inline fn Steps.component_at<n>(self, tile: Tile, i: Int, done: Lanes, time_left
   third = left.mul_add(load(@terms[3][i], tile), load(@terms[2][i], tile))
   second = done.mul_add(third, load(@terms[1][i], tile))
   change = left.mul_add(second, load(@terms[0][i], tile))
-  within = done.mul_add(change, load(@start_state[i], tile))
+  within = (done * (1.0 / curve_scale)).mul_add(change, load(@start_state[i], tile))
   time_left.if_positive(within, load(@end_state[i], tile))
 }

@@ -2,7 +2,7 @@ fn fitted(f: fn(F64) -> F64) -> [F64; 5] { through([f(0.0), f(0.25), f(0.5), f(0
 
 test "the fit is exact for a quartic" (a: [i8; 5], at: u8) {
   x = F64(at) / 255.0
-  expect value_at(fitted(t => power_sum(a, t)), x).is_near(power_sum(a, x), 1e-10)
+  expect (value_at(fitted(t => power_sum(a, t)), x) / scale).is_near(power_sum(a, x), 1e-10)
 }
 
 fn power_sum(a: [i8; 5], x: F64) -> F64 {

@@ -164,9 +164,10 @@ spec fn Steps.fits<n>(self, slot: Slot, i: Int) -> Bool {
 spec fn Step.terms<n>(self, i: Int) -> (F64, F64, F64, F64) {
   require 0 <= i < n
 
-  change = @end_state[i] - @start_state[i]
-  second = @size * @start_rate[i] - change
-  (change, second, change - @size * @end_rate[i] - second, @size * @blend(i, bend_weights, 1))
+  change = @end_state[i] * curve_scale - @start_state[i] * curve_scale
+  second = @size * (@start_rate[i] * curve_scale) - change
+  third = change - @size * (@end_rate[i] * curve_scale) - second
+  (change, second, third, @size * @blend(i, bend_weights, 1))
 }
 
 internal spec fn Step.state_at<n>(self, time: F64) -> [F64; n] {
@@ -189,7 +190,8 @@ spec fn Step.component_at<n>(self, i: Int, done: F64, time_left: F64) -> F64 {
   (change, second, third, bend) = @terms(i)
   left = 1.0 - done
   inner = left.mul_add(done.mul_add(left.mul_add(bend, third), second), change)
-  if time_left > 0.0 { done.mul_add(inner, @start_state[i]) } else { @end_state[i] }
+  within = (done * (1.0 / curve_scale)).mul_add(inner, @start_state[i])
+  if time_left > 0.0 { within } else { @end_state[i] }
 }
 
 // A slot may still hold stages from an earlier step, or from another copy. None of them is read.

@@ -1,6 +1,7 @@
 // A plain run of one copy, with ordinary floats. The package has to match it to the last bit.
 // It shares only the package's types, so that one slip can't change both.
 
+import arrays
 import ensemble { Ending, Event, Options, Point, Run, Start, Trigger }
 import ./plain_watch { Reading }
 
@@ -35,6 +36,10 @@ const dense_row = [
   -1453857185.0 / 822651844.0,
   69997945.0 / 29380423.0,
 ]
+
+// The curve's terms are divided by this, so that they don't overflow.
+const headroom = 512.0
+const small_dense_row = arrays.map(dense_row, weight => weight / headroom)
 
 type Step<n> { from: Point<n>, to: Point<n>, slopes: [[F64; n]; 7] }
 
@@ -187,12 +192,12 @@ inline fn Step.point_at<n>(self, time: F64) -> Point<n> {
   s = (time - @from.time) / h
   var state = @from.state
   for i in 0..n {
-    change = @to.state[i] - @from.state[i]
-    second = h * @slopes[0][i] - change
-    third = change - h * @slopes[6][i] - second
-    fourth = h * weigh(dense_row, @slopes, i)
+    change = @to.state[i] / headroom - @from.state[i] / headroom
+    second = h * (@slopes[0][i] / headroom) - change
+    third = change - h * (@slopes[6][i] / headroom) - second
+    fourth = h * weigh(small_dense_row, @slopes, i)
     inner = (1.0 - s).mul_add(s.mul_add((1.0 - s).mul_add(fourth, third), second), change)
-    state[i] = s.mul_add(inner, @from.state[i])
+    state[i] = (s * headroom).mul_add(inner, @from.state[i])
   }
 
   Point { time, state }

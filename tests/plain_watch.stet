@@ -22,14 +22,7 @@ pub fn event_times(
   doubt_at: fn(F64) -> F64,
 ) -> List<F64> {
   [a, b, c, d, e] = checks.map(check => check.level) else panic("a step has five checks")
-  fit: List<F64> = [
-    a,
-    (-13.0 * a + 48.0 * b - 36.0 * c + 16.0 * d - 3.0 * e) * (1.0 / 12.0),
-    (13.0 * (a + e) - 64.0 * (b + d) + 120.0 * c) * (1.0 / 18.0),
-    (-13.0 * e + 48.0 * d - 36.0 * c + 16.0 * b - 3.0 * a) * (1.0 / 12.0),
-    e,
-  ]
-
+  fit = fit_of(checks)
   side = if a > 0.0 { 1.0 } else { -1.0 }
   if not is_leaving and not (fit + [b, c, d]).any(level => side * level <= 0.0) { return [] }
 
@@ -80,7 +73,18 @@ pub fn event_times(
   times
 }
 
-// The polynomials here are in Bernstein form.
+// The polynomials here are in Bernstein form. This one is scaled down, so that it can't overflow.
+fn fit_of(checks: [Reading]) -> List<F64> {
+  [a, b, c, d, e] = checks.map(check => check.level / 512.0) else panic("a step has five checks")
+  [
+    a,
+    (-13.0 * a + 48.0 * b - 36.0 * c + 16.0 * d - 3.0 * e) * (1.0 / 12.0),
+    (13.0 * (a + e) - 64.0 * (b + d) + 120.0 * c) * (1.0 / 18.0),
+    (-13.0 * e + 48.0 * d - 36.0 * c + 16.0 * b - 3.0 * a) * (1.0 / 12.0),
+    e,
+  ]
+}
+
 fn turning_points(coefficients: [F64]) -> List<F64> {
   if coefficients.size <= 2 { return [] }
 
