@@ -5,10 +5,17 @@
   that rests at height 0 until its thrust passes its weight is stopped at lift-off, as if it had
   landed, in about 1 copy in 20, and in over half if the push begins very gently. Ignoring small
   dips would cure that, but a copy that really sinks would then be stopped late and below its floor.
-  We keep the early stop, since nothing may be reported past one.
+  We keep the early stop, since nothing may be reported past one. The same goes for a condition that
+  stays within its own rounding of zero for a whole step.
 - **Should a condition limit the step size?** Today only the state does, so a straight flight passes
   unseen through a small obstacle whose condition is `distance - radius`. Shortening the steps would
   find more of those, but watching a condition would then change a copy's steps.
+- **Does a copy stop or stall, if its rates aren't defined past its stop?** Today it stalls, as
+  `:not_finite`, since no step can cross zero. A tank that drains at `sqrt(height)` does that, unless
+  the height is clamped at 0. Calling it a stop would need a rule for how near zero is near enough.
+- **Should a panic in a modeler's function end only its copy?** Today it ends the whole call. So a
+  table lookup in `Lanes.map` that can't take a NaN lets one blown-up copy lose every result. We count
+  that as the modeler's bug. The alternative is to catch it, and run that block's copies one by one.
 - **Which plain run do the step counts match?** SPEC.md names no method. We take it to be the same
   method with the same arithmetic, run on one copy with ordinary floats. Another library's
   Dormand-Prince will take a similar number of steps, and not the same number.

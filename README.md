@@ -64,6 +64,7 @@ return a `Run` for each start, in order. They fail only for bad times or options
   other condition that changes much faster than the state does, set `max_step`.
 - **Rates that switch on partway can give a false event,** if a condition is at or very near zero
   then. A rocket that waits on its pad may be stopped at lift-off, so start that copy when it lifts.
+  Rounding can give one too, if a condition stays within its own rounding of zero for a whole step.
 
 ## Speed
 bench/sweeps.stet runs three parameter sweeps, and reads every result. These are milliseconds for a
@@ -117,7 +118,8 @@ Only tested:
   convergence, and a plain one-at-a-time run that shares no code (tests/plain.stet).
 - Finding and locating events: that none is missed or made up, that each has the right time and
   state, and that they don't depend on other copies. The proofs only cut a run at the stops that
-  were found. It's also only tested that a stopped run has a sample for every output time before it.
+  were found. It's also only tested that a run which is marked as stopped has a stop among its
+  events, and a sample for every output time before it.
 - That a copy ends on the same try as it would alone, and so that its total step counts match. The
   proofs would allow a stall that comes too soon, or gives the wrong reason.
 - Whole runs match the plain ones to the last bit. The scripts in test/ check that of the built
