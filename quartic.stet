@@ -3,14 +3,14 @@
 // Such a polynomial lies between its least and greatest coefficient, and has no more roots than its
 // coefficients have changes of sign. That shows cheaply that most steps hide no event.
 
-import arrays
-
 // The fit is at this scale, so that no finite values make it or its slopes overflow. That moves
 // none of its roots or turning points.
 const scale = 1.0 / 512.0
 
 internal inline fn through(values: [F64; 5]) -> [F64; 5] {
-  [a, b, c, d, e] = arrays.map(values, value => value * scale)
+  var scaled = copy values
+  for j in 0..5 { scaled[j] *= scale }
+  [a, b, c, d, e] = scaled
   [
     a,
     (-13.0 * a + 48.0 * b - 36.0 * c + 16.0 * d - 3.0 * e) * (1.0 / 12.0),

@@ -1,7 +1,6 @@
 // A plain run of one copy, with ordinary floats. The package has to match it to the last bit.
 // It shares only the package's types, so that one slip can't change both.
 
-import arrays
 import ensemble { Ending, Event, Options, Point, Run, Start, Trigger }
 import ./plain_watch { Reading }
 
@@ -27,19 +26,18 @@ const error_row = [
   -0.025,
 ]
 
-const dense_row = [
-  -12715105075.0 / 11282082432.0,
-  0.0,
-  87487479700.0 / 32700410799.0,
-  -10690763975.0 / 1880347072.0,
-  701980252875.0 / 199316789632.0,
-  -1453857185.0 / 822651844.0,
-  69997945.0 / 29380423.0,
-]
-
 // The curve's terms are divided by this, so that they don't overflow.
 const headroom = 512.0
-const small_dense_row = arrays.map(dense_row, weight => weight / headroom)
+
+const dense_row = [
+  -12715105075.0 / 11282082432.0 / headroom,
+  0.0,
+  87487479700.0 / 32700410799.0 / headroom,
+  -10690763975.0 / 1880347072.0 / headroom,
+  701980252875.0 / 199316789632.0 / headroom,
+  -1453857185.0 / 822651844.0 / headroom,
+  69997945.0 / 29380423.0 / headroom,
+]
 
 type Step<n> { from: Point<n>, to: Point<n>, slopes: [[F64; n]; 7] }
 
@@ -195,7 +193,7 @@ inline fn Step.point_at<n>(self, time: F64) -> Point<n> {
     change = @to.state[i] / headroom - @from.state[i] / headroom
     second = h * (@slopes[0][i] / headroom) - change
     third = change - h * (@slopes[6][i] / headroom) - second
-    fourth = h * weigh(small_dense_row, @slopes, i)
+    fourth = h * weigh(dense_row, @slopes, i)
     inner = (1.0 - s).mul_add(s.mul_add((1.0 - s).mul_add(fourth, third), second), change)
     state[i] = (s * headroom).mul_add(inner, @from.state[i])
   }
