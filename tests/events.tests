@@ -1,4 +1,4 @@
-import ensemble { Direction, Lanes, Options, Run, Start, Trigger, solve, solve_with_events }
+import ensemble { Direction, Event, Lanes, Options, Run, Start, Trigger, solve, solve_with_events }
 import math { pi }
 
 // The state is a height and a speed, under a gravity of 2. The parameter is the height to watch.
@@ -243,5 +243,56 @@ test "a root is found where it is, even if a step starts or ends within rounding
   for run in solve_with_events(starts, product_rate, [:record(:either)], (_, y, _) => y) {
     expect run.accepted == 1
     expect run.events.any(event => event.time.is_near(inside, 1e-9 * span))
+  }
+}
+
+test "a swing counts, even if an earlier condition is far from zero" {
+  starts = [Start<1, 0> { state: [20.0], outputs: [1.0] }]
+  triggers: [Trigger; 2] = [:stop(:rising), :stop(:either)]
+  run = solve_with_events(starts, (t, _, _) => [0.01 - t], triggers, (_, y, _) => [
+    y[0] - 100.0,
+    y[0] - 20.0,
+  ])[0]
+  expect run.ending == :stopped(1) and run.last.time.is_near(0.02, 1e-9)
+}
+
+test "a gentle lift-off isn't a landing, even if an earlier condition is known exactly" {
+  starts = [Start<1, 0> { state: [0.0], outputs: [1.0] }]
+  triggers: [Trigger; 2] = [:stop(:rising), :stop(:falling)]
+  run = solve_with_events(
+    starts,
+    (t, _, _) => [7.0 * t.map(x => x.powi(6))],
+    triggers,
+    (t, y, _) => [t - 100.0, y[0]],
+  )[0]
+  expect run.ending == :finished and run.events.is_empty() and run.last.state[0].is_near(1.0, 1e-6)
+}
+
+// The rate is `(a + b t) t^power`. A negative `b` brings the state back, at a time near `a`.
+fn hop_rate(t: Lanes, _y: [Lanes; 1], p: [Lanes; 4]) -> [Lanes; 1] {
+  [(p[0] + p[1] * t) * t.map_with(p[2], (x, power) => x.pow(power))]
+}
+
+test "a level that leaves zero has the same events alone as between two others" (
+  direction: Direction,
+  decade: Decade,
+) {
+  // The others range from exactly known to far less certain than the level itself.
+  (scale, outputs) = (1e6 * 100.0.powi(decade), [1.0])
+  starts = List.filled_by(24, i => Start {
+    state: [0.0],
+    parameters: [1e-6 * F64(i + 1), [1.0, -1.0, -3.0][i % 3], F64(i % 8), scale],
+    outputs,
+  })
+
+  trigger = Trigger.record(direction)
+  alone = solve_with_events(starts, hop_rate, [trigger], (_, y, _) => y)
+  among = solve_with_events(starts, hop_rate, [trigger; 3], (_, y, p) => [
+    p[3] * (y[0] + 9.0),
+    y[0],
+    p[3] * y[0] + 1e30,
+  ])
+  for i, run in among {
+    expect run.events == alone[i].events.map(event => Event { ..event, condition: 1 })
   }
 }
