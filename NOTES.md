@@ -1,29 +1,8 @@
 # Notes
 
-## Open questions
-- **Should a dip across zero that's only the method's error be an event?** Today it is. So a rocket
-  that rests at height 0 until its thrust passes its weight is stopped at lift-off, as if it had
-  landed, in about 1 copy in 20, and in over half if the push begins very gently. Ignoring small
-  dips would cure that, but a copy that really sinks would then be stopped late and below its floor.
-  We keep the early stop, since nothing may be reported past one. The same goes for a condition that
-  stays within its own rounding of zero for a whole step.
-- **Should a condition limit the step size?** Today only the state does, so a straight flight passes
-  unseen through a small obstacle whose condition is `distance - radius`. Shortening the steps would
-  find more of those, but watching a condition would then change a copy's steps.
-- **Does a copy stop or stall, if its rates aren't defined past its stop?** Today it stalls, as
-  `:not_finite`, since no step can cross zero. A tank that drains at `sqrt(height)` does that, unless
-  the height is clamped at 0. Calling it a stop would need a rule for how near zero is near enough.
-- **Should a panic in a modeler's function end only its copy?** Today it ends the whole call. So a
-  table lookup in `Lanes.map` that can't take a NaN lets one blown-up copy lose every result. We count
-  that as the modeler's bug. The alternative is to catch it, and run that block's copies one by one.
-- **Which plain run do the step counts match?** SPEC.md names no method. We take it to be the same
-  method with the same arithmetic, run on one copy with ordinary floats. Another library's
-  Dormand-Prince will take a similar number of steps, and not the same number.
-- **Does time ever run backward?** SPEC.md doesn't say, so it doesn't. Output times that go back
-  are refused, and a modeler who needs them can negate the rates.
-
 ## Rules that must always hold
-1. My copy takes the same accepted and rejected steps as it would in a plain run by itself.
+1. My copy takes the same accepted and rejected steps as it would in a plain run by itself. That's
+   the same method with the same arithmetic, on ordinary floats.
 2. A step whose estimated error exceeds my tolerance is never accepted.
 3. Another copy blowing up never changes my copy's results, by so much as a bit.
 4. Nothing is reported past a stopping event.
@@ -31,6 +10,11 @@
    reached. If it didn't reach them all, it says why.
 
 ## Other rules that a user would notice
+- Time runs only forward. Output times that go back are refused.
+- A condition doesn't limit the step size.
+- A dip across zero that's only the method's error is an event.
+- A copy whose rates aren't defined past its stop stalls, as `:not_finite`.
+- A panic in a modeler's function is the modeler's bug, and ends the whole call.
 - Only the last output time affects a copy's steps. The others are interpolated, to fourth order.
 - A copy whose start has an infinity or a NaN in its state or rates, or a NaN in a condition, stalls
   with no steps. Outputs at the start time still repeat the state that was given.

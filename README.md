@@ -63,7 +63,8 @@ return a `Run` for each start, in order. They fail only for bad times or options
   straight flight, so write `x * x + y * y - r * r` for an obstacle, with no square root. For any
   other condition that changes much faster than the state does, set `max_step`.
 - **Rates that switch on partway can give a false event,** if a condition is at or very near zero
-  then. A rocket that waits on its pad may be stopped at lift-off, so start that copy when it lifts.
+  then. A rocket that waits on its pad may be stopped at lift-off, so put the floor a little lower,
+  well beyond the absolute tolerance, as in `height + 1e-6`. Or start that copy when it lifts.
   Rounding can give one too, if a condition stays within its own rounding of zero for a whole step.
 
 ## Speed

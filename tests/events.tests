@@ -296,3 +296,20 @@ test "a level that leaves zero has the same events alone as between two others" 
     expect run.events == alone[i].events.map(event => Event { ..event, condition: 1 })
   }
 }
+
+test "no rocket is stopped at lift-off, if its floor is a little lower than its pad" {
+  outputs = [20.0]
+  starts = List.filled_by(2000, i => Start {
+    state: [0.0, 0.0],
+    parameters: [1.0 + 0.01 * F64(i)],
+    outputs,
+  })
+
+  runs = solve_with_events(
+    starts,
+    (t, y, p) => [y[1], (p[0] * t - 9.81).max(Lanes.of(0.0))],
+    [:stop(:falling)],
+    (_, y, _) => [y[0] + 1e-6],
+  )
+  for run in runs { expect run.ending == :finished }
+}
