@@ -8,6 +8,8 @@
 4. Nothing is reported past a stopping event.
 5. Every copy comes back, in the order that I gave them, with a state for each time that it
    reached. If it didn't reach them all, it says why.
+6. A copy that flies into an obstacle stops where it first touches, if its condition turns only once
+   in that step and isn't nearly level until it dips. One that passes clear isn't stopped.
 
 ## Other rules that a user would notice
 - Time runs only forward. Output times that go back are refused.
@@ -21,8 +23,12 @@
 - Any other copy with no outputs, or none after its start, finishes with no steps.
 - A step is never shorter than about 16 units in the last place of its time, even if `max_step` is,
   unless it's the last. A copy stalls when such a step is rejected.
-- A step in which a condition is found to be NaN is rejected. A NaN that's only met while an event
-  is being located counts as past zero. A condition may be infinite.
+- A step is rejected if a condition is NaN at its end or one of its quarter points. A NaN that's
+  only met in looking for a nearest approach is passed over, and one that's met while an event is
+  being located counts as past zero. A condition may be infinite.
+- A condition is nearly level if it changes by less than a millionth of its distance from zero.
+- A copy that starts within rounding of zero and heads away, as after a bounce, gets no event from
+  the search for a nearest approach.
 - A condition that starts at exactly zero has an event when it leaves zero only if its trigger is
   `:falling` or `:rising`, and it leaves that way. While it leaves, and for as long as it grows a
   hundredfold with each step, a swing across zero and back within a step counts only if it's well

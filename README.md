@@ -58,10 +58,13 @@ return a `Run` for each start, in order. They fail only for bad times or options
 - **An event is reported at zero or just before it,** so a landed ball is never below the floor.
   The rates and conditions have to be defined a little past it, as in
   `height.max(Lanes.of(0.0)).sqrt()`, or the copy stalls as it gets there.
-- **A condition that crosses zero and comes back within a step is found,** if it's linear in the
-  time and the state, or smooth over a step. Steps get very long while the state is simple, as in a
-  straight flight, so write `x * x + y * y - r * r` for an obstacle, with no square root. For any
-  other condition that changes much faster than the state does, set `max_step`.
+- **A condition that comes toward zero and turns away once within a step is judged by its nearest
+  approach,** however sharp the turn. So `distance - radius` finds a target that's far smaller than
+  a step. A pass within rounding of zero may go either way.
+- **A condition that turns more than once in a step, or stays nearly level until it dips, can still
+  need `max_step`,** unless it's linear in the time and the state. Steps get very long while the
+  state is simple, as in a straight flight, so give each obstacle its own condition. A sharp dip can
+  also be missed in the step in which a condition that started at exactly zero leaves it.
 - **Rates that switch on partway can give a false event,** if a condition is at or very near zero
   then. A rocket that waits on its pad may be stopped at lift-off, so put the floor a little lower,
   well beyond the absolute tolerance, as in `height + 1e-6`. Or start that copy when it lifts.
@@ -119,8 +122,9 @@ Only tested:
   convergence, and a plain one-at-a-time run that shares no code (tests/plain.stet).
 - Finding and locating events: that none is missed or made up, that each has the right time and
   state, and that they don't depend on other copies. The proofs only cut a run at the stops that
-  were found. It's also only tested that a run which is marked as stopped has a stop among its
-  events, and a sample for every output time before it.
+  were found. Passes by a target are checked against known crossings, for drawn shapes, sizes and
+  places in a step (tests/passing.tests). It's also only tested that a run which is marked as
+  stopped has a stop among its events, and a sample for every output time before it.
 - That a copy ends on the same try as it would alone, and so that its total step counts match. The
   proofs would allow a stall that comes too soon, or gives the wrong reason.
 - Whole runs match the plain ones to the last bit. The scripts in test/ check that of the built

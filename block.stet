@@ -606,6 +606,7 @@ inline fn Block.check_conditions<n, p, e>(
   }
 
   @watch.check(@steps, tiles, @parameters, conditions)
+  @watch.weigh_dips(@steps, tiles, @parameters, conditions)
   for tile in 0..tiles {
     invariant every slot in 0..capacity {
       was = (old self).ratio[slot]

@@ -6,6 +6,7 @@
 part proofs/events
 
 import cpu/simd512
+import ./approach
 import ./control { smaller }
 import ./ensemble { Direction, Event, Run, Trigger }
 import ./lanes { Lanes, alone, is_lanewise, several, width }
@@ -20,12 +21,13 @@ import ./rows {
 // What a block knows of its conditions.
 internal data Watch<e> {
   levels: [[Row; e]; 5],  // At each step's start, its three quarter points and its end.
-  margin: [Row; e],       // This is above zero if the level kept to one side all through the step.
+  margin: [Row; e],       // This is above zero if the quartic through the levels keeps to one side.
+  dip_risk: [Row; e],     // This is above zero if it may have reached zero between its readings.
   leaving: [Mask; e],     // The slots in which each started at zero, and isn't yet clear of it.
 }
 
 internal inline fn Watch.new<e>() -> Watch<e> {
-  Watch { levels: [[zeros; e]; 5], margin: [zeros; e], leaving: [0; e] }
+  Watch { levels: [[zeros; e]; 5], margin: [zeros; e], dip_risk: [zeros; e], leaving: [0; e] }
 }
 
 // Reads the levels through the steps of the first few tiles, whose curves have to be fitted.
@@ -113,6 +115,42 @@ inline fn margin_of(levels: [F64; 5]) -> F64 {
   smaller(side * h, smaller(side * g, smaller(side * f, least)))
 }
 
+// Sets the risks of a dip in the first few tiles, once their levels are read. Five readings don't
+// show a turn that's close to a step's end, so this takes one more just inside each end.
+internal simd fn Watch.weigh_dips<e, n, p>(
+  edit self,
+  steps: Steps<n>,
+  tiles: Tiles,
+  parameters: [Row; p],
+  conditions: pure fn(Lanes, [Lanes; n], [Lanes; p]) -> [Lanes; e] uses nothing,
+) {
+  simd512.enable()
+  for tile in 0..tiles {
+    (start, end) = (load(steps.start, tile), load(steps.end, tile))
+    inset = start.map_with(end, approach.inset)
+    (first, last, part) = (start + inset, end - inset, 4.0 * inset / (end - start))
+    early = conditions(first, steps.state_at(tile, first), load_all(parameters, tile))
+    late = conditions(last, steps.state_at(tile, last), load_all(parameters, tile))
+    for c in 0..e {
+      risk = Lanes.by(k => {
+        levels = @levels_in(c, width * tile + k)
+        if approach.may_dip(levels, early[c].lane[k], late[c].lane[k], part.lane[k]) {
+          1.0
+        } else {
+          0.0
+        }
+      })
+
+      store(edit @dip_risk[c], tile, risk)
+    }
+  }
+}
+
+// A level that's at zero and has yet to leave isn't coming toward it.
+inline fn Watch.may_dip<e>(self, c: Int, slot: Slot) -> Bool {
+  @dip_risk[c][slot] > 0.0 and not (rows.has(@leaving[c], slot) and @levels[0][c][slot] == 0.0)
+}
+
 inline fn Watch.levels_in<e>(self, c: Int, slot: Slot) -> [F64; 5] {
   [
     @levels[0][c][slot],
@@ -153,7 +191,8 @@ internal inline fn Watch.scan<e, n>(
     invariant adds_only(old found, found, accepted)
     invariant differ_only_in(@leaving, (old self).leaving, accepted)
 
-    var suspects = accepted & (rows.matching(slot => @margin[c][slot] <= 0.0) | @leaving[c])
+    near = rows.matching(slot => (@margin[c][slot] <= 0.0) | (@dip_risk[c][slot] > 0.0))
+    var suspects = accepted & (near | @leaving[c])
     while suspects != 0 {
       invariant rows.has_all(accepted, suspects) and adds_only(old found, found, accepted)
 
@@ -177,7 +216,7 @@ inline fn Watch.scan_slot<e, n>(
   claim differ_only_in(@leaving, (old self).leaving, rows.only(slot))
 
   levels = @levels_in(c, slot)
-  may_turn_back = quartic.may_have_several_roots(quartic.through(levels))
+  may_turn_back = quartic.may_have_several_roots(quartic.through(levels)) or @may_dip(c, slot)
   if @is_lifting_off(c, slot) and not may_turn_back {
     if is_event(trigger, levels[0], levels[4], levels[0] == 0.0) {
       (before, after) = (@reading(steps, c, slot, 0), @reading(steps, c, slot, 4))
@@ -198,7 +237,8 @@ inline fn Watch.scan_slot<e, n>(
 }
 
 // A level can cross zero and come back between two readings, as when a ball just clears a ceiling,
-// so this also reads it where it turns. It also follows a level that's resting at zero.
+// so this also reads it where its quartic turns, and at its nearest approach. It also follows a
+// level that's resting at zero.
 inline fn Watch.scan_closely<e, n>(
   edit self,
   steps: Steps<n>,
@@ -221,9 +261,18 @@ inline fn Watch.scan_closely<e, n>(
       level = levels_at(slot / width, Lanes.of(time))[c].lane[slot % width]
       if not level.is_nan() { readings.push(Reading { time, level }) }
     }
-
-    readings.sort_by(reading => reading.time)
   }
+
+  if @may_dip(c, slot) {
+    dip = approach.dip(
+      readings,
+      time => levels_at(slot / width, Lanes.of(time))[c].lane[slot % width],
+      time => certainty * doubts_at(slot / width, Lanes.of(time))[c].lane[slot % width],
+    )
+    if dip is some(reading) { readings.push(reading) }
+  }
+
+  readings.sort_by(reading => reading.time)
 
   // In a lift-off, the inner readings matter only if one is on the other side from the step's end.
   is_lifting_off = @is_lifting_off(c, slot)

@@ -129,12 +129,46 @@ fn do_balls_land() -> Bool {
   true
 }
 
+// Each ball's target is on its path or beside it, and is far smaller than a step.
+fn do_hits_agree() -> Bool {
+  outputs = [3.0, 5.0, 6.0]
+  starts = List.filled_by(copies, i => {
+    time = 1.0 + 4.0 * F64(i) / F64(copies)
+    parameters = [20.0 * time, (30.0 - 5.0 * time) * time + F64(i % 2)]
+    Start { state: [0.0, 0.0, 30.0], parameters, outputs }
+  })
+
+  triggers: [Trigger; 1] = [:stop(:falling)]
+  fast = timed(
+    "Small targets, stopping",
+    () => ensemble.solve_with_events(
+      starts,
+      (_, y, _) => [Lanes.of(20.0), y[2], Lanes.of(-10.0)],
+      triggers,
+      (_, y, p) => [((y[0] - p[0]) * (y[0] - p[0]) + (y[1] - p[1]) * (y[1] - p[1])).sqrt() - 0.5],
+    ),
+  )
+  for i, run in fast {
+    slow = plain.solve_with_events(
+      starts[i],
+      (_, y, _) => [20.0, y[2], -10.0],
+      triggers,
+      (_, y, p) => [((y[0] - p[0]) * (y[0] - p[0]) + (y[1] - p[1]) * (y[1] - p[1])).sqrt() - 0.5],
+      Options<3> {},
+    )
+    if run != slow or (run.ending == :stopped(0)) != (i % 2 == 0) { return false }
+  }
+
+  true
+}
+
 fn main() -> u8 {
   if does_lorenz_agree(1)
       and does_lorenz_agree(100)
       and are_crossings_on_plane()
       and do_pendulums_agree()
-      and do_balls_land() {
+      and do_balls_land()
+      and do_hits_agree() {
     return 0
   }
 

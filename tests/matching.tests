@@ -257,3 +257,45 @@ test "levels that lift off or hop in their first step match plain runs" {
     expect run == expected
   }
 }
+
+test "sharp passes match plain runs, beside copies that miss or blow up" {
+  // Each level has a corner, where the state passes a mark. The second starts at zero.
+  var rng = random.new(4)
+  outputs = [1.0, 3.0, 6.0]
+  starts = List.filled_by(150, i => Start {
+    state: [2.0 * rng.float() - 1.0, rng.float()],
+    parameters: [[0.1, 0.5, 3.0, -2.0][i % 4]],
+    outputs,
+  })
+
+  chosen: [Trigger; 3] = [:record(:either), :record(:falling), :stop(:rising)]
+  options = Options<2> { relative: each(1e-2, 1e-5), max_tries: 200 }
+  runs = solve_with_events(
+    starts,
+    rates,
+    chosen,
+    (t, y, _) => [
+      (y[0] - 0.5).abs() - 1e-3,
+      t * (y[1].abs().sqrt() - 0.01),
+      1e-4 - (y[0] + 1.0).abs(),
+    ],
+    options,
+  )
+  for i, run in runs {
+    expected = plain.solve_with_events(
+      starts[i],
+      plain_rates,
+      chosen,
+      (t, y, _) => [
+        (y[0] - 0.5).abs() - 1e-3,
+        t * (y[1].abs().sqrt() - 0.01),
+        1e-4 - (y[0] + 1.0).abs(),
+      ],
+      options,
+    )
+    expect shown(run) == shown(expected)
+  }
+
+  expect runs.sum(run => run.events.size) > 300
+  expect runs.any(run => run.ending is :stopped(_)) and runs.any(run => run.ending is :stalled(_))
+}

@@ -234,3 +234,156 @@ test "a pass has both its crossings, even if one is within rounding of a step's 
 
   expect_crossings(targets, trigger)
 }
+
+test "a target is hit at a late time too, when a step is only a few million floats long" {
+  (time, outputs) = (1e9, [1e9 + 100.0])
+  starts = List.filled_by(200, i => Start { ..glide(-5.0 - 0.09 * F64(i), 0.6), time, outputs })
+  options = Options<4> { max_step: each(0.4, 7.0, F64.infinity()) }
+  for i, run in solve_with_events(starts, flight, [:stop(:falling)], clearance, options) {
+    expect stops_at(run, time + 4.2 + 0.09 * F64(i))
+  }
+}
+
+test "each condition has its own nearest approach, and the first stop ends the copy" {
+  // The ball starts on the ground, and passes through these targets at times 2, 3, 4 and 5.
+  triggers: [Trigger; 5] = [
+    :stop(:falling),
+    :record(:either),
+    :stop(:falling),
+    :record(:rising),
+    :record(:either),
+  ]
+  run = solve_with_events([ball(0.0, 0.0)], flight, triggers, (_, y, _) => [
+    y[1],
+    (y[0] - 100.0).abs() - 0.2,
+    (y[0] - 80.0).abs() - 0.2,
+    0.2 - (y[0] - 60.0).abs(),
+    (y[0] - 40.0).abs() - 0.2,
+  ])[0]
+  expect run.ending == :stopped(2)
+  expect run.events.map(event => (event.condition, event.time.to_fixed(6)))
+    == [(4, "1.990000"), (4, "2.010000"), (3, "2.990000"), (2, "3.990000")]
+}
+
+test "a level that started at zero is searched like any other, once it has left" {
+  // This is the distance from the nearer of the start and a target.
+  starts = List.filled_by(50, i => glide(-50.0 - 0.3 * F64(i), 0.0))
+  runs = solve_with_events(starts, flight, [:stop(:falling)], (t, y, _) => [
+    (100.0 * t).min(y[0].abs() - 0.01),
+  ])
+  for i, run in runs { expect stops_at(run, 49.99 + 0.3 * F64(i)) }
+}
+
+test "a level that only gets as far as zero is stopped there" {
+  starts = List.filled_by(100, i => glide(-5.0 - 0.9 * F64(i), 0.6))
+  runs = solve_with_events(starts, flight, [:stop(:falling)], (t, y, p) => [
+    clearance(t, y, p)[0].max(Lanes.of(0.0)),
+  ])
+  for i, run in runs { expect stops_at(run, 4.2 + 0.9 * F64(i)) }
+}
+
+test "a NaN that only the search meets is passed over, and doesn't hide a hit" {
+  // The last step has readings near 55.6 and 77.8. The target and the NaNs are between those.
+  (center, width, offset) = (each(60.0, 67.0), each(0.2, 1.0), each(0.6, 1.5))
+  starts = List.filled_by(160, i => Start {
+    ..glide(0.0, offset),
+    parameters: [0.0, center, 58.0 + 0.1 * F64(i), width],
+  })
+
+  runs = solve_with_events(starts, flight, [:stop(:falling)], (_, y, p) => {
+    level = ((y[0] - p[1]) * (y[0] - p[1]) + y[1] * y[1]).sqrt() - 1.0
+    [((y[0] - p[2]).abs() - p[3]).if_positive(level, Lanes.of(F64.nan()))]
+  })
+
+  unwatched = solve([starts[0]], flight)[0]
+  for i, run in runs {
+    if offset > 1.0 {
+      expect run == unwatched
+    } else if starts[i].parameters[2] - width > center + 0.8 {
+      // Earlier NaNs are left out, since one that's met in locating the hit counts as past zero.
+      expect stops_at(run, center - 0.8)
+    }
+  }
+}
+
+// Returns a state that heads away from a surface, in one of 21 directions around `outward`.
+fn bounce(x: F64, y: F64, outward: F64, i: Int) -> [F64; 4] {
+  heading = outward + 0.14 * F64(i % 21 - 10)
+  [x, y, heading.cos(), heading.sin()]
+}
+
+const bounce_outputs = [0.01]
+
+test "a copy that bounces off a circle isn't stopped again by rounding" {
+  // Either the circle is at the origin or the copy is, so the rounding is in different places.
+  (radius, is_centered) = (each(1.0, 6e6), each(false, true))
+  starts = List.filled_by(420, i => {
+    (x, y) = (radius * F64(i).cos(), radius * F64(i).sin())
+    within = (x * x + y * y).sqrt().nextafter(0.0)
+    (shift_x, shift_y) = if is_centered { (0.0, 0.0) } else { (x, y) }
+    state = bounce(x - shift_x, y - shift_y, F64(i), i)
+    Start { state, parameters: [0.0, -shift_x, -shift_y, within], outputs: bounce_outputs }
+  })
+
+  for run in solve_with_events(starts, flight, [:record(:either)], clearance) {
+    expect run.events.is_empty()
+  }
+}
+
+test "a copy that bounces off a hillside isn't stopped again by rounding" {
+  starts = List.filled_by(420, i => {
+    x = 1000.0 + F64(i)
+    state = bounce(x, x.sin() + 1e-15, 1.0.atan2(-x.cos()), i)
+    Start<4, 4> { state, outputs: bounce_outputs }
+  })
+
+  // The first condition has no rounding, and mustn't be taken for the second's.
+  triggers: [Trigger; 2] = [:record(:either), :record(:either)]
+  runs = solve_with_events(starts, flight, triggers, (t, y, _) => [t - 9.0, y[1] - y[0].sin()])
+  for run in runs { expect run.events.is_empty() }
+}
+
+test "a level that sets off from zero isn't searched for its own rounding" {
+  // The copy starts at the origin, so all the rounding is in the hillside's formula.
+  starts = List.filled_by(420, i => Start {
+    state: bounce(0.0, 0.0, 1.0.atan2(-F64(i).cos()), i),
+    parameters: [0.0, F64(i), 0.0, 0.0],
+    outputs: bounce_outputs,
+  })
+
+  runs = solve_with_events(starts, flight, [:stop(:falling)], (_, y, p) => [
+    y[1] - ((y[0] + p[1]).sin() - p[1].sin()),
+  ])
+  for run in runs { expect run.ending == :finished }
+}
+
+test "a ball stops where it enters a target, even if its last step ends where it leaves" {
+  outputs = [4.0]
+  starts = List.filled_by(500, i => {
+    // The ball is at (1080, 40) at time 4, and then it's heading out of each of these targets.
+    angle = 1.4 + 0.005 * F64(i)
+    target = ball(1080.0 + 0.5 * angle.cos(), 40.0 + 0.5 * angle.sin())
+    Start { ..target, state: [1000.0, 0.0, 20.0, 30.0], outputs }
+  })
+
+  for run in solve_with_events(starts, flight, [:stop(:falling)], clearance) {
+    expect run.ending == :stopped(0) and run.last.time < 3.99
+  }
+}
+
+test "a step that ends within rounding of a crossing doesn't make it several" {
+  // Each ball lands at its last output time.
+  outputs = [1.0]
+  starts = List.filled_by(300, i => {
+    (gravity, speed) = (1.0 + 0.37 * F64(i), 0.013 * F64(i))
+    Start {
+      state: [0.0, 0.5 * gravity - speed, 0.0, speed],
+      parameters: [gravity, 0.0, 0.0, 0.0],
+      outputs,
+    }
+  })
+
+  for run in solve_with_events(starts, flight, [:record(:either)], (_, y, _) => [y[1]]) {
+    expect run.events.size <= 1
+  }
+}

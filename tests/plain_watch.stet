@@ -2,6 +2,7 @@
 // floats. The package has to find the same ones, to the last bit.
 
 import ensemble { Trigger }
+import ./plain_approach
 
 pub data Reading { time: F64, level: F64 }
 
@@ -24,7 +25,10 @@ pub fn event_times(
   [a, b, c, d, e] = checks.map(check => check.level) else panic("a step has five checks")
   fit = fit_of(checks)
   side = if a > 0.0 { 1.0 } else { -1.0 }
-  if not is_leaving and not (fit + [b, c, d]).any(level => side * level <= 0.0) { return [] }
+  may_dip = not (is_leaving and a == 0.0) and plain_approach.may_dip(checks, level_at)
+  if not (is_leaving or may_dip or (fit + [b, c, d]).any(level => side * level <= 0.0)) {
+    return []
+  }
 
   var readings = copy checks, times = List<F64>()
   is_lifting = is_leaving and if a == 0.0 { e != 0.0 } else { e / a > 100.0 }
@@ -39,13 +43,17 @@ pub fn event_times(
       time = min(checks[0].time + (checks[4].time - checks[0].time) * fraction, checks[4].time)
       if not level_at(time).is_nan() { readings.push(Reading { time, level: level_at(time) }) }
     }
-
-    readings.sort_by(reading => reading.time)
   }
+
+  if may_dip and not plain_approach.is_crossed(readings) {
+    if plain_approach.dip(checks, level_at, doubt_at) is some(dip) { readings.push(dip) }
+  }
+
+  readings.sort_by(reading => reading.time)
 
   if is_lifting {
     var believed = List<Reading>()
-    if may_turn_back and readings.any(reading => reading.level.sign() == -e.sign()) {
+    if (may_turn_back or may_dip) and readings.any(reading => reading.level.sign() == -e.sign()) {
       believed = readings.filter(
         reading => checks[0].time < reading.time < checks[4].time
           and reading.level.abs() > 16.0 * doubt_at(reading.time)

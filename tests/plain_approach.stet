@@ -1,0 +1,103 @@
+// Finds a level's nearest approach to zero in one step, for the plain run. `checks` are the level's
+// readings at the step's ends and its quarter points.
+
+import ./plain_watch { Reading }
+
+// Returns the least level and the greatest.
+fn range_of(readings: [Reading]) -> (F64, F64) {
+  var least = F64.infinity(), most = -F64.infinity()
+  for reading in readings {
+    (least, most) = (min(least, reading.level), max(most, reading.level))
+  }
+
+  (least, most)
+}
+
+pub fn is_crossed(readings: [Reading]) -> Bool {
+  (least, most) = range_of(readings)
+  most > -1e-6 * least and -least > 1e-6 * most
+}
+
+// It needn't be searched if it's crossed, if it's nearly level, or if it's nearest at an end that's
+// clear of zero, and runs steadily from there.
+pub fn may_dip(checks: [Reading], level_at: fn(F64) -> F64) -> Bool {
+  (least, most) = range_of(checks)
+  (side, nearest) = if least + most > 0.0 { (1.0, least) } else { (-1.0, most) }
+  if is_crossed(checks) or not (most - least > 1e-6 * nearest.abs()) { return false }
+
+  (start, end) = (checks[0].time, checks[4].time)
+  two_floats = max(start.abs(), end.abs()) * (2.0 * F64.epsilon())
+  inset = two_floats.clamp(1e-6 * (end - start), 0.25 * (end - start))
+  for (j, next, inward) in [(0, 1, 1.0), (4, 3, -1.0)] {
+    if checks[j].level != nearest { continue }
+
+    rise = side * (level_at(checks[j].time + inward * inset) - nearest)
+    quarter_rise = side * (checks[next].level - nearest)
+    is_clear = side * nearest > 1e-3 * quarter_rise
+    even_rise = quarter_rise * (4.0 * inset / (end - start))
+    if is_clear and 0.25 * even_rise < rise < 4.0 * even_rise { return false }
+  }
+
+  true
+}
+
+// Returns the nearest approach, if it reaches zero. A level below zero is searched as one above.
+pub fn dip(checks: [Reading], level_at: fn(F64) -> F64, doubt_at: fn(F64) -> F64) -> Reading? {
+  (least, most) = range_of(checks)
+  side = if least + most > 0.0 { 1.0 } else { -1.0 }
+  heights = checks.map(check => Reading { time: check.time, level: side * check.level })
+  var j = 0
+  for i in 1..5 {
+    if heights[i].level < heights[j].level { j = i }
+  }
+
+  bracket = [heights[max(j - 1, 0)], heights[j], heights[min(j + 1, 4)]]
+  bottom = golden_search(bracket, time => side * level_at(time))
+  drop = heights[j].level - bottom.level
+  if bottom.level > 0.0 or not (drop > 0.0) { return none }
+
+  is_rounding = (j == 0 or j == 4)
+    and (drop <= 16.0 * doubt_at(checks[j].time)
+      or not has_change_below(drop / 16.0, checks[j], bottom.time, level_at))
+  if is_rounding { none } else { Reading { time: bottom.time, level: side * bottom.level } }
+}
+
+// The bracket's middle reading is its lowest. Each probe goes in its longer part.
+fn golden_search(first: [Reading; 3], height_at: fn(F64) -> F64) -> Reading {
+  var bracket = copy first
+  for _ in 0..120 {
+    if (bracket[0].time - bracket[1].time).abs() > (bracket[2].time - bracket[1].time).abs() {
+      bracket.reverse()
+    }
+
+    [near, best, far] = bracket
+    var times = List.filled(4, best.time + 0.381966011250105 * (far.time - best.time))
+    if times[0] == best.time { break }
+
+    // A NaN is passed over, in three strides toward the far end.
+    for i in 1..4 { times[i] = times[i - 1] + 0.5 * (far.time - times[i - 1]) }
+    probe = match times.first_where(time => not height_at(time).is_nan()) {
+      some(time) => Reading { time, level: height_at(time) }
+      none => Reading { time: times[0], level: F64.infinity() }
+    }
+
+    (least, most) = range_of([near, best, probe, far])
+    bracket = if probe.level < best.level { [best, probe, far] } else { [near, best, probe] }
+    if not (most - least > 1e-6 * least.abs()) { break }
+  }
+
+  bracket[1]
+}
+
+// Bisects for a time at which the level has changed, but by less than `limit`.
+fn has_change_below(limit: F64, from: Reading, until: F64, level_at: fn(F64) -> F64) -> Bool {
+  var bounds = [from.time, until]
+  for _ in 0..60 {
+    middle = bounds[0] + 0.5 * (bounds[1] - bounds[0])
+    level = level_at(middle)
+    if level != from.level and (level - from.level).abs() < limit { return true }
+    bounds[Int(level != from.level)] = middle
+  }
+
+  false
+}
