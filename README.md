@@ -84,6 +84,7 @@ Most of that memory is the results. A plain run, one copy at a time, takes about
 of the Lorenz system, where the first row takes 5 to 18.
 
 - A call with more than 32 copies is shared among the cores. Set `STET_CORES` to use fewer.
+- The conditions are read six times in a step, and dozens more when one has a nearest approach.
 - Each system of equations is compiled into its own loop, which adds about 10 s to a build.
 - bench/odd.stet times tiny and unusual loads, and bench/main.stet times plain runs.
 
