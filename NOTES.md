@@ -27,8 +27,9 @@
   only met in looking for a nearest approach is passed over, and one that's met while an event is
   being located counts as past zero. A condition may be infinite.
 - A condition is nearly level if it changes by less than a millionth of its distance from zero.
-- A copy that starts within rounding of zero and heads away, as after a bounce, gets no event from
-  the search for a nearest approach.
+- A nearest approach that's next to a step's start or end counts only if it's well beyond the
+  rounding there, so that a copy can be restarted on a surface after a bounce. None is looked for in
+  a step that begins with the condition still at the exact zero that it started at.
 - A condition that starts at exactly zero has an event when it leaves zero only if its trigger is
   `:falling` or `:rising`, and it leaves that way. While it leaves, and for as long as it grows a
   hundredfold with each step, a swing across zero and back within a step counts only if it's well
