@@ -1,5 +1,13 @@
 # Notes
 
+## Open questions
+- Should a barrier fire again when a copy that has rested on it is pushed through, as by a kick or by
+  gravity that comes back on? The ticket says that a condition which has fired has no event for
+  leaving zero, so for now the copy stalls there as chattering.
+- What's reported when changes leave a copy past a barrier? The last point should be from after
+  them, but nothing may be reported past a barrier. For now the barrier wins, even over a stop that
+  those changes set off: none of that time's changes is made, and the copy stalls as chattering.
+
 ## Rules that must always hold
 1. My copy takes the same accepted and rejected steps as it would in a plain run by itself. That's
    the same method with the same arithmetic, on ordinary floats.
@@ -10,6 +18,10 @@
    reached. If it didn't reach them all, it says why.
 6. A copy that flies into an obstacle stops where it first touches, if its condition turns only once
    in that step and isn't nearly level until it dips. One that passes clear isn't stopped.
+7. Each crossing changes my copy exactly once, and everything that's reported after it follows from
+   the changed state. Carrying on neither repeats nor loses a crossing, for any trigger.
+8. My copy is never reported past a barrier by more than rounding, within README.md's limits on
+   finding events. If a change can't keep it on its side, it stalls there as chattering.
 
 ## Other rules that a user would notice
 - Time runs only forward. Output times that go back are refused.
@@ -36,4 +48,12 @@
   beyond the error of the interpolation and of rounding.
 - Samples and events at exactly the time of a stop are kept. Events at one time are in the order of
   their triggers, and the first that stops is the one that's named.
-- The step in which a copy stops counts as accepted.
+- The step in which a copy stops or changes counts as accepted.
+- `solve_with_events` refuses a change or a barrier, since it has no function to make one with.
+- A change that would fire twice at one time isn't listed the second time. Nor are the events that
+  would follow it, or follow a change that gives an infinity or a NaN.
+- A change that's met on a copy's last allowed try is made, and then the copy stalls.
+- A copy whose rates or conditions couldn't start a new copy after a change stalls as not finite.
+- A change that moves a condition off the exact zero that it started at is that condition leaving
+  zero. One that moves a condition off the zero at which it fired gives no event, unless it carries
+  the copy past a barrier.
