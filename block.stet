@@ -13,6 +13,7 @@ import ./ensemble { Ending, Options, Point, Run, Stall, Start, Trigger }
 import ./events { Crossing, Searches, Watch, unless_nan }
 import ./lanes { Lanes, is_lanewise, width }
 import ./method { Step, Steps }
+import ./past { Past }
 import ./rows {
   Mask, Row, Slot, Tile, Tiles, capacity, column, load, load_all, set_column, store, store_all,
   zeros,
@@ -34,6 +35,7 @@ type Block<n, p, e> {
   growth_limit: Row,
   accepted: Row,  // A float counts exactly, and in one instruction.
   first_pass: [Size; capacity],
+  earlier_tries: [Size; capacity],
   index: [Int; capacity],  // Each copy's position in the starts and the runs.
   busy: Mask,              // The slots that hold a copy.
   passes: Size,            // No copy has had more tries than this.
@@ -48,10 +50,12 @@ const patience = 50
 
 // Takes each start to its end, and fills in its run. Either the runs are all blank, or they're all
 // under way and `resumed` has their copies. Returns any slow copies that it hands back unfinished.
+// If the runs are legs of longer ones, each has a past. Otherwise there are none.
 internal simd fn run_share<n, p, e>(
   starts: [Start<n, p>],
   edit runs: [Run<n>],
   resumed: [Member<n, p, e>],
+  edit pasts: [Past<e>],
   may_hand_back: Bool,
   options: Options<n>,
   triggers: [Trigger; e],
@@ -82,7 +86,7 @@ internal simd fn run_share<n, p, e>(
     }
 
     if block.busy != rows.all_slots and queue.has_more(starts) {
-      block.start_next(edit queue, starts, edit runs, options, rates, conditions)
+      block.start_next(edit queue, starts, edit runs, pasts, options, rates, conditions)
       continue
     }
 
@@ -162,6 +166,7 @@ inline fn Block.idle<n, p, e>() -> Block<n, p, e> {
     growth_limit: zeros,
     accepted: zeros,
     first_pass: [0; capacity],
+    earlier_tries: [0; capacity],
     index: [0; capacity],
     busy: 0,
     passes: 0,
@@ -187,6 +192,7 @@ inline fn Block.start_next<n, p, e>(
   edit queue: Queue<n, p, e>,
   starts: [Start<n, p>],
   edit runs: [Run<n>],
+  pasts: [Past<e>],
   options: Options<n>,
   rates: pure fn(Lanes, [Lanes; n], [Lanes; p]) -> [Lanes; n] uses nothing,
   conditions: pure fn(Lanes, [Lanes; n], [Lanes; p]) -> [Lanes; e] uses nothing,
@@ -214,7 +220,7 @@ inline fn Block.start_next<n, p, e>(
       and every i in 0..runs.size { i == own or @has(i) == (old self).has(i) }
   }
 
-  if queue.next(starts, edit runs, options, rates, conditions) is some(member) {
+  if queue.next(starts, edit runs, pasts, options, rates, conditions) is some(member) {
     @add(member)
     proof if is_ready {
       add_keeps_running(old self, self, member, starts, old runs, runs, options, rates, conditions)
@@ -246,6 +252,7 @@ inline fn Block.add<n, p, e>(edit self, member: Member<n, p, e>) {
   @growth_limit[slot] = member.growth_limit
   @accepted[slot] = member.accepted
   @first_pass[slot] = @passes - member.tries
+  @earlier_tries[slot] = member.earlier_tries
 }
 
 // Takes a copy out of its slot.
@@ -267,6 +274,7 @@ inline fn Block.remove<n, p, e>(edit self, slot: Slot) -> Member<n, p, e> {
     growth_limit: @growth_limit[slot],
     accepted: @accepted[slot],
     tries: @passes - @first_pass[slot],
+    earlier_tries: @earlier_tries[slot],
   }
 
   // An idle slot's steps are empty.
@@ -630,12 +638,12 @@ inline fn Block.is_shortest<n, p, e>(self, slot: Slot) -> Bool {
 // Returns the copies that have used up their tries.
 inline fn Block.spent<n, p, e>(self, max_tries: Int) -> Mask {
   claim every slot in 0..capacity {
-    has_bit(result, slot) == (has_bit(@busy, slot) and @copy_in(slot).tries >= max_tries)
+    tries = @copy_in(slot).earlier_tries + @copy_in(slot).tries
+    has_bit(result, slot) == (has_bit(@busy, slot) and tries >= max_tries)
   }
 
-  if @passes < max_tries { return 0 }
   latest = @passes - max_tries
-  @busy & rows.matching(slot => @first_pass[slot] <= latest)
+  @busy & rows.matching(slot => @first_pass[slot] - @earlier_tries[slot] <= latest)
 }
 
 // Notes the events in the accepted steps, and returns the copies that have met a stop. `crossings`

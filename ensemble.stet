@@ -3,7 +3,9 @@
 pub module
 
 import parallel
+import ./changing
 import ./lanes { is_lanewise }
+import ./legs
 import ./sharing
 import ./solo
 import ./stopping
@@ -36,14 +38,18 @@ pub data Options<n> {
 
 pub data Point<n> { time: F64, state: [F64; n] }
 
-// What to do when a condition reaches zero: end the copy there, or note it and carry on.
-pub type Trigger = stop(Direction) | record(Direction)
+// What to do when a condition reaches zero: end the copy there, note it and carry on, or carry on
+// with a changed state.
+pub type Trigger = stop(Direction) | record(Direction) | change(Direction)
 
 // A falling condition reaches zero from above, and a rising one from below.
 pub type Direction = falling | rising | either
 
 // `condition` is a position in the call's triggers.
 pub data Event<n> { condition: Int, time: F64, state: [F64; n] }
+
+// What an event did to its copy's state.
+pub data Change<n> { condition: Int, time: F64, before: [F64; n], after: [F64; n] }
 
 // What became of one copy.
 pub data Run<n> {
@@ -53,6 +59,7 @@ pub data Run<n> {
   ending: Ending,
   accepted: Int,
   rejected: Int,
+  changes: List<Change<n>> = [],  // One for each event whose change was made, in the same order.
 }
 
 // A copy that stopped has the position of the condition that stopped it.
@@ -70,8 +77,14 @@ Stall is Shown {
   }
 }
 
-// A mistake in a call. The number is the position of the copy or component that has it.
-pub type Problem = bad_times(Int) | bad_absolute(Int) | bad_relative | bad_max_step | bad_max_tries
+// A mistake in a call. The number is the position of the copy, component or trigger that has it.
+pub type Problem =
+  | bad_times(Int)
+  | bad_absolute(Int)
+  | bad_relative
+  | bad_max_step
+  | bad_max_tries
+  | bad_trigger(Int)
 
 Problem is Shown {
   fn text(self) -> Text {
@@ -81,6 +94,7 @@ Problem is Shown {
       :bad_relative => "the relative tolerance has to be finite, and can't be negative"
       :bad_max_step => "max_step has to be above zero"
       :bad_max_tries => "max_tries has to be at least 1"
+      :bad_trigger(i) => "trigger {i} changes the state, so it needs solve_with_changes"
     }
   }
 }
@@ -127,7 +141,7 @@ pub fn solve_with_events<n, p, e>(
 ) -> List<Run<n>> fails Problem {
   require n > 0
 
-  claim succeeds == is_valid_call(starts, options)
+  claim succeeds == (is_valid_call(starts, options) and not triggers.any(changing.is_change))
   claim if succeeds { result.size == starts.size }
 
   // Every run's events are in order, and it ends at the first of them that's a stop.
@@ -155,6 +169,7 @@ pub fn solve_with_events<n, p, e>(
   }
 
   check_call(starts, options)
+  if triggers.find_where(changing.is_change) is some(i) { fail :bad_trigger(i) }
   runs = sharing.run_all(starts, options, triggers, rates, conditions)
 
   // The claims above spell out what `run_all` means by a final run.
@@ -166,6 +181,25 @@ pub fn solve_with_events<n, p, e>(
   }
 
   runs
+}
+
+// Like `solve_with_events`, but a trigger may also be a change. The copy then goes on from
+// `change(condition, time, state, parameters)`, where `condition` is that trigger's position.
+pub fn solve_with_changes<n, p, e>(
+  starts: [Start<n, p>],
+  rates: pure fn(Lanes, [Lanes; n], [Lanes; p]) -> [Lanes; n] uses nothing,
+  triggers: [Trigger; e],
+  conditions: pure fn(Lanes, [Lanes; n], [Lanes; p]) -> [Lanes; e] uses nothing,
+  change: pure fn(Int, Lanes, [Lanes; n], [Lanes; p]) -> [Lanes; n] uses nothing,
+  options: Options<n> = Options {},
+) -> List<Run<n>> fails Problem {
+  require n > 0
+
+  claim succeeds == is_valid_call(starts, options)
+  claim if succeeds { result.size == starts.size }
+
+  check_call(starts, options)
+  legs.run_all(starts, options, triggers, rates, conditions, change)
 }
 
 spec fn is_valid_call<n, p>(starts: [Start<n, p>], options: Options<n>) -> Bool {

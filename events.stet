@@ -344,9 +344,9 @@ inline fn is_event(trigger: Trigger, before: F64, after: F64, is_fresh: Bool) ->
   }
 }
 
-inline fn direction(trigger: Trigger) -> Direction {
+internal inline fn direction(trigger: Trigger) -> Direction {
   match trigger {
-    :stop(way) | :record(way) => way
+    :stop(way) | :record(way) | :change(way) => way
   }
 }
 

@@ -107,6 +107,11 @@ internal inline fn set_column<n>(edit rows: [Lanes; n], k: Lane, values: [F64; n
   for i in 0..n { rows[i].lane[k] = values[i] }
 }
 
+// Returns one copy's numbers in every lane.
+internal inline fn spread<n>(values: [F64; n]) -> [Lanes; n] {
+  several<n>(i => Lanes.of(values[i]))
+}
+
 // Calls a modeler's function.
 internal inline fn call<n, p, m>(
   f: pure fn(Lanes, [Lanes; n], [Lanes; p]) -> [Lanes; m] uses nothing,

@@ -9,6 +9,7 @@ import parallel
 import ./block { is_settled }
 import ./ensemble { Options, Point, Run, Start, Trigger }
 import ./lanes { Lanes }
+import ./past { Past }
 import ./rows { capacity }
 import ./solo
 import ./starting { Member }
@@ -53,7 +54,18 @@ fn first_round<n, p, e>(
   may_hand_back = bounds.size - 1 > 8
   handed_back = parallel.map_parts(edit runs, bounds, (i, edit share) => {
     own = starts[bounds[i]..bounds[i + 1]]
-    block.run_share(own, edit share, [], may_hand_back, options, triggers, rates, conditions)
+    var pasts = List<Past<e>>()
+    block.run_share(
+      own,
+      edit share,
+      [],
+      edit pasts,
+      may_hand_back,
+      options,
+      triggers,
+      rates,
+      conditions,
+    )
   })
 
   prove every i, members in handed_back {
@@ -199,11 +211,22 @@ fn finish_share<n, p, e>(
     }
   }
 
-  _ = block.run_share(own, edit share, resumed, false, options, triggers, rates, conditions)
+  var pasts = List<Past<e>>()
+  _ = block.run_share(
+    own,
+    edit share,
+    resumed,
+    edit pasts,
+    false,
+    options,
+    triggers,
+    rates,
+    conditions,
+  )
 }
 
 // Returns where each share starts, and then where the last one ends.
-fn share_bounds(copies: Size) -> List<Int> {
+internal fn share_bounds(copies: Size) -> List<Int> {
   claim result.first() == 0 and result.last() == copies
   claim every j, bound in result {
     0 <= bound <= copies and every i in 0..j { result[i] <= bound }
@@ -217,7 +240,7 @@ fn share_bounds(copies: Size) -> List<Int> {
 // cores at the end of the last, so there should be neither too many shares nor too few.
 fn share_size(copies: Size) -> Int { (copies / 64).round_up(32).clamp(32, 1024) }
 
-fn blank_run<n>() -> Run<n> {
+internal fn blank_run<n>() -> Run<n> {
   last = Point { time: 0.0, state: [0.0; n] }
   Run { samples: [], events: [], last, ending: :finished, accepted: 0, rejected: 0 }
 }

@@ -5,6 +5,7 @@ part proofs/starting
 import ./control
 import ./ensemble { Options, Point, Run, Start }
 import ./lanes { Lane, Lanes, alone, column, is_lanewise, set_column, width }
+import ./past { Past }
 import ./solo
 
 // All that a block needs to know of a copy, between two of its steps.
@@ -22,6 +23,7 @@ internal data Member<n, p, e> {
   growth_limit: F64,
   accepted: F64,
   tries: Int,
+  earlier_tries: Size,  // Those before its latest change, which `tries` leaves out.
 }
 
 // The copies that haven't had a step yet.
@@ -60,6 +62,7 @@ internal inline fn Queue.next<n, p, e>(
   edit self,
   starts: [Start<n, p>],
   edit runs: [Run<n>],
+  pasts: [Past<e>],
   options: Options<n>,
   rates: pure fn(Lanes, [Lanes; n], [Lanes; p]) -> [Lanes; n] uses nothing,
   conditions: pure fn(Lanes, [Lanes; n], [Lanes; p]) -> [Lanes; e] uses nothing,
@@ -96,7 +99,7 @@ internal inline fn Queue.next<n, p, e>(
   if not is_finite { run.ending = :stalled(:not_finite) }
 
   if is_finite and start.outputs.get(run.samples.size) is some(next_output) {
-    member = @member(k, start, index, next_output)
+    member = @member(k, start, pasts.get(index), index, next_output)
     proof if is_ready {
       solo.start_is_sound(member, run, start, options, rates, conditions)
     }
@@ -136,6 +139,7 @@ inline fn Queue.member<n, p, e>(
   self,
   k: Lane,
   start: Start<n, p>,
+  past: read Past<e>?,
   index: Int,
   next_output: F64,
 ) -> Member<n, p, e> {
@@ -160,6 +164,7 @@ inline fn Queue.member<n, p, e>(
     growth_limit: control.max_growth,
     accepted: 0.0,
     tries: 0,
+    earlier_tries: past?.tries else 0,
   }
 }
 
@@ -176,7 +181,7 @@ inline fn can_start<n, e>(state: [F64; n], rate: [F64; n], levels: [F64; e]) -> 
   are_finite(state) and are_finite(rate) and not levels.any(level => level.is_nan())
 }
 
-inline fn are_finite<n>(values: [F64; n]) -> Bool { values.all(x => x.is_finite()) }
+internal inline fn are_finite<n>(values: [F64; n]) -> Bool { values.all(x => x.is_finite()) }
 
 // Works out the first few of `starts`, one in each lane.
 inline fn Queue.prepare<n, p, e>(

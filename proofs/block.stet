@@ -23,6 +23,7 @@ spec fn Block.copy_in<n, p, e>(self, slot: Slot) -> Member<n, p, e> {
     growth_limit: @growth_limit[slot],
     accepted: @accepted[slot],
     tries: @passes - @first_pass[slot],
+    earlier_tries: @earlier_tries[slot],
   }
 }
 

@@ -151,9 +151,11 @@ test "events match plain runs to the last bit, from a start at zero too" {
   expect runs.sum(run => run.events.size) > 300
 }
 
+type StopOrRecord = Trigger where it is :stop(_) | :record(_)
+
 test "generated copies find the plain runs' events" (
   drawn: List<Drawn>,
-  chosen: [Trigger; 3],
+  chosen: [StopOrRecord; 3],
   digits: u8,
 ) {
   times =
@@ -163,7 +165,7 @@ test "generated copies find the plain runs' events" (
     starts.push(Start { state, parameters: [damping], time: F64(time), outputs: times[i] })
   }
 
-  _ = expect_plain_events(starts, chosen, Options<2> {
+  _ = expect_plain_events(starts, [chosen[0], chosen[1], chosen[2]], Options<2> {
     relative: 0.1.powi(digits % 8),
     max_tries: 30,
   })

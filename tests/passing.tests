@@ -150,6 +150,8 @@ fn Target.crossings(self, direction: Direction) -> List<F64> {
   if (direction == :falling) == @is_negated { [exit] } else { [entry] }
 }
 
+type StopOrRecord = Trigger where it is :stop(_) | :record(_)
+
 fn expect_crossings(targets: [Target], trigger: Trigger) {
   starts = targets.map(target => target.start())
   unwatched = solve([starts[0]], drift)[0]
@@ -157,6 +159,7 @@ fn expect_crossings(targets: [Target], trigger: Trigger) {
     expected = match trigger {
       :stop(way) => copy targets[i].crossings(way).first_items(1)
       :record(way) => targets[i].crossings(way)
+      else => panic("the call refuses other triggers")
     }
 
     expect run.events.size == expected.size
@@ -191,7 +194,7 @@ test "a level's events are its true crossings, whatever its turn is like and whe
   aim: Aim,
   shape: Shape,
   is_negated: Bool,
-  trigger: Trigger,
+  trigger: StopOrRecord,
 ) {
   (start, end) = step_of(number)
   radii = radii_of(end - start, smallness, skew)
@@ -217,7 +220,7 @@ test "a pass has both its crossings, even if one is within rounding of a step's 
   skew: Skew,
   shape: Shape,
   is_negated: Bool,
-  trigger: Trigger,
+  trigger: StopOrRecord,
 ) {
   (start, end) = step_of(number)
   radii = radii_of(end - start, smallness, skew)

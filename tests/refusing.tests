@@ -1,4 +1,4 @@
-import ensemble { Lanes, Options, Start, solve }
+import ensemble { Lanes, Options, Start, Trigger, solve, solve_with_events }
 
 const nan = F64.nan()
 const infinity = F64.infinity()
@@ -50,4 +50,15 @@ test "of many copies with bad times, the first is named" {
   })
 
   expect solve(starts, (_, y, _) => y) fails :bad_times(137)
+}
+
+test "a change is refused by the call that has no function to make it with" {
+  starts = [Start<1, 0> { state: [1.0], outputs: [1.0] }]
+  triggers: [Trigger; 2] = [:stop(:falling), :change(:rising)]
+  expect solve_with_events(
+    starts,
+    (_, y, _) => y,
+    triggers,
+    (t, _, _) => [t; 2],
+  ) fails :bad_trigger(1)
 }

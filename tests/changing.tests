@@ -1,0 +1,130 @@
+import ensemble {
+  Direction, Lanes, Options, Point, Run, Start, Trigger, solve_with_changes, solve_with_events,
+}
+
+// The parameters are the current, and the voltage that a spike resets to.
+fn neuron(_t: Lanes, v: [Lanes; 1], p: [Lanes; 2]) -> [Lanes; 1] { [p[0] - v[0]] }
+fn threshold(_t: Lanes, v: [Lanes; 1], _p: [Lanes; 2]) -> [Lanes; 1] { [v[0] - 1.0] }
+fn reset(_c: Int, _t: Lanes, _v: [Lanes; 1], p: [Lanes; 2]) -> [Lanes; 1] { [p[1]] }
+
+const until_20 = [20.0]
+
+fn neurons(odd_reset: F64 = 0.0) -> List<Start<1, 2>> {
+  List.filled_by(2000, i => Start {
+    state: [0.0],
+    parameters: [1.1 + 0.001 * F64(i), if i % 2 == 1 { odd_reset } else { 0.0 }],
+    outputs: until_20,
+  })
+}
+
+fn spike(
+  starts: [Start<1, 2>],
+  direction: Direction = :rising,
+  max_tries: Int = 1_000_000,
+) -> List<Run<1>> {
+  solve_with_changes(starts, neuron, [:change(direction)], threshold, reset, Options<1> {
+    max_tries,
+  })
+}
+
+fn period(start: Start<1, 2>) -> F64 { (start.parameters[0] / (start.parameters[0] - 1.0)).ln() }
+
+test "neurons spike at their own rates" {
+  starts = neurons()
+  runs = spike(starts, each(Direction.rising, Direction.either))
+  expect runs.sum(run => run.events.size) == 60_348
+  for i, run in runs {
+    expect run.ending == :finished and run.changes.size == run.events.size
+    for k, event in run.events {
+      expect event.time.is_near(F64(k + 1) * period(starts[i]), 1e-4)
+      change = run.changes[k]
+      expect (change.time, change.before, change.after) == (event.time, event.state, [0.0])
+    }
+  }
+}
+
+test "a change that isn't finite stalls its own copy, and changes no other" {
+  (starts, healthy) = (neurons(F64.nan()), spike(neurons()))
+  for i, run in spike(starts) {
+    if i % 2 == 0 {
+      expect run == healthy[i]
+    } else {
+      expect run.ending == :stalled(:not_finite) and run.events == healthy[i].events[..1]
+      expect run.last.time == run.events[0].time and run.last.state[0].is_nan()
+    }
+  }
+}
+
+test "max_tries covers the whole run" {
+  run = spike(neurons(), max_tries: 50)[1999]
+  expect run.ending == :stalled(:too_many_tries) and run.accepted + run.rejected == 50
+}
+
+test "a run that's cut short has the whole run's first changes, even one in its last try" {
+  starts = neurons()[1999..]
+  max_tries = each(1..40)
+  (whole, run) = (spike(starts)[0], spike(starts, :rising, max_tries)[0])
+  expect run.ending == :stalled(:too_many_tries) and run.accepted + run.rejected == max_tries
+  expect run.changes == whole.changes.filter(change => change.time <= run.last.time)
+  expect run.events.size == run.changes.size and run.last.state[0] < 0.999999
+}
+
+test "a copy takes the steps of new copies that are started by hand at its changes" {
+  outputs = List.filled_by(100, i => 0.05 * F64(i))
+  starts =
+    List.filled_by(40, i => Start { state: [0.0], parameters: [1.0 + 0.1 * F64(i), -0.5], outputs })
+  for i, run in spike(starts) {
+    var next = starts[i], whole = Run { ..run, samples: [], events: [], accepted: 0, rejected: 0 }
+    loop {
+      leg = solve_with_events([next], neuron, [:stop(:rising)], threshold)[0]
+      whole.samples += leg.samples
+      whole.events += leg.events
+      whole.accepted += leg.accepted
+      whole.rejected += leg.rejected
+      whole.last = leg.last
+      if leg.ending == :finished { break }
+
+      next = Start {
+        ..next,
+        state: [-0.5],
+        time: leg.last.time,
+        outputs: outputs[whole.samples.size..],
+      }
+    }
+
+    expect run == whole and run.ending == :finished
+  }
+}
+
+test "the last point is from after a change at its time, and the sample from before" {
+  starts = [Start { state: [0.0], parameters: [0.0, 7.0], outputs: [1.0, 1.0] }]
+  run = solve_with_changes(starts, neuron, [:change(:rising)], (t, _, _) => [t - 1.0], reset)[0]
+  expect run.ending == :finished and run.last == Point { time: 1.0, state: [7.0] }
+  expect run.samples.map(sample => sample.state) == [[0.0], [0.0]]
+}
+
+// Three triggers watch the time 1. The first doubles the state, and the second adds to it.
+fn three_at_once(third: Trigger, added: F64 = 1.0) -> Run<1> {
+  solve_with_changes(
+    [Start { state: [1.0], parameters: [added], outputs: [1.0, 2.0] }],
+    (_, _, _) => [Lanes.of(0.0)],
+    [:change(:rising), :change(:rising), third],
+    (t, _, _) => [t - 1.0; 3],
+    (c, _, y, p) => [
+      if c == 0 { 2.0 * y[0] } else if c == 1 { y[0] + p[0] } else { Lanes.of(0.0) },
+    ],
+  )[0]
+}
+
+test "a stop keeps the changes at its time from being made" {
+  run = three_at_once(:stop(:rising))
+  expect run.ending == :stopped(2) and run.last == Point { time: 1.0, state: [1.0] }
+  expect run.samples == [run.last] and run.changes.is_empty()
+  expect run.events.map(event => (event.condition, event.state[0]))
+    == [(0, 1.0), (1, 1.0), (2, 1.0)]
+}
+
+test "a later change can't hide an infinity" {
+  run = three_at_once(:change(:rising), F64.infinity())
+  expect run.ending == :stalled(:not_finite) and run.events.size == 2 and run.samples.size == 1
+}
