@@ -105,6 +105,7 @@ internal simd fn run_share<n, p, e>(
       tiles,
       starts,
       edit runs,
+      edit pasts,
       edit searches,
       edit crossings,
       options,
@@ -336,6 +337,7 @@ inline fn Block.pass<n, p, e>(
   tiles: Tiles,
   starts: [Start<n, p>],
   edit runs: [Run<n>],
+  edit pasts: [Past<e>],
   edit searches: Searches<n, p>,
   edit crossings: List<Crossing>,
   options: Options<n>,
@@ -373,6 +375,7 @@ inline fn Block.pass<n, p, e>(
     tiles,
     starts,
     edit runs,
+    edit pasts,
     edit searches,
     edit crossings,
     options,
@@ -413,6 +416,7 @@ inline fn Block.step_all<n, p, e>(
   tiles: Tiles,
   starts: [Start<n, p>],
   edit runs: [Run<n>],
+  edit pasts: [Past<e>],
   edit searches: Searches<n, p>,
   edit crossings: List<Crossing>,
   options: Options<n>,
@@ -466,6 +470,7 @@ inline fn Block.step_all<n, p, e>(
       edit crossings,
       edit searches,
       edit runs,
+      edit pasts,
       rates,
       conditions,
     )
@@ -655,6 +660,7 @@ inline fn Block.report_events<n, p, e>(
   edit crossings: List<Crossing>,
   edit searches: Searches<n, p>,
   edit runs: [Run<n>],
+  edit pasts: [Past<e>],
   rates: pure fn(Lanes, [Lanes; n], [Lanes; p]) -> [Lanes; n] uses nothing,
   conditions: pure fn(Lanes, [Lanes; n], [Lanes; p]) -> [Lanes; e] uses nothing,
 ) -> Mask {
@@ -667,10 +673,13 @@ inline fn Block.report_events<n, p, e>(
   }
 
   crossings.clear()
+  was_leaving = @watch.leaving
   @watch.scan(
     @steps,
     accepted,
     triggers,
+    @index,
+    edit pasts,
     edit crossings,
     (tile, time) => conditions(time, @steps.state_at(tile, time), load_all(@parameters, tile)),
     (tile, time) => events.doubts(
@@ -699,7 +708,33 @@ inline fn Block.report_events<n, p, e>(
     if searches.is_full() { searches.finish(edit runs, conditions) }
   }
 
+  if not pasts.is_empty() {
+    @note_last_steps(stopped, was_leaving, crossings, edit pasts)
+  }
+
   stopped
+}
+
+// Keeps what a stopped copy needs to carry on from within its step.
+inline fn Block.note_last_steps<n, p, e>(
+  self,
+  stopped: Mask,
+  was_leaving: [Mask; e],
+  crossings: [Crossing],
+  edit pasts: [Past<e>],
+) {
+  var left = stopped
+  while left != 0 {
+    slot = rows.take_first(edit left)
+    edit past = pasts[@index[slot]]
+    past.is_fresh = rows.flags(was_leaving, slot)
+    for c in 0..e { past.first_readings[c] = @watch.reading(@steps, c, slot, 0) }
+    past.crossings.clear()
+  }
+
+  for crossing in crossings {
+    if rows.has(stopped, crossing.slot) { pasts[@index[crossing.slot]].crossings.push(crossing) }
+  }
 }
 
 // Records the state at each output time that an accepted step covers. Returns the copies that have

@@ -7,10 +7,12 @@ part proofs/events
 
 import cpu/simd512
 import ./approach
+import ./contact { Contact }
 import ./control { smaller }
 import ./ensemble { Direction, Event, Run, Trigger }
 import ./lanes { Lanes, alone, is_lanewise, several, width }
 import ./method { Step, Steps }
+import ./past { Past }
 import ./quartic
 import ./roots { Brackets }
 import ./rows {
@@ -23,7 +25,8 @@ internal data Watch<e> {
   levels: [[Row; e]; 5],  // At each step's start, its three quarter points and its end.
   margin: [Row; e],       // This is above zero if the quartic through the levels keeps to one side.
   dip_risk: [Row; e],     // This is above zero if it may have reached zero between its readings.
-  leaving: [Mask; e],     // The slots in which each started at zero, and isn't yet clear of it.
+  // The slots in which each started or fired at zero, and isn't yet clear of it.
+  leaving: [Mask; e],
 }
 
 internal inline fn Watch.new<e>() -> Watch<e> {
@@ -168,18 +171,27 @@ internal data Reading { time: F64, level: F64 }
 internal data Crossing { slot: Slot, condition: Int, before: Reading, after: Reading }
 
 // Returns the `j`th of the five readings that every step takes.
-inline fn Watch.reading<e, n>(self, steps: Steps<n>, c: Int, slot: Slot, j: Int) -> Reading {
+internal inline fn Watch.reading<e, n>(
+  self,
+  steps: Steps<n>,
+  c: Int,
+  slot: Slot,
+  j: Int,
+) -> Reading {
   inner = steps.start[slot] + steps.size[slot] * (0.25 * F64(j))
   time = if j == 0 { steps.start[slot] } else if j == 4 { steps.end[slot] } else { inner }
   Reading { time, level: @levels[j][c][slot] }
 }
 
-// Adds the crossings in the accepted steps to `found`.
+// Adds the crossings in the accepted steps to `found`. `index` has each copy's position in `pasts`,
+// if there are any.
 internal inline fn Watch.scan<e, n>(
   edit self,
   steps: Steps<n>,
   accepted: Mask,
   triggers: [Trigger; e],
+  index: [Int; capacity],
+  edit pasts: [Past<e>],
   edit found: List<Crossing>,
   levels_at: fn(Tile, Lanes) -> [Lanes; e],
   doubts_at: fn(Tile, Lanes) -> [Lanes; e],
@@ -197,9 +209,46 @@ internal inline fn Watch.scan<e, n>(
       invariant rows.has_all(accepted, suspects) and adds_only(old found, found, accepted)
 
       slot = rows.take_first(edit suspects)
-      @scan_slot(steps, c, slot, triggers[c], edit found, levels_at, doubts_at)
+      if not pasts.is_empty()
+          and edit pasts[index[slot]].contacts[c] is some(touch)
+          and touch.departure is none {
+        @scan_contact(steps, c, slot, triggers[c], edit touch, edit found, levels_at, doubts_at)
+      } else {
+        @scan_slot(steps, c, slot, triggers[c], edit found, levels_at, doubts_at)
+      }
     }
   }
+}
+
+// A level that has just fired has no event for leaving zero, but may come back within the step.
+inline fn Watch.scan_contact<e, n>(
+  edit self,
+  steps: Steps<n>,
+  c: Int,
+  slot: Slot,
+  trigger: Trigger,
+  edit touch: Contact,
+  edit found: List<Crossing>,
+  levels_at: fn(Tile, Lanes) -> [Lanes; e],
+  doubts_at: fn(Tile, Lanes) -> [Lanes; e],
+) {
+  claim adds_only(old found, found, rows.only(slot))
+  claim differ_only_in(@leaving, (old self).leaving, rows.only(slot))
+
+  readings = touch.follow(
+    List.filled_by(5, j => @reading(steps, c, slot, j)),
+    time => levels_at(slot / width, Lanes.of(time))[c].lane[slot % width],
+    time => doubts_at(slot / width, Lanes.of(time))[c].lane[slot % width],
+  )
+  for j in 1..readings.size {
+    (before, after) = (readings[j - 1], readings[j])
+    if is_event(trigger, before.level, after.level, false) {
+      found.push(Crossing { slot, condition: c, before, after })
+    }
+  }
+
+  // It may go on lifting off in the next step, unless it's back at zero.
+  if readings.last()?.level == 0.0 { rows.clear(edit @leaving[c], slot) }
 }
 
 inline fn Watch.scan_slot<e, n>(
@@ -321,7 +370,26 @@ internal simd fn doubts<n, p, e>(
   state = steps.state_at(tile, time)
   levels = conditions(time, state, parameters)
   stepped = conditions(time, steps.state_by_stepping(tile, time, parameters, rates), parameters)
-  var total = several<e>(c => (stepped[c] - levels[c]).abs())
+  with_rounding(
+    several<e>(c => (stepped[c] - levels[c]).abs()),
+    levels,
+    time,
+    state,
+    parameters,
+    conditions,
+  )
+}
+
+// Adds how far `levels` move, as each component is rounded differently, to their other doubts.
+internal inline fn with_rounding<n, p, e>(
+  others: [Lanes; e],
+  levels: [Lanes; e],
+  time: Lanes,
+  state: [Lanes; n],
+  parameters: [Lanes; p],
+  conditions: pure fn(Lanes, [Lanes; n], [Lanes; p]) -> [Lanes; e] uses nothing,
+) -> [Lanes; e] {
+  var total = others
   for i in 0..n {
     var nudged = copy state
     nudged[i] = state[i] * (1.0 + 4.0 * F64.epsilon())
@@ -335,7 +403,7 @@ internal simd fn doubts<n, p, e>(
 // Says whether there's an event between two levels. `is_fresh` means that the condition has been
 // zero ever since the copy started. Leaving zero is then an event if it goes the one way that's
 // watched, so that a ball dropped at ground level stops, and one that's thrown up doesn't.
-inline fn is_event(trigger: Trigger, before: F64, after: F64, is_fresh: Bool) -> Bool {
+internal inline fn is_event(trigger: Trigger, before: F64, after: F64, is_fresh: Bool) -> Bool {
   (falls, rises) = (before > 0.0 and after <= 0.0, before < 0.0 and after >= 0.0)
   match direction(trigger) {
     :falling => falls or (is_fresh and after < 0.0)

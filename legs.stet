@@ -74,6 +74,7 @@ fn run_share<n, p, e>(
         starts[i],
         options.max_tries,
         triggers,
+        conditions,
         change,
       ) {
         pasts.swap(left.size, j)
@@ -118,8 +119,10 @@ inline fn carry_on<n, p, e>(
   start: Start<n, p>,
   max_tries: Int,
   triggers: [Trigger; e],
+  conditions: pure fn(Lanes, [Lanes; n], [Lanes; p]) -> [Lanes; e] uses nothing,
   change: pure fn(Int, Lanes, [Lanes; n], [Lanes; p]) -> [Lanes; n] uses nothing,
 ) -> Bool {
+  began = run.last.time
   run.samples.extend(leg.samples)
   run.last = leg.last
   run.accepted += leg.accepted
@@ -130,12 +133,16 @@ inline fn carry_on<n, p, e>(
     return false
   }
 
-  var fired = [false; e]
-  for event in leg.events {
-    if event.time < leg.last.time { run.events.push(event) } else { fired[event.condition] = true }
-  }
-
-  if changing.settle(edit run, fired, start.parameters, triggers, change) is some(ending) {
+  if changing.settle(
+    edit run,
+    leg.events,
+    began,
+    edit past,
+    start.parameters,
+    triggers,
+    conditions,
+    change,
+  ) is some(ending) {
     run.ending = ending
     return false
   }

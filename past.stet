@@ -1,3 +1,93 @@
-// What a copy brings to a leg of its run from the legs before.
+// What a copy brings to a leg of its run from the legs before, and what it takes on to the next.
 
-internal data Past<e> { tries: Size = 0 }
+import ./contact { Contact }
+import ./control
+import ./ensemble { Event, Trigger }
+import ./events { Crossing, Reading }
+
+internal data Past<e> {
+  tries: Size = 0,
+  contacts: [Contact?; e] = [none; e],
+  is_fresh: [Bool; e] = [true; e],  // This is false once a level has been anything but zero.
+
+  // A block sets these for the step that ends a leg at a change.
+  first_readings: [Reading; e] = [Reading { time: 0.0, level: 0.0 }; e],
+  crossings: List<Crossing> = [],
+}
+
+// Says whether a condition that begins a leg at this level has yet to leave zero.
+internal inline fn Past.is_leaving<e>(self, c: Int, level: F64) -> Bool {
+  @contacts[c] is not none or (@is_fresh[c] and level == 0.0)
+}
+
+// A condition's level at a change, and how wrong rounding may make it.
+internal data Gauge { level: F64, doubt: F64 }
+
+// A block scans the whole of the step that a change interrupts. This takes what's known of a
+// condition back to the change's time, and returns whether it fires then. `located` are the leg's
+// events, and `began` is its start.
+internal fn Past.rewind<e, n>(
+  edit self,
+  c: Int,
+  trigger: Trigger,
+  gauge: Gauge,
+  located: [Event<n>],
+  began: F64,
+  time: F64,
+) -> Bool {
+  Gauge { level, doubt } = gauge
+  var known = @first_readings[c]
+  if @contacts[c].take() is some(earlier) {
+    if earlier.departure is some(departure) and departure.time <= time {
+      if departure.time > known.time { known = departure }
+      @is_fresh[c] = false
+    } else {
+      if time == began or contact.is_at_zero(level, earlier.slack, doubt) {
+        @contacts[c] = Contact { ..earlier, departure: none }
+      }
+
+      @is_fresh[c] = false
+      return false
+    }
+  }
+
+  crossing = @crossings.last_where(each => each.condition == c and each.before.time <= time)
+  if crossing is some(latest) { known = latest.before }
+
+  // Rounding can take a level to zero a little before the time that its own search settles on.
+  fired_at = located.last_where(event => event.condition == c)?.time else -F64.infinity()
+  has_fired = fired_at >= known.time
+  is_fresh = @is_fresh[c] and known.level == 0.0
+  fires =
+    fired_at == time or (not has_fired and events.is_event(trigger, known.level, level, is_fresh))
+  @is_fresh[c] = is_fresh and level == 0.0 and not (fires or has_fired)
+
+  is_near = contact.is_at_zero(level, crossing.map(latest => blur(latest, time)) else 0.0, doubt)
+  if fires or (has_fired and is_near) {
+    // A level that jumps across zero is located well short of it, and not through rounding.
+    @contacts[c] = Contact { slack: if is_near { level.abs() } else { 0.0 } }
+  }
+
+  fires
+}
+
+// Returns how far a crossing's level moves in a time that's too short to step.
+inline fn blur(crossing: Crossing, time: F64) -> F64 {
+  span = crossing.after.time - crossing.before.time
+  change = (crossing.after.level - crossing.before.level).abs()
+  if change.is_finite() and span > 0.0 {
+    change * (control.min_step(time.abs() + span) / span)
+  } else {
+    0.0
+  }
+}
+
+// Follows a condition through changes that take it from one level to another.
+internal inline fn Past.jump<e>(edit self, c: Int, before: F64, after: Gauge) {
+  if after.level == before { return }
+
+  @is_fresh[c] = false
+  if @contacts[c] is some(touch) and not contact.is_at_zero(after.level, touch.slack, after.doubt) {
+    @contacts[c] = none
+  }
+}

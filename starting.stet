@@ -148,7 +148,9 @@ inline fn Queue.member<n, p, e>(
 
   levels = column(@levels, k)
   var is_leaving = [false; e]
-  for c in 0..e { is_leaving[c] = levels[c] == 0.0 }
+  for c in 0..e {
+    is_leaving[c] = past?.is_leaving(c, levels[c]) else (levels[c] == 0.0)
+  }
 
   Member {
     index,

@@ -128,3 +128,39 @@ test "a later change can't hide an infinity" {
   run = three_at_once(:change(:rising), F64.infinity())
   expect run.ending == :stalled(:not_finite) and run.events.size == 2 and run.samples.size == 1
 }
+
+test "changes at one time are made in order, each on the result of the one before" {
+  run = three_at_once(:record(:rising))
+  expect run.ending == :finished and run.samples.map(sample => sample.state[0]) == [1.0, 3.0]
+  expect run.events.map(event => (event.condition, event.time, event.state[0]))
+    == [(0, 1.0, 1.0), (1, 1.0, 2.0), (2, 1.0, 3.0)]
+  expect run.changes.map(change => (change.condition, change.after[0])) == [(0, 2.0), (1, 3.0)]
+}
+
+// The state is an amount, and the time of the next dose.
+fn patient(_t: Lanes, y: [Lanes; 2], _p: [Lanes; 0]) -> [Lanes; 2] { [-0.1 * y[0], Lanes.of(0.0)] }
+
+fn dose(_c: Int, _t: Lanes, y: [Lanes; 2], _p: [Lanes; 0]) -> [Lanes; 2] {
+  [y[0] + 100.0, y[1] + 12.0]
+}
+
+const visits = [0.0, 12.0, 24.0, 30.0]
+
+fn is_close(found: F64, expected: F64) -> Bool {
+  found.is_near(expected, 1e-5 * max(1.0, expected.abs()))
+}
+
+test "a patient takes a dose every 12 hours" {
+  starts = [Start<2, 0> { state: [0.0, 0.0], outputs: visits }]
+  run = solve_with_changes(starts, patient, [:change(:rising)], (t, y, _) => [t - y[1]], dose)[0]
+  expect run.ending == :finished and run.events.map(event => event.time) == [0.0, 12.0, 24.0]
+  for j, amount in [0.0, 30.119421, 39.191217, 76.389759] {
+    expect is_close(run.samples[j].state[0], amount)
+  }
+}
+
+test "a dose at a fixed time is taken once" {
+  starts = [Start<2, 0> { state: [0.0, 0.0], outputs: visits }]
+  run = solve_with_changes(starts, patient, [:change(:rising)], (t, _, _) => [t - 12.0], dose)[0]
+  expect run.ending == :finished and run.events.size == 1 and is_close(run.last.state[0], 16.529889)
+}
