@@ -1,6 +1,6 @@
 // Works through all that happens to one copy at the time of a change.
 
-import ./ensemble { Change, Ending, Event, Point, Run, Trigger }
+import ./ensemble { Change, Ending, Event, Point, Run, Stall, Trigger }
 import ./events
 import ./lanes { Lanes, column, spread }
 import ./past { Gauge, Past }
@@ -31,34 +31,69 @@ internal simd fn settle<n, p, e>(
     if event.time < time { run.events.push(event) } else { fired[event.condition] = true }
   }
 
-  gauges = gauges_at(run.last, parameters, conditions)
+  var gauges = gauges_at(run.last, parameters, conditions)
   if first_stop(fired, triggers) is none {
     for c in 0..e {
       fired[c] = past.rewind(c, triggers[c], gauges[c], located, began, time)
     }
   }
 
-  if first_stop(fired, triggers) is some(c) {
-    list_unchanged(edit run, fired)
-    return :stopped(c)
-  }
+  // Each round but the last makes a change, and no change is made twice.
+  loop {
+    if first_stop(fired, triggers) is some(c) {
+      list_unchanged(edit run, fired)
+      return :stopped(c)
+    }
 
+    made = run.changes.size
+    if make_changes(edit run, fired, parameters, triggers, change) is some(why) {
+      return :stalled(why)
+    }
+
+    if run.changes.size == made { return none }
+
+    changed = gauges_at(run.last, parameters, conditions)
+    for c in 0..e {
+      fired[c] = past.jump(c, triggers[c], fired[c], gauges[c].level, changed[c])
+    }
+
+    gauges = changed
+  }
+}
+
+// Lists the events that have `fired`, each with the state that the changes before it have left.
+inline fn make_changes<n, p, e>(
+  edit run: Run<n>,
+  fired: [Bool; e],
+  parameters: [F64; p],
+  triggers: [Trigger; e],
+  change: pure fn(Int, Lanes, [Lanes; n], [Lanes; p]) -> [Lanes; n] uses nothing,
+) -> Stall? {
   for c in 0..e {
     if not fired[c] { continue }
+    if has_just_made(run, c) { return :chattering }
 
-    before = run.last.state
+    (time, before) = (run.last.time, run.last.state)
     run.events.push(Event { condition: c, time, state: before })
     if not is_change(triggers[c]) { continue }
 
     after = column(change(c, Lanes.of(time), spread(before), spread(parameters)), 0)
     run.changes.push(Change { condition: c, time, before, after })
     run.last.state = after
-    if not starting.are_finite(after) { return :stalled(:not_finite) }
+    if not starting.are_finite(after) { return :not_finite }
   }
 
-  changed = gauges_at(run.last, parameters, conditions)
-  for c in 0..e { past.jump(c, gauges[c].level, changed[c]) }
   none
+}
+
+// This looks at earlier legs too, since a leg can end at the time that it began.
+inline fn has_just_made<n>(run: Run<n>, condition: Int) -> Bool {
+  for change in reverse run.changes {
+    if change.time != run.last.time { return false }
+    if change.condition == condition { return true }
+  }
+
+  false
 }
 
 inline fn gauges_at<n, p, e>(

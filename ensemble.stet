@@ -65,7 +65,7 @@ pub data Run<n> {
 // A copy that stopped has the position of the condition that stopped it.
 pub type Ending = finished | stopped(Int) | stalled(Stall)
 
-pub type Stall = step_too_small | not_finite | too_many_tries
+pub type Stall = step_too_small | not_finite | too_many_tries | chattering
 
 Stall is Shown {
   fn text(self) -> Text {
@@ -73,6 +73,7 @@ Stall is Shown {
       :step_too_small => "even the shortest step misses the tolerance, so it may be blowing up"
       :not_finite => "it met an infinity or a NaN that no shorter step avoids"
       :too_many_tries => "it used up max_tries, so it may be stiff"
+      :chattering => "a change would fire twice at one time"
     }
   }
 }

@@ -1,5 +1,6 @@
 // What a copy brings to a leg of its run from the legs before, and what it takes on to the next.
 
+import ./changing
 import ./contact { Contact }
 import ./control
 import ./ensemble { Event, Trigger }
@@ -82,12 +83,30 @@ inline fn blur(crossing: Crossing, time: F64) -> F64 {
   }
 }
 
-// Follows a condition through changes that take it from one level to another.
-internal inline fn Past.jump<e>(edit self, c: Int, before: F64, after: Gauge) {
-  if after.level == before { return }
+// Follows a condition through a round of changes that take it from one level to another, and
+// returns whether they set it off. `has_fired` says that it had an event in that round.
+internal inline fn Past.jump<e>(
+  edit self,
+  c: Int,
+  trigger: Trigger,
+  has_fired: Bool,
+  before: F64,
+  after: Gauge,
+) -> Bool {
+  if after.level == before { return false }
 
-  @is_fresh[c] = false
-  if @contacts[c] is some(touch) and not contact.is_at_zero(after.level, touch.slack, after.doubt) {
-    @contacts[c] = none
+  is_fresh = replace(edit @is_fresh[c], false)
+  if @contacts[c] is some(touch) {
+    if not contact.is_at_zero(after.level, touch.slack, after.doubt) { @contacts[c] = none }
+    return false
   }
+
+  // A change doesn't set off its own condition.
+  fires = not (has_fired and changing.is_change(trigger))
+    and events.is_event(trigger, before, after.level, is_fresh)
+  if (fires or has_fired) and contact.is_at_zero(after.level, 0.0, after.doubt) {
+    @contacts[c] = Contact { slack: 0.0 }
+  }
+
+  fires
 }

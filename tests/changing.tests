@@ -164,3 +164,105 @@ test "a dose at a fixed time is taken once" {
   run = solve_with_changes(starts, patient, [:change(:rising)], (t, _, _) => [t - 12.0], dose)[0]
   expect run.ending == :finished and run.events.size == 1 and is_close(run.last.state[0], 16.529889)
 }
+
+test "a dose can set off a stop" {
+  starts = [Start<2, 0> { state: [0.0, 0.0], outputs: visits }]
+  triggers: [Trigger; 2] = [:change(:rising), :stop(:rising)]
+  run = solve_with_changes(
+    starts,
+    patient,
+    triggers,
+    (t, y, _) => [t - y[1], y[0] - 135.0],
+    dose,
+  )[0]
+  expect run.ending == :stopped(1) and run.last.time == 24.0 and run.samples.size == 3
+  expect is_close(run.last.state[0], 139.191217) and run.last.state[1] == 36.0
+  expect run.events.map(event => event.condition) == [0, 0, 0, 1]
+  expect run.events[3].state == run.last.state
+}
+
+test "a dose at the start takes the amount off its zero, by the rules for a start" {
+  direction = each(Direction.all)
+  starts = [Start<2, 0> { state: [0.0, 0.0], outputs: visits }]
+  triggers: [Trigger; 2] = [:record(direction), :change(:rising)]
+  run = solve_with_changes(starts, patient, triggers, (t, y, _) => [y[0], t - y[1]], dose)[0]
+  expect run.events.map(event => event.condition)
+    == if direction == :rising { [1, 0, 1, 1] } else { [1, 1, 1] }
+}
+
+// The state climbs at a rate of 1. The triggers watch it pass `marks`, and set it to `targets`.
+fn climb(triggers: [Trigger; 3], marks: [F64; 3], targets: [F64; 3]) -> Run<1> {
+  solve_with_changes(
+    [Start<1, 0> { state: [0.0], outputs: [0.5, 2.0] }],
+    (_, _, _) => [Lanes.of(1.0)],
+    triggers,
+    (_, y, _) => [y[0] - Lanes.of(marks[0]), y[0] - Lanes.of(marks[1]), y[0] - Lanes.of(marks[2])],
+    (c, _, _, _) => [Lanes.of(targets[c])],
+  )[0]
+}
+
+fn conditions_of<n>(run: Run<n>) -> List<Int> { run.events.map(event => event.condition) }
+
+const seesaw: [Trigger; 3] = [:change(:rising), :change(:falling), :record(:either)]
+
+test "two changes that set each other off chatter" {
+  run = climb(seesaw, [1.0, -1.0, 9.0], [-2.0, 2.0, 0.0])
+  expect run.ending == :stalled(:chattering) and run.samples.size == 1
+  expect is_close(run.last.time, 1.0) and run.last.state == [2.0] and conditions_of(run) == [0, 1]
+}
+
+test "a change can set off another" {
+  run = climb(seesaw, [1.0, -1.0, 9.0], [-2.0, -0.5, 0.0])
+  expect run.ending == :finished
+    and is_close(run.last.state[0], 0.5)
+    and conditions_of(run) == [0, 1]
+  expect run.events.all(event => is_close(event.time, 1.0)) and run.events[1].state == [-2.0]
+}
+
+test "a level that's carried across zero and back at one time has both events" {
+  run = climb(seesaw, [1.0, -1.0, -1.5], [-2.0, -0.5, 0.0])
+  expect run.ending == :finished and conditions_of(run) == [0, 1, 2, 2]
+}
+
+test "a level that's carried just to zero has one event, and none for leaving" {
+  run = climb(
+    [:change(:rising), :change(:either), :record(:rising)],
+    [1.0, 3.0, 3.0],
+    [3.0, 3.0, 0.0],
+  )
+  expect run.ending == :finished
+    and conditions_of(run) == [0, 1, 2]
+    and is_close(run.last.state[0], 4.0)
+}
+
+test "a change that's set off doesn't set itself off by going back" {
+  run = climb(
+    [:change(:rising), :change(:either), :stop(:rising)],
+    [1.0, -1.0, 9.0],
+    [-2.0, -0.5, 0.0],
+  )
+  expect run.ending == :finished and conditions_of(run) == [0, 1]
+}
+
+test "a stop that's set off keeps only its own round's changes from being made" {
+  run = climb(
+    [:change(:rising), :change(:rising), :stop(:rising)],
+    [1.0, 4.0, 5.0],
+    [6.0, 0.0, 0.0],
+  )
+  expect run.ending == :stopped(2) and conditions_of(run) == [0, 1, 2]
+  expect run.last.state == [6.0] and run.changes.size == 1
+}
+
+test "a change that comes round again before the time can move chatters" {
+  // The copy is put well back from its mark, but at an enormous speed.
+  run = solve_with_changes(
+    [Start<2, 0> { state: [-1.0, 1.0], outputs: [2.0] }],
+    (_, y, _) => [y[1], Lanes.of(0.0)],
+    [:change(:rising)],
+    (_, y, _) => [y[0]],
+    (_, _, _, _) => [Lanes.of(-1.0), Lanes.of(1e20)],
+  )[0]
+  expect run.ending == :stalled(:chattering) and is_close(run.last.time, 1.0)
+  expect run.events.size == 1 and run.changes.size == 1
+}
