@@ -8,6 +8,7 @@ part proofs/block
 
 import masks
 import cpu/simd512
+import ./contact
 import ./control
 import ./ensemble { Ending, Options, Point, Run, Stall, Start, Trigger }
 import ./events { Crossing, Searches, Watch, unless_nan }
@@ -690,6 +691,7 @@ inline fn Block.report_events<n, p, e>(
       rates,
       conditions,
     ),
+    (slot, time) => contact.doubts(@steps, slot, time, @parameters, rates, conditions),
   )
 
   var stopped: Mask = 0

@@ -1,9 +1,9 @@
 // Works through all that happens to one copy at the time of a change.
 
-import ./ensemble { Change, Ending, Event, Point, Run, Stall, Trigger }
-import ./events
+import ./contact { gauges_at }
+import ./ensemble { Change, Ending, Event, Run, Stall, Trigger }
 import ./lanes { Lanes, column, spread }
-import ./past { Gauge, Past }
+import ./past { Past }
 import ./starting
 
 internal inline fn is_change(trigger: Trigger) -> Bool {
@@ -94,22 +94,6 @@ inline fn has_just_made<n>(run: Run<n>, condition: Int) -> Bool {
   }
 
   false
-}
-
-inline fn gauges_at<n, p, e>(
-  point: Point<n>,
-  parameters: [F64; p],
-  conditions: pure fn(Lanes, [Lanes; n], [Lanes; p]) -> [Lanes; e] uses nothing,
-) -> [Gauge; e] {
-  (time, state, own) = (Lanes.of(point.time), spread(point.state), spread(parameters))
-  levels = conditions(time, state, own)
-  doubts = events.with_rounding([Lanes.of(0.0); e], levels, time, state, own, conditions)
-  var gauges = [Gauge { level: 0.0, doubt: 0.0 }; e]
-  for c in 0..e {
-    gauges[c] = Gauge { level: levels[c].lane[0], doubt: doubts[c].lane[0] }
-  }
-
-  gauges
 }
 
 inline fn first_stop<e>(fired: [Bool; e], triggers: [Trigger; e]) -> Int? {

@@ -195,6 +195,7 @@ internal inline fn Watch.scan<e, n>(
   edit found: List<Crossing>,
   levels_at: fn(Tile, Lanes) -> [Lanes; e],
   doubts_at: fn(Tile, Lanes) -> [Lanes; e],
+  contact_doubts_at: fn(Slot, F64) -> [F64; e],
 ) {
   claim adds_only(old found, found, accepted)
   claim differ_only_in(@leaving, (old self).leaving, accepted)
@@ -212,7 +213,16 @@ internal inline fn Watch.scan<e, n>(
       if not pasts.is_empty()
           and edit pasts[index[slot]].contacts[c] is some(touch)
           and touch.departure is none {
-        @scan_contact(steps, c, slot, triggers[c], edit touch, edit found, levels_at, doubts_at)
+        @scan_contact(
+          steps,
+          c,
+          slot,
+          triggers[c],
+          edit touch,
+          edit found,
+          levels_at,
+          contact_doubts_at,
+        )
       } else {
         @scan_slot(steps, c, slot, triggers[c], edit found, levels_at, doubts_at)
       }
@@ -230,7 +240,7 @@ inline fn Watch.scan_contact<e, n>(
   edit touch: Contact,
   edit found: List<Crossing>,
   levels_at: fn(Tile, Lanes) -> [Lanes; e],
-  doubts_at: fn(Tile, Lanes) -> [Lanes; e],
+  doubts_at: fn(Slot, F64) -> [F64; e],
 ) {
   claim adds_only(old found, found, rows.only(slot))
   claim differ_only_in(@leaving, (old self).leaving, rows.only(slot))
@@ -238,7 +248,7 @@ inline fn Watch.scan_contact<e, n>(
   readings = touch.follow(
     List.filled_by(5, j => @reading(steps, c, slot, j)),
     time => levels_at(slot / width, Lanes.of(time))[c].lane[slot % width],
-    time => doubts_at(slot / width, Lanes.of(time))[c].lane[slot % width],
+    time => doubts_at(slot, time)[c],
   )
   for j in 1..readings.size {
     (before, after) = (readings[j - 1], readings[j])
@@ -370,26 +380,7 @@ internal simd fn doubts<n, p, e>(
   state = steps.state_at(tile, time)
   levels = conditions(time, state, parameters)
   stepped = conditions(time, steps.state_by_stepping(tile, time, parameters, rates), parameters)
-  with_rounding(
-    several<e>(c => (stepped[c] - levels[c]).abs()),
-    levels,
-    time,
-    state,
-    parameters,
-    conditions,
-  )
-}
-
-// Adds how far `levels` move, as each component is rounded differently, to their other doubts.
-internal inline fn with_rounding<n, p, e>(
-  others: [Lanes; e],
-  levels: [Lanes; e],
-  time: Lanes,
-  state: [Lanes; n],
-  parameters: [Lanes; p],
-  conditions: pure fn(Lanes, [Lanes; n], [Lanes; p]) -> [Lanes; e] uses nothing,
-) -> [Lanes; e] {
-  var total = others
+  var total = several<e>(c => (stepped[c] - levels[c]).abs())
   for i in 0..n {
     var nudged = copy state
     nudged[i] = state[i] * (1.0 + 4.0 * F64.epsilon())

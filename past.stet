@@ -1,7 +1,7 @@
 // What a copy brings to a leg of its run from the legs before, and what it takes on to the next.
 
 import ./changing
-import ./contact { Contact }
+import ./contact { Contact, Gauge }
 import ./control
 import ./ensemble { Event, Trigger }
 import ./events { Crossing, Reading }
@@ -20,9 +20,6 @@ internal data Past<e> {
 internal inline fn Past.is_leaving<e>(self, c: Int, level: F64) -> Bool {
   @contacts[c] is not none or (@is_fresh[c] and level == 0.0)
 }
-
-// A condition's level at a change, and how wrong rounding may make it.
-internal data Gauge { level: F64, doubt: F64 }
 
 // A block scans the whole of the step that a change interrupts. This takes what's known of a
 // condition back to the change's time, and returns whether it fires then. `located` are the leg's

@@ -167,3 +167,21 @@ test "with no change among the triggers, the runs are those of solve_with_events
   expect solve_with_changes(starts, swing, triggers, marks, count)
     == solve_with_events(starts, swing, triggers, marks)
 }
+
+test "a counter that's just where its condition jumps isn't taken for rounding" {
+  // The mark is watched while the count is at most 2, or while it's exactly 0, 1 or 2.
+  is_by_order = each(false, true)
+  run = solve_with_changes(
+    [Start { state: [1.0, 0.0, 0.0], parameters: [0.0, 0.0], outputs: [6.0 * pi] }],
+    swing,
+    [:change(:either)],
+    (_, y, _) => [
+      y[0].map_with(y[2], (x, n) => {
+        is_watched = if is_by_order { n <= 2.0 } else { n == 0.0 or n == 1.0 or n == 2.0 }
+        if is_watched { x } else { 9.0 }
+      }),
+    ],
+    count,
+  )[0]
+  expect run.ending == :finished and run.last.state[2] == 3.0
+}
