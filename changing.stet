@@ -1,14 +1,14 @@
 // Works through all that happens to one copy at the time of a change.
 
-import ./contact { gauges_at }
-import ./ensemble { Change, Ending, Event, Run, Stall, Trigger }
+import ./contact { Gauge, gauges_at }
+import ./ensemble { Change, Ending, Event, Point, Run, Stall, Trigger }
 import ./lanes { Lanes, column, spread }
 import ./past { Past }
 import ./starting
 
 internal inline fn is_change(trigger: Trigger) -> Bool {
   match trigger {
-    :change(_) => true
+    :change(_) | :barrier(_) => true
     :stop(_) | :record(_) => false
   }
 }
@@ -28,17 +28,67 @@ internal simd fn settle<n, p, e>(
   time = run.last.time
   var fired = [false; e]
   for event in located {
-    if event.time < time { run.events.push(event) } else { fired[event.condition] = true }
+    if event.time < time {
+      run.events.push(event)
+    } else {
+      // A level that's still in contact has only left through its barrier, which isn't an event.
+      fired[event.condition] = not past.is_in_contact(event.condition)
+    }
   }
 
-  var gauges = gauges_at(run.last, parameters, conditions)
+  gauges = gauges_at(run.last, parameters, conditions)
   if first_stop(fired, triggers) is none {
     for c in 0..e {
       fired[c] = past.rewind(c, triggers[c], gauges[c], located, began, time)
     }
   }
 
-  // Each round but the last makes a change, and no change is made twice.
+  (arrival, listed, made) = (run.last, run.events.size, run.changes.size)
+  ending = make_rounds(edit run, fired, gauges, edit past, parameters, triggers, conditions, change)
+
+  // With no stop and no change, it was a barrier that ended the leg, and nothing will hold the
+  // copy.
+  if run.changes.size == made { return ending else :stalled(:chattering) }
+
+  if ending != :stalled(:not_finite) and is_past_a_barrier(run.last, past, parameters, conditions) {
+    run.last = arrival
+    run.events.truncate(listed)
+    run.changes.truncate(made)
+    list_unchanged(edit run, fired)
+    return :stalled(:chattering)
+  }
+
+  ending
+}
+
+inline fn is_past_a_barrier<n, p, e>(
+  point: Point<n>,
+  past: Past<e>,
+  parameters: [F64; p],
+  conditions: pure fn(Lanes, [Lanes; n], [Lanes; p]) -> [Lanes; e] uses nothing,
+) -> Bool {
+  if past.sides.all(side => side == 0.0) { return false }
+
+  for c, gauge in gauges_at(point, parameters, conditions) {
+    if past.is_through(c, gauge) { return true }
+  }
+
+  false
+}
+
+// Makes the changes of the events that fired `first`, then those of the events that they set off,
+// and so on. Each round but the last makes a change, and no change is made twice.
+inline fn make_rounds<n, p, e>(
+  edit run: Run<n>,
+  first: [Bool; e],
+  first_gauges: [Gauge; e],
+  edit past: Past<e>,
+  parameters: [F64; p],
+  triggers: [Trigger; e],
+  conditions: pure fn(Lanes, [Lanes; n], [Lanes; p]) -> [Lanes; e] uses nothing,
+  change: pure fn(Int, Lanes, [Lanes; n], [Lanes; p]) -> [Lanes; n] uses nothing,
+) -> Ending? {
+  var fired = copy first, gauges = first_gauges
   loop {
     if first_stop(fired, triggers) is some(c) {
       list_unchanged(edit run, fired)

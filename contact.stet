@@ -16,33 +16,34 @@ internal data Contact {
   departure: Reading? = none,  // Its first reading that's clear of zero.
 }
 
+// A level is clear of zero once it's this many times as far from it as it may be wrong by.
 const certainty = 8.0
 
-// Says that a level can't be told from zero, if it may be wrong by `doubt`.
+// Says that a level can't be told from zero, given its slack and its other doubts.
 internal inline fn is_at_zero(level: F64, slack: F64, doubt: F64) -> Bool {
-  level.abs() <= slack or (level.is_finite() and level.abs() <= slack + certainty * doubt)
+  level.is_finite() and level.abs() <= certainty * (slack + doubt)
 }
 
-// Notes the level's departure, if that's in this step, and returns the readings from then on.
+// Returns a step's readings from the first that's clear of zero, leaving out any in doubt.
 // `checks` are the step's usual five, and `doubt_at` says how wrong `level_at` may be.
-internal simd fn Contact.follow(
-  edit self,
+internal simd fn Contact.believed(
+  self,
   checks: [Reading],
   level_at: fn(F64) -> F64,
   doubt_at: fn(F64) -> F64,
 ) -> List<Reading> {
-  var believed = List<Reading>()
+  var kept = List<Reading>()
   for reading in inner_readings(checks, level_at) + [checks[4]] {
     Reading { time, level } = reading
-    needs_no_test = believed.last() is some(last)
-      and (time == checks[4].time or level.sign() == last.level.sign())
-    if needs_no_test or (level.abs() > @slack and not is_at_zero(level, @slack, doubt_at(time))) {
-      believed.push(reading)
+    needs_no_test =
+      kept.last() is some(last) and (time == checks[4].time or level.sign() == last.level.sign())
+    if needs_no_test
+        or not (is_at_zero(level, @slack, 0.0) or is_at_zero(level, @slack, doubt_at(time))) {
+      kept.push(reading)
     }
   }
 
-  @departure = believed.first()
-  believed
+  kept
 }
 
 // A hop can be over well before the first quarter point. So this also reads the level at shorter

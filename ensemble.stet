@@ -39,8 +39,8 @@ pub data Options<n> {
 pub data Point<n> { time: F64, state: [F64; n] }
 
 // What to do when a condition reaches zero: end the copy there, note it and carry on, or carry on
-// with a changed state.
-pub type Trigger = stop(Direction) | record(Direction) | change(Direction)
+// with a changed state. A barrier is a change that has to keep the copy on the side it came from.
+pub type Trigger = stop(Direction) | record(Direction) | change(Direction) | barrier(Direction)
 
 // A falling condition reaches zero from above, and a rising one from below.
 pub type Direction = falling | rising | either
@@ -73,7 +73,8 @@ Stall is Shown {
       :step_too_small => "even the shortest step misses the tolerance, so it may be blowing up"
       :not_finite => "it met an infinity or a NaN that no shorter step avoids"
       :too_many_tries => "it used up max_tries, so it may be stiff"
-      :chattering => "a change would fire twice at one time"
+      :chattering =>
+        "a change would fire twice at one time, or can't keep it from passing a barrier"
     }
   }
 }
@@ -184,8 +185,8 @@ pub fn solve_with_events<n, p, e>(
   runs
 }
 
-// Like `solve_with_events`, but a trigger may also be a change. The copy then goes on from
-// `change(condition, time, state, parameters)`, where `condition` is that trigger's position.
+// Like `solve_with_events`, but a trigger may also be a change or a barrier. The copy then goes on
+// from `change(condition, time, state, parameters)`, where `condition` is that trigger's position.
 pub fn solve_with_changes<n, p, e>(
   starts: [Start<n, p>],
   rates: pure fn(Lanes, [Lanes; n], [Lanes; p]) -> [Lanes; n] uses nothing,

@@ -7,7 +7,6 @@ part proofs/events
 
 import cpu/simd512
 import ./approach
-import ./contact { Contact }
 import ./control { smaller }
 import ./ensemble { Direction, Event, Run, Trigger }
 import ./lanes { Lanes, alone, is_lanewise, several, width }
@@ -210,15 +209,14 @@ internal inline fn Watch.scan<e, n>(
       invariant rows.has_all(accepted, suspects) and adds_only(old found, found, accepted)
 
       slot = rows.take_first(edit suspects)
-      if not pasts.is_empty()
-          and edit pasts[index[slot]].contacts[c] is some(touch)
-          and touch.departure is none {
+      if not pasts.is_empty() and pasts[index[slot]].is_in_contact(c) {
+        edit past = pasts[index[slot]]
         @scan_contact(
           steps,
           c,
           slot,
           triggers[c],
-          edit touch,
+          edit past,
           edit found,
           levels_at,
           contact_doubts_at,
@@ -230,14 +228,15 @@ internal inline fn Watch.scan<e, n>(
   }
 }
 
-// A level that has just fired has no event for leaving zero, but may come back within the step.
+// A level that has just fired has no event for leaving zero, but may come back within the step. If
+// it leaves through a barrier, that's noted as a crossing to end the leg, and the contact remains.
 inline fn Watch.scan_contact<e, n>(
   edit self,
   steps: Steps<n>,
   c: Int,
   slot: Slot,
   trigger: Trigger,
-  edit touch: Contact,
+  edit past: Past<e>,
   edit found: List<Crossing>,
   levels_at: fn(Tile, Lanes) -> [Lanes; e],
   doubts_at: fn(Slot, F64) -> [F64; e],
@@ -245,11 +244,20 @@ inline fn Watch.scan_contact<e, n>(
   claim adds_only(old found, found, rows.only(slot))
   claim differ_only_in(@leaving, (old self).leaving, rows.only(slot))
 
-  readings = touch.follow(
+  edit touch = past.contacts[c] else panic("the level is in contact")
+  readings = touch.believed(
     List.filled_by(5, j => @reading(steps, c, slot, j)),
     time => levels_at(slot / width, Lanes.of(time))[c].lane[slot % width],
     time => doubts_at(slot, time)[c],
   )
+  departure = readings.first() else return
+  if past.sides[c] * departure.level < 0.0 {
+    before = Reading { time: steps.start[slot], level: 0.0 }
+    found.push(Crossing { slot, condition: c, before, after: departure })
+    return
+  }
+
+  touch.departure = departure
   for j in 1..readings.size {
     (before, after) = (readings[j - 1], readings[j])
     if is_event(trigger, before.level, after.level, false) {
@@ -405,7 +413,7 @@ internal inline fn is_event(trigger: Trigger, before: F64, after: F64, is_fresh:
 
 internal inline fn direction(trigger: Trigger) -> Direction {
   match trigger {
-    :stop(way) | :record(way) | :change(way) => way
+    :stop(way) | :record(way) | :change(way) | :barrier(way) => way
   }
 }
 

@@ -2,7 +2,6 @@
 
 import ./changing
 import ./contact { Contact, Gauge }
-import ./control
 import ./ensemble { Event, Trigger }
 import ./events { Crossing, Reading }
 
@@ -10,6 +9,7 @@ internal data Past<e> {
   tries: Size = 0,
   contacts: [Contact?; e] = [none; e],
   is_fresh: [Bool; e] = [true; e],  // This is false once a level has been anything but zero.
+  sides: [F64; e] = [0.0; e],  // The sign that a barrier's level has to keep, once it has fired.
 
   // A block sets these for the step that ends a leg at a change.
   first_readings: [Reading; e] = [Reading { time: 0.0, level: 0.0 }; e],
@@ -19,6 +19,27 @@ internal data Past<e> {
 // Says whether a condition that begins a leg at this level has yet to leave zero.
 internal inline fn Past.is_leaving<e>(self, c: Int, level: F64) -> Bool {
   @contacts[c] is not none or (@is_fresh[c] and level == 0.0)
+}
+
+internal inline fn Past.is_in_contact<e>(self, c: Int) -> Bool {
+  @contacts[c] is some(touch) and touch.departure is none
+}
+
+// Says that a level is past a barrier that has fired, by more than rounding.
+internal inline fn Past.is_through<e>(self, c: Int, gauge: Gauge) -> Bool {
+  @sides[c] * gauge.level < 0.0
+    and not contact.is_at_zero(gauge.level, @contacts[c]?.slack else 0.0, gauge.doubt)
+}
+
+// Notes which side a barrier was reached from, by a level that it had before.
+inline fn Past.note_side<e>(edit self, c: Int, trigger: Trigger, before: F64) {
+  if trigger is :barrier(way) and @sides[c] == 0.0 {
+    @sides[c] = match way {
+      :falling => 1.0
+      :rising => -1.0
+      :either => before.sign()
+    }
+  }
 }
 
 // A block scans the whole of the step that a change interrupts. This takes what's known of a
@@ -60,6 +81,8 @@ internal fn Past.rewind<e, n>(
     fired_at == time or (not has_fired and events.is_event(trigger, known.level, level, is_fresh))
   @is_fresh[c] = is_fresh and level == 0.0 and not (fires or has_fired)
 
+  if fires { @note_side(c, trigger, known.level) }
+
   is_near = contact.is_at_zero(level, crossing.map(latest => blur(latest, time)) else 0.0, doubt)
   if fires or (has_fired and is_near) {
     // A level that jumps across zero is located well short of it, and not through rounding.
@@ -69,12 +92,12 @@ internal fn Past.rewind<e, n>(
   fires
 }
 
-// Returns how far a crossing's level moves in a time that's too short to step.
+// Returns how far a crossing's level moves in a float or two of time.
 inline fn blur(crossing: Crossing, time: F64) -> F64 {
   span = crossing.after.time - crossing.before.time
   change = (crossing.after.level - crossing.before.level).abs()
   if change.is_finite() and span > 0.0 {
-    change * (control.min_step(time.abs() + span) / span)
+    change * (2.0 * F64.epsilon() * (time.abs() + span) / span)
   } else {
     0.0
   }
@@ -93,14 +116,16 @@ internal inline fn Past.jump<e>(
   if after.level == before { return false }
 
   is_fresh = replace(edit @is_fresh[c], false)
+  is_own = has_fired and changing.is_change(trigger)  // A change doesn't set itself off.
   if @contacts[c] is some(touch) {
-    if not contact.is_at_zero(after.level, touch.slack, after.doubt) { @contacts[c] = none }
-    return false
+    if contact.is_at_zero(after.level, touch.slack, after.doubt) { return false }
+
+    @contacts[c] = none
+    return not is_own and @is_through(c, after)
   }
 
-  // A change doesn't set off its own condition.
-  fires = not (has_fired and changing.is_change(trigger))
-    and events.is_event(trigger, before, after.level, is_fresh)
+  fires = not is_own and events.is_event(trigger, before, after.level, is_fresh)
+  if fires { @note_side(c, trigger, before) }
   if (fires or has_fired) and contact.is_at_zero(after.level, 0.0, after.doubt) {
     @contacts[c] = Contact { slack: 0.0 }
   }

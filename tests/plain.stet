@@ -262,7 +262,7 @@ fn Step.events_by_looking<n, e>(
   var events = List<Event<n>>()
   for c, trigger in triggers {
     direction = match trigger {
-      :stop(way) | :record(way) | :change(way) => way
+      :stop(way) | :record(way) | :change(way) | :barrier(way) => way
     }
 
     for look in 0..64 {

@@ -64,7 +64,7 @@ pub fn event_times(
   }
 
   direction = match trigger {
-    :stop(way) | :record(way) | :change(way) => way
+    :stop(way) | :record(way) | :change(way) | :barrier(way) => way
   }
 
   for j in 1..readings.size {

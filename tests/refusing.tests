@@ -54,7 +54,10 @@ test "of many copies with bad times, the first is named" {
 
 test "a change is refused by the call that has no function to make it with" {
   starts = [Start<1, 0> { state: [1.0], outputs: [1.0] }]
-  triggers: [Trigger; 2] = [:stop(:falling), :change(:rising)]
+  triggers: [Trigger; 2] = [
+    :stop(:falling),
+    each(Trigger.change(:rising), Trigger.barrier(:rising)),
+  ]
   expect solve_with_events(
     starts,
     (_, y, _) => y,
