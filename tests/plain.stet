@@ -2,7 +2,8 @@
 // It shares only the package's types, so that one slip can't change both.
 
 import ensemble { Ending, Event, Options, Point, Run, Start, Trigger }
-import ./plain_watch { Reading }
+import ./plain_change { Scan, Status }
+import ./plain_watch { Found, Reading }
 
 const nodes = [0.0, 0.2, 0.3, 0.8, 8.0 / 9.0, 1.0, 1.0]
 
@@ -52,8 +53,7 @@ pub fn solve<n, p>(
   solve_with_events(start, rates, [], (t, _, _) => [t; 0], options)
 }
 
-// It's `simd` only so that `mul_add` is one instruction, which keeps the benchmark fair.
-pub simd fn solve_with_events<n, p, e>(
+pub fn solve_with_events<n, p, e>(
   start: Start<n, p>,
   rates: fn(F64, [F64; n], [F64; p]) -> [F64; n],
   triggers: [Trigger; e],
@@ -61,25 +61,64 @@ pub simd fn solve_with_events<n, p, e>(
   options: Options<n>,
   search: Search = :by_rules,
 ) -> Run<n> {
+  solve_with_changes(start, rates, triggers, conditions, (_, _, y, _) => y, options, search)
+}
+
+pub fn solve_with_changes<n, p, e>(
+  start: Start<n, p>,
+  rates: fn(F64, [F64; n], [F64; p]) -> [F64; n],
+  triggers: [Trigger; e],
+  conditions: readonly fn(F64, [F64; n], [F64; p]) -> [F64; e],
+  change: fn(Int, F64, [F64; n], [F64; p]) -> [F64; n],
+  options: Options<n>,
+  search: Search = :by_rules,
+) -> Run<n> {
   here = Point { time: start.time, state: start.state }
   samples = start.outputs.filter(time => time == start.time).map(_ => here)
   var run = Run { samples, events: [], last: here, ending: :finished, accepted: 0, rejected: 0 }
-  var slope = rates(start.time, start.state, start.parameters)
-  levels = conditions(start.time, start.state, start.parameters)
-  if has_nan(levels) or not (is_finite(start.state) and is_finite(slope)) {
-    return ended(run, :stalled(:not_finite))
+  var statuses = [Status { is_leaving: false }; e]
+  for c, level in conditions(start.time, start.state, start.parameters) {
+    statuses[c].is_leaving = level == 0.0
   }
 
-  var is_leaving = [false; e]
-  for c in 0..e { is_leaving[c] = levels[c] == 0.0 }
+  loop {
+    if set_off(edit run, edit statuses, start, rates, triggers, conditions, change, options, search)
+        is some(ending) {
+      return Run { ..run, ending }
+    }
+
+    if run.accepted + run.rejected == options.max_tries and run.samples.size < start.outputs.size {
+      return Run { ..run, ending: :stalled(:too_many_tries) }
+    }
+  }
+}
+
+// Steps a copy on from its run's last point, as if it were new. Returns how the run ends, or none
+// after a change. It's `simd` only so that `mul_add` is one instruction, which keeps the benchmark
+// fair.
+simd fn set_off<n, p, e>(
+  edit run: Run<n>,
+  edit statuses: [Status; e],
+  start: Start<n, p>,
+  rates: fn(F64, [F64; n], [F64; p]) -> [F64; n],
+  triggers: [Trigger; e],
+  conditions: readonly fn(F64, [F64; n], [F64; p]) -> [F64; e],
+  change: fn(Int, F64, [F64; n], [F64; p]) -> [F64; n],
+  options: Options<n>,
+  search: Search,
+) -> Ending? {
+  (here, first_event) = (run.last, run.events.size)
+  var slope = rates(here.time, here.state, start.parameters)
+  levels = conditions(here.time, here.state, start.parameters)
+  if has_nan(levels) or not (is_finite(here.state) and is_finite(slope)) {
+    return :stalled(:not_finite)
+  }
 
   end = start.outputs.last() else start.time
   var h = first_step(here, slope, end, options, (t, y) => rates(t, y, start.parameters))
   var growth = 10.0
   while run.last.time < end {
-    if run.accepted + run.rejected == options.max_tries {
-      return ended(run, :stalled(:too_many_tries))
-    }
+    if run.accepted + run.rejected == options.max_tries { return :stalled(:too_many_tries) }
 
     time = run.last.time
     shortest = time + max(16.0 * F64.epsilon() * time.abs(), F64.smallest_normal())
@@ -93,43 +132,61 @@ pub simd fn solve_with_events<n, p, e>(
     if is_within {
       run.accepted += 1
       (run.last, slope) = (step.to, step.slopes[6])
+      var scans = List<Scan>(), cut: F64? = none
       if e > 0 {
-        run.events += match search {
-          :by_rules => step.events_by_rules(
+        scans = match search {
+          :by_rules => step.scans_by_rules(
             triggers,
-            edit is_leaving,
+            edit statuses,
             (t, y) => rates(t, y, start.parameters),
             at => conditions(at.time, at.state, start.parameters),
           )
           :by_looking =>
-            step.events_by_looking(triggers, at => conditions(at.time, at.state, start.parameters))
+            step.scans_by_looking(triggers, at => conditions(at.time, at.state, start.parameters))
         }
 
-        run.events.sort_by(event => (event.time, event.condition))
-        if run.events.first_where(event => triggers[event.condition] is :stop(_)) is some(stop) {
-          run.last = Point { time: stop.time, state: stop.state }
-          run.ending = :stopped(stop.condition)
-          run.events.retain(event => event.time <= run.last.time)
+        cut = plain_change.interruption(scans, triggers)
+        if cut is some(at) { run.last = step.point_at(at) }
+        for c, scan in scans {
+          for found in scan.found.filter(found => found.time <= run.last.time) {
+            run.events.push(Event {
+              condition: c,
+              time: found.time,
+              state: step.point_at(found.time).state,
+            })
+          }
         }
+
+        run.events[first_event..].sort_by(event => (event.time, event.condition))
       }
 
       while start.outputs.get(run.samples.size) is some(output) and output <= run.last.time {
         run.samples.push(step.point_at(output))
       }
 
-      if run.ending is :stopped(_) { return run }
+      if cut is not none {
+        return plain_change.interrupt(
+          edit run,
+          edit statuses,
+          scans,
+          here.time,
+          first_event,
+          triggers,
+          at => conditions(at.time, at.state, start.parameters),
+          (c, at) => change(c, at.time, at.state, start.parameters),
+        )
+      }
     } else {
       run.rejected += 1
       if until <= shortest {
-        return ended(run, :stalled(if ratio.is_finite() { :step_too_small } else { :not_finite }))
+        return :stalled(if ratio.is_finite() { :step_too_small } else { :not_finite })
       }
     }
   }
 
-  run
+  :finished
 }
 
-fn ended<n>(take run: Run<n>, ending: Ending) -> Run<n> { Run { ..run, ending } }
 fn is_finite<n>(values: [F64; n]) -> Bool { values.all(x => x.is_finite()) }
 fn has_nan<n>(values: [F64; n]) -> Bool { values.any(x => x.is_nan()) }
 
@@ -206,31 +263,45 @@ fn Step.meets_nan<n, e>(self, levels: fn(Point<n>) -> [F64; e]) -> Bool {
   times[1..].any(time => has_nan(levels(@point_at(time))))
 }
 
-fn Step.events_by_rules<n, e>(
+fn Step.scans_by_rules<n, e>(
   self,
   triggers: [Trigger; e],
-  edit is_leaving: [Bool; e],
+  edit statuses: [Status; e],
   rates: fn(F64, [F64; n]) -> [F64; n],
   levels: readonly fn(Point<n>) -> [F64; e],
-) -> List<Event<n>> {
-  var events = List<Event<n>>()
+) -> List<Scan> {
+  var scans = List<Scan>()
   for c, trigger in triggers {
     var checks = plain_watch.check_times(@from.time, @to.time)
       .map(time => Reading { time, level: levels(@point_at(time))[c] })
     checks[0].level = levels(@from)[c]
-    times = plain_watch.event_times(
-      checks,
-      trigger,
-      edit is_leaving[c],
-      time => levels(@point_at(time))[c],
-      time => @doubt_at(time, rates, at => levels(at)[c]),
-    )
-    for time in times {
-      events.push(Event { condition: c, time, state: @point_at(time).state })
+    was = copy statuses[c]
+    if was.slack is none {
+      found = plain_watch.events_in(
+        checks,
+        trigger,
+        edit statuses[c].is_leaving,
+        time => levels(@point_at(time))[c],
+        time => @doubt_at(time, rates, at => levels(at)[c]),
+      )
+      scans.push(Scan { was, first: checks[0], found })
+    } else {
+      scans.push(
+        plain_change.scan_from_zero(
+          checks,
+          trigger,
+          edit statuses[c],
+          time => levels(@point_at(time))[c],
+          time => plain_change.rounding(@point_at(time), at => levels(at)[c])
+            + (
+              levels(take_step(@from, @slopes[0], time, rates).to)[c] - levels(@point_at(time))[c]
+            ).abs(),
+        )
+      )
     }
   }
 
-  events
+  scans
 }
 
 // Compares a level on the curve with the one that a shorter step ends at, and with those that are
@@ -252,15 +323,17 @@ fn Step.doubt_at<n>(
   doubt
 }
 
-// Looks at 64 places in the step, and bisects. It isn't for conditions that start at zero or that
-// become NaN.
-fn Step.events_by_looking<n, e>(
+// Looks at 64 places in the step, and bisects. It isn't for changes, or for conditions that start
+// at zero or that become NaN.
+fn Step.scans_by_looking<n, e>(
   self,
   triggers: [Trigger; e],
   levels: fn(Point<n>) -> [F64; e],
-) -> List<Event<n>> {
-  var events = List<Event<n>>()
+) -> List<Scan> {
+  var scans = List<Scan>()
   for c, trigger in triggers {
+    first = Reading { time: @from.time, level: levels(@from)[c] }
+    var found = List<Found>()
     direction = match trigger {
       :stop(way) | :record(way) | :change(way) | :barrier(way) => way
     }
@@ -276,11 +349,14 @@ fn Step.events_by_looking<n, e>(
         if side * levels(@point_at(middle))[c] > 0.0 { low = middle } else { high = middle }
       }
 
-      events.push(Event { condition: c, time: high, state: @point_at(high).state })
+      before = Reading { time: low, level: side }
+      found.push(Found { before, after: Reading { time: high, level: -side }, time: high })
     }
+
+    scans.push(Scan { was: Status { is_leaving: false }, first, found })
   }
 
-  events
+  scans
 }
 
 fn Step.time_at<n>(self, look: Int) -> F64 {

@@ -6,22 +6,25 @@ import ./plain_approach
 
 pub data Reading { time: F64, level: F64 }
 
+// An event's time, and the two readings that it's between.
+pub data Found { before: Reading, after: Reading, time: F64 }
+
 // Returns the times of a step's start, its quarter points and its end.
 pub fn check_times(start: F64, end: F64) -> [F64; 5] {
   h = end - start
   [start, start + h * 0.25, start + h * 0.5, start + h * 0.75, end]
 }
 
-// Returns the times of a condition's events in one step, given its readings at `check_times`.
+// Returns a condition's events in one step, given its readings at `check_times`.
 // `is_leaving` says that it started at zero, and isn't yet clear of it. `doubt_at` says how wrong
 // `level_at` may be.
-pub fn event_times(
+pub fn events_in(
   checks: [Reading],
   trigger: Trigger,
   edit is_leaving: Bool,
   level_at: fn(F64) -> F64,
   doubt_at: fn(F64) -> F64,
-) -> List<F64> {
+) -> List<Found> {
   [a, b, c, d, e] = checks.map(check => check.level) else panic("a step has five checks")
   fit = fit_of(checks)
   side = if a > 0.0 { 1.0 } else { -1.0 }
@@ -30,14 +33,9 @@ pub fn event_times(
     return []
   }
 
-  var readings = copy checks, times = List<F64>()
+  var readings = copy checks, events = List<Found>()
   is_lifting = is_leaving and if a == 0.0 { e != 0.0 } else { e / a > 100.0 }
-  var signs = fit.map(x => x.sign())
-  for j in [0, 4] {
-    if fit[j].abs() < 1e-6 * (fit[1].abs() + fit[2].abs() + fit[3].abs()) { signs[j] = 0.0 }
-  }
-
-  may_turn_back = [1, 2, 3, 4].count(j => signs[j] != signs[j - 1]) > 1
+  may_turn_back = has_several_signs(fit)
   if may_turn_back {
     for fraction in turning_points(fit) {
       time = min(checks[0].time + (checks[4].time - checks[0].time) * fraction, checks[4].time)
@@ -63,22 +61,45 @@ pub fn event_times(
     readings = [checks[0]] + believed + [checks[4]]
   }
 
+  for j in 1..readings.size {
+    (before, after) = (readings[j - 1].level, readings[j].level)
+    if before != 0.0 and not is_lifting { is_leaving = false }
+    if is_event(trigger, before, after, is_leaving and before == 0.0) {
+      events.push(found(readings[j - 1], readings[j], level_at))
+    }
+  }
+
+  events
+}
+
+// `is_fresh` says that the level has been zero since the copy's start.
+pub fn is_event(trigger: Trigger, before: F64, after: F64, is_fresh: Bool) -> Bool {
   direction = match trigger {
     :stop(way) | :record(way) | :change(way) | :barrier(way) => way
   }
 
-  for j in 1..readings.size {
-    (before, after) = (readings[j - 1].level, readings[j].level)
-    if before != 0.0 and not is_lifting { is_leaving = false }
-    is_fresh = is_leaving and before == 0.0 and direction != :either
-    falls = (before > 0.0 and after <= 0.0) or (is_fresh and after < 0.0)
-    rises = (before < 0.0 and after >= 0.0) or (is_fresh and after > 0.0)
-    if (falls and direction != :rising) or (rises and direction != :falling) {
-      times.push(locate(readings[j - 1], readings[j], level_at))
-    }
+  may_leave = is_fresh and direction != :either
+  falls = (before > 0.0 and after <= 0.0) or (may_leave and after < 0.0)
+  rises = (before < 0.0 and after >= 0.0) or (may_leave and after > 0.0)
+  (falls and direction != :rising) or (rises and direction != :falling)
+}
+
+pub fn found(before: Reading, after: Reading, level_at: fn(F64) -> F64) -> Found {
+  Found { before, after, time: locate(before, after, level_at) }
+}
+
+// Returns the parts of a step at which a level's fit turns, if it may have several roots.
+pub fn turns(checks: [Reading]) -> List<F64> {
+  if has_several_signs(fit_of(checks)) { turning_points(fit_of(checks)) } else { [] }
+}
+
+fn has_several_signs(fit: [F64]) -> Bool {
+  var signs = fit.map(x => x.sign())
+  for j in [0, 4] {
+    if fit[j].abs() < 1e-6 * (fit[1].abs() + fit[2].abs() + fit[3].abs()) { signs[j] = 0.0 }
   }
 
-  times
+  [1, 2, 3, 4].count(j => signs[j] != signs[j - 1]) > 1
 }
 
 // The polynomials here are in Bernstein form. This one is scaled down, so that it can't overflow.

@@ -1,0 +1,260 @@
+// What happens to a plain run at a change, and how it watches a condition that has just fired.
+
+import ensemble { Change, Ending, Event, Point, Run, Trigger }
+import ./plain_watch { Found, Reading }
+
+// What a run knows of one condition.
+pub data Status {
+  is_leaving: Bool,
+  slack: F64? = none,  // It has this while it's still at the zero where it fired.
+  side: F64 = 0.0,     // The sign that a barrier has to keep.
+}
+
+// One condition through one step.
+pub data Scan {
+  was: Status,
+  first: Reading,
+  departure: Reading? = none,
+  found: List<Found> = [],
+  breach: F64? = none,  // The time at which it goes through its barrier.
+}
+
+fn is_zeroish(level: F64, slack: F64, doubt: F64) -> Bool {
+  level.abs() <= 8.0 * (slack + doubt) and level.abs() < F64.infinity()
+}
+
+// Returns how far a level moves when each component is a few floats off, apart from any jumps.
+pub fn rounding<n>(at: Point<n>, level: fn(Point<n>) -> F64) -> F64 {
+  var total = 0.0
+  for i in 0..n {
+    var near = copy at, far = copy at
+    near.state[i] *= 1.0 + 4.0 * F64.epsilon()
+    far.state[i] *= 1.0 + 1e-9
+    (small, large) = ((level(near) - level(at)).abs(), (level(far) - level(at)).abs())
+    if large > 4.0 * small { total += small }
+  }
+
+  total
+}
+
+// Scans a step of a condition that's still at the zero where it fired.
+pub fn scan_from_zero(
+  checks: [Reading],
+  trigger: Trigger,
+  edit status: Status,
+  level_at: fn(F64) -> F64,
+  doubt_at: fn(F64) -> F64,
+) -> Scan {
+  (start, end) = (checks[0].time, checks[4].time)
+  slack = status.slack else panic("it's at zero")
+  fractions = [20, 17, 14, 11, 8, 5].map(k => 1.0 / F64(1 << k)) + plain_watch.turns(checks)
+  earliest = start + max(16.0 * F64.epsilon() * start.abs(), F64.smallest_normal())
+  inner = checks[1..4].map(check => check.time) + fractions.map(x => start + (end - start) * x)
+  var scan = Scan { was: status, first: checks[0] }, latest: Reading? = none
+  for time in inner.filter(time => earliest <= time < end).sorted() + [end] {
+    here = Reading { time, level: level_at(time) }
+    if here.level.is_nan() { continue }
+
+    is_clear =
+      not (is_zeroish(here.level, slack, 0.0) or is_zeroish(here.level, slack, doubt_at(time)))
+    if latest is some(before) {
+      if not (is_clear or time == end or here.level.sign() == before.level.sign()) { continue }
+      if plain_watch.is_event(trigger, before.level, here.level, false) {
+        scan.found.push(plain_watch.found(before, here, level_at))
+      }
+    } else if not is_clear {
+      continue
+    } else if here.level * status.side < 0.0 {
+      scan.breach = plain_watch.found(Reading { time: start, level: 0.0 }, here, level_at).time
+      return scan
+    } else {
+      scan.departure = here
+    }
+
+    latest = here
+    status = Status { ..status, slack: none, is_leaving: here.level != 0.0 }
+  }
+
+  scan
+}
+
+// Returns the time of the first stop or change in a step.
+pub fn interruption(scans: [Scan], triggers: [Trigger]) -> F64? {
+  var times = scans.filter_map(scan => scan.breach)
+  for c, scan in scans {
+    if triggers[c] is not :record(_) { times += scan.found.map(found => found.time) }
+  }
+
+  times.min()
+}
+
+fn is_change(trigger: Trigger) -> Bool { trigger is :change(_) | :barrier(_) }
+
+fn side_of(trigger: Trigger, before: F64) -> F64 {
+  match trigger {
+    :barrier(:falling) => 1.0
+    :barrier(:rising) => -1.0
+    :barrier(:either) => before.sign()
+    else => 0.0
+  }
+}
+
+// Returns a condition's status at a time within its step, and whether it fires then. `fired_at` is
+// its latest event since the copy was last started, which was at `began`.
+fn status_at(
+  scan: Scan,
+  trigger: Trigger,
+  here: Reading,
+  doubt: F64,
+  fired_at: F64?,
+  began: F64,
+) -> (Status, Bool) {
+  var status = Status { is_leaving: false, side: scan.was.side }
+  departure = if scan.departure is some(left) and left.time <= here.time {
+    scan.departure
+  } else {
+    none
+  }
+
+  if scan.was.slack is some(slack) and departure is none {
+    return (
+      if here.time == began or is_zeroish(here.level, slack, doubt) { scan.was } else { status },
+      false,
+    )
+  }
+
+  crossing = scan.found.last_where(found => found.before.time <= here.time)
+  known = crossing?.before else departure else scan.first
+  is_counted = fired_at is some(time) and time >= known.time
+  is_fresh = scan.was.is_leaving and scan.was.slack is none and known.level == 0.0
+  fires = fired_at == here.time
+    or (not is_counted and plain_watch.is_event(trigger, known.level, here.level, is_fresh))
+
+  var blur = 0.0
+  if crossing is some(Found { before, after, .. }) {
+    (span, drop) = (after.time - before.time, (after.level - before.level).abs())
+    if span > 0.0 and drop.is_finite() {
+      blur = drop * (2.0 * F64.epsilon() * (here.time.abs() + span) / span)
+    }
+  }
+
+  if (fires or is_counted) and is_zeroish(here.level, blur, doubt) {
+    status.slack = here.level.abs()
+  } else if fires {
+    status.slack = 0.0
+  }
+
+  status.is_leaving = status.slack is not none or (is_fresh and here.level == 0.0)
+  if fires and status.side == 0.0 { status.side = side_of(trigger, known.level) }
+  (status, fires)
+}
+
+// Handles the events at the run's last point, which come off the end of its list. The events from
+// `first_event` on are those since `began`. Returns how the run ends, if it does.
+pub fn interrupt<n, e>(
+  edit run: Run<n>,
+  edit statuses: [Status; e],
+  scans: [Scan],
+  began: F64,
+  first_event: Int,
+  triggers: [Trigger; e],
+  levels: readonly fn(Point<n>) -> [F64; e],
+  change: fn(Int, Point<n>) -> [F64; n],
+) -> Ending? {
+  (arrival, recent) = (run.last, copy run.events[first_event..])
+  var group = recent.filter(event => event.time == arrival.time).map(event => event.condition)
+  if group.first_where(c => triggers[c] is :stop(_)) is some(c) { return :stopped(c) }
+
+  run.events.truncate(run.events.size - group.size)
+  group.clear()
+  for c, scan in scans {
+    here = Reading { time: arrival.time, level: levels(arrival)[c] }
+    fired_at = recent.last_where(event => event.condition == c)?.time
+    (status, fires) =
+      status_at(scan, triggers[c], here, rounding(arrival, at => levels(at)[c]), fired_at, began)
+    statuses[c] = status
+    if fires { group.push(c) }
+  }
+
+  (event_count, change_count) = (run.events.size, run.changes.size)
+  ending = cascade(edit run, group, edit statuses, triggers, levels, change)
+  if run.changes.size == change_count { return ending else :stalled(:chattering) }
+  if ending == :stalled(:not_finite) { return ending }
+
+  for c, status in statuses {
+    if is_past(status, run.last, at => levels(at)[c]) {
+      run.last = arrival
+      run.changes.truncate(change_count)
+      run.events.truncate(event_count)
+      run.events += group.map(each => Event {
+        condition: each,
+        time: arrival.time,
+        state: arrival.state,
+      })
+
+      return :stalled(:chattering)
+    }
+  }
+
+  ending
+}
+
+fn is_past<n>(status: Status, at: Point<n>, level: fn(Point<n>) -> F64) -> Bool {
+  level(at) * status.side < 0.0
+    and not is_zeroish(level(at), status.slack else 0.0, rounding(at, level))
+}
+
+// Lists a group of events and makes their changes, and then does the same for those they set off.
+fn cascade<n, e>(
+  edit run: Run<n>,
+  first_group: [Int],
+  edit statuses: [Status; e],
+  triggers: [Trigger; e],
+  levels: readonly fn(Point<n>) -> [F64; e],
+  change: fn(Int, Point<n>) -> [F64; n],
+) -> Ending? {
+  var group = copy first_group
+  while not group.is_empty() {
+    (time, before) = (run.last.time, levels(run.last))
+    stop = group.first_where(c => triggers[c] is :stop(_))
+    for c in group {
+      if stop is none and run.changes.any(made => made.time == time and made.condition == c) {
+        return :stalled(:chattering)
+      }
+
+      run.events.push(Event { condition: c, time, state: run.last.state })
+      if stop is none and is_change(triggers[c]) {
+        after = change(c, run.last)
+        run.changes.push(Change { condition: c, time, before: run.last.state, after })
+        run.last.state = after
+        if after.any(x => not x.is_finite()) { return :stalled(:not_finite) }
+      }
+    }
+
+    if stop is some(c) { return :stopped(c) }
+
+    var next = List<Int>()
+    for c, level in levels(run.last) {
+      if level == before[c] { continue }
+
+      was = copy statuses[c]
+      is_zero = is_zeroish(level, was.slack else 0.0, rounding(run.last, at => levels(at)[c]))
+      fires = not (group.has(c) and is_change(triggers[c]))
+        and if was.slack is none {
+          plain_watch.is_event(triggers[c], before[c], level, was.is_leaving)
+        } else {
+          level * was.side < 0.0 and not is_zero
+        }
+
+      stays = is_zero and (was.slack is not none or fires or group.has(c))
+      slack: F64? = if stays { was.slack else 0.0 } else { none }
+      side = if fires and was.side == 0.0 { side_of(triggers[c], before[c]) } else { was.side }
+      statuses[c] = Status { is_leaving: stays, slack, side }
+      if fires { next.push(c) }
+    }
+
+    group = next
+  }
+
+  none
+}
