@@ -126,7 +126,7 @@ internal simd fn run_share<n, p, e>(
   }
 
   spec uncut = runs
-  cut_all(edit runs, starts, triggers)
+  cut_all(edit runs, starts, triggers, pasts.is_empty())
   prove every i, run in runs {
     if is_ready and not block.has(i) { solo.is_final(run, starts[i], options, rates, conditions) }
   } by {
@@ -136,7 +136,12 @@ internal simd fn run_share<n, p, e>(
   block.remove_all()
 }
 
-inline fn cut_all<n, p>(edit runs: [Run<n>], starts: [Start<n, p>], triggers: [Trigger]) {
+inline fn cut_all<n, p>(
+  edit runs: [Run<n>],
+  starts: [Start<n, p>],
+  triggers: [Trigger],
+  are_whole: Bool,
+) {
   claim every i, run in runs {
     stopping.is_cut(run, triggers) and stopping.is_cut_from((old runs)[i], run, triggers)
   }
@@ -146,7 +151,8 @@ inline fn cut_all<n, p>(edit runs: [Run<n>], starts: [Start<n, p>], triggers: [T
     stopping.cut_at_stop(edit run, triggers)
 
     // A run that ended early gives back the room for its later samples, which the next share uses.
-    if run.samples.size < starts[i].outputs.size { run.samples.shrink_to_fit() }
+    // A leg keeps it for the next leg.
+    if are_whole and run.samples.size < starts[i].outputs.size { run.samples.shrink_to_fit() }
   }
 }
 

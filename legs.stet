@@ -77,7 +77,7 @@ fn run_share<n, p, e>(
         conditions,
         change,
       ) {
-        pasts.swap(left.size, j)
+        if left.size < j { pasts.swap(left.size, j) }
         left.push(i)
       }
     }
@@ -87,6 +87,8 @@ fn run_share<n, p, e>(
     legs.truncate(going.size)
     for edit leg in legs { make_blank(edit leg) }
   }
+
+  for edit run in runs { run.samples.shrink_to_fit() }
 }
 
 fn with_changes_as_stops<e>(triggers: [Trigger; e]) -> [Trigger; e] {
@@ -133,19 +135,23 @@ inline fn carry_on<n, p, e>(
     return false
   }
 
-  if changing.settle(
-    edit run,
-    leg.events,
-    began,
-    edit past,
-    start.parameters,
-    triggers,
-    conditions,
-    change,
-  ) is some(ending) {
+  if e > 0
+      and changing.settle(
+        edit run,
+        leg.events,
+        began,
+        edit past,
+        start.parameters,
+        triggers,
+        conditions,
+        change,
+      ) is some(ending) {
     run.ending = ending
     return false
   }
+
+  run.events.prefetch(run.events.size + 2)
+  run.changes.prefetch(run.changes.size + 2)
 
   // With no outputs left, the next leg finishes without a try.
   past.tries = run.accepted + run.rejected

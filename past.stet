@@ -16,11 +16,6 @@ internal data Past<e> {
   crossings: List<Crossing> = [],
 }
 
-// Says whether a condition that begins a leg at this level has yet to leave zero.
-internal inline fn Past.is_leaving<e>(self, c: Int, level: F64) -> Bool {
-  @contacts[c] is not none or (@is_fresh[c] and level == 0.0)
-}
-
 internal inline fn Past.is_in_contact<e>(self, c: Int) -> Bool {
   @contacts[c] is some(touch) and touch.departure is none
 }

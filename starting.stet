@@ -149,7 +149,10 @@ inline fn Queue.member<n, p, e>(
   levels = column(@levels, k)
   var is_leaving = [false; e]
   for c in 0..e {
-    is_leaving[c] = past?.is_leaving(c, levels[c]) else (levels[c] == 0.0)
+    is_leaving[c] = levels[c] == 0.0
+    if past is some(known) {
+      is_leaving[c] = known.contacts[c] is not none or (known.is_fresh[c] and is_leaving[c])
+    }
   }
 
   Member {

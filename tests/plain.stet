@@ -164,7 +164,7 @@ simd fn set_off<n, p, e>(
         run.samples.push(step.point_at(output))
       }
 
-      if cut is not none {
+      if e > 0 and cut is not none {
         return plain_change.interrupt(
           edit run,
           edit statuses,

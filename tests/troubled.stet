@@ -1,8 +1,10 @@
-// Checks built vector code on copies that blow up, meet a NaN or stall, mixed in with healthy ones.
-// The scripts in test/ run it, since `stet test` only runs vector code a lane at a time.
+// Checks built vector code on copies that blow up, meet a NaN, stall or change, mixed in with
+// healthy ones. The scripts in test/ run it, since `stet test` only runs vector code a lane at a
+// time.
 
 import ensemble { Ending, Lanes, Options, Run, Start, Trigger }
 import random
+import ./jumpy
 import ./plain
 
 // No rate depends on the last component, so it can overflow while its error stays finite.
@@ -83,7 +85,31 @@ fn do_copies_agree(count: Size, rarity: Int, options: Options<3>) -> Bool {
   true
 }
 
+// Of these, some bounce and finish, some chatter, and some are changed to a NaN.
+fn do_changes_agree(count: Size, triggers_used: [Trigger; 4]) -> Bool {
+  (starts, options) = (jumpy.balls(count, count), Options<3> { max_tries: 300 })
+  for i, run in jumpy.solve(starts, triggers_used, options) {
+    expected = jumpy.solve_plainly(starts[i], triggers_used, options)
+    if "{run}" != "{expected}" {
+      Console.print("Ball {i} differs.\n  built: {run}\n  plain: {expected}")
+      return false
+    }
+  }
+
+  true
+}
+
 fn main() -> u8 {
+  with_a_stop: [Trigger; 4] = [
+    :change(:either),
+    :change(:rising),
+    :stop(:rising),
+    :barrier(:either),
+  ]
+  if not (do_changes_agree(5000, jumpy.usual_triggers) and do_changes_agree(2000, with_a_stop)) {
+    return 1
+  }
+
   // These are one block, many blocks, and so few slow copies that they stall in the second round.
   for (count, rarity) in [(29, 1), (2000, 1), (5000, 5)] {
     for relative in [1e-3, 1e-6] {
