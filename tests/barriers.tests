@@ -267,3 +267,38 @@ test "a copy that lifts off a barrier very gently isn't taken to go through it" 
   )
   for run in runs { expect run.ending == :finished and run.events.size == 1 }
 }
+
+test "a copy that's left a little above its barrier is lifted off by a force that switches on" {
+  // The force grows like a power of the time since the first parameter.
+  outputs = List.filled_by(200, i => 0.04 * F64(i + 1))
+  starts = List.filled_by(100, i => Start {
+    state: [5.0, 0.0, 10.0],
+    parameters: [3.0 + 0.03 * F64(i), F64(i % 4)],
+    outputs,
+  })
+
+  runs = solve_with_changes(
+    starts,
+    (t, y, p) => [
+      y[1],
+      (t - p[0]).map_with(p[1], (x, k) => if x > 0.0 { x.pow(k) } else { 0.0 }) - y[2],
+      Lanes.of(0.0),
+    ],
+    [:barrier(:falling)],
+    (_, y, _) => [y[0]],
+    (_, _, _, _) => [Lanes.of(1e-6), Lanes.of(0.0), Lanes.of(0.0)],
+  )
+  for run in runs {
+    expect run.ending == :finished and run.events.size == 1
+    expect run.samples.all(sample => sample.state[0] >= 0.0)
+  }
+}
+
+test "the least hop that's followed is about 32 roundings high" {
+  // The ball starts on a floor at 1, heading down, and rebounds at its own speed.
+  (roundings, is_followed) = each((64.0, true), (16.0, false))
+  speed = (20.0 * roundings * F64.epsilon()).sqrt()
+  run = drop([Start { state: [1.0, -speed], parameters: [1.0, 1.0], outputs: [0.5 * speed] }])[0]
+  expect run.ending == if is_followed { :finished } else { :stalled(:chattering) }
+  expect run.events.size == if is_followed { 3 } else { 1 }
+}
