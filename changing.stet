@@ -1,10 +1,13 @@
 // Works through all that happens to one copy at the time of a change.
 
+part proofs/changing
+
 import ./contact { Gauge, gauges_at }
 import ./ensemble { Change, Ending, Event, Point, Run, Stall, Trigger }
 import ./lanes { Lanes, column, spread }
 import ./past { Past }
 import ./starting
+import ./stopping
 
 internal inline fn is_change(trigger: Trigger) -> Bool {
   match trigger {
@@ -25,6 +28,16 @@ internal simd fn settle<n, p, e>(
   conditions: pure fn(Lanes, [Lanes; n], [Lanes; p]) -> [Lanes; e] uses nothing,
   change: pure fn(Int, Lanes, [Lanes; n], [Lanes; p]) -> [Lanes; n] uses nothing,
 ) -> Ending? {
+  claim adds_changes(old run, run) and result != :finished
+  claim result is not none or run.changes.size > (old run).changes.size
+  claim if ends_at_stop(old run, false, triggers)
+      and not run.last.time.is_nan()
+      and located.all(
+        event => not (event.time < run.last.time and stopping.is_stop(event, triggers))
+      ) {
+    ends_at_stop(run, result is some(:stopped(_)), triggers)
+  }
+
   time = run.last.time
   var fired = [false; e]
   for event in located {
@@ -88,8 +101,17 @@ inline fn make_rounds<n, p, e>(
   conditions: pure fn(Lanes, [Lanes; n], [Lanes; p]) -> [Lanes; e] uses nothing,
   change: pure fn(Int, Lanes, [Lanes; n], [Lanes; p]) -> [Lanes; n] uses nothing,
 ) -> Ending? {
+  claim is_same_moment(old run, run) and result != :finished
+  claim result is some(:stopped(_)) or has_no_stop_from(run.events, (old run).events.size, triggers)
+  claim run.changes.size == (old run).changes.size or not is_stopping(first, triggers)
+
   var fired = copy first, gauges = first_gauges
   loop {
+    invariant is_same_moment(old run, run)
+      and has_no_stop_from(run.events, (old run).events.size, triggers)
+    invariant not is_stopping(first, triggers)
+      or (fired == first and run.changes.size == (old run).changes.size)
+
     if first_stop(fired, triggers) is some(c) {
       list_unchanged(edit run, fired)
       return :stopped(c)
@@ -119,7 +141,15 @@ inline fn make_changes<n, p, e>(
   triggers: [Trigger; e],
   change: pure fn(Int, Lanes, [Lanes; n], [Lanes; p]) -> [Lanes; n] uses nothing,
 ) -> Stall? {
+  claim is_same_moment(old run, run)
+  claim is_stopping(fired, triggers)
+    or has_no_stop_from(run.events, (old run).events.size, triggers)
+
   for c in 0..e {
+    invariant is_same_moment(old run, run)
+    invariant is_stopping(fired, triggers)
+      or has_no_stop_from(run.events, (old run).events.size, triggers)
+
     if not fired[c] { continue }
     if has_just_made(run, c) { return :chattering }
 
@@ -147,6 +177,8 @@ inline fn has_just_made<n>(run: Run<n>, condition: Int) -> Bool {
 }
 
 inline fn first_stop<e>(fired: [Bool; e], triggers: [Trigger; e]) -> Int? {
+  claim (result is not none) == is_stopping(fired, triggers)
+
   for c in 0..e {
     if fired[c] and triggers[c] is :stop(_) { return c }
   }
@@ -156,6 +188,12 @@ inline fn first_stop<e>(fired: [Bool; e], triggers: [Trigger; e]) -> Int? {
 
 // Lists events without making their changes.
 fn list_unchanged<n, e>(edit run: Run<n>, fired: [Bool; e]) {
+  claim identical(run, Run { ..old run, events: run.events })
+    and adds_events((old run).events, run.events, run.last.time)
+  claim every j, event in run.events {
+    j < (old run).events.size or (0 <= event.condition < e and fired[event.condition])
+  }
+
   for c in 0..e {
     if fired[c] {
       run.events.push(Event { condition: c, time: run.last.time, state: run.last.state })

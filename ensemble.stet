@@ -200,8 +200,30 @@ pub fn solve_with_changes<n, p, e>(
   claim succeeds == is_valid_call(starts, options)
   claim if succeeds { result.size == starts.size }
 
+  // Each copy has a state for just the times that it reached, and says why if that isn't all. If
+  // it has a stop among its events, it ends there and reports nothing later.
+  claim if succeeds {
+    every i, run in result { legs.is_reported(run, starts[i].outputs, triggers) }
+  }
+
+  // Each sample is from a step within tolerance of a new copy that starts alone at the latest
+  // change before it, or at the start if there's none.
+  claim if succeeds {
+    every i, run in result {
+      legs.follows_changes(run.samples, run.changes, starts[i], options, rates, conditions)
+    }
+  }
+
   check_call(starts, options)
-  legs.run_all(starts, options, triggers, rates, conditions, change)
+  runs = legs.run_all(starts, options, triggers, rates, conditions, change)
+  prove every i, run in runs {
+    legs.is_reported(run, starts[i].outputs, triggers)
+      and legs.follows_changes(run.samples, run.changes, starts[i], options, rates, conditions)
+  } by {
+    unfold legs.is_whole(run, starts[i], options, triggers, rates, conditions)
+  }
+
+  runs
 }
 
 spec fn is_valid_call<n, p>(starts: [Start<n, p>], options: Options<n>) -> Bool {

@@ -110,7 +110,7 @@ spec fn is_in_order<n>(events: [Event<n>]) -> Bool {
   }
 }
 
-spec fn is_stop<n>(event: Event<n>, triggers: [Trigger]) -> Bool {
+internal spec fn is_stop<n>(event: Event<n>, triggers: [Trigger]) -> Bool {
   triggers.get(event.condition) is some(trigger) and trigger is :stop(_)
 }
 
