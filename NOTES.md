@@ -7,6 +7,9 @@
 - What's reported when changes leave a copy past a barrier? The last point should be from after
   them, but nothing may be reported past a barrier. For now the barrier wins, even over a stop that
   those changes set off: none of that time's changes is made, and the copy stalls as chattering.
+- Which matters more as a copy lifts off a barrier: carrying on, or never being reported past it? The
+  method's own error can dip past it there. For now a dip within a step is passed over, as it is for
+  a start at zero, so a sample can be past the barrier by that error. README.md gives this limit.
 
 ## Rules that must always hold
 1. My copy takes the same accepted and rejected steps as it would in a plain run by itself. That's

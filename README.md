@@ -40,21 +40,25 @@ landed at 3.514 s
 demo/main.stet is a larger example: `stet build demo/main.stet -o tmp/demo && tmp/demo`.
 
 ## The calls
-`solve(starts, rates, options)` and `solve_with_events(starts, rates, triggers, conditions, options)`
-return a `Run` for each start, in order. They fail only for bad times or options.
+`solve(starts, rates, options)`, `solve_with_events(starts, rates, triggers, conditions, options)` and
+`solve_with_changes(starts, rates, triggers, conditions, change, options)` return a `Run` for each
+start, in order. They fail only for bad times or options, or if `solve_with_events` is given a change
+or a barrier.
 
 | Type | What it holds |
 |-|-|
 | `Start<n, p>` | `state`, `parameters`, `time` (0) and `outputs`. The copy runs forward to its last output time. With no parameters, write `Start<2, 0> { state, outputs }`. |
 | `Options<n>` | The tolerances `relative` (1e-6) and `absolute` (1e-9 for each component), `max_step` (none) and `max_tries` (a million). Leave it out, or write `Options<2> { relative: 1e-9 }`. |
-| `Trigger` | `:stop(direction)` or `:record(direction)`, for a condition that reaches zero while `:falling`, `:rising` or `:either`. |
-| `Run<n>` | `samples` at the output times that were reached, `events`, the `last` point, the `ending`, and the counts of `accepted` and `rejected` steps. |
+| `Trigger` | `:stop(direction)`, `:record(direction)`, `:change(direction)` or `:barrier(direction)`, for a condition that reaches zero while `:falling`, `:rising` or `:either`. |
+| `Run<n>` | `samples` at the output times that were reached, `events`, `changes`, the `last` point, the `ending`, and the counts of `accepted` and `rejected` steps. |
+| `Change<n>` | The `condition` and `time` of an event whose change was made, and the state `before` and `after` it. |
 | `Lanes` | One number from each of 8 copies. It has `+ - * /`, `mul_add`, `abs`, `min`, `max`, `sqrt`, `exp`, `ln`, `sin`, `cos` and `if_positive`. `Lanes.of(x)` makes one from a float, and `map` and `map_with` apply your own function. |
 
 - **Your functions can't mix copies,** since `Lanes` has no way to read one lane. They may be given
   any float, including NaN, so what you pass to `map` mustn't panic.
 - **A stall ends only its own copy.** The reason is `:step_too_small` (often a blow-up),
-  `:not_finite` or `:too_many_tries` (often a stiff system, which this method doesn't suit).
+  `:not_finite`, `:too_many_tries` (often a stiff system, which this method doesn't suit) or
+  `:chattering` (see below).
 - **An event is reported at zero or just before it,** so a landed ball is never below the floor.
   The rates and conditions have to be defined a little past it, as in
   `height.max(Lanes.of(0.0)).sqrt()`, or the copy stalls as it gets there.
@@ -69,6 +73,64 @@ return a `Run` for each start, in order. They fail only for bad times or options
   then. A rocket that waits on its pad may be stopped at lift-off, so put the floor a little lower,
   well beyond the absolute tolerance, as in `height + 1e-6`. Or start that copy when it lifts.
   Rounding can give one too, if a condition stays within its own rounding of zero for a whole step.
+
+## Changes and barriers
+A change gives its copy a new state, and the copy carries on. Your function is given the position of
+the trigger that fired. A barrier is a change that has to keep the copy on the side it came from.
+
+```stet
+import local/ensemble { Lanes, Start }
+
+// The state is a height, a speed, a switch for gravity and a count of bounces. The last two have a
+// rate of zero, so only a change moves them.
+fn fall(_time: Lanes, state: [Lanes; 4], _parameters: [Lanes; 1]) -> [Lanes; 4] {
+  [state[1], -9.81 * state[2], Lanes.of(0.0), Lanes.of(0.0)]
+}
+
+// The parameter is the part of its speed that the ball keeps. Below 0.5 m/s, it comes to rest.
+fn bounce(_condition: Int, _time: Lanes, state: [Lanes; 4], parameters: [Lanes; 1]) -> [Lanes; 4] {
+  rebound = -parameters[0] * state[1]
+  is_moving = (rebound - 0.5).if_positive(Lanes.of(1.0), Lanes.of(0.0))
+  [state[0], is_moving * rebound, is_moving, state[3] + 1.0]
+}
+
+fn main() {
+  outputs = [30.0]
+  starts =
+    [0.5, 0.8].map(kept => Start { state: [10.0, 0.0, 1.0, 0.0], parameters: [kept], outputs })
+  runs =
+    ensemble.solve_with_changes(starts, fall, [:barrier(:falling)], (_, y, _) => [y[0]], bounce)
+  for run in runs {
+    first = run.changes[0]
+    Console.print("from {first.before[1].to_fixed(1)} to {first.after[1].to_fixed(1)} m/s")
+    Console.print("  {run.ending} after {run.last.state[3]} bounces")
+  }
+}
+```
+```text
+from -14.0 to 7.0 m/s
+  finished after 5 bounces
+from -14.0 to 11.2 m/s
+  finished after 15 bounces
+```
+- **The copy goes on as a new one would** from that time and state, and nothing is reported from the
+  rest of the interrupted step. The step counts and `max_tries` cover the whole run.
+- **A sample at a change's time is from before it,** and the last point is from after it.
+- **A condition that has just fired has no event for leaving zero,** whichever way it goes.
+- **Events at one time go in the order of their triggers,** each with the state that the changes
+  before it have left. If one is a stop, none of their changes is made. If the changes carry another
+  condition to or across zero in its direction, that's a further event, listed after them.
+- **A copy stalls as `:chattering`** if one change would fire twice at one time, or if it would go
+  through a barrier. A copy that rests on a barrier carries on until something pushes it through.
+  A change that gives an infinity or a NaN stalls it as `:not_finite`.
+- **A hop is too small to follow** once it's no higher than about 32 roundings of the state (7e-13
+  for a floor at 100), plus 8 times the gap by which its bounce was located short of zero. That gap
+  is about as far as the copy moves in one float of time. So is a hop that's over within about 32
+  floats of time. At a barrier the copy then stalls, and at a plain change it falls through.
+- **The limits on finding events hold for barriers too.** A dip that's missed goes through one. And
+  in the steps that lift a copy off a barrier, very gently or as a force switches on, the method's
+  own error can put a sample past it, or stall the copy. To avoid that, have the change leave a
+  resting copy above the barrier by more than the tolerance.
 
 ## Speed
 bench/sweeps.stet runs three parameter sweeps, and reads every result. These are milliseconds for a
@@ -86,6 +148,9 @@ of the Lorenz system, where the first row takes 5 to 18.
 - A call with more than 32 copies is shared among the cores. Set `STET_CORES` to use fewer.
 - The conditions are read six times in a step, and dozens more when one has a nearest approach.
 - Each system of equations is compiled into its own loop, which adds about 10 s to a build.
+- bench/neurons.stet resets 20,000 neurons about 150 times each. That takes 360 ms on 4 cores and
+  1,000 on one, where calling again by hand takes 840 and 1,200.
+- `solve_with_changes` doesn't gather a few very slow copies into one block, as the other calls do.
 - bench/odd.stet times tiny and unusual loads, and bench/main.stet times plain runs.
 
 ## What's proved, and what's tested
@@ -93,7 +158,8 @@ The proofs are about calls that return. They cover the systems in this folder's 
 functions at a few sample sizes from 1 to 16 equations. Stet doesn't prove all sizes at once.
 
 Proved of `solve` and `solve_with_events`, whose claims are in ensemble.stet:
-- A call fails just when its times or options are bad. Otherwise there's a run for each start.
+- A call fails just when its times or options are bad, or a trigger is a change or a barrier.
+  Otherwise there's a run for each start.
 - A run's events are in order. If any of them is a stop, the run ends at the first of those. A run
   that stopped has no later sample or event, and its samples are at its first few output times.
 - Any other run has a sample for each of its output times up to its last point, and no others. If
@@ -104,9 +170,20 @@ Proved of `solve` and `solve_with_events`, whose claims are in ensemble.stet:
   step ends at a finite state, and each component's estimated error is within its tolerance. That
   bounds the estimate for one step, and not how far a sample is from the true solution.
 
-The last two are for rates and conditions that work lane by lane, and "alone" means the scalar
-method that solo.stet describes. The operations on `Lanes` are proved to work lane by lane. That
-there's no other way to mix lanes is only tested (test/mixing.sh).
+Proved of `solve_with_changes`, with the help of one check on every call. That an event is located
+within its step isn't proved, so it panics if a stop or a change is earlier than the one before, or
+skips an output time:
+- A call fails just when its times or options are bad. Otherwise there's a run for each start.
+- A run has a sample for each of its output times up to its last point, and no others. If that isn't
+  all of them, it's marked as stalled or stopped. If a stop is among its events, it's marked as
+  stopped, and ends at that time with no later event.
+- Each sample follows from the latest of the run's `changes` that's earlier, or else from its start.
+  It's that point itself, or is on the curve of a step that a new copy would take from there alone,
+  and that step is within the tolerance as above.
+
+What's said of a copy "alone" is for rates and conditions that work lane by lane, and means the
+scalar method that solo.stet describes. The operations on `Lanes` are proved to work lane by lane.
+That there's no other way to mix lanes is only tested (test/mixing.sh).
 
 Proved of the pieces:
 - A step is accepted only if its new state is finite and each component's estimated error is within
@@ -126,10 +203,15 @@ Only tested:
   were found. Passes by a target are checked against known crossings, for drawn shapes, sizes and
   places in a step (tests/passing.tests). It's also only tested that a run which is marked as
   stopped has a stop among its events, and a sample for every output time before it.
+- The rest of what changes do: that each crossing makes its change exactly once, with your function's
+  result, the order of events, the step counts, chattering, and that no barrier is passed. These are
+  checked against known answers, with crossings that lie within rounding of each other, against
+  calling again by hand, and against the plain run for drawn triggers (tests/jumpy.tests).
 - That a copy ends on the same try as it would alone, and so that its total step counts match. The
   proofs would allow a stall that comes too soon, or gives the wrong reason.
 - Whole runs match the plain ones to the last bit. The scripts in test/ check that of the built
-  vector code too, with and without AVX-512, on copies that are healthy, blow up, meet a NaN or stall.
+  vector code too, with and without AVX-512, on copies that are healthy, blow up, meet a NaN, stall
+  or change.
 - That the loops end.
 
 Array indexes and counters that aren't proved safe are checked at run time.
