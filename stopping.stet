@@ -54,9 +54,12 @@ internal fn cut_at_stop<n>(edit run: Run<n>, triggers: [Trigger]) {
   claim is_cut_from(old run, run, triggers)
 
   run.events.sort_by(event => (event.time, event.condition))
+  prove is_in_order(run.events)
+
   stop = run.events.first_where(event => triggers[event.condition] is :stop(_)) else return
   (condition, last) = (stop.condition, Point { time: stop.time, state: stop.state })
 
+  proof earlier_events_stay_in_order(run.events, last.time)
   run.samples.retain(sample => sample.time <= last.time)
   run.events.retain(event => event.time <= last.time)
   run.last = last
@@ -108,6 +111,13 @@ spec fn is_in_order<n>(events: [Event<n>]) -> Bool {
         and (events[i].time != events[j].time or events[i].condition <= events[j].condition)
     }
   }
+}
+
+proof fn earlier_events_stay_in_order<n>(events: [Event<n>], time: F64) {
+  require is_in_order(events)
+  claim is_in_order(events.filter(event => event.time <= time))
+
+  if events.size > 0 { earlier_events_stay_in_order(events[..events.size - 1], time) }
 }
 
 internal spec fn is_stop<n>(event: Event<n>, triggers: [Trigger]) -> Bool {
