@@ -618,8 +618,6 @@ inline fn Block.check_conditions<n, p, e>(
   }
 
   for tile in 0..tiles {
-    invariant are_same_steps(@steps, (old self).steps)
-
     invariant every slot in 0..width * tile { @steps.is_fitted(slot) }
 
     @steps.fit_curve(tile)
@@ -767,7 +765,6 @@ inline fn Block.report_outputs<n, p, e>(
   var due = accepted & rows.matching(slot => @next_output[slot] <= @steps.end[slot])
   var finished: Mask = 0, is_fitted = e > 0
   while due != 0 {
-    invariant are_same_steps(@steps, old @steps)
     invariant if is_ready and is_fitted { are_fitted(@steps, due) }
     invariant if is_ready {
       has_sampled(old self, self, old runs, runs, starts, accepted, finished, due)

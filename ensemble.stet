@@ -178,8 +178,6 @@ pub fn solve_with_events<n, p, e>(
   prove every i, run in runs {
     solo.is_over(run, run.ending is :stopped(_), starts[i], options, rates, conditions)
       and (stopping.has_nothing_late(run) or run.ending is not :stopped(_))
-  } by {
-    unfold solo.is_final(run, starts[i], options, rates, conditions)
   }
 
   runs

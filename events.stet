@@ -200,9 +200,6 @@ internal inline fn Watch.scan<e, n>(
   claim differ_only_in(@leaving, (old self).leaving, accepted)
 
   for c in 0..e {
-    invariant adds_only(old found, found, accepted)
-    invariant differ_only_in(@leaving, (old self).leaving, accepted)
-
     near = rows.matching(slot => (@margin[c][slot] <= 0.0) | (@dip_risk[c][slot] > 0.0))
     var suspects = accepted & (near | @leaving[c])
     while suspects != 0 {

@@ -100,6 +100,8 @@ internal inline fn Queue.next<n, p, e>(
 
   if is_finite and start.outputs.get(run.samples.size) is some(next_output) {
     member = @member(k, start, pasts.get(index), index, next_output)
+
+    // A copy that has had no tries is at the start of its course.
     proof if is_ready {
       solo.start_is_sound(member, run, start, options, rates, conditions)
     }
