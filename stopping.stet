@@ -117,7 +117,9 @@ proof fn earlier_events_stay_in_order<n>(events: [Event<n>], time: F64) {
   require is_in_order(events)
   claim is_in_order(events.filter(event => event.time <= time))
 
-  if events.size > 0 { earlier_events_stay_in_order(events[..events.size - 1], time) }
+  if events.size > 0 {
+    earlier_events_stay_in_order(events[..events.size - 1], time)
+  }
 }
 
 internal spec fn is_stop<n>(event: Event<n>, triggers: [Trigger]) -> Bool {

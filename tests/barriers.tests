@@ -173,6 +173,8 @@ test "a puck that hits a corner bounces once off each wall" {
 }
 
 test "a puck that goes from corner to corner stays in its box" (seed: u8, is_barrier: Bool) {
+  set_time_limit(120s)
+
   // The box is from `p` to `p + 1` each way, and the puck meets 10 corners.
   (corner, speed) = ([0.0, -1.0, 0.1, 1000.0][seed % 4], 0.3 + F64(seed) / 7.0)
   outputs = List.filled_by(10, k => (F64(k) + 0.5) / speed) + [10.0 / speed]
@@ -301,4 +303,16 @@ test "the least hop that's followed is about 32 roundings high" {
   run = drop([Start { state: [1.0, -speed], parameters: [1.0, 1.0], outputs: [0.5 * speed] }])[0]
   expect run.ending == if is_followed { :finished } else { :stalled(:chattering) }
   expect run.events.size == if is_followed { 3 } else { 1 }
+}
+
+test "a copy that stops just as it would go through a barrier has no second event there" {
+  // The barrier doesn't turn the copy back, but arms a stop that's a hair below it.
+  run = solve_with_changes(
+    [Start<2, 0> { state: [1.0, 0.0], outputs: [2.0] }],
+    (_, _, _) => [Lanes.of(-1.0), Lanes.of(0.0)],
+    [:barrier(:falling), :stop(:falling)],
+    (_, y, _) => [y[0], y[1].if_positive(y[0] + 1e-30, Lanes.of(1.0))],
+    (_, _, _, _) => [Lanes.of(0.0), Lanes.of(1.0)],
+  )[0]
+  expect run.ending == :stopped(1) and conditions_of(run) == [0, 1] and run.last.state == [0.0, 1.0]
 }

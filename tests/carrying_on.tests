@@ -185,3 +185,46 @@ test "a counter that's just where its condition jumps isn't taken for rounding" 
   )[0]
   expect run.ending == :finished and run.last.state[2] == 3.0
 }
+
+test "a level whose rounding makes it waver beside a change crosses zero once" {
+  // The change is within a few floats of the record. That level may first dip within the same step.
+  (has_dip, outputs) = (each(false, true), [2.0])
+  starts = List.filled_by(400, i => Start {
+    state: [0.0, 0.0, 0.0],
+    parameters: [0.0, 1.0 + F64(i % 20 - 10) * F64.epsilon()],
+    time: -1e-3 * F64(i),
+    outputs,
+  })
+
+  runs = solve_with_changes(
+    starts,
+    swing,
+    [:change(:rising), :record(:rising)],
+    (t, _, p) => [
+      t - p[1],
+      t.map(x => {
+        rounding = 2e-16 * (F64(x.bits() % 11 * 7 % 11) - 5.0)
+        (x - 1.0) * (if has_dip { 5.0 * (x - 0.8) } else { 1.0 }) + rounding
+      }),
+    ],
+    count,
+  )
+  for run in runs {
+    expect times_of(run, 1).size == 1 and times_of(run, 1)[0].is_near(1.0, 1e-14)
+  }
+}
+
+test "a level that hops and comes to rest at zero isn't taken for a new start" {
+  // After the change, the second level dips for less than a step, rests, and rises at the time 2.
+  run = solve_with_changes(
+    [Start { state: [0.0, 0.0, 0.0], parameters: [0.0, 0.0], outputs: [3.0] }],
+    swing,
+    [:change(:rising), :record(:rising)],
+    (t, y, _) => {
+      hop = t.map(x => max(x - 2.0, 0.0) - max(min(x - 1.0, 1.00005 - x), 0.0))
+      [t - 1.0, y[2].if_positive(hop, t - 1.0)]
+    },
+    count,
+  )[0]
+  expect times_of(run, 1) == [1.0, 1.00005]
+}
