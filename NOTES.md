@@ -55,6 +55,8 @@
 - `solve_with_events` refuses a change or a barrier, since it has no function to make one with.
 - A change that would fire twice at one time isn't listed the second time. Nor are the events that
   would follow it, or follow a change that gives an infinity or a NaN.
+- A crossing that comes less than a float of time after a change, by the changed copy's own steps,
+  is a further event at that time.
 - A change that's met on a copy's last allowed try is made, and then the copy stalls.
 - A copy whose rates or conditions couldn't start a new copy after a change stalls as not finite.
 - A change that moves a condition off the exact zero that it started at is that condition leaving
