@@ -34,8 +34,8 @@ type Block<n, p, e> {
   next_output: Row,
   output: [Row; n],
   growth_limit: Row,
-  accepted: Row,  // A float counts exactly, and in one instruction.
-  first_pass: [Size; capacity],
+  accepted: Row,                 // A float counts exactly, and in one instruction.
+  first_pass: [Size; capacity],  // This is set back by a copy's earlier tries.
   earlier_tries: [Size; capacity],
   index: [Int; capacity],  // Each copy's position in the starts and the runs.
   busy: Mask,              // The slots that hold a copy.
@@ -75,6 +75,7 @@ internal simd fn run_share<n, p, e>(
   var block = Block<n, p, e>.idle(), queue = Queue<n, p, e>(resumed.size)
   var searches = Searches<n, p>(), crossings = List<Crossing>()
   var wide_passes = 0
+  for past in pasts { block.passes = max(block.passes, past.tries) }
   block.resume(resumed)
 
   loop {
@@ -186,7 +187,7 @@ inline fn Block.resume<n, p, e>(edit self, members: [Member<n, p, e>]) {
   require @busy == 0
   claim @holds_just(members)
 
-  for member in members { @passes = max(@passes, member.tries) }
+  for member in members { @passes = max(@passes, member.earlier_tries + member.tries) }
   for count, member in members {
     invariant @holds_just(members[..count])
 
@@ -259,7 +260,7 @@ inline fn Block.add<n, p, e>(edit self, member: Member<n, p, e>) {
   @next_output[slot] = member.next_output
   @growth_limit[slot] = member.growth_limit
   @accepted[slot] = member.accepted
-  @first_pass[slot] = @passes - member.tries
+  @first_pass[slot] = @passes - member.earlier_tries - member.tries
   @earlier_tries[slot] = member.earlier_tries
 }
 
@@ -281,7 +282,7 @@ inline fn Block.remove<n, p, e>(edit self, slot: Slot) -> Member<n, p, e> {
     next_output: @next_output[slot],
     growth_limit: @growth_limit[slot],
     accepted: @accepted[slot],
-    tries: @passes - @first_pass[slot],
+    tries: @passes - @first_pass[slot] - @earlier_tries[slot],
     earlier_tries: @earlier_tries[slot],
   }
 
@@ -652,8 +653,9 @@ inline fn Block.spent<n, p, e>(self, max_tries: Int) -> Mask {
     has_bit(result, slot) == (has_bit(@busy, slot) and tries >= max_tries)
   }
 
+  if @passes < max_tries { return 0 }
   latest = @passes - max_tries
-  @busy & rows.matching(slot => @first_pass[slot] - @earlier_tries[slot] <= latest)
+  @busy & rows.matching(slot => @first_pass[slot] <= latest)
 }
 
 // Notes the events in the accepted steps, and returns the copies that have met a stop. `crossings`

@@ -22,7 +22,7 @@ spec fn Block.copy_in<n, p, e>(self, slot: Slot) -> Member<n, p, e> {
     next_output: @next_output[slot],
     growth_limit: @growth_limit[slot],
     accepted: @accepted[slot],
-    tries: @passes - @first_pass[slot],
+    tries: @passes - @first_pass[slot] - @earlier_tries[slot],
     earlier_tries: @earlier_tries[slot],
   }
 }
