@@ -148,8 +148,8 @@ of the Lorenz system, where the first row takes 5 to 18.
 - A call with more than 32 copies is shared among the cores. Set `STET_CORES` to use fewer.
 - The conditions are read six times in a step, and dozens more when one has a nearest approach.
 - Each system of equations is compiled into its own loop, which adds about 10 s to a build.
-- bench/neurons.stet resets 20,000 neurons about 150 times each. That takes 360 ms on 4 cores and
-  1,000 on one, where calling again by hand takes 840 and 1,200.
+- bench/neurons.stet resets 20,000 neurons about 150 times each. That takes 300 ms on 4 cores and
+  900 on one, where calling again by hand takes 750 and 1,200.
 - `solve_with_changes` doesn't gather a few very slow copies into one block, as the other calls do.
 - bench/odd.stet times tiny and unusual loads, and bench/main.stet times plain runs.
 
@@ -217,5 +217,5 @@ Only tested:
 Array indexes and counters that aren't proved safe are checked at run time.
 
 The terms and lemmas that the claims use are in solo.stet and proofs/, and `stet doc FILE --code`
-prints a file without its proofs. A full `stet prove` takes about ten minutes, so while you work,
+prints a file without its proofs. A full `stet prove` takes about 15 minutes, so while you work,
 prove one function with `stet prove ensemble.stet NAME`.
