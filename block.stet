@@ -75,8 +75,7 @@ internal simd fn run_share<n, p, e>(
   var block = Block<n, p, e>.idle(), queue = Queue<n, p, e>(resumed.size)
   var searches = Searches<n, p>(), crossings = List<Crossing>()
   var wide_passes = 0
-  for past in pasts { block.passes = max(block.passes, past.tries) }
-  block.resume(resumed)
+  block.resume(resumed, pasts)
 
   loop {
     invariant wide_passes >= 0
@@ -182,11 +181,13 @@ inline fn Block.idle<n, p, e>() -> Block<n, p, e> {
   }
 }
 
-// Puts copies that were handed back in the first slots of an idle block.
-inline fn Block.resume<n, p, e>(edit self, members: [Member<n, p, e>]) {
+// Puts copies that were handed back in the first slots of an idle block. Its passes start at the
+// most tries that any copy has had.
+inline fn Block.resume<n, p, e>(edit self, members: [Member<n, p, e>], pasts: [Past<e>]) {
   require @busy == 0
   claim @holds_just(members)
 
+  for past in pasts { @passes = max(@passes, past.tries) }
   for member in members { @passes = max(@passes, member.earlier_tries + member.tries) }
   for count, member in members {
     invariant @holds_just(members[..count])
