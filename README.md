@@ -185,7 +185,7 @@ What's said of a copy "alone" is for rates and conditions that work lane by lane
 scalar method that solo.stet describes. The operations on `Lanes` are proved to work lane by lane.
 That there's no other way to mix lanes is only tested (test/mixing.sh).
 
-Proved of the pieces:
+Proved of the pieces, to which a change is a stop, and what follows it is a new copy:
 - A step is accepted only if its new state is finite and each component's estimated error is within
   its tolerance. Only an accepted step changes a copy's time, state or accepted count.
 - Only an accepted step gives its copy an event. Each event that's noted is added to its own run,
@@ -203,10 +203,10 @@ Only tested:
   were found. Passes by a target are checked against known crossings, for drawn shapes, sizes and
   places in a step (tests/passing.tests). It's also only tested that a run which is marked as
   stopped has a stop among its events, and a sample for every output time before it.
-- The rest of what changes do: that each crossing makes its change exactly once, with your function's
-  result, the order of events, the step counts, chattering, and that no barrier is passed. These are
-  checked against known answers, with crossings that lie within rounding of each other, against
-  calling again by hand, and against the plain run for drawn triggers (tests/jumpy.tests).
+- The rest of what changes do: that each crossing makes its change exactly once, with your
+  function's result, the order of events, the step counts, chattering, and that no barrier is
+  passed. These are checked against known answers, with crossings that lie within rounding of each
+  other, against calling again by hand, and against plain runs of drawn triggers (tests/jumpy.tests).
 - That a copy ends on the same try as it would alone, and so that its total step counts match. The
   proofs would allow a stall that comes too soon, or gives the wrong reason.
 - Whole runs match the plain ones to the last bit. The scripts in test/ check that of the built
