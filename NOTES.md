@@ -1,15 +1,9 @@
 # Notes
 
 ## Open questions
-- Should a barrier fire again when a copy that has rested on it is pushed through, as by a kick or by
-  gravity that comes back on? The ticket says that a condition which has fired has no event for
-  leaving zero, so for now the copy stalls there as chattering.
-- What's reported when changes leave a copy past a barrier? The last point should be from after
-  them, but nothing may be reported past a barrier. For now the barrier wins, even over a stop that
-  those changes set off: none of that time's changes is made, and the copy stalls as chattering.
-- Which matters more as a copy lifts off a barrier: carrying on, or never being reported past it? The
-  method's own error can dip past it there. For now a dip within a step is passed over, as it is for
-  a start at zero, so a sample can be past the barrier by that error. README.md gives this limit.
+- Should a barrier be able to pass over crossings? The ticket gives a count to any trigger, but a copy
+  that passed over a barrier's crossing would be reported past it, against rule 8. So for now any count
+  but 0 on a barrier is refused as a bad count. A plain change takes one.
 
 ## Rules that must always hold
 1. My copy takes the same accepted and rejected steps as it would in a plain run by itself. That's
@@ -20,11 +14,16 @@
 5. Every copy comes back, in the order that I gave them, with a state for each time that it
    reached. If it didn't reach them all, it says why.
 6. A copy that flies into an obstacle stops where it first touches, if its condition turns only once
-   in that step and isn't nearly level until it dips. One that passes clear isn't stopped.
-7. Each crossing changes my copy exactly once, and everything that's reported after it follows from
-   the changed state. Carrying on neither repeats nor loses a crossing, for any trigger.
+   in that step and isn't nearly level until it dips, unless I asked to pass over that crossing. One
+   that passes clear isn't stopped.
+7. Each crossing that isn't passed over changes my copy exactly once, and everything that's reported
+   after it follows from the changed state. Carrying on neither repeats nor loses a crossing, for any
+   trigger.
 8. My copy is never reported past a barrier by more than rounding, within README.md's limits on
    finding events. If a change can't keep it on its side, it stalls there as chattering.
+9. With a count of k, a trigger first fires at its crossing number k + 1, never sooner or later.
+10. Until it fires, my copy has the same steps and samples, to the last bit, as it would if that
+    trigger only recorded.
 
 ## Other rules that a user would notice
 - Time runs only forward. Output times that go back are refused.
@@ -62,3 +61,12 @@
 - A change that moves a condition off the exact zero that it started at is that condition leaving
   zero. One that moves a condition off the zero at which it fired gives no event, unless it carries
   the copy past a barrier.
+- A barrier doesn't fire again when a copy that has rested on it is pushed through, as by a kick or by
+  gravity that comes back on. The copy stalls there as chattering.
+- If changes would leave a copy past a barrier, none of that time's changes is made, and the copy
+  stalls as chattering. That's so even if they would set off a stop.
+- As a copy lifts off a barrier, a dip within a step that's only the method's error is ignored, as it
+  is for a start at zero. So a sample can be past the barrier by that error.
+- A crossing that's passed over is followed as a recorded one is. So one that a change sets off is
+  counted, and one in the rest of a step that a change interrupts isn't. A change that's passed over
+  hasn't been made, so it may still fire at that same time, if other changes set it off.
