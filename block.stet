@@ -30,6 +30,7 @@ type Block<n, p, e> {
   ratio: Row,  // Each step's error, measured in tolerances.
   parameters: [Row; p],
   watch: Watch<e>,
+  skips: [[Int; e]; capacity],
   end: Row,
   next_output: Row,
   output: [Row; n],
@@ -52,6 +53,7 @@ const patience = 50
 // Takes each start to its end, and fills in its run. Either the runs are all blank, or they're all
 // under way and `resumed` has their copies. Returns any slow copies that it hands back unfinished.
 // If the runs are legs of longer ones, each has a past. Otherwise there are none.
+// `skips` are for the copies that start here, since the others bring what's left of their own.
 internal simd fn run_share<n, p, e>(
   starts: [Start<n, p>],
   edit runs: [Run<n>],
@@ -62,6 +64,7 @@ internal simd fn run_share<n, p, e>(
   triggers: [Trigger; e],
   rates: pure fn(Lanes, [Lanes; n], [Lanes; p]) -> [Lanes; n] uses nothing,
   conditions: pure fn(Lanes, [Lanes; n], [Lanes; p]) -> [Lanes; e] uses nothing,
+  skips: [Int; e] = [0; e],
 ) -> List<Member<n, p, e>> {
   spec is_ready = is_share(starts, old runs, resumed, options, triggers, rates, conditions)
 
@@ -72,7 +75,7 @@ internal simd fn run_share<n, p, e>(
   }
 
   simd512.enable()
-  var block = Block<n, p, e>.idle(), queue = Queue<n, p, e>(resumed.size)
+  var block = Block<n, p, e>.idle(), queue = Queue<n, p, e>(resumed.size, skips)
   var searches = Searches<n, p>(), crossings = List<Crossing>()
   var wide_passes = 0
   block.resume(resumed, pasts)
@@ -168,6 +171,7 @@ inline fn Block.idle<n, p, e>() -> Block<n, p, e> {
     ratio: zeros,
     parameters: [zeros; p],
     watch: Watch(),
+    skips: [[0; e]; capacity],
     end: zeros,
     next_output: zeros,
     output: [zeros; n],
@@ -257,6 +261,7 @@ inline fn Block.add<n, p, e>(edit self, member: Member<n, p, e>) {
   set_column(edit @parameters, slot, member.parameters)
   set_column(edit @watch.levels[0], slot, member.levels)
   rows.set_flags(edit @watch.leaving, slot, member.is_leaving)
+  @skips[slot] = member.skips
   @end[slot] = member.end
   @next_output[slot] = member.next_output
   @growth_limit[slot] = member.growth_limit
@@ -279,6 +284,7 @@ inline fn Block.remove<n, p, e>(edit self, slot: Slot) -> Member<n, p, e> {
     parameters: column(@parameters, slot),
     levels: column(@watch.levels[0], slot),
     is_leaving: rows.flags(@watch.leaving, slot),
+    skips: @skips[slot],
     end: @end[slot],
     next_output: @next_output[slot],
     growth_limit: @growth_limit[slot],
@@ -701,6 +707,7 @@ inline fn Block.report_events<n, p, e>(
     (slot, time) => contact.doubts(@steps, slot, time, @parameters, rates, conditions),
   )
 
+  events.count_off(edit crossings, edit @skips)
   var stopped: Mask = 0
   for crossing in crossings {
     invariant rows.has_all(accepted, stopped) and events.differ_only_in_events(runs, old runs)
@@ -712,6 +719,7 @@ inline fn Block.report_events<n, p, e>(
           == (has_stop(before, triggers) or is_among(@index, stopped, i))
     }
 
+    if crossing.is_skipped { continue }
     if triggers[crossing.condition] is :stop(_) { stopped |= rows.only(crossing.slot) }
     searches.add(crossing, @index[crossing.slot], @steps, @parameters)
     if searches.is_full() { searches.finish(edit runs, conditions) }

@@ -87,6 +87,7 @@ pub type Problem =
   | bad_max_step
   | bad_max_tries
   | bad_trigger(Int)
+  | bad_skip(Int)
 
 Problem is Shown {
   fn text(self) -> Text {
@@ -97,6 +98,7 @@ Problem is Shown {
       :bad_max_step => "max_step has to be above zero"
       :bad_max_tries => "max_tries has to be at least 1"
       :bad_trigger(i) => "trigger {i} changes the state, so it needs solve_with_changes"
+      :bad_skip(i) => "trigger {i} can't pass over a negative number of crossings"
     }
   }
 }
@@ -133,17 +135,22 @@ fn no_conditions<n, p>(time: Lanes, _state: [Lanes; n], _parameters: [Lanes; p])
 }
 
 // Like `solve`, but also watches `conditions(time, state, parameters)`, which returns a level for
-// each trigger. An event is a level reaching zero in its trigger's direction.
+// each trigger. A crossing is a level reaching zero in its trigger's direction. Each copy passes
+// over the first `skips[c]` crossings of trigger c, and the rest are its events.
 pub fn solve_with_events<n, p, e>(
   starts: [Start<n, p>],
   rates: pure fn(Lanes, [Lanes; n], [Lanes; p]) -> [Lanes; n] uses nothing,
   triggers: [Trigger; e],
   conditions: pure fn(Lanes, [Lanes; n], [Lanes; p]) -> [Lanes; e] uses nothing,
   options: Options<n> = Options {},
+  skips: [Int; e] = [0; e],
 ) -> List<Run<n>> fails Problem {
   require n > 0
 
-  claim succeeds == (is_valid_call(starts, options) and not triggers.any(changing.is_change))
+  claim succeeds
+    == (is_valid_call(starts, options)
+      and not triggers.any(changing.is_change)
+      and skips.all(skip => skip >= 0))
   claim if succeeds { result.size == starts.size }
 
   // Every run's events are in order, and it ends at the first of them that's a stop.
@@ -172,7 +179,8 @@ pub fn solve_with_events<n, p, e>(
 
   check_call(starts, options)
   if triggers.find_where(changing.is_change) is some(i) { fail :bad_trigger(i) }
-  runs = sharing.run_all(starts, options, triggers, rates, conditions)
+  if skips.find_where(skip => skip < 0) is some(i) { fail :bad_skip(i) }
+  runs = sharing.run_all(starts, options, triggers, skips, rates, conditions)
 
   // The claims above spell out what `run_all` means by a final run.
   prove every i, run in runs {

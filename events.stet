@@ -166,8 +166,24 @@ inline fn Watch.levels_in<e>(self, c: Int, slot: Slot) -> [F64; 5] {
 // One copy's condition at one time.
 internal data Reading { time: F64, level: F64 }
 
-// Two neighboring readings that have an event between them.
-internal data Crossing { slot: Slot, condition: Int, before: Reading, after: Reading }
+// Two neighboring readings that have a crossing between them. It's an event unless it's skipped.
+internal data Crossing {
+  slot: Slot,
+  condition: Int,
+  before: Reading,
+  after: Reading,
+  is_skipped: Bool = false,
+}
+
+// Marks the crossings that are passed over, and takes them off their copies' counts. One copy's
+// crossings of one trigger have to be in order of time, as a scan finds them.
+internal inline fn count_off<e>(edit crossings: [Crossing], edit skips: [[Int; e]; capacity]) {
+  for edit crossing in crossings {
+    edit left = skips[crossing.slot][crossing.condition]
+    crossing.is_skipped = left > 0
+    if crossing.is_skipped { left -= 1 }
+  }
+}
 
 // Returns the `j`th of the five readings that every step takes.
 internal inline fn Watch.reading<e, n>(
@@ -451,7 +467,7 @@ internal inline fn Searches.add<n, p>(
       == (old self).waiting(i, old @count) + if i == run { [crossing.condition] } else { [] }
   }
 
-  Crossing { slot, condition, before, after } = crossing
+  Crossing { slot, condition, before, after, .. } = crossing
   at: Slot = @count
   side = if before.level > after.level { 1.0 } else { -1.0 }
   @count += 1

@@ -19,6 +19,7 @@ internal fn run_all<n, p, e>(
   starts: [Start<n, p>],
   options: Options<n>,
   triggers: [Trigger; e],
+  skips: [Int; e],
   rates: pure fn(Lanes, [Lanes; n], [Lanes; p]) -> [Lanes; n] uses nothing,
   conditions: pure fn(Lanes, [Lanes; n], [Lanes; p]) -> [Lanes; e] uses nothing,
 ) -> List<Run<n>> {
@@ -28,7 +29,7 @@ internal fn run_all<n, p, e>(
   }
 
   var runs = parallel.filled_by(starts.size, _ => blank_run<n>())
-  slow = first_round(starts, edit runs, options, triggers, rates, conditions)
+  slow = first_round(starts, edit runs, options, triggers, skips, rates, conditions)
   second_round(starts, edit runs, slow, options, triggers, rates, conditions)
   runs
 }
@@ -39,6 +40,7 @@ fn first_round<n, p, e>(
   edit runs: [Run<n>],
   options: Options<n>,
   triggers: [Trigger; e],
+  skips: [Int; e],
   rates: pure fn(Lanes, [Lanes; n], [Lanes; p]) -> [Lanes; n] uses nothing,
   conditions: pure fn(Lanes, [Lanes; n], [Lanes; p]) -> [Lanes; e] uses nothing,
 ) -> List<Member<n, p, e>> {
@@ -65,6 +67,7 @@ fn first_round<n, p, e>(
       triggers,
       rates,
       conditions,
+      skips,
     )
   })
 

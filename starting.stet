@@ -18,6 +18,7 @@ internal data Member<n, p, e> {
   parameters: [F64; p],
   levels: [F64; e],
   is_leaving: [Bool; e],
+  skips: [Int; e],  // How many more crossings of each trigger it has to pass over.
   end: F64,
   next_output: F64,
   growth_limit: F64,
@@ -29,6 +30,7 @@ internal data Member<n, p, e> {
 // The copies that haven't had a step yet.
 internal type Queue<n, p, e> {
   internal readonly taken: Size,  // How many have left it.
+  skips: [Int; e],
   time: Lanes,
   step_end: Lanes,
   state: [Lanes; n],
@@ -38,10 +40,11 @@ internal type Queue<n, p, e> {
   end: Lanes,
 }
 
-internal inline fn Queue.new<n, p, e>(taken: Size) -> Queue<n, p, e> {
+internal inline fn Queue.new<n, p, e>(taken: Size, skips: [Int; e]) -> Queue<n, p, e> {
   zero = Lanes.of(0.0)
   Queue {
     taken,
+    skips,
     time: zero,
     step_end: zero,
     state: [zero; n],
@@ -166,6 +169,7 @@ inline fn Queue.member<n, p, e>(
     parameters: start.parameters,
     levels,
     is_leaving,
+    skips: @skips,
     end: @end.lane[k],
     next_output,
     growth_limit: control.max_growth,

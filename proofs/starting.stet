@@ -4,7 +4,15 @@ part of starting
 
 // A copy without its bookkeeping. This is all that its later steps depend on.
 internal spec fn Member.course<n, p, e>(self) -> Member<n, p, e> {
-  Member { ..self, index: 0, is_leaving: [false; e], next_output: 0.0, tries: 0, earlier_tries: 0 }
+  Member {
+    ..self,
+    index: 0,
+    is_leaving: [false; e],
+    skips: [0; e],
+    next_output: 0.0,
+    tries: 0,
+    earlier_tries: 0,
+  }
 }
 
 // How a copy starts when it's alone.
@@ -31,6 +39,7 @@ internal spec fn first_course<n, p, e>(
     parameters,
     levels,
     is_leaving: [false; e],
+    skips: [0; e],
     end: end_of(start),
     next_output: 0.0,
     growth_limit: control.max_growth,
