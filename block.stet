@@ -119,7 +119,7 @@ internal simd fn run_share<n, p, e>(
     )
   }
 
-  if e > 0 { searches.finish(edit runs, conditions) }
+  if e > 0 { searches.finish(edit runs, edit pasts, conditions) }
   prove if is_ready {
     block.accounts_for(starts.size, starts, runs, searches, options, triggers, rates, conditions)
   }
@@ -719,10 +719,13 @@ inline fn Block.report_events<n, p, e>(
           == (has_stop(before, triggers) or is_among(@index, stopped, i))
     }
 
-    if crossing.is_skipped { continue }
-    if triggers[crossing.condition] is :stop(_) { stopped |= rows.only(crossing.slot) }
+    // Only a leg needs the time of a crossing that it passes over.
+    if crossing.is_skipped and pasts.is_empty() { continue }
+
+    is_stop = triggers[crossing.condition] is :stop(_) and not crossing.is_skipped
+    if is_stop { stopped |= rows.only(crossing.slot) }
     searches.add(crossing, @index[crossing.slot], @steps, @parameters)
-    if searches.is_full() { searches.finish(edit runs, conditions) }
+    if searches.is_full() { searches.finish(edit runs, edit pasts, conditions) }
   }
 
   if not pasts.is_empty() {

@@ -50,14 +50,28 @@ internal simd fn settle<n, p, e>(
   }
 
   gauges = gauges_at(run.last, parameters, conditions)
+  var crossed = copy fired
   if first_stop(fired, triggers) is none {
     for c in 0..e {
-      fired[c] = past.rewind(c, triggers[c], gauges[c], located, began, time)
+      crossed[c] = past.rewind(c, triggers[c], gauges[c], located, began, time)
     }
+
+    past.skipped.clear()
+    fired = past.count_off(crossed)
   }
 
   (arrival, listed, made) = (run.last, run.events.size, run.changes.size)
-  ending = make_rounds(edit run, fired, gauges, edit past, parameters, triggers, conditions, change)
+  ending = make_rounds(
+    edit run,
+    fired,
+    crossed,
+    gauges,
+    edit past,
+    parameters,
+    triggers,
+    conditions,
+    change,
+  )
 
   // With no stop and no change, it was a barrier that ended the leg, and nothing will hold the
   // copy.
@@ -91,9 +105,11 @@ inline fn is_past_a_barrier<n, p, e>(
 
 // Makes the changes of the events that fired `first`, then those of the events that they set off,
 // and so on. Each round but the last makes a change, and no change is made twice.
+// `first_crossed` also has the crossings that were passed over.
 inline fn make_rounds<n, p, e>(
   edit run: Run<n>,
   first: [Bool; e],
+  first_crossed: [Bool; e],
   first_gauges: [Gauge; e],
   edit past: Past<e>,
   parameters: [F64; p],
@@ -105,7 +121,7 @@ inline fn make_rounds<n, p, e>(
   claim result is some(:stopped(_)) or has_no_stop_from(run.events, (old run).events.size, triggers)
   claim run.changes.size == (old run).changes.size or not is_stopping(first, triggers)
 
-  var fired = copy first, gauges = first_gauges
+  var fired = copy first, crossed = copy first_crossed, gauges = first_gauges
   loop {
     invariant is_same_moment(old run, run)
       and has_no_stop_from(run.events, (old run).events.size, triggers)
@@ -126,9 +142,10 @@ inline fn make_rounds<n, p, e>(
 
     changed = gauges_at(run.last, parameters, conditions)
     for c in 0..e {
-      fired[c] = past.jump(c, triggers[c], fired[c], gauges[c].level, changed[c])
+      crossed[c] = past.jump(c, triggers[c], crossed[c], fired[c], gauges[c].level, changed[c])
     }
 
+    fired = past.count_off(crossed)
     gauges = changed
   }
 }

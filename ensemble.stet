@@ -98,7 +98,8 @@ Problem is Shown {
       :bad_max_step => "max_step has to be above zero"
       :bad_max_tries => "max_tries has to be at least 1"
       :bad_trigger(i) => "trigger {i} changes the state, so it needs solve_with_changes"
-      :bad_skip(i) => "trigger {i} can't pass over a negative number of crossings"
+      :bad_skip(i) =>
+        "trigger {i}'s count of skips can't be negative, and has to be 0 for a barrier"
     }
   }
 }
@@ -150,7 +151,7 @@ pub fn solve_with_events<n, p, e>(
   claim succeeds
     == (is_valid_call(starts, options)
       and not triggers.any(changing.is_change)
-      and skips.all(skip => skip >= 0))
+      and are_valid_skips(triggers, skips))
   claim if succeeds { result.size == starts.size }
 
   // Every run's events are in order, and it ends at the first of them that's a stop.
@@ -179,7 +180,7 @@ pub fn solve_with_events<n, p, e>(
 
   check_call(starts, options)
   if triggers.find_where(changing.is_change) is some(i) { fail :bad_trigger(i) }
-  if skips.find_where(skip => skip < 0) is some(i) { fail :bad_skip(i) }
+  check_skips(triggers, skips)
   runs = sharing.run_all(starts, options, triggers, skips, rates, conditions)
 
   // The claims above spell out what `run_all` means by a final run.
@@ -200,10 +201,11 @@ pub fn solve_with_changes<n, p, e>(
   conditions: pure fn(Lanes, [Lanes; n], [Lanes; p]) -> [Lanes; e] uses nothing,
   change: pure fn(Int, Lanes, [Lanes; n], [Lanes; p]) -> [Lanes; n] uses nothing,
   options: Options<n> = Options {},
+  skips: [Int; e] = [0; e],
 ) -> List<Run<n>> fails Problem {
   require n > 0
 
-  claim succeeds == is_valid_call(starts, options)
+  claim succeeds == (is_valid_call(starts, options) and are_valid_skips(triggers, skips))
   claim if succeeds { result.size == starts.size }
 
   // Each copy has a state for just the times that it reached, and says why if that isn't all. If
@@ -221,7 +223,8 @@ pub fn solve_with_changes<n, p, e>(
   }
 
   check_call(starts, options)
-  runs = legs.run_all(starts, options, triggers, rates, conditions, change)
+  check_skips(triggers, skips)
+  runs = legs.run_all(starts, options, triggers, skips, rates, conditions, change)
   prove every i, run in runs {
     legs.is_reported(run, starts[i].outputs, triggers)
       and legs.follows_changes(run.samples, run.changes, starts[i], options, rates, conditions)
@@ -239,6 +242,12 @@ spec fn is_valid_call<n, p>(starts: [Start<n, p>], options: Options<n>) -> Bool 
     and options.max_step > 0.0
     and options.max_tries >= 1
     and starts.all(start => solo.is_forward(start) and span_of(start).is_finite())
+}
+
+spec fn are_valid_skips<e>(triggers: [Trigger; e], skips: [Int; e]) -> Bool {
+  every c in 0..e {
+    skips[c] == 0 or (skips[c] > 0 and triggers[c] is not :barrier(_))
+  }
 }
 
 spec fn span_of<n, p>(start: Start<n, p>) -> F64 {
@@ -260,6 +269,15 @@ fn check_call<n, p>(starts: [Start<n, p>], options: Options<n>) fails Problem {
 
   if parallel.find_where(starts, start => not has_valid_times(start)) is some(i) {
     fail :bad_times(i)
+  }
+}
+
+// A copy that passed over a barrier's crossing would be reported past that barrier.
+fn check_skips<e>(triggers: [Trigger; e], skips: [Int; e]) fails Problem {
+  claim succeeds == are_valid_skips(triggers, skips)
+
+  for c, skip in skips {
+    if skip < 0 or (skip > 0 and triggers[c] is :barrier(_)) { fail :bad_skip(c) }
   }
 }
 

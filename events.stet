@@ -11,7 +11,7 @@ import ./control { smaller }
 import ./ensemble { Direction, Event, Run, Trigger }
 import ./lanes { Lanes, alone, is_lanewise, several, width }
 import ./method { Step, Steps }
-import ./past { Past }
+import ./past { Past, Skipped }
 import ./quartic
 import ./roots { Brackets }
 import ./rows {
@@ -179,10 +179,15 @@ internal data Crossing {
 // crossings of one trigger have to be in order of time, as a scan finds them.
 internal inline fn count_off<e>(edit crossings: [Crossing], edit skips: [[Int; e]; capacity]) {
   for edit crossing in crossings {
-    edit left = skips[crossing.slot][crossing.condition]
-    crossing.is_skipped = left > 0
-    if crossing.is_skipped { left -= 1 }
+    crossing.is_skipped = passes_over(edit skips[crossing.slot][crossing.condition])
   }
+}
+
+// Says whether a trigger's next crossing is passed over, and if so takes it off what's `left`.
+internal inline fn passes_over(edit left: Int) -> Bool {
+  if left <= 0 { return false }
+  left -= 1
+  true
 }
 
 // Returns the `j`th of the five readings that every step takes.
@@ -430,11 +435,12 @@ internal inline fn direction(trigger: Trigger) -> Direction {
   }
 }
 
-// Events that are waiting to be located, one in each of the first `count` slots.
+// Crossings that are waiting to be located, one in each of the first `count` slots.
 internal type Searches<n, p> {
   count: Int where 0 <= it <= capacity,
   run: [Int; capacity],
   condition: [Int; capacity],
+  is_skipped: [Bool; capacity],
   side: Row,  // This is -1 for a rising level, which is searched as a falling one.
   brackets: Brackets,
   steps: Steps<n>,  // Only their curves are set.
@@ -446,6 +452,7 @@ internal inline fn Searches.new<n, p>() -> Searches<n, p> {
     count: 0,
     run: [0; capacity],
     condition: [0; capacity],
+    is_skipped: [false; capacity],
     side: zeros,
     brackets: Brackets(),
     steps: Steps(),
@@ -464,25 +471,28 @@ internal inline fn Searches.add<n, p>(
 ) {
   claim every i: Int {
     @waiting(i, @count)
-      == (old self).waiting(i, old @count) + if i == run { [crossing.condition] } else { [] }
+      == (old self).waiting(i, old @count)
+        + if i == run and not crossing.is_skipped { [crossing.condition] } else { [] }
   }
 
-  Crossing { slot, condition, before, after, .. } = crossing
+  Crossing { slot, condition, before, after, is_skipped } = crossing
   at: Slot = @count
   side = if before.level > after.level { 1.0 } else { -1.0 }
   @count += 1
   @run[at] = run
   @condition[at] = condition
+  @is_skipped[at] = is_skipped
   @side[at] = side
   @brackets.set(at, before.time, after.time, side * before.level, side * after.level)
   @steps.copy_curve(at, steps, slot)
   set_column(edit @parameters, at, column(parameters, slot))
 }
 
-// Locates the waiting events, and adds each to its run.
+// Locates the waiting crossings, and adds each to its run, or to its past if it's skipped.
 internal simd fn Searches.finish<n, p, e>(
   edit self,
   edit runs: [Run<n>],
+  edit pasts: [Past<e>],
   conditions: pure fn(Lanes, [Lanes; n], [Lanes; p]) -> [Lanes; e] uses nothing,
 ) {
   claim @is_empty()
@@ -521,8 +531,12 @@ internal simd fn Searches.finish<n, p, e>(
         == conditions_of((old runs)[i].events) + (old self).waiting(i, slot)
     }
 
-    event = Event { condition: @condition[slot], time: times[slot], state: column(states, slot) }
-    runs[@run[slot]].events.push(event)
+    (condition, time) = (@condition[slot], times[slot])
+    if @is_skipped[slot] {
+      pasts[@run[slot]].skipped.push(Skipped { condition, time })
+    } else {
+      runs[@run[slot]].events.push(Event { condition, time, state: column(states, slot) })
+    }
   }
 
   @count = 0

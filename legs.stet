@@ -21,6 +21,7 @@ internal fn run_all<n, p, e>(
   starts: [Start<n, p>],
   options: Options<n>,
   triggers: [Trigger; e],
+  skips: [Int; e],
   rates: pure fn(Lanes, [Lanes; n], [Lanes; p]) -> [Lanes; n] uses nothing,
   conditions: pure fn(Lanes, [Lanes; n], [Lanes; p]) -> [Lanes; e] uses nothing,
   change: pure fn(Int, Lanes, [Lanes; n], [Lanes; p]) -> [Lanes; n] uses nothing,
@@ -44,7 +45,7 @@ internal fn run_all<n, p, e>(
   bounds = sharing.share_bounds(starts.size)
   parallel.parts(edit runs, bounds, (i, edit share) => {
     own = starts[bounds[i]..bounds[i + 1]]
-    run_share(own, edit share, options, triggers, rates, conditions, change)
+    run_share(own, edit share, options, triggers, skips, rates, conditions, change)
   })
 
   runs
@@ -59,6 +60,7 @@ fn run_share<n, p, e>(
   edit runs: [Run<n>],
   options: Options<n>,
   triggers: [Trigger; e],
+  skips: [Int; e],
   rates: pure fn(Lanes, [Lanes; n], [Lanes; p]) -> [Lanes; n] uses nothing,
   conditions: pure fn(Lanes, [Lanes; n], [Lanes; p]) -> [Lanes; e] uses nothing,
   change: pure fn(Int, Lanes, [Lanes; n], [Lanes; p]) -> [Lanes; n] uses nothing,
@@ -76,7 +78,7 @@ fn run_share<n, p, e>(
   // These three have an item for each copy that's still going.
   var going = List.filled_by(runs.size, i => i)
   var legs = List.filled_by(runs.size, _ => sharing.blank_run<n>())
-  var pasts = List.filled_by(runs.size, _ => Past<e> {})
+  var pasts = List.filled_by(runs.size, _ => Past<e> { skips })
   while not going.is_empty() {
     invariant legs.size == going.size
     invariant if is_ready {

@@ -6,6 +6,7 @@ import ./ensemble { Event, Trigger }
 import ./events { Crossing, Reading }
 
 internal data Past<e> {
+  skips: [Int; e],  // How many more crossings of each trigger it has to pass over.
   tries: Size = 0,
   contacts: [Contact?; e] = [none; e],
   is_fresh: [Bool; e] = [true; e],  // This is false once a level has been anything but zero.
@@ -14,6 +15,21 @@ internal data Past<e> {
   // A block sets these for the step that ends a leg at a change.
   first_readings: [Reading; e] = [Reading { time: 0.0, level: 0.0 }; e],
   crossings: List<Crossing> = [],
+
+  // It also locates the crossings that the leg passes over, since a change may come before some.
+  skipped: List<Skipped> = [],
+}
+
+internal data Skipped { condition: Int, time: F64 }
+
+// Returns which of the crossings at one time are events, and takes the others off their counts.
+internal inline fn Past.count_off<e>(edit self, crossed: [Bool; e]) -> [Bool; e] {
+  var fired = [false; e]
+  for c in 0..e {
+    fired[c] = crossed[c] and not events.passes_over(edit @skips[c])
+  }
+
+  fired
 }
 
 internal inline fn Past.is_in_contact<e>(self, c: Int) -> Bool {
@@ -38,8 +54,8 @@ inline fn Past.note_side<e>(edit self, c: Int, trigger: Trigger, before: F64) {
 }
 
 // A block scans the whole of the step that a change interrupts. This takes what's known of a
-// condition back to the change's time, and returns whether it fires then. `located` are the leg's
-// events, and `began` is its start.
+// condition back to the change's time, and returns whether it has a crossing then, which has yet to
+// be counted off. `located` are the leg's events, and `began` is its start.
 internal fn Past.rewind<e, n>(
   edit self,
   c: Int,
@@ -49,6 +65,8 @@ internal fn Past.rewind<e, n>(
   began: F64,
   time: F64,
 ) -> Bool {
+  @skips[c] -= @skipped.count(each => each.condition == c and each.time < time)
+
   Gauge { level, doubt } = gauge
   var known = @first_readings[c]
   if @contacts[c].take() is some(earlier) {
@@ -68,23 +86,26 @@ internal fn Past.rewind<e, n>(
   crossing = @crossings.last_where(each => each.condition == c and each.before.time <= time)
   if crossing is some(latest) { known = latest.before }
 
-  // Rounding can take a level to zero a little before the time that its own search settles on.
-  fired_at = located.last_where(event => event.condition == c)?.time else -F64.infinity()
-  has_fired = fired_at >= known.time
-  is_fresh = @is_fresh[c] and known.level == 0.0
-  fires =
-    fired_at == time or (not has_fired and events.is_event(trigger, known.level, level, is_fresh))
-  @is_fresh[c] = is_fresh and level == 0.0 and not (fires or has_fired)
+  skipped_at = @skipped.last_where(each => each.condition == c and each.time <= time)?.time
+  crossed_at =
+    located.last_where(event => event.condition == c)?.time else skipped_at else -F64.infinity()
 
-  if fires { @note_side(c, trigger, known.level) }
+  // Rounding can take a level to zero a little before the time that its own search settles on.
+  has_crossed = crossed_at >= known.time
+  is_fresh = @is_fresh[c] and known.level == 0.0
+  crosses = crossed_at == time
+    or (not has_crossed and events.is_event(trigger, known.level, level, is_fresh))
+  @is_fresh[c] = is_fresh and level == 0.0 and not (crosses or has_crossed)
+
+  if crosses { @note_side(c, trigger, known.level) }
 
   is_near = contact.is_at_zero(level, crossing.map(latest => blur(latest, time)) else 0.0, doubt)
-  if fires or (has_fired and is_near) {
+  if crosses or (has_crossed and is_near) {
     // A level that jumps across zero is located well short of it, and not through rounding.
     @contacts[c] = Contact { slack: if is_near { level.abs() } else { 0.0 } }
   }
 
-  fires
+  crosses
 }
 
 // Returns how far a crossing's level moves in a float or two of time.
@@ -99,11 +120,13 @@ inline fn blur(crossing: Crossing, time: F64) -> F64 {
 }
 
 // Follows a condition through a round of changes that take it from one level to another, and
-// returns whether they set it off. `has_fired` says that it had an event in that round.
+// returns whether they set it off. `has_crossed` says that it had a crossing in that round, and
+// `has_fired` that this was an event.
 internal inline fn Past.jump<e>(
   edit self,
   c: Int,
   trigger: Trigger,
+  has_crossed: Bool,
   has_fired: Bool,
   before: F64,
   after: Gauge,
@@ -119,11 +142,11 @@ internal inline fn Past.jump<e>(
     return not is_own and @is_through(c, after)
   }
 
-  fires = not is_own and events.is_event(trigger, before, after.level, is_fresh)
-  if fires { @note_side(c, trigger, before) }
-  if (fires or has_fired) and contact.is_at_zero(after.level, 0.0, after.doubt) {
+  crosses = not is_own and events.is_event(trigger, before, after.level, is_fresh)
+  if crosses { @note_side(c, trigger, before) }
+  if (crosses or has_crossed) and contact.is_at_zero(after.level, 0.0, after.doubt) {
     @contacts[c] = Contact { slack: 0.0 }
   }
 
-  fires
+  crosses
 }

@@ -169,7 +169,7 @@ inline fn Queue.member<n, p, e>(
     parameters: start.parameters,
     levels,
     is_leaving,
-    skips: @skips,
+    skips: past?.skips else @skips,
     end: @end.lane[k],
     next_output,
     growth_limit: control.max_growth,

@@ -68,7 +68,8 @@ spec fn Searches.waiting<n, p>(self, i: Int, count: Int) -> [Int] {
   require 0 <= count <= capacity
 
   if count == 0 { return [] }
-  @waiting(i, count - 1) + if @run[count - 1] == i { [@condition[count - 1]] } else { [] }
+  is_own_event = @run[count - 1] == i and not @is_skipped[count - 1]
+  @waiting(i, count - 1) + if is_own_event { [@condition[count - 1]] } else { [] }
 }
 
 internal spec fn conditions_of<n>(events: [Event<n>]) -> [Int] {

@@ -1,6 +1,8 @@
 // Checks that a trigger passes over just its first few crossings, and leaves no trace of them.
 
-import ensemble { Direction, Lanes, Options, Run, Start, Trigger, solve_with_events }
+import ensemble {
+  Direction, Lanes, Options, Run, Start, Trigger, solve_with_changes, solve_with_events,
+}
 import math { pi }
 
 fn is_close(found: [F64], expected: [F64]) -> Bool {
@@ -113,4 +115,94 @@ test "a slow copy keeps its count as it moves between slots and rounds" {
       expect run.ending == :finished and run.events.is_empty()
     }
   }
+}
+
+fn halve_speed(_c: Int, _t: Lanes, y: [Lanes; 2], _p: [Lanes; 1]) -> [Lanes; 2] {
+  [y[0], 0.5 * y[1]]
+}
+
+test "a change is made at every crossing after those that it passes over" {
+  run = solve_with_changes(
+    [released([16.0])],
+    spring,
+    [:change(:falling)],
+    position,
+    halve_speed,
+    skips: [1],
+  )[0]
+  expect run.ending == :finished and is_close(run.last.state, [-0.239415, 0.071976])
+  expect is_close(times_of(run), [7.853982, 14.137167])
+  expect run.changes.map(made => made.time) == times_of(run)
+  expect is_close(run.changes.map(made => made.before[1]), [-1.0, -0.5])
+  expect is_close(run.changes.map(made => made.after[1]), [-0.5, -0.25])
+}
+
+test "a barrier can't pass over a crossing, and a change's count can't be negative" {
+  (trigger, skip) = each(
+    (Trigger.barrier(:falling), 1),
+    (Trigger.barrier(:either), -1),
+    (Trigger.change(:rising), -1),
+  )
+  triggers: [Trigger; 2] = [:barrier(:falling), trigger]
+  expect solve_with_changes(
+    [released([9.0])],
+    spring,
+    triggers,
+    (_, y, _) => [y[0]; 2],
+    halve_speed,
+    skips: [0, skip],
+  ) fails :bad_skip(1)
+}
+
+// The state climbs at a rate of 1, and the first trigger takes it from 1 back to 0. The second
+// watches it pass `mark`.
+fn sawtooth(trigger: Trigger, mark: F64, skip: Int) -> Run<1> {
+  solve_with_changes(
+    [Start { state: [0.0], parameters: [mark], outputs: [4.25] }],
+    (_, _, _) => [Lanes.of(1.0)],
+    [:change(:rising), trigger],
+    (_, y, p) => [y[0] - 1.0, y[0] - p[0]],
+    (c, _, y, _) => if c == 0 { [Lanes.of(0.0)] } else { y },
+    skips: [0, skip],
+  )[0]
+}
+
+test "a count lasts through changes, and includes the crossings that they set off" {
+  skip = each(0..8)
+  run = sawtooth(:stop(:either), 0.5, skip)
+  expect run.ending == :stopped(1) and run.last.time.is_near(0.5 * F64(skip + 1), 1e-9)
+  expect conditions_of(run) == List.filled((skip + 1) / 2, 0) + [1]
+}
+
+test "a crossing at the time of a change is counted once" {
+  skip = each(0..4)
+  run = sawtooth(:stop(:rising), 1.0, skip)
+  expect run.ending == :stopped(1) and run.last.time.is_near(F64(skip + 1), 1e-9)
+  expect run.changes.size == skip
+}
+
+test "a crossing in the rest of an interrupted step isn't counted" {
+  // Each tooth's last step goes past the mark, which the copy itself reaches only after a jump.
+  run = solve_with_changes(
+    [Start<1, 0> { state: [0.0], outputs: [5.0] }],
+    (_, _, _) => [Lanes.of(1.0)],
+    [:change(:rising), :record(:rising)],
+    (_, y, _) => [y[0] - 1.0, y[0] - 1.001],
+    (_, t, _, _) => [(t - 2.5).if_positive(Lanes.of(1.0005), Lanes.of(0.0))],
+    skips: [0, each(1, 2)],
+  )[0]
+  expect run.ending == :finished and conditions_of(run) == [0, 0, 0]
+}
+
+test "a change that's passed over can be set off at that same time" {
+  // The first change takes the last level down across zero, and the second takes it back up.
+  run = solve_with_changes(
+    [Start<1, 0> { state: [0.0], outputs: [1.25] }],
+    (_, _, _) => [Lanes.of(0.0)],
+    [:change(:rising), :change(:rising), :change(:either)],
+    (t, y, _) => [t - 1.0, y[0] - 0.5, (y[0] - 1.0).abs() - 0.5],
+    (_, _, y, _) => [y[0] + 1.0],
+    skips: [0, 0, 1],
+  )[0]
+  expect run.ending == :finished and conditions_of(run) == [0, 1, 2] and run.last.state == [3.0]
 }
