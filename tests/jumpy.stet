@@ -57,12 +57,30 @@ pub fn balls(count: Size, seed: Int) -> List<Ball> {
   starts
 }
 
-pub fn solve(starts: [Ball], triggers: [Trigger; 4], options: Options<3>) -> List<Run<3>> {
-  ensemble.solve_with_changes(starts, rates, triggers, conditions, change, options)
+pub fn solve(
+  starts: [Ball],
+  triggers: [Trigger; 4],
+  options: Options<3>,
+  skips: [Int; 4] = [0; 4],
+) -> List<Run<3>> {
+  ensemble.solve_with_changes(starts, rates, triggers, conditions, change, options, skips)
 }
 
-pub fn solve_plainly(start: Ball, triggers: [Trigger; 4], options: Options<3>) -> Run<3> {
-  plain.solve_with_changes(start, plain_rates, triggers, plain_conditions, plain_change, options)
+pub fn solve_plainly(
+  start: Ball,
+  triggers: [Trigger; 4],
+  options: Options<3>,
+  skips: [Int; 4] = [0; 4],
+) -> Run<3> {
+  plain.solve_with_changes(
+    start,
+    plain_rates,
+    triggers,
+    plain_conditions,
+    plain_change,
+    options,
+    skips: skips,
+  )
 }
 
 pub const usual_triggers: [Trigger; 4] = [

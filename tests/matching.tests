@@ -126,12 +126,21 @@ fn expect_plain_events(
   starts: [Start<2, 1>],
   chosen: [Trigger; 3],
   options: Options<2>,
+  skips: [Int; 3] = [0; 3],
 ) -> List<Run<2>> {
-  runs = solve_with_events(starts, rates, chosen, conditions, options)
+  runs = solve_with_events(starts, rates, chosen, conditions, options, skips)
   expect runs.size == starts.size
   for i, run in runs {
-    expect shown(run)
-      == shown(plain.solve_with_events(starts[i], plain_rates, chosen, plain_conditions, options))
+    expect shown(run) == shown(
+      plain.solve_with_events(
+        starts[i],
+        plain_rates,
+        chosen,
+        plain_conditions,
+        options,
+        skips: skips,
+      )
+    )
   }
 
   runs
@@ -169,6 +178,30 @@ test "generated copies find the plain runs' events" (
     relative: 0.1.powi(digits % 8),
     max_tries: 30,
   })
+}
+
+type Skip = Int where 0 <= it <= 4
+
+test "generated counts pass over the plain runs' crossings" (
+  chosen: [StopOrRecord; 3],
+  skips: [Skip; 3],
+  seed: u16,
+  digits: u8,
+) {
+  var rng = random.new(seed)
+  outputs = [1.0, 4.0, 9.0]
+  starts = List.filled_by(10, i => Start {
+    state: [4.0 * rng.float() - 2.0, F64(i % 3 - 1) * rng.float()],
+    parameters: [rng.float()],
+    outputs,
+  })
+
+  options = Options<2> { relative: 0.1.powi(1 + digits % 4), max_tries: 30 }
+  _ = expect_plain_events(starts, [chosen[0], chosen[1], chosen[2]], options, [
+    skips[0],
+    skips[1],
+    skips[2],
+  ])
 }
 
 test "with events too, a copy's run is the same alone as among any others" (drawn: List<Drawn>) {

@@ -60,8 +60,9 @@ pub fn solve_with_events<n, p, e>(
   conditions: readonly fn(F64, [F64; n], [F64; p]) -> [F64; e],
   options: Options<n>,
   search: Search = :by_rules,
+  skips: [Int; e] = [0; e],
 ) -> Run<n> {
-  solve_with_changes(start, rates, triggers, conditions, (_, _, y, _) => y, options, search)
+  solve_with_changes(start, rates, triggers, conditions, (_, _, y, _) => y, options, search, skips)
 }
 
 pub fn solve_with_changes<n, p, e>(
@@ -72,6 +73,29 @@ pub fn solve_with_changes<n, p, e>(
   change: fn(Int, F64, [F64; n], [F64; p]) -> [F64; n],
   options: Options<n>,
   search: Search = :by_rules,
+  skips: [Int; e] = [0; e],
+) -> Run<n> {
+  var run = with_every_crossing(start, rates, triggers, conditions, change, options, search, skips)
+  for c, skip in skips {
+    for _ in 0..skip {
+      first = run.events.find_where(event => event.condition == c) else break
+      _ = run.events.remove(first)
+    }
+  }
+
+  run
+}
+
+// Returns a run that also lists the crossings that it passed over, as if they were recorded.
+fn with_every_crossing<n, p, e>(
+  start: Start<n, p>,
+  rates: fn(F64, [F64; n], [F64; p]) -> [F64; n],
+  triggers: [Trigger; e],
+  conditions: readonly fn(F64, [F64; n], [F64; p]) -> [F64; e],
+  change: fn(Int, F64, [F64; n], [F64; p]) -> [F64; n],
+  options: Options<n>,
+  search: Search,
+  skips: [Int; e],
 ) -> Run<n> {
   here = Point { time: start.time, state: start.state }
   samples = start.outputs.filter(time => time == start.time).map(_ => here)
@@ -82,8 +106,18 @@ pub fn solve_with_changes<n, p, e>(
   }
 
   loop {
-    if set_off(edit run, edit statuses, start, rates, triggers, conditions, change, options, search)
-        is some(ending) {
+    if set_off(
+      edit run,
+      edit statuses,
+      start,
+      rates,
+      triggers,
+      conditions,
+      change,
+      options,
+      search,
+      skips,
+    ) is some(ending) {
       return Run { ..run, ending }
     }
 
@@ -106,6 +140,7 @@ simd fn set_off<n, p, e>(
   change: fn(Int, F64, [F64; n], [F64; p]) -> [F64; n],
   options: Options<n>,
   search: Search,
+  skips: [Int; e],
 ) -> Ending? {
   (here, first_event) = (run.last, run.events.size)
   var slope = rates(here.time, here.state, start.parameters)
@@ -145,7 +180,7 @@ simd fn set_off<n, p, e>(
             step.scans_by_looking(triggers, at => conditions(at.time, at.state, start.parameters))
         }
 
-        cut = plain_change.interruption(scans, triggers)
+        cut = plain_change.interruption(scans, triggers, skips, run.events)
         if cut is some(at) { run.last = step.point_at(at) }
         for c, scan in scans {
           for found in scan.found.filter(found => found.time <= run.last.time) {
@@ -172,6 +207,7 @@ simd fn set_off<n, p, e>(
           here.time,
           first_event,
           triggers,
+          skips,
           at => conditions(at.time, at.state, start.parameters),
           (c, at) => change(c, at.time, at.state, start.parameters),
         )

@@ -78,11 +78,35 @@ pub fn scan_from_zero(
   scan
 }
 
-// Returns the time of the first stop or change in a step.
-pub fn interruption(scans: [Scan], triggers: [Trigger]) -> F64? {
+// Returns how many more crossings a condition has to pass over, after those that are `listed`.
+fn left_of<n>(c: Int, skips: [Int], listed: [Event<n>]) -> Int {
+  if skips[c] == 0 {
+    0
+  } else {
+    max(skips[c] - listed.count(event => event.condition == c), 0)
+  }
+}
+
+// Returns what each trigger does at its next crossing. Until its count is used up, it only records.
+fn acting<n>(triggers: [Trigger], skips: [Int], listed: [Event<n>]) -> List<Trigger> {
+  List.filled_by(triggers.size, c => match triggers[c] {
+    :stop(way) | :change(way) if left_of(c, skips, listed) > 0 => Trigger.record(way)
+    else => triggers[c]
+  })
+}
+
+// Returns the time of the first stop or change in a step, which follows the `listed` crossings.
+pub fn interruption<n>(
+  scans: [Scan],
+  triggers: [Trigger],
+  skips: [Int],
+  listed: [Event<n>],
+) -> F64? {
   var times = scans.filter_map(scan => scan.breach)
   for c, scan in scans {
-    if triggers[c] is not :record(_) { times += scan.found.map(found => found.time) }
+    if triggers[c] is not :record(_) and scan.found.get(left_of(c, skips, listed)) is some(found) {
+      times.push(found.time)
+    }
   }
 
   times.min()
@@ -158,12 +182,14 @@ pub fn interrupt<n, e>(
   began: F64,
   first_event: Int,
   triggers: [Trigger; e],
+  skips: [Int; e],
   levels: readonly fn(Point<n>) -> [F64; e],
   change: fn(Int, Point<n>) -> [F64; n],
 ) -> Ending? {
   (arrival, recent) = (run.last, copy run.events[first_event..])
   var group = recent.filter(event => event.time == arrival.time).map(event => event.condition)
-  if group.first_where(c => triggers[c] is :stop(_)) is some(c) { return :stopped(c) }
+  acts = acting(triggers, skips, run.events[..run.events.size - group.size])
+  if group.first_where(c => acts[c] is :stop(_)) is some(c) { return :stopped(c) }
 
   run.events.truncate(run.events.size - group.size)
   group.clear()
@@ -177,7 +203,7 @@ pub fn interrupt<n, e>(
   }
 
   (event_count, change_count) = (run.events.size, run.changes.size)
-  ending = cascade(edit run, group, edit statuses, triggers, levels, change)
+  ending = cascade(edit run, group, edit statuses, triggers, skips, levels, change)
   if run.changes.size == change_count { return ending else :stalled(:chattering) }
   if ending == :stalled(:not_finite) { return ending }
 
@@ -210,20 +236,22 @@ fn cascade<n, e>(
   first_group: [Int],
   edit statuses: [Status; e],
   triggers: [Trigger; e],
+  skips: [Int; e],
   levels: readonly fn(Point<n>) -> [F64; e],
   change: fn(Int, Point<n>) -> [F64; n],
 ) -> Ending? {
   var group = copy first_group
   while not group.is_empty() {
     (time, before) = (run.last.time, levels(run.last))
-    stop = group.first_where(c => triggers[c] is :stop(_))
+    acts = acting(triggers, skips, run.events)
+    stop = group.first_where(c => acts[c] is :stop(_))
     for c in group {
       if stop is none and run.changes.any(made => made.time == time and made.condition == c) {
         return :stalled(:chattering)
       }
 
       run.events.push(Event { condition: c, time, state: run.last.state })
-      if stop is none and is_change(triggers[c]) {
+      if stop is none and is_change(acts[c]) {
         after = change(c, run.last)
         run.changes.push(Change { condition: c, time, before: run.last.state, after })
         run.last.state = after
@@ -239,7 +267,7 @@ fn cascade<n, e>(
 
       was = copy statuses[c]
       is_zero = is_zeroish(level, was.slack else 0.0, rounding(run.last, at => levels(at)[c]))
-      fires = not (group.has(c) and is_change(triggers[c]))
+      fires = not (group.has(c) and is_change(acts[c]))
         and if was.slack is none {
           plain_watch.is_event(triggers[c], before[c], level, was.is_leaving)
         } else {

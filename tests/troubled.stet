@@ -86,10 +86,10 @@ fn do_copies_agree(count: Size, rarity: Int, options: Options<3>) -> Bool {
 }
 
 // Of these, some bounce and finish, some chatter, and some are changed to a NaN.
-fn do_changes_agree(count: Size, triggers_used: [Trigger; 4]) -> Bool {
+fn do_changes_agree(count: Size, triggers_used: [Trigger; 4], skips: [Int; 4] = [0; 4]) -> Bool {
   (starts, options) = (jumpy.balls(count, count), Options<3> { max_tries: 300 })
-  for i, run in jumpy.solve(starts, triggers_used, options) {
-    expected = jumpy.solve_plainly(starts[i], triggers_used, options)
+  for i, run in jumpy.solve(starts, triggers_used, options, skips) {
+    expected = jumpy.solve_plainly(starts[i], triggers_used, options, skips)
     if "{run}" != "{expected}" {
       Console.print("Ball {i} differs.\n  built: {run}\n  plain: {expected}")
       return false
@@ -109,6 +109,8 @@ fn main() -> u8 {
   if not (do_changes_agree(5000, jumpy.usual_triggers) and do_changes_agree(2000, with_a_stop)) {
     return 1
   }
+
+  if not do_changes_agree(2000, with_a_stop, [1, 0, 2, 0]) { return 1 }
 
   // These are one block, many blocks, and so few slow copies that they stall in the second round.
   for (count, rarity) in [(29, 1), (2000, 1), (5000, 5)] {
