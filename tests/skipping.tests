@@ -206,3 +206,17 @@ test "a change that's passed over can be set off at that same time" {
   )[0]
   expect run.ending == :finished and conditions_of(run) == [0, 1, 2] and run.last.state == [3.0]
 }
+
+test "a crossing that's passed over isn't repeated when changes put its level back at zero" {
+  // The first change takes the last level across zero, and the second to a float short of it.
+  skip = each(0, 1)
+  run = solve_with_changes(
+    [Start<2, 0> { state: [1.5, 0.0], outputs: [2.0] }],
+    (_, y, _) => [-y[1], Lanes.of(0.0)],
+    [:change(:rising), :change(:rising), :record(:falling)],
+    (t, y, _) => [t - 1.0, y[1] - 0.5, y[0] - 1.0],
+    (c, _, _, _) => [Lanes.of(if c == 0 { 0.5 } else { 1.0 + F64.epsilon() }), Lanes.of(1.0)],
+    skips: [0, 0, skip],
+  )[0]
+  expect run.ending == :finished and conditions_of(run) == [0, 1, 2][..3 - skip]
+}
