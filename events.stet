@@ -178,7 +178,11 @@ internal data Crossing {
 // Marks the crossings that are passed over, and takes them off their copies' counts. One copy's
 // crossings of one trigger have to be in order of time, as a scan finds them.
 internal inline fn count_off<e>(edit crossings: [Crossing], edit skips: [[Int; e]; capacity]) {
-  for edit crossing in crossings {
+  claim is_counted_off(old crossings, crossings, old skips, skips, crossings.size)
+
+  for at, edit crossing in crossings {
+    invariant is_counted_off(old crossings, crossings, old skips, skips, at)
+
     crossing.is_skipped = passes_over(edit skips[crossing.slot][crossing.condition])
   }
 }

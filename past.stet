@@ -24,6 +24,11 @@ internal data Skipped { condition: Int, time: F64 }
 
 // Returns which of the crossings at one time are events, and takes the others off their counts.
 internal inline fn Past.count_off<e>(edit self, crossed: [Bool; e]) -> [Bool; e] {
+  claim every c in 0..e {
+    left = (old self).skips[c]
+    result[c] == (crossed[c] and left <= 0) and @skips[c] == left - Int(crossed[c] and left > 0)
+  }
+
   var fired = [false; e]
   for c in 0..e {
     fired[c] = crossed[c] and not events.passes_over(edit @skips[c])
