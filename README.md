@@ -40,10 +40,11 @@ landed at 3.514 s
 demo/main.stet is a larger example: `stet build demo/main.stet -o tmp/demo && tmp/demo`.
 
 ## The calls
-`solve(starts, rates, options)`, `solve_with_events(starts, rates, triggers, conditions, options)` and
-`solve_with_changes(starts, rates, triggers, conditions, change, options)` return a `Run` for each
-start, in order. They fail only for bad times or options, or if `solve_with_events` is given a change
-or a barrier.
+`solve(starts, rates, options)`,
+`solve_with_events(starts, rates, triggers, conditions, options, skips)` and
+`solve_with_changes(starts, rates, triggers, conditions, change, options, skips)` return a `Run` for
+each start, in order. You can leave out `options` and `skips`. They fail only for bad times, options
+or skips, or if `solve_with_events` is given a change or a barrier.
 
 | Type | What it holds |
 |-|-|
@@ -73,6 +74,41 @@ or a barrier.
   then. A rocket that waits on its pad may be stopped at lift-off, so put the floor a little lower,
   well beyond the absolute tolerance, as in `height + 1e-6`. Or start that copy when it lifts.
   Rounding can give one too, if a condition stays within its own rounding of zero for a whole step.
+
+## Passing over crossings
+`skips` has a count for each trigger, of the crossings to pass over before it fires. Each is 0 unless
+you give them.
+
+```stet
+import local/ensemble { Lanes, Start }
+
+// The state is a position and its speed, and the parameter is the angular frequency.
+fn spring(_time: Lanes, state: [Lanes; 2], parameters: [Lanes; 1]) -> [Lanes; 2] {
+  [state[1], -parameters[0] * parameters[0] * state[0]]
+}
+
+fn main() {
+  outputs = [100.0]
+  starts = [1.0, 2.0].map(w => Start { state: [1.0, 0.0], parameters: [w], outputs })
+
+  // Stop each copy the tenth time that its position falls through zero.
+  runs =
+    ensemble.solve_with_events(starts, spring, [:stop(:falling)], (_, y, _) => [y[0]], skips: [9])
+  for run in runs { Console.print("stopped at {run.last.time.to_fixed(3)} s") }
+}
+```
+```text
+stopped at 58.119 s
+stopped at 29.060 s
+```
+- **A crossing is whatever would be an event without the count,** so only the watched direction
+  counts. One that's missed, by the limits above, isn't counted.
+- **Each copy counts its own crossings,** for each trigger, over its whole run. After that, the
+  trigger fires at every crossing.
+- **A crossing that's passed over isn't listed, and stops or changes nothing.** Until the trigger
+  fires, the steps and samples are those of a run in which it only records, to the last bit.
+- **A negative count is refused,** as `:bad_skip` with its trigger's position. So is any count but 0
+  for a barrier, since the copy would go through it. Use a plain change for that.
 
 ## Changes and barriers
 A change gives its copy a new state, and the copy carries on. Your function is given the position of
@@ -158,7 +194,7 @@ The proofs are about calls that return. They cover the systems in this folder's 
 functions at a few sample sizes from 1 to 16 equations. Stet doesn't prove all sizes at once.
 
 Proved of `solve` and `solve_with_events`, whose claims are in ensemble.stet:
-- A call fails just when its times or options are bad, or a trigger is a change or a barrier.
+- A call fails just when its times, options or skips are bad, or a trigger is a change or a barrier.
   Otherwise there's a run for each start.
 - A run's events are in order. If any of them is a stop, the run ends at the first of those. A run
   that stopped has no later sample or event, and its samples are at its first few output times.
@@ -173,7 +209,7 @@ Proved of `solve` and `solve_with_events`, whose claims are in ensemble.stet:
 Proved of `solve_with_changes`, with the help of one check on every call. That an event is located
 within its step isn't proved, so it panics if a stop or a change is earlier than the one before, or
 skips an output time:
-- A call fails just when its times or options are bad. Otherwise there's a run for each start.
+- A call fails just when its times, options or skips are bad. Otherwise there's a run for each start.
 - A run has a sample for each of its output times up to its last point, and no others. If that isn't
   all of them, it's marked as stalled or stopped. If a stop is among its events, it's marked as
   stopped, and ends at that time with no later event.
@@ -192,6 +228,8 @@ Proved of the pieces, to which a change is a stop, and what follows it is a new 
   and a copy takes no step after the one in which a stop is noted.
 - Cutting a run at its stop keeps every sample and event up to it, once each. That includes the
   stop itself, provided that its time isn't NaN.
+- Of the crossings that are found in a step, or at a change, just the first few are marked to be
+  passed over: as many as that copy has left for that trigger. Its count goes down by that many.
 - A move between slots keeps the copy whole, and leaves the others alone.
 
 Only tested:
@@ -207,6 +245,9 @@ Only tested:
   function's result, the order of events, the step counts, chattering, and that no barrier is
   passed. These are checked against known answers, with crossings that lie within rounding of each
   other, against calling again by hand, and against plain runs of drawn triggers (tests/jumpy.tests).
+- That over a whole run, a count of k makes a trigger first fire at its crossing k + 1, and that the
+  run is that of a recording trigger until then. These are checked against known answers
+  (tests/skipping.tests), and against recording runs and plain runs with drawn counts.
 - That a copy ends on the same try as it would alone, and so that its total step counts match. The
   proofs would allow a stall that comes too soon, or gives the wrong reason.
 - Whole runs match the plain ones to the last bit. The scripts in test/ check that of the built
