@@ -187,6 +187,8 @@ of the Lorenz system, where the first row takes 5 to 18.
 - bench/neurons.stet resets 20,000 neurons about 150 times each. That takes 300 ms on 4 cores and
   900 on one, where calling again by hand takes 750 and 1,200.
 - `solve_with_changes` doesn't gather a few very slow copies into one block, as the other calls do.
+- `solve_with_changes` keeps 16 bytes for each crossing that a copy passes over, until its next change
+  or its end. `solve_with_events` keeps nothing, and doesn't locate them.
 - bench/odd.stet times tiny and unusual loads, and bench/main.stet times plain runs.
 
 ## What's proved, and what's tested
