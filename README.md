@@ -195,6 +195,9 @@ of the Lorenz system, where the first row takes 5 to 18.
 The proofs are about calls that return. They cover the systems in this folder's programs, and any
 functions at a few sample sizes from 1 to 16 equations. Stet doesn't prove all sizes at once.
 
+No proof says that a crossing is found. What's proved of stops, changes and counts is about the
+crossings that were found, so it doesn't rule out a copy going through an obstacle or a barrier.
+
 Proved of `solve` and `solve_with_events`, whose claims are in ensemble.stet:
 - A call fails just when its times, options or skips are bad, or a trigger is a change or a barrier.
   Otherwise there's a run for each start.
@@ -202,15 +205,13 @@ Proved of `solve` and `solve_with_events`, whose claims are in ensemble.stet:
   that stopped has no later sample or event, and its samples are at its first few output times.
 - Any other run has a sample for each of its output times up to its last point, and no others. If
   that isn't all of them, it's marked as stalled.
-- However a copy was moved between lanes, cores and rounds, its count of accepted steps is what the
-  same number of tries would give it alone. So is its last point, unless it stopped.
+- Whatever the other copies do, a copy's count of accepted steps is what the same number of tries
+  would give it alone. So is its last point, unless it stopped.
 - Each sample is the start itself, or is on the curve of one of those steps, within its span. That
   step ends at a finite state, and each component's estimated error is within its tolerance. That
   bounds the estimate for one step, and not how far a sample is from the true solution.
 
-Proved of `solve_with_changes`, with the help of one check on every call. That an event is located
-within its step isn't proved, so it panics if a stop or a change is earlier than the one before, or
-skips an output time:
+Proved of `solve_with_changes`:
 - A call fails just when its times, options or skips are bad. Otherwise there's a run for each start.
 - A run has a sample for each of its output times up to its last point, and no others. If that isn't
   all of them, it's marked as stalled or stopped. If a stop is among its events, it's marked as
@@ -219,36 +220,42 @@ skips an output time:
   It's that point itself, or is on the curve of a step that a new copy would take from there alone,
   and that step is within the tolerance as above.
 
-What's said of a copy "alone" is for rates and conditions that work lane by lane, and means the
-scalar method that solo.stet describes. The operations on `Lanes` are proved to work lane by lane.
-That there's no other way to mix lanes is only tested (test/mixing.sh).
+The last two rely on a check in every call, which panics if a stop or a change is located earlier than
+the one before it, or leaves an output time with no sample.
 
-Proved of the pieces, to which a change is a stop, and what follows it is a new copy:
+A copy "alone" follows the one-at-a-time method in solo.stet. What's said above of a copy's steps and
+its samples' states assumes that your functions don't mix lanes. It's proved that no operation on
+`Lanes` does. That there's no other way to mix them is only tested (test/mixing.sh).
+
+Proved of single parts of the solver, and not of a whole call. These parts treat a change as a stop,
+and what follows it as a new copy:
 - A step is accepted only if its new state is finite and each component's estimated error is within
   its tolerance. Only an accepted step changes a copy's time, state or accepted count.
 - Only an accepted step gives its copy an event. Each event that's noted is added to its own run,
   and a copy takes no step after the one in which a stop is noted.
 - Cutting a run at its stop keeps every sample and event up to it, once each. That includes the
   stop itself, provided that its time isn't NaN.
-- Of the crossings that are found in a step, or at a change, just the first few are marked to be
-  passed over: as many as that copy has left for that trigger. Its count goes down by that many.
-- A move between slots keeps the copy whole, and leaves the others alone.
+- Within one step, or at one change, just the first few crossings to be found are marked to be passed
+  over: as many as that copy has left for that trigger. Its count goes down by that many.
+- Moving a copy to another lane keeps it whole, and leaves the others alone.
 
 Only tested:
 - The method itself: its weights, error estimate, curve and choice of step size. The proofs share
   those formulas with the code. They're checked against closed-form answers, the method's order of
   convergence, and a plain one-at-a-time run that shares no code (tests/plain.stet).
 - Finding and locating events: that none is missed or made up, that each has the right time and
-  state, and that they don't depend on other copies. The proofs only cut a run at the stops that
-  were found. Passes by a target are checked against known crossings, for drawn shapes, sizes and
-  places in a step (tests/passing.tests). It's also only tested that a run which is marked as
-  stopped has a stop among its events, and a sample for every output time before it.
+  state, and that they don't depend on other copies. Passes by a target are checked against known
+  crossings, for drawn shapes, sizes and places in a step (tests/passing.tests).
+- That a run which is marked as stopped has a stop among its events. For `solve_with_events`, also
+  that it has a sample for every output time before the stop.
 - The rest of what changes do: that each crossing makes its change exactly once, with your
-  function's result, the order of events, the step counts, chattering, and that no barrier is
-  passed. These are checked against known answers, with crossings that lie within rounding of each
-  other, against calling again by hand, and against plain runs of drawn triggers (tests/jumpy.tests).
+  function's result, the order of events, the last point's state, the step counts, chattering, and
+  that no barrier is passed. These are checked against known answers, with crossings that lie within
+  rounding of each other, against calling again by hand, and against plain runs of drawn triggers
+  (tests/jumpy.tests).
 - That over a whole run, a count of k makes a trigger first fire at its crossing k + 1, and that the
-  run is that of a recording trigger until then. These are checked against known answers
+  run is that of a recording trigger until then. That includes counting a step's crossings in order
+  of time, and keeping a count through a change. These are checked against known answers
   (tests/skipping.tests), and against recording runs and plain runs with drawn counts.
 - That a copy ends on the same try as it would alone, and so that its total step counts match. The
   proofs would allow a stall that comes too soon, or gives the wrong reason.
