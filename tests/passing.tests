@@ -88,6 +88,30 @@ test "straight flights stop at a round obstacle and at a square one, from any di
   }
 }
 
+// Copies move at speed 1 toward walls that are 1 thick. Behind a wall, its condition is constant.
+fn walls(is_continuous: Bool, added: F64) -> List<Run<1>> {
+  outputs = [1000.0]
+  starts = List.filled_by(900, i => Start { state: [0.0], parameters: [F64(i + 1)], outputs })
+  solve_with_events(starts, (_, _, _) => [Lanes.of(1.0)], [:stop(:falling)], (_, y, p) => {
+    (ahead, behind, one) = (p[0] - y[0], y[0] - p[0] - 1.0, Lanes.of(1.0))
+    level = if is_continuous { ahead.max(behind.min(one)) } else { behind.if_positive(one, ahead) }
+    [level + Lanes.of(added)]
+  })
+}
+
+test "a copy stops at a wall whose condition levels off behind it" {
+  for i, run in walls(each(false, true), 0.0) {
+    expect run.ending == :stopped(0) and run.events.size == 1
+    expect run.last.time.is_near(F64(i + 1), 1e-6)
+  }
+}
+
+test "a copy isn't stopped by a condition that levels off without reaching zero" {
+  for run in walls(each(false, true), 1.1) {
+    expect run.ending == :finished and run.last.time == 1000.0 and run.events.is_empty()
+  }
+}
+
 // The drawn tests move along a line at speed 1, so that a copy's position is its time.
 fn drift(_t: Lanes, _y: [Lanes; 1], _p: [Lanes; 6]) -> [Lanes; 1] { [Lanes.of(1.0)] }
 
