@@ -178,8 +178,12 @@ type StopOrRecord = Trigger where it is :stop(_) | :record(_)
 
 fn expect_crossings(targets: [Target], trigger: Trigger) {
   starts = targets.map(target => target.start())
-  unwatched = solve([starts[0]], drift)[0]
-  for i, run in solve_with_events(starts, drift, [trigger], target_level) {
+  expect_runs(targets, trigger, solve_with_events(starts, drift, [trigger], target_level))
+}
+
+fn expect_runs(targets: [Target], trigger: Trigger, runs: [Run<1>]) {
+  unwatched = solve([targets[0].start()], drift)[0]
+  for i, run in runs {
     expected = match trigger {
       :stop(way) => copy targets[i].crossings(way).first_items(1)
       :record(way) => targets[i].crossings(way)
@@ -211,6 +215,13 @@ fn radii_of(size: F64, smallness: Smallness, skew: Skew) -> (F64, F64) {
   (radius * 0.1.powi(max(skew, 0)), radius * 0.1.powi(max(-skew, 0)))
 }
 
+// Returns places all through a step, and ever nearer to its ends.
+fn centers(start: F64, end: F64, smallness: Smallness) -> List<F64> {
+  var fractions = List.filled_by(15, i => F64(i + 1) / 16.0)
+  for k in 1..smallness { fractions += [0.3 * 0.1.powi(k), 1.0 - 0.3 * 0.1.powi(k)] }
+  fractions.map(fraction => start + (end - start) * fraction)
+}
+
 test "a level's events are its true crossings, whatever its turn is like and wherever it falls" (
   number: StepNumber,
   smallness: Smallness,
@@ -223,19 +234,49 @@ test "a level's events are its true crossings, whatever its turn is like and whe
   (start, end) = step_of(number)
   radii = radii_of(end - start, smallness, skew)
 
-  // These are all through the step, and ever nearer to its ends.
-  var fractions = List.filled_by(15, i => F64(i + 1) / 16.0)
-  for k in 1..smallness { fractions += [0.3 * 0.1.powi(k), 1.0 - 0.3 * 0.1.powi(k)] }
+  targets =
+    centers(start, end, smallness).map(center => Target { center, radii, aim, shape, is_negated })
+  expect_crossings(targets, trigger)
+}
 
-  targets = fractions.map(fraction => Target {
-    center: start + (end - start) * fraction,
-    radii,
-    aim,
-    shape,
-    is_negated,
+// How a level comes to be constant behind its target. It rises until it gets there, or jumps there
+// as it leaves the target, or does that and then wavers by its own rounding.
+type Tail = capped | switched | wavering
+
+// The constant is 10 to this power, or else it's just the level that the step starts with.
+type Height = Int where -9 <= it <= 9
+
+test "a level's events are its true crossings, even if it's level after its turn" (
+  number: StepNumber,
+  smallness: Smallness,
+  aim: Aim,
+  shape: Shape,
+  is_negated: Bool,
+  trigger: StopOrRecord,
+  height: Height?,
+) {
+  ((start, end), tail) = (step_of(number), each(Tail.all))
+  radii = radii_of(end - start, smallness, 0)
+  targets =
+    centers(start, end, smallness).map(center => Target { center, radii, aim, shape, is_negated })
+  starts = targets.map(target => target.start())
+  runs = solve_with_events(starts, drift, [trigger], (t, y, p) => {
+    (level, sign) = (p[5] * target_level(t, y, p)[0], p[5])
+    constant = match height {
+      some(power) => Lanes.of(10.0.powi(power))
+      none => sign * target_level(t, [Lanes.of(start)], p)[0]
+    }
+
+    behind = match tail {
+      :capped => level.min(constant)
+      :switched => level.if_positive(constant, level)
+      :wavering => level.if_positive(constant * (t.sin() * t.sin() + t.cos() * t.cos()), level)
+    }
+
+    [sign * (y[0] - p[0]).if_positive(behind, level)]
   })
 
-  expect_crossings(targets, trigger)
+  expect_runs(targets, trigger, runs)
 }
 
 test "a pass has both its crossings, even if one is within rounding of a step's end or middle" (
