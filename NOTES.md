@@ -14,8 +14,8 @@
 5. Every copy comes back, in the order that I gave them, with a state for each time that it
    reached. If it didn't reach them all, it says why.
 6. A copy that flies into an obstacle stops where it first touches, if its condition turns only once
-   in that step and isn't nearly level until it dips, unless I asked to pass over that crossing. One
-   that passes clear isn't stopped.
+   in that step and isn't nearly level until it dips, unless I asked to pass over that crossing. That's
+   so even if the condition is level afterwards. One that passes clear isn't stopped.
 7. Each crossing that isn't passed over changes my copy exactly once, and everything that's reported
    after it follows from the changed state. Carrying on neither repeats nor loses a crossing, for any
    trigger.
@@ -40,7 +40,8 @@
 - A step is rejected if a condition is NaN at its end or one of its quarter points. A NaN that's
   only met in looking for a nearest approach is passed over, and one that's met while an event is
   being located counts as past zero. A condition may be infinite.
-- A condition is nearly level if it changes by less than a millionth of its distance from zero.
+- A condition is nearly level if it changes by less than a millionth of its distance from zero. So is
+  one that dips and is back at its starting level, for good, within a step's first millionth.
 - A nearest approach that's next to a step's start or end counts only if it's well beyond the
   rounding there, so that a copy can be restarted on a surface after a bounce. None is looked for in
   a step that begins with the condition still at the exact zero that it started at.

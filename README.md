@@ -65,7 +65,8 @@ or skips, or if `solve_with_events` is given a change or a barrier.
   `height.max(Lanes.of(0.0)).sqrt()`, or the copy stalls as it gets there.
 - **A condition that comes toward zero and turns away once within a step is judged by its nearest
   approach,** however sharp the turn. So `distance - radius` finds a target that's far smaller than
-  a step. A pass within rounding of zero may go either way.
+  a step. The condition may be constant afterwards, as when you switch it off behind a wall. A pass
+  within rounding of zero may go either way.
 - **A condition that turns more than once in a step, or stays nearly level until it dips, can still
   need `max_step`,** unless it's linear in the time and the state. Steps get very long while the
   state is simple, as in a straight flight, so give each obstacle its own condition. A sharp dip can

@@ -1,7 +1,8 @@
 // Finds how near to zero a level comes in one step, if it comes toward zero and turns away once.
 //
 // The turn may be a corner or a cusp that no polynomial follows. So this relies only on there being
-// one turn, which has to lie between the neighbors of the reading that's nearest to zero.
+// one turn, which has to lie between the neighbors of the reading that's nearest to zero. A level
+// may be constant after its turn, so of two readings that are level, the earlier counts as nearer.
 
 import ./control { larger, smaller }
 import ./events { Reading }
@@ -24,7 +25,10 @@ internal inline fn may_dip(levels: [F64; 5], early: F64, late: F64, part: F64) -
   (side, nearest) = if least + most > 0.0 { (1.0, least) } else { (-1.0, most) }
   is_nearest_at_an_end = ((a == nearest) & is_steady(side * a, side * early, side * b, part))
     | ((e == nearest) & is_steady(side * e, side * late, side * d, part))
-  is_changing(nearest, most - least) & (not (is_nearest_at_an_end | is_crossed(least, most)))
+
+  // It may set off toward zero, and be back at the same level by the first quarter point.
+  is_moving = is_changing(nearest, most - least) | is_changing(nearest * part, side * (a - early))
+  is_moving & (not (is_nearest_at_an_end | is_crossed(least, most)))
 }
 
 // Says that a level climbs from a step's end at about the slope that takes it to the next quarter
@@ -42,6 +46,13 @@ inline fn is_crossed(least: F64, most: F64) -> Bool {
 
 inline fn is_changing(level: F64, change: F64) -> Bool { change > flatness * level.abs() }
 
+// Says that two levels are the same, but for the rounding of a long formula.
+inline fn are_level(a: F64, b: F64) -> Bool { (a - b).abs() <= 1e-12 * smaller(a.abs(), b.abs()) }
+
+inline fn is_lower(a: Reading, b: Reading) -> Bool {
+  if b.level >= 0.0 and are_level(a.level, b.level) { a.time < b.time } else { a.level < b.level }
+}
+
 // Returns a level's nearest approach, if it reaches zero and `readings` don't already show that.
 // They begin with the step's usual five. `doubt_at` says how wrong `level_at` may be.
 internal simd fn dip(
@@ -55,16 +66,25 @@ internal simd fn dip(
 
   side = if least + most > 0.0 { 1.0 } else { -1.0 }
   heights = readings[..5].map(reading => Reading { ..reading, level: side * reading.level })
-  j = try heights.find_min_by(height => height.level)
-  from = heights[j]
-  bottom =
-    lowest(heights[max(j - 1, 0)], from, heights[min(j + 1, 4)], time => side * level_at(time))
+  var j = 0
+  for i in 1..5 {
+    if is_lower(heights[i], heights[j]) { j = i }
+  }
+
+  (before, from, after) = (heights[max(j - 1, 0)], heights[j], heights[min(j + 1, 4)])
+  bottom = lowest(before, from, after, heights[4].level, time => side * level_at(time))
   if bottom.level > 0.0 or bottom.level == from.level { return none }
 
   // A step that starts or ends within rounding of zero, as after a bounce, has false dips there.
   if j == 0 or j == 4 {
-    if from.level - bottom.level <= doubt_at(from.time) { return none }
-    if not is_gradual(from, bottom, time => side * level_at(time)) { return none }
+    // It may jump to the level that it ends at, and then only its way in shows its rounding.
+    drop = from.level - bottom.level
+    if drop <= doubt_at(from.time) and drop <= doubt_at(before.time) { return none }
+
+    is_real = is_gradual(from, bottom, time => side * level_at(time))
+      or (j == 4
+        and is_unbroken(before, bottom, 0.5 * from.level, drop, time => side * level_at(time)))
+    if not is_real { return none }
   }
 
   Reading { ..bottom, level: side * bottom.level }
@@ -73,10 +93,12 @@ internal simd fn dip(
 const golden_section = 0.381966011250105
 
 // Returns the lowest reading between two others, starting from one that's no higher than they are.
+// `last_level` is at the step's end.
 inline fn lowest(
   before: Reading,
   from: Reading,
   after: Reading,
+  last_level: F64,
   level_at: fn(F64) -> F64,
 ) -> Reading {
   var near = before, best = from, far = after
@@ -89,13 +111,10 @@ inline fn lowest(
 
     probe = read_around_nans(time, far.time, level_at)
     spread = larger(larger(near.level, far.level), probe.level) - smaller(best.level, probe.level)
-    (near, best, far) = if probe.level < best.level {
-      (best, probe, far)
-    } else {
-      (near, best, probe)
-    }
+    (near, best, far) = if is_lower(probe, best) { (best, probe, far) } else { (near, best, probe) }
 
-    if not is_changing(best.level, spread) { break }
+    // A probe on a last level stretch shows nothing of how deep the dip is.
+    if not (is_changing(best.level, spread) or are_level(probe.level, last_level)) { break }
   }
 
   best
@@ -123,6 +142,26 @@ inline fn is_gradual(from: Reading, to: Reading, level_at: fn(F64) -> F64) -> Bo
     change = (level_at(time) - from.level).abs()
     if 0.0 < change < (from.level - to.level) / 16.0 { return true }
     if change == 0.0 { same = time } else { changed = time }
+  }
+
+  false
+}
+
+// Says that a level goes through `mark`, from a reading above it to one below, with no jump that's
+// more than a small part of `size`. If that's only a few of its roundings, it can't.
+inline fn is_unbroken(
+  above: Reading,
+  below: Reading,
+  mark: F64,
+  size: F64,
+  level_at: fn(F64) -> F64,
+) -> Bool {
+  var high = above, low = below
+  for _ in 0..80 {
+    time = high.time + 0.5 * (low.time - high.time)
+    middle = Reading { time, level: level_at(time) }
+    if middle.level > mark { high = middle } else { low = middle }
+    if high.level - low.level < size / 16.0 { return true }
   }
 
   false

@@ -334,3 +334,27 @@ test "sharp passes match plain runs, beside copies that miss or blow up" {
   expect runs.sum(run => run.events.size) > 300
   expect runs.any(run => run.ending is :stopped(_)) and runs.any(run => run.ending is :stalled(_))
 }
+
+test "levels that are constant after a dip match plain runs" {
+  outputs = [100.0]
+  starts = List.filled_by(99, i => Start { state: [0.0], parameters: [F64(i + 1)], outputs })
+  chosen: [Trigger; 2] = [:record(:either), :record(:either)]
+  runs = solve_with_events(starts, (t, _, _) => [1.0 + 0.02 * t], chosen, (_, y, p) => {
+    past = y[0] - 2.0 * p[0]
+    [(past - 0.1).if_positive(Lanes.of(1.0), -past), (-past).max(past.min(Lanes.of(1.0))) - 0.01]
+  })
+
+  for i, run in runs {
+    expected = plain.solve_with_events(
+      starts[i],
+      (t, _, _) => [1.0 + 0.02 * t],
+      chosen,
+      (_, y, p) => {
+        past = y[0] - 2.0 * p[0]
+        [if past - 0.1 > 0.0 { 1.0 } else { -past }, max(-past, min(past, 1.0)) - 0.01]
+      },
+      Options<1> {},
+    )
+    expect run == expected and run.events.size == 4
+  }
+}

@@ -112,6 +112,25 @@ test "a copy isn't stopped by a condition that levels off without reaching zero"
   }
 }
 
+test "a copy stops at a wall, even if its last step ends just where the condition levels off" {
+  // It ends at about 1000, from either side, and within a few floats of the wall's back.
+  (way, outputs) = (each(1.0, -1.0), [500.0])
+  starts = List.filled_by(21, i => Start {
+    state: [1000.0 - 500.0 * way],
+    parameters: [way, 1000.0 + 1e-13 * F64(i - 10)],
+    outputs,
+  })
+
+  runs = solve_with_events(starts, (_, _, p) => [p[0]], [:stop(:falling)], (_, y, p) => {
+    behind = p[0] * (y[0] - p[1])
+    [behind.if_positive(Lanes.of(1.0), -behind - 1.0)]
+  })
+
+  for run in runs {
+    expect run.ending == :stopped(0) and run.last.time.is_near(499.0, 1e-9)
+  }
+}
+
 // The drawn tests move along a line at speed 1, so that a copy's position is its time.
 fn drift(_t: Lanes, _y: [Lanes; 1], _p: [Lanes; 6]) -> [Lanes; 1] { [Lanes.of(1.0)] }
 
@@ -257,8 +276,11 @@ test "a level's events are its true crossings, even if it's level after its turn
 ) {
   ((start, end), tail) = (step_of(number), each(Tail.all))
   radii = radii_of(end - start, smallness, 0)
-  targets =
-    centers(start, end, smallness).map(center => Target { center, radii, aim, shape, is_negated })
+
+  // A level that's back where it started within a millionth of the step reads as a constant.
+  places = centers(start, end, smallness)
+    .filter(center => height is not none or center - start > 1e-6 * (end - start))
+  targets = places.map(center => Target { center, radii, aim, shape, is_negated })
   starts = targets.map(target => target.start())
   runs = solve_with_events(starts, drift, [trigger], (t, y, p) => {
     (level, sign) = (p[5] * target_level(t, y, p)[0], p[5])

@@ -23,18 +23,22 @@ pub fn is_crossed(readings: [Reading]) -> Bool {
 pub fn may_dip(checks: [Reading], level_at: fn(F64) -> F64) -> Bool {
   (least, most) = range_of(checks)
   (side, nearest) = if least + most > 0.0 { (1.0, least) } else { (-1.0, most) }
-  if is_crossed(checks) or not (most - least > 1e-6 * nearest.abs()) { return false }
+  if is_crossed(checks) { return false }
 
   (start, end) = (checks[0].time, checks[4].time)
   two_floats = max(start.abs(), end.abs()) * (2.0 * F64.epsilon())
   inset = two_floats.clamp(1e-6 * (end - start), 0.25 * (end - start))
+  part = 4.0 * inset / (end - start)
+  sets_off = side * (checks[0].level - level_at(start + inset)) > 1e-6 * (nearest * part).abs()
+  if not (sets_off or most - least > 1e-6 * nearest.abs()) { return false }
+
   for (j, next, inward) in [(0, 1, 1.0), (4, 3, -1.0)] {
     if checks[j].level != nearest { continue }
 
     rise = side * (level_at(checks[j].time + inward * inset) - nearest)
     quarter_rise = side * (checks[next].level - nearest)
     is_clear = side * nearest > 1e-3 * quarter_rise
-    even_rise = quarter_rise * (4.0 * inset / (end - start))
+    even_rise = quarter_rise * part
     if is_clear and 0.25 * even_rise < rise < 4.0 * even_rise { return false }
   }
 
@@ -48,22 +52,38 @@ pub fn dip(checks: [Reading], level_at: fn(F64) -> F64, doubt_at: fn(F64) -> F64
   heights = checks.map(check => Reading { time: check.time, level: side * check.level })
   var j = 0
   for i in 1..5 {
-    if heights[i].level < heights[j].level { j = i }
+    if is_better(heights[i], heights[j]) { j = i }
   }
 
   bracket = [heights[max(j - 1, 0)], heights[j], heights[min(j + 1, 4)]]
-  bottom = golden_search(bracket, time => side * level_at(time))
+  bottom = golden_search(bracket, heights[4].level, time => side * level_at(time))
   drop = heights[j].level - bottom.level
   if bottom.level > 0.0 or not (drop > 0.0) { return none }
 
-  is_rounding = (j == 0 or j == 4)
-    and (drop <= 16.0 * doubt_at(checks[j].time)
-      or not has_change_below(drop / 16.0, checks[j], bottom.time, level_at))
+  is_smooth = has_change_below(drop / 16.0, checks[j], bottom.time, level_at)
+    or (j == 4
+      and falls_smoothly(
+        [heights[3], bottom],
+        heights[4].level / 2.0,
+        drop,
+        time => side * level_at(time),
+      ))
+  is_slight = [j, max(j - 1, 0)].all(i => drop <= 16.0 * doubt_at(checks[i].time))
+  is_rounding = (j == 0 or j == 4) and (is_slight or not is_smooth)
   if is_rounding { none } else { Reading { time: bottom.time, level: side * bottom.level } }
 }
 
+fn is_tie(a: F64, b: F64) -> Bool { (a - b).abs() <= 1e-12 * min(a.abs(), b.abs()) }
+
+// A dip comes before a level stretch, so the earlier reading wins a tie, until zero has been
+// passed.
+fn is_better(reading: Reading, best: Reading) -> Bool {
+  if best.level < 0.0 or not is_tie(reading.level, best.level) { return reading.level < best.level }
+  reading.time < best.time
+}
+
 // The bracket's middle reading is its lowest. Each probe goes in its longer part.
-fn golden_search(first: [Reading; 3], height_at: fn(F64) -> F64) -> Reading {
+fn golden_search(first: [Reading; 3], end_height: F64, height_at: fn(F64) -> F64) -> Reading {
   var bracket = copy first
   for _ in 0..120 {
     if (bracket[0].time - bracket[1].time).abs() > (bracket[2].time - bracket[1].time).abs() {
@@ -82,8 +102,9 @@ fn golden_search(first: [Reading; 3], height_at: fn(F64) -> F64) -> Reading {
     }
 
     (least, most) = range_of([near, best, probe, far])
-    bracket = if probe.level < best.level { [best, probe, far] } else { [near, best, probe] }
-    if not (most - least > 1e-6 * least.abs()) { break }
+    bracket = if is_better(probe, best) { [best, probe, far] } else { [near, best, probe] }
+    if is_tie(probe.level, end_height) { continue }
+    if not (most - least > 1e-6 * bracket[1].level.abs()) { break }
   }
 
   bracket[1]
@@ -97,6 +118,19 @@ fn has_change_below(limit: F64, from: Reading, until: F64, level_at: fn(F64) -> 
     level = level_at(middle)
     if level != from.level and (level - from.level).abs() < limit { return true }
     bounds[Int(level != from.level)] = middle
+  }
+
+  false
+}
+
+// Bisects for where a height falls through `mark`, until it's between two that are close.
+pub fn falls_smoothly(ends: [Reading; 2], mark: F64, size: F64, height_at: fn(F64) -> F64) -> Bool {
+  var bounds = copy ends
+  for _ in 0..80 {
+    time = bounds[0].time + 0.5 * (bounds[1].time - bounds[0].time)
+    level = height_at(time)
+    bounds[Int(not (level > mark))] = Reading { time, level }
+    if bounds[0].level - bounds[1].level < size / 16.0 { return true }
   }
 
   false
