@@ -15,7 +15,8 @@
    reached. If it didn't reach them all, it says why.
 6. A copy that flies into an obstacle stops where it first touches, if its condition turns only once
    in that step and isn't nearly level until it dips, unless I asked to pass over that crossing. That's
-   so even if the condition is level afterwards. One that passes clear isn't stopped.
+   so even if the condition is level afterwards, or the copy has just changed. One that passes clear
+   isn't stopped.
 7. Each crossing that isn't passed over changes my copy exactly once, and everything that's reported
    after it follows from the changed state. Carrying on neither repeats nor loses a crossing, for any
    trigger.
@@ -43,8 +44,8 @@
 - A condition is nearly level if it changes by less than a millionth of its distance from zero. So is
   one that dips and is back at its starting level, for good, within a step's first millionth.
 - A nearest approach that's next to a step's start or end counts only if it's well beyond the
-  rounding there, so that a copy can be restarted on a surface after a bounce. None is looked for in
-  a step that begins with the condition still at the exact zero that it started at.
+  rounding there, so that a copy can be restarted on a surface after a bounce. A condition that
+  begins a copy's first step at zero, or its first after a change, is searched for a hop instead.
 - A condition that starts at exactly zero has an event when it leaves zero only if its trigger is
   `:falling` or `:rising`, and it leaves that way. While it leaves, and for as long as it grows a
   hundredfold with each step, a swing across zero and back within a step counts only if it's well

@@ -69,8 +69,7 @@ or skips, or if `solve_with_events` is given a change or a barrier.
   within rounding of zero may go either way.
 - **A condition that turns more than once in a step, or stays nearly level until it dips, can still
   need `max_step`,** unless it's linear in the time and the state. Steps get very long while the
-  state is simple, as in a straight flight, so give each obstacle its own condition. A sharp dip can
-  also be missed in the step in which a condition that started at exactly zero leaves it.
+  state is simple, as in a straight flight, so give each obstacle its own condition.
 - **Rates that switch on partway can give a false event,** if a condition is at or very near zero
   then. A rocket that waits on its pad may be stopped at lift-off, so put the floor a little lower,
   well beyond the absolute tolerance, as in `height + 1e-6`. Or start that copy when it lifts.
@@ -163,7 +162,9 @@ from -14.0 to 11.2 m/s
 - **A hop is too small to follow** once it's no higher than about 32 roundings of the state (7e-13
   for a floor at 100), plus 8 times the gap by which its bounce was located short of zero. That gap
   is about as far as the copy moves in one float of time. So is a hop that's over within about 32
-  floats of time. At a barrier the copy then stalls, and at a plain change it falls through.
+  floats of time, or 1e-20 of the first step. At a barrier the copy then stalls, and at a plain change
+  it falls through. A hop that's over within a millionth of that step can't be told from rounding if
+  its condition jumps, unless the jump is to about the level that it then keeps.
 - **The limits on finding events hold for barriers too.** A dip that's missed goes through one. And
   in the steps that lift a copy off a barrier, very gently or as a force switches on, the method's
   own error can put a sample past it, or stall the copy. To avoid that, have the change leave a

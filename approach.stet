@@ -149,7 +149,7 @@ inline fn is_gradual(from: Reading, to: Reading, level_at: fn(F64) -> F64) -> Bo
 
 // Says that a level goes through `mark`, from a reading above it to one below, with no jump that's
 // more than a small part of `size`. If that's only a few of its roundings, it can't.
-inline fn is_unbroken(
+internal inline fn is_unbroken(
   above: Reading,
   below: Reading,
   mark: F64,

@@ -691,6 +691,7 @@ inline fn Block.report_events<n, p, e>(
   @watch.scan(
     @steps,
     accepted,
+    rows.matching(slot => @accepted[slot] == 0.0),
     triggers,
     @index,
     edit pasts,

@@ -6,6 +6,7 @@
 import ./control
 import ./ensemble { Point }
 import ./events { Reading }
+import ./hop
 import ./lanes { Lanes, spread, width }
 import ./method { Steps }
 import ./quartic
@@ -29,6 +30,7 @@ internal inline fn is_at_zero(level: F64, slack: F64, doubt: F64) -> Bool {
 internal simd fn Contact.believed(
   self,
   checks: [Reading],
+  is_first_step: Bool,
   level_at: fn(F64) -> F64,
   doubt_at: fn(F64) -> F64,
 ) -> List<Reading> {
@@ -37,13 +39,20 @@ internal simd fn Contact.believed(
     Reading { time, level } = reading
     needs_no_test =
       kept.last() is some(last) and (time == checks[4].time or level.sign() == last.level.sign())
-    if needs_no_test
-        or not (is_at_zero(level, @slack, 0.0) or is_at_zero(level, @slack, doubt_at(time))) {
-      kept.push(reading)
-    }
+    if needs_no_test or @is_clear(reading, doubt_at) { kept.push(reading) }
   }
 
-  kept
+  if not is_first_step { return kept }
+
+  first = kept.first() else checks[4]
+  top = hop.find(checks[0], first, checks[4], level_at, reading => @is_clear(reading, doubt_at))
+    else return kept
+  if kept.is_empty() { [top, first] } else { [top] + kept }
+}
+
+inline fn Contact.is_clear(self, reading: Reading, doubt_at: fn(F64) -> F64) -> Bool {
+  Reading { time, level } = reading
+  not (is_at_zero(level, @slack, 0.0) or is_at_zero(level, @slack, doubt_at(time)))
 }
 
 // A hop can be over well before the first quarter point. So this also reads the level at shorter

@@ -9,6 +9,7 @@ import cpu/simd512
 import ./approach
 import ./control { smaller }
 import ./ensemble { Direction, Event, Run, Trigger }
+import ./hop
 import ./lanes { Lanes, alone, is_lanewise, several, width }
 import ./method { Step, Steps }
 import ./past { Past, Skipped }
@@ -207,12 +208,13 @@ internal inline fn Watch.reading<e, n>(
   Reading { time, level: @levels[j][c][slot] }
 }
 
-// Adds the crossings in the accepted steps to `found`. `index` has each copy's position in `pasts`,
-// if there are any.
+// Adds the crossings in the accepted steps to `found`. `firsts` are the copies that have had no
+// step before. `index` has each copy's position in `pasts`, if there are any.
 internal inline fn Watch.scan<e, n>(
   edit self,
   steps: Steps<n>,
   accepted: Mask,
+  firsts: Mask,
   triggers: [Trigger; e],
   index: [Int; capacity],
   edit pasts: [Past<e>],
@@ -231,12 +233,14 @@ internal inline fn Watch.scan<e, n>(
       invariant rows.has_all(accepted, suspects) and adds_only(old found, found, accepted)
 
       slot = rows.take_first(edit suspects)
+      is_first = rows.has(firsts, slot)
       if not pasts.is_empty() and pasts[index[slot]].is_in_contact(c) {
         edit past = pasts[index[slot]]
         @scan_contact(
           steps,
           c,
           slot,
+          is_first,
           triggers[c],
           edit past,
           edit found,
@@ -244,7 +248,7 @@ internal inline fn Watch.scan<e, n>(
           contact_doubts_at,
         )
       } else {
-        @scan_slot(steps, c, slot, triggers[c], edit found, levels_at, doubts_at)
+        @scan_slot(steps, c, slot, is_first, triggers[c], edit found, levels_at, doubts_at)
       }
     }
   }
@@ -257,6 +261,7 @@ inline fn Watch.scan_contact<e, n>(
   steps: Steps<n>,
   c: Int,
   slot: Slot,
+  is_first: Bool,
   trigger: Trigger,
   edit past: Past<e>,
   edit found: List<Crossing>,
@@ -269,6 +274,7 @@ inline fn Watch.scan_contact<e, n>(
   edit touch = past.contacts[c] else panic("the level is in contact")
   readings = touch.believed(
     List.filled_by(5, j => @reading(steps, c, slot, j)),
+    is_first,
     time => levels_at(slot / width, Lanes.of(time))[c].lane[slot % width],
     time => doubts_at(slot, time)[c],
   )
@@ -296,6 +302,7 @@ inline fn Watch.scan_slot<e, n>(
   steps: Steps<n>,
   c: Int,
   slot: Slot,
+  is_first: Bool,
   trigger: Trigger,
   edit found: List<Crossing>,
   levels_at: fn(Tile, Lanes) -> [Lanes; e],
@@ -305,14 +312,27 @@ inline fn Watch.scan_slot<e, n>(
   claim differ_only_in(@leaving, (old self).leaving, rows.only(slot))
 
   levels = @levels_in(c, slot)
-  may_turn_back = quartic.may_have_several_roots(quartic.through(levels)) or @may_dip(c, slot)
+  var top: Reading? = none
+  if is_first and levels[0] == 0.0 {
+    top = hop.find(
+      @reading(steps, c, slot, 0),
+      @reading(steps, c, slot, 1),
+      @reading(steps, c, slot, 4),
+      time => levels_at(slot / width, Lanes.of(time))[c].lane[slot % width],
+      reading => reading.level.abs()
+        > certainty * doubts_at(slot / width, Lanes.of(reading.time))[c].lane[slot % width],
+    )
+  }
+
+  may_turn_back =
+    quartic.may_have_several_roots(quartic.through(levels)) or @may_dip(c, slot) or top is not none
   if @is_lifting_off(c, slot) and not may_turn_back {
     if is_event(trigger, levels[0], levels[4], levels[0] == 0.0) {
       (before, after) = (@reading(steps, c, slot, 0), @reading(steps, c, slot, 4))
       found.push(Crossing { slot, condition: c, before, after })
     }
   } else if levels[0] == 0.0 or may_turn_back {
-    @scan_closely(steps, c, slot, trigger, edit found, levels_at, doubts_at)
+    @scan_closely(steps, c, slot, top, trigger, edit found, levels_at, doubts_at)
   } else {
     // This is the usual case, in which the five readings tell all.
     rows.clear(edit @leaving[c], slot)
@@ -326,13 +346,14 @@ inline fn Watch.scan_slot<e, n>(
 }
 
 // A level can cross zero and come back between two readings, as when a ball just clears a ceiling,
-// so this also reads it where its quartic turns, and at its nearest approach. It also follows a
-// level that's resting at zero.
+// so this also reads it where its quartic turns, at its nearest approach, and at the `top` of any
+// hop. It also follows a level that's resting at zero.
 inline fn Watch.scan_closely<e, n>(
   edit self,
   steps: Steps<n>,
   c: Int,
   slot: Slot,
+  top: Reading?,
   trigger: Trigger,
   edit found: List<Crossing>,
   levels_at: fn(Tile, Lanes) -> [Lanes; e],
@@ -343,6 +364,8 @@ inline fn Watch.scan_closely<e, n>(
 
   (start, end) = (steps.start[slot], steps.end[slot])
   var readings = List.filled_by(5, j => @reading(steps, c, slot, j))
+  if top is some(reading) { readings.push(reading) }
+
   fit = quartic.through(@levels_in(c, slot))
   if quartic.may_have_several_roots(fit) {
     for fraction in quartic.turning_points(fit) {

@@ -358,3 +358,33 @@ test "levels that are constant after a dip match plain runs" {
     expect run == expected and run.events.size == 4
   }
 }
+
+test "brief hops match plain runs, from a start at zero and from a change" {
+  // The film is from 1 to the parameter, and every other copy starts on its face.
+  outputs = [3.0]
+  starts = List.filled_by(60, i => Start {
+    state: [F64(i % 2), 1.0],
+    parameters: [1.0 + 0.55.powi(i)],
+    outputs,
+  })
+
+  chosen: [Trigger; 1] = [:change(each(Direction.all))]
+  runs = ensemble.solve_with_changes(
+    starts,
+    (_, y, _) => [y[1], -0.1 * y[1]],
+    chosen,
+    (_, y, p) => [(1.0 - y[0]).max(y[0] - p[0])],
+    (_, _, y, _) => [y[0], 0.75 * y[1]],
+  )
+  for i, run in runs {
+    expected = plain.solve_with_changes(
+      starts[i],
+      (_, y, _) => [y[1], -0.1 * y[1]],
+      chosen,
+      (_, y, p) => [max(1.0 - y[0], y[0] - p[0])],
+      (_, _, y, _) => [y[0], 0.75 * y[1]],
+      Options<2> {},
+    )
+    expect run == expected
+  }
+}

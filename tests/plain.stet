@@ -171,6 +171,7 @@ simd fn set_off<n, p, e>(
       if e > 0 {
         scans = match search {
           :by_rules => step.scans_by_rules(
+            time == here.time,
             triggers,
             edit statuses,
             (t, y) => rates(t, y, start.parameters),
@@ -301,6 +302,7 @@ fn Step.meets_nan<n, e>(self, levels: fn(Point<n>) -> [F64; e]) -> Bool {
 
 fn Step.scans_by_rules<n, e>(
   self,
+  is_first_step: Bool,
   triggers: [Trigger; e],
   edit statuses: [Status; e],
   rates: fn(F64, [F64; n]) -> [F64; n],
@@ -315,6 +317,7 @@ fn Step.scans_by_rules<n, e>(
     if was.slack is none {
       found = plain_watch.events_in(
         checks,
+        is_first_step,
         trigger,
         edit statuses[c].is_leaving,
         time => levels(@point_at(time))[c],
@@ -325,6 +328,7 @@ fn Step.scans_by_rules<n, e>(
       scans.push(
         plain_change.scan_from_zero(
           checks,
+          is_first_step,
           trigger,
           edit statuses[c],
           time => levels(@point_at(time))[c],

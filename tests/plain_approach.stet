@@ -124,7 +124,7 @@ fn has_change_below(limit: F64, from: Reading, until: F64, level_at: fn(F64) -> 
 }
 
 // Bisects for where a height falls through `mark`, until it's between two that are close.
-pub fn falls_smoothly(ends: [Reading; 2], mark: F64, size: F64, height_at: fn(F64) -> F64) -> Bool {
+fn falls_smoothly(ends: [Reading; 2], mark: F64, size: F64, height_at: fn(F64) -> F64) -> Bool {
   var bounds = copy ends
   for _ in 0..80 {
     time = bounds[0].time + 0.5 * (bounds[1].time - bounds[0].time)
@@ -134,4 +134,47 @@ pub fn falls_smoothly(ends: [Reading; 2], mark: F64, size: F64, height_at: fn(F6
   }
 
   false
+}
+
+// Returns the top of a hop from the step's start that's over by the reading `first`. It reads the
+// level at four times the delay each time, until it's plainly on its way to `first`.
+pub fn hop(
+  checks: [Reading],
+  first: Reading,
+  level_at: fn(F64) -> F64,
+  is_clear: fn(Reading) -> Bool,
+) -> Reading? {
+  (start, end) = (checks[0], checks[4])
+  shortest = max(16.0 * F64.epsilon() * start.time.abs(), F64.smallest_normal())
+  var delay = max(shortest, 1e-20 * (end.time - start.time)), readings = List<Reading>()
+  slope = (first.level - start.level) / (first.time - start.time)
+  var is_on_its_way = false
+  while start.time + delay < first.time and not is_on_its_way {
+    time = start.time + delay
+    readings.push(Reading { time, level: level_at(time) })
+    part = (level_at(time) - start.level) / (slope * (time - start.time))
+    is_on_its_way = (part > 0.9 and part < 1.1) or (part > 0.0 and part < 1e-3)
+    delay *= 4.0
+  }
+
+  if not is_on_its_way { readings.push(first) }
+
+  var across = List<Reading>()
+  for reading in readings {
+    if reading.level.abs() > 0.0 and reading.level.sign() != first.level.sign() {
+      across.push(reading)
+    } else if across.min_by(each => -each.level.abs()) is some(top) {
+      is_constant_after = 16.0 * reading.level.abs() > end.level.abs()
+      feet: List<Reading> = if is_constant_after { [start] } else { [start, reading] }
+      if is_clear(top) and feet.all(foot => is_slope(top, foot, level_at)) { return top }
+      across.clear()
+    }
+  }
+
+  none
+}
+
+fn is_slope(top: Reading, foot: Reading, level_at: fn(F64) -> F64) -> Bool {
+  ends = [Reading { time: top.time, level: 1.0 }, Reading { ..foot, level: foot.level / top.level }]
+  ends[1].level < 0.5 and falls_smoothly(ends, 0.5, 1.0, time => level_at(time) / top.level)
 }

@@ -1,6 +1,7 @@
 // What happens to a plain run at a change, and how it watches a condition that has just fired.
 
 import ensemble { Change, Ending, Event, Point, Run, Trigger }
+import ./plain_approach
 import ./plain_watch { Found, Reading }
 
 // What a run knows of one condition.
@@ -23,6 +24,10 @@ fn is_zeroish(level: F64, slack: F64, doubt: F64) -> Bool {
   level.abs() <= 8.0 * (slack + doubt) and level.abs() < F64.infinity()
 }
 
+fn is_off_zero(at: Reading, slack: F64, doubt_at: fn(F64) -> F64) -> Bool {
+  not (is_zeroish(at.level, slack, 0.0) or is_zeroish(at.level, slack, doubt_at(at.time)))
+}
+
 // Returns how far a level moves when each component is a few floats off, apart from any jumps.
 pub fn rounding<n>(at: Point<n>, level: fn(Point<n>) -> F64) -> F64 {
   var total = 0.0
@@ -40,6 +45,7 @@ pub fn rounding<n>(at: Point<n>, level: fn(Point<n>) -> F64) -> F64 {
 // Scans a step of a condition that's still at the zero where it fired.
 pub fn scan_from_zero(
   checks: [Reading],
+  is_first_step: Bool,
   trigger: Trigger,
   edit status: Status,
   level_at: fn(F64) -> F64,
@@ -51,12 +57,19 @@ pub fn scan_from_zero(
   earliest = start + max(16.0 * F64.epsilon() * start.abs(), F64.smallest_normal())
   inner = checks[1..4].map(check => check.time) + fractions.map(x => start + (end - start) * x)
   var scan = Scan { was: status, first: checks[0] }, latest: Reading? = none
-  for time in inner.filter(time => earliest <= time < end).sorted() + [end] {
-    here = Reading { time, level: level_at(time) }
-    if here.level.is_nan() { continue }
+  var readings = (inner.filter(time => earliest <= time < end).sorted() + [end])
+    .map(time => Reading { time, level: level_at(time) })
+    .filter(at => not at.level.is_nan())
+  if is_first_step {
+    first = readings.first_where(at => is_off_zero(at, slack, doubt_at)) else checks[4]
+    top = plain_approach.hop(checks, first, level_at, at => is_off_zero(at, slack, doubt_at))
+    if top is some(reading) {
+      readings = [reading] + readings.filter(at => at.time >= first.time)
+    }
+  }
 
-    is_clear =
-      not (is_zeroish(here.level, slack, 0.0) or is_zeroish(here.level, slack, doubt_at(time)))
+  for here in readings {
+    (time, is_clear) = (here.time, is_off_zero(here, slack, doubt_at))
     if latest is some(before) {
       if not (is_clear or time == end or here.level.sign() == before.level.sign()) { continue }
       if plain_watch.is_event(trigger, before.level, here.level, false) {

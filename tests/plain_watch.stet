@@ -20,6 +20,7 @@ pub fn check_times(start: F64, end: F64) -> [F64; 5] {
 // `level_at` may be.
 pub fn events_in(
   checks: [Reading],
+  is_first_step: Bool,
   trigger: Trigger,
   edit is_leaving: Bool,
   level_at: fn(F64) -> F64,
@@ -35,8 +36,18 @@ pub fn events_in(
 
   var readings = copy checks, events = List<Found>()
   is_lifting = is_leaving and if a == 0.0 { e != 0.0 } else { e / a > 100.0 }
-  may_turn_back = has_several_signs(fit)
-  if may_turn_back {
+  if is_first_step and a == 0.0 {
+    top = plain_approach.hop(
+      checks,
+      checks[1],
+      level_at,
+      at => at.level.abs() > 16.0 * doubt_at(at.time),
+    )
+    if top is some(reading) { readings.push(reading) }
+  }
+
+  may_turn_back = has_several_signs(fit) or readings.size > 5
+  if has_several_signs(fit) {
     for fraction in turning_points(fit) {
       time = min(checks[0].time + (checks[4].time - checks[0].time) * fraction, checks[4].time)
       if not level_at(time).is_nan() { readings.push(Reading { time, level: level_at(time) }) }
