@@ -25,11 +25,14 @@
 9. With a count of k, a trigger first fires at its crossing number k + 1, never sooner or later.
 10. Until it fires, my copy has the same steps and samples, to the last bit, as it would if that
     trigger only recorded.
+11. A condition that leaves zero slowly and never returns gives no false event, within README.md's
+    limits on finding events.
 
 ## Other rules that a user would notice
 - Time runs only forward. Output times that go back are refused.
 - A condition doesn't limit the step size.
-- A dip across zero that's only the method's error is an event.
+- A dip across zero that's only the method's error is an event, unless the condition is still leaving
+  zero, as below.
 - A copy whose rates aren't defined past its stop stalls, as `:not_finite`.
 - A panic in a modeler's function is the modeler's bug, and ends the whole call.
 - Only the last output time affects a copy's steps. The others are interpolated, to fourth order.
@@ -47,9 +50,14 @@
   rounding there, so that a copy can be restarted on a surface after a bounce. A condition that
   begins a copy's first step at zero, or its first after a change, is searched for a hop instead.
 - A condition that starts at exactly zero has an event when it leaves zero only if its trigger is
-  `:falling` or `:rising`, and it leaves that way. While it leaves, and for as long as it grows a
-  hundredfold with each step, a swing across zero and back within a step counts only if it's well
-  beyond the error of the interpolation and of rounding.
+  `:falling` or `:rising`, and it leaves that way. In a step that it begins at zero, or in which it
+  grows a hundredfold, a swing across zero and back counts only if it's well beyond the error of the
+  interpolation and of rounding. That holds until it first stops moving away, even through changes.
+- Until then, a step's end that's on a new side of zero doesn't count either, if it's heading back and
+  the step's estimated error is over a quarter of it. Nor does any level within 16 times that one.
+- If a change interrupts one of those steps, where the curve can't follow some component, the condition
+  stays on its side until it's beyond that error, which is at most 16 absolute and relative tolerances.
+  So its event for leaving zero may be late, or may not come if it stays that small.
 - Samples and events at exactly the time of a stop are kept. Events at one time are in the order of
   their triggers, and the first that stops is the one that's named.
 - The step in which a copy stops or changes counts as accepted.

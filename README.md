@@ -70,9 +70,13 @@ or skips, or if `solve_with_events` is given a change or a barrier.
 - **A condition that turns more than once in a step, or stays nearly level until it dips, can still
   need `max_step`,** unless it's linear in the time and the state. Steps get very long while the
   state is simple, as in a straight flight, so give each obstacle its own condition.
-- **Rates that switch on partway can give a false event,** if a condition is at or very near zero
-  then. A rocket that waits on its pad may be stopped at lift-off, so put the floor a little lower,
-  well beyond the absolute tolerance, as in `height + 1e-6`. Or start that copy when it lifts.
+- **A condition may leave a start at zero very slowly,** as the end of a long chain of compartments
+  does. The method's error isn't then taken for a crossing. After a change, it has to outgrow that
+  error before it counts as having left.
+- **Rates that switch on partway can still give a false event,** if a condition is at or very near
+  zero then, and so can a chain of squared rates. Those can carry the computed state steadily the
+  wrong way. A rocket that waits on its pad may be stopped at lift-off, so put the floor a little
+  lower, well beyond the absolute tolerance, as in `height + 1e-6`. Or start that copy when it lifts.
   Rounding can give one too, if a condition stays within its own rounding of zero for a whole step.
 
 ## Passing over crossings

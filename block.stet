@@ -13,6 +13,7 @@ import ./control
 import ./ensemble { Ending, Options, Point, Run, Stall, Start, Trigger }
 import ./events { Crossing, Searches, Watch, unless_nan }
 import ./lanes { Lanes, is_lanewise, width }
+import ./lift { Lift }
 import ./method { Step, Steps }
 import ./past { Past }
 import ./rows {
@@ -261,6 +262,7 @@ inline fn Block.add<n, p, e>(edit self, member: Member<n, p, e>) {
   set_column(edit @parameters, slot, member.parameters)
   set_column(edit @watch.levels[0], slot, member.levels)
   rows.set_flags(edit @watch.leaving, slot, member.is_leaving)
+  @watch.lifts[slot] = member.lifts
   @skips[slot] = member.skips
   @end[slot] = member.end
   @next_output[slot] = member.next_output
@@ -284,6 +286,7 @@ inline fn Block.remove<n, p, e>(edit self, slot: Slot) -> Member<n, p, e> {
     parameters: column(@parameters, slot),
     levels: column(@watch.levels[0], slot),
     is_leaving: rows.flags(@watch.leaving, slot),
+    lifts: @watch.lifts[slot],
     skips: @skips[slot],
     end: @end[slot],
     next_output: @next_output[slot],
@@ -486,6 +489,7 @@ inline fn Block.step_all<n, p, e>(
       edit searches,
       edit runs,
       edit pasts,
+      options,
       rates,
       conditions,
     )
@@ -675,6 +679,7 @@ inline fn Block.report_events<n, p, e>(
   edit searches: Searches<n, p>,
   edit runs: [Run<n>],
   edit pasts: [Past<e>],
+  options: Options<n>,
   rates: pure fn(Lanes, [Lanes; n], [Lanes; p]) -> [Lanes; n] uses nothing,
   conditions: pure fn(Lanes, [Lanes; n], [Lanes; p]) -> [Lanes; e] uses nothing,
 ) -> Mask {
@@ -687,7 +692,7 @@ inline fn Block.report_events<n, p, e>(
   }
 
   crossings.clear()
-  was_leaving = @watch.leaving
+  (was_leaving, lifts) = (@watch.leaving, @watch.lifts)
   @watch.scan(
     @steps,
     accepted,
@@ -706,6 +711,7 @@ inline fn Block.report_events<n, p, e>(
       conditions,
     ),
     (slot, time) => contact.doubts(@steps, slot, time, @parameters, rates, conditions),
+    tile => lift.rough_levels(@steps, tile, @parameters, conditions),
   )
 
   events.count_off(edit crossings, edit @skips)
@@ -730,7 +736,14 @@ inline fn Block.report_events<n, p, e>(
   }
 
   if not pasts.is_empty() {
-    @note_last_steps(stopped, was_leaving, crossings, edit pasts)
+    @note_last_steps(
+      stopped,
+      was_leaving,
+      lifts,
+      crossings,
+      edit pasts,
+      slot => lift.slacks(@steps, slot, @parameters, options, rates, conditions),
+    )
   }
 
   stopped
@@ -741,16 +754,30 @@ inline fn Block.note_last_steps<n, p, e>(
   self,
   stopped: Mask,
   was_leaving: [Mask; e],
+  lifts: [[Lift; e]; capacity],
   crossings: [Crossing],
   edit pasts: [Past<e>],
+  slacks_in: fn(Slot) -> [F64; e],
 ) {
   var left = stopped
   while left != 0 {
     slot = rows.take_first(edit left)
     edit past = pasts[@index[slot]]
-    past.is_fresh = rows.flags(was_leaving, slot)
-    for c in 0..e { past.first_readings[c] = @watch.reading(@steps, c, slot, 0) }
     past.crossings.clear()
+    for c in 0..e {
+      var first = @watch.reading(@steps, c, slot, 0), known = lifts[slot][c]
+      past.lifts[c] = none
+      if rows.has(was_leaving[c], slot) and past.has_left_by(c, first.time) {
+        if known.is_steep(first.level, @watch.levels[4][c][slot]) {
+          known.slack = max(known.slack, slacks_in(slot)[c])
+        }
+
+        first.level = known.as_believed(first.level)
+        past.lifts[c] = known
+      }
+
+      past.first_readings[c] = first
+    }
   }
 
   for crossing in crossings {

@@ -11,6 +11,7 @@ import ./control { smaller }
 import ./ensemble { Direction, Event, Run, Trigger }
 import ./hop
 import ./lanes { Lanes, alone, is_lanewise, several, width }
+import ./lift { Lift }
 import ./method { Step, Steps }
 import ./past { Past, Skipped }
 import ./quartic
@@ -25,12 +26,19 @@ internal data Watch<e> {
   levels: [[Row; e]; 5],  // At each step's start, its three quarter points and its end.
   margin: [Row; e],       // This is above zero if the quartic through the levels keeps to one side.
   dip_risk: [Row; e],     // This is above zero if it may have reached zero between its readings.
-  // The slots in which each started or fired at zero, and isn't yet clear of it.
+  // The slots in which each started or fired at zero, and has been moving away ever since.
   leaving: [Mask; e],
+  lifts: [[Lift; e]; capacity],  // These apply while it's leaving.
 }
 
 internal inline fn Watch.new<e>() -> Watch<e> {
-  Watch { levels: [[zeros; e]; 5], margin: [zeros; e], dip_risk: [zeros; e], leaving: [0; e] }
+  Watch {
+    levels: [[zeros; e]; 5],
+    margin: [zeros; e],
+    dip_risk: [zeros; e],
+    leaving: [0; e],
+    lifts: [[Lift {}; e]; capacity],
+  }
 }
 
 // Reads the levels through the steps of the first few tiles, whose curves have to be fitted.
@@ -222,18 +230,20 @@ internal inline fn Watch.scan<e, n>(
   levels_at: fn(Tile, Lanes) -> [Lanes; e],
   doubts_at: fn(Tile, Lanes) -> [Lanes; e],
   contact_doubts_at: fn(Slot, F64) -> [F64; e],
+  rough_levels: fn(Tile) -> [Lanes; e],
 ) {
   claim adds_only(old found, found, accepted)
   claim differ_only_in(@leaving, (old self).leaving, accepted)
+  claim are_others_same(@lifts, (old self).lifts, accepted)
 
   for c in 0..e {
     near = rows.matching(slot => (@margin[c][slot] <= 0.0) | (@dip_risk[c][slot] > 0.0))
-    var suspects = accepted & (near | @leaving[c])
+    var suspects = accepted & (near | @not_growing(c))
     while suspects != 0 {
       invariant rows.has_all(accepted, suspects) and adds_only(old found, found, accepted)
 
       slot = rows.take_first(edit suspects)
-      is_first = rows.has(firsts, slot)
+      (tile, k, is_first) = (slot / width, slot % width, rows.has(firsts, slot))
       if not pasts.is_empty() and pasts[index[slot]].is_in_contact(c) {
         edit past = pasts[index[slot]]
         @scan_contact(
@@ -248,10 +258,28 @@ internal inline fn Watch.scan<e, n>(
           contact_doubts_at,
         )
       } else {
-        @scan_slot(steps, c, slot, is_first, triggers[c], edit found, levels_at, doubts_at)
+        @scan_slot(
+          steps,
+          c,
+          slot,
+          is_first,
+          triggers[c],
+          edit found,
+          time => levels_at(tile, Lanes.of(time))[c].lane[k],
+          time => doubts_at(tile, Lanes.of(time))[c].lane[k],
+          () => rough_levels(tile)[c].lane[k],
+        )
       }
     }
   }
+}
+
+// Returns the slots in which a level was leaving zero, and doesn't move further away in this step.
+inline fn Watch.not_growing<e>(self, c: Int) -> Mask {
+  if @leaving[c] == 0 { return 0 }
+
+  @leaving[c]
+    & ~rows.matching(slot => @lifts[slot][c].grows(@levels[0][c][slot], @levels[4][c][slot]))
 }
 
 // A level that has just fired has no event for leaving zero, but may come back within the step. If
@@ -270,6 +298,7 @@ inline fn Watch.scan_contact<e, n>(
 ) {
   claim adds_only(old found, found, rows.only(slot))
   claim differ_only_in(@leaving, (old self).leaving, rows.only(slot))
+  claim are_others_same(@lifts, (old self).lifts, rows.only(slot))
 
   edit touch = past.contacts[c] else panic("the level is in contact")
   readings = touch.believed(
@@ -294,7 +323,9 @@ inline fn Watch.scan_contact<e, n>(
   }
 
   // It may go on lifting off in the next step, unless it's back at zero.
-  if readings.last()?.level == 0.0 { rows.clear(edit @leaving[c], slot) }
+  side = readings[readings.size - 1].level.sign()
+  @lifts[slot][c] = Lift { side }
+  if side == 0.0 { rows.clear(edit @leaving[c], slot) }
 }
 
 inline fn Watch.scan_slot<e, n>(
@@ -305,37 +336,52 @@ inline fn Watch.scan_slot<e, n>(
   is_first: Bool,
   trigger: Trigger,
   edit found: List<Crossing>,
-  levels_at: fn(Tile, Lanes) -> [Lanes; e],
-  doubts_at: fn(Tile, Lanes) -> [Lanes; e],
+  level_at: fn(F64) -> F64,
+  doubt_at: fn(F64) -> F64,
+  rough_level: fn() -> F64,
 ) {
   claim adds_only(old found, found, rows.only(slot))
   claim differ_only_in(@leaving, (old self).leaving, rows.only(slot))
+  claim are_others_same(@lifts, (old self).lifts, rows.only(slot))
 
   levels = @levels_in(c, slot)
+  (first, last) = (@reading(steps, c, slot, 0), @reading(steps, c, slot, 4))
   var top: Reading? = none
-  if is_first and levels[0] == 0.0 {
-    top = hop.find(
-      @reading(steps, c, slot, 0),
-      @reading(steps, c, slot, 1),
-      @reading(steps, c, slot, 4),
-      time => levels_at(slot / width, Lanes.of(time))[c].lane[slot % width],
-      reading => reading.level.abs()
-        > certainty * doubts_at(slot / width, Lanes.of(reading.time))[c].lane[slot % width],
-    )
+  if is_first and first.level == 0.0 {
+    top = hop.find(first, @reading(steps, c, slot, 1), last, level_at, reading => {
+      reading.level.abs() > certainty * doubt_at(reading.time)
+    })
   }
 
-  may_turn_back =
-    quartic.may_have_several_roots(quartic.through(levels)) or @may_dip(c, slot) or top is not none
-  if @is_lifting_off(c, slot) and not may_turn_back {
-    if is_event(trigger, levels[0], levels[4], levels[0] == 0.0) {
-      (before, after) = (@reading(steps, c, slot, 0), @reading(steps, c, slot, 4))
-      found.push(Crossing { slot, condition: c, before, after })
+  var closely = List<Reading>()
+  if quartic.may_have_several_roots(quartic.through(levels))
+      or @may_dip(c, slot)
+      or top is not none {
+    closely = @close_readings(steps, c, slot, top, level_at, doubt_at)
+  }
+
+  if rows.has(@leaving[c], slot) {
+    is_end_believed = @lifts[slot][c].judge_end(first.time, last, level_at, rough_level)
+    known = @lifts[slot][c]
+    if not is_end_believed or known.is_steep(first.level, last.level) {
+      inner = known.believed(closely, doubt_at)
+      @scan_lift(
+        c,
+        slot,
+        first,
+        inner,
+        if is_end_believed { last } else { none },
+        trigger,
+        edit found,
+      )
+      return
     }
-  } else if levels[0] == 0.0 or may_turn_back {
-    @scan_closely(steps, c, slot, top, trigger, edit found, levels_at, doubts_at)
-  } else {
-    // This is the usual case, in which the five readings tell all.
-    rows.clear(edit @leaving[c], slot)
+
+    if not known.grows(first.level, last.level) { rows.clear(edit @leaving[c], slot) }
+  }
+
+  // In the usual case, the five readings tell all.
+  if closely.is_empty() {
     for j in 0..4 {
       if is_event(trigger, levels[j], levels[j + 1], false) {
         (before, after) = (@reading(steps, c, slot, j), @reading(steps, c, slot, j + 1))
@@ -343,25 +389,58 @@ inline fn Watch.scan_slot<e, n>(
       }
     }
   }
+
+  for j in 1..closely.size {
+    (before, after) = (closely[j - 1], closely[j])
+    if is_event(trigger, before.level, after.level, false) {
+      found.push(Crossing { slot, condition: c, before, after })
+    }
+  }
+}
+
+// Follows a level that's leaving zero through those of a step's readings that are believed.
+inline fn Watch.scan_lift<e>(
+  edit self,
+  c: Int,
+  slot: Slot,
+  first: Reading,
+  inner: [Reading],
+  last: Reading?,
+  trigger: Trigger,
+  edit found: List<Crossing>,
+) {
+  claim adds_only(old found, found, rows.only(slot))
+  claim differ_only_in(@leaving, (old self).leaving, rows.only(slot))
+  claim are_others_same(@lifts, (old self).lifts, rows.only(slot))
+
+  var known = @lifts[slot][c]
+  var before = Reading { ..first, level: known.as_believed(first.level) }
+  for j in 0..=inner.size {
+    after = inner.get(j) else last else break
+    if is_event(trigger, before.level, after.level, known.side == 0.0) {
+      found.push(Crossing { slot, condition: c, before, after })
+    }
+
+    if after.level != 0.0 { known.side = after.level.sign() }
+    before = after
+  }
+
+  @lifts[slot][c] = known
+  if before.level == 0.0 and known.side != 0.0 { rows.clear(edit @leaving[c], slot) }
 }
 
 // A level can cross zero and come back between two readings, as when a ball just clears a ceiling,
 // so this also reads it where its quartic turns, at its nearest approach, and at the `top` of any
-// hop. It also follows a level that's resting at zero.
-inline fn Watch.scan_closely<e, n>(
-  edit self,
+// hop.
+inline fn Watch.close_readings<e, n>(
+  self,
   steps: Steps<n>,
   c: Int,
   slot: Slot,
   top: Reading?,
-  trigger: Trigger,
-  edit found: List<Crossing>,
-  levels_at: fn(Tile, Lanes) -> [Lanes; e],
-  doubts_at: fn(Tile, Lanes) -> [Lanes; e],
-) {
-  claim adds_only(old found, found, rows.only(slot))
-  claim differ_only_in(@leaving, (old self).leaving, rows.only(slot))
-
+  level_at: fn(F64) -> F64,
+  doubt_at: fn(F64) -> F64,
+) -> List<Reading> {
   (start, end) = (steps.start[slot], steps.end[slot])
   var readings = List.filled_by(5, j => @reading(steps, c, slot, j))
   if top is some(reading) { readings.push(reading) }
@@ -370,54 +449,23 @@ inline fn Watch.scan_closely<e, n>(
   if quartic.may_have_several_roots(fit) {
     for fraction in quartic.turning_points(fit) {
       time = smaller(start + (end - start) * fraction, end)
-      level = levels_at(slot / width, Lanes.of(time))[c].lane[slot % width]
+      level = level_at(time)
       if not level.is_nan() { readings.push(Reading { time, level }) }
     }
   }
 
   if @may_dip(c, slot) {
-    dip = approach.dip(
-      readings,
-      time => levels_at(slot / width, Lanes.of(time))[c].lane[slot % width],
-      time => certainty * doubts_at(slot / width, Lanes.of(time))[c].lane[slot % width],
-    )
+    dip = approach.dip(readings, level_at, time => certainty * doubt_at(time))
     if dip is some(reading) { readings.push(reading) }
   }
 
   readings.sort_by(reading => reading.time)
-
-  // In a lift-off, the inner readings matter only if one is on the other side from the step's end.
-  is_lifting_off = @is_lifting_off(c, slot)
-  if is_lifting_off {
-    side = @levels[4][c][slot].sign()
-    has_dip = readings.any(reading => side * reading.level < 0.0)
-    readings.retain(reading => {
-      if reading.time == start or reading.time == end { return true }
-      if not has_dip { return false }
-      doubt = doubts_at(slot / width, Lanes.of(reading.time))[c].lane[slot % width]
-      reading.level.abs() > certainty * doubt
-    })
-  }
-
-  for j in 1..readings.size {
-    (before, after) = (readings[j - 1], readings[j])
-    if before.level != 0.0 and not is_lifting_off { rows.clear(edit @leaving[c], slot) }
-    is_fresh = before.level == 0.0 and rows.has(@leaving[c], slot)
-    if is_event(trigger, before.level, after.level, is_fresh) {
-      found.push(Crossing { slot, condition: c, before, after })
-    }
-  }
+  readings
 }
 
-// A level that leaves zero like a high power of time grows so steeply that the curve can't follow
-// it, and dips back across zero. Until that's over, a reading within a step is believed only if
-// it's `certainty` times as far from zero as it may be wrong by.
-inline fn Watch.is_lifting_off<e>(self, c: Int, slot: Slot) -> Bool {
-  (start, end) = (@levels[0][c][slot], @levels[4][c][slot])
-  rows.has(@leaving[c], slot) and if start == 0.0 { end != 0.0 } else { end / start > 100.0 }
-}
-
-const certainty = 16.0
+// A reading that's in doubt is believed if it's this many times as far from zero as it may be wrong
+// by.
+internal const certainty = 16.0
 
 // Returns how wrong the levels may be that a tile's curves give at `time`. That's how far they move
 // if the state comes from a step to that time instead, or if a component is rounded differently.

@@ -4,13 +4,14 @@ import ./changing
 import ./contact { Contact, Gauge }
 import ./ensemble { Event, Trigger }
 import ./events { Crossing, Reading }
+import ./lift { Lift }
 
 internal data Past<e> {
   skips: [Int; e],  // How many more crossings of each trigger it has to pass over.
   tries: Size = 0,
   contacts: [Contact?; e] = [none; e],
-  is_fresh: [Bool; e] = [true; e],  // This is false once a level has been anything but zero.
-  sides: [F64; e] = [0.0; e],  // The sign that a barrier's level has to keep, once it has fired.
+  lifts: [Lift?; e] = [none; e],  // A level has one if it's leaving zero, and isn't in contact.
+  sides: [F64; e] = [0.0; e],     // The sign that a barrier's level has to keep, once it has fired.
 
   // A block sets these for the step that ends a leg at a change.
   first_readings: [Reading; e] = [Reading { time: 0.0, level: 0.0 }; e],
@@ -39,6 +40,12 @@ internal inline fn Past.count_off<e>(edit self, crossed: [Bool; e]) -> [Bool; e]
 
 internal inline fn Past.is_in_contact<e>(self, c: Int) -> Bool {
   @contacts[c] is some(touch) and touch.departure is none
+}
+
+// Says that a level was out of any contact by this time.
+internal inline fn Past.has_left_by<e>(self, c: Int, time: F64) -> Bool {
+  touch = @contacts[c] else return true
+  touch.departure is some(departure) and departure.time <= time
 }
 
 // Says that a level is past a barrier that has fired, by more than rounding.
@@ -77,13 +84,11 @@ internal fn Past.rewind<e, n>(
   if @contacts[c].take() is some(earlier) {
     if earlier.departure is some(departure) and departure.time <= time {
       if departure.time > known.time { known = departure }
-      @is_fresh[c] = false
     } else {
       if time == began or contact.is_at_zero(level, earlier.slack, doubt) {
         @contacts[c] = Contact { ..earlier, departure: none }
       }
 
-      @is_fresh[c] = false
       return false
     }
   }
@@ -97,20 +102,41 @@ internal fn Past.rewind<e, n>(
 
   // Rounding can take a level to zero a little before the time that its own search settles on.
   has_crossed = crossed_at >= known.time
-  is_fresh = @is_fresh[c] and known.level == 0.0
+  if has_crossed and @lifts[c] is some(lift) {
+    side = crossing.map(latest => latest.after.level.sign()) else 0.0
+    @lifts[c] = if side == 0.0 { none } else { Lift { ..lift, side } }
+  }
+
+  is_fresh = @lifts[c]?.side == 0.0 and known.level == 0.0
   crosses = crossed_at == time
-    or (not has_crossed and events.is_event(trigger, known.level, level, is_fresh))
-  @is_fresh[c] = is_fresh and level == 0.0 and not (crosses or has_crossed)
+    or (not (has_crossed or @is_in_doubt(c, level))
+      and events.is_event(trigger, known.level, level, is_fresh))
+  @follow_lift(c, level, crosses)
 
   if crosses { @note_side(c, trigger, known.level) }
 
   is_near = contact.is_at_zero(level, crossing.map(latest => blur(latest, time)) else 0.0, doubt)
   if crosses or (has_crossed and is_near) {
     // A level that jumps across zero is located well short of it, and not through rounding.
+    @lifts[c] = none
     @contacts[c] = Contact { slack: if is_near { level.abs() } else { 0.0 } }
   }
 
   crosses
+}
+
+inline fn Past.is_in_doubt<e>(self, c: Int, level: F64) -> Bool {
+  @lifts[c] is some(lift) and lift.is_in_doubt(level)
+}
+
+// Takes a level that's leaving zero to where it now is. It's no longer leaving if it's come back.
+inline fn Past.follow_lift<e>(edit self, c: Int, level: F64, crosses: Bool) {
+  lift = @lifts[c] else return
+  if crosses or not (lift.is_in_doubt(level) or lift.side == 0.0 or lift.side * level > 0.0) {
+    @lifts[c] = none
+  } else if not lift.is_in_doubt(level) {
+    @lifts[c] = Lift { ..lift, side: level.sign() }
+  }
 }
 
 // Returns how far a crossing's level moves in a float or two of time.
@@ -137,8 +163,8 @@ internal inline fn Past.jump<e>(
   after: Gauge,
 ) -> Bool {
   if after.level == before { return false }
+  if @is_in_doubt(c, before) and @is_in_doubt(c, after.level) { return false }
 
-  is_fresh = replace(edit @is_fresh[c], false)
   is_own = has_fired and changing.is_change(trigger)  // A change doesn't set itself off.
   if @contacts[c] is some(touch) {
     if contact.is_at_zero(after.level, touch.slack, after.doubt) { return false }
@@ -147,8 +173,10 @@ internal inline fn Past.jump<e>(
     return not is_own and @is_through(c, after)
   }
 
-  crosses = not is_own and events.is_event(trigger, before, after.level, is_fresh)
-  if crosses { @note_side(c, trigger, before) }
+  known = @lifts[c].map(lift => lift.as_believed(before)) else before
+  crosses = not is_own and events.is_event(trigger, known, after.level, @lifts[c]?.side == 0.0)
+  @follow_lift(c, after.level, crosses)
+  if crosses { @note_side(c, trigger, known) }
   if (crosses or has_crossed) and contact.is_at_zero(after.level, 0.0, after.doubt) {
     @contacts[c] = Contact { slack: 0.0 }
   }

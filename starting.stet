@@ -5,6 +5,7 @@ part proofs/starting
 import ./control
 import ./ensemble { Options, Point, Run, Start }
 import ./lanes { Lane, Lanes, alone, column, is_lanewise, set_column, width }
+import ./lift { Lift }
 import ./past { Past }
 import ./solo
 
@@ -18,6 +19,7 @@ internal data Member<n, p, e> {
   parameters: [F64; p],
   levels: [F64; e],
   is_leaving: [Bool; e],
+  lifts: [Lift; e],
   skips: [Int; e],  // How many more crossings of each trigger it has to pass over.
   end: F64,
   next_output: F64,
@@ -152,11 +154,14 @@ inline fn Queue.member<n, p, e>(
   claim @gives(k, result, start)
 
   levels = column(@levels, k)
-  var is_leaving = [false; e]
+  var is_leaving = [false; e], lifts = [Lift {}; e]
   for c in 0..e {
     is_leaving[c] = levels[c] == 0.0
-    if past is some(known) {
-      is_leaving[c] = known.contacts[c] is not none or (known.is_fresh[c] and is_leaving[c])
+
+    // Only a copy's first leg is a new start for a level that's at zero.
+    if past is some(known) and known.tries > 0 {
+      is_leaving[c] = known.contacts[c] is not none or known.lifts[c] is not none
+      lifts[c] = known.lifts[c] else Lift {}
     }
   }
 
@@ -169,6 +174,7 @@ inline fn Queue.member<n, p, e>(
     parameters: start.parameters,
     levels,
     is_leaving,
+    lifts,
     skips: past?.skips else @skips,
     end: @end.lane[k],
     next_output,

@@ -83,6 +83,14 @@ internal spec fn differ_only_in<e>(a: [Mask; e], b: [Mask; e], slots: Mask) -> B
   }
 }
 
+internal spec fn are_others_same<e>(
+  a: [[Lift; e]; capacity],
+  b: [[Lift; e]; capacity],
+  slots: Mask,
+) -> Bool {
+  every slot in 0..capacity { has_bit(slots, slot) or identical(a[slot], b[slot]) }
+}
+
 // The conditions of run `i`'s events: those that it has, and then those that wait to be located.
 internal spec fn Searches.noted<n, p>(self, i: Int, located: [Event<n>]) -> [Int] {
   opaque

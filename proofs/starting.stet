@@ -8,6 +8,7 @@ internal spec fn Member.course<n, p, e>(self) -> Member<n, p, e> {
     ..self,
     index: 0,
     is_leaving: [false; e],
+    lifts: [Lift {}; e],
     skips: [0; e],
     next_output: 0.0,
     tries: 0,
@@ -39,6 +40,7 @@ internal spec fn first_course<n, p, e>(
     parameters,
     levels,
     is_leaving: [false; e],
+    lifts: [Lift {}; e],
     skips: [0; e],
     end: end_of(start),
     next_output: 0.0,

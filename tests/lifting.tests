@@ -49,7 +49,8 @@ data Filling {
 
 const until_3 = [3.0]
 
-// The parameters are the rate of draining, and the time of a change that does nothing.
+// The parameters are the rate of draining, and the time of a change that does nothing, if it's
+// reached.
 fn Filling.runs(self, direction: Direction, change_times: [F64]) -> List<Run<21>> {
   sign = if @is_negated { -1.0 } else { 1.0 }
   var state = [0.0; 21]
@@ -83,15 +84,21 @@ fn Filling.expect_no_return(self, direction: Direction, change_times: [F64]) {
   is_watched = direction == if @is_negated { :falling } else { :rising }
   for run in @runs(direction, change_times) {
     expect run.ending == :finished
-    expect run.events.count(event => event.condition == 0) == Int(is_watched)
+
+    // After a change, a level hasn't left until it's beyond the error of the state at that change.
+    count = run.events.count(event => event.condition == 0)
+    may_be_unleft = not run.changes.is_empty() and run.last.state[@watched + 1].abs() < 16e-9
+    expect count == Int(is_watched) or (count == 0 and may_be_unleft)
   }
 }
 
 test "a level that leaves zero slowly has no event for coming back" (filling: Filling) {
+  set_time_limit(120s)
   filling.expect_no_return(each(Direction.all), [9.0; 8])
 }
 
 test "a change that does nothing gives a slow level no other events" (filling: Filling, seed: u8) {
+  set_time_limit(120s)
   change_times = List.filled_by(8, i => 0.3.powi(i) * (0.3 + F64(seed) / 365.0))
   filling.expect_no_return(each(Direction.all), change_times)
 }

@@ -1,5 +1,6 @@
 // Compares whole runs with plain ones: the step counts, the endings, and every bit of every state.
 
+import arrays
 import ensemble { Direction, Lanes, Options, Run, Start, Trigger, solve, solve_with_events }
 import random
 import ./plain
@@ -384,6 +385,54 @@ test "brief hops match plain runs, from a start at zero and from a change" {
       (_, y, p) => [max(1.0 - y[0], y[0] - p[0])],
       (_, _, y, _) => [y[0], 0.75 * y[1]],
       Options<2> {},
+    )
+    expect run == expected
+  }
+}
+
+// Each component drains into the next. The first is fed like a power of time.
+fn fed_chain(t: F64, y: [F64; 9], power: F64) -> [F64; 9] {
+  var slopes = y
+  for i in 0..9 {
+    slopes[i] = (if i == 0 { t.pow(power) } else { y[i - 1] }) - y[i]
+  }
+
+  slopes
+}
+
+test "slow levels match plain runs, through changes that leave them or move them" {
+  // The parameters are the power, the time of the change, and what it multiplies the state by.
+  outputs = [1.5]
+  starts = List.filled_by(68, i => Start {
+    state: [0.0; 9],
+    parameters: [F64(i % 17), 0.87.powi(i), [1.0, 0.5, -1.0, 0.0][i % 4]],
+    outputs,
+  })
+
+  way = Trigger.record(each(Direction.all))
+  chosen: [Trigger; 4] = [way, way, way, :change(:rising)]
+  runs = ensemble.solve_with_changes(
+    starts,
+    (t, y, p) => {
+      var slopes = y
+      for i in 0..9 {
+        slopes[i] = (if i == 0 { t.map_with(p[0], (x, k) => x.pow(k)) } else { y[i - 1] }) - y[i]
+      }
+
+      slopes
+    },
+    chosen,
+    (t, y, p) => [y[1], y[7], y[8], t - p[1]],
+    (_, _, y, p) => arrays.map(y, x => x * p[2]),
+  )
+  for i, run in runs {
+    expected = plain.solve_with_changes(
+      starts[i],
+      (t, y, p) => fed_chain(t, y, p[0]),
+      chosen,
+      (t, y, p) => [y[1], y[7], y[8], t - p[1]],
+      (_, _, y, p) => arrays.map(y, x => x * p[2]),
+      Options<9> {},
     )
     expect run == expected
   }

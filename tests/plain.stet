@@ -3,7 +3,7 @@
 
 import ensemble { Ending, Event, Options, Point, Run, Start, Trigger }
 import ./plain_change { Scan, Status }
-import ./plain_watch { Found, Reading }
+import ./plain_watch { Found, Leaving, Reading }
 
 const nodes = [0.0, 0.2, 0.3, 0.8, 8.0 / 9.0, 1.0, 1.0]
 
@@ -100,9 +100,9 @@ fn with_every_crossing<n, p, e>(
   here = Point { time: start.time, state: start.state }
   samples = start.outputs.filter(time => time == start.time).map(_ => here)
   var run = Run { samples, events: [], last: here, ending: :finished, accepted: 0, rejected: 0 }
-  var statuses = [Status { is_leaving: false }; e]
+  var statuses = [Status {}; e]
   for c, level in conditions(start.time, start.state, start.parameters) {
-    statuses[c].is_leaving = level == 0.0
+    if level == 0.0 { statuses[c].leaving = Leaving {} }
   }
 
   loop {
@@ -201,6 +201,17 @@ simd fn set_off<n, p, e>(
       }
 
       if e > 0 and cut is not none {
+        for c, edit scan in scans {
+          if scan.is_lifting and edit scan.was.leaving is some(known) {
+            error = step.spread_error(
+              options,
+              (t, y) => rates(t, y, start.parameters),
+              at => conditions(at.time, at.state, start.parameters)[c],
+            )
+            known.error = max(known.error, error)
+          }
+        }
+
         return plain_change.interrupt(
           edit run,
           edit statuses,
@@ -319,11 +330,13 @@ fn Step.scans_by_rules<n, e>(
         checks,
         is_first_step,
         trigger,
-        edit statuses[c].is_leaving,
+        edit statuses[c].leaving,
         time => levels(@point_at(time))[c],
         time => @doubt_at(time, rates, at => levels(at)[c]),
+        () => levels(@rough_end())[c],
       )
-      scans.push(Scan { was, first: checks[0], found })
+      is_lifting = was.leaving is some(known) and known.is_lifting(checks)
+      scans.push(Scan { was, first: checks[0], is_lifting, found })
     } else {
       scans.push(
         plain_change.scan_from_zero(
@@ -363,6 +376,44 @@ fn Step.doubt_at<n>(
   doubt
 }
 
+// Returns the step's end by the result of lower order.
+fn Step.rough_end<n>(self) -> Point<n> {
+  var end = copy @to
+  for i in 0..n {
+    end.state[i] -= (@to.time - @from.time) * weigh(error_row, @slopes, i)
+  }
+
+  end
+}
+
+// Returns how far a level moves if each component is off by as much as the worst of those that the
+// curve can't follow, or by its tolerance if that's less. It leaves out any jumps.
+fn Step.spread_error<n>(
+  self,
+  options: Options<n>,
+  rates: fn(F64, [F64; n]) -> [F64; n],
+  level: fn(Point<n>) -> F64,
+) -> F64 {
+  here = @point_at(plain_watch.check_times(@from.time, @to.time)[1])
+  better = take_step(@from, @slopes[0], here.time, rates).to.state
+  var worst = 0.0, total = 0.0
+  for i in 0..n {
+    off = (here.state[i] - better[i]).abs()
+    if 16.0 * off > (better[i] - @from.state[i]).abs() { worst = max(worst, off) }
+  }
+
+  for i in 0..n {
+    nudge = min(worst, options.absolute[i] + options.relative * here.state[i].abs())
+    var near = copy here, far = copy here
+    near.state[i] += nudge
+    far.state[i] += 1000.0 * nudge
+    (small, large) = ((level(near) - level(here)).abs(), (level(far) - level(here)).abs())
+    if large > 4.0 * small { total += small }
+  }
+
+  total
+}
+
 // Looks at 64 places in the step, and bisects. It isn't for changes, or for conditions that start
 // at zero or that become NaN.
 fn Step.scans_by_looking<n, e>(
@@ -393,7 +444,7 @@ fn Step.scans_by_looking<n, e>(
       found.push(Found { before, after: Reading { time: high, level: -side }, time: high })
     }
 
-    scans.push(Scan { was: Status { is_leaving: false }, first, found })
+    scans.push(Scan { was: Status {}, first, found })
   }
 
   scans

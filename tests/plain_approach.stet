@@ -18,6 +18,13 @@ pub fn is_crossed(readings: [Reading]) -> Bool {
   most > -1e-6 * least and -least > 1e-6 * most
 }
 
+// Returns how far inside a step's ends a level's slope is read.
+pub fn inset_of(checks: [Reading]) -> F64 {
+  (start, end) = (checks[0].time, checks[4].time)
+  two_floats = max(start.abs(), end.abs()) * (2.0 * F64.epsilon())
+  two_floats.clamp(1e-6 * (end - start), 0.25 * (end - start))
+}
+
 // It needn't be searched if it's crossed, if it's nearly level, or if it's nearest at an end that's
 // clear of zero, and runs steadily from there.
 pub fn may_dip(checks: [Reading], level_at: fn(F64) -> F64) -> Bool {
@@ -26,8 +33,7 @@ pub fn may_dip(checks: [Reading], level_at: fn(F64) -> F64) -> Bool {
   if is_crossed(checks) { return false }
 
   (start, end) = (checks[0].time, checks[4].time)
-  two_floats = max(start.abs(), end.abs()) * (2.0 * F64.epsilon())
-  inset = two_floats.clamp(1e-6 * (end - start), 0.25 * (end - start))
+  inset = inset_of(checks)
   part = 4.0 * inset / (end - start)
   sets_off = side * (checks[0].level - level_at(start + inset)) > 1e-6 * (nearest * part).abs()
   if not (sets_off or most - least > 1e-6 * nearest.abs()) { return false }

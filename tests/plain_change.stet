@@ -2,11 +2,11 @@
 
 import ensemble { Change, Ending, Event, Point, Run, Trigger }
 import ./plain_approach
-import ./plain_watch { Found, Reading }
+import ./plain_watch { Found, Leaving, Reading }
 
 // What a run knows of one condition.
 pub data Status {
-  is_leaving: Bool,
+  leaving: Leaving? = none,
   slack: F64? = none,  // It has this while it's still at the zero where it fired.
   side: F64 = 0.0,     // The sign that a barrier has to keep.
 }
@@ -15,6 +15,7 @@ pub data Status {
 pub data Scan {
   was: Status,
   first: Reading,
+  is_lifting: Bool = false,
   departure: Reading? = none,
   found: List<Found> = [],
   breach: F64? = none,  // The time at which it goes through its barrier.
@@ -85,7 +86,8 @@ pub fn scan_from_zero(
     }
 
     latest = here
-    status = Status { ..status, slack: none, is_leaving: here.level != 0.0 }
+    leaving: Leaving? = if here.level == 0.0 { none } else { Leaving { way: here.level.sign() } }
+    status = Status { ..status, slack: none, leaving }
   }
 
   scan
@@ -136,6 +138,14 @@ fn side_of(trigger: Trigger, before: F64) -> F64 {
   }
 }
 
+// Returns what's known of a leaving level once it's at `level`, with no event.
+fn moved_to(leaving: Leaving?, level: F64) -> Leaving? {
+  was = try leaving
+  if was.doubts(level) { return was }
+  if was.way != 0.0 and not (was.way * level > 0.0) { return none }
+  Leaving { way: level.sign(), error: was.error }
+}
+
 // Returns a condition's status at a time within its step, and whether it fires then. `fired_at` is
 // its latest event since the copy was last started, which was at `began`.
 fn status_at(
@@ -146,7 +156,7 @@ fn status_at(
   fired_at: F64?,
   began: F64,
 ) -> (Status, Bool) {
-  var status = Status { is_leaving: false, side: scan.was.side }
+  var status = Status { side: scan.was.side }
   departure = if scan.departure is some(left) and left.time <= here.time {
     scan.departure
   } else {
@@ -161,11 +171,25 @@ fn status_at(
   }
 
   crossing = scan.found.last_where(found => found.before.time <= here.time)
-  known = crossing?.before else departure else scan.first
+  var leaving = scan.was.leaving
+  first = Reading {
+    ..scan.first,
+    level: leaving.map(was => was.takes_as(scan.first.level)) else scan.first.level,
+  }
+
+  known = crossing?.before else departure else first
   is_counted = fired_at is some(time) and time >= known.time
-  is_fresh = scan.was.is_leaving and scan.was.slack is none and known.level == 0.0
+  if is_counted and leaving is some(was) {
+    way = crossing.map(found => found.after.level.sign()) else 0.0
+    leaving = if way == 0.0 { none } else { Leaving { way, error: was.error } }
+  }
+
+  is_fresh = leaving?.way == 0.0 and known.level == 0.0
+  is_unsure = leaving is some(was) and was.doubts(here.level)
   fires = fired_at == here.time
-    or (not is_counted and plain_watch.is_event(trigger, known.level, here.level, is_fresh))
+    or (not is_counted
+      and not is_unsure
+      and plain_watch.is_event(trigger, known.level, here.level, is_fresh))
 
   var blur = 0.0
   if crossing is some(Found { before, after, .. }) {
@@ -181,7 +205,7 @@ fn status_at(
     status.slack = 0.0
   }
 
-  status.is_leaving = status.slack is not none or (is_fresh and here.level == 0.0)
+  if status.slack is none { status.leaving = moved_to(leaving, here.level) }
   if fires and status.side == 0.0 { status.side = side_of(trigger, known.level) }
   (status, fires)
 }
@@ -276,21 +300,24 @@ fn cascade<n, e>(
 
     var next = List<Int>()
     for c, level in levels(run.last) {
-      if level == before[c] { continue }
-
       was = copy statuses[c]
+      is_unsure = was.leaving is some(known) and known.doubts(before[c]) and known.doubts(level)
+      if level == before[c] or is_unsure { continue }
+
+      from = was.leaving.map(known => known.takes_as(before[c])) else before[c]
       is_zero = is_zeroish(level, was.slack else 0.0, rounding(run.last, at => levels(at)[c]))
       fires = not (group.has(c) and is_change(acts[c]))
         and if was.slack is none {
-          plain_watch.is_event(triggers[c], before[c], level, was.is_leaving)
+          plain_watch.is_event(triggers[c], from, level, was.leaving?.way == 0.0)
         } else {
           level * was.side < 0.0 and not is_zero
         }
 
       stays = is_zero and (was.slack is not none or fires or group.has(c))
       slack: F64? = if stays { was.slack else 0.0 } else { none }
-      side = if fires and was.side == 0.0 { side_of(triggers[c], before[c]) } else { was.side }
-      statuses[c] = Status { is_leaving: stays, slack, side }
+      side = if fires and was.side == 0.0 { side_of(triggers[c], from) } else { was.side }
+      leaving = if stays or fires { none } else { moved_to(was.leaving, level) }
+      statuses[c] = Status { leaving, slack, side }
       if fires { next.push(c) }
     }
 

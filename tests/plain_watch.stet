@@ -15,27 +15,44 @@ pub fn check_times(start: F64, end: F64) -> [F64; 5] {
   [start, start + h * 0.25, start + h * 0.5, start + h * 0.75, end]
 }
 
-// Returns a condition's events in one step, given its readings at `check_times`.
-// `is_leaving` says that it started at zero, and isn't yet clear of it. `doubt_at` says how wrong
-// `level_at` may be.
+// What's known of a level that started or fired at zero, while it moves away.
+pub data Leaving {
+  way: F64 = 0.0,    // The side that it's believed to be on, or 0 if it's yet to leave.
+  error: F64 = 0.0,  // How wrong its state may already make it.
+}
+
+pub fn Leaving.doubts(self, level: F64) -> Bool { 16.0 * @error > level.abs() }
+
+pub fn Leaving.takes_as(self, level: F64) -> F64 {
+  if level * @way > 0.0 { level } else { F64.smallest_normal() * @way }
+}
+
+pub fn Leaving.is_lifting(self, checks: [Reading]) -> Bool {
+  start = checks[0].level
+  start * @way <= 0.0 or @doubts(start) or checks[4].level / start > 100.0
+}
+
+// Returns a condition's events in one step, given its readings at `check_times`. `doubt_at` says
+// how wrong `level_at` may be, and `rough_end` gives the last level by the result of lower order.
 pub fn events_in(
   checks: [Reading],
   is_first_step: Bool,
   trigger: Trigger,
-  edit is_leaving: Bool,
+  edit leaving: Leaving?,
   level_at: fn(F64) -> F64,
   doubt_at: fn(F64) -> F64,
+  rough_end: fn() -> F64,
 ) -> List<Found> {
   [a, b, c, d, e] = checks.map(check => check.level) else panic("a step has five checks")
   fit = fit_of(checks)
   side = if a > 0.0 { 1.0 } else { -1.0 }
-  may_dip = not (is_leaving and a == 0.0) and plain_approach.may_dip(checks, level_at)
-  if not (is_leaving or may_dip or (fit + [b, c, d]).any(level => side * level <= 0.0)) {
+  may_dip = not (leaving is not none and a == 0.0) and plain_approach.may_dip(checks, level_at)
+  turns_back = leaving is some(known) and not (known.way * (e - a) > 0.0)
+  if not (turns_back or may_dip or (fit + [b, c, d]).any(level => side * level <= 0.0)) {
     return []
   }
 
   var readings = copy checks, events = List<Found>()
-  is_lifting = is_leaving and if a == 0.0 { e != 0.0 } else { e / a > 100.0 }
   if is_first_step and a == 0.0 {
     top = plain_approach.hop(
       checks,
@@ -46,12 +63,10 @@ pub fn events_in(
     if top is some(reading) { readings.push(reading) }
   }
 
-  may_turn_back = has_several_signs(fit) or readings.size > 5
-  if has_several_signs(fit) {
-    for fraction in turning_points(fit) {
-      time = min(checks[0].time + (checks[4].time - checks[0].time) * fraction, checks[4].time)
-      if not level_at(time).is_nan() { readings.push(Reading { time, level: level_at(time) }) }
-    }
+  is_close = has_several_signs(fit) or may_dip or readings.size > 5
+  for fraction in turns(checks) {
+    time = min(checks[0].time + (checks[4].time - checks[0].time) * fraction, checks[4].time)
+    if not level_at(time).is_nan() { readings.push(Reading { time, level: level_at(time) }) }
   }
 
   if may_dip and not plain_approach.is_crossed(readings) {
@@ -60,22 +75,36 @@ pub fn events_in(
 
   readings.sort_by(reading => reading.time)
 
-  if is_lifting {
-    var believed = List<Reading>()
-    if (may_turn_back or may_dip) and readings.any(reading => reading.level.sign() == -e.sign()) {
-      believed = readings.filter(
-        reading => checks[0].time < reading.time < checks[4].time
-          and reading.level.abs() > 16.0 * doubt_at(reading.time)
-      )
+  var is_fresh = false
+  if leaving is some(was) {
+    var now = copy was
+    if e != 0.0 and e.sign() != was.way and not was.doubts(e) {
+      late = level_at(checks[4].time - plain_approach.inset_of(checks))
+      if late / e > 1.0 and 4.0 * (rough_end() - e).abs() > e.abs() { now.error = e.abs() }
     }
 
-    readings = [checks[0]] + believed + [checks[4]]
+    is_end_sure = e.sign() == now.way or not now.doubts(e)
+    if now.is_lifting(checks) or not is_end_sure {
+      inner = readings.filter(at => is_close and checks[0].time < at.time < checks[4].time)
+      usual = if now.doubts(e) { now.way } else { e.sign() }
+      readings = [Reading { time: checks[0].time, level: now.takes_as(a) }]
+      if inner.any(at => at.level != 0.0 and at.level.sign() != usual) {
+        readings += inner.filter(at => at.level.abs() >= 16.0 * (doubt_at(at.time) + now.error))
+      }
+
+      if is_end_sure { readings.push(checks[4]) }
+      is_fresh = now.way == 0.0
+      now.way = readings.last_where(at => at.level != 0.0).map(at => at.level.sign()) else 0.0
+      leaving = if now.way != 0.0 and readings.last()?.level == 0.0 { none } else { now }
+    } else if turns_back {
+      leaving = none
+    }
   }
 
   for j in 1..readings.size {
     (before, after) = (readings[j - 1].level, readings[j].level)
-    if before != 0.0 and not is_lifting { is_leaving = false }
-    if is_event(trigger, before, after, is_leaving and before == 0.0) {
+    if before != 0.0 { is_fresh = false }
+    if is_event(trigger, before, after, is_fresh) {
       events.push(found(readings[j - 1], readings[j], level_at))
     }
   }
