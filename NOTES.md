@@ -21,12 +21,15 @@
    after it follows from the changed state. Carrying on neither repeats nor loses a crossing, for any
    trigger.
 8. My copy is never reported past a barrier by more than rounding, within README.md's limits on
-   finding events. If a change can't keep it on its side, it stalls there as chattering.
+   finding events. That includes the rounding that adds up while it slides. If a change can't keep it
+   on its side, it stalls there as chattering.
 9. With a count of k, a trigger first fires at its crossing number k + 1, never sooner or later.
 10. Until it fires, my copy has the same steps and samples, to the last bit, as it would if that
     trigger only recorded.
 11. A condition that leaves zero slowly and never returns gives no false event, within README.md's
     limits on finding events.
+12. A copy that only slides along a barrier carries on, however many steps it takes, and one that's
+    pushed through stalls.
 
 ## Other rules that a user would notice
 - Time runs only forward. Output times that go back are refused.
@@ -73,6 +76,7 @@
   the copy past a barrier.
 - A barrier doesn't fire again when a copy that has rested on it is pushed through, as by a kick or by
   gravity that comes back on. The copy stalls there as chattering.
+- A push that moves a sliding copy by less than about four roundings in each step is taken for rounding.
 - If changes would leave a copy past a barrier, none of that time's changes is made, and the copy
   stalls as chattering. That's so even if they would set off a stop.
 - As a copy lifts off a barrier, a dip within a step that's only the method's error is ignored, as it

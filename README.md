@@ -161,8 +161,11 @@ from -14.0 to 11.2 m/s
   before it have left. If one is a stop, none of their changes is made. If the changes carry another
   condition to or across zero in its direction, that's a further event, listed after them.
 - **A copy stalls as `:chattering`** if one change would fire twice at one time, or if it would go
-  through a barrier. A copy that rests on a barrier carries on until something pushes it through.
-  A change that gives an infinity or a NaN stalls it as `:not_finite`.
+  through a barrier. A change that gives an infinity or a NaN stalls it as `:not_finite`.
+- **A copy that rests or slides on a barrier carries on** until something pushes it through. While it
+  slides, it may drift to either side by a rounding or so in each step, and a later hop has to be
+  higher than that drift. On a curved barrier the method's own error can carry it through, and then
+  it stalls. So for those, let the state be the distance along the barrier and the height above it.
 - **A hop is too small to follow** once it's no higher than about 32 roundings of the state (7e-13
   for a floor at 100), plus 8 times the gap by which its bounce was located short of zero. That gap
   is about as far as the copy moves in one float of time. So is a hop that's over within about 32

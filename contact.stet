@@ -3,7 +3,7 @@
 // An event is located just before zero, so the copy starts again with that crossing still ahead of
 // it. The level therefore counts as zero until a reading is further off than it may be wrong by.
 
-import ./control
+import ./control { larger, smaller }
 import ./ensemble { Point }
 import ./events { Reading }
 import ./hop
@@ -13,7 +13,9 @@ import ./quartic
 import ./rows { Row, Slot }
 
 internal data Contact {
-  slack: F64,                  // How far short of zero its event was located.
+  // How far short of zero its event was located, or an eighth of how far it has drifted.
+  slack: F64,
+  rounding: F64,               // The most that it may have been wrong by at a step's start.
   departure: Reading? = none,  // Its first reading that's clear of zero.
 }
 
@@ -23,6 +25,37 @@ const certainty = 8.0
 // Says that a level can't be told from zero, given its slack and its other doubts.
 internal inline fn is_at_zero(level: F64, slack: F64, doubt: F64) -> Bool {
   level.is_finite() and level.abs() <= certainty * (slack + doubt)
+}
+
+internal inline fn Contact.is_at_zero(self, level: F64, doubt: F64) -> Bool {
+  is_at_zero(level, @slack, larger(@rounding, doubt))
+}
+
+// Follows a level through a step in which it stays at zero. Each step rounds the state, and those
+// errors add up. So the slack keeps up with the level, but only as fast as rounding could move it.
+internal inline fn Contact.drift_to(edit self, level: F64) {
+  @slack = larger(smaller(level.abs() / certainty, @slack + @rounding / certainty), @slack)
+}
+
+// Returns a time that's shortly before a level goes through its barrier on the way to `departure`,
+// or else its step's `start`. Until then it's only rounding, whose sign would mislead a search.
+internal inline fn Contact.shortly_before(
+  self,
+  start: F64,
+  departure: Reading,
+  level_at: fn(F64) -> F64,
+) -> F64 {
+  var low = start, high = departure
+  for _ in 0..60 {
+    if @is_at_zero(high.level / 256.0, 0.0) { break }
+
+    time = low + 0.5 * (high.time - low)
+    level = level_at(time)
+    is_through = level.sign() == departure.level.sign() and not @is_at_zero(level, 0.0)
+    if is_through { high = Reading { time, level } } else { low = time }
+  }
+
+  larger(low - (high.time - low), start)
 }
 
 // Returns a step's readings from the first that's clear of zero, leaving out any in doubt.
@@ -52,7 +85,7 @@ internal simd fn Contact.believed(
 
 inline fn Contact.is_clear(self, reading: Reading, doubt_at: fn(F64) -> F64) -> Bool {
   Reading { time, level } = reading
-  not (is_at_zero(level, @slack, 0.0) or is_at_zero(level, @slack, doubt_at(time)))
+  not (@is_at_zero(level, 0.0) or @is_at_zero(level, doubt_at(time)))
 }
 
 // A hop can be over well before the first quarter point. So this also reads the level at shorter

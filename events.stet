@@ -7,7 +7,7 @@ part proofs/events
 
 import cpu/simd512
 import ./approach
-import ./control { smaller }
+import ./control { larger, smaller }
 import ./ensemble { Direction, Event, Run, Trigger }
 import ./hop
 import ./lanes { Lanes, alone, is_lanewise, several, width }
@@ -254,8 +254,8 @@ internal inline fn Watch.scan<e, n>(
           triggers[c],
           edit past,
           edit found,
-          levels_at,
-          contact_doubts_at,
+          time => levels_at(tile, Lanes.of(time))[c].lane[k],
+          time => contact_doubts_at(slot, time)[c],
         )
       } else {
         @scan_slot(
@@ -293,23 +293,29 @@ inline fn Watch.scan_contact<e, n>(
   trigger: Trigger,
   edit past: Past<e>,
   edit found: List<Crossing>,
-  levels_at: fn(Tile, Lanes) -> [Lanes; e],
-  doubts_at: fn(Slot, F64) -> [F64; e],
+  level_at: fn(F64) -> F64,
+  doubt_at: fn(F64) -> F64,
 ) {
   claim adds_only(old found, found, rows.only(slot))
   claim differ_only_in(@leaving, (old self).leaving, rows.only(slot))
   claim are_others_same(@lifts, (old self).lifts, rows.only(slot))
 
   edit touch = past.contacts[c] else panic("the level is in contact")
-  readings = touch.believed(
-    List.filled_by(5, j => @reading(steps, c, slot, j)),
-    is_first,
-    time => levels_at(slot / width, Lanes.of(time))[c].lane[slot % width],
-    time => doubts_at(slot, time)[c],
-  )
-  departure = readings.first() else return
+  checks = List.filled_by(5, j => @reading(steps, c, slot, j))
+  first = checks[0]
+  if not is_first and checks.any(check => check.level != first.level) {
+    touch.rounding = larger(doubt_at(first.time), touch.rounding)
+  }
+
+  readings = touch.believed(checks, is_first, level_at, doubt_at)
+  departure = readings.first() else {
+    touch.drift_to(checks[4].level)
+    return
+  }
+
   if past.sides[c] * departure.level < 0.0 {
-    before = Reading { time: steps.start[slot], level: 0.0 }
+    time = touch.shortly_before(first.time, departure, level_at)
+    before = Reading { time, level: 0.0 }
     found.push(Crossing { slot, condition: c, before, after: departure })
     return
   }

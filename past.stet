@@ -50,8 +50,8 @@ internal inline fn Past.has_left_by<e>(self, c: Int, time: F64) -> Bool {
 
 // Says that a level is past a barrier that has fired, by more than rounding.
 internal inline fn Past.is_through<e>(self, c: Int, gauge: Gauge) -> Bool {
-  @sides[c] * gauge.level < 0.0
-    and not contact.is_at_zero(gauge.level, @contacts[c]?.slack else 0.0, gauge.doubt)
+  touch = @contacts[c] else Contact { slack: 0.0, rounding: 0.0 }
+  @sides[c] * gauge.level < 0.0 and not touch.is_at_zero(gauge.level, gauge.doubt)
 }
 
 // Notes which side a barrier was reached from, by a level that it had before.
@@ -85,7 +85,7 @@ internal fn Past.rewind<e, n>(
     if earlier.departure is some(departure) and departure.time <= time {
       if departure.time > known.time { known = departure }
     } else {
-      if time == began or contact.is_at_zero(level, earlier.slack, doubt) {
+      if time == began or earlier.is_at_zero(level, doubt) {
         @contacts[c] = Contact { ..earlier, departure: none }
       }
 
@@ -119,7 +119,7 @@ internal fn Past.rewind<e, n>(
   if crosses or (has_crossed and is_near) {
     // A level that jumps across zero is located well short of it, and not through rounding.
     @lifts[c] = none
-    @contacts[c] = Contact { slack: if is_near { level.abs() } else { 0.0 } }
+    @contacts[c] = Contact { slack: if is_near { level.abs() } else { 0.0 }, rounding: doubt }
   }
 
   crosses
@@ -167,7 +167,7 @@ internal inline fn Past.jump<e>(
 
   is_own = has_fired and changing.is_change(trigger)  // A change doesn't set itself off.
   if @contacts[c] is some(touch) {
-    if contact.is_at_zero(after.level, touch.slack, after.doubt) { return false }
+    if touch.is_at_zero(after.level, after.doubt) { return false }
 
     @contacts[c] = none
     return not is_own and @is_through(c, after)
@@ -178,7 +178,7 @@ internal inline fn Past.jump<e>(
   @follow_lift(c, after.level, crosses)
   if crosses { @note_side(c, trigger, known) }
   if (crosses or has_crossed) and contact.is_at_zero(after.level, 0.0, after.doubt) {
-    @contacts[c] = Contact { slack: 0.0 }
+    @contacts[c] = Contact { slack: 0.0, rounding: after.doubt }
   }
 
   crosses

@@ -437,3 +437,35 @@ test "slow levels match plain runs, through changes that leave them or move them
     expect run == expected
   }
 }
+
+test "pucks that slide to a bend match plain runs" {
+  // The second trigger is a change that does nothing, partway along.
+  outputs = [20.0]
+  starts = List.filled_by(20, i => Start {
+    state: [0.0, 1.0, 1.0, -1.0],
+    parameters: [0.043 * F64(i + 1)],
+    outputs,
+  })
+
+  chosen: [Trigger; 2] = [:barrier(:falling), :change(:rising)]
+  options = Options<4> { max_step: each(0.03, 100.0) }
+  runs = ensemble.solve_with_changes(
+    starts,
+    (_, y, _) => [y[2], y[3], Lanes.of(0.0), Lanes.of(0.0)],
+    chosen,
+    (t, y, p) => [y[1] - p[0] * y[0] - (y[0] - 15.0).max(Lanes.of(0.0)), t - 14.0],
+    (_, _, y, p) => [y[0], y[1], y[2], p[0] * y[2]],
+    options,
+  )
+  for i, run in runs {
+    expected = plain.solve_with_changes(
+      starts[i],
+      (_, y, _) => [y[2], y[3], 0.0, 0.0],
+      chosen,
+      (t, y, p) => [y[1] - p[0] * y[0] - max(y[0] - 15.0, 0.0), t - 14.0],
+      (_, _, y, p) => [y[0], y[1], y[2], p[0] * y[2]],
+      options,
+    )
+    expect run == expected and run.changes.size == 2
+  }
+}

@@ -8,6 +8,7 @@ import ./plain_watch { Found, Leaving, Reading }
 pub data Status {
   leaving: Leaving? = none,
   slack: F64? = none,  // It has this while it's still at the zero where it fired.
+  noise: F64 = 0.0,    // The most rounding that it's had at a step's start, while it was there.
   side: F64 = 0.0,     // The sign that a barrier has to keep.
 }
 
@@ -25,8 +26,30 @@ fn is_zeroish(level: F64, slack: F64, doubt: F64) -> Bool {
   level.abs() <= 8.0 * (slack + doubt) and level.abs() < F64.infinity()
 }
 
-fn is_off_zero(at: Reading, slack: F64, doubt_at: fn(F64) -> F64) -> Bool {
-  not (is_zeroish(at.level, slack, 0.0) or is_zeroish(at.level, slack, doubt_at(at.time)))
+fn Status.counts_as_zero(self, level: F64, doubt: F64) -> Bool {
+  is_zeroish(level, @slack else 0.0, max(doubt, @noise))
+}
+
+fn is_off_zero(at: Reading, status: Status, doubt_at: fn(F64) -> F64) -> Bool {
+  not (status.counts_as_zero(at.level, 0.0) or status.counts_as_zero(at.level, doubt_at(at.time)))
+}
+
+// Bisects until the level is nearly zero at the later bound, and then steps back from the earlier.
+fn breach_bound(start: F64, through: Reading, status: Status, level_at: fn(F64) -> F64) -> F64 {
+  var early = start, late = through.time, round = 0
+  while round < 60 and not status.counts_as_zero(level_at(late) / 256.0, 0.0) {
+    middle = early + 0.5 * (late - early)
+    level = level_at(middle)
+    if level.sign() != through.level.sign() or status.counts_as_zero(level, 0.0) {
+      early = middle
+    } else {
+      late = middle
+    }
+
+    round += 1
+  }
+
+  max(start, early - (late - early))
 }
 
 // Returns how far a level moves when each component is a few floats off, apart from any jumps.
@@ -54,6 +77,10 @@ pub fn scan_from_zero(
 ) -> Scan {
   (start, end) = (checks[0].time, checks[4].time)
   slack = status.slack else panic("it's at zero")
+  if not (is_first_step or checks.all(check => check.level == checks[0].level)) {
+    status.noise = max(status.noise, doubt_at(start))
+  }
+
   fractions = [20, 17, 14, 11, 8, 5].map(k => 1.0 / F64(1 << k)) + plain_watch.turns(checks)
   earliest = start + max(16.0 * F64.epsilon() * start.abs(), F64.smallest_normal())
   inner = checks[1..4].map(check => check.time) + fractions.map(x => start + (end - start) * x)
@@ -62,15 +89,15 @@ pub fn scan_from_zero(
     .map(time => Reading { time, level: level_at(time) })
     .filter(at => not at.level.is_nan())
   if is_first_step {
-    first = readings.first_where(at => is_off_zero(at, slack, doubt_at)) else checks[4]
-    top = plain_approach.hop(checks, first, level_at, at => is_off_zero(at, slack, doubt_at))
+    first = readings.first_where(at => is_off_zero(at, status, doubt_at)) else checks[4]
+    top = plain_approach.hop(checks, first, level_at, at => is_off_zero(at, status, doubt_at))
     if top is some(reading) {
       readings = [reading] + readings.filter(at => at.time >= first.time)
     }
   }
 
   for here in readings {
-    (time, is_clear) = (here.time, is_off_zero(here, slack, doubt_at))
+    (time, is_clear) = (here.time, is_off_zero(here, scan.was, doubt_at))
     if latest is some(before) {
       if not (is_clear or time == end or here.level.sign() == before.level.sign()) { continue }
       if plain_watch.is_event(trigger, before.level, here.level, false) {
@@ -79,7 +106,8 @@ pub fn scan_from_zero(
     } else if not is_clear {
       continue
     } else if here.level * status.side < 0.0 {
-      scan.breach = plain_watch.found(Reading { time: start, level: 0.0 }, here, level_at).time
+      bound = breach_bound(start, here, status, level_at)
+      scan.breach = plain_watch.found(Reading { time: bound, level: 0.0 }, here, level_at).time
       return scan
     } else {
       scan.departure = here
@@ -87,7 +115,13 @@ pub fn scan_from_zero(
 
     latest = here
     leaving: Leaving? = if here.level == 0.0 { none } else { Leaving { way: here.level.sign() } }
-    status = Status { ..status, slack: none, leaving }
+    status = Status { side: status.side, leaving }
+  }
+
+  // A level that stays at zero may drift by its rounding in each step.
+  if latest is none {
+    status.slack = (checks[4].level.abs() / 8.0).clamp(slack, slack + status.noise / 8.0)
+    scan.was = status
   }
 
   scan
@@ -163,9 +197,13 @@ fn status_at(
     none
   }
 
-  if scan.was.slack is some(slack) and departure is none {
+  if scan.was.slack is not none and departure is none {
     return (
-      if here.time == began or is_zeroish(here.level, slack, doubt) { scan.was } else { status },
+      if here.time == began or scan.was.counts_as_zero(here.level, doubt) {
+        scan.was
+      } else {
+        status
+      },
       false,
     )
   }
@@ -205,7 +243,12 @@ fn status_at(
     status.slack = 0.0
   }
 
-  if status.slack is none { status.leaving = moved_to(leaving, here.level) }
+  if status.slack is none {
+    status.leaving = moved_to(leaving, here.level)
+  } else {
+    status.noise = doubt
+  }
+
   if fires and status.side == 0.0 { status.side = side_of(trigger, known.level) }
   (status, fires)
 }
@@ -263,8 +306,7 @@ pub fn interrupt<n, e>(
 }
 
 fn is_past<n>(status: Status, at: Point<n>, level: fn(Point<n>) -> F64) -> Bool {
-  level(at) * status.side < 0.0
-    and not is_zeroish(level(at), status.slack else 0.0, rounding(at, level))
+  level(at) * status.side < 0.0 and not status.counts_as_zero(level(at), rounding(at, level))
 }
 
 // Lists a group of events and makes their changes, and then does the same for those they set off.
@@ -305,7 +347,8 @@ fn cascade<n, e>(
       if level == before[c] or is_unsure { continue }
 
       from = was.leaving.map(known => known.takes_as(before[c])) else before[c]
-      is_zero = is_zeroish(level, was.slack else 0.0, rounding(run.last, at => levels(at)[c]))
+      doubt = rounding(run.last, at => levels(at)[c])
+      is_zero = was.counts_as_zero(level, doubt)
       fires = not (group.has(c) and is_change(acts[c]))
         and if was.slack is none {
           plain_watch.is_event(triggers[c], from, level, was.leaving?.way == 0.0)
@@ -317,7 +360,8 @@ fn cascade<n, e>(
       slack: F64? = if stays { was.slack else 0.0 } else { none }
       side = if fires and was.side == 0.0 { side_of(triggers[c], from) } else { was.side }
       leaving = if stays or fires { none } else { moved_to(was.leaving, level) }
-      statuses[c] = Status { leaving, slack, side }
+      noise = if not stays { 0.0 } else if was.slack is none { doubt } else { was.noise }
+      statuses[c] = Status { leaving, slack, noise, side }
       if fires { next.push(c) }
     }
 

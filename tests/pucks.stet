@@ -1,4 +1,5 @@
-// Pucks that land on a sloping wall and slide along it. The tests try a few, and `main` tries 1,000.
+// Pucks that land on a sloping wall and slide along it. The tests try a few, and `main` tries
+// 1,000.
 
 import ensemble { Lanes, Options, Run, Start }
 

@@ -84,3 +84,10 @@ test "a sliding puck stalls when it's pushed, however gently" (slider: Slider, d
     expect 5.0 <= run.last.time <= 5.0 + 1e-10 / push
   }
 }
+
+test "a puck slides on through the origin, where its state has no rounding of its own" {
+  // Gravity brings these back through it, within one long step.
+  for run in (Slider { force: :gravity, place: 0, steps: 2, seed: 182 }).runs(0.0) {
+    expect run.ending == :finished and run.events.size == 2
+  }
+}
