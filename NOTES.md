@@ -9,7 +9,8 @@
 1. My copy takes the same accepted and rejected steps as it would in a plain run by itself. That's
    the same method with the same arithmetic, on ordinary floats.
 2. A step whose estimated error exceeds my tolerance is never accepted.
-3. Another copy blowing up never changes my copy's results, by so much as a bit.
+3. No copy's results depend on another copy's, by so much as a bit, even if that one blows up. A
+   program whose inner call would mix them is refused, within README.md's limit on that.
 4. Nothing is reported past a stopping event.
 5. Every copy comes back, in the order that I gave them, with a state for each time that it
    reached. If it didn't reach them all, it says why.
@@ -38,6 +39,8 @@
   zero, as below.
 - A copy whose rates aren't defined past its stop stalls, as `:not_finite`.
 - A panic in a modeler's function is the modeler's bug, and ends the whole call.
+- An inner call that would mix copies is refused by a panic and not a failure, since the outer function
+  would have to catch a failure and return some number.
 - Only the last output time affects a copy's steps. The others are interpolated, to fourth order.
 - A copy whose start has an infinity or a NaN in its state or rates, or a NaN in a condition, stalls
   with no steps. Outputs at the start time still repeat the state that was given.

@@ -55,8 +55,16 @@ or skips, or if `solve_with_events` is given a change or a barrier.
 | `Change<n>` | The `condition` and `time` of an event whose change was made, and the state `before` and `after` it. |
 | `Lanes` | One number from each of 8 copies. It has `+ - * /`, `mul_add`, `abs`, `min`, `max`, `sqrt`, `exp`, `ln`, `sin`, `cos` and `if_positive`. `Lanes.of(x)` makes one from a float, and `map` and `map_with` apply your own function. |
 
-- **Your functions can't mix copies,** since `Lanes` has no way to read one lane. They may be given
-  any float, including NaN, so what you pass to `map` mustn't panic.
+- **No operation on `Lanes` mixes copies,** and none reads one lane. Your functions may be given any
+  float, including NaN, so what you pass to `map` mustn't panic.
+- **A function that calls this package has to do it for each copy's own number,** as in
+  `parameters[0].map(p => integral(p))`, or with `map_with` for two. If the inner call's functions
+  use the outer call's `Lanes`, they would mix copies, and the program stops with a panic that says so.
+- **That refusal is a spot check, so don't rely on it.** An inner `change` is checked every time. Inner
+  rates and conditions are tried at the first start, at the last copy's end, and on one copy's step in
+  every 16 tries, or in each of the first 64 if there are at most 8 copies. So a use that only
+  matters in between, such as a brief pulse, is missed, and gives every copy the same copy's answer.
+  It can't be refused at build time, since a sound function may capture a `Lanes.of(9.81)`.
 - **A stall ends only its own copy.** The reason is `:step_too_small` (often a blow-up),
   `:not_finite`, `:too_many_tries` (often a stiff system, which this method doesn't suit) or
   `:chattering` (see below).
@@ -234,7 +242,8 @@ the one before it, or leaves an output time with no sample.
 
 A copy "alone" follows the one-at-a-time method in solo.stet. What's said above of a copy's steps and
 its samples' states assumes that your functions don't mix lanes. It's proved that no operation on
-`Lanes` does. That there's no other way to mix them is only tested (test/mixing.sh).
+`Lanes` does. An inner call can, as described under "The calls". That it's refused is only tested
+(test/nesting.sh), and so is that there's no other way (test/mixing.sh).
 
 Proved of single parts of the solver, and not of a whole call. These parts treat a change as a stop,
 and what follows it as a new copy:

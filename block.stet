@@ -15,6 +15,7 @@ import ./events { Crossing, Searches, Watch, unless_nan }
 import ./lanes { Lanes, is_lanewise, width }
 import ./lift { Lift }
 import ./method { Step, Steps }
+import ./mixing
 import ./past { Past }
 import ./rows {
   Mask, Row, Slot, Tile, Tiles, capacity, column, load, load_all, set_column, store, store_all,
@@ -80,6 +81,9 @@ internal simd fn run_share<n, p, e>(
   var searches = Searches<n, p>(), crossings = List<Crossing>()
   var wide_passes = 0
   block.resume(resumed, pasts)
+  if starts.first() is some(start) {
+    mixing.check_point(start.time, start.state, start.parameters, rates, conditions)
+  }
 
   loop {
     invariant wide_passes >= 0
@@ -118,6 +122,10 @@ internal simd fn run_share<n, p, e>(
       rates,
       conditions,
     )
+  }
+
+  if starts.last() is some(start) and runs.last() is some(run) {
+    mixing.check_point(run.last.time, run.last.state, start.parameters, rates, conditions)
   }
 
   if e > 0 { searches.finish(edit runs, edit pasts, conditions) }
@@ -478,6 +486,7 @@ inline fn Block.step_all<n, p, e>(
 
   @try_steps(tiles, options, rates, conditions)
   spec tried = self
+  @check_mixing(starts.size, rates, conditions)
   accepted = @accepted_slots()
   stuck = @stuck_slots(accepted)
   var stopped: Mask = 0
@@ -542,6 +551,21 @@ inline fn Block.step_all<n, p, e>(
   }
 
   Ended { stopped, finished, stuck }
+}
+
+// Now and then checks one copy's step, taking each copy in turn. Checking every step would double
+// the work, so it does that only for a few copies and their first tries, as in most inner calls.
+inline fn Block.check_mixing<n, p, e>(
+  self,
+  copies: Size,
+  rates: pure fn(Lanes, [Lanes; n], [Lanes; p]) -> [Lanes; n] uses nothing,
+  conditions: pure fn(Lanes, [Lanes; n], [Lanes; p]) -> [Lanes; e] uses nothing,
+) {
+  is_small = copies <= width and @passes < 64
+  if not is_small and @passes % 16 != 0 { return }
+
+  (turn, count) = if is_small { (@passes, 4) } else { (@passes / 16, 1) }
+  mixing.check_step(@steps, turn % @busy.count_ones(), count, @parameters, rates, conditions)
 }
 
 inline fn Block.accepted_slots<n, p, e>(self) -> Mask {

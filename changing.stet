@@ -5,6 +5,7 @@ part proofs/changing
 import ./contact { Gauge, gauges_at }
 import ./ensemble { Change, Ending, Event, Point, Run, Stall, Trigger }
 import ./lanes { Lanes, column, spread }
+import ./mixing
 import ./past { Past }
 import ./starting
 import ./stopping
@@ -174,7 +175,9 @@ inline fn make_changes<n, p, e>(
     run.events.push(Event { condition: c, time, state: before })
     if not is_change(triggers[c]) { continue }
 
-    after = column(change(c, Lanes.of(time), spread(before), spread(parameters)), 0)
+    results = change(c, Lanes.of(time), spread(before), spread(parameters))
+    mixing.check_results(results)
+    after = column(results, 0)
     run.changes.push(Change { condition: c, time, before, after })
     run.last.state = after
     if not starting.are_finite(after) { return :not_finite }

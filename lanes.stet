@@ -1,7 +1,8 @@
 // One number from each of several copies, with arithmetic that works on all of them at once.
 //
-// Code outside the package can't read a lane or compare two Lanes, so a modeler's function has no
-// way to let one copy affect another. Keep it so: every `pub` function here works lane by lane.
+// Code outside the package can't read a lane or compare two Lanes, so nothing here lets one copy
+// affect another. Keep it so: every `pub` function here works lane by lane. mixing.stet has the one
+// other way.
 
 // One AVX-512 vector, or two of AVX2. Any wider, and a small system wouldn't fit in the registers.
 internal const width = 8

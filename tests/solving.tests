@@ -95,3 +95,16 @@ test "a copy stalls at max_tries, unless that try finishes it" {
   cut = solve(starts, decay, Options<1> { max_tries: tries - 1 })[0]
   expect cut.ending == :stalled(:too_many_tries) and cut.accepted + cut.rejected == tries - 1
 }
+
+test "a function may capture Lanes that are the same for every copy, even a NaN" {
+  speed = each(2.0, F64.nan())
+  (rate, outputs) = (Lanes.of(speed), [1.0])
+  starts = List.filled_by(3, i => Start<1, 0> { state: [F64(i)], outputs })
+  for i, run in solve(starts, (_, _, _) => [rate]) {
+    expect if speed.is_nan() {
+      run.ending == :stalled(:not_finite)
+    } else {
+      run.last.state[0].is_near(F64(i + 2), 1e-12)
+    }
+  }
+}
