@@ -8,9 +8,8 @@
 const scale = 1.0 / 512.0
 
 internal inline fn through(values: [F64; 5]) -> [F64; 5] {
-  var scaled = copy values
-  for j in 0..5 { scaled[j] *= scale }
-  [a, b, c, d, e] = scaled
+  (a, b, c) = (scale * values[0], scale * values[1], scale * values[2])
+  (d, e) = (scale * values[3], scale * values[4])
   [
     a,
     (-13.0 * a + 48.0 * b - 36.0 * c + 16.0 * d - 3.0 * e) * (1.0 / 12.0),
