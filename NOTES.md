@@ -1,9 +1,11 @@
 # Notes
 
 ## Open questions
-- Should a barrier be able to pass over crossings? The ticket gives a count to any trigger, but a copy
-  that passed over a barrier's crossing would be reported past it, against rule 8. So for now any count
-  but 0 on a barrier is refused as a bad count. A plain change takes one.
+- Should a copy slide on along a curved barrier? The method's error, and not only rounding, moves it
+  off a curve. Carrying on would report it past the barrier by that error, against rule 8. So for now
+  it stalls there, and rule 12 is for the barriers that a copy follows to within rounding.
+- Is a spot check enough against an inner call that mixes copies? Checking every use of the rates would
+  double the work of every sweep. So for now a brief use can be missed, as README.md says.
 
 ## Rules that must always hold
 1. My copy takes the same accepted and rejected steps as it would in a plain run by itself. That's
@@ -24,7 +26,8 @@
 8. My copy is never reported past a barrier by more than rounding, within README.md's limits on
    finding events. That includes the rounding that adds up while it slides. If a change can't keep it
    on its side, it stalls there as chattering.
-9. With a count of k, a trigger first fires at its crossing number k + 1, never sooner or later.
+9. With a count of k, a trigger first fires at its crossing number k + 1, never sooner or later. A count on
+   a barrier is refused, since the copy would go through it.
 10. Until it fires, my copy has the same steps and samples, to the last bit, as it would if that
     trigger only recorded.
 11. A condition that leaves zero slowly and never returns gives no false event, within README.md's
@@ -77,6 +80,8 @@
 - A change that moves a condition off the exact zero that it started at is that condition leaving
   zero. One that moves a condition off the zero at which it fired gives no event, unless it carries
   the copy past a barrier.
+- A copy that starts past a barrier, however slightly, isn't held by it or reported. One that starts
+  exactly on a barrier that watches both directions may leave either way.
 - A barrier doesn't fire again when a copy that has rested on it is pushed through, as by a kick or by
   gravity that comes back on. The copy stalls there as chattering.
 - A push that moves a sliding copy by less than about four roundings in each step is taken for rounding.

@@ -180,6 +180,10 @@ from -14.0 to 11.2 m/s
   floats of time, or 1e-20 of the first step. At a barrier the copy then stalls, and at a plain change
   it falls through. A hop that's over within a millionth of that step can't be told from rounding if
   its condition jumps, unless the jump is to about the level that it then keeps.
+- **A copy that starts past a barrier isn't held by it, or reported,** however slightly past it is. A
+  ball at a height of 0.3 falls through a floor at `0.1 + 0.2`, and is `:finished`.
+- **A copy that starts exactly on an `:either` barrier may leave it either way,** with no event. So
+  give a barrier its direction, or start the copy a little to one side.
 - **The limits on finding events hold for barriers too.** A dip that's missed goes through one. And
   in the steps that lift a copy off a barrier, very gently or as a force switches on, the method's
   own error can put a sample past it, or stall the copy. To avoid that, have the change leave a

@@ -316,3 +316,11 @@ test "a copy that stops just as it would go through a barrier has no second even
   )[0]
   expect run.ending == :stopped(1) and conditions_of(run) == [0, 1] and run.last.state == [0.0, 1.0]
 }
+
+test "a barrier doesn't hold a copy that starts past it, or on it if it watches both ways" {
+  (floor, direction) = each((0.1 + 0.2, Direction.falling), (0.3, Direction.either))
+  run = drop([Start { state: [0.3, -1.0], parameters: [floor, 0.5], outputs: [1.0] }], direction)[0]
+  expect run.ending == :finished
+    and run.events.is_empty()
+    and is_close(run.last.state, [-5.7, -11.0])
+}
