@@ -77,6 +77,28 @@ test "each face of a film makes its change once, however thin the film is and wh
   }
 }
 
+test "each face of a film makes its change once, if each has a trigger of its own" (
+  thinness: Thinness,
+  decade: Decade,
+) {
+  (shape, wait) = (each(Shape.all), 10.0.powi(decade))
+  outputs = [5.0 * wait]
+  starts = rays(1.0, wait, thinness, outputs)
+  runs = solve_with_changes(
+    starts,
+    coast<2>,
+    [:change(:falling), :change(:rising), :record(:either)],
+    (_, y, p) => [film_level(shape, y[0], p); 3],
+    (_, _, y, _) => [y[0], 0.75 * y[1]],
+  )
+  for i, run in runs {
+    expect run.events.map(event => event.condition) == [0, 2, 1, 2]
+    for j, change in run.changes {
+      expect change.before[0].is_near(starts[i].parameters[j], 1e-14)
+    }
+  }
+}
+
 test "a copy that starts on a film's face has its true crossings" (
   thinness: Thinness,
   decade: Decade,
