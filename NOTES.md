@@ -26,8 +26,8 @@
 8. My copy is never reported past a barrier by more than rounding, within README.md's limits on
    finding events. That includes the rounding that adds up while it slides. If a change can't keep it
    on its side, it stalls there as chattering.
-9. With a count of k, a trigger first fires at its crossing number k + 1, never sooner or later. A count on
-   a barrier is refused, since the copy would go through it.
+9. With a count of k, a trigger first fires at its crossing number k + 1, never sooner or later.
+   A count on a barrier is refused, since the copy would go through it.
 10. Until it fires, my copy has the same steps and samples, to the last bit, as it would if that
     trigger only recorded.
 11. A condition that leaves zero slowly and never returns gives no false event, within README.md's

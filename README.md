@@ -203,7 +203,8 @@ Most of that memory is the results. A plain run, one copy at a time, takes about
 of the Lorenz system, where the first row takes 5 to 18.
 
 - A call with more than 32 copies is shared among the cores. Set `STET_CORES` to use fewer.
-- The conditions are read six times in a step, and dozens more when one has a nearest approach.
+- The conditions are read six times in a step, and dozens more when one has a nearest approach. One
+  that begins a first step at zero is read a few more times, or about 30 if it rests there.
 - Each system of equations is compiled into its own loop, which adds about 10 s to a build.
 - bench/neurons.stet resets 20,000 neurons about 150 times each. That takes 300 ms on 4 cores and
   900 on one, where calling again by hand takes 750 and 1,200.
@@ -267,14 +268,15 @@ Only tested:
   convergence, and a plain one-at-a-time run that shares no code (tests/plain.stet).
 - Finding and locating events: that none is missed or made up, that each has the right time and
   state, and that they don't depend on other copies. Passes by a target are checked against known
-  crossings, for drawn shapes, sizes and places in a step (tests/passing.tests).
+  crossings, for drawn shapes, sizes and places in a step (tests/passing.tests). So are thin films
+  (tests/hopping.tests), and conditions that leave zero slowly (tests/lifting.tests).
 - That a run which is marked as stopped has a stop among its events. For `solve_with_events`, also
   that it has a sample for every output time before the stop.
 - The rest of what changes do: that each crossing makes its change exactly once, with your
   function's result, the order of events, the last point's state, the step counts, chattering, and
   that no barrier is passed. These are checked against known answers, with crossings that lie within
   rounding of each other, against calling again by hand, and against plain runs of drawn triggers
-  (tests/jumpy.tests).
+  (tests/jumpy.tests). Sliding is checked for drawn walls, forces and pushes (tests/sliding.tests).
 - That over a whole run, a count of k makes a trigger first fire at its crossing k + 1, and that the
   run is that of a recording trigger until then. That includes counting a step's crossings in order
   of time, and keeping a count through a change. These are checked against known answers

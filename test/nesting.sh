@@ -19,7 +19,7 @@ expect_no_mixing() {
 
 test "$("$folder/nested" each constant 1)" = "1.000000 2.000000 3.000000"
 test "$("$folder/nested" each constant NaN)" = "0.000000 2.000000 3.000000"
-for use in constant growing late midway times_state second_copy in_condition in_late_condition in_change
-do
+for use in constant growing late midway times_state second_copy in_condition in_late_condition \
+    in_change; do
   for first in 1 0 2 NaN; do expect_no_mixing "$use" "$first"; done
 done
