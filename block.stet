@@ -81,9 +81,6 @@ internal simd fn run_share<n, p, e>(
   var searches = Searches<n, p>(), crossings = List<Crossing>()
   var wide_passes = 0
   block.resume(resumed, pasts)
-  if starts.first() is some(start) {
-    mixing.check_point(start.time, start.state, start.parameters, rates, conditions)
-  }
 
   loop {
     invariant wide_passes >= 0
@@ -122,10 +119,6 @@ internal simd fn run_share<n, p, e>(
       rates,
       conditions,
     )
-  }
-
-  if starts.last() is some(start) and runs.last() is some(run) {
-    mixing.check_point(run.last.time, run.last.state, start.parameters, rates, conditions)
   }
 
   if e > 0 { searches.finish(edit runs, edit pasts, conditions) }

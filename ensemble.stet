@@ -6,6 +6,7 @@ import parallel
 import ./changing
 import ./lanes { is_lanewise }
 import ./legs
+import ./mixing
 import ./sharing
 import ./solo
 import ./stopping
@@ -182,6 +183,7 @@ pub fn solve_with_events<n, p, e>(
   if triggers.find_where(changing.is_change) is some(i) { fail :bad_trigger(i) }
   check_skips(triggers, skips)
   runs = sharing.run_all(starts, options, triggers, skips, rates, conditions)
+  mixing.check_ends(starts, runs, rates, conditions)
 
   // The claims above spell out what `run_all` means by a final run.
   prove every i, run in runs {
@@ -225,6 +227,7 @@ pub fn solve_with_changes<n, p, e>(
   check_call(starts, options)
   check_skips(triggers, skips)
   runs = legs.run_all(starts, options, triggers, skips, rates, conditions, change)
+  mixing.check_ends(starts, runs, rates, conditions)
   prove every i, run in runs {
     legs.is_reported(run, starts[i].outputs, triggers)
       and legs.follows_changes(run.samples, run.changes, starts[i], options, rates, conditions)

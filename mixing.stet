@@ -3,6 +3,7 @@
 // Only one that has captured a Lanes from an outer call can do that. Its own call returns plain
 // floats, so it would read one of the outer copies' numbers, and hand it to all of them.
 
+import ./ensemble { Run, Start }
 import ./lanes { Lanes, spread }
 import ./method { Steps }
 import ./rows { Row, Slot, column }
@@ -21,7 +22,7 @@ internal inline fn check_results<m>(results: [Lanes; m]) {
 }
 
 // Tries the functions with one copy in every lane.
-internal simd fn check_point<n, p, e>(
+simd fn check_point<n, p, e>(
   time: F64,
   state: [F64; n],
   parameters: [F64; p],
@@ -30,6 +31,18 @@ internal simd fn check_point<n, p, e>(
 ) {
   check_results(rates(Lanes.of(time), spread(state), spread(parameters)))
   check_results(conditions(Lanes.of(time), spread(state), spread(parameters)))
+}
+
+// Tries them at a call's first start and its last copy's end, which no check of a step may reach.
+internal fn check_ends<n, p, e>(
+  starts: [Start<n, p>],
+  runs: [Run<n>],
+  rates: pure fn(Lanes, [Lanes; n], [Lanes; p]) -> [Lanes; n] uses nothing,
+  conditions: pure fn(Lanes, [Lanes; n], [Lanes; p]) -> [Lanes; e] uses nothing,
+) {
+  end = runs.last()?.last else return
+  check_point(starts[0].time, starts[0].state, starts[0].parameters, rates, conditions)
+  check_point(end.time, end.state, starts[runs.size - 1].parameters, rates, conditions)
 }
 
 // Tries them at `count` points on the straight line through a slot's step, of which one is its end.
