@@ -1,6 +1,5 @@
 // Compares whole runs with plain ones: the step counts, the endings, and every bit of every state.
 
-import arrays
 import ensemble { Direction, Lanes, Options, Run, Start, Trigger, solve, solve_with_events }
 import random
 import ./plain
@@ -423,7 +422,11 @@ test "slow levels match plain runs, through changes that leave them or move them
     },
     chosen,
     (t, y, p) => [y[1], y[7], y[8], t - p[1]],
-    (_, _, y, p) => arrays.map(y, x => x * p[2]),
+    (_, _, y, p) => {
+      var scaled = y
+      for i in 0..9 { scaled[i] = y[i] * p[2] }
+      scaled
+    },
   )
   for i, run in runs {
     expected = plain.solve_with_changes(
@@ -431,7 +434,11 @@ test "slow levels match plain runs, through changes that leave them or move them
       (t, y, p) => fed_chain(t, y, p[0]),
       chosen,
       (t, y, p) => [y[1], y[7], y[8], t - p[1]],
-      (_, _, y, p) => arrays.map(y, x => x * p[2]),
+      (_, _, y, p) => {
+        var scaled = y
+        for edit x in scaled { x *= p[2] }
+        scaled
+      },
       Options<9> {},
     )
     expect run == expected
