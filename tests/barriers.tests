@@ -1,17 +1,7 @@
 import ensemble {
   Direction, Lanes, Options, Run, Start, Trigger, solve_with_changes, solve_with_events,
 }
-
-fn is_close(found: [F64], expected: [F64]) -> Bool {
-  for i, x in expected {
-    if not found[i].is_near(x, 1e-5 * max(1.0, x.abs())) { return false }
-  }
-
-  found.size == expected.size
-}
-
-fn times_of<n>(run: Run<n>) -> List<F64> { run.events.map(event => event.time) }
-fn conditions_of<n>(run: Run<n>) -> List<Int> { run.events.map(event => event.condition) }
+import ./helpers { conditions_of, glide, is_close, times_of }
 
 // The state is a height and a speed. The parameters are the floor, and the part of the speed that
 // a bounce keeps.
@@ -145,11 +135,6 @@ test "a copy that isn't put back stalls on its own side, even if it would stop p
   expect run.last.time == 2.0 and run.last.state == [2.0, 2.0] and run.changes.size == 1
 }
 
-// The state is x, y and their two speeds.
-fn glide(_t: Lanes, y: [Lanes; 4], _p: [Lanes; 1]) -> [Lanes; 4] {
-  [y[2], y[3], Lanes.of(0.0), Lanes.of(0.0)]
-}
-
 fn reflect(c: Int, _t: Lanes, y: [Lanes; 4], _p: [Lanes; 1]) -> [Lanes; 4] {
   if c % 2 == 0 { [y[0], y[1], -y[2], y[3]] } else { [y[0], y[1], y[2], -y[3]] }
 }
@@ -162,7 +147,7 @@ test "a puck that hits a corner bounces once off each wall" {
   triggers = [Trigger.barrier(:rising); 2]
   for run in solve_with_changes(
     starts,
-    glide,
+    glide<1>,
     triggers,
     (_, y, _) => [y[0] - 1.0, y[1] - 1.0],
     reflect,
@@ -187,7 +172,7 @@ test "a puck that goes from corner to corner stays in its box" (seed: u8, is_bar
   triggers = [if is_barrier { Trigger.barrier(:falling) } else { Trigger.change(:either) }; 4]
   runs = solve_with_changes(
     starts,
-    glide,
+    glide<1>,
     triggers,
     (_, y, p) => [y[0] - p[0], y[1] - p[0], p[0] + 1.0 - y[0], p[0] + 1.0 - y[1]],
     reflect,
@@ -213,7 +198,7 @@ test "a puck goes round inside a ring that's far smaller than its steps" {
 
   runs = solve_with_changes(
     starts,
-    glide,
+    glide<1>,
     [:barrier(:rising)],
     (_, y, p) => [((y[0] - p[0]) * (y[0] - p[0]) + (y[1] - p[0]) * (y[1] - p[0])).sqrt() - 1e-3],
     (_, _, y, p) => {
@@ -238,7 +223,7 @@ test "a puck that's turned along a slanting wall slides on, whatever the roundin
 
   runs = solve_with_changes(
     starts,
-    glide,
+    glide<1>,
     [:barrier(:falling)],
     (_, y, p) => [y[1] - p[0] * y[0]],
     (_, _, y, p) => [y[0], y[1], y[2], p[0] * y[2]],

@@ -4,10 +4,7 @@ import ensemble {
   Direction, Lanes, Options, Run, Start, Trigger, solve_with_changes, solve_with_events,
 }
 import math { pi }
-
-fn times_of<n>(run: Run<n>, condition: Int) -> List<F64> {
-  run.events.filter(event => event.condition == condition).map(event => event.time)
-}
+import ./helpers { conditions_of, times_of }
 
 // The state is a position, its speed and a counter. The parameters are a center and an offset.
 fn swing(_t: Lanes, y: [Lanes; 3], p: [Lanes; 2]) -> [Lanes; 3] {
@@ -111,8 +108,7 @@ test "a level that's stopped at zero has no event when it later goes on" {
     (c, _, y, _) => [y[0], Lanes.of(F64(-c))],
   )
   for run in runs {
-    expect run.events.map(event => event.condition) == [0, 1]
-      and run.last.state[0].is_near(mark - 4.0, 1e-9)
+    expect conditions_of(run) == [0, 1] and run.last.state[0].is_near(mark - 4.0, 1e-9)
   }
 }
 
@@ -137,7 +133,7 @@ test "a change's time isn't a new start for a level that's at zero then" {
     (_, y, _) => [y[0]; 3],
     (_, _, y, _) => [Lanes.of(0.0), -y[1]],
   )[0]
-  expect run.events.map(event => event.condition) == [0, 2]
+  expect conditions_of(run) == [0, 2]
 }
 
 test "nothing is reported from the rest of the step that a change interrupts" {
@@ -149,7 +145,7 @@ test "nothing is reported from the rest of the step that a change interrupts" {
     (_, y, _) => [y[0] - 2e-9, y[0] - 1e-9, y[0]],
     rebound,
   )[0]
-  expect run.ending == :finished and run.events.map(event => event.condition) == [2]
+  expect run.ending == :finished and conditions_of(run) == [2]
   for j, position in [-0.001, -0.001, -4.0] {
     expect run.samples[j].state[0].is_near(position, 1e-12)
   }

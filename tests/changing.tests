@@ -1,6 +1,7 @@
 import ensemble {
   Direction, Lanes, Options, Point, Run, Start, Trigger, solve_with_changes, solve_with_events,
 }
+import ./helpers { conditions_of, is_close, times_of }
 
 // The parameters are the current, and the voltage that a spike resets to.
 fn neuron(_t: Lanes, v: [Lanes; 1], p: [Lanes; 2]) -> [Lanes; 1] { [p[0] - v[0]] }
@@ -146,23 +147,20 @@ fn dose(_c: Int, _t: Lanes, y: [Lanes; 2], _p: [Lanes; 0]) -> [Lanes; 2] {
 
 const visits = [0.0, 12.0, 24.0, 30.0]
 
-fn is_close(found: F64, expected: F64) -> Bool {
-  found.is_near(expected, 1e-5 * max(1.0, expected.abs()))
-}
-
 test "a patient takes a dose every 12 hours" {
   starts = [Start<2, 0> { state: [0.0, 0.0], outputs: visits }]
   run = solve_with_changes(starts, patient, [:change(:rising)], (t, y, _) => [t - y[1]], dose)[0]
-  expect run.ending == :finished and run.events.map(event => event.time) == [0.0, 12.0, 24.0]
-  for j, amount in [0.0, 30.119421, 39.191217, 76.389759] {
-    expect is_close(run.samples[j].state[0], amount)
-  }
+  expect run.ending == :finished and times_of(run) == [0.0, 12.0, 24.0]
+  amounts = run.samples.map(sample => sample.state[0])
+  expect is_close(amounts, [0.0, 30.119421, 39.191217, 76.389759])
 }
 
 test "a dose at a fixed time is taken once" {
   starts = [Start<2, 0> { state: [0.0, 0.0], outputs: visits }]
   run = solve_with_changes(starts, patient, [:change(:rising)], (t, _, _) => [t - 12.0], dose)[0]
-  expect run.ending == :finished and run.events.size == 1 and is_close(run.last.state[0], 16.529889)
+  expect run.ending == :finished
+    and run.events.size == 1
+    and is_close(run.last.state[..1], [16.529889])
 }
 
 test "a dose can set off a stop" {
@@ -176,8 +174,8 @@ test "a dose can set off a stop" {
     dose,
   )[0]
   expect run.ending == :stopped(1) and run.last.time == 24.0 and run.samples.size == 3
-  expect is_close(run.last.state[0], 139.191217) and run.last.state[1] == 36.0
-  expect run.events.map(event => event.condition) == [0, 0, 0, 1]
+  expect is_close(run.last.state[..1], [139.191217]) and run.last.state[1] == 36.0
+  expect conditions_of(run) == [0, 0, 0, 1]
   expect run.events[3].state == run.last.state
 }
 
@@ -186,8 +184,7 @@ test "a dose at the start takes the amount off its zero, by the rules for a star
   starts = [Start<2, 0> { state: [0.0, 0.0], outputs: visits }]
   triggers: [Trigger; 2] = [:record(direction), :change(:rising)]
   run = solve_with_changes(starts, patient, triggers, (t, y, _) => [y[0], t - y[1]], dose)[0]
-  expect run.events.map(event => event.condition)
-    == if direction == :rising { [1, 0, 1, 1] } else { [1, 1, 1] }
+  expect conditions_of(run) == if direction == :rising { [1, 0, 1, 1] } else { [1, 1, 1] }
 }
 
 // The state climbs at a rate of 1. The triggers watch it pass `marks`, and set it to `targets`.
@@ -201,22 +198,22 @@ fn climb(triggers: [Trigger; 3], marks: [F64; 3], targets: [F64; 3]) -> Run<1> {
   )[0]
 }
 
-fn conditions_of<n>(run: Run<n>) -> List<Int> { run.events.map(event => event.condition) }
-
 const seesaw: [Trigger; 3] = [:change(:rising), :change(:falling), :record(:either)]
 
 test "two changes that set each other off chatter" {
   run = climb(seesaw, [1.0, -1.0, 9.0], [-2.0, 2.0, 0.0])
   expect run.ending == :stalled(:chattering) and run.samples.size == 1
-  expect is_close(run.last.time, 1.0) and run.last.state == [2.0] and conditions_of(run) == [0, 1]
+  expect is_close([run.last.time], [1.0])
+    and run.last.state == [2.0]
+    and conditions_of(run) == [0, 1]
 }
 
 test "a change can set off another" {
   run = climb(seesaw, [1.0, -1.0, 9.0], [-2.0, -0.5, 0.0])
   expect run.ending == :finished
-    and is_close(run.last.state[0], 0.5)
+    and is_close(run.last.state, [0.5])
     and conditions_of(run) == [0, 1]
-  expect run.events.all(event => is_close(event.time, 1.0)) and run.events[1].state == [-2.0]
+  expect is_close(times_of(run), [1.0, 1.0]) and run.events[1].state == [-2.0]
 }
 
 test "a level that's carried across zero and back at one time has both events" {
@@ -232,7 +229,7 @@ test "a level that's carried just to zero has one event, and none for leaving" {
   )
   expect run.ending == :finished
     and conditions_of(run) == [0, 1, 2]
-    and is_close(run.last.state[0], 4.0)
+    and is_close(run.last.state, [4.0])
 }
 
 test "a change that's set off doesn't set itself off by going back" {
@@ -263,6 +260,6 @@ test "a change that comes round again before the time can move chatters" {
     (_, y, _) => [y[0]],
     (_, _, _, _) => [Lanes.of(-1.0), Lanes.of(1e20)],
   )[0]
-  expect run.ending == :stalled(:chattering) and is_close(run.last.time, 1.0)
+  expect run.ending == :stalled(:chattering) and is_close([run.last.time], [1.0])
   expect run.events.size == 1 and run.changes.size == 1
 }

@@ -1,6 +1,7 @@
 // A level that sets off from zero may turn and be back across it very soon.
 
 import ensemble { Direction, Lanes, Start, Trigger, solve_with_changes, solve_with_events }
+import ./helpers { conditions_of, glide }
 
 // The state is a position and its speed.
 fn coast<p>(_t: Lanes, y: [Lanes; 2], _p: [Lanes; p]) -> [Lanes; 2] { [y[1], Lanes.of(0.0)] }
@@ -92,7 +93,7 @@ test "each face of a film makes its change once, if each has a trigger of its ow
     (_, _, y, _) => [y[0], 0.75 * y[1]],
   )
   for i, run in runs {
-    expect run.events.map(event => event.condition) == [0, 2, 1, 2]
+    expect conditions_of(run) == [0, 2, 1, 2]
     for j, change in run.changes {
       expect change.before[0].is_near(starts[i].parameters[j], 1e-14)
     }
@@ -116,11 +117,6 @@ test "a copy that starts on a film's face has its true crossings" (
   }
 }
 
-// The state is x, y and their two speeds.
-fn glide(_t: Lanes, y: [Lanes; 4], _p: [Lanes; 2]) -> [Lanes; 4] {
-  [y[2], y[3], Lanes.of(0.0), Lanes.of(0.0)]
-}
-
 test "rounding that's hidden in a condition's formula isn't taken for a hop" {
   // Each copy bounces off a hillside near the origin, where the state has little rounding itself.
   (outputs, shift) = ([0.01], each(1.0, 1000.0))
@@ -136,7 +132,7 @@ test "rounding that's hidden in a condition's formula isn't taken for a hop" {
 
   runs = solve_with_changes(
     starts,
-    glide,
+    glide<2>,
     [:barrier(:falling)],
     (_, y, p) => [y[1] - ((y[0] + p[0]).sin() - p[0].sin())],
     (_, _, y, _) => [y[0], y[1], -y[2], -y[3]],

@@ -2,6 +2,7 @@
 
 import ensemble { Direction, Lanes, Options, Run, Start, Trigger, solve, solve_with_events }
 import random
+import ./helpers { StopOrRecord }
 import ./plain
 
 // A driven van der Pol oscillator. It's stiff when p[0] is large, and blows up when p[0] < 0.
@@ -159,8 +160,6 @@ test "events match plain runs to the last bit, from a start at zero too" {
   runs = expect_plain_events(starts, chosen, Options<2> { relative: each(1e-1, 1e-5) })
   expect runs.sum(run => run.events.size) > 300
 }
-
-type StopOrRecord = Trigger where it is :stop(_) | :record(_)
 
 test "generated copies find the plain runs' events" (
   drawn: List<Drawn>,

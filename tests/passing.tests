@@ -1,6 +1,7 @@
 // A level that comes toward zero and turns away within a step is judged by its nearest approach.
 
 import ensemble { Direction, Lanes, Options, Run, Start, Trigger, solve, solve_with_events }
+import ./helpers { StopOrRecord }
 
 // The state is x, y and their speeds. The parameters are gravity, and a target's center and radius.
 fn flight(_t: Lanes, y: [Lanes; 4], p: [Lanes; 4]) -> [Lanes; 4] {
@@ -192,8 +193,6 @@ fn Target.crossings(self, direction: Direction) -> List<F64> {
   if direction == :either { return [entry, exit] }
   if (direction == :falling) == @is_negated { [exit] } else { [entry] }
 }
-
-type StopOrRecord = Trigger where it is :stop(_) | :record(_)
 
 fn expect_crossings(targets: [Target], trigger: Trigger) {
   starts = targets.map(target => target.start())

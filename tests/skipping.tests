@@ -4,19 +4,7 @@ import ensemble {
   Direction, Lanes, Options, Run, Start, Trigger, solve_with_changes, solve_with_events,
 }
 import math { pi }
-
-fn is_close(found: [F64], expected: [F64]) -> Bool {
-  if found.size != expected.size { return false }
-
-  for i, x in expected {
-    if not found[i].is_near(x, 1e-4) { return false }
-  }
-
-  true
-}
-
-fn times_of<n>(run: Run<n>) -> List<F64> { run.events.map(event => event.time) }
-fn conditions_of<n>(run: Run<n>) -> List<Int> { run.events.map(event => event.condition) }
+import ./helpers { conditions_of, is_close, times_of }
 
 // The state is a position and its speed, and the parameter is the angular frequency.
 fn spring(_t: Lanes, y: [Lanes; 2], p: [Lanes; 1]) -> [Lanes; 2] { [y[1], -p[0] * p[0] * y[0]] }

@@ -1,6 +1,7 @@
 // A copy that only slides along a barrier carries on, and one that's pushed through it stalls.
 
 import ensemble { Lanes, Options, Run, Start, solve_with_changes }
+import ./helpers { conditions_of }
 import ./pucks { wrong_slopes }
 
 test "a puck slides along a straight barrier to its stop, however short its steps" {
@@ -69,7 +70,7 @@ fn Slider.runs(self, push: F64) -> List<Run<5>> {
 test "a puck slides on, wherever it is and whatever acts along its wall" (slider: Slider) {
   set_time_limit(120s)
   for run in slider.runs(0.0) {
-    expect run.ending == :finished and run.events.map(event => event.condition) == [0, 1]
+    expect run.ending == :finished and conditions_of(run) == [0, 1]
   }
 }
 
@@ -79,8 +80,7 @@ test "a sliding puck stalls when it's pushed, however gently" (slider: Slider, d
   set_time_limit(120s)
   push = 0.1.powi(digits)
   for run in slider.runs(push) {
-    expect run.ending == :stalled(:chattering)
-      and run.events.map(event => event.condition) == [0, 1]
+    expect run.ending == :stalled(:chattering) and conditions_of(run) == [0, 1]
     expect 5.0 <= run.last.time <= 5.0 + 1e-10 / push
   }
 }
