@@ -56,6 +56,27 @@ test "a change that isn't finite stalls its own copy, and changes no other" {
   }
 }
 
+test "a change to a state whose rates aren't finite stalls its own copy there" {
+  outputs = [1.0, 2.0]
+  runs = solve_with_changes(
+    [-1.0, 4.0].map(p => Start { state: [1.0], parameters: [p], outputs }),
+    (_, y, _) => [2.0 * y[0].sqrt()],
+    [:change(:rising)],
+    (t, _, _) => [t - 1.0],
+    (_, _, _, p) => p,
+  )
+  expect runs[0].ending == :stalled(:not_finite) and runs[0].changes.size == 1
+  expect runs[0].last == Point { time: 1.0, state: [-1.0] }
+  expect is_close(runs[0].samples.map(sample => sample.state[0]), [4.0])
+  expect runs[1].ending == :finished
+  expect is_close(runs[1].samples.map(sample => sample.state[0]), [4.0, 9.0])
+}
+
+test "a call with no starts has no runs" {
+  expect spike([]).is_empty()
+  expect solve_with_events([], neuron, [:stop(:rising)], threshold).is_empty()
+}
+
 test "max_tries covers the whole run" {
   run = spike(neurons(), max_tries: 50)[1999]
   expect run.ending == :stalled(:too_many_tries) and run.accepted + run.rejected == 50

@@ -1,4 +1,5 @@
 import ensemble { Lanes, Options, Point, Start, solve }
+import ./helpers { is_close }
 
 fn spring(_t: Lanes, y: [Lanes; 2], p: [Lanes; 1]) -> [Lanes; 2] { [y[1], -p[0] * p[0] * y[0]] }
 fn decay(_t: Lanes, y: [Lanes; 1], _p: [Lanes; 0]) -> [Lanes; 1] { [-y[0]] }
@@ -86,6 +87,16 @@ test "a copy that starts from an infinity or a NaN stalls at once" {
   expect run.ending == :stalled(:not_finite) and run.accepted + run.rejected == 0
 }
 
+test "a copy that can't start still has its samples at the start time" {
+  outputs = [5.0, 5.0, 6.0]
+  starts = [F64.nan(), 1.0].map(k => Start { state: [3.0], parameters: [k], time: 5.0, outputs })
+  runs = solve(starts, (_, y, p) => [-p[0] * y[0]])
+  expect runs[0].ending == :stalled(:not_finite) and runs[0].accepted + runs[0].rejected == 0
+  expect runs[0].samples == [Point { time: 5.0, state: [3.0] }; 2]
+  expect runs[1].ending == :finished and runs[1].samples[..2] == runs[0].samples
+  expect is_close(runs[1].samples.map(sample => sample.state[0]), [3.0, 3.0, 1.103638])
+}
+
 test "a copy stalls at max_tries, unless that try finishes it" {
   starts = [Start<1, 0> { state: [1.0], outputs: [5.0] }]
   whole = solve(starts, decay)[0]
@@ -107,4 +118,19 @@ test "a function may capture Lanes that are the same for every copy, even a NaN"
       run.last.state[0].is_near(F64(i + 2), 1e-12)
     }
   }
+}
+
+// Solves z' = a + 2 b t from 0, up to the time 1.
+fn integral(a: F64, b: F64) -> F64 {
+  starts = [Start { state: [0.0], parameters: [a, b], outputs: [1.0] }]
+  runs = solve(starts, (t, _, p) => [p[0] + 2.0 * p[1] * t]) catch _ { return F64.nan() }
+  runs[0].last.state[0]
+}
+
+test "rates may make a call of their own for each copy's two numbers" {
+  outputs = [1.0]
+  starts = [1.0, 2.0, 3.0].map(a => Start { state: [0.0], parameters: [a, 10.0 * a], outputs })
+  runs = solve(starts, (_, _, p) => [p[0].map_with(p[1], integral)])
+  expect runs.size == 3
+  for i, run in runs { expect run.last.state[0].is_near(11.0 * F64(i + 1), 1e-5) }
 }
