@@ -268,19 +268,19 @@ Only tested:
   convergence, and a plain one-at-a-time run that shares no code (tests/plain.stet).
 - Finding and locating events: that none is missed or made up, that each has the right time and
   state, and that they don't depend on other copies. Passes by a target are checked against known
-  crossings, for drawn shapes, sizes and places in a step (tests/passing.tests). So are thin films
-  (tests/hopping.tests), and conditions that leave zero slowly (tests/lifting.tests).
+  crossings, for drawn shapes, sizes and places in a step (tests/obstacles.tests). So are thin films
+  (tests/brief_hops.tests), and conditions that leave zero slowly (tests/slow_starts.tests).
 - That a run which is marked as stopped has a stop among its events. For `solve_with_events`, also
   that it has a sample for every output time before the stop.
 - The rest of what changes do: that each crossing makes its change exactly once, with your
   function's result, the order of events, the last point's state, the step counts, chattering, and
   that no barrier is passed. These are checked against known answers, with crossings that lie within
   rounding of each other, against calling again by hand, and against plain runs of drawn triggers
-  (tests/jumpy.tests). Sliding is checked for drawn walls, forces and pushes (tests/sliding.tests).
+  (tests/matching_changes.tests). Sliding is checked for drawn walls, forces and pushes (tests/sliding.tests).
 - That over a whole run, a count of k makes a trigger first fire at its crossing k + 1, and that the
   run is that of a recording trigger until then. That includes counting a step's crossings in order
   of time, and keeping a count through a change. These are checked against known answers
-  (tests/skipping.tests), and against recording runs and plain runs with drawn counts.
+  (tests/passing_over.tests), and against recording runs and plain runs with drawn counts.
 - That a copy ends on the same try as it would alone, and so that its total step counts match. The
   proofs would allow a stall that comes too soon, or gives the wrong reason.
 - Whole runs match the plain ones to the last bit. The scripts in test/ check that of the built

@@ -1,3 +1,5 @@
+// A barrier keeps a copy on its own side, as it bounces, comes to rest or lifts off.
+
 import ensemble {
   Direction, Lanes, Options, Run, Start, Trigger, solve_with_changes, solve_with_events,
 }
@@ -211,25 +213,6 @@ test "a puck goes round inside a ring that's far smaller than its steps" {
     chord = 2e-3 * angles[i].sin()
     expect run.ending == :finished and F64(run.events.size) == (0.01 / chord).round()
   }
-}
-
-test "a puck that's turned along a slanting wall slides on, whatever the rounding" {
-  outputs = [1000.0]
-  starts = List.filled_by(100, i => Start {
-    state: [0.0, 1.0, 1.0, -1.0],
-    parameters: [0.1 + 0.037 * F64(i)],
-    outputs,
-  })
-
-  runs = solve_with_changes(
-    starts,
-    glide<1>,
-    [:barrier(:falling)],
-    (_, y, p) => [y[1] - p[0] * y[0]],
-    (_, _, y, p) => [y[0], y[1], y[2], p[0] * y[2]],
-    Options<4> { max_step: each(F64.infinity(), 10.0) },
-  )
-  for run in runs { expect run.ending == :finished and run.events.size == 1 }
 }
 
 test "a copy that lifts off a barrier very gently isn't taken to go through it" {

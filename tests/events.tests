@@ -1,3 +1,5 @@
+// Checks that stops and records are found at the right times, and what a stop leaves out.
+
 import ensemble { Direction, Event, Lanes, Options, Run, Start, Trigger, solve, solve_with_events }
 import math { pi }
 

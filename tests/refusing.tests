@@ -1,3 +1,5 @@
+// Checks which calls are refused, and which mistake each one names.
+
 import ensemble { Lanes, Options, Start, Trigger, solve, solve_with_events }
 
 const nan = F64.nan()

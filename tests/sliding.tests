@@ -1,7 +1,7 @@
 // A copy that only slides along a barrier carries on, and one that's pushed through it stalls.
 
 import ensemble { Lanes, Options, Run, Start, solve_with_changes }
-import ./helpers { conditions_of }
+import ./helpers { conditions_of, glide }
 import ./pucks { wrong_slopes }
 
 test "a puck slides along a straight barrier to its stop, however short its steps" {
@@ -16,6 +16,25 @@ test "a sliding puck stalls where its wall bends" {
 
 test "a sliding puck reaches a stop that's before a bend, even within one step" {
   expect wrong_slopes(1000, 70.0, F64.infinity()) == []
+}
+
+test "a puck that's turned along a slanting wall slides on, whatever the rounding" {
+  outputs = [1000.0]
+  starts = List.filled_by(100, i => Start {
+    state: [0.0, 1.0, 1.0, -1.0],
+    parameters: [0.1 + 0.037 * F64(i)],
+    outputs,
+  })
+
+  runs = solve_with_changes(
+    starts,
+    glide<1>,
+    [:barrier(:falling)],
+    (_, y, p) => [y[1] - p[0] * y[0]],
+    (_, _, y, p) => [y[0], y[1], y[2], p[0] * y[2]],
+    Options<4> { max_step: each(F64.infinity(), 10.0) },
+  )
+  for run in runs { expect run.ending == :finished and run.events.size == 1 }
 }
 
 // What acts along the wall. The spring and gravity both turn a puck back.

@@ -1,3 +1,5 @@
+// Checks the samples and the endings of runs that have no events.
+
 import ensemble { Lanes, Options, Point, Start, solve }
 import ./helpers { is_close }
 

@@ -4,7 +4,7 @@
 
 import ensemble { Ending, Lanes, Options, Run, Start, Trigger }
 import random
-import ./jumpy
+import ./kicked_balls
 import ./plain
 
 // No rate depends on the last component, so it can overflow while its error stays finite.
@@ -87,9 +87,9 @@ fn do_copies_agree(count: Size, rarity: Int, options: Options<3>) -> Bool {
 
 // Of these, some bounce and finish, some chatter, and some are changed to a NaN.
 fn do_changes_agree(count: Size, triggers_used: [Trigger; 4], skips: [Int; 4] = [0; 4]) -> Bool {
-  (starts, options) = (jumpy.balls(count, count), Options<3> { max_tries: 300 })
-  for i, run in jumpy.solve(starts, triggers_used, options, skips) {
-    expected = jumpy.solve_plainly(starts[i], triggers_used, options, skips)
+  (starts, options) = (kicked_balls.balls(count, count), Options<3> { max_tries: 300 })
+  for i, run in kicked_balls.solve(starts, triggers_used, options, skips) {
+    expected = kicked_balls.solve_plainly(starts[i], triggers_used, options, skips)
     if "{run}" != "{expected}" {
       Console.print("Ball {i} differs.\n  built: {run}\n  plain: {expected}")
       return false
@@ -106,7 +106,8 @@ fn main() -> u8 {
     :stop(:rising),
     :barrier(:either),
   ]
-  if not (do_changes_agree(5000, jumpy.usual_triggers) and do_changes_agree(2000, with_a_stop)) {
+  if not (do_changes_agree(5000, kicked_balls.usual_triggers)
+      and do_changes_agree(2000, with_a_stop)) {
     return 1
   }
 

@@ -1,5 +1,8 @@
 // Compares runs that have changes with plain ones, and checks the rules that they always keep.
 
+import ensemble { Options, Run, Trigger }
+import ./kicked_balls { Ball, balls, outputs, solve, solve_plainly, usual_triggers }
+
 fn expect_plain_runs(
   starts: [Ball],
   triggers: [Trigger; 4],

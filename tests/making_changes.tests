@@ -1,3 +1,5 @@
+// Checks what a change does to its copy, and the order of the changes and events at one time.
+
 import ensemble {
   Direction, Lanes, Options, Point, Run, Start, Trigger, solve_with_changes, solve_with_events,
 }
