@@ -1,7 +1,7 @@
 // A plain run of one copy, with ordinary floats. The package has to match it to the last bit.
 // It shares only the package's types, so that one slip can't change both.
 
-import ensemble { Ending, Event, Options, Point, Run, Start, Trigger }
+import ensemble { Ending, Event, Options, Point, Run, Stall, Start, Trigger }
 import ./plain_change { Scan, Status }
 import ./plain_watch { Found, Leaving, Reading }
 
@@ -109,11 +109,11 @@ fn with_every_crossing<n, p, e>(
     if set_off(
       edit run,
       edit statuses,
-      start,
-      rates,
+      start.outputs,
+      (t, y) => rates(t, y, start.parameters),
       triggers,
-      conditions,
-      change,
+      at => conditions(at.time, at.state, start.parameters),
+      (c, at) => change(c, at.time, at.state, start.parameters),
       options,
       search,
       skips,
@@ -130,88 +130,37 @@ fn with_every_crossing<n, p, e>(
 // Steps a copy on from its run's last point, as if it were new. Returns how the run ends, or none
 // after a change. It's `simd` only so that `mul_add` is one instruction, which keeps the benchmark
 // fair.
-simd fn set_off<n, p, e>(
+simd fn set_off<n, e>(
   edit run: Run<n>,
   edit statuses: [Status; e],
-  start: Start<n, p>,
-  rates: fn(F64, [F64; n], [F64; p]) -> [F64; n],
+  outputs: [F64],
+  rates: fn(F64, [F64; n]) -> [F64; n],
   triggers: [Trigger; e],
-  conditions: readonly fn(F64, [F64; n], [F64; p]) -> [F64; e],
-  change: fn(Int, F64, [F64; n], [F64; p]) -> [F64; n],
+  levels: readonly fn(Point<n>) -> [F64; e],
+  change: fn(Int, Point<n>) -> [F64; n],
   options: Options<n>,
   search: Search,
   skips: [Int; e],
 ) -> Ending? {
   (here, first_event) = (run.last, run.events.size)
-  var slope = rates(here.time, here.state, start.parameters)
-  levels = conditions(here.time, here.state, start.parameters)
-  if has_nan(levels) or not (is_finite(here.state) and is_finite(slope)) {
-    return :stalled(:not_finite)
-  }
-
-  end = start.outputs.last() else start.time
-  var h = first_step(here, slope, end, options, (t, y) => rates(t, y, start.parameters))
-  var growth = 10.0
+  end = outputs.last() else here.time
+  var pace = first_pace(here, end, options, rates, levels) else return :stalled(:not_finite)
   while run.last.time < end {
-    if run.accepted + run.rejected == options.max_tries { return :stalled(:too_many_tries) }
-
-    time = run.last.time
-    shortest = time + max(16.0 * F64.epsilon() * time.abs(), F64.smallest_normal())
-    until = min(max(time + min(h, options.max_step), shortest), end)
-    step = take_step(run.last, slope, until, (t, y) => rates(t, y, start.parameters))
-    meets_nan = e > 0 and step.meets_nan(at => conditions(at.time, at.state, start.parameters))
-    (is_within, ratio) = if meets_nan { (false, F64.infinity()) } else { judge(step, options) }
-    h = (until - time) * (0.9 * root(ratio)).clamp(0.2, growth)
-    growth = if is_within { 10.0 } else { 1.0 }
-
-    if is_within {
-      run.accepted += 1
-      (run.last, slope) = (step.to, step.slopes[6])
-      var scans = List<Scan>(), cut: F64? = none
-      if e > 0 {
-        scans = match search {
-          :by_rules => step.scans_by_rules(
-            time == here.time,
-            triggers,
-            edit statuses,
-            (t, y) => rates(t, y, start.parameters),
-            at => conditions(at.time, at.state, start.parameters),
-          )
-          :by_looking =>
-            step.scans_by_looking(triggers, at => conditions(at.time, at.state, start.parameters))
-        }
-
-        cut = plain_change.interruption(scans, triggers, skips, run.events)
-        if cut is some(at) { run.last = step.point_at(at) }
-        for c, scan in scans {
-          for found in scan.found.filter(found => found.time <= run.last.time) {
-            run.events.push(Event {
-              condition: c,
-              time: found.time,
-              state: step.point_at(found.time).state,
-            })
-          }
-        }
-
-        run.events[first_event..].sort_by(event => (event.time, event.condition))
+    step = pace.next_step(edit run, options, rates, levels) catch why { return :stalled(why) }
+    run.last = step.to
+    if e > 0 {
+      var scans = match search {
+        :by_rules =>
+          step.scans_by_rules(step.from.time == here.time, triggers, edit statuses, rates, levels)
+        :by_looking => step.scans_by_looking(triggers, levels)
       }
 
-      while start.outputs.get(run.samples.size) is some(output) and output <= run.last.time {
-        run.samples.push(step.point_at(output))
-      }
-
-      if e > 0 and cut is not none {
-        for c, edit scan in scans {
-          if scan.is_lifting and edit scan.was.leaving is some(known) {
-            error = step.spread_error(
-              options,
-              (t, y) => rates(t, y, start.parameters),
-              at => conditions(at.time, at.state, start.parameters)[c],
-            )
-            known.error = max(known.error, error)
-          }
-        }
-
+      cut = plain_change.interruption(scans, triggers, skips, run.events)
+      if cut is some(at) { run.last = step.point_at(at) }
+      step.add_events(edit run, scans, first_event)
+      if cut is not none {
+        step.add_samples(edit run, outputs)
+        step.spread_errors(edit scans, options, rates, levels)
         return plain_change.interrupt(
           edit run,
           edit statuses,
@@ -220,19 +169,98 @@ simd fn set_off<n, p, e>(
           first_event,
           triggers,
           skips,
-          at => conditions(at.time, at.state, start.parameters),
-          (c, at) => change(c, at.time, at.state, start.parameters),
+          levels,
+          change,
         )
       }
-    } else {
-      run.rejected += 1
-      if until <= shortest {
-        return :stalled(if ratio.is_finite() { :step_too_small } else { :not_finite })
-      }
     }
+
+    step.add_samples(edit run, outputs)
   }
 
   :finished
+}
+
+// What one try hands to the next: the rates at its start, its size, and the most that may grow by.
+type Pace<n> { end: F64, slope: [F64; n], size: F64, growth: F64 }
+
+// Returns none if a copy can't start from here.
+inline fn first_pace<n, e>(
+  from: Point<n>,
+  end: F64,
+  options: Options<n>,
+  rates: fn(F64, [F64; n]) -> [F64; n],
+  levels: fn(Point<n>) -> [F64; e],
+) -> Pace<n>? {
+  slope = rates(from.time, from.state)
+  if has_nan(levels(from)) or not (is_finite(from.state) and is_finite(slope)) { return none }
+  Pace { end, slope, size: first_step(from, slope, end, options, rates), growth: 10.0 }
+}
+
+// Tries steps from a run's last point until one is accepted, and counts them.
+inline fn Pace.next_step<n, e>(
+  edit self,
+  edit run: Run<n>,
+  options: Options<n>,
+  rates: fn(F64, [F64; n]) -> [F64; n],
+  levels: fn(Point<n>) -> [F64; e],
+) -> Step<n> {
+  time = run.last.time
+  shortest = time + max(16.0 * F64.epsilon() * time.abs(), F64.smallest_normal())
+  loop {
+    if run.accepted + run.rejected == options.max_tries { fail Stall.too_many_tries }
+
+    until = min(max(time + min(@size, options.max_step), shortest), @end)
+    step = take_step(run.last, @slope, until, rates)
+    meets_nan = e > 0 and step.meets_nan(levels)
+    (is_within, ratio) = if meets_nan { (false, F64.infinity()) } else { judge(step, options) }
+    @size = (until - time) * (0.9 * root(ratio)).clamp(0.2, @growth)
+    @growth = if is_within { 10.0 } else { 1.0 }
+    if is_within {
+      run.accepted += 1
+      @slope = step.slopes[6]
+      return step
+    }
+
+    run.rejected += 1
+    if until <= shortest {
+      fail if ratio.is_finite() { Stall.step_too_small } else { Stall.not_finite }
+    }
+  }
+}
+
+// Adds a sample for each output time up to the run's last point.
+inline fn Step.add_samples<n>(self, edit run: Run<n>, outputs: [F64]) {
+  while outputs.get(run.samples.size) is some(output) and output <= run.last.time {
+    run.samples.push(@point_at(output))
+  }
+}
+
+// Lists what was found up to the run's last point, and sorts the events from `first_event` on.
+inline fn Step.add_events<n>(self, edit run: Run<n>, scans: [Scan], first_event: Int) {
+  for c, scan in scans {
+    for found in scan.found.filter(found => found.time <= run.last.time) {
+      run.events.push(Event { condition: c, time: found.time, state: @point_at(found.time).state })
+    }
+  }
+
+  run.events[first_event..].sort_by(event => (event.time, event.condition))
+}
+
+// A copy that starts again from this step's curve passes its error on to the levels that are
+// lifting.
+fn Step.spread_errors<n, e>(
+  self,
+  edit scans: [Scan],
+  options: Options<n>,
+  rates: fn(F64, [F64; n]) -> [F64; n],
+  levels: fn(Point<n>) -> [F64; e],
+) {
+  for c, edit scan in scans {
+    if scan.is_lifting and edit scan.was.leaving is some(known) {
+      known.error = max(known.error, @spread_error(options, rates, at => levels(at)[c]))
+    }
+  }
 }
 
 fn is_finite<n>(values: [F64; n]) -> Bool { values.all(x => x.is_finite()) }

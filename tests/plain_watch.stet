@@ -43,64 +43,110 @@ pub fn events_in(
   doubt_at: fn(F64) -> F64,
   rough_end: fn() -> F64,
 ) -> List<Found> {
-  [a, b, c, d, e] = checks.map(check => check.level) else panic("a step has five checks")
-  fit = fit_of(checks)
-  side = if a > 0.0 { 1.0 } else { -1.0 }
-  may_dip = not (leaving is not none and a == 0.0) and plain_approach.may_dip(checks, level_at)
-  turns_back = leaving is some(known) and not (known.way * (e - a) > 0.0)
-  if not (turns_back or may_dip or (fit + [b, c, d]).any(level => side * level <= 0.0)) {
-    return []
+  (first, last) = (checks[0].level, checks[4].level)
+  may_dip = not (leaving is not none and first == 0.0) and plain_approach.may_dip(checks, level_at)
+  turns_back = leaving is some(known) and not (known.way * (last - first) > 0.0)
+  if not (turns_back or may_dip or may_reach_zero(checks)) { return [] }
+
+  extra = extra_readings(checks, is_first_step, may_dip, level_at, doubt_at)
+  readings = (checks + (extra else [])).sorted_by(reading => reading.time)
+  if leaving is some(was) {
+    var now = was.after_end(checks, level_at, rough_end)
+    if now.is_lifting(checks) or not now.is_sure_of(last) {
+      inner = readings.filter(at => extra is not none and checks[0].time < at.time < checks[4].time)
+      believed = now.believed(checks, inner, doubt_at)
+      now.way = believed.last_where(at => at.level != 0.0).map(at => at.level.sign()) else 0.0
+      leaving = if now.way != 0.0 and believed.last()?.level == 0.0 { none } else { now }
+      return events_between(believed, trigger, was.way == 0.0, level_at)
+    }
+
+    if turns_back { leaving = none }
   }
 
-  var readings = copy checks, events = List<Found>()
-  if is_first_step and a == 0.0 {
+  events_between(readings, trigger, false, level_at)
+}
+
+fn may_reach_zero(checks: [Reading]) -> Bool {
+  side = if checks[0].level > 0.0 { 1.0 } else { -1.0 }
+  (fit_of(checks) + checks[1..4].map(check => check.level)).any(level => side * level <= 0.0)
+}
+
+// Reads a level at the top of a hop, where its fit turns, and at its nearest approach. Returns none
+// if nothing calls for a closer look.
+fn extra_readings(
+  checks: [Reading],
+  is_first_step: Bool,
+  may_dip: Bool,
+  level_at: fn(F64) -> F64,
+  doubt_at: fn(F64) -> F64,
+) -> List<Reading>? {
+  var extra = List<Reading>()
+  if is_first_step and checks[0].level == 0.0 {
     top = plain_approach.hop(
       checks,
       checks[1],
       level_at,
       at => at.level.abs() > 16.0 * doubt_at(at.time),
     )
-    if top is some(reading) { readings.push(reading) }
+    if top is some(reading) { extra.push(reading) }
   }
 
-  is_close = has_several_signs(fit) or may_dip or readings.size > 5
+  if extra.is_empty() and not (has_several_signs(fit_of(checks)) or may_dip) { return none }
+
   for fraction in turns(checks) {
     time = min(checks[0].time + (checks[4].time - checks[0].time) * fraction, checks[4].time)
-    if not level_at(time).is_nan() { readings.push(Reading { time, level: level_at(time) }) }
+    if not level_at(time).is_nan() { extra.push(Reading { time, level: level_at(time) }) }
   }
 
-  if may_dip and not plain_approach.is_crossed(readings) {
-    if plain_approach.dip(checks, level_at, doubt_at) is some(dip) { readings.push(dip) }
+  if may_dip and not plain_approach.is_crossed(checks + extra) {
+    if plain_approach.dip(checks, level_at, doubt_at) is some(dip) { extra.push(dip) }
   }
 
-  readings.sort_by(reading => reading.time)
+  extra
+}
 
-  var is_fresh = false
-  if leaving is some(was) {
-    var now = copy was
-    if e != 0.0 and e.sign() != was.way and not was.doubts(e) {
-      late = level_at(checks[4].time - plain_approach.inset_of(checks))
-      if late / e > 1.0 and 4.0 * (rough_end() - e).abs() > e.abs() { now.error = e.abs() }
-    }
+// A step's end that's on a new side, and heading back, may be nothing but the method's error.
+fn Leaving.after_end(
+  self,
+  checks: [Reading],
+  level_at: fn(F64) -> F64,
+  rough_end: fn() -> F64,
+) -> Leaving {
+  end = checks[4].level
+  if end == 0.0 or end.sign() == @way or @doubts(end) { return self }
 
-    is_end_sure = e.sign() == now.way or not now.doubts(e)
-    if now.is_lifting(checks) or not is_end_sure {
-      inner = readings.filter(at => is_close and checks[0].time < at.time < checks[4].time)
-      usual = if now.doubts(e) { now.way } else { e.sign() }
-      readings = [Reading { time: checks[0].time, level: now.takes_as(a) }]
-      if inner.any(at => at.level != 0.0 and at.level.sign() != usual) {
-        readings += inner.filter(at => at.level.abs() >= 16.0 * (doubt_at(at.time) + now.error))
-      }
+  late = level_at(checks[4].time - plain_approach.inset_of(checks))
+  is_error = late / end > 1.0 and 4.0 * (rough_end() - end).abs() > end.abs()
+  Leaving { way: @way, error: if is_error { end.abs() } else { @error } }
+}
 
-      if is_end_sure { readings.push(checks[4]) }
-      is_fresh = now.way == 0.0
-      now.way = readings.last_where(at => at.level != 0.0).map(at => at.level.sign()) else 0.0
-      leaving = if now.way != 0.0 and readings.last()?.level == 0.0 { none } else { now }
-    } else if turns_back {
-      leaving = none
-    }
+fn Leaving.is_sure_of(self, level: F64) -> Bool { level.sign() == @way or not @doubts(level) }
+
+// Returns the readings that count in a step that's lifting, or whose end is in doubt.
+fn Leaving.believed(
+  self,
+  checks: [Reading],
+  inner: [Reading],
+  doubt_at: fn(F64) -> F64,
+) -> List<Reading> {
+  end = checks[4].level
+  usual = if @doubts(end) { @way } else { end.sign() }
+  var readings: List<Reading> = [Reading { ..checks[0], level: @takes_as(checks[0].level) }]
+  if inner.any(at => at.level != 0.0 and at.level.sign() != usual) {
+    readings += inner.filter(at => at.level.abs() >= 16.0 * (doubt_at(at.time) + @error))
   }
 
+  if @is_sure_of(end) { readings.push(checks[4]) }
+  readings
+}
+
+fn events_between(
+  readings: [Reading],
+  trigger: Trigger,
+  starts_fresh: Bool,
+  level_at: fn(F64) -> F64,
+) -> List<Found> {
+  var events = List<Found>(), is_fresh = starts_fresh
   for j in 1..readings.size {
     (before, after) = (readings[j - 1].level, readings[j].level)
     if before != 0.0 { is_fresh = false }
