@@ -11,9 +11,10 @@ import cpu/simd512
 import ./contact
 import ./control
 import ./ensemble { Ending, Options, Point, Run, Stall, Start, Trigger }
-import ./events { Crossing, Searches, Watch, unless_nan }
+import ./events { Crossing, Watch, unless_nan }
 import ./lanes { Lanes, is_lanewise, width }
 import ./lift { Lift }
+import ./locating { Searches, differ_only_in_events }
 import ./method { Step, Steps }
 import ./mixing
 import ./past { Past }
@@ -700,7 +701,7 @@ inline fn Block.report_events<n, p, e>(
   rates: pure fn(Lanes, [Lanes; n], [Lanes; p]) -> [Lanes; n] uses nothing,
   conditions: pure fn(Lanes, [Lanes; n], [Lanes; p]) -> [Lanes; e] uses nothing,
 ) -> Mask {
-  claim rows.has_all(accepted, result) and events.differ_only_in_events(runs, old runs)
+  claim rows.has_all(accepted, result) and differ_only_in_events(runs, old runs)
   claim every i in 0..runs.size {
     (before, after) =
       ((old searches).noted(i, (old runs)[i].events), searches.noted(i, runs[i].events))
@@ -734,7 +735,7 @@ inline fn Block.report_events<n, p, e>(
   events.count_off(edit crossings, edit @skips)
   var stopped: Mask = 0
   for crossing in crossings {
-    invariant rows.has_all(accepted, stopped) and events.differ_only_in_events(runs, old runs)
+    invariant rows.has_all(accepted, stopped) and differ_only_in_events(runs, old runs)
     invariant every i in 0..runs.size {
       (before, after) =
         ((old searches).noted(i, (old runs)[i].events), searches.noted(i, runs[i].events))
