@@ -5,6 +5,7 @@
 // may be constant after its turn, so of two readings that are level, the earlier counts as nearer.
 
 import ./control { larger, smaller }
+import ./doubts { certainty }
 import ./events { Reading }
 
 // A level that changes by less than this part of its distance from zero is taken to stay there.
@@ -79,7 +80,9 @@ internal simd fn dip(
   if j == 0 or j == 4 {
     // It may jump to the level that it ends at, and then only its way in shows its rounding.
     drop = from.level - bottom.level
-    if drop <= doubt_at(from.time) and drop <= doubt_at(before.time) { return none }
+    if drop <= certainty * doubt_at(from.time) and drop <= certainty * doubt_at(before.time) {
+      return none
+    }
 
     is_real = is_gradual(from, bottom, time => side * level_at(time))
       or (j == 4

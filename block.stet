@@ -8,8 +8,8 @@ part proofs/block
 
 import masks
 import cpu/simd512
-import ./contact
 import ./control
+import ./doubts
 import ./ensemble { Ending, Options, Point, Run, Stall, Start, Trigger }
 import ./events { Crossing, Watch, unless_nan }
 import ./lanes { Lanes, is_lanewise, width }
@@ -720,16 +720,9 @@ inline fn Block.report_events<n, p, e>(
     edit pasts,
     edit crossings,
     (tile, time) => conditions(time, @steps.state_at(tile, time), load_all(@parameters, tile)),
-    (tile, time) => events.doubts(
-      @steps,
-      tile,
-      time,
-      load_all(@parameters, tile),
-      rates,
-      conditions,
-    ),
-    (slot, time) => contact.doubts(@steps, slot, time, @parameters, rates, conditions),
-    tile => lift.rough_levels(@steps, tile, @parameters, conditions),
+    (slot, c, time) => doubts.on_curve(@steps, @parameters, slot, c, time, rates, conditions),
+    (slot, c, time) => doubts.in_contact(@steps, @parameters, slot, c, time, rates, conditions),
+    (slot, c) => doubts.rough_level(@steps, @parameters, slot, c, conditions),
   )
 
   events.count_off(edit crossings, edit @skips)
@@ -760,7 +753,7 @@ inline fn Block.report_events<n, p, e>(
       lifts,
       crossings,
       edit pasts,
-      slot => lift.slacks(@steps, slot, @parameters, options, rates, conditions),
+      (slot, c) => doubts.after_restart(@steps, @parameters, slot, c, options, rates, conditions),
     )
   }
 
@@ -775,7 +768,7 @@ inline fn Block.note_last_steps<n, p, e>(
   lifts: [[Lift; e]; capacity],
   crossings: [Crossing],
   edit pasts: [Past<e>],
-  slacks_in: fn(Slot) -> [F64; e],
+  restart_error: fn(Slot, Int) -> F64,
 ) {
   var left = stopped
   while left != 0 {
@@ -787,7 +780,7 @@ inline fn Block.note_last_steps<n, p, e>(
       past.lifts[c] = none
       if rows.has(was_leaving[c], slot) and past.has_left_by(c, first.time) {
         if known.is_steep(first.level, @watch.levels[4][c][slot]) {
-          known.slack = max(known.slack, slacks_in(slot)[c])
+          known.error = max(known.error, restart_error(slot, c))
         }
 
         first.level = known.as_believed(first.level)

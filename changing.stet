@@ -2,7 +2,7 @@
 
 part proofs/changing
 
-import ./contact { Gauge, gauges_at }
+import ./doubts { Gauge, gauges_at }
 import ./ensemble { Change, Ending, Event, Point, Run, Stall, Trigger }
 import ./lanes { Lanes, column, spread }
 import ./mixing

@@ -4,37 +4,34 @@
 // it. The level therefore counts as zero until a reading is further off than it may be wrong by.
 
 import ./control { larger, smaller }
-import ./ensemble { Point }
 import ./events { Reading }
 import ./hop
-import ./lanes { Lanes, spread, width }
-import ./method { Steps }
 import ./quartic
-import ./rows { Row, Slot }
 
 internal data Contact {
   // How far short of zero its event was located, or an eighth of how far it has drifted.
-  slack: F64,
+  gap: F64,
   rounding: F64,               // The most that it may have been wrong by at a step's start.
   departure: Reading? = none,  // Its first reading that's clear of zero.
 }
 
-// A level is clear of zero once it's this many times as far from it as it may be wrong by.
-const certainty = 8.0
+// A level is clear of zero once it's this many times as far from it as it may be wrong by. This
+// is less than `doubts.certainty`, since it sets the height of the least hop that can be followed.
+const clearance = 8.0
 
-// Says that a level can't be told from zero, given its slack and its other doubts.
-internal inline fn is_at_zero(level: F64, slack: F64, doubt: F64) -> Bool {
-  level.is_finite() and level.abs() <= certainty * (slack + doubt)
+// Says that a level can't be told from zero, given its gap and its other doubts.
+internal inline fn is_at_zero(level: F64, gap: F64, doubt: F64) -> Bool {
+  level.is_finite() and level.abs() <= clearance * (gap + doubt)
 }
 
 internal inline fn Contact.is_at_zero(self, level: F64, doubt: F64) -> Bool {
-  is_at_zero(level, @slack, larger(@rounding, doubt))
+  is_at_zero(level, @gap, larger(@rounding, doubt))
 }
 
 // Follows a level through a step in which it stays at zero. Each step rounds the state, and those
-// errors add up. So the slack keeps up with the level, but only as fast as rounding could move it.
+// errors add up. So the gap keeps up with the level, but only as fast as rounding could move it.
 internal inline fn Contact.drift_to(edit self, level: F64) {
-  @slack = larger(smaller(level.abs() / certainty, @slack + @rounding / certainty), @slack)
+  @gap = larger(smaller(level.abs() / clearance, @gap + @rounding / clearance), @gap)
 }
 
 // Returns a time that's shortly before a level goes through its barrier on the way to `departure`,
@@ -112,56 +109,4 @@ inline fn inner_readings(checks: [Reading], level_at: fn(F64) -> F64) -> List<Re
   readings.retain(reading => earliest <= reading.time < end and not reading.level.is_nan())
   readings.sort_by(reading => reading.time)
   readings
-}
-
-// A condition's level at a point, and how wrong rounding may make it.
-internal data Gauge { level: F64, doubt: F64 }
-
-// Nudges each component by a few floats in the first lane, and by far more in the others.
-//
-// A component that's a switch or a counter may be just where its condition jumps. That isn't
-// rounding, and it shows in the far nudge moving the level no more than the near one.
-internal inline fn gauges_at<n, p, e>(
-  point: Point<n>,
-  parameters: [F64; p],
-  conditions: pure fn(Lanes, [Lanes; n], [Lanes; p]) -> [Lanes; e] uses nothing,
-) -> [Gauge; e] {
-  (time, state, own) = (Lanes.of(point.time), spread(point.state), spread(parameters))
-  levels = conditions(time, state, own)
-  var gauges = [Gauge { level: 0.0, doubt: 0.0 }; e]
-  for c in 0..e { gauges[c].level = levels[c].lane[0] }
-
-  for i in 0..n {
-    var nudged = copy state
-    nudged[i] = state[i] * Lanes.by(k => 1.0 + if k == 0 { 4.0 * F64.epsilon() } else { 1e-9 })
-    moved = conditions(time, nudged, own)
-    for c in 0..e {
-      change = (moved[c] - levels[c]).abs()
-      if 4.0 * change.lane[0] < change.lane[1] { gauges[c].doubt += change.lane[0] }
-    }
-  }
-
-  gauges
-}
-
-// Returns how wrong the levels may be that a slot's curve gives at `time`. That's their rounding,
-// and how far they move if the state comes from a step to that time instead.
-internal simd fn doubts<n, p, e>(
-  steps: Steps<n>,
-  slot: Slot,
-  time: F64,
-  parameters: [Row; p],
-  rates: pure fn(Lanes, [Lanes; n], [Lanes; p]) -> [Lanes; n] uses nothing,
-  conditions: pure fn(Lanes, [Lanes; n], [Lanes; p]) -> [Lanes; e] uses nothing,
-) -> [F64; e] {
-  (tile, k, at) = (slot / width, slot % width, Lanes.of(time))
-  own = rows.load_all(parameters, tile)
-  stepped = conditions(at, steps.state_by_stepping(tile, at, own, rates), own)
-  point = Point { time, state: lanes.column(steps.state_at(tile, at), k) }
-  var total = [0.0; e]
-  for c, gauge in gauges_at(point, lanes.column(own, k), conditions) {
-    total[c] = gauge.doubt + (stepped[c].lane[k] - gauge.level).abs()
-  }
-
-  total
 }

@@ -5,6 +5,7 @@ part proofs/events
 import cpu/simd512
 import ./approach
 import ./control { larger, smaller }
+import ./doubts { certainty }
 import ./ensemble { Direction, Trigger }
 import ./hop
 import ./lanes { Lanes, alone, is_lanewise, several, width }
@@ -221,9 +222,9 @@ internal inline fn Watch.scan<e, n>(
   edit pasts: [Past<e>],
   edit found: List<Crossing>,
   levels_at: fn(Tile, Lanes) -> [Lanes; e],
-  doubts_at: fn(Tile, Lanes) -> [Lanes; e],
-  contact_doubts_at: fn(Slot, F64) -> [F64; e],
-  rough_levels: fn(Tile) -> [Lanes; e],
+  doubt_at: fn(Slot, Int, F64) -> F64,
+  contact_doubt_at: fn(Slot, Int, F64) -> F64,
+  rough_level: fn(Slot, Int) -> F64,
 ) {
   claim adds_only(old found, found, accepted)
   claim differ_only_in(@leaving, (old self).leaving, accepted)
@@ -248,7 +249,7 @@ internal inline fn Watch.scan<e, n>(
           edit past,
           edit found,
           time => levels_at(tile, Lanes.of(time))[c].lane[k],
-          time => contact_doubts_at(slot, time)[c],
+          time => contact_doubt_at(slot, c, time),
         )
       } else {
         @scan_slot(
@@ -259,8 +260,8 @@ internal inline fn Watch.scan<e, n>(
           triggers[c],
           edit found,
           time => levels_at(tile, Lanes.of(time))[c].lane[k],
-          time => doubts_at(tile, Lanes.of(time))[c].lane[k],
-          () => rough_levels(tile)[c].lane[k],
+          time => doubt_at(slot, c, time),
+          () => rough_level(slot, c),
         )
       }
     }
@@ -454,41 +455,12 @@ inline fn Watch.close_readings<e, n>(
   }
 
   if @may_dip(c, slot) {
-    dip = approach.dip(readings, level_at, time => certainty * doubt_at(time))
+    dip = approach.dip(readings, level_at, doubt_at)
     if dip is some(reading) { readings.push(reading) }
   }
 
   readings.sort_by(reading => reading.time)
   readings
-}
-
-// A reading that's in doubt is believed if it's this many times as far from zero as it may be wrong
-// by.
-internal const certainty = 16.0
-
-// Returns how wrong the levels may be that a tile's curves give at `time`. That's how far they move
-// if the state comes from a step to that time instead, or if a component is rounded differently.
-internal simd fn doubts<n, p, e>(
-  steps: Steps<n>,
-  tile: Tile,
-  time: Lanes,
-  parameters: [Lanes; p],
-  rates: pure fn(Lanes, [Lanes; n], [Lanes; p]) -> [Lanes; n] uses nothing,
-  conditions: pure fn(Lanes, [Lanes; n], [Lanes; p]) -> [Lanes; e] uses nothing,
-) -> [Lanes; e] {
-  simd512.enable()
-  state = steps.state_at(tile, time)
-  levels = conditions(time, state, parameters)
-  stepped = conditions(time, steps.state_by_stepping(tile, time, parameters, rates), parameters)
-  var total = several<e>(c => (stepped[c] - levels[c]).abs())
-  for i in 0..n {
-    var nudged = copy state
-    nudged[i] = state[i] * (1.0 + 4.0 * F64.epsilon())
-    rounded = conditions(time, nudged, parameters)
-    total = several<e>(c => total[c] + (rounded[c] - levels[c]).abs())
-  }
-
-  total
 }
 
 // Says whether there's an event between two levels. `is_fresh` means that the condition has been

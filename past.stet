@@ -1,7 +1,8 @@
 // What a copy brings to a leg of its run from the legs before, and what it takes on to the next.
 
 import ./changing
-import ./contact { Contact, Gauge }
+import ./contact { Contact }
+import ./doubts { Gauge }
 import ./ensemble { Event, Trigger }
 import ./events { Crossing, Reading }
 import ./lift { Lift }
@@ -50,7 +51,7 @@ internal inline fn Past.has_left_by<e>(self, c: Int, time: F64) -> Bool {
 
 // Says that a level is past a barrier that has fired, by more than rounding.
 internal inline fn Past.is_through<e>(self, c: Int, gauge: Gauge) -> Bool {
-  touch = @contacts[c] else Contact { slack: 0.0, rounding: 0.0 }
+  touch = @contacts[c] else Contact { gap: 0.0, rounding: 0.0 }
   @sides[c] * gauge.level < 0.0 and not touch.is_at_zero(gauge.level, gauge.doubt)
 }
 
@@ -119,7 +120,7 @@ internal fn Past.rewind<e, n>(
   if crosses or (has_crossed and is_near) {
     // A level that jumps across zero is located well short of it, and not through rounding.
     @lifts[c] = none
-    @contacts[c] = Contact { slack: if is_near { level.abs() } else { 0.0 }, rounding: doubt }
+    @contacts[c] = Contact { gap: if is_near { level.abs() } else { 0.0 }, rounding: doubt }
   }
 
   crosses
@@ -178,7 +179,7 @@ internal inline fn Past.jump<e>(
   @follow_lift(c, after.level, crosses)
   if crosses { @note_side(c, trigger, known) }
   if (crosses or has_crossed) and contact.is_at_zero(after.level, 0.0, after.doubt) {
-    @contacts[c] = Contact { slack: 0.0, rounding: after.doubt }
+    @contacts[c] = Contact { gap: 0.0, rounding: after.doubt }
   }
 
   crosses
