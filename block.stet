@@ -11,9 +11,8 @@ import cpu/simd512
 import ./control
 import ./doubts
 import ./ensemble { Ending, Options, Point, Run, Stall, Start, Trigger }
-import ./events { Crossing, Watch, unless_nan }
+import ./events { Findings, Move, Reading, Watch, unless_nan }
 import ./lanes { Lanes, is_lanewise, width }
-import ./lift { Lift }
 import ./locating { Searches, differ_only_in_events }
 import ./method { Step, Steps }
 import ./mixing
@@ -25,6 +24,7 @@ import ./rows {
 import ./solo {
   Trial, adds_samples, advanced, is_next, is_over, is_under_way, is_within, ratio_of, trial_of,
 }
+import ./standing { Standings }
 import ./starting { Member, Queue }
 import ./stopping { has_stop }
 
@@ -33,6 +33,7 @@ type Block<n, p, e> {
   ratio: Row,  // Each step's error, measured in tolerances.
   parameters: [Row; p],
   watch: Watch<e>,
+  standings: Standings<e>,  // As they are at each step's start.
   skips: [[Int; e]; capacity],
   end: Row,
   next_output: Row,
@@ -79,7 +80,7 @@ internal simd fn run_share<n, p, e>(
 
   simd512.enable()
   var block = Block<n, p, e>.idle(), queue = Queue<n, p, e>(resumed.size, skips)
-  var searches = Searches<n, p>(), crossings = List<Crossing>()
+  var searches = Searches<n, p>(), found = Findings {}
   var wide_passes = 0
   block.resume(resumed, pasts)
 
@@ -114,7 +115,7 @@ internal simd fn run_share<n, p, e>(
       edit runs,
       edit pasts,
       edit searches,
-      edit crossings,
+      edit found,
       options,
       triggers,
       rates,
@@ -174,6 +175,7 @@ inline fn Block.idle<n, p, e>() -> Block<n, p, e> {
     ratio: zeros,
     parameters: [zeros; p],
     watch: Watch(),
+    standings: Standings(),
     skips: [[0; e]; capacity],
     end: zeros,
     next_output: zeros,
@@ -263,8 +265,7 @@ inline fn Block.add<n, p, e>(edit self, member: Member<n, p, e>) {
   set_column(edit @steps.start_rate, slot, member.rate)
   set_column(edit @parameters, slot, member.parameters)
   set_column(edit @watch.levels[0], slot, member.levels)
-  rows.set_flags(edit @watch.leaving, slot, member.is_leaving)
-  @watch.lifts[slot] = member.lifts
+  @standings.set_column(slot, member.standings)
   @skips[slot] = member.skips
   @end[slot] = member.end
   @next_output[slot] = member.next_output
@@ -287,8 +288,7 @@ inline fn Block.remove<n, p, e>(edit self, slot: Slot) -> Member<n, p, e> {
     rate: column(@steps.start_rate, slot),
     parameters: column(@parameters, slot),
     levels: column(@watch.levels[0], slot),
-    is_leaving: rows.flags(@watch.leaving, slot),
-    lifts: @watch.lifts[slot],
+    standings: @standings.column(slot),
     skips: @skips[slot],
     end: @end[slot],
     next_output: @next_output[slot],
@@ -359,7 +359,7 @@ inline fn Block.pass<n, p, e>(
   edit runs: [Run<n>],
   edit pasts: [Past<e>],
   edit searches: Searches<n, p>,
-  edit crossings: List<Crossing>,
+  edit found: Findings,
   options: Options<n>,
   triggers: [Trigger; e],
   rates: pure fn(Lanes, [Lanes; n], [Lanes; p]) -> [Lanes; n] uses nothing,
@@ -397,7 +397,7 @@ inline fn Block.pass<n, p, e>(
     edit runs,
     edit pasts,
     edit searches,
-    edit crossings,
+    edit found,
     options,
     triggers,
     rates,
@@ -438,7 +438,7 @@ inline fn Block.step_all<n, p, e>(
   edit runs: [Run<n>],
   edit pasts: [Past<e>],
   edit searches: Searches<n, p>,
-  edit crossings: List<Crossing>,
+  edit found: Findings,
   options: Options<n>,
   triggers: [Trigger; e],
   rates: pure fn(Lanes, [Lanes; n], [Lanes; p]) -> [Lanes; n] uses nothing,
@@ -488,7 +488,7 @@ inline fn Block.step_all<n, p, e>(
     stopped = @report_events(
       accepted,
       triggers,
-      edit crossings,
+      edit found,
       edit searches,
       edit runs,
       edit pasts,
@@ -687,13 +687,13 @@ inline fn Block.spent<n, p, e>(self, max_tries: Int) -> Mask {
   @busy & rows.matching(slot => @first_pass[slot] <= latest)
 }
 
-// Notes the events in the accepted steps, and returns the copies that have met a stop. `crossings`
+// Notes the events in the accepted steps, and returns the copies that have met a stop. `found`
 // is scratch space.
 inline fn Block.report_events<n, p, e>(
   edit self,
   accepted: Mask,
   triggers: [Trigger; e],
-  edit crossings: List<Crossing>,
+  edit found: Findings,
   edit searches: Searches<n, p>,
   edit runs: [Run<n>],
   edit pasts: [Past<e>],
@@ -702,6 +702,7 @@ inline fn Block.report_events<n, p, e>(
   conditions: pure fn(Lanes, [Lanes; n], [Lanes; p]) -> [Lanes; e] uses nothing,
 ) -> Mask {
   claim rows.has_all(accepted, result) and differ_only_in_events(runs, old runs)
+  claim standing.are_others_same(@standings, old @standings, accepted)
   claim every i in 0..runs.size {
     (before, after) =
       ((old searches).noted(i, (old runs)[i].events), searches.noted(i, runs[i].events))
@@ -709,25 +710,24 @@ inline fn Block.report_events<n, p, e>(
       and has_stop(after, triggers) == (has_stop(before, triggers) or is_among(@index, result, i))
   }
 
-  crossings.clear()
-  (was_leaving, lifts) = (@watch.leaving, @watch.lifts)
+  found.crossings.clear()
+  found.moves.clear()
   @watch.scan(
     @steps,
     accepted,
     rows.matching(slot => @accepted[slot] == 0.0),
     triggers,
-    @index,
-    edit pasts,
-    edit crossings,
+    edit @standings,
+    edit found,
     (tile, time) => conditions(time, @steps.state_at(tile, time), load_all(@parameters, tile)),
     (slot, c, time) => doubts.on_curve(@steps, @parameters, slot, c, time, rates, conditions),
     (slot, c, time) => doubts.in_contact(@steps, @parameters, slot, c, time, rates, conditions),
     (slot, c) => doubts.rough_level(@steps, @parameters, slot, c, conditions),
   )
 
-  events.count_off(edit crossings, edit @skips)
+  events.count_off(edit found.crossings, edit @skips)
   var stopped: Mask = 0
-  for crossing in crossings {
+  for crossing in found.crossings {
     invariant rows.has_all(accepted, stopped) and differ_only_in_events(runs, old runs)
     invariant every i in 0..runs.size {
       (before, after) =
@@ -749,14 +749,13 @@ inline fn Block.report_events<n, p, e>(
   if not pasts.is_empty() {
     @note_last_steps(
       stopped,
-      was_leaving,
-      lifts,
-      crossings,
+      found,
       edit pasts,
       (slot, c) => doubts.after_restart(@steps, @parameters, slot, c, options, rates, conditions),
     )
   }
 
+  for move in found.moves { @standings.set(move.condition, move.slot, move.to) }
   stopped
 }
 
@@ -764,9 +763,7 @@ inline fn Block.report_events<n, p, e>(
 inline fn Block.note_last_steps<n, p, e>(
   self,
   stopped: Mask,
-  was_leaving: [Mask; e],
-  lifts: [[Lift; e]; capacity],
-  crossings: [Crossing],
+  found: Findings,
   edit pasts: [Past<e>],
   restart_error: fn(Slot, Int) -> F64,
 ) {
@@ -774,25 +771,33 @@ inline fn Block.note_last_steps<n, p, e>(
   while left != 0 {
     slot = rows.take_first(edit left)
     edit past = pasts[@index[slot]]
-    past.crossings.clear()
+    past.last_step.crossings.clear()
+    past.last_step.departures = [none; e]
+    past.standings = @standings.column(slot)
     for c in 0..e {
-      var first = @watch.reading(@steps, c, slot, 0), known = lifts[slot][c]
-      past.lifts[c] = none
-      if rows.has(was_leaving[c], slot) and past.has_left_by(c, first.time) {
-        if known.is_steep(first.level, @watch.levels[4][c][slot]) {
-          known.error = max(known.error, restart_error(slot, c))
-        }
-
-        first.level = known.as_believed(first.level)
-        past.lifts[c] = known
+      first = @watch.reading(@steps, c, slot, 0)
+      if edit past.standings[c] is :leaving(lift)
+          and lift.is_steep(first.level, @watch.levels[4][c][slot]) {
+        lift.error = max(lift.error, restart_error(slot, c))
       }
 
-      past.first_readings[c] = first
+      past.last_step.first_readings[c] = Reading {
+        ..first,
+        level: past.standings[c].as_believed(first.level),
+      }
     }
   }
 
-  for crossing in crossings {
-    if rows.has(stopped, crossing.slot) { pasts[@index[crossing.slot]].crossings.push(crossing) }
+  for crossing in found.crossings {
+    if rows.has(stopped, crossing.slot) {
+      pasts[@index[crossing.slot]].last_step.crossings.push(crossing)
+    }
+  }
+
+  for Move { slot, condition, departure, .. } in found.moves {
+    if rows.has(stopped, slot) {
+      pasts[@index[slot]].last_step.departures[condition] = departure
+    }
   }
 }
 

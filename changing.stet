@@ -46,7 +46,7 @@ internal simd fn settle<n, p, e>(
       run.events.push(event)
     } else {
       // A level that's still in contact has only left through its barrier, which isn't an event.
-      fired[event.condition] = not past.is_in_contact(event.condition)
+      fired[event.condition] = not past.has_stayed_in_contact(event.condition)
     }
   }
 

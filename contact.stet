@@ -11,8 +11,8 @@ import ./quartic
 internal data Contact {
   // How far short of zero its event was located, or an eighth of how far it has drifted.
   gap: F64,
-  rounding: F64,               // The most that it may have been wrong by at a step's start.
-  departure: Reading? = none,  // Its first reading that's clear of zero.
+  rounding: F64,  // The most that it may have been wrong by at a step's start.
+  side: F64,      // The sign that it has to keep if it's a barrier's, and otherwise 0.
 }
 
 // A level is clear of zero once it's this many times as far from it as it may be wrong by. This

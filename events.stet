@@ -4,6 +4,7 @@ part proofs/events
 
 import cpu/simd512
 import ./approach
+import ./contact { Contact }
 import ./control { larger, smaller }
 import ./doubts { certainty }
 import ./ensemble { Direction, Trigger }
@@ -11,28 +12,19 @@ import ./hop
 import ./lanes { Lanes, alone, is_lanewise, several, width }
 import ./lift { Lift }
 import ./method { Step, Steps }
-import ./past { Past }
 import ./quartic
 import ./rows { Mask, Row, Slot, Tile, Tiles, capacity, column, load, load_all, store, zeros }
+import ./standing { Standing, Standings, are_others_same }
 
 // What a block knows of its conditions.
 internal data Watch<e> {
   levels: [[Row; e]; 5],  // At each step's start, its three quarter points and its end.
   margin: [Row; e],       // This is above zero if the quartic through the levels keeps to one side.
   dip_risk: [Row; e],     // This is above zero if it may have reached zero between its readings.
-  // The slots in which each started or fired at zero, and has been moving away ever since.
-  leaving: [Mask; e],
-  lifts: [[Lift; e]; capacity],  // These apply while it's leaving.
 }
 
 internal inline fn Watch.new<e>() -> Watch<e> {
-  Watch {
-    levels: [[zeros; e]; 5],
-    margin: [zeros; e],
-    dip_risk: [zeros; e],
-    leaving: [0; e],
-    lifts: [[Lift {}; e]; capacity],
-  }
+  Watch { levels: [[zeros; e]; 5], margin: [zeros; e], dip_risk: [zeros; e] }
 }
 
 // Reads the levels through the steps of the first few tiles, whose curves have to be fitted.
@@ -151,11 +143,6 @@ internal simd fn Watch.weigh_dips<e, n, p>(
   }
 }
 
-// A level that's at zero and has yet to leave isn't coming toward it.
-inline fn Watch.may_dip<e>(self, c: Int, slot: Slot) -> Bool {
-  @dip_risk[c][slot] > 0.0 and not (rows.has(@leaving[c], slot) and @levels[0][c][slot] == 0.0)
-}
-
 inline fn Watch.levels_in<e>(self, c: Int, slot: Slot) -> [F64; 5] {
   [
     @levels[0][c][slot],
@@ -177,6 +164,13 @@ internal data Crossing {
   after: Reading,
   is_skipped: Bool = false,
 }
+
+// A level's new standing at the end of a step. If it has left a contact, `departure` is its first
+// reading that's clear of zero.
+internal data Move { slot: Slot, condition: Int, to: Standing, departure: Reading? = none }
+
+// What a scan finds in a block's steps.
+internal data Findings { crossings: List<Crossing> = [], moves: List<Move> = [] }
 
 // Marks the crossings that are passed over, and takes them off their copies' counts. One copy's
 // crossings of one trigger have to be in order of time, as a scan finds them.
@@ -210,47 +204,46 @@ internal inline fn Watch.reading<e, n>(
   Reading { time, level: @levels[j][c][slot] }
 }
 
-// Adds the crossings in the accepted steps to `found`. `firsts` are the copies that have had no
-// step before. `index` has each copy's position in `pasts`, if there are any.
+// Adds what's in the accepted steps to `found`. `firsts` are the copies that have had no step
+// before.
 internal inline fn Watch.scan<e, n>(
-  edit self,
+  self,
   steps: Steps<n>,
   accepted: Mask,
   firsts: Mask,
   triggers: [Trigger; e],
-  index: [Int; capacity],
-  edit pasts: [Past<e>],
-  edit found: List<Crossing>,
+  edit standings: Standings<e>,
+  edit found: Findings,
   levels_at: fn(Tile, Lanes) -> [Lanes; e],
   doubt_at: fn(Slot, Int, F64) -> F64,
   contact_doubt_at: fn(Slot, Int, F64) -> F64,
   rough_level: fn(Slot, Int) -> F64,
 ) {
   claim adds_only(old found, found, accepted)
-  claim differ_only_in(@leaving, (old self).leaving, accepted)
-  claim are_others_same(@lifts, (old self).lifts, accepted)
+  claim are_others_same(standings, old standings, accepted)
 
   for c in 0..e {
     near = rows.matching(slot => (@margin[c][slot] <= 0.0) | (@dip_risk[c][slot] > 0.0))
-    var suspects = accepted & (near | @not_growing(c))
+    var suspects = accepted & (near | @not_growing(c, standings))
     while suspects != 0 {
       invariant rows.has_all(accepted, suspects) and adds_only(old found, found, accepted)
 
       slot = rows.take_first(edit suspects)
       (tile, k, is_first) = (slot / width, slot % width, rows.has(firsts, slot))
-      if not pasts.is_empty() and pasts[index[slot]].is_in_contact(c) {
-        edit past = pasts[index[slot]]
+      if standings.at(c, slot) is :in_contact(was) {
+        var touch = was
         @scan_contact(
           steps,
           c,
           slot,
           is_first,
           triggers[c],
-          edit past,
+          edit touch,
           edit found,
           time => levels_at(tile, Lanes.of(time))[c].lane[k],
           time => contact_doubt_at(slot, c, time),
         )
+        standings.set(c, slot, :in_contact(touch))
       } else {
         @scan_slot(
           steps,
@@ -258,6 +251,7 @@ internal inline fn Watch.scan<e, n>(
           slot,
           is_first,
           triggers[c],
+          standings.at(c, slot),
           edit found,
           time => levels_at(tile, Lanes.of(time))[c].lane[k],
           time => doubt_at(slot, c, time),
@@ -268,33 +262,35 @@ internal inline fn Watch.scan<e, n>(
   }
 }
 
-// Returns the slots in which a level was leaving zero, and doesn't move further away in this step.
-inline fn Watch.not_growing<e>(self, c: Int) -> Mask {
-  if @leaving[c] == 0 { return 0 }
+// Returns the slots in which a level is doubted, and doesn't move further from zero in this step.
+inline fn Watch.not_growing<e>(self, c: Int, standings: Standings<e>) -> Mask {
+  var left = standings.doubted[c], slots: Mask = 0
+  while left != 0 {
+    slot = rows.take_first(edit left)
+    grows = standings.at(c, slot) is :leaving(lift)
+      and lift.grows(@levels[0][c][slot], @levels[4][c][slot])
+    rows.add_if(edit slots, slot, not grows)
+  }
 
-  @leaving[c]
-    & ~rows.matching(slot => @lifts[slot][c].grows(@levels[0][c][slot], @levels[4][c][slot]))
+  slots
 }
 
 // A level that has just fired has no event for leaving zero, but may come back within the step. If
 // it leaves through a barrier, that's noted as a crossing to end the leg, and the contact remains.
 inline fn Watch.scan_contact<e, n>(
-  edit self,
+  self,
   steps: Steps<n>,
   c: Int,
   slot: Slot,
   is_first: Bool,
   trigger: Trigger,
-  edit past: Past<e>,
-  edit found: List<Crossing>,
+  edit touch: Contact,
+  edit found: Findings,
   level_at: fn(F64) -> F64,
   doubt_at: fn(F64) -> F64,
 ) {
   claim adds_only(old found, found, rows.only(slot))
-  claim differ_only_in(@leaving, (old self).leaving, rows.only(slot))
-  claim are_others_same(@lifts, (old self).lifts, rows.only(slot))
 
-  edit touch = past.contacts[c] else panic("the level is in contact")
   checks = List.filled_by(5, j => @reading(steps, c, slot, j))
   first = checks[0]
   if not is_first and checks.any(check => check.level != first.level) {
@@ -307,42 +303,39 @@ inline fn Watch.scan_contact<e, n>(
     return
   }
 
-  if past.sides[c] * departure.level < 0.0 {
+  if touch.side * departure.level < 0.0 {
     time = touch.shortly_before(first.time, departure, level_at)
     before = Reading { time, level: 0.0 }
-    found.push(Crossing { slot, condition: c, before, after: departure })
+    found.crossings.push(Crossing { slot, condition: c, before, after: departure })
     return
   }
 
-  touch.departure = departure
   for j in 1..readings.size {
     (before, after) = (readings[j - 1], readings[j])
     if is_event(trigger, before.level, after.level, false) {
-      found.push(Crossing { slot, condition: c, before, after })
+      found.crossings.push(Crossing { slot, condition: c, before, after })
     }
   }
 
   // It may go on lifting off in the next step, unless it's back at zero.
-  side = readings[readings.size - 1].level.sign()
-  @lifts[slot][c] = Lift { side }
-  if side == 0.0 { rows.clear(edit @leaving[c], slot) }
+  to = standing.on_side(Lift {}, readings[readings.size - 1].level.sign())
+  found.moves.push(Move { slot, condition: c, to, departure })
 }
 
 inline fn Watch.scan_slot<e, n>(
-  edit self,
+  self,
   steps: Steps<n>,
   c: Int,
   slot: Slot,
   is_first: Bool,
   trigger: Trigger,
-  edit found: List<Crossing>,
+  was: Standing,
+  edit found: Findings,
   level_at: fn(F64) -> F64,
   doubt_at: fn(F64) -> F64,
   rough_level: fn() -> F64,
 ) {
   claim adds_only(old found, found, rows.only(slot))
-  claim differ_only_in(@leaving, (old self).leaving, rows.only(slot))
-  claim are_others_same(@lifts, (old self).lifts, rows.only(slot))
 
   levels = @levels_in(c, slot)
   (first, last) = (@reading(steps, c, slot, 0), @reading(steps, c, slot, 4))
@@ -353,21 +346,22 @@ inline fn Watch.scan_slot<e, n>(
     })
   }
 
+  // A level that's at zero and has yet to leave isn't coming toward it.
+  may_dip = @dip_risk[c][slot] > 0.0 and not (was is :leaving(_) and first.level == 0.0)
   var closely = List<Reading>()
-  if quartic.may_have_several_roots(quartic.through(levels))
-      or @may_dip(c, slot)
-      or top is not none {
-    closely = @close_readings(steps, c, slot, top, level_at, doubt_at)
+  if quartic.may_have_several_roots(quartic.through(levels)) or may_dip or top is not none {
+    closely = @close_readings(steps, c, slot, top, may_dip, level_at, doubt_at)
   }
 
-  if rows.has(@leaving[c], slot) {
-    is_end_believed = @lifts[slot][c].judge_end(first.time, last, level_at, rough_level)
-    known = @lifts[slot][c]
+  if was is :leaving(lift) {
+    var known = lift
+    is_end_believed = known.judge_end(first.time, last, level_at, rough_level)
     if not is_end_believed or known.is_steep(first.level, last.level) {
       inner = known.believed(closely, doubt_at)
-      @scan_lift(
+      scan_lift(
         c,
         slot,
+        known,
         first,
         inner,
         if is_end_believed { last } else { none },
@@ -377,7 +371,9 @@ inline fn Watch.scan_slot<e, n>(
       return
     }
 
-    if not known.grows(first.level, last.level) { rows.clear(edit @leaving[c], slot) }
+    if not known.grows(first.level, last.level) {
+      found.moves.push(Move { slot, condition: c, to: :ordinary })
+    }
   }
 
   // In the usual case, the five readings tell all.
@@ -385,7 +381,7 @@ inline fn Watch.scan_slot<e, n>(
     for j in 0..4 {
       if is_event(trigger, levels[j], levels[j + 1], false) {
         (before, after) = (@reading(steps, c, slot, j), @reading(steps, c, slot, j + 1))
-        found.push(Crossing { slot, condition: c, before, after })
+        found.crossings.push(Crossing { slot, condition: c, before, after })
       }
     }
   }
@@ -393,40 +389,42 @@ inline fn Watch.scan_slot<e, n>(
   for j in 1..closely.size {
     (before, after) = (closely[j - 1], closely[j])
     if is_event(trigger, before.level, after.level, false) {
-      found.push(Crossing { slot, condition: c, before, after })
+      found.crossings.push(Crossing { slot, condition: c, before, after })
     }
   }
 }
 
 // Follows a level that's leaving zero through those of a step's readings that are believed.
-inline fn Watch.scan_lift<e>(
-  edit self,
+inline fn scan_lift(
   c: Int,
   slot: Slot,
+  lift: Lift,
   first: Reading,
   inner: [Reading],
   last: Reading?,
   trigger: Trigger,
-  edit found: List<Crossing>,
+  edit found: Findings,
 ) {
   claim adds_only(old found, found, rows.only(slot))
-  claim differ_only_in(@leaving, (old self).leaving, rows.only(slot))
-  claim are_others_same(@lifts, (old self).lifts, rows.only(slot))
 
-  var known = @lifts[slot][c]
+  var known = lift
   var before = Reading { ..first, level: known.as_believed(first.level) }
   for j in 0..=inner.size {
     after = inner.get(j) else last else break
     if is_event(trigger, before.level, after.level, known.side == 0.0) {
-      found.push(Crossing { slot, condition: c, before, after })
+      found.crossings.push(Crossing { slot, condition: c, before, after })
     }
 
     if after.level != 0.0 { known.side = after.level.sign() }
     before = after
   }
 
-  @lifts[slot][c] = known
-  if before.level == 0.0 and known.side != 0.0 { rows.clear(edit @leaving[c], slot) }
+  has_come_back = before.level == 0.0 and known.side != 0.0
+  found.moves.push(Move {
+    slot,
+    condition: c,
+    to: if has_come_back { :ordinary } else { :leaving(known) },
+  })
 }
 
 // A level can cross zero and come back between two readings, as when a ball just clears a ceiling,
@@ -438,6 +436,7 @@ inline fn Watch.close_readings<e, n>(
   c: Int,
   slot: Slot,
   top: Reading?,
+  may_dip: Bool,
   level_at: fn(F64) -> F64,
   doubt_at: fn(F64) -> F64,
 ) -> List<Reading> {
@@ -454,7 +453,7 @@ inline fn Watch.close_readings<e, n>(
     }
   }
 
-  if @may_dip(c, slot) {
+  if may_dip {
     dip = approach.dip(readings, level_at, doubt_at)
     if dip is some(reading) { readings.push(reading) }
   }

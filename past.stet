@@ -5,21 +5,27 @@ import ./contact { Contact }
 import ./doubts { Gauge }
 import ./ensemble { Event, Trigger }
 import ./events { Crossing, Reading }
-import ./lift { Lift }
+import ./standing { Standing }
 
 internal data Past<e> {
   skips: [Int; e],  // How many more crossings of each trigger it has to pass over.
   tries: Size = 0,
-  contacts: [Contact?; e] = [none; e],
-  lifts: [Lift?; e] = [none; e],  // A level has one if it's leaving zero, and isn't in contact.
-  sides: [F64; e] = [0.0; e],     // The sign that a barrier's level has to keep, once it has fired.
+  sides: [F64; e] = [0.0; e],  // The sign that a barrier's level has to keep, once it has fired.
 
-  // A block sets these for the step that ends a leg at a change.
-  first_readings: [Reading; e] = [Reading { time: 0.0, level: 0.0 }; e],
-  crossings: List<Crossing> = [],
+  // A block leaves these as they were at the start of the step that ends a leg. `rewind` takes them
+  // on to the time of the change, and `jump` through the change, ready for the next leg.
+  standings: [Standing; e] = [Standing.ordinary; e],
+  last_step: LastStep<e> = LastStep {},
 
-  // It also locates the crossings that the leg passes over, since a change may come before some.
+  // A block also locates the crossings that a leg passes over, since a change may come before some.
   skipped: List<Skipped> = [],
+}
+
+// What was found in the step that ends a leg. That's in all of it, even after the leg's end.
+internal data LastStep<e> {
+  first_readings: [Reading; e] = [Reading { time: 0.0, level: 0.0 }; e],  // As they're believed.
+  departures: [Reading?; e] = [none; e],  // Where a level that was in contact got clear of zero.
+  crossings: List<Crossing> = [],
 }
 
 internal data Skipped { condition: Int, time: F64 }
@@ -39,20 +45,19 @@ internal inline fn Past.count_off<e>(edit self, crossed: [Bool; e]) -> [Bool; e]
   fired
 }
 
-internal inline fn Past.is_in_contact<e>(self, c: Int) -> Bool {
-  @contacts[c] is some(touch) and touch.departure is none
-}
-
-// Says that a level was out of any contact by this time.
-internal inline fn Past.has_left_by<e>(self, c: Int, time: F64) -> Bool {
-  touch = @contacts[c] else return true
-  touch.departure is some(departure) and departure.time <= time
+// Says that a level was in contact all through the last step.
+internal inline fn Past.has_stayed_in_contact<e>(self, c: Int) -> Bool {
+  @standings[c] is :in_contact(_) and @last_step.departures[c] is none
 }
 
 // Says that a level is past a barrier that has fired, by more than rounding.
 internal inline fn Past.is_through<e>(self, c: Int, gauge: Gauge) -> Bool {
-  touch = @contacts[c] else Contact { gap: 0.0, rounding: 0.0 }
-  @sides[c] * gauge.level < 0.0 and not touch.is_at_zero(gauge.level, gauge.doubt)
+  is_at_zero = match @standings[c] {
+    :in_contact(touch) => touch.is_at_zero(gauge.level, gauge.doubt)
+    :ordinary | :leaving(_) => contact.is_at_zero(gauge.level, 0.0, gauge.doubt)
+  }
+
+  @sides[c] * gauge.level < 0.0 and not is_at_zero
 }
 
 // Notes which side a barrier was reached from, by a level that it had before.
@@ -81,63 +86,52 @@ internal fn Past.rewind<e, n>(
   @skips[c] -= @skipped.count(each => each.condition == c and each.time < time)
 
   Gauge { level, doubt } = gauge
-  var known = @first_readings[c]
-  if @contacts[c].take() is some(earlier) {
-    if earlier.departure is some(departure) and departure.time <= time {
-      if departure.time > known.time { known = departure }
+  var known = @last_step.first_readings[c], now = @standings[c]
+  if now is :in_contact(touch) {
+    if @last_step.departures[c] is some(departure) and departure.time <= time {
+      (known, now) = (departure, :ordinary)
     } else {
-      if time == began or earlier.is_at_zero(level, doubt) {
-        @contacts[c] = Contact { ..earlier, departure: none }
-      }
-
+      if time != began and not touch.is_at_zero(level, doubt) { @standings[c] = :ordinary }
       return false
     }
   }
 
-  crossing = @crossings.last_where(each => each.condition == c and each.before.time <= time)
+  // The level is last known before the latest crossing that may have come by now.
+  crossing =
+    @last_step.crossings.last_where(each => each.condition == c and each.before.time <= time)
   if crossing is some(latest) { known = latest.before }
 
-  skipped_at = @skipped.last_where(each => each.condition == c and each.time <= time)?.time
-  crossed_at =
-    located.last_where(event => event.condition == c)?.time else skipped_at else -F64.infinity()
-
-  // Rounding can take a level to zero a little before the time that its own search settles on.
+  crossed_at = @latest_crossing(c, located, time)
   has_crossed = crossed_at >= known.time
-  if has_crossed and @lifts[c] is some(lift) {
-    side = crossing.map(latest => latest.after.level.sign()) else 0.0
-    @lifts[c] = if side == 0.0 { none } else { Lift { ..lift, side } }
+  if has_crossed and now is :leaving(lift) {
+    now = standing.on_side(lift, crossing.map(latest => latest.after.level.sign()) else 0.0)
   }
 
-  is_fresh = @lifts[c]?.side == 0.0 and known.level == 0.0
-  crosses = crossed_at == time
-    or (not (has_crossed or @is_in_doubt(c, level))
-      and events.is_event(trigger, known.level, level, is_fresh))
-  @follow_lift(c, level, crosses)
-
+  // Rounding can take a level to zero a little before the time that its own search settles on.
+  is_early =
+    not (has_crossed or now.is_in_doubt(level)) and now.is_crossing(trigger, known.level, level)
+  crosses = crossed_at == time or is_early
   if crosses { @note_side(c, trigger, known.level) }
 
+  // A level that jumps across zero is located well short of it, and that gap isn't rounding.
   is_near = contact.is_at_zero(level, crossing.map(latest => blur(latest, time)) else 0.0, doubt)
-  if crosses or (has_crossed and is_near) {
-    // A level that jumps across zero is located well short of it, and not through rounding.
-    @lifts[c] = none
-    @contacts[c] = Contact { gap: if is_near { level.abs() } else { 0.0 }, rounding: doubt }
+  @standings[c] = if crosses or (has_crossed and is_near) {
+    @contact(c, if is_near { level.abs() } else { 0.0 }, doubt)
+  } else {
+    now.moved_to(level)
   }
 
   crosses
 }
 
-inline fn Past.is_in_doubt<e>(self, c: Int, level: F64) -> Bool {
-  @lifts[c] is some(lift) and lift.is_in_doubt(level)
+// Returns when a leg last located a condition's crossing, by `time`, even one that it passed over.
+inline fn Past.latest_crossing<e, n>(self, c: Int, located: [Event<n>], time: F64) -> F64 {
+  skipped_at = @skipped.last_where(each => each.condition == c and each.time <= time)?.time
+  located.last_where(event => event.condition == c)?.time else skipped_at else -F64.infinity()
 }
 
-// Takes a level that's leaving zero to where it now is. It's no longer leaving if it's come back.
-inline fn Past.follow_lift<e>(edit self, c: Int, level: F64, crosses: Bool) {
-  lift = @lifts[c] else return
-  if crosses or not (lift.is_in_doubt(level) or lift.side == 0.0 or lift.side * level > 0.0) {
-    @lifts[c] = none
-  } else if not lift.is_in_doubt(level) {
-    @lifts[c] = Lift { ..lift, side: level.sign() }
-  }
+inline fn Past.contact<e>(self, c: Int, gap: F64, rounding: F64) -> Standing {
+  :in_contact(Contact { gap, rounding, side: @sides[c] })
 }
 
 // Returns how far a crossing's level moves in a float or two of time.
@@ -163,23 +157,30 @@ internal inline fn Past.jump<e>(
   before: F64,
   after: Gauge,
 ) -> Bool {
-  if after.level == before { return false }
-  if @is_in_doubt(c, before) and @is_in_doubt(c, after.level) { return false }
+  was = @standings[c]
+  if after.level == before or (was.is_in_doubt(before) and was.is_in_doubt(after.level)) {
+    return false
+  }
 
+  // A level that's in contact has no event for leaving zero, unless that's through its barrier.
   is_own = has_fired and changing.is_change(trigger)  // A change doesn't set itself off.
-  if @contacts[c] is some(touch) {
+  if was is :in_contact(touch) {
     if touch.is_at_zero(after.level, after.doubt) { return false }
 
-    @contacts[c] = none
+    @standings[c] = :ordinary
     return not is_own and @is_through(c, after)
   }
 
-  known = @lifts[c].map(lift => lift.as_believed(before)) else before
-  crosses = not is_own and events.is_event(trigger, known, after.level, @lifts[c]?.side == 0.0)
-  @follow_lift(c, after.level, crosses)
+  known = was.as_believed(before)
+  crosses = not is_own and was.is_crossing(trigger, known, after.level)
   if crosses { @note_side(c, trigger, known) }
-  if (crosses or has_crossed) and contact.is_at_zero(after.level, 0.0, after.doubt) {
-    @contacts[c] = Contact { gap: 0.0, rounding: after.doubt }
+
+  @standings[c] = if not (crosses or has_crossed) {
+    was.moved_to(after.level)
+  } else if contact.is_at_zero(after.level, 0.0, after.doubt) {
+    @contact(c, 0.0, after.doubt)
+  } else {
+    :ordinary
   }
 
   crosses

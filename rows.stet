@@ -129,22 +129,6 @@ internal inline fn has_any_in(mask: Mask, tile: Tile) -> Bool {
   ((mask >> (width * tile)) & ((1 << width) - 1)) != 0
 }
 
-// Returns one copy's bit from each mask.
-internal inline fn flags<n>(all: [Mask; n], slot: Slot) -> [Bool; n] {
-  claim every i in 0..n { result[i] == has_bit(all[i], slot) }
-
-  var values = [false; n]
-  for i in 0..n { values[i] = has(all[i], slot) }
-  values
-}
-
-internal inline fn set_flags<n>(edit all: [Mask; n], slot: Slot, values: [Bool; n]) {
-  claim flags(all, slot) == values
-  claim every other in 0..capacity { other == slot or flags(all, other) == flags(old all, other) }
-
-  for i in 0..n { all[i] = (all[i] & ~only(slot)) | (u64(values[i]) << slot) }
-}
-
 // Removes the lowest slot from a mask that isn't empty, and returns it.
 internal inline fn take_first(edit mask: Mask) -> Slot {
   claim has_bit(old mask, result)

@@ -5,9 +5,9 @@ part proofs/starting
 import ./control
 import ./ensemble { Options, Point, Run, Start }
 import ./lanes { Lane, Lanes, alone, column, is_lanewise, set_column, width }
-import ./lift { Lift }
 import ./past { Past }
 import ./solo
+import ./standing { Standing }
 
 // All that a block needs to know of a copy, between two of its steps.
 internal data Member<n, p, e> {
@@ -18,8 +18,7 @@ internal data Member<n, p, e> {
   rate: [F64; n],
   parameters: [F64; p],
   levels: [F64; e],
-  is_leaving: [Bool; e],
-  lifts: [Lift; e],
+  standings: [Standing; e],
   skips: [Int; e],  // How many more crossings of each trigger it has to pass over.
   end: F64,
   next_output: F64,
@@ -154,16 +153,11 @@ inline fn Queue.member<n, p, e>(
   claim @gives(k, result, start)
 
   levels = column(@levels, k)
-  var is_leaving = [false; e], lifts = [Lift {}; e]
-  for c in 0..e {
-    is_leaving[c] = levels[c] == 0.0
+  var standings = [Standing.ordinary; e]
+  for c in 0..e { standings[c] = standing.at_start(levels[c]) }
 
-    // Only a copy's first leg is a new start for a level that's at zero.
-    if past is some(known) and known.tries > 0 {
-      is_leaving[c] = known.contacts[c] is not none or known.lifts[c] is not none
-      lifts[c] = known.lifts[c] else Lift {}
-    }
-  }
+  // Only a copy's first leg is a new start for a level that's at zero.
+  if past is some(known) and known.tries > 0 { standings = known.standings }
 
   Member {
     index,
@@ -173,8 +167,7 @@ inline fn Queue.member<n, p, e>(
     rate: column(@rate, k),
     parameters: start.parameters,
     levels,
-    is_leaving,
-    lifts,
+    standings,
     skips: past?.skips else @skips,
     end: @end.lane[k],
     next_output,

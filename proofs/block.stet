@@ -17,8 +17,7 @@ spec fn Block.copy_in<n, p, e>(self, slot: Slot) -> Member<n, p, e> {
     rate: column(@steps.start_rate, slot),
     parameters: column(@parameters, slot),
     levels: column(@watch.levels[0], slot),
-    is_leaving: rows.flags(@watch.leaving, slot),
-    lifts: @watch.lifts[slot],
+    standings: @standings.column(slot),
     skips: @skips[slot],
     end: @end[slot],
     next_output: @next_output[slot],

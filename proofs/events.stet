@@ -37,10 +37,21 @@ spec fn has_nan<e>(levels: [[F64; e]; 4]) -> Bool {
   }
 }
 
-// Every crossing that `after` adds is in one of these slots.
-internal spec fn adds_only(before: [Crossing], after: [Crossing], slots: Mask) -> Bool {
+// Every crossing and every move that `after` adds is in one of these slots.
+internal spec fn adds_only(before: Findings, after: Findings, slots: Mask) -> Bool {
+  adds_crossings(before.crossings, after.crossings, slots)
+    and adds_moves(before.moves, after.moves, slots)
+}
+
+spec fn adds_crossings(before: [Crossing], after: [Crossing], slots: Mask) -> Bool {
   before.size <= after.size and every j, crossing in after {
     if j < before.size { crossing.slot == before[j].slot } else { has_bit(slots, crossing.slot) }
+  }
+}
+
+spec fn adds_moves(before: [Move], after: [Move], slots: Mask) -> Bool {
+  before.size <= after.size and every j, move in after {
+    if j < before.size { move.slot == before[j].slot } else { has_bit(slots, move.slot) }
   }
 }
 
@@ -73,20 +84,4 @@ spec fn is_counted_off<e>(
 
 spec fn tally(crossings: [Crossing], slot: Int, c: Int) -> Int {
   crossings.count(crossing => crossing.slot == slot and crossing.condition == c)
-}
-
-internal spec fn differ_only_in<e>(a: [Mask; e], b: [Mask; e], slots: Mask) -> Bool {
-  every c in 0..e {
-    every slot in 0..capacity {
-      has_bit(slots, slot) or has_bit(a[c], slot) == has_bit(b[c], slot)
-    }
-  }
-}
-
-internal spec fn are_others_same<e>(
-  a: [[Lift; e]; capacity],
-  b: [[Lift; e]; capacity],
-  slots: Mask,
-) -> Bool {
-  every slot in 0..capacity { has_bit(slots, slot) or identical(a[slot], b[slot]) }
 }

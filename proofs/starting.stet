@@ -7,8 +7,7 @@ internal spec fn Member.course<n, p, e>(self) -> Member<n, p, e> {
   Member {
     ..self,
     index: 0,
-    is_leaving: [false; e],
-    lifts: [Lift {}; e],
+    standings: [Standing.ordinary; e],
     skips: [0; e],
     next_output: 0.0,
     tries: 0,
@@ -39,8 +38,7 @@ internal spec fn first_course<n, p, e>(
     rate,
     parameters,
     levels,
-    is_leaving: [false; e],
-    lifts: [Lift {}; e],
+    standings: [Standing.ordinary; e],
     skips: [0; e],
     end: end_of(start),
     next_output: 0.0,

@@ -1,0 +1,113 @@
+// The states that a level can be in, and what moves it between them.
+//
+// A level that's at zero, or has only just left, may be smaller than its errors. Its standing says
+// how far to trust its sign. A scan moves it from one standing to another within a step, and
+// past.stet does so at the time of a change.
+//
+//     From        To          When
+//     a start     leaving     It starts at exactly zero. Any other level starts as ordinary.
+//     leaving     ordinary    It stops moving away or comes back to zero, or a change sets it off.
+//     any         in contact  It has a crossing at the time of a change, or is still at zero from
+//                             one just before. Or a change sets it off, and leaves it at zero.
+//     in contact  leaving     It gets clear of zero within a step. It's ordinary instead if it ends
+//                             that step at zero, or if a change interrupts the step.
+//     in contact  ordinary    A change takes it clear of zero.
+
+import ./contact { Contact }
+import ./ensemble { Trigger }
+import ./events
+import ./lift { Lift }
+import ./rows { Mask, Slot, capacity }
+
+internal type Standing =
+  | ordinary             // Its sign is believed.
+  | leaving(Lift)        // It started or fired at zero, and has been moving away ever since.
+  | in_contact(Contact)  // It fired at a change, and counts as zero.
+
+internal inline fn at_start(level: F64) -> Standing {
+  if level == 0.0 { :leaving(Lift {}) } else { :ordinary }
+}
+
+// Returns the standing of a lift whose level is now believed to be on `side`, or else back at zero.
+internal inline fn on_side(lift: Lift, side: F64) -> Standing {
+  if side == 0.0 { :ordinary } else { :leaving(Lift { ..lift, side }) }
+}
+
+internal inline fn Standing.is_in_doubt(self, level: F64) -> Bool {
+  self is :leaving(lift) and lift.is_in_doubt(level)
+}
+
+internal inline fn Standing.as_believed(self, level: F64) -> F64 {
+  if self is :leaving(lift) { lift.as_believed(level) } else { level }
+}
+
+// Says whether there's a crossing on the way from a level that's believed to a later one.
+internal inline fn Standing.is_crossing(self, trigger: Trigger, before: F64, after: F64) -> Bool {
+  is_fresh = self is :leaving(lift) and lift.side == 0.0 and before == 0.0
+  events.is_event(trigger, before, after, is_fresh)
+}
+
+// Returns the standing of a level that has got to `level` with no crossing.
+internal inline fn Standing.moved_to(self, level: F64) -> Standing {
+  :leaving(lift) = self else return self
+  if lift.is_in_doubt(level) { return self }
+
+  has_come_back = lift.side != 0.0 and not (lift.side * level > 0.0)
+  if has_come_back { :ordinary } else { :leaving(Lift { ..lift, side: level.sign() }) }
+}
+
+// The standings of a block's levels. Nearly all are ordinary, so a mask picks out the others.
+internal type Standings<e> {
+  internal readonly doubted: [Mask; e],
+  held: [[Standing; e]; capacity],  // These apply only to the doubted levels.
+}
+
+internal inline fn Standings.new<e>() -> Standings<e> {
+  Standings { doubted: [0; e], held: [[Standing.ordinary; e]; capacity] }
+}
+
+internal inline fn Standings.at<e>(self, c: Int, slot: Slot) -> Standing {
+  if rows.has(@doubted[c], slot) { @held[slot][c] } else { :ordinary }
+}
+
+// Returns one copy's standings.
+internal inline fn Standings.column<e>(self, slot: Slot) -> [Standing; e] {
+  claim every c in 0..e { identical(result[c], @at(c, slot)) }
+
+  var all = [Standing.ordinary; e]
+  for c in 0..e { all[c] = @at(c, slot) }
+  all
+}
+
+internal inline fn Standings.set<e>(edit self, c: Int, slot: Slot, value: Standing) {
+  claim identical(@at(c, slot), value) and are_others_same(self, old self, rows.only(slot))
+  claim every other in 0..e {
+    other == c or identical(@at(other, slot), (old self).at(other, slot))
+  }
+
+  rows.clear(edit @doubted[c], slot)
+  rows.add_if(edit @doubted[c], slot, value is not :ordinary)
+  @held[slot][c] = value
+}
+
+internal inline fn Standings.set_column<e>(edit self, slot: Slot, values: [Standing; e]) {
+  claim identical(@column(slot), values)
+  claim every other in 0..capacity {
+    other == slot or identical(@column(other), (old self).column(other))
+  }
+
+  for c in 0..e {
+    invariant are_others_same(self, old self, rows.only(slot))
+    invariant every done in 0..c { identical(@at(done, slot), values[done]) }
+
+    @set(c, slot, values[c])
+  }
+}
+
+internal spec fn are_others_same<e>(a: Standings<e>, b: Standings<e>, slots: Mask) -> Bool {
+  every c in 0..e {
+    every slot in 0..capacity {
+      has_bit(slots, slot) or identical(a.at(c, slot), b.at(c, slot))
+    }
+  }
+}
