@@ -11,7 +11,7 @@ import cpu/simd512
 import ./control
 import ./doubts
 import ./ensemble { Ending, Options, Point, Run, Stall, Start, Trigger }
-import ./events { Findings, Move, Reading, Watch, unless_nan }
+import ./events { Crossing, Watch, unless_nan }
 import ./lanes { Lanes, is_lanewise, width }
 import ./locating { Searches, differ_only_in_events }
 import ./method { Step, Steps }
@@ -21,10 +21,11 @@ import ./rows {
   Mask, Row, Slot, Tile, Tiles, capacity, column, load, load_all, set_column, store, store_all,
   zeros,
 }
+import ./scanning { Findings, Move, Track, adds_only }
 import ./solo {
   Trial, adds_samples, advanced, is_next, is_over, is_under_way, is_within, ratio_of, trial_of,
 }
-import ./standing { Standings }
+import ./standing { Standings, are_others_same }
 import ./starting { Member, Queue }
 import ./stopping { has_stop }
 
@@ -701,40 +702,137 @@ inline fn Block.report_events<n, p, e>(
   rates: pure fn(Lanes, [Lanes; n], [Lanes; p]) -> [Lanes; n] uses nothing,
   conditions: pure fn(Lanes, [Lanes; n], [Lanes; p]) -> [Lanes; e] uses nothing,
 ) -> Mask {
-  claim rows.has_all(accepted, result) and differ_only_in_events(runs, old runs)
-  claim standing.are_others_same(@standings, old @standings, accepted)
-  claim every i in 0..runs.size {
-    (before, after) =
-      ((old searches).noted(i, (old runs)[i].events), searches.noted(i, runs[i].events))
-    (after == before or is_among(@index, accepted, i))
-      and has_stop(after, triggers) == (has_stop(before, triggers) or is_among(@index, result, i))
-  }
+  claim differ_only_in_events(runs, old runs)
+  claim has_noted(old searches, old runs, searches, runs, triggers, @index, accepted, result)
+  claim are_others_same(@standings, old @standings, accepted)
 
   found.crossings.clear()
   found.moves.clear()
-  @watch.scan(
-    @steps,
-    accepted,
-    rows.matching(slot => @accepted[slot] == 0.0),
-    triggers,
-    edit @standings,
-    edit found,
-    (tile, time) => conditions(time, @steps.state_at(tile, time), load_all(@parameters, tile)),
-    (slot, c, time) => doubts.on_curve(@steps, @parameters, slot, c, time, rates, conditions),
-    (slot, c, time) => doubts.in_contact(@steps, @parameters, slot, c, time, rates, conditions),
-    (slot, c) => doubts.rough_level(@steps, @parameters, slot, c, conditions),
-  )
-
+  @scan_steps(accepted, triggers, edit found, rates, conditions)
   events.count_off(edit found.crossings, edit @skips)
+  stopped = @add_searches(
+    accepted,
+    found.crossings,
+    triggers,
+    edit searches,
+    edit runs,
+    edit pasts,
+    conditions,
+  )
+  if not pasts.is_empty() {
+    @note_last_steps(stopped, found, edit pasts, options, rates, conditions)
+  }
+
+  scanning.make_moves(found.moves, edit @standings)
+  stopped
+}
+
+// Adds what's in the accepted steps to `found`. No level moves to another standing yet, though a
+// contact keeps what its step shows of its rounding.
+inline fn Block.scan_steps<n, p, e>(
+  edit self,
+  accepted: Mask,
+  triggers: [Trigger; e],
+  edit found: Findings,
+  rates: pure fn(Lanes, [Lanes; n], [Lanes; p]) -> [Lanes; n] uses nothing,
+  conditions: pure fn(Lanes, [Lanes; n], [Lanes; p]) -> [Lanes; e] uses nothing,
+) {
+  claim adds_only(old found, found, accepted)
+  claim are_others_same(@standings, old @standings, accepted)
+
+  for c in 0..e {
+    invariant adds_only(old found, found, accepted)
+      and are_others_same(@standings, old @standings, accepted)
+
+    var suspects = accepted & @watch.suspects(c, @standings)
+    while suspects != 0 {
+      invariant rows.has_all(accepted, suspects)
+      invariant adds_only(old found, found, accepted)
+        and are_others_same(@standings, old @standings, accepted)
+
+      slot = rows.take_first(edit suspects)
+      @scan_level(c, slot, triggers[c], edit found, rates, conditions)
+    }
+  }
+}
+
+inline fn Block.scan_level<n, p, e>(
+  edit self,
+  c: Int,
+  slot: Slot,
+  trigger: Trigger,
+  edit found: Findings,
+  rates: pure fn(Lanes, [Lanes; n], [Lanes; p]) -> [Lanes; n] uses nothing,
+  conditions: pure fn(Lanes, [Lanes; n], [Lanes; p]) -> [Lanes; e] uses nothing,
+) {
+  claim adds_only(old found, found, rows.only(slot))
+  claim are_others_same(@standings, old @standings, rows.only(slot))
+
+  track = Track {
+    slot,
+    condition: c,
+    trigger,
+    checks: @watch.readings(@steps, c, slot),
+    is_first_step: @accepted[slot] == 0.0,
+    may_dip: @watch.dip_risk[c][slot] > 0.0,
+  }
+
+  was = @standings.at(c, slot)
+  if was is :in_contact(earlier) {
+    var touch = earlier
+    track.scan_contact(
+      edit touch,
+      edit found,
+      time => @level_at(c, slot, time, conditions),
+      time => doubts.in_contact(@steps, @parameters, slot, c, time, rates, conditions),
+    )
+    @standings.set(c, slot, :in_contact(touch))
+  } else {
+    track.scan(
+      was.lift(),
+      edit found,
+      time => @level_at(c, slot, time, conditions),
+      time => doubts.on_curve(@steps, @parameters, slot, c, time, rates, conditions),
+      () => doubts.rough_level(@steps, @parameters, slot, c, conditions),
+    )
+  }
+}
+
+inline fn Block.level_at<n, p, e>(
+  self,
+  c: Int,
+  slot: Slot,
+  time: F64,
+  conditions: pure fn(Lanes, [Lanes; n], [Lanes; p]) -> [Lanes; e] uses nothing,
+) -> F64 {
+  (tile, at) = (slot / width, Lanes.of(time))
+  conditions(at, @steps.state_at(tile, at), load_all(@parameters, tile))[c].lane[slot % width]
+}
+
+// Has the crossings of the `accepted` steps located, and returns the copies that have a stop among
+// them.
+inline fn Block.add_searches<n, p, e>(
+  self,
+  accepted: Mask,
+  crossings: [Crossing],
+  triggers: [Trigger; e],
+  edit searches: Searches<n, p>,
+  edit runs: [Run<n>],
+  edit pasts: [Past<e>],
+  conditions: pure fn(Lanes, [Lanes; n], [Lanes; p]) -> [Lanes; e] uses nothing,
+) -> Mask {
+  spec is_ready = crossings.all(crossing => has_bit(accepted, crossing.slot))
+
+  claim differ_only_in_events(runs, old runs)
+  claim if is_ready {
+    has_noted(old searches, old runs, searches, runs, triggers, @index, accepted, result)
+  }
+
   var stopped: Mask = 0
-  for crossing in found.crossings {
-    invariant rows.has_all(accepted, stopped) and differ_only_in_events(runs, old runs)
-    invariant every i in 0..runs.size {
-      (before, after) =
-        ((old searches).noted(i, (old runs)[i].events), searches.noted(i, runs[i].events))
-      (after == before or is_among(@index, accepted, i))
-        and has_stop(after, triggers)
-          == (has_stop(before, triggers) or is_among(@index, stopped, i))
+  for crossing in crossings {
+    invariant differ_only_in_events(runs, old runs)
+    invariant if is_ready {
+      has_noted(old searches, old runs, searches, runs, triggers, @index, accepted, stopped)
     }
 
     // Only a leg needs the time of a crossing that it passes over.
@@ -746,46 +844,27 @@ inline fn Block.report_events<n, p, e>(
     if searches.is_full() { searches.finish(edit runs, edit pasts, conditions) }
   }
 
-  if not pasts.is_empty() {
-    @note_last_steps(
-      stopped,
-      found,
-      edit pasts,
-      (slot, c) => doubts.after_restart(@steps, @parameters, slot, c, options, rates, conditions),
-    )
-  }
-
-  for move in found.moves { @standings.set(move.condition, move.slot, move.to) }
   stopped
 }
 
-// Keeps what a stopped copy needs to carry on from within its step.
+// Keeps what the stopped copies need to carry on from within their steps.
 inline fn Block.note_last_steps<n, p, e>(
   self,
   stopped: Mask,
   found: Findings,
   edit pasts: [Past<e>],
-  restart_error: fn(Slot, Int) -> F64,
+  options: Options<n>,
+  rates: pure fn(Lanes, [Lanes; n], [Lanes; p]) -> [Lanes; n] uses nothing,
+  conditions: pure fn(Lanes, [Lanes; n], [Lanes; p]) -> [Lanes; e] uses nothing,
 ) {
   var left = stopped
   while left != 0 {
     slot = rows.take_first(edit left)
-    edit past = pasts[@index[slot]]
-    past.last_step.crossings.clear()
-    past.last_step.departures = [none; e]
-    past.standings = @standings.column(slot)
-    for c in 0..e {
-      first = @watch.reading(@steps, c, slot, 0)
-      if edit past.standings[c] is :leaving(lift)
-          and lift.is_steep(first.level, @watch.levels[4][c][slot]) {
-        lift.error = max(lift.error, restart_error(slot, c))
-      }
-
-      past.last_step.first_readings[c] = Reading {
-        ..first,
-        level: past.standings[c].as_believed(first.level),
-      }
-    }
+    pasts[@index[slot]].begin_last_step(
+      @standings.column(slot),
+      c => @watch.readings(@steps, c, slot),
+      c => doubts.after_restart(@steps, @parameters, slot, c, options, rates, conditions),
+    )
   }
 
   for crossing in found.crossings {

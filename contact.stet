@@ -59,7 +59,7 @@ internal inline fn Contact.shortly_before(
 // `checks` are the step's usual five, and `doubt_at` says how wrong `level_at` may be.
 internal simd fn Contact.believed(
   self,
-  checks: [Reading],
+  checks: [Reading; 5],
   is_first_step: Bool,
   level_at: fn(F64) -> F64,
   doubt_at: fn(F64) -> F64,
@@ -87,16 +87,10 @@ inline fn Contact.is_clear(self, reading: Reading, doubt_at: fn(F64) -> F64) -> 
 
 // A hop can be over well before the first quarter point. So this also reads the level at shorter
 // and shorter times, down to a millionth of the step, and where its quartic turns.
-inline fn inner_readings(checks: [Reading], level_at: fn(F64) -> F64) -> List<Reading> {
+inline fn inner_readings(checks: [Reading; 5], level_at: fn(F64) -> F64) -> List<Reading> {
   (start, end) = (checks[0].time, checks[4].time)
   var fractions = List.filled_by(6, j => 0.25 / F64(8.pow(6 - j)))
-  fit = quartic.through([
-    checks[0].level,
-    checks[1].level,
-    checks[2].level,
-    checks[3].level,
-    checks[4].level,
-  ])
+  fit = events.quartic_through(checks)
   if quartic.may_have_several_roots(fit) { fractions += quartic.turning_points(fit) }
 
   var readings = copy checks[1..4]

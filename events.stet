@@ -1,20 +1,16 @@
-// Watches each copy's conditions through its steps, and finds their crossings.
+// Watches each copy's conditions through its steps, and says what a crossing is.
 
 part proofs/events
 
 import cpu/simd512
 import ./approach
-import ./contact { Contact }
-import ./control { larger, smaller }
-import ./doubts { certainty }
+import ./control { smaller }
 import ./ensemble { Direction, Trigger }
-import ./hop
 import ./lanes { Lanes, alone, is_lanewise, several, width }
-import ./lift { Lift }
 import ./method { Step, Steps }
 import ./quartic
 import ./rows { Mask, Row, Slot, Tile, Tiles, capacity, column, load, load_all, store, zeros }
-import ./standing { Standing, Standings, are_others_same }
+import ./standing { Standings }
 
 // What a block knows of its conditions.
 internal data Watch<e> {
@@ -156,6 +152,12 @@ inline fn Watch.levels_in<e>(self, c: Int, slot: Slot) -> [F64; 5] {
 // One copy's condition at one time.
 internal data Reading { time: F64, level: F64 }
 
+// Returns the quartic through a step's five readings.
+internal inline fn quartic_through(checks: [Reading; 5]) -> [F64; 5] {
+  [a, b, c, d, e] = checks
+  quartic.through([a.level, b.level, c.level, d.level, e.level])
+}
+
 // Two neighboring readings that have a crossing between them. It's an event unless it's skipped.
 internal data Crossing {
   slot: Slot,
@@ -164,13 +166,6 @@ internal data Crossing {
   after: Reading,
   is_skipped: Bool = false,
 }
-
-// A level's new standing at the end of a step. If it has left a contact, `departure` is its first
-// reading that's clear of zero.
-internal data Move { slot: Slot, condition: Int, to: Standing, departure: Reading? = none }
-
-// What a scan finds in a block's steps.
-internal data Findings { crossings: List<Crossing> = [], moves: List<Move> = [] }
 
 // Marks the crossings that are passed over, and takes them off their copies' counts. One copy's
 // crossings of one trigger have to be in order of time, as a scan finds them.
@@ -191,75 +186,23 @@ internal inline fn passes_over(edit left: Int) -> Bool {
   true
 }
 
-// Returns the `j`th of the five readings that every step takes.
-internal inline fn Watch.reading<e, n>(
-  self,
-  steps: Steps<n>,
-  c: Int,
-  slot: Slot,
-  j: Int,
-) -> Reading {
-  inner = steps.start[slot] + steps.size[slot] * (0.25 * F64(j))
-  time = if j == 0 { steps.start[slot] } else if j == 4 { steps.end[slot] } else { inner }
-  Reading { time, level: @levels[j][c][slot] }
+// Returns the five readings that every step takes.
+internal inline fn Watch.readings<e, n>(self, steps: Steps<n>, c: Int, slot: Slot) -> [Reading; 5] {
+  (start, size, levels) = (steps.start[slot], steps.size[slot], @levels_in(c, slot))
+  [
+    Reading { time: start, level: levels[0] },
+    Reading { time: start + size * 0.25, level: levels[1] },
+    Reading { time: start + size * 0.5, level: levels[2] },
+    Reading { time: start + size * 0.75, level: levels[3] },
+    Reading { time: steps.end[slot], level: levels[4] },
+  ]
 }
 
-// Adds what's in the accepted steps to `found`. `firsts` are the copies that have had no step
-// before.
-internal inline fn Watch.scan<e, n>(
-  self,
-  steps: Steps<n>,
-  accepted: Mask,
-  firsts: Mask,
-  triggers: [Trigger; e],
-  edit standings: Standings<e>,
-  edit found: Findings,
-  levels_at: fn(Tile, Lanes) -> [Lanes; e],
-  doubt_at: fn(Slot, Int, F64) -> F64,
-  contact_doubt_at: fn(Slot, Int, F64) -> F64,
-  rough_level: fn(Slot, Int) -> F64,
-) {
-  claim adds_only(old found, found, accepted)
-  claim are_others_same(standings, old standings, accepted)
-
-  for c in 0..e {
-    near = rows.matching(slot => (@margin[c][slot] <= 0.0) | (@dip_risk[c][slot] > 0.0))
-    var suspects = accepted & (near | @not_growing(c, standings))
-    while suspects != 0 {
-      invariant rows.has_all(accepted, suspects) and adds_only(old found, found, accepted)
-
-      slot = rows.take_first(edit suspects)
-      (tile, k, is_first) = (slot / width, slot % width, rows.has(firsts, slot))
-      if standings.at(c, slot) is :in_contact(was) {
-        var touch = was
-        @scan_contact(
-          steps,
-          c,
-          slot,
-          is_first,
-          triggers[c],
-          edit touch,
-          edit found,
-          time => levels_at(tile, Lanes.of(time))[c].lane[k],
-          time => contact_doubt_at(slot, c, time),
-        )
-        standings.set(c, slot, :in_contact(touch))
-      } else {
-        @scan_slot(
-          steps,
-          c,
-          slot,
-          is_first,
-          triggers[c],
-          standings.at(c, slot),
-          edit found,
-          time => levels_at(tile, Lanes.of(time))[c].lane[k],
-          time => doubt_at(slot, c, time),
-          () => rough_level(slot, c),
-        )
-      }
-    }
-  }
+// Returns the slots in which a level needs a scan. In the others, it keeps to one side of zero, and
+// keeps its standing.
+internal inline fn Watch.suspects<e>(self, c: Int, standings: Standings<e>) -> Mask {
+  near = rows.matching(slot => (@margin[c][slot] <= 0.0) | (@dip_risk[c][slot] > 0.0))
+  near | @not_growing(c, standings)
 }
 
 // Returns the slots in which a level is doubted, and doesn't move further from zero in this step.
@@ -273,193 +216,6 @@ inline fn Watch.not_growing<e>(self, c: Int, standings: Standings<e>) -> Mask {
   }
 
   slots
-}
-
-// A level that has just fired has no event for leaving zero, but may come back within the step. If
-// it leaves through a barrier, that's noted as a crossing to end the leg, and the contact remains.
-inline fn Watch.scan_contact<e, n>(
-  self,
-  steps: Steps<n>,
-  c: Int,
-  slot: Slot,
-  is_first: Bool,
-  trigger: Trigger,
-  edit touch: Contact,
-  edit found: Findings,
-  level_at: fn(F64) -> F64,
-  doubt_at: fn(F64) -> F64,
-) {
-  claim adds_only(old found, found, rows.only(slot))
-
-  checks = List.filled_by(5, j => @reading(steps, c, slot, j))
-  first = checks[0]
-  if not is_first and checks.any(check => check.level != first.level) {
-    touch.rounding = larger(doubt_at(first.time), touch.rounding)
-  }
-
-  readings = touch.believed(checks, is_first, level_at, doubt_at)
-  departure = readings.first() else {
-    touch.drift_to(checks[4].level)
-    return
-  }
-
-  if touch.side * departure.level < 0.0 {
-    time = touch.shortly_before(first.time, departure, level_at)
-    before = Reading { time, level: 0.0 }
-    found.crossings.push(Crossing { slot, condition: c, before, after: departure })
-    return
-  }
-
-  for j in 1..readings.size {
-    (before, after) = (readings[j - 1], readings[j])
-    if is_event(trigger, before.level, after.level, false) {
-      found.crossings.push(Crossing { slot, condition: c, before, after })
-    }
-  }
-
-  // It may go on lifting off in the next step, unless it's back at zero.
-  to = standing.on_side(Lift {}, readings[readings.size - 1].level.sign())
-  found.moves.push(Move { slot, condition: c, to, departure })
-}
-
-inline fn Watch.scan_slot<e, n>(
-  self,
-  steps: Steps<n>,
-  c: Int,
-  slot: Slot,
-  is_first: Bool,
-  trigger: Trigger,
-  was: Standing,
-  edit found: Findings,
-  level_at: fn(F64) -> F64,
-  doubt_at: fn(F64) -> F64,
-  rough_level: fn() -> F64,
-) {
-  claim adds_only(old found, found, rows.only(slot))
-
-  levels = @levels_in(c, slot)
-  (first, last) = (@reading(steps, c, slot, 0), @reading(steps, c, slot, 4))
-  var top: Reading? = none
-  if is_first and first.level == 0.0 {
-    top = hop.find(first, @reading(steps, c, slot, 1), last, level_at, reading => {
-      reading.level.abs() > certainty * doubt_at(reading.time)
-    })
-  }
-
-  // A level that's at zero and has yet to leave isn't coming toward it.
-  may_dip = @dip_risk[c][slot] > 0.0 and not (was is :leaving(_) and first.level == 0.0)
-  var closely = List<Reading>()
-  if quartic.may_have_several_roots(quartic.through(levels)) or may_dip or top is not none {
-    closely = @close_readings(steps, c, slot, top, may_dip, level_at, doubt_at)
-  }
-
-  if was is :leaving(lift) {
-    var known = lift
-    is_end_believed = known.judge_end(first.time, last, level_at, rough_level)
-    if not is_end_believed or known.is_steep(first.level, last.level) {
-      inner = known.believed(closely, doubt_at)
-      scan_lift(
-        c,
-        slot,
-        known,
-        first,
-        inner,
-        if is_end_believed { last } else { none },
-        trigger,
-        edit found,
-      )
-      return
-    }
-
-    if not known.grows(first.level, last.level) {
-      found.moves.push(Move { slot, condition: c, to: :ordinary })
-    }
-  }
-
-  // In the usual case, the five readings tell all.
-  if closely.is_empty() {
-    for j in 0..4 {
-      if is_event(trigger, levels[j], levels[j + 1], false) {
-        (before, after) = (@reading(steps, c, slot, j), @reading(steps, c, slot, j + 1))
-        found.crossings.push(Crossing { slot, condition: c, before, after })
-      }
-    }
-  }
-
-  for j in 1..closely.size {
-    (before, after) = (closely[j - 1], closely[j])
-    if is_event(trigger, before.level, after.level, false) {
-      found.crossings.push(Crossing { slot, condition: c, before, after })
-    }
-  }
-}
-
-// Follows a level that's leaving zero through those of a step's readings that are believed.
-inline fn scan_lift(
-  c: Int,
-  slot: Slot,
-  lift: Lift,
-  first: Reading,
-  inner: [Reading],
-  last: Reading?,
-  trigger: Trigger,
-  edit found: Findings,
-) {
-  claim adds_only(old found, found, rows.only(slot))
-
-  var known = lift
-  var before = Reading { ..first, level: known.as_believed(first.level) }
-  for j in 0..=inner.size {
-    after = inner.get(j) else last else break
-    if is_event(trigger, before.level, after.level, known.side == 0.0) {
-      found.crossings.push(Crossing { slot, condition: c, before, after })
-    }
-
-    if after.level != 0.0 { known.side = after.level.sign() }
-    before = after
-  }
-
-  has_come_back = before.level == 0.0 and known.side != 0.0
-  found.moves.push(Move {
-    slot,
-    condition: c,
-    to: if has_come_back { :ordinary } else { :leaving(known) },
-  })
-}
-
-// A level can cross zero and come back between two readings, as when a ball just clears a ceiling,
-// so this also reads it where its quartic turns, at its nearest approach, and at the `top` of any
-// hop.
-inline fn Watch.close_readings<e, n>(
-  self,
-  steps: Steps<n>,
-  c: Int,
-  slot: Slot,
-  top: Reading?,
-  may_dip: Bool,
-  level_at: fn(F64) -> F64,
-  doubt_at: fn(F64) -> F64,
-) -> List<Reading> {
-  (start, end) = (steps.start[slot], steps.end[slot])
-  var readings = List.filled_by(5, j => @reading(steps, c, slot, j))
-  if top is some(reading) { readings.push(reading) }
-
-  fit = quartic.through(@levels_in(c, slot))
-  if quartic.may_have_several_roots(fit) {
-    for fraction in quartic.turning_points(fit) {
-      time = smaller(start + (end - start) * fraction, end)
-      level = level_at(time)
-      if not level.is_nan() { readings.push(Reading { time, level }) }
-    }
-  }
-
-  if may_dip {
-    dip = approach.dip(readings, level_at, doubt_at)
-    if dip is some(reading) { readings.push(reading) }
-  }
-
-  readings.sort_by(reading => reading.time)
-  readings
 }
 
 // Says whether there's an event between two levels. `is_fresh` means that the condition has been

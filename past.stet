@@ -45,6 +45,28 @@ internal inline fn Past.count_off<e>(edit self, crossed: [Bool; e]) -> [Bool; e]
   fired
 }
 
+// Notes how each level began the step that ends a leg, given that step's checks. One that's leaving
+// zero steeply takes on the error of starting again from the step's curve.
+internal inline fn Past.begin_last_step<e>(
+  edit self,
+  standings: [Standing; e],
+  checks_of: fn(Int) -> [Reading; 5],
+  restart_error: fn(Int) -> F64,
+) {
+  @standings = standings
+  @last_step.crossings.clear()
+  @last_step.departures = [none; e]
+  for c in 0..e {
+    [first, .., last] = checks_of(c)
+    if edit @standings[c] is :leaving(lift) and lift.is_steep(first.level, last.level) {
+      lift.error = max(lift.error, restart_error(c))
+    }
+
+    level = @standings[c].as_believed(first.level)
+    @last_step.first_readings[c] = Reading { ..first, level }
+  }
+}
+
 // Says that a level was in contact all through the last step.
 internal inline fn Past.has_stayed_in_contact<e>(self, c: Int) -> Bool {
   @standings[c] is :in_contact(_) and @last_step.departures[c] is none

@@ -33,6 +33,10 @@ internal inline fn on_side(lift: Lift, side: F64) -> Standing {
   if side == 0.0 { :ordinary } else { :leaving(Lift { ..lift, side }) }
 }
 
+internal inline fn Standing.lift(self) -> Lift? {
+  if self is :leaving(lift) { lift } else { none }
+}
+
 internal inline fn Standing.is_in_doubt(self, level: F64) -> Bool {
   self is :leaving(lift) and lift.is_in_doubt(level)
 }

@@ -199,6 +199,25 @@ spec fn will_stop<n, p>(
   has_stop(searches.noted(i, run.events), triggers)
 }
 
+// Only the runs in the `accepted` slots have gained events. Those that have gained a stop are just
+// the `stopped` ones.
+spec fn has_noted<n, p>(
+  was: Searches<n, p>,
+  before: [Run<n>],
+  now: Searches<n, p>,
+  after: [Run<n>],
+  triggers: [Trigger],
+  index: [Int; capacity],
+  accepted: Mask,
+  stopped: Mask,
+) -> Bool {
+  before.size == after.size and rows.has_all(accepted, stopped) and every i in 0..after.size {
+    (earlier, later) = (was.noted(i, before[i].events), now.noted(i, after[i].events))
+    (later == earlier or is_among(index, accepted, i))
+      and has_stop(later, triggers) == (has_stop(earlier, triggers) or is_among(index, stopped, i))
+  }
+}
+
 spec fn Block.has<n, p, e>(self, i: Int) -> Bool { is_among(@index, @busy, i) }
 
 spec fn is_same_but_events<n>(a: Run<n>, b: Run<n>) -> Bool {
