@@ -11,7 +11,7 @@ import cpu/simd512
 import ./control
 import ./doubts
 import ./ensemble { Ending, Options, Point, Run, Stall, Start, Trigger }
-import ./events { Crossing, Watch, unless_nan }
+import ./events { Crossing }
 import ./lanes { Lanes, is_lanewise, width }
 import ./locating { Searches, differ_only_in_events }
 import ./method { Step, Steps }
@@ -28,6 +28,7 @@ import ./solo {
 import ./standing { Standings, are_others_same }
 import ./starting { Member, Queue }
 import ./stopping { has_stop }
+import ./watching { Watch, unless_nan }
 
 type Block<n, p, e> {
   steps: Steps<n>,
@@ -643,7 +644,7 @@ inline fn Block.check_conditions<n, p, e>(
     if is_lanewise(conditions) {
       identical(
         @watch.checks_in(slot),
-        events.checks(@steps.step_in(slot), column(@parameters, slot), conditions),
+        watching.checks(@steps.step_in(slot), column(@parameters, slot), conditions),
       )
     }
   }

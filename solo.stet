@@ -6,11 +6,11 @@ part proofs/solo
 
 import ./control
 import ./ensemble { Options, Point, Run, Start, Trigger }
-import ./events { unless_nan }
 import ./lanes { Lanes, is_lanewise }
 import ./method { Step }
 import ./starting { Member, end_of, first_course }
 import ./stopping
+import ./watching { unless_nan }
 
 // A step that has been worked out and judged.
 internal spec data Trial<n, e> { step: Step<n>, end_levels: [F64; e], ratio: F64 }
@@ -24,7 +24,7 @@ internal spec fn trial_of<n, p, e>(
 ) -> Trial<n, e> {
   Member { time, step_end, state, rate, parameters, .. } = member
   step = Step.new(time, step_end, step_end - time, state, rate).worked_out(parameters, rates)
-  levels = events.checks(step, parameters, conditions)
+  levels = watching.checks(step, parameters, conditions)
   Trial { step, end_levels: levels[3], ratio: unless_nan(ratio_of(step, options), levels) }
 }
 
