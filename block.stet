@@ -16,7 +16,7 @@ import ./lanes { Lanes, is_lanewise, width }
 import ./locating { Searches, differ_only_in_events }
 import ./method { Step, Steps }
 import ./mixing
-import ./past { Past }
+import ./past { Past, RunKind }
 import ./rows {
   Mask, Row, Slot, Tile, Tiles, capacity, column, load, load_all, set_column, store, store_all,
   zeros,
@@ -58,19 +58,16 @@ const patience = 50
 
 // Takes each start to its end, and fills in its run. Either the runs are all blank, or they're all
 // under way and `resumed` has their copies. Returns any slow copies that it hands back unfinished.
-// If the runs are legs of longer ones, each has a past. Otherwise there are none.
-// `skips` are for the copies that start here, since the others bring what's left of their own.
 internal simd fn run_share<n, p, e>(
   starts: [Start<n, p>],
   edit runs: [Run<n>],
   resumed: [Member<n, p, e>],
-  edit pasts: [Past<e>],
+  edit kind: RunKind<e>,
   may_hand_back: Bool,
   options: Options<n>,
   triggers: [Trigger; e],
   rates: pure fn(Lanes, [Lanes; n], [Lanes; p]) -> [Lanes; n] uses nothing,
   conditions: pure fn(Lanes, [Lanes; n], [Lanes; p]) -> [Lanes; e] uses nothing,
-  skips: [Int; e] = [0; e],
 ) -> List<Member<n, p, e>> {
   spec is_ready = is_share(starts, old runs, resumed, options, triggers, rates, conditions)
 
@@ -81,10 +78,10 @@ internal simd fn run_share<n, p, e>(
   }
 
   simd512.enable()
-  var block = Block<n, p, e>.idle(), queue = Queue<n, p, e>(resumed.size, skips)
+  var block = Block<n, p, e>.idle(), queue = Queue<n, p, e>(resumed.size)
   var searches = Searches<n, p>(), found = Findings {}
   var wide_passes = 0
-  block.resume(resumed, pasts)
+  block.resume(resumed, kind)
 
   loop {
     invariant wide_passes >= 0
@@ -96,7 +93,7 @@ internal simd fn run_share<n, p, e>(
     }
 
     if block.busy != rows.all_slots and queue.has_more(starts) {
-      block.start_next(edit queue, starts, edit runs, pasts, options, rates, conditions)
+      block.start_next(edit queue, starts, edit runs, kind, options, rates, conditions)
       continue
     }
 
@@ -115,7 +112,7 @@ internal simd fn run_share<n, p, e>(
       tiles,
       starts,
       edit runs,
-      edit pasts,
+      edit kind,
       edit searches,
       edit found,
       options,
@@ -125,7 +122,7 @@ internal simd fn run_share<n, p, e>(
     )
   }
 
-  if e > 0 { searches.finish(edit runs, edit pasts, conditions) }
+  if e > 0 { searches.finish(edit runs, edit kind, conditions) }
   prove if is_ready {
     block.accounts_for(starts.size, starts, runs, searches, options, triggers, rates, conditions)
   }
@@ -135,7 +132,7 @@ internal simd fn run_share<n, p, e>(
   }
 
   spec uncut = runs
-  cut_all(edit runs, starts, triggers, pasts.is_empty())
+  cut_all(edit runs, starts, triggers, kind is :whole(_))
   prove every i, run in runs {
     if is_ready and not block.has(i) { solo.is_final(run, starts[i], options, rates, conditions) }
   } by {
@@ -194,11 +191,11 @@ inline fn Block.idle<n, p, e>() -> Block<n, p, e> {
 
 // Puts copies that were handed back in the first slots of an idle block. Its passes start at the
 // most tries that any copy has had.
-inline fn Block.resume<n, p, e>(edit self, members: [Member<n, p, e>], pasts: [Past<e>]) {
+inline fn Block.resume<n, p, e>(edit self, members: [Member<n, p, e>], kind: RunKind<e>) {
   require @busy == 0
   claim @holds_just(members)
 
-  for past in pasts { @passes = max(@passes, past.tries) }
+  @passes = max(@passes, kind.most_tries())
   for member in members { @passes = max(@passes, member.earlier_tries + member.tries) }
   for count, member in members {
     invariant @holds_just(members[..count])
@@ -213,7 +210,7 @@ inline fn Block.start_next<n, p, e>(
   edit queue: Queue<n, p, e>,
   starts: [Start<n, p>],
   edit runs: [Run<n>],
-  pasts: [Past<e>],
+  kind: RunKind<e>,
   options: Options<n>,
   rates: pure fn(Lanes, [Lanes; n], [Lanes; p]) -> [Lanes; n] uses nothing,
   conditions: pure fn(Lanes, [Lanes; n], [Lanes; p]) -> [Lanes; e] uses nothing,
@@ -241,7 +238,7 @@ inline fn Block.start_next<n, p, e>(
       and every i in 0..runs.size { i == own or @has(i) == (old self).has(i) }
   }
 
-  if queue.next(starts, edit runs, pasts, options, rates, conditions) is some(member) {
+  if queue.next(starts, edit runs, kind, options, rates, conditions) is some(member) {
     @add(member)
     proof if is_ready {
       add_keeps_running(old self, self, member, starts, old runs, runs, options, rates, conditions)
@@ -359,7 +356,7 @@ inline fn Block.pass<n, p, e>(
   tiles: Tiles,
   starts: [Start<n, p>],
   edit runs: [Run<n>],
-  edit pasts: [Past<e>],
+  edit kind: RunKind<e>,
   edit searches: Searches<n, p>,
   edit found: Findings,
   options: Options<n>,
@@ -397,7 +394,7 @@ inline fn Block.pass<n, p, e>(
     tiles,
     starts,
     edit runs,
-    edit pasts,
+    edit kind,
     edit searches,
     edit found,
     options,
@@ -438,7 +435,7 @@ inline fn Block.step_all<n, p, e>(
   tiles: Tiles,
   starts: [Start<n, p>],
   edit runs: [Run<n>],
-  edit pasts: [Past<e>],
+  edit kind: RunKind<e>,
   edit searches: Searches<n, p>,
   edit found: Findings,
   options: Options<n>,
@@ -493,7 +490,7 @@ inline fn Block.step_all<n, p, e>(
       edit found,
       edit searches,
       edit runs,
-      edit pasts,
+      edit kind,
       options,
       rates,
       conditions,
@@ -698,7 +695,7 @@ inline fn Block.report_events<n, p, e>(
   edit found: Findings,
   edit searches: Searches<n, p>,
   edit runs: [Run<n>],
-  edit pasts: [Past<e>],
+  edit kind: RunKind<e>,
   options: Options<n>,
   rates: pure fn(Lanes, [Lanes; n], [Lanes; p]) -> [Lanes; n] uses nothing,
   conditions: pure fn(Lanes, [Lanes; n], [Lanes; p]) -> [Lanes; e] uses nothing,
@@ -717,10 +714,10 @@ inline fn Block.report_events<n, p, e>(
     triggers,
     edit searches,
     edit runs,
-    edit pasts,
+    edit kind,
     conditions,
   )
-  if not pasts.is_empty() {
+  if edit kind is :legs(pasts) {
     @note_last_steps(stopped, found, edit pasts, options, rates, conditions)
   }
 
@@ -819,7 +816,7 @@ inline fn Block.add_searches<n, p, e>(
   triggers: [Trigger; e],
   edit searches: Searches<n, p>,
   edit runs: [Run<n>],
-  edit pasts: [Past<e>],
+  edit kind: RunKind<e>,
   conditions: pure fn(Lanes, [Lanes; n], [Lanes; p]) -> [Lanes; e] uses nothing,
 ) -> Mask {
   spec is_ready = crossings.all(crossing => has_bit(accepted, crossing.slot))
@@ -837,12 +834,12 @@ inline fn Block.add_searches<n, p, e>(
     }
 
     // Only a leg needs the time of a crossing that it passes over.
-    if crossing.is_skipped and pasts.is_empty() { continue }
+    if crossing.is_skipped and kind is :whole(_) { continue }
 
     is_stop = triggers[crossing.condition] is :stop(_) and not crossing.is_skipped
     if is_stop { stopped |= rows.only(crossing.slot) }
     searches.add(crossing, @index[crossing.slot], @steps, @parameters)
-    if searches.is_full() { searches.finish(edit runs, edit pasts, conditions) }
+    if searches.is_full() { searches.finish(edit runs, edit kind, conditions) }
   }
 
   stopped

@@ -11,7 +11,7 @@ import ./changing
 import ./ensemble { Change, Options, Point, Run, Start, Trigger }
 import ./events
 import ./lanes { Lanes, is_lanewise }
-import ./past { Past }
+import ./past { Past, RunKind }
 import ./sharing
 import ./solo
 import ./starting
@@ -75,17 +75,18 @@ fn run_share<n, p, e>(
     }
   }
 
-  // These three have an item for each copy that's still going.
+  // These three lists have an item for each copy that's still going.
   var going = List.filled_by(runs.size, i => i)
   var legs = List.filled_by(runs.size, _ => sharing.blank_run<n>())
-  var pasts = List.filled_by(runs.size, _ => Past<e> { skips })
+  var kind: RunKind<e> = :legs(List.filled_by(runs.size, _ => Past<e> { skips }))
   while not going.is_empty() {
     invariant legs.size == going.size
     invariant if is_ready {
       are_going(going, runs, starts, options, triggers, rates, conditions)
     }
 
-    run_legs(going, runs, edit legs, edit pasts, starts, options, triggers, rates, conditions)
+    run_legs(going, runs, edit legs, edit kind, starts, options, triggers, rates, conditions)
+    edit pasts = kind.pasts()
     going = add_legs(
       going,
       edit runs,
@@ -108,7 +109,7 @@ inline fn run_legs<n, p, e>(
   going: [Int],
   runs: [Run<n>],
   edit legs: [Run<n>],
-  edit pasts: [Past<e>],
+  edit kind: RunKind<e>,
   starts: [Start<n, p>],
   options: Options<n>,
   triggers: [Trigger; e],
@@ -131,7 +132,7 @@ inline fn run_legs<n, p, e>(
     block.is_share(own, legs, [], options, stops, rates, conditions)
   }
 
-  _ = block.run_share(own, edit legs, [], edit pasts, false, options, stops, rates, conditions)
+  _ = block.run_share(own, edit legs, [], edit kind, false, options, stops, rates, conditions)
   prove every leg in legs { has_no_early_stop(leg, triggers) } by {
     cut_has_no_early_stop(leg, triggers, stops)
   }

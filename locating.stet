@@ -10,7 +10,7 @@ import ./ensemble { Event, Run }
 import ./events { Crossing }
 import ./lanes { Lanes, width }
 import ./method { Steps }
-import ./past { Past, Skipped }
+import ./past { RunKind, Skipped }
 import ./roots { Brackets }
 import ./rows { Row, Slot, capacity, column, load, load_all, set_column, store, store_all, zeros }
 
@@ -71,7 +71,7 @@ internal inline fn Searches.add<n, p>(
 internal simd fn Searches.finish<n, p, e>(
   edit self,
   edit runs: [Run<n>],
-  edit pasts: [Past<e>],
+  edit kind: RunKind<e>,
   conditions: pure fn(Lanes, [Lanes; n], [Lanes; p]) -> [Lanes; e] uses nothing,
 ) {
   claim @is_empty()
@@ -112,7 +112,7 @@ internal simd fn Searches.finish<n, p, e>(
 
     (condition, time) = (@condition[slot], times[slot])
     if @is_skipped[slot] {
-      pasts[@run[slot]].skipped.push(Skipped { condition, time })
+      kind.pasts()[@run[slot]].skipped.push(Skipped { condition, time })
     } else {
       runs[@run[slot]].events.push(Event { condition, time, state: column(states, slot) })
     }

@@ -7,6 +7,27 @@ import ./ensemble { Event, Trigger }
 import ./events { Crossing, Reading }
 import ./standing { Standing }
 
+// What the runs in a block's share are.
+internal type RunKind<e> =
+  | whole([Int; e])      // Each is all of its copy's run, and starts with these counts of skips.
+  | legs(List<Past<e>>)  // Each is one leg of a longer run, and has the past at its position.
+
+// Returns the most tries that any copy has had in its earlier legs.
+internal inline fn RunKind.most_tries<e>(self) -> Size {
+  var most: Size = 0
+  if self is :legs(pasts) {
+    for past in pasts { most = max(most, past.tries) }
+  }
+
+  most
+}
+
+// Returns the pasts of runs that are known to be legs.
+internal inline fn RunKind.pasts<e>(self) -> edit List<Past<e>> {
+  :legs(pasts) = edit self else panic("only a leg has a past")
+  pasts
+}
+
 internal data Past<e> {
   skips: [Int; e],  // How many more crossings of each trigger it has to pass over.
   tries: Size = 0,

@@ -9,7 +9,7 @@ import parallel
 import ./block { is_settled }
 import ./ensemble { Options, Point, Run, Start, Trigger }
 import ./lanes { Lanes }
-import ./past { Past }
+import ./past { RunKind }
 import ./rows { capacity }
 import ./solo
 import ./starting { Member }
@@ -56,18 +56,17 @@ fn first_round<n, p, e>(
   may_hand_back = bounds.size - 1 > 8
   handed_back = parallel.map_parts(edit runs, bounds, (i, edit share) => {
     own = starts[bounds[i]..bounds[i + 1]]
-    var pasts = List<Past<e>>()
+    var kind: RunKind<e> = :whole(skips)
     block.run_share(
       own,
       edit share,
       [],
-      edit pasts,
+      edit kind,
       may_hand_back,
       options,
       triggers,
       rates,
       conditions,
-      skips,
     )
   })
 
@@ -214,12 +213,13 @@ fn finish_share<n, p, e>(
     }
   }
 
-  var pasts = List<Past<e>>()
+  // No copy starts here, and each that's resumed has what's left of its own skips.
+  var kind: RunKind<e> = :whole([0; e])
   _ = block.run_share(
     own,
     edit share,
     resumed,
-    edit pasts,
+    edit kind,
     false,
     options,
     triggers,

@@ -5,7 +5,7 @@ part proofs/starting
 import ./control
 import ./ensemble { Options, Point, Run, Start }
 import ./lanes { Lane, Lanes, alone, column, is_lanewise, set_column, width }
-import ./past { Past }
+import ./past { RunKind }
 import ./solo
 import ./standing { Standing }
 
@@ -31,7 +31,6 @@ internal data Member<n, p, e> {
 // The copies that haven't had a step yet.
 internal type Queue<n, p, e> {
   internal readonly taken: Size,  // How many have left it.
-  skips: [Int; e],
   time: Lanes,
   step_end: Lanes,
   state: [Lanes; n],
@@ -41,11 +40,10 @@ internal type Queue<n, p, e> {
   end: Lanes,
 }
 
-internal inline fn Queue.new<n, p, e>(taken: Size, skips: [Int; e]) -> Queue<n, p, e> {
+internal inline fn Queue.new<n, p, e>(taken: Size) -> Queue<n, p, e> {
   zero = Lanes.of(0.0)
   Queue {
     taken,
-    skips,
     time: zero,
     step_end: zero,
     state: [zero; n],
@@ -66,7 +64,7 @@ internal inline fn Queue.next<n, p, e>(
   edit self,
   starts: [Start<n, p>],
   edit runs: [Run<n>],
-  pasts: [Past<e>],
+  kind: RunKind<e>,
   options: Options<n>,
   rates: pure fn(Lanes, [Lanes; n], [Lanes; p]) -> [Lanes; n] uses nothing,
   conditions: pure fn(Lanes, [Lanes; n], [Lanes; p]) -> [Lanes; e] uses nothing,
@@ -103,7 +101,7 @@ internal inline fn Queue.next<n, p, e>(
   if not is_finite { run.ending = :stalled(:not_finite) }
 
   if is_finite and start.outputs.get(run.samples.size) is some(next_output) {
-    member = @member(k, start, pasts.get(index), index, next_output)
+    member = @member(k, start, kind, index, next_output)
 
     // A copy that has had no tries is at the start of its course.
     proof if is_ready {
@@ -145,7 +143,7 @@ inline fn Queue.member<n, p, e>(
   self,
   k: Lane,
   start: Start<n, p>,
-  past: read Past<e>?,
+  kind: RunKind<e>,
   index: Int,
   next_output: F64,
 ) -> Member<n, p, e> {
@@ -156,8 +154,13 @@ inline fn Queue.member<n, p, e>(
   var standings = [Standing.ordinary; e]
   for c in 0..e { standings[c] = standing.at_start(levels[c]) }
 
+  (skips, earlier_tries) = match kind {
+    :whole(counts) => (counts, 0)
+    :legs(pasts) => (pasts[index].skips, pasts[index].tries)
+  }
+
   // Only a copy's first leg is a new start for a level that's at zero.
-  if past is some(known) and known.tries > 0 { standings = known.standings }
+  if earlier_tries > 0 { standings = kind.pasts()[index].standings }
 
   Member {
     index,
@@ -168,13 +171,13 @@ inline fn Queue.member<n, p, e>(
     parameters: start.parameters,
     levels,
     standings,
-    skips: past?.skips else @skips,
+    skips,
     end: @end.lane[k],
     next_output,
     growth_limit: control.max_growth,
     accepted: 0.0,
     tries: 0,
-    earlier_tries: past?.tries else 0,
+    earlier_tries,
   }
 }
 
