@@ -11,10 +11,26 @@ import ./events { Reading }
 // A level that changes by less than this part of its distance from zero is taken to stay there.
 const flatness = 1e-6
 
+// A level's slope is read this part of a step inside each end. That's near enough to show nearly
+// any turn, and far enough for the level to move by more than its rounding.
+const inset_part = 1e-6
+
+// A level is only barely across zero if it's under this part of its furthest reading on the other
+// side.
+const barely_across = 1e-6
+
+// A step's end is close to zero if it's under this part of the rise to the next quarter point. A
+// steady level moves far less than that within the inset.
+const close_part = 1e-3
+
+// A level that's smooth can be seen to move by less than this part of a drop. One whose drop is
+// only a few of its roundings can't.
+internal const small_part = 1.0 / 16.0
+
 // Returns how far inside a step's ends to read which way a level is going.
 internal inline fn inset(start: F64, end: F64) -> F64 {
   two_floats = larger(start.abs(), end.abs()) * (2.0 * F64.epsilon())
-  smaller(larger(1e-6 * (end - start), two_floats), 0.25 * (end - start))
+  smaller(larger(inset_part * (end - start), two_floats), 0.25 * (end - start))
 }
 
 // Says whether a level may reach zero and come back unseen. `levels` are at a step's ends and its
@@ -36,13 +52,13 @@ internal inline fn may_dip(levels: [F64; 5], early: F64, late: F64, part: F64) -
 // point. A turn could still hide within the inset, but it can't reach zero unless that's close by.
 inline fn is_steady(end: F64, inside: F64, quarter: F64, part: F64) -> Bool {
   (rise, even_rise) = (inside - end, (quarter - end) * part)
-  (0.25 * even_rise < rise) & (rise < 4.0 * even_rise) & (end > 1e-3 * (quarter - end))
+  (0.25 * even_rise < rise) & (rise < 4.0 * even_rise) & (end > close_part * (quarter - end))
 }
 
 // Says that there are levels well to each side of zero. One that's barely across may be at the
 // second of two crossings, and would draw the search for the first.
 inline fn is_crossed(least: F64, most: F64) -> Bool {
-  smaller(most, -least) > 1e-6 * larger(most, -least)
+  smaller(most, -least) > barely_across * larger(most, -least)
 }
 
 inline fn is_changing(level: F64, change: F64) -> Bool { change > flatness * level.abs() }
@@ -77,20 +93,40 @@ internal simd fn dip(
   if bottom.level > 0.0 or bottom.level == from.level { return none }
 
   // A step that starts or ends within rounding of zero, as after a bounce, has false dips there.
-  if j == 0 or j == 4 {
-    // It may jump to the level that it ends at, and then only its way in shows its rounding.
-    drop = from.level - bottom.level
-    if drop <= certainty * doubt_at(from.time) and drop <= certainty * doubt_at(before.time) {
-      return none
-    }
-
-    is_real = is_gradual(from, bottom, time => side * level_at(time))
-      or (j == 4
-        and is_unbroken(before, bottom, 0.5 * from.level, drop, time => side * level_at(time)))
-    if not is_real { return none }
+  is_real = match j {
+    0 => is_real_at_start(from, bottom, time => side * level_at(time), doubt_at)
+    4 => is_real_at_end(before, from, bottom, time => side * level_at(time), doubt_at)
+    else => true
   }
 
-  Reading { ..bottom, level: side * bottom.level }
+  if is_real { Reading { ..bottom, level: side * bottom.level } } else { none }
+}
+
+// A dip beside a step's start has to be deeper than the doubt there, and to begin gradually.
+inline fn is_real_at_start(
+  start: Reading,
+  bottom: Reading,
+  level_at: fn(F64) -> F64,
+  doubt_at: fn(F64) -> F64,
+) -> Bool {
+  is_in_doubt = start.level - bottom.level <= certainty * doubt_at(start.time)
+  not is_in_doubt and is_gradual(start, bottom, level_at)
+}
+
+// So does one beside a step's end. But a level may jump from its dip to the level that it ends at,
+// so this dip may instead pass either test on its way in, from the reading `before`.
+inline fn is_real_at_end(
+  before: Reading,
+  end: Reading,
+  bottom: Reading,
+  level_at: fn(F64) -> F64,
+  doubt_at: fn(F64) -> F64,
+) -> Bool {
+  drop = end.level - bottom.level
+  is_in_doubt = [end, before].all(reading => drop <= certainty * doubt_at(reading.time))
+  not is_in_doubt
+    and (is_gradual(end, bottom, level_at)
+      or is_unbroken(before, bottom, 0.5 * end.level, drop, level_at))
 }
 
 const golden_section = 0.381966011250105
@@ -136,14 +172,13 @@ inline fn read_around_nans(time: F64, limit: F64, level_at: fn(F64) -> F64) -> R
   Reading { time, level: F64.infinity() }
 }
 
-// Says that a level sets off from one reading toward a lower one by a small part of the drop. If
-// the drop is only a few of its roundings, it can't.
+// Says that a level sets off from one reading toward a lower one by a small part of the drop.
 inline fn is_gradual(from: Reading, to: Reading, level_at: fn(F64) -> F64) -> Bool {
   var same = from.time, changed = to.time
   for _ in 0..60 {
     time = same + 0.5 * (changed - same)
     change = (level_at(time) - from.level).abs()
-    if 0.0 < change < (from.level - to.level) / 16.0 { return true }
+    if 0.0 < change < small_part * (from.level - to.level) { return true }
     if change == 0.0 { same = time } else { changed = time }
   }
 
@@ -151,7 +186,7 @@ inline fn is_gradual(from: Reading, to: Reading, level_at: fn(F64) -> F64) -> Bo
 }
 
 // Says that a level goes through `mark`, from a reading above it to one below, with no jump that's
-// more than a small part of `size`. If that's only a few of its roundings, it can't.
+// more than a small part of `size`.
 internal inline fn is_unbroken(
   above: Reading,
   below: Reading,
@@ -164,7 +199,7 @@ internal inline fn is_unbroken(
     time = high.time + 0.5 * (low.time - high.time)
     middle = Reading { time, level: level_at(time) }
     if middle.level > mark { high = middle } else { low = middle }
-    if high.level - low.level < size / 16.0 { return true }
+    if high.level - low.level < small_part * size { return true }
   }
 
   false

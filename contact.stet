@@ -34,6 +34,10 @@ internal inline fn Contact.drift_to(edit self, level: F64) {
   @gap = larger(smaller(level.abs() / clearance, @gap + @rounding / clearance), @gap)
 }
 
+// The search below ends once the level is within this many times the band that counts as zero. It
+// then steps back by its last span, which has to be long enough to get back through that band.
+const bands_to_spare = 256.0
+
 // Returns a time that's shortly before a level goes through its barrier on the way to `departure`,
 // or else its step's `start`. Until then it's only rounding, whose sign would mislead a search.
 internal inline fn Contact.shortly_before(
@@ -44,7 +48,7 @@ internal inline fn Contact.shortly_before(
 ) -> F64 {
   var low = start, high = departure
   for _ in 0..60 {
-    if @is_at_zero(high.level / 256.0, 0.0) { break }
+    if @is_at_zero(high.level / bands_to_spare, 0.0) { break }
 
     time = low + 0.5 * (high.time - low)
     level = level_at(time)

@@ -21,9 +21,17 @@ internal inline fn Lift.as_believed(self, level: F64) -> F64 {
 
 internal inline fn Lift.grows(self, start: F64, end: F64) -> Bool { @side * (end - start) > 0.0 }
 
+// A step is at most ten times the last, so a level that leaves in a straight line grows about
+// tenfold in each. One that grows by the square of that leaves like a higher power of time, and is
+// smallest at the step's start, where the curve's error may outweigh it.
+const steep_growth = 100.0
+
+// A step's end may be nothing but error if the estimate of that error is over this part of it.
+const suspect_part = 0.25
+
 // Says that a step's curve may not follow a level with these ends.
 internal inline fn Lift.is_steep(self, start: F64, end: F64) -> Bool {
-  @side * start <= 0.0 or @is_in_doubt(start) or end / start > 100.0
+  @side * start <= 0.0 or @is_in_doubt(start) or end / start > steep_growth
 }
 
 // Says whether to believe a step's end. One that's on a new side is only the method's error if it's
@@ -41,7 +49,7 @@ internal inline fn Lift.judge_end(
 
   is_error = level != 0.0
     and level_at(time - approach.inset(start, time)) / level > 1.0
-    and 4.0 * (rough_level() - level).abs() > level.abs()
+    and (rough_level() - level).abs() / suspect_part > level.abs()
   if is_error { @error = level.abs() }
   not is_error
 }

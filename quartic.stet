@@ -19,11 +19,14 @@ internal inline fn through(values: [F64; 5]) -> [F64; 5] {
   ]
 }
 
+// An end is nearly zero if it's under this part of the inner coefficients.
+const slight_part = 1e-6
+
 // An end that's nearly zero counts as a root. Rounding may put one there, and a search for another
 // would be drawn to it.
 internal inline fn may_have_several_roots(coefficients: [F64; 5]) -> Bool {
   [a, b, c, d, e] = coefficients
-  slight = 1e-6 * (b.abs() + c.abs() + d.abs())
+  slight = slight_part * (b.abs() + c.abs() + d.abs())
   (first, last) = (zero_if_below(a, slight), zero_if_below(e, slight))
   changes(first, b) + changes(b, c) + changes(c, d) + changes(d, last) > 1
 }

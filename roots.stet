@@ -51,6 +51,13 @@ internal inline fn Brackets.set(
   @high_level[slot] = high_level
 }
 
+// No time is found more finely than this part of the span that's searched. Floats are so dense near
+// time 0 that neighbors would take a thousand bisections.
+internal const finest_part = 1e-20
+
+// That part of a very short span may round to zero, and then a probe wouldn't move.
+const finest_time = 1e-320
+
 // A smooth level has nearly always been found by now. Later, every other probe is a bisection.
 const secant_rounds = 10
 
@@ -87,9 +94,8 @@ internal inline fn Brackets.times(self, tile: Tile) -> Lanes {
 
 inline fn Brackets.begin(edit self, tile: Tile, count: Int) {
   (low_level, high_level) = (load(@first_level, tile), load(@high_level, tile))
-
-  // Floats are so dense near time 0 that neighbors would take a thousand bisections.
-  resolution = (load(@high, tile) - load(@low, tile)).map(span => larger(span * 1e-20, 1e-320))
+  resolution =
+    (load(@high, tile) - load(@low, tile)).map(span => larger(span * finest_part, finest_time))
   store(edit @resolution, tile, resolution)
   store(edit @low_weight, tile, low_level)
   store(edit @high_weight, tile, high_level)
