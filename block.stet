@@ -1028,16 +1028,6 @@ inline fn if_accepted(ratio: Lanes, then: Lanes, otherwise: Lanes) -> Lanes {
 }
 
 inline fn copy_accepted<n>(edit to: [Row; n], from: [Row; n], tile: Tile, ratio: Lanes) {
-  claim every i in 0..n {
-    every slot in 0..capacity {
-      if slot / width == tile and ratio.lane[slot % width] <= 1.0 {
-        identical(to[i][slot], from[i][slot])
-      } else {
-        identical(to[i][slot], (old to)[i][slot])
-      }
-    }
-  }
-
   claim every slot in 0..capacity {
     is_taken = slot / width == tile and ratio.lane[slot % width] <= 1.0
     identical(column(to, slot), if is_taken { column(from, slot) } else { column(old to, slot) })

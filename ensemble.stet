@@ -30,7 +30,8 @@ pub data Options<n> {
   relative: F64 = 1e-6,
   absolute: [F64; n] = [1e-9; n],
 
-  // Set this if the rates have features so brief that a long step could pass over them.
+  // Set this if the rates or the conditions have features so brief that a long step could pass over
+  // them. A condition doesn't shorten the steps by itself.
   max_step: F64 = F64.infinity(),
 
   // A copy stalls once it has tried this many steps, accepted or not.

@@ -29,13 +29,6 @@ internal fn cut_at_stop<n>(edit run: Run<n>, triggers: [Trigger]) {
     }
   }
 
-  // No earlier sample is lost.
-  claim every sample in old run.samples {
-    if sample.time <= run.last.time {
-      any kept in run.samples { identical(kept, sample) }
-    }
-  }
-
   // The samples up to the stop are left as they were, and the events up to it are all kept, once
   // each. With no stop, that's every event.
   claim if (old run.events).any(event => is_stop(event, triggers)) {
