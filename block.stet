@@ -859,7 +859,7 @@ inline fn Block.note_last_steps<n, p, e>(
   while left != 0 {
     slot = rows.take_first(edit left)
     pasts[@index[slot]].begin_last_step(
-      @standings.column(slot),
+      c => @standings.at(c, slot),
       c => @watch.readings(@steps, c, slot),
       c => doubts.after_restart(@steps, @parameters, slot, c, options, rates, conditions),
     )

@@ -89,18 +89,28 @@ inline fn Contact.is_clear(self, reading: Reading, doubt_at: fn(F64) -> F64) -> 
   not (@is_at_zero(level, 0.0) or @is_at_zero(level, doubt_at(time)))
 }
 
-// A hop can be over well before the first quarter point. So this also reads the level at shorter
-// and shorter times, down to a millionth of the step, and where its quartic turns.
+// A hop can be over well before the first quarter point. So a level is also read at these parts of
+// its step, down to a millionth.
+const early_parts: List<F64> = List.filled_by(6, j => 0.25 / F64(8.pow(6 - j)))
+
+// Returns a step's inner checks and its early readings, and those where its quartic turns.
 inline fn inner_readings(checks: [Reading; 5], level_at: fn(F64) -> F64) -> List<Reading> {
   (start, end) = (checks[0].time, checks[4].time)
-  var fractions = List.filled_by(6, j => 0.25 / F64(8.pow(6 - j)))
   fit = events.quartic_through(checks)
-  if quartic.may_have_several_roots(fit) { fractions += quartic.turning_points(fit) }
+  turns: List<F64> = if quartic.may_have_several_roots(fit) {
+    quartic.turning_points(fit)
+  } else {
+    []
+  }
 
-  var readings = copy checks[1..4]
-  for fraction in fractions {
-    time = start + (end - start) * fraction
-    readings.push(Reading { time, level: level_at(time) })
+  var readings = List<Reading>()
+  readings.reserve(checks.size + early_parts.size + turns.size)
+  readings.extend(checks[1..4])
+  for fractions in [early_parts[..], turns[..]] {
+    for fraction in fractions {
+      time = start + (end - start) * fraction
+      readings.push(Reading { time, level: level_at(time) })
+    }
   }
 
   earliest = start + control.min_step(start)

@@ -70,21 +70,21 @@ internal inline fn Past.count_off<e>(edit self, crossed: [Bool; e]) -> [Bool; e]
 // zero steeply takes on the error of starting again from the step's curve.
 internal inline fn Past.begin_last_step<e>(
   edit self,
-  standings: [Standing; e],
+  standing_of: fn(Int) -> Standing,
   checks_of: fn(Int) -> [Reading; 5],
   restart_error: fn(Int) -> F64,
 ) {
-  @standings = standings
   @last_step.crossings.clear()
-  @last_step.departures = [none; e]
   for c in 0..e {
     [first, .., last] = checks_of(c)
-    if edit @standings[c] is :leaving(lift) and lift.is_steep(first.level, last.level) {
+    var was = standing_of(c)
+    if edit was is :leaving(lift) and lift.is_steep(first.level, last.level) {
       lift.error = max(lift.error, restart_error(c))
     }
 
-    level = @standings[c].as_believed(first.level)
-    @last_step.first_readings[c] = Reading { ..first, level }
+    @last_step.first_readings[c] = Reading { ..first, level: was.as_believed(first.level) }
+    @last_step.departures[c] = none
+    @standings[c] = was
   }
 }
 

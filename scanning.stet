@@ -80,7 +80,12 @@ internal inline fn Track.scan(
     if not now.grows(first.level, last.level) { @add_move(:ordinary, edit found) }
   }
 
-  @add_crossings(if closer.is_empty() { @checks[..] } else { closer[..] }, false, edit found)
+  var trail = Trail { latest: first }
+  if closer.is_empty() {
+    @follow(edit trail, @checks[1..], edit found)
+  } else {
+    @follow(edit trail, closer[1..], edit found)
+  }
 }
 
 // Follows a level that's leaving zero through the `inner` readings that are believed.
@@ -93,16 +98,14 @@ inline fn Track.follow_lift(
 ) {
   claim adds_only(old found, found, rows.only(@slot))
 
-  var readings = List<Reading>()
-  readings.push(Reading { ..@checks[0], level: lift.as_believed(@checks[0].level) })
-  readings.extend(inner)
-  if is_end_believed { readings.push(@checks[4]) }
-  @add_crossings(readings, lift.side == 0.0, edit found)
+  first = Reading { ..@checks[0], level: lift.as_believed(@checks[0].level) }
+  var trail = Trail { latest: first, is_fresh: lift.side == 0.0 }
+  @follow(edit trail, inner, edit found)
+  if is_end_believed { @follow(edit trail, @checks[4..], edit found) }
 
   // One that has yet to leave zero hasn't come back to it.
-  has_left = readings.any(reading => reading.level != 0.0)
-  side = readings[readings.size - 1].level.sign()
-  @add_move(if has_left { standing.on_side(lift, side) } else { :leaving(lift) }, edit found)
+  side = trail.latest.level.sign()
+  @add_move(if trail.is_fresh { :leaving(lift) } else { standing.on_side(lift, side) }, edit found)
 }
 
 // A level that has just fired has no event for leaving zero, but may come back within the step. If
@@ -133,10 +136,11 @@ internal inline fn Track.scan_contact(
     return
   }
 
+  var trail = Trail { latest: departure }
+  @follow(edit trail, readings[1..], edit found)
+
   // It may go on lifting off in the next step, unless it's back at zero.
-  @add_crossings(readings, false, edit found)
-  to = standing.on_side(Lift {}, readings[readings.size - 1].level.sign())
-  @add_move(to, edit found, departure)
+  @add_move(standing.on_side(Lift {}, trail.latest.level.sign()), edit found, departure)
 }
 
 // A level can cross zero and come back between two checks, as when a ball just clears a ceiling. If
@@ -184,21 +188,21 @@ inline fn Track.hop_from_zero(
   })
 }
 
-// Adds the crossings between neighboring readings. `starts_fresh` means that the level has been
-// zero ever since its copy started.
-inline fn Track.add_crossings(self, readings: [Reading], starts_fresh: Bool, edit found: Findings) {
+// How far a level has been followed. It's fresh if it has been zero ever since its copy started.
+type Trail { latest: Reading, is_fresh: Bool = false }
+
+// Follows a level on through some more readings, and adds the crossings on the way.
+inline fn Track.follow(self, edit trail: Trail, readings: [Reading], edit found: Findings) {
   claim adds_only(old found, found, rows.only(@slot))
 
-  var is_fresh = starts_fresh
-  for j in 1..readings.size {
+  for reading in readings {
     invariant adds_only(old found, found, rows.only(@slot))
 
-    (before, after) = (readings[j - 1], readings[j])
-    if events.is_event(@trigger, before.level, after.level, is_fresh) {
-      found.crossings.push(@crossing(before, after))
+    if events.is_event(@trigger, trail.latest.level, reading.level, trail.is_fresh) {
+      found.crossings.push(@crossing(trail.latest, reading))
     }
 
-    if after.level != 0.0 { is_fresh = false }
+    trail = Trail { latest: reading, is_fresh: trail.is_fresh and reading.level == 0.0 }
   }
 }
 

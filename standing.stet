@@ -17,7 +17,7 @@ import ./contact { Contact }
 import ./ensemble { Trigger }
 import ./events
 import ./lift { Lift }
-import ./rows { Mask, Slot, capacity }
+import ./rows { Mask, Row, Slot, capacity, zeros }
 
 internal type Standing =
   | ordinary             // Its sign is believed.
@@ -60,18 +60,51 @@ internal inline fn Standing.moved_to(self, level: F64) -> Standing {
   if has_come_back { :ordinary } else { :leaving(Lift { ..lift, side: level.sign() }) }
 }
 
-// The standings of a block's levels. Nearly all are ordinary, so a mask picks out the others.
+// The standings of a block's levels. Nearly all are ordinary, so masks pick out the others. A lift
+// or a contact applies only where its mask says so.
 internal type Standings<e> {
-  internal readonly doubted: [Mask; e],
-  held: [[Standing; e]; capacity],  // These apply only to the doubted levels.
+  leaving: [Mask; e],
+  sides: [Row; e],  // These two are the lifts, in rows for vector code.
+  errors: [Row; e],
+  in_contact: [Mask; e],
+  contacts: [[Contact; capacity]; e],
 }
 
 internal inline fn Standings.new<e>() -> Standings<e> {
-  Standings { doubted: [0; e], held: [[Standing.ordinary; e]; capacity] }
+  Standings {
+    leaving: [0; e],
+    sides: [zeros; e],
+    errors: [zeros; e],
+    in_contact: [0; e],
+    contacts: [[Contact { gap: 0.0, rounding: 0.0, side: 0.0 }; capacity]; e],
+  }
 }
 
 internal inline fn Standings.at<e>(self, c: Int, slot: Slot) -> Standing {
-  if rows.has(@doubted[c], slot) { @held[slot][c] } else { :ordinary }
+  require 0 <= c < e
+
+  if rows.has(@leaving[c], slot) {
+    :leaving(@lift_in(c, slot))
+  } else if rows.has(@in_contact[c], slot) {
+    :in_contact(@contacts[c][slot])
+  } else {
+    :ordinary
+  }
+}
+
+inline fn Standings.lift_in<e>(self, c: Int, slot: Slot) -> Lift {
+  require 0 <= c < e
+
+  Lift { side: @sides[c][slot], error: @errors[c][slot] }
+}
+
+// Returns the slots in which a level isn't ordinary, and doesn't move further from zero in its
+// step.
+internal inline fn Standings.not_growing<e>(self, c: Int, start: Row, end: Row) -> Mask {
+  if @leaving[c] == 0 { return @in_contact[c] }
+
+  growing = rows.matching(slot => @lift_in(c, slot).grows(start[slot], end[slot]))
+  @in_contact[c] | (@leaving[c] & ~growing)
 }
 
 // Returns one copy's standings.
@@ -84,14 +117,26 @@ internal inline fn Standings.column<e>(self, slot: Slot) -> [Standing; e] {
 }
 
 internal inline fn Standings.set<e>(edit self, c: Int, slot: Slot, value: Standing) {
+  require 0 <= c < e
   claim identical(@at(c, slot), value) and are_others_same(self, old self, rows.only(slot))
   claim every other in 0..e {
     other == c or identical(@at(other, slot), (old self).at(other, slot))
   }
 
-  rows.clear(edit @doubted[c], slot)
-  rows.add_if(edit @doubted[c], slot, value is not :ordinary)
-  @held[slot][c] = value
+  rows.clear(edit @leaving[c], slot)
+  rows.clear(edit @in_contact[c], slot)
+  match value {
+    :ordinary => {}
+    :leaving(lift) => {
+      @leaving[c] |= rows.only(slot)
+      @sides[c][slot] = lift.side
+      @errors[c][slot] = lift.error
+    }
+    :in_contact(touch) => {
+      @in_contact[c] |= rows.only(slot)
+      @contacts[c][slot] = touch
+    }
+  }
 }
 
 internal inline fn Standings.set_column<e>(edit self, slot: Slot, values: [Standing; e]) {

@@ -151,16 +151,20 @@ inline fn Queue.member<n, p, e>(
   claim @gives(k, result, start)
 
   levels = column(@levels, k)
-  var standings = [Standing.ordinary; e]
-  for c in 0..e { standings[c] = standing.at_start(levels[c]) }
-
   (skips, earlier_tries) = match kind {
     :whole(counts) => (counts, 0)
     :legs(pasts) => (pasts[index].skips, pasts[index].tries)
   }
 
   // Only a copy's first leg is a new start for a level that's at zero.
-  if earlier_tries > 0 { standings = kind.pasts()[index].standings }
+  var standings = [Standing.ordinary; e]
+  for c in 0..e {
+    standings[c] = if earlier_tries > 0 {
+      kind.pasts()[index].standings[c]
+    } else {
+      standing.at_start(levels[c])
+    }
+  }
 
   Member {
     index,

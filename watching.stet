@@ -165,18 +165,5 @@ internal inline fn Watch.readings<e, n>(self, steps: Steps<n>, c: Int, slot: Slo
 // keeps its standing.
 internal inline fn Watch.suspects<e>(self, c: Int, standings: Standings<e>) -> Mask {
   near = rows.matching(slot => (@margin[c][slot] <= 0.0) | (@dip_risk[c][slot] > 0.0))
-  near | @not_growing(c, standings)
-}
-
-// Returns the slots in which a level is doubted, and doesn't move further from zero in this step.
-inline fn Watch.not_growing<e>(self, c: Int, standings: Standings<e>) -> Mask {
-  var left = standings.doubted[c], slots: Mask = 0
-  while left != 0 {
-    slot = rows.take_first(edit left)
-    grows = standings.at(c, slot) is :leaving(lift)
-      and lift.grows(@levels[0][c][slot], @levels[4][c][slot])
-    rows.add_if(edit slots, slot, not grows)
-  }
-
-  slots
+  near | standings.not_growing(c, @levels[0][c], @levels[4][c])
 }
