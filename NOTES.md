@@ -1,37 +1,35 @@
 # Notes
 
-There are no open questions. A limit that's named in quotes below is under "Limits" in README.md.
+There are no open questions. The numbered limits are those in README.md.
 
 ## Rules that must always hold
 1. My copy takes the same accepted and rejected steps as it would in a plain run by itself. That's
    the same method with the same arithmetic, on ordinary floats. No other copy changes its results by
    so much as a bit, even by blowing up. A program whose inner call would mix copies is refused, but
-   only by a spot check ("A brief mixing of copies can go unnoticed").
+   only by a spot check (limit 17).
 2. A step whose estimated error exceeds my tolerance is never accepted.
-3. Nothing is reported past a stopping event. Which side of it something is on can go either way at
-   time 0 ("An event at time 0 can come just before it").
+3. Nothing is reported past a stopping event. Limit 14 narrows this, since a change that's due with a
+   stop at time 0 can be made just before it.
 4. Every copy comes back, in the order that I gave them, with a state for each time that it
    reached. If it didn't reach them all, it says why.
 5. A copy that flies into an obstacle stops where it first touches, unless I asked to pass over that
    crossing. That's so even if the condition is level afterwards, or the copy has just changed. One
-   that passes clear isn't stopped. This is narrowed by the limits on missed crossings, so the
-   condition has to turn only once in that step, and not be nearly level until it dips. It's also
-   narrowed by the limits on false events.
+   that passes clear isn't stopped. The condition has to turn only once in that step, and not be
+   nearly level until it dips (limit 1). This is also narrowed by limits 3, 5 and 9, on missed stops,
+   and by limits 4 and 8, on false ones.
 6. With a count of k, a trigger first fires at its crossing number k + 1, never sooner or later, and
    then at every crossing. Until it fires, my copy has the same steps and samples, to the last bit, as
    it would if that trigger only recorded. A count on a barrier is refused, since the copy would go
-   through it. The limits on missed crossings and false events narrow which crossings are counted.
+   through it. Limits 1, 4, 5, 6, 8, 9, 13 and 15 narrow which crossings are counted.
 7. Each time that a change fires, it changes my copy exactly once, and everything that's reported after
    it follows from the changed state. Carrying on neither repeats nor loses a crossing, for any
-   trigger. This is narrowed by the limits on missed crossings, by "A condition that jumps can fire
-   twice for one crossing", and by "An event at time 0 can come just before it".
+   trigger. Limits 1, 5, 6, 9 and 13 narrow this by losing crossings, limit 15 by repeating one, and
+   limit 14 for a sample at time 0.
 8. My copy is never reported past a barrier by more than rounding, which includes the rounding that
    adds up while it slides. If it's pushed through, or a change can't keep it on its side, it stalls
-   there as chattering. This is narrowed by the limits on missed crossings, and by each limit on
-   barriers. A copy that only slides along a barrier carries on, however many steps it takes, but "A
-   copy can stall on a curved barrier".
-9. A condition that leaves zero slowly and never returns gives no false event. This is narrowed by
-   "Rates that switch on partway can give a false event".
+   there as chattering. Limits 1, 7, 9, 11 and 16 narrow that. A copy that only slides along a barrier
+   carries on, however many steps it takes, though it may stall on a curved one (limit 10).
+9. A condition that leaves zero slowly and never returns gives no false event. Limit 8 narrows this.
 
 ## Other rules that a user would notice
 

@@ -80,3 +80,46 @@ test "a box that wraps round chatters, unless its walls leave a small gap" {
   expect conditions_of(run) == [1, 1, 1]
   expect is_close(run.changes.map(made => made.time), [0.5, 1.5, 2.5])
 }
+
+test "a decay isn't stopped by a mark that's well below zero" {
+  outputs = [100.0]
+  starts =
+    List.filled_by(20, i => Start { state: [1.0], parameters: [1.0 + 0.5 * F64(i)], outputs })
+  runs = solve_with_events(starts, (_, y, p) => [-p[0] * y[0]], [:stop(:falling)], (_, y, _) => [
+    y[0] + 1e-6,
+  ])
+  for run in runs { expect run.ending == :finished }
+}
+
+test "a cradle's balls pass on every blow, if there's a small gap between them" {
+  // The state is three positions and their speeds, and a blow swaps two of the speeds.
+  run = solve_with_changes(
+    [Start<6, 0> { state: [-0.5, 0.0, 0.0, 0.0, 0.0, 0.0], outputs: [7.0] }],
+    (_, y, _) => [y[3], y[4], y[5], -y[0], -y[1], -y[2]],
+    [each(Trigger.change(:falling), Trigger.barrier(:falling)); 2],
+    (_, y, _) => [y[1] - y[0] + 1e-9, y[2] - y[1] + 1e-9],
+    (c, _, y, _) => {
+      var swapped = y
+      swapped.swap(3 + c, 4 + c)
+      swapped
+    },
+  )[0]
+  expect run.ending == :finished and conditions_of(run) == [0, 1, 1, 0]
+}
+
+test "a barrier holds a copy that a later change puts back a little above it" {
+  // The state is a height, a speed and a switch for gravity. The first change takes the copy below
+  // the floor, the barrier turns gravity on, and that sets off the change that puts it back.
+  run = solve_with_changes(
+    [Start<3, 0> { state: [1.0, 0.0, 0.0], outputs: [20.0] }],
+    (_, y, _) => [y[1], -9.81 * y[2], Lanes.of(0.0)],
+    [:change(:rising), :barrier(:falling), :change(:rising)],
+    (t, y, _) => [t - 1.0, y[0], y[2] - 0.5],
+    (c, _, y, _) => match c {
+      0 => [y[0] - 2.0, y[1], y[2]]
+      1 => [y[0], y[1], Lanes.of(1.0)]
+      else => [Lanes.of(1e-9), y[1], y[2]]
+    },
+  )[0]
+  expect run.ending == :stalled(:chattering) and run.last.state[0] >= 0.0
+}
