@@ -739,9 +739,6 @@ inline fn Block.scan_steps<n, p, e>(
   claim are_others_same(@standings, old @standings, accepted)
 
   for c in 0..e {
-    invariant adds_only(old found, found, accepted)
-      and are_others_same(@standings, old @standings, accepted)
-
     var suspects = accepted & @watch.suspects(c, @standings)
     while suspects != 0 {
       invariant rows.has_all(accepted, suspects)

@@ -196,8 +196,6 @@ inline fn Track.follow(self, edit trail: Trail, readings: [Reading], edit found:
   claim adds_only(old found, found, rows.only(@slot))
 
   for reading in readings {
-    invariant adds_only(old found, found, rows.only(@slot))
-
     if events.is_event(@trigger, trail.latest.level, reading.level, trail.is_fresh) {
       found.crossings.push(@crossing(trail.latest, reading))
     }

@@ -145,12 +145,7 @@ internal inline fn Standings.set_column<e>(edit self, slot: Slot, values: [Stand
     other == slot or identical(@column(other), (old self).column(other))
   }
 
-  for c in 0..e {
-    invariant are_others_same(self, old self, rows.only(slot))
-    invariant every done in 0..c { identical(@at(done, slot), values[done]) }
-
-    @set(c, slot, values[c])
-  }
+  for c in 0..e { @set(c, slot, values[c]) }
 }
 
 internal spec fn are_others_same<e>(a: Standings<e>, b: Standings<e>, slots: Mask) -> Bool {
